@@ -1,0 +1,19 @@
+# Notes
+
+## Open questions about the spec
+- **What does "cover twice" mean when readings are missing?** Counting empty slots would accept a
+  cycle that was never seen to repeat, and asking for two readings at every position would refuse
+  two full weeks with one hour missing. So a cycle is covered twice when the stretch from the first
+  observed reading to the last is at least two cycles long, and more than half of the cycle's
+  positions have at least two readings.
+- **What are the components where a reading is missing?** The trend and the seasons are estimated
+  there, so that they can fill the gap. The remainder is `none`, since a 0 would look like a perfect
+  fit.
+
+## Rules that must always hold
+1. The trend, each season and the remainder are exactly as long as my readings.
+2. They add back to each reading that I gave, within rounding.
+3. A cycle that my data doesn't cover twice is refused, and the refusal names it.
+4. A missing reading is never called unusual.
+5. A wild reading is reported, and doesn't bend the trend or the seasons, however large it is.
+6. I never get a NaN or an infinity back.

@@ -1,0 +1,2 @@
+# seasons
+Splits evenly spaced readings into a trend, one or more repeating seasons and a remainder.

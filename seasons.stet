@@ -1,0 +1,3 @@
+// Splits evenly spaced readings into a trend, one or more repeating seasons and a remainder.
+
+pub module
