@@ -1,0 +1,30 @@
+// The cycles that a caller asks for, and whether a series has enough readings for one.
+
+// How many repeats of a cycle are smoothed together. With fewer than 7, a season follows the noise.
+pub type CycleWindow = Int where it >= 7
+
+// Something that repeats, such as `Cycle { name: "day", length: 24 }` for hourly readings.
+pub data Cycle {
+  name: Text,
+  // The number of readings in one repeat.
+  length: Int,
+  // A small window lets the pattern change quickly, and a very large one keeps it steady.
+  window: CycleWindow = 11,
+}
+
+// Whether the readings cover a cycle twice: the observed ones stretch over two whole repeats, and
+// most of its positions have two of them.
+pub fn is_covered_twice(readings: [F64?], length: Int) -> Bool {
+  require length >= 1
+
+  first = readings.find_where(reading => reading is not none) else return false
+  last = readings.find_last_where(reading => reading is not none) else return false
+  if (last - first + 1) / 2 < length { return false }
+
+  var seen = List.filled(length, 0)
+  for at, reading in readings {
+    if reading is not none { seen[at % length] += 1 }
+  }
+
+  2 * seen.count(times => times >= 2) > length
+}
