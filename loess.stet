@@ -13,13 +13,12 @@ data Line { value: F64, slope: F64 }
 
 // Returns a smooth value for each of 0..size, from fits to `window` points at a time. The points
 // are in order of position. A gap between them is bridged by a straight line. Past either end the
-// last fit is continued for half a window, and then held level.
-pub fn smooth(points: [Point], size: Size, window: Int, shape: Shape) -> List<F64> {
+// last fit is continued for `reach` positions, and then held level.
+pub fn smooth(points: [Point], size: Size, window: Int, shape: Shape, reach: Size) -> List<F64> {
   require not points.is_empty(), window >= 1
 
   count = min(window, points.size)
   stride = count / fits_per_window
-  reach = F64(count) / 2.0
 
   // A window with room for more points than there are weighs them more evenly.
   stretch = F64(window) / F64(count)
@@ -32,10 +31,10 @@ pub fn smooth(points: [Point], size: Size, window: Int, shape: Shape) -> List<F6
     }
 
     line = fit_at(at, points[first..first + count], stretch, shape)
-    if index == 0 { knots.push(line.knot(at, -reach)) }
+    if index == 0 { knots.push(line.knot(at, -F64(reach))) }
     knots.push(line.knot(at, 0.0))
     if index == points.size - 1 {
-      knots.push(line.knot(at, reach))
+      knots.push(line.knot(at, F64(reach)))
       return curve.through(knots, size)
     }
 

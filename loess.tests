@@ -4,24 +4,24 @@ fn points_on(positions: [Int], value_at: fn(F64) -> F64) -> List<Point> {
 
 test "a straight line is kept, across a gap too" {
   points = points_on([0, 1, 2, 3, 4, 30, 31, 33, 39], x => 5.0 - 2.0 * x)
-  for at, value in smooth(points, 40, each(3, 5, 9, 1000, Int.max_value()), :line) {
+  for at, value in smooth(points, 40, each(3, 5, 9, 1000, Int.max_value()), :line, 0) {
     expect value.is_near(5.0 - 2.0 * F64(at), 1e-7)
   }
 }
 
-test "past the ends, a line goes on for half a window and is then held" {
-  values = smooth(points_on([5, 6, 7, 8], x => x), 14, 4, :line)
+test "past the ends, a line goes on for its reach and is then held" {
+  values = smooth(points_on([5, 6, 7, 8], x => x), 14, 4, :line, 2)
   expect values.map(value => value.round_to(9))
     == [3.0, 3.0, 3.0, 3.0, 4.0, 5.0, 6.0, 7.0, 8.0, 9.0, 10.0, 10.0, 10.0, 10.0]
 }
 
 test "one point gives a level curve" {
-  expect smooth([Point { at: 1, value: 7.0 }], 3, 5, each(Shape.all)) == [7.0, 7.0, 7.0]
+  expect smooth([Point { at: 1, value: 7.0 }], 3, 5, each(Shape.all), 1) == [7.0, 7.0, 7.0]
 }
 
 test "a wide window follows a wave closely, though it isn't fitted at every position" {
   points = points_on(List.filled_by(2000, at => at), x => (x / 300.0).sin())
-  for at, value in smooth(points, 2000, 101, :line) {
+  for at, value in smooth(points, 2000, 101, :line, 0) {
     expect value.is_near(plain_fit(points, at, 101, :line), 0.001)
   }
 }
@@ -52,7 +52,7 @@ test "it agrees with the textbook at each point" (steps: List<Step>, half: Small
   }
 
   window = 2 * half + 1
-  values = smooth(points, at + 1, window, shape)
+  values = smooth(points, at + 1, window, shape, 0)
   for point in points {
     expect values[point.at].is_near(plain_fit(points, point.at, window, shape), 1e-6)
   }

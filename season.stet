@@ -1,11 +1,8 @@
 // Estimates one season, by smoothing each position of its cycle across the repeats.
 import ./curve { Knot, Point }
 
-// The pattern is extended by this many repeats at each end: one for the moving averages to run
-// into, and one more so that an unseen position in that one has neighbors on both sides.
-const margin = 2
-
-// Returns the seasonal pattern in a series. Where the weight is none, the reading is missing.
+// Returns the seasonal pattern in a series. Where the weight is none, the reading is missing. The
+// pattern leaves out whatever belongs to the trend, or to a cycle with one of the shorter lengths.
 //
 // `smooth` is given the points at one position of the cycle, numbered by repeat, and returns a
 // value for each of so many repeats.
@@ -13,10 +10,19 @@ pub fn estimate(
   values: [F64],
   weights: [F64?],
   length: Size,
+  shorter: [Int],
   smooth: fn([Point], Size) -> List<F64>,
 ) -> List<F64> {
   require weights.size == values.size, 1 <= length <= values.size
 
+  // What repeats after 1 position is the trend's, and what repeats after a length that divides a
+  // shorter cycle too is that cycle's. Otherwise a week and a day could hold opposite errors.
+  var foreign_lengths: List<Int> = [1]
+  for other in shorter { foreign_lengths.push_unique(length.gcd(other)) }
+
+  // Removing each of those uses up a repeat at both ends. One more gives an unseen position in the
+  // outermost a neighbor on both sides.
+  margin = foreign_lengths.size + 1
   repeats = values.size.ceil_div(length) + 2 * margin
   var pattern = List.filled(repeats * length, 0.0), is_seen = List.filled(length, false)
   var points = List<Point>()
@@ -36,11 +42,8 @@ pub fn estimate(
 
   if is_seen.has(false) { pattern = with_unseen_filled(pattern, is_seen) }
 
-  // Whatever outlasts a repeat belongs to the trend. Averaging twice over one repeat finds it, and
-  // centers the average on a reading whether the length is odd or even.
-  drift = moving_average(moving_average(pattern, length), length)
-  start = margin * length
-  List.filled_by(values.size, at => pattern[start + at] - drift[start + at - (length - 1)])
+  for foreign in foreign_lengths { pattern = without_repeats_of(foreign, pattern, length) }
+  copy pattern[length..length + values.size]
 }
 
 // Draws a straight line over the positions of the cycle that never have a reading.
@@ -53,17 +56,29 @@ fn with_unseen_filled(pattern: [F64], is_seen: [Bool]) -> List<F64> {
   curve.through(knots, pattern.size)
 }
 
-// Returns the mean of each run of `width` values.
-fn moving_average(values: [F64], width: Size) -> List<F64> {
-  require 1 <= width <= values.size
+// Removes the part of a pattern that repeats after `step`, which divides `length`. The result is
+// shorter by `length` at each end.
+fn without_repeats_of(step: Size, pattern: [F64], length: Size) -> List<F64> {
+  // Averaging twice centers the average on a position, whether it's of an odd or an even number.
+  count = length / step
+  part = moving_average(moving_average(pattern, count, step), count, step)
+  List.filled_by(pattern.size - 2 * length, at => pattern[length + at] - part[step + at])
+}
 
-  var means = List.filled(values.size - width + 1, 0.0), sum = 0.0
-  for value in values[..width - 1] { sum += value }
-  for first in 0..means.size {
-    sum += values[first + width - 1]
-    means[first] = sum / F64(width)
-    sum -= values[first]
+// Returns, for each position that has room, the mean of `count` values that are `step` apart.
+fn moving_average(values: [F64], count: Size, step: Size) -> List<F64> {
+  require count >= 1, step >= 1, count * step <= values.size
+
+  span = (count - 1) * step
+  var sums = List.filled(values.size - span, 0.0)
+  for at in 0..step {
+    for taken in 0..count { sums[at] += values[at + taken * step] }
   }
 
-  means
+  for at in step..sums.size {
+    sums[at] = sums[at - step] + (values[at + span] - values[at - step])
+  }
+
+  for edit sum in sums { sum /= F64(count) }
+  sums
 }

@@ -1,7 +1,18 @@
 import ./loess
 
-fn estimate_by_lines(values: [F64], weights: [F64?], length: Size) -> List<F64> {
-  season = estimate(values, weights, length, (points, size) => loess.smooth(points, size, 7, :line))
+fn estimate_by_lines(
+  values: [F64],
+  weights: [F64?],
+  length: Size,
+  shorter: [Int] = [],
+) -> List<F64> {
+  season = estimate(
+    values,
+    weights,
+    length,
+    shorter,
+    (points, size) => loess.smooth(points, size, 7, :line, size),
+  )
   season.map(value => value.round_to(9))
 }
 
@@ -19,4 +30,12 @@ test "a position that never has a reading lies between its neighbors, around the
   expect estimate_by_lines(values, weights, 4) == List.filled_by(24, at => pattern[at % 4])
 }
 
-expect moving_average([1.0, 3.0, 5.0, 11.0], 2) == [2.0, 4.0, 8.0]
+test "what a shorter cycle repeats too is left to it" {
+  (shared, own) = ([5.0, -5.0], [1.0, 2.0, -1.0, 0.0, 0.0, -2.0])
+  values = List.filled_by(30, at => shared[at % 2] + own[at % 6])
+  expect estimate_by_lines(values, List.filled(30, some(1.0)), 6, [each(2, 4)])
+    == List.filled_by(30, at => own[at % 6])
+}
+
+expect moving_average([1.0, 3.0, 5.0, 11.0], 2, 1) == [2.0, 4.0, 8.0]
+expect moving_average([1.0, 3.0, 5.0, 11.0], 2, 2) == [3.0, 7.0]

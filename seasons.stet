@@ -3,10 +3,23 @@
 pub module
 
 import ./cycle
+import ./fit
 
 pub type CycleWindow = cycle.CycleWindow
 
 pub type Cycle = cycle.Cycle
+
+// The repeating pattern of one cycle, with a value for each reading.
+pub data Season { name: Text, values: List<F64> }
+
+// A series taken apart. At each observed reading, the trend, the seasons and the remainder add up
+// to it. At a missing one, the trend and the seasons are estimates, and the remainder is none.
+pub data Split {
+  trend: List<F64>,
+  // These are in the order that the cycles were given.
+  seasons: List<Season>,
+  remainder: List<F64?>,
+}
 
 // Why a series can't be split. A problem with a cycle holds that cycle.
 pub type Problem =
@@ -29,6 +42,33 @@ Problem is Shown {
 }
 
 fn describe(c: Cycle) -> Text { "\"{c.name}\" (length {c.length})" }
+
+// Splits evenly spaced readings, in which a missing one is none.
+pub fn split(readings: [F64?], cycles: [Cycle]) -> Split fails Problem {
+  check(readings, cycles)
+
+  found = fit.find(readings, cycles)
+  remainder = List.filled_by(readings.size, at => readings[at].map(y => y - found.total_at(at)))
+  seasons =
+    List.filled_by(cycles.size, i => Season { name: cycles[i].name, values: found.seasons[i] })
+  Split { trend: found.trend, seasons, remainder }
+}
+
+// Returns the pattern of the cycle with this name, or none if there was no such cycle.
+pub fn Split.season(self, name: Str) -> [F64]? {
+  found = try @seasons.first_where(season => season.name == name)
+  found.values[..]
+}
+
+// Returns the trend plus the seasons at a position, which is what a reading there was expected to
+// be. It can stand in for one that's missing.
+pub fn Split.expected_at(self, at: Int) -> F64 {
+  require 0 <= at < @trend.size
+
+  var total = @trend[at]
+  for season in @seasons { total += season.values[at] }
+  total
+}
 
 // Fails with the first thing that's wrong with the input.
 fn check(readings: [F64?], cycles: [Cycle]) fails Problem {

@@ -4,24 +4,24 @@ const week = Cycle { name: "week", length: 168 }
 fn ones(size: Size) -> List<F64?> { List.filled(size, some(1.0)) }
 
 test "a cycle that isn't covered twice is refused by name" {
-  expect check(ones(335), [day, week]) fails :not_covered_twice(Cycle { name: "week", .. })
-  expect check(ones(336), [day, week]) succeeds
-  expect check([], [day]) fails :not_covered_twice(Cycle { name: "day", .. })
+  expect split(ones(335), [day, week]) fails :not_covered_twice(Cycle { name: "week", .. })
+  expect split(ones(336), [day, week]) succeeds
+  expect split([], [day]) fails :not_covered_twice(Cycle { name: "day", .. })
   expect "{Problem.not_covered_twice(week)}"
     == `the readings don't cover the cycle "week" (length 168) twice`
 }
 
 test "cycles that make no sense are refused" {
-  expect check(ones(400), []) fails :no_cycles
-  expect check(ones(400), [
+  expect split(ones(400), []) fails :no_cycles
+  expect split(ones(400), [
     Cycle { name: "tick", length: each(1, 0, Int.min_value()) },
   ]) fails :cycle_too_short(Cycle { name: "tick", .. })
-  expect check(ones(400), [day, Cycle { name: "shift", length: 24 }]) fails :cycle_repeated(Cycle {
+  expect split(ones(400), [day, Cycle { name: "shift", length: 24 }]) fails :cycle_repeated(Cycle {
     name: "shift",
     ..,
   })
 
-  expect check(ones(400), [day, Cycle { name: "day", length: 12 }]) fails :cycle_repeated(Cycle {
+  expect split(ones(400), [day, Cycle { name: "day", length: 12 }]) fails :cycle_repeated(Cycle {
     length: 12,
     ..,
   })
@@ -30,5 +30,5 @@ test "cycles that make no sense are refused" {
 test "a reading that isn't finite is refused by position" {
   var readings = ones(48)
   readings[5] = each(F64.nan(), F64.infinity(), -F64.infinity())
-  expect check(readings, [day]) fails :not_finite(5)
+  expect split(readings, [day]) fails :not_finite(5)
 }

@@ -1,0 +1,57 @@
+// Whether a split finds the parts that a series was built from.
+import random
+import seasons { Cycle, split }
+import ./samples { daily, day, demand, growth, rms_error, sample, week, weekly, worst_error }
+
+test "a line and one pattern come apart exactly, from two repeats on" {
+  size = each(48, 49, 71, 120, 144, 500)
+  parts = split(sample(size, 0.0, 0, hour => growth(hour) + daily(hour)), [day])
+  expect worst_error(parts.trend, growth) < 0.001
+  expect worst_error(parts.seasons[0].values, daily) < 0.001
+}
+
+test "growth, the day and the week are found under noise" {
+  parts = split(sample(each(2, 4, 12) * 168, 2.0, 1, demand), [day, week])
+  expect rms_error(parts.trend, growth) < 0.5
+  expect rms_error(parts.seasons[0].values, daily) < 2.0
+  expect rms_error(parts.seasons[1].values, weekly) < 2.0
+}
+
+test "the order of the cycles only sets the order of the seasons" {
+  readings = sample(600, 2.0, 2, demand)
+  (a, b) = (split(readings, [day, week]), split(readings, [week, day]))
+  expect b.seasons.map(season => season.name) == ["week", "day"]
+  expect a.season("day") == a.seasons[0].values[..] and a.season("year") is none
+  expect worst_error(b.seasons[1].values, at => a.seasons[0].values[at]) < 1e-9
+  expect worst_error(b.seasons[0].values, at => a.seasons[1].values[at]) < 1e-9
+}
+
+test "cycles that don't divide each other are told apart" {
+  (five, seven) = ([4.0, -1.0, 0.0, -5.0, 2.0], [9.0, 3.0, -3.0, -3.0, 0.0, 1.0, -7.0])
+  cycles = [Cycle { name: "five", length: 5 }, Cycle { name: "seven", length: 7 }]
+  parts = split(sample(300, 0.0, 0, at => 10.0 + five[at % 5] + seven[at % 7]), cycles)
+  expect worst_error(parts.seasons[0].values, at => five[at % 5]) < 0.01
+  expect worst_error(parts.seasons[1].values, at => seven[at % 7]) < 0.01
+}
+
+fn swelling(hour: Int) -> F64 { daily(hour) * (1.0 + F64(hour) / 500.0) }
+
+test "a season may grow" {
+  parts = split(sample(1000, 0.5, 3, hour => growth(hour) + swelling(hour)), [day])
+  expect rms_error(parts.seasons[0].values, swelling) < 0.5
+}
+
+test "gaps are filled with what the readings would have been" {
+  var readings = sample(8 * 168, 2.0, 4, demand), rng = random.new(4)
+  (from, to) = each((0, 100), (500, 850), (1244, 1344))
+  for at, edit reading in readings {
+    if from <= at < to or rng.chance(0.2) { reading = none }
+  }
+
+  parts = split(readings, [day, week])
+  expect rms_error(parts.trend, growth) < 0.7
+  expect rms_error(
+    List.filled_by(to - from, i => parts.expected_at(from + i)),
+    i => demand(from + i),
+  ) < 3.0
+}

@@ -1,0 +1,44 @@
+// The rules that hold of every series, however odd it is.
+import seasons { Cycle, split }
+
+type Length = Int where 2 <= it <= 6
+
+// Generated lists are short, so each is repeated, with a twist, to make a series.
+fn series_of(values: [F64?]) -> List<F64?> { values + values.reversed() + values }
+
+fn expect_rules_hold(readings: [F64?], cycles: [Cycle]) {
+  parts = split(readings, cycles) catch problem {
+    expect problem is :not_covered_twice(_) | :cycle_repeated(_)
+    return
+  }
+
+  expect parts.trend.size == readings.size and parts.remainder.size == readings.size
+  expect parts.seasons.map(season => season.name) == cycles.map(c => c.name)
+  expect parts.seasons.all(season => season.values.size == readings.size)
+
+  for at, reading in readings {
+    var terms = parts.seasons.map(season => season.values[at]) + [parts.trend[at]]
+    expect (parts.remainder[at] is none) == (reading is none)
+    if parts.remainder[at] is some(rest) { terms.push(rest) }
+    expect terms.all(term => term.is_finite())
+
+    if reading is some(value) {
+      var sum = 0.0, rounding = 0.0
+      for term in terms {
+        (sum, rounding) = (sum + term, rounding + 1e-15 * term.abs())
+      }
+
+      expect sum.is_near(value, rounding)
+    }
+  }
+}
+
+test "the rules hold with one cycle" (values: List<i16?>, length: Length) {
+  readings = series_of(values.map(value => value.map(n => F64(n))))
+  expect_rules_hold(readings, [Cycle { name: "a", length }])
+}
+
+test "the rules hold with two cycles" (values: List<i16?>, a: Length, b: Length) {
+  readings = series_of(values.map(value => value.map(n => F64(n))))
+  expect_rules_hold(readings, [Cycle { name: "a", length: a }, Cycle { name: "b", length: b }])
+}
