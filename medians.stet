@@ -1,0 +1,41 @@
+// A rough smoother that wild values can't move, as long as they're a minority in each block.
+import sorted
+import ./curve { Knot, Point }
+
+// Returns a value for each of 0..size, from lines that join the medians of blocks of points. It
+// ignores their weights. A block has at least `block` points, unless there are fewer in all.
+pub fn smooth(points: [Point], size: Size, block: Int) -> List<F64> {
+  require not points.is_empty(), block >= 1
+
+  blocks = max(points.size / block, 1)
+  var knots = List<Knot>(), rest = points
+  for left in reverse 1..=blocks {
+    count = rest.size / left
+    knots.push(middle_of(rest[..count]))
+    rest = rest[count..]
+  }
+
+  curve.through(knots, size)
+}
+
+// Of an even number of values it takes the middle one that's nearer to 0, and not the mean of the
+// two. That way even a pair survives one wild value.
+fn middle_of(points: [Point]) -> Knot {
+  require not points.is_empty()
+
+  var values = points.map(point => point.value)
+  low = nth_least(edit values, (points.size - 1) / 2)
+  high = nth_least(edit values, points.size / 2)
+  Knot {
+    at: F64(points[(points.size - 1) / 2].at + points[points.size / 2].at) / 2.0,
+    value: if low.abs() <= high.abs() { low } else { high },
+  }
+}
+
+// Returns the value that sorting would put at index n, and leaves the values in any order.
+pub fn nth_least(edit values: [F64], n: Int) -> F64 {
+  require 0 <= n < values.size
+
+  sorted.select_nth(edit values, n, (a, b) => a < b)
+  values[n]
+}

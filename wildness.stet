@@ -1,0 +1,54 @@
+// Judges how wild each reading is, by comparing its remainder with the usual size of remainders.
+import ./curve { Point }
+import ./medians
+
+// A reading has its full weight up to this many spreads from the fit. Ordinary noise is left alone,
+// or each pass would fit the rest more tightly and find more of it wild.
+const full_weight_within = 3.0
+
+// Beyond this many, it has no weight at all.
+const no_weight_beyond = 6.0
+
+// For normal noise, the median and the upper quartile of its size, in standard deviations.
+const normal_median = 0.6745
+const normal_upper_quartile = 1.1503
+
+// Returns the spread of the remainders around each position, which for normal noise is its standard
+// deviation. At least one remainder has to be present.
+//
+// It's never less than the whole series' spread. It's more where most of a block of readings miss
+// the fit, because then the series is noisier there or the fit is wrong, and ignoring those
+// readings would only make the fit worse.
+pub fn spreads(remainder: [F64?], block: Int) -> List<F64> {
+  var misses = List<Point>()
+  for at, rest in remainder {
+    if rest is some(value) { misses.push(Point { at, value: value.abs() }) }
+  }
+
+  // The median would be 0 for a series that's silent half of the time, such as solar power.
+  var sizes = misses.map(miss => miss.value)
+  overall = medians.nth_least(edit sizes, (misses.size - 1) * 3 / 4) / normal_upper_quartile
+  medians.smooth(misses, remainder.size, block).map(local => max(overall, local / normal_median))
+}
+
+// Returns the weight of a reading with this remainder, from 0 to 1.
+pub fn weight(remainder: F64, spread: F64) -> F64 {
+  miss = remainder.abs()
+  if miss <= full_weight_within * spread { return 1.0 }
+  if miss >= no_weight_beyond * spread { return 0.0 }
+
+  excess = (miss / spread - full_weight_within) / (no_weight_beyond - full_weight_within)
+  (1.0 - excess * excess) * (1.0 - excess * excess)
+}
+
+// Returns the positions, in order, whose remainder is more than `threshold` spreads from 0.
+pub fn unusual(remainder: [F64?], spread: [F64], threshold: F64) -> List<Int> {
+  require spread.size == remainder.size
+
+  var positions = List<Int>()
+  for at, rest in remainder {
+    if rest is some(value) and value.abs() > threshold * spread[at] { positions.push(at) }
+  }
+
+  positions
+}
