@@ -1,7 +1,7 @@
 // What the smoothers have in common: each takes scattered points, works out a few knots, and joins
 // those up into a value for every position.
 
-// A value at a position of a series. Its weight is above 0, and at most 1.
+// A value at a position of a series. Its weight is from 0 to 1.
 pub data Point { at: Size, value: F64, weight: F64 = 1.0 }
 
 // A corner of a curve. It may lie between two positions, or outside the series.

@@ -3,9 +3,12 @@
 import ./curve { Point }
 import ./cycle { Cycle }
 import ./loess
+import ./medians
 import ./season
+import ./wildness
 
-const passes = 12
+const median_passes = 5
+const regression_passes = 12
 
 // With fewer repeats than this, a line through each position of a cycle would fit the noise, so the
 // pattern is only averaged.
@@ -18,21 +21,24 @@ const season_reach = 1
 // The seasons are in the order of the cycles.
 pub data Fit { trend: List<F64>, seasons: List<List<F64>> }
 
-// Fits a trend and a season for each cycle, all of which the readings have to cover twice.
-pub fn find(readings: [F64?], cycles: [Cycle]) -> Fit {
-  zeros = List.filled(readings.size, 0.0)
-  var fit = Fit { trend: zeros, seasons: List.filled(cycles.size, zeros) }
-  weights = readings.map(reading => reading.map(_ => 1.0))
-  for _ in 0..passes {
-    fit.refine(readings, weights, cycles, default_trend_window(cycles))
-  }
+// What is being fitted. The readings have to cover each cycle twice.
+pub data Series { readings: [F64?], cycles: [Cycle], trend_window: Int }
 
+// Fits a trend and a season for each cycle.
+pub fn find(series: Series) -> Fit {
+  zeros = List.filled(series.readings.size, 0.0)
+  var fit = Fit { trend: zeros, seasons: List.filled(series.cycles.size, zeros) }
+
+  // A regression can't be the start. It would smear a huge reading over its neighbors, and then
+  // they would all look wild.
+  for _ in 0..median_passes { fit.refine_by_medians(series) }
+  for _ in 0..regression_passes { fit.refine_by_regression(series, fit.weights(series)) }
   fit
 }
 
 // Two repeats of the longest cycle keep the trend from following a season, and the lower limit
 // keeps it from following the noise when the cycles are very short.
-fn default_trend_window(cycles: [Cycle]) -> Int {
+pub fn default_trend_window(cycles: [Cycle]) -> Int {
   var window = 15
   for c in cycles { window = max(window, 2 * c.length + 1) }
   window
@@ -45,28 +51,104 @@ pub fn Fit.total_at(self, at: Size) -> F64 {
   total
 }
 
-// Makes one pass of local regression.
-fn Fit.refine(edit self, readings: [F64?], weights: [F64?], cycles: [Cycle], trend_window: Int) {
-  observed = readings.count(reading => reading is not none)
-  for index in shortest_first(cycles) {
-    c = cycles[index]
-    shape: loess.Shape = if observed / c.length >= min_repeats_for_line { :line } else { :level }
-    @seasons[index] = season.estimate(
-      @left_for(@seasons[index], readings),
-      weights,
-      c.length,
-      cycles.map(other => other.length).filter(length => length < c.length),
-      (points, size) => loess.smooth(points, size, c.window, shape, season_reach),
-    )
-  }
-
-  points = weighted_points(@left_for(@trend, readings), weights)
-  @trend = loess.smooth(points, readings.size, trend_window, :line, reach: trend_window / 2)
+pub fn Fit.remainder(self, readings: [F64?]) -> List<F64?> {
+  List.filled_by(readings.size, at => readings[at].map(reading => reading - @total_at(at)))
 }
 
-// A week repeats whatever a day does, so the shorter cycle has to get the first turn.
-fn shortest_first(cycles: [Cycle]) -> List<Int> {
-  List.filled_by(cycles.size, index => index).sorted_by(index => cycles[index].length)
+// Returns how far an ordinary reading is from the fit, around each position.
+pub fn Fit.spreads(self, series: Series, remainder: [F64?]) -> List<F64> {
+  scale = 1.0 / series.share_of_noise_left().sqrt()
+  least = @precision()
+  wildness.spreads(remainder, series.trend_window).map(spread => max(spread * scale, least))
+}
+
+// A fit follows some of the noise, most of all in a short series, so remainders understate it. This
+// estimates how much of its variance they keep.
+fn Series.share_of_noise_left(self) -> F64 {
+  observed = F64(@observed())
+  var share = 1.0 - max(loess.own_share(@trend_window), 2.0 / observed)
+  for c in @cycles {
+    share *= 1.0 - max(loess.own_share(c.window), F64(c.length) / observed)
+  }
+
+  max(share, 0.1)
+}
+
+// Returns the size of a miss that could be the fit's own error, from rounding or from stopping
+// after so many passes. Without it, such errors would look wild in a series that has no noise.
+fn Fit.precision(self) -> F64 {
+  var largest = 0.0, mean_step = 0.0, previous = @total_at(0)
+  for at in 0..@trend.size {
+    total = @total_at(at)
+    largest = max(largest, total.abs())
+    mean_step += (total - previous).abs() / F64(@trend.size)
+    previous = total
+  }
+
+  1e-14 * largest + 1e-3 * mean_step
+}
+
+fn Fit.weights(self, series: Series) -> List<F64?> {
+  remainder = @remainder(series.readings)
+  spreads = @spreads(series, remainder)
+  List.filled_by(
+    remainder.size,
+    at => remainder[at].map(rest => wildness.weight(rest, spreads[at])),
+  )
+}
+
+fn Fit.refine_by_medians(edit self, series: Series) {
+  // The trend is corrected and not replaced, since a median is only accurate on level ground.
+  var misses = List<Point>()
+  for at, rest in @remainder(series.readings) {
+    if rest is some(value) { misses.push(Point { at, value }) }
+  }
+
+  // A slope takes two blocks, and outvoting a wild reading takes three readings in each.
+  block = max(min(series.trend_window, misses.size) / 2, 3)
+  correction = medians.smooth_to_ends(misses, @trend.size, block)
+  for at, edit value in @trend { value += correction[at] }
+
+  weights = series.readings.map(reading => reading.map(_ => 1.0))
+  for index in series.shortest_first() {
+    window = series.cycles[index].window
+    @refit_season(index, series, weights, (points, size) => medians.smooth(points, size, window))
+  }
+}
+
+fn Fit.refine_by_regression(edit self, series: Series, weights: [F64?]) {
+  for index in series.shortest_first() {
+    c = series.cycles[index]
+    has_line = series.observed() / c.length >= min_repeats_for_line
+    @refit_season(index, series, weights, (points, size) => {
+      trusted = points.filter(point => point.weight > 0.0)
+
+      // Readings that are all wild still say more about their position than its neighbors do.
+      if trusted.is_empty() { return medians.smooth(points, size, c.window) }
+      loess.smooth(trusted, size, c.window, if has_line { :line } else { :level }, season_reach)
+    })
+  }
+
+  var trusted = List<Point>()
+  for at, value in @left_for(@trend, series.readings) {
+    if weights[at] is some(weight) and weight > 0.0 { trusted.push(Point { at, value, weight }) }
+  }
+
+  reach = min(series.trend_window, @trend.size) / 2
+  @trend = loess.smooth(trusted, @trend.size, series.trend_window, :line, reach)
+}
+
+fn Fit.refit_season(
+  edit self,
+  index: Int,
+  series: Series,
+  weights: [F64?],
+  smooth: fn([Point], Size) -> List<F64>,
+) {
+  length = series.cycles[index].length
+  shorter = series.cycles.map(c => c.length).filter(other => other < length)
+  values = @left_for(@seasons[index], series.readings)
+  @seasons[index] = season.estimate(values, weights, length, shorter, smooth)
 }
 
 // Returns the readings less every component but this one. A missing reading gives a 0, which has
@@ -77,11 +159,9 @@ fn Fit.left_for(self, component: [F64], readings: [F64?]) -> List<F64> {
   })
 }
 
-fn weighted_points(values: [F64], weights: [F64?]) -> List<Point> {
-  var points = List<Point>()
-  for at, value in values {
-    if weights[at] is some(weight) { points.push(Point { at, value, weight }) }
-  }
-
-  points
+// A week repeats whatever a day does, so the shorter cycle has to get the first turn.
+fn Series.shortest_first(self) -> List<Int> {
+  List.filled_by(@cycles.size, index => index).sorted_by(index => @cycles[index].length)
 }
+
+fn Series.observed(self) -> Size { @readings.count(reading => reading is not none) }

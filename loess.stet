@@ -12,8 +12,8 @@ const fits_per_window = 10
 data Line { value: F64, slope: F64 }
 
 // Returns a smooth value for each of 0..size, from fits to `window` points at a time. The points
-// are in order of position. A gap between them is bridged by a straight line. Past either end the
-// last fit is continued for `reach` positions, and then held level.
+// are in order of position, and have some weight. A gap between them is bridged by a straight line.
+// Past either end the last fit is continued for `reach` positions, and then held level.
 pub fn smooth(points: [Point], size: Size, window: Int, shape: Shape, reach: Size) -> List<F64> {
   require not points.is_empty(), window >= 1
 
@@ -43,6 +43,10 @@ pub fn smooth(points: [Point], size: Size, window: Int, shape: Shape, reach: Siz
     while index + 1 < points.size and points[index + 1].at - at <= stride { index += 1 }
   }
 }
+
+// Roughly how much of its own smooth value a point supplies, away from the ends. It's the middle
+// weight of a tricube window, over the sum of them all.
+pub fn own_share(window: Int) -> F64 { 140.0 / 81.0 / (F64(window) + 1.0) }
 
 fn Line.knot(self, origin: Size, offset: F64) -> Knot {
   Knot { at: F64(origin) + offset, value: @value + @slope * offset }

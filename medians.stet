@@ -5,6 +5,21 @@ import ./curve { Knot, Point }
 // Returns a value for each of 0..size, from lines that join the medians of blocks of points. It
 // ignores their weights. A block has at least `block` points, unless there are fewer in all.
 pub fn smooth(points: [Point], size: Size, block: Int) -> List<F64> {
+  curve.through(middles(points, block), size)
+}
+
+// The same, except that the outermost lines go on as far as the points do.
+pub fn smooth_to_ends(points: [Point], size: Size, block: Int) -> List<F64> {
+  knots = middles(points, block)
+  if knots.size == 1 { return curve.through(knots, size) }
+
+  (from, to) = (F64(points[0].at), F64(points[points.size - 1].at))
+  first = Knot { at: from, value: curve.on_line(knots[0], knots[1], from) }
+  last = Knot { at: to, value: curve.on_line(knots[knots.size - 2], knots[knots.size - 1], to) }
+  curve.through([first] + knots + [last], size)
+}
+
+fn middles(points: [Point], block: Int) -> List<Knot> {
   require not points.is_empty(), block >= 1
 
   blocks = max(points.size / block, 1)
@@ -15,7 +30,7 @@ pub fn smooth(points: [Point], size: Size, block: Int) -> List<F64> {
     rest = rest[count..]
   }
 
-  curve.through(knots, size)
+  knots
 }
 
 // Of an even number of values it takes the middle one that's nearer to 0, and not the mean of the

@@ -13,3 +13,9 @@ test "a pair survives a wild value on either side" {
 test "points that are left over join a block, and don't make a small one" {
   expect smooth_all([2.0, 2.0, 2.0, 2.0, 2.0, 2.0, 900.0], 3) == List.filled(7, 2.0)
 }
+
+test "a slope can be followed to the first and last points, and no further" {
+  points = List.filled_by(6, i => Point { at: i + 1, value: F64(i + 1) })
+  expect smooth_to_ends(points, 8, 3).map(value => value.round_to(9))
+    == [1.0, 1.0, 2.0, 3.0, 4.0, 5.0, 6.0, 6.0]
+}

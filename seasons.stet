@@ -4,6 +4,7 @@ pub module
 
 import ./cycle
 import ./fit
+import ./wildness
 
 pub type CycleWindow = cycle.CycleWindow
 
@@ -19,6 +20,10 @@ pub data Split {
   // These are in the order that the cycles were given.
   seasons: List<Season>,
   remainder: List<F64?>,
+  // The usual size of the remainder around each position, as a standard deviation.
+  spread: List<F64>,
+  // The positions, in order, whose remainder is more than five spreads from 0.
+  unusual: List<Int>,
 }
 
 // Why a series can't be split. A problem with a cycle holds that cycle.
@@ -47,11 +52,14 @@ fn describe(c: Cycle) -> Text { "\"{c.name}\" (length {c.length})" }
 pub fn split(readings: [F64?], cycles: [Cycle]) -> Split fails Problem {
   check(readings, cycles)
 
-  found = fit.find(readings, cycles)
-  remainder = List.filled_by(readings.size, at => readings[at].map(y => y - found.total_at(at)))
+  series = fit.Series { readings, cycles, trend_window: fit.default_trend_window(cycles) }
+  found = fit.find(series)
+  remainder = found.remainder(readings)
+  spread = found.spreads(series, remainder)
+  unusual = wildness.unusual(remainder, spread, 5.0)
   seasons =
     List.filled_by(cycles.size, i => Season { name: cycles[i].name, values: found.seasons[i] })
-  Split { trend: found.trend, seasons, remainder }
+  Split { trend: found.trend, seasons, remainder, spread, unusual }
 }
 
 // Returns the pattern of the cycle with this name, or none if there was no such cycle.

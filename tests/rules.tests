@@ -15,6 +15,8 @@ fn expect_rules_hold(readings: [F64?], cycles: [Cycle]) {
   expect parts.trend.size == readings.size and parts.remainder.size == readings.size
   expect parts.seasons.map(season => season.name) == cycles.map(c => c.name)
   expect parts.seasons.all(season => season.values.size == readings.size)
+  expect parts.spread.size == readings.size and parts.spread.all(spread => spread.is_finite())
+  expect parts.unusual.all(at => readings[at] is not none)
 
   for at, reading in readings {
     var terms = parts.seasons.map(season => season.values[at]) + [parts.trend[at]]

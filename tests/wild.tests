@@ -1,0 +1,70 @@
+// Whether wild readings are reported and resisted, and ordinary ones are left alone.
+import random
+import seasons { split }
+import ./samples { daily, day, demand, growth, rms_error, sample, week, worst_error }
+
+test "wild readings are listed and bend nothing, however large they are" {
+  var readings = sample(5 * 168, 1.0, 1, demand)
+  clean = split(readings, [day, week])
+  (wild, size) = ([0, 200, 201, 555, 839], each(15.0, -500.0, 1e9, -1e300))
+  for at in wild { readings[at] = demand(at) + size }
+
+  parts = split(readings, [day, week])
+  expect clean.unusual == [] and parts.unusual == wild
+  expect worst_error(parts.trend, at => clean.trend[at]) < 0.1
+  expect worst_error(parts.seasons[0].values, at => clean.seasons[0].values[at]) < 1.0
+  expect worst_error(parts.seasons[1].values, at => clean.seasons[1].values[at]) < 1.0
+}
+
+test "a tenth of the readings can be wild, and another tenth missing" {
+  var readings = sample(40 * 24, 1.0, 2, hour => growth(hour) + daily(hour))
+  var rng = random.new(2), wild = List<Int>()
+  for at, edit reading in readings {
+    match rng.below(10) {
+      0 => reading = none
+      1 => {
+        reading = 9999.0
+        wild.push(at)
+      }
+      else => {}
+    }
+  }
+
+  parts = split(readings, [day])
+  expect parts.unusual == wild
+  expect rms_error(parts.trend, growth) < 0.3
+}
+
+test "a day's outage is unusual, and isn't a dip in the trend" {
+  var readings = sample(5 * 168, 1.0, 3, demand)
+  for at in 400..424 { readings[at] = 0.0 }
+  parts = split(readings, [day, week])
+  expect parts.unusual == List.filled_by(24, i => 400 + i)
+  expect worst_error(parts.trend, growth) < 0.5
+}
+
+test "a steep trend makes nothing unusual, even at the ends" {
+  var readings = sample(4 * 168, 1.0, 4, hour => demand(hour) + 100.0 * F64(hour))
+  for at in 5..readings.size by 11 { readings[at] = none }
+  expect split(readings, [day, week]).unusual == []
+}
+
+test "without noise, only a real departure is unusual" {
+  (level, swing) = (each(0.0, 0.1, 1e12), each(0.0, 1.0))
+  var readings = sample(each(3, 10) * 24, 0.0, 0, hour => level + swing * (F64(hour) + daily(hour)))
+  expect split(readings, [day]).unusual == []
+
+  readings[30] = readings[30].map(reading => reading + 1.0)
+  expect split(readings, [day]).unusual == [30]
+}
+
+fn step(hour: Int) -> F64 {
+  if hour < 500 { 0.0 } else { 100.0 }
+}
+
+test "a lasting step goes into the trend, and only readings near it are unusual" {
+  parts = split(sample(1000, 1.0, 5, hour => step(hour) + daily(hour)), [day])
+  expect parts.unusual.all(at => (at - 500).abs() <= 48)
+  expect worst_error(parts.trend[..450], _ => 0.0) < 1.5
+  expect worst_error(parts.trend[550..], _ => 100.0) < 1.5
+}
