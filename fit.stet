@@ -59,7 +59,8 @@ pub fn Fit.remainder(self, readings: [F64?]) -> List<F64?> {
 pub fn Fit.spreads(self, series: Series, remainder: [F64?]) -> List<F64> {
   scale = 1.0 / series.share_of_noise_left().sqrt()
   least = @precision()
-  wildness.spreads(remainder, series.trend_window).map(spread => max(spread * scale, least))
+  spreads = wildness.spreads(remainder, series.trend_window, series.lengths())
+  spreads.map(spread => max(spread * scale, least))
 }
 
 // A fit follows some of the noise, most of all in a short series, so remainders understate it. This
@@ -112,7 +113,12 @@ fn Fit.refine_by_medians(edit self, series: Series) {
   weights = series.readings.map(reading => reading.map(_ => 1.0))
   for index in series.shortest_first() {
     window = series.cycles[index].window
-    @refit_season(index, series, weights, (points, size) => medians.smooth(points, size, window))
+    @refit_season(
+      index,
+      series,
+      weights,
+      (points, size) => medians.smooth_to_ends(points, size, window),
+    )
   }
 }
 
@@ -146,7 +152,7 @@ fn Fit.refit_season(
   smooth: fn([Point], Size) -> List<F64>,
 ) {
   length = series.cycles[index].length
-  shorter = series.cycles.map(c => c.length).filter(other => other < length)
+  shorter = series.lengths().filter(other => other < length)
   values = @left_for(@seasons[index], series.readings)
   @seasons[index] = season.estimate(values, weights, length, shorter, smooth)
 }
@@ -165,3 +171,5 @@ fn Series.shortest_first(self) -> List<Int> {
 }
 
 fn Series.observed(self) -> Size { @readings.count(reading => reading is not none) }
+
+fn Series.lengths(self) -> List<Int> { @cycles.map(c => c.length) }

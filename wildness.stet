@@ -13,13 +13,16 @@ const no_weight_beyond = 6.0
 const normal_median = 0.6745
 const normal_upper_quartile = 1.1503
 
+// A median of fewer remainders than this says too little to set a spread by.
+const min_group = 5
+
 // Returns the spread of the remainders around each position, which for normal noise is its standard
 // deviation. At least one remainder has to be present.
 //
-// It's never less than the whole series' spread. It's more where most of a block of readings miss
-// the fit, because then the series is noisier there or the fit is wrong, and ignoring those
-// readings would only make the fit worse.
-pub fn spreads(remainder: [F64?], block: Int) -> List<F64> {
+// It's never less than the whole series' spread. It's more where most readings miss the fit, in a
+// block of neighbors or at one position of a cycle with one of these lengths. The series is noisier
+// there or the fit is wrong, and ignoring those readings would only make the fit worse.
+pub fn spreads(remainder: [F64?], block: Int, lengths: [Int]) -> List<F64> {
   var misses = List<Point>()
   for at, rest in remainder {
     if rest is some(value) { misses.push(Point { at, value: value.abs() }) }
@@ -28,7 +31,36 @@ pub fn spreads(remainder: [F64?], block: Int) -> List<F64> {
   // The median would be 0 for a series that's silent half of the time, such as solar power.
   var sizes = misses.map(miss => miss.value)
   overall = medians.nth_least(edit sizes, (misses.size - 1) * 3 / 4) / normal_upper_quartile
-  medians.smooth(misses, remainder.size, block).map(local => max(overall, local / normal_median))
+
+  var spread = medians.smooth(misses, remainder.size, block)
+  for edit local in spread {
+    local = max(overall, spread_of_group(local, min(block, misses.size)))
+  }
+
+  for length in lengths { widen_by_position(edit spread, remainder, length) }
+  spread
+}
+
+fn widen_by_position(edit spread: [F64], remainder: [F64?], length: Int) {
+  require spread.size == remainder.size, length >= 1
+
+  var sizes = List<F64>()
+  for position in 0..length {
+    sizes.clear()
+    for at in position..remainder.size by length {
+      if remainder[at] is some(value) { sizes.push(value.abs()) }
+    }
+
+    if sizes.size < min_group { continue }
+    least = spread_of_group(medians.nth_least(edit sizes, (sizes.size - 1) / 2), sizes.size)
+    for at in position..spread.size by length { spread[at] = max(spread[at], least) }
+  }
+}
+
+// Returns the spread that a group of remainders has, given the median of their sizes. It's low by
+// about one standard error, or small groups would often widen the spread by chance.
+fn spread_of_group(median: F64, count: Int) -> F64 {
+  median / normal_median / (1.0 + 1.0 / F64(count).sqrt())
 }
 
 // Returns the weight of a reading with this remainder, from 0 to 1.

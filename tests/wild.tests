@@ -68,3 +68,23 @@ test "a lasting step goes into the trend, and only readings near it are unusual"
   expect worst_error(parts.trend[..450], _ => 0.0) < 1.5
   expect worst_error(parts.trend[550..], _ => 100.0) < 1.5
 }
+
+fn nightly_job(hour: Int) -> F64 {
+  if hour % 24 == 3 { 1000.0 + F64(hour) } else { 0.0 }
+}
+
+test "a spike that comes every day and grows is part of the season" {
+  parts = split(sample(1000, each(0.0, 0.1, 1.0), 6, nightly_job), [day])
+  expect parts.unusual == []
+  expect rms_error(List.filled_by(1000, at => parts.expected_at(at)), nightly_job) < 1.0
+}
+
+test "a series that's silent at night isn't unusual by day" {
+  var readings = sample(30 * 24, 5.0, 7, _ => 100.0)
+  for at, edit reading in readings {
+    if at % 24 >= 5 { reading = 0.0 }
+  }
+
+  readings[240] = 200.0
+  expect split(readings, [day]).unusual == [240]
+}
