@@ -57,22 +57,25 @@ pub fn Fit.remainder(self, readings: [F64?]) -> List<F64?> {
 
 // Returns how far an ordinary reading is from the fit, around each position.
 pub fn Fit.spreads(self, series: Series, remainder: [F64?]) -> List<F64> {
-  scale = 1.0 / series.share_of_noise_left().sqrt()
+  scale = series.allowance()
   least = @precision()
   spreads = wildness.spreads(remainder, series.trend_window, series.lengths())
   spreads.map(spread => max(spread * scale, least))
 }
 
-// A fit follows some of the noise, most of all in a short series, so remainders understate it. This
-// estimates how much of its variance they keep.
-fn Series.share_of_noise_left(self) -> F64 {
+// Returns the factor by which the remainders may understate the noise.
+fn Series.allowance(self) -> F64 {
+  // A fit follows some of the noise, so the remainders keep only a share of its variance.
   observed = F64(@observed())
   var share = 1.0 - max(loess.own_share(@trend_window), 2.0 / observed)
   for c in @cycles {
     share *= 1.0 - max(loess.own_share(c.window), F64(c.length) / observed)
   }
 
-  max(share, 0.1)
+  share = max(share, 0.1)
+
+  // A handful of remainders can also be small by luck. The 5 was chosen by simulation.
+  (1.0 + 5.0 / (observed * share)) / share.sqrt()
 }
 
 // Returns the size of a miss that could be the fit's own error, from rounding or from stopping

@@ -30,7 +30,7 @@ pub fn spreads(remainder: [F64?], block: Int, lengths: [Int]) -> List<F64> {
 
   // The median would be 0 for a series that's silent half of the time, such as solar power.
   var sizes = misses.map(miss => miss.value)
-  overall = medians.nth_least(edit sizes, (misses.size - 1) * 3 / 4) / normal_upper_quartile
+  overall = medians.nth_least(edit sizes, misses.size * 3 / 4) / normal_upper_quartile
 
   var spread = medians.smooth(misses, remainder.size, block)
   for edit local in spread {

@@ -1,6 +1,6 @@
 // Whether wild readings are reported and resisted, and ordinary ones are left alone.
 import random
-import seasons { split }
+import seasons { Cycle, split }
 import ./samples { daily, day, demand, growth, rms_error, sample, week, worst_error }
 
 test "wild readings are listed and bend nothing, however large they are" {
@@ -87,4 +87,16 @@ test "a series that's silent at night isn't unusual by day" {
 
   readings[240] = 200.0
   expect split(readings, [day]).unusual == [240]
+}
+
+test "plain noise is seldom unusual, even in a very short series" {
+  (length, repeats) = each((4, 2), (7, 2), (7, 3), (12, 2), (12, 10))
+  cycles = [Cycle { name: "cycle", length }]
+  var alarms = 0
+  for seed in 0..100 {
+    readings = sample(length * repeats, 1.0, seed, at => F64(2 * at + 20 * (at % length % 3)))
+    alarms += split(readings, cycles).unusual.size
+  }
+
+  expect alarms <= 5
 }
