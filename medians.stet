@@ -33,18 +33,22 @@ fn middles(points: [Point], block: Int) -> List<Knot> {
   knots
 }
 
-// Of an even number of values it takes the middle one that's nearer to 0, and not the mean of the
-// two. That way even a pair survives one wild value.
 fn middle_of(points: [Point]) -> Knot {
   require not points.is_empty()
 
   var values = points.map(point => point.value)
-  low = nth_least(edit values, (points.size - 1) / 2)
-  high = nth_least(edit values, points.size / 2)
-  Knot {
-    at: F64(points[(points.size - 1) / 2].at + points[points.size / 2].at) / 2.0,
-    value: if low.abs() <= high.abs() { low } else { high },
-  }
+  at = F64(points[(points.size - 1) / 2].at + points[points.size / 2].at) / 2.0
+  Knot { at, value: median(edit values) }
+}
+
+// Of an even number of values it takes the middle one that's nearer to 0, and not the mean of the
+// two. That way even a pair survives one wild value. It leaves the values in any order.
+pub fn median(edit values: [F64]) -> F64 {
+  require not values.is_empty()
+
+  low = nth_least(edit values, (values.size - 1) / 2)
+  high = nth_least(edit values, values.size / 2)
+  if low.abs() <= high.abs() { low } else { high }
 }
 
 // Returns the value that sorting would put at index n, and leaves the values in any order.

@@ -1,5 +1,9 @@
 // Estimates one season, by smoothing each position of its cycle across the repeats.
 import ./curve { Knot, Point }
+import ./medians
+
+// With no more readings than this at a position, it's likely enough that half of them are wild.
+const few_readings = 4
 
 // Returns the seasonal pattern in a series. Where the weight is none, the reading is missing. The
 // pattern leaves out whatever belongs to the trend, or to a cycle with one of the shorter lengths.
@@ -37,13 +41,36 @@ pub fn estimate(
 
     if points.is_empty() { continue }
     is_seen[position] = true
-    for repeat, value in smooth(points, repeats) { pattern[repeat * length + position] = value }
+
+    // A median settles a tie in favor of 0, so the points are measured from their surroundings.
+    base = if points.size <= few_readings {
+      level_around(position, values, weights, length)
+    } else {
+      0.0
+    }
+
+    for edit point in points { point.value -= base }
+    for repeat, value in smooth(points, repeats) {
+      pattern[repeat * length + position] = base + value
+    }
   }
 
   if is_seen.has(false) { pattern = with_unseen_filled(pattern, is_seen) }
 
   for foreign in foreign_lengths { pattern = without_repeats_of(foreign, pattern, length) }
   copy pattern[length..length + values.size]
+}
+
+// Returns the median of the readings at a position of the cycle, and of those just beside them.
+fn level_around(position: Size, values: [F64], weights: [F64?], length: Size) -> F64 {
+  var nearby = List<F64>()
+  for middle in position..values.size by length {
+    for at in max(middle - 1, 0)..min(middle + 2, values.size) {
+      if weights[at] is not none { nearby.push(values[at]) }
+    }
+  }
+
+  medians.median(edit nearby)
 }
 
 // Draws a straight line over the positions of the cycle that never have a reading.

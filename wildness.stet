@@ -52,7 +52,7 @@ fn widen_by_position(edit spread: [F64], remainder: [F64?], length: Int) {
     }
 
     if sizes.size < min_group { continue }
-    least = spread_of_group(medians.nth_least(edit sizes, (sizes.size - 1) / 2), sizes.size)
+    least = spread_of_group(medians.median(edit sizes), sizes.size)
     for at in position..spread.size by length { spread[at] = max(spread[at], least) }
   }
 }

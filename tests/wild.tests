@@ -100,3 +100,10 @@ test "plain noise is seldom unusual, even in a very short series" {
 
   expect alarms <= 5
 }
+
+test "with only two repeats, the reading that's unlike its neighbors is the one blamed" {
+  var readings = sample(2 * 168, 1.0, 8, demand)
+  at = each(50, 140, 218, 308)
+  readings[at] = demand(at) + each(-15.0, 15.0, 1e9)
+  expect split(readings, [day, week]).unusual == [at]
+}
