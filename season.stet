@@ -7,6 +7,7 @@ const few_readings = 4
 
 // Returns the seasonal pattern in a series. Where the weight is none, the reading is missing. The
 // pattern leaves out whatever belongs to the trend, or to a cycle with one of the shorter lengths.
+// Some position of the cycle has to have two readings.
 //
 // `smooth` is given the points at one position of the cycle, numbered by repeat, and returns a
 // value for each of so many repeats.
@@ -24,11 +25,11 @@ pub fn estimate(
   var foreign_lengths: List<Int> = [1]
   for other in shorter { foreign_lengths.push_unique(length.gcd(other)) }
 
-  // Removing each of those uses up a repeat at both ends. One more gives an unseen position in the
+  // Removing each of those uses up a repeat at both ends. One more gives an unknown position in the
   // outermost a neighbor on both sides.
   margin = foreign_lengths.size + 1
   repeats = values.size.ceil_div(length) + 2 * margin
-  var pattern = List.filled(repeats * length, 0.0), is_seen = List.filled(length, false)
+  var pattern = List.filled(repeats * length, 0.0), counts = List.filled(length, 0)
   var points = List<Point>()
   for position in 0..length {
     points.clear()
@@ -39,8 +40,8 @@ pub fn estimate(
       }
     }
 
+    counts[position] = points.size
     if points.is_empty() { continue }
-    is_seen[position] = true
 
     // A median settles a tie in favor of 0, so the points are measured from their surroundings.
     base = if points.size <= few_readings {
@@ -55,8 +56,8 @@ pub fn estimate(
     }
   }
 
-  if is_seen.has(false) { pattern = with_unseen_filled(pattern, is_seen) }
-
+  is_known = known_positions(pattern, counts)
+  if is_known.has(false) { pattern = with_unknown_filled(pattern, is_known) }
   for foreign in foreign_lengths { pattern = without_repeats_of(foreign, pattern, length) }
   copy pattern[length..length + values.size]
 }
@@ -73,11 +74,28 @@ fn level_around(position: Size, values: [F64], weights: [F64?], length: Size) ->
   medians.median(edit nearby)
 }
 
-// Draws a straight line over the positions of the cycle that never have a reading.
-fn with_unseen_filled(pattern: [F64], is_seen: [Bool]) -> List<F64> {
+// Says which positions of the cycle can be believed, given how many readings each has. A lone
+// reading can't be outvoted, so it's believed only if it's roughly like the rest of the pattern.
+fn known_positions(pattern: [F64], counts: [Int]) -> List<Bool> {
+  var low = F64.infinity(), high = -F64.infinity()
+  for position, count in counts {
+    if count >= 2 {
+      (low, high) = (min(low, pattern[position]), max(high, pattern[position]))
+    }
+  }
+
+  range = high - low
+  List.filled_by(counts.size, position => {
+    counts[position] >= 2
+      or (counts[position] == 1 and low - range <= pattern[position] <= high + range)
+  })
+}
+
+// Draws a straight line over the positions of the cycle that aren't known.
+fn with_unknown_filled(pattern: [F64], is_known: [Bool]) -> List<F64> {
   var knots = List<Knot>()
   for at, value in pattern {
-    if is_seen[at % is_seen.size] { knots.push(Knot { at: F64(at), value }) }
+    if is_known[at % is_known.size] { knots.push(Knot { at: F64(at), value }) }
   }
 
   curve.through(knots, pattern.size)

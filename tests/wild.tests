@@ -107,3 +107,22 @@ test "with only two repeats, the reading that's unlike its neighbors is the one 
   readings[at] = demand(at) + each(-15.0, 15.0, 1e9)
   expect split(readings, [day, week]).unusual == [at]
 }
+
+test "a wild reading is caught even if its only match is missing" {
+  var readings = sample(2 * 168, 1.0, 9, demand)
+  readings[50] = none
+  expect split(readings, [day, week]).unusual == []
+
+  readings[218] = each(0.0, 9999.0)
+  parts = split(readings, [day, week])
+  expect parts.unusual == [218]
+  expect parts.expected_at(50).is_near(demand(50), 4.0)
+}
+
+test "a lone reading of an uneven pattern is believed" {
+  pattern = [5.0, 9.0, -8.0, 7.0, -6.0, 2.0, -9.0]
+  var readings = sample(14, 0.0, 0, at => 50.0 + pattern[at % 7])
+  readings[2] = none
+  parts = split(readings, [Cycle { name: "week", length: 7 }])
+  expect parts.unusual == [] and parts.expected_at(2).is_near(42.0, 0.01)
+}
