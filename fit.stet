@@ -24,15 +24,15 @@ pub data Fit { trend: List<F64>, seasons: List<List<F64>> }
 // What is being fitted. The readings have to cover each cycle twice.
 pub data Series { readings: [F64?], cycles: [Cycle], trend_window: Int }
 
-// Fits a trend and a season for each cycle.
-pub fn find(series: Series) -> Fit {
+// Fits a trend and a season for each cycle. Returns none if the arithmetic overflows on the way.
+pub fn find(series: Series) -> Fit? {
   zeros = List.filled(series.readings.size, 0.0)
   var fit = Fit { trend: zeros, seasons: List.filled(series.cycles.size, zeros) }
 
   // A regression can't be the start. It would smear a huge reading over its neighbors, and then
   // they would all look wild.
   for _ in 0..median_passes { fit.refine_by_medians(series) }
-  for _ in 0..regression_passes { fit.refine_by_regression(series, fit.weights(series)) }
+  for _ in 0..regression_passes { fit.refine_by_regression(series, try fit.weights(series)) }
   fit
 }
 
@@ -89,12 +89,17 @@ fn Fit.precision(self) -> F64 {
     previous = total
   }
 
-  1e-14 * largest + 1e-3 * mean_step
+  1e-14 * largest + 1e-3 * mean_step + F64.smallest_normal()
 }
 
-fn Fit.weights(self, series: Series) -> List<F64?> {
+// Returns each reading's weight for the next pass, which is full for most of them. Returns none if
+// an overflow has left nothing to judge them by.
+fn Fit.weights(self, series: Series) -> List<F64?>? {
   remainder = @remainder(series.readings)
+  if remainder.any(rest => rest is some(value) and not value.is_finite()) { return none }
   spreads = @spreads(series, remainder)
+  if spreads.any(spread => not spread.is_finite()) { return none }
+
   List.filled_by(
     remainder.size,
     at => remainder[at].map(rest => wildness.weight(rest, spreads[at])),

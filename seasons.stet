@@ -33,6 +33,7 @@ pub type Problem =
   | cycle_repeated(Cycle)
   | not_covered_twice(Cycle)
   | not_finite(Int)
+  | too_large
 
 Problem is Shown {
   fn text(self) -> Text {
@@ -42,6 +43,7 @@ Problem is Shown {
       :cycle_repeated(c) => "the cycle {describe(c)} has the name or the length of an earlier one"
       :not_covered_twice(c) => "the readings don't cover the cycle {describe(c)} twice"
       :not_finite(at) => "the reading at position {at} isn't finite (a missing one should be none)"
+      :too_large => "the readings are so large that splitting them overflows"
     }
   }
 }
@@ -53,13 +55,22 @@ pub fn split(readings: [F64?], cycles: [Cycle]) -> Split fails Problem {
   check(readings, cycles)
 
   series = fit.Series { readings, cycles, trend_window: fit.default_trend_window(cycles) }
-  found = fit.find(series)
+  found = fit.find(series) else fail :too_large
   remainder = found.remainder(readings)
   spread = found.spreads(series, remainder)
   unusual = wildness.unusual(remainder, spread, 5.0)
   seasons =
     List.filled_by(cycles.size, i => Season { name: cycles[i].name, values: found.seasons[i] })
-  Split { trend: found.trend, seasons, remainder, spread, unusual }
+  parts = Split { trend: found.trend, seasons, remainder, spread, unusual }
+  if not parts.is_finite() { fail :too_large }
+  parts
+}
+
+fn Split.is_finite(self) -> Bool {
+  @trend.all(value => value.is_finite())
+    and @seasons.all(season => season.values.all(value => value.is_finite()))
+    and @remainder.all(rest => rest is not some(value) or value.is_finite())
+    and @spread.all(value => value.is_finite())
 }
 
 // Returns the pattern of the cycle with this name, or none if there was no such cycle.

@@ -8,7 +8,11 @@ fn series_of(values: [F64?]) -> List<F64?> { values + values.reversed() + values
 
 fn expect_rules_hold(readings: [F64?], cycles: [Cycle]) {
   parts = split(readings, cycles) catch problem {
-    expect problem is :not_covered_twice(_) | :cycle_repeated(_)
+    expect problem is :not_covered_twice(_) | :cycle_repeated(_) | :too_large
+    if problem is :too_large {
+      expect readings.any(r => r is some(value) and value.abs() > 1e300)
+    }
+
     return
   }
 
@@ -43,4 +47,28 @@ test "the rules hold with one cycle" (values: List<i16?>, length: Length) {
 test "the rules hold with two cycles" (values: List<i16?>, a: Length, b: Length) {
   readings = series_of(values.map(value => value.map(n => F64(n))))
   expect_rules_hold(readings, [Cycle { name: "a", length: a }, Cycle { name: "b", length: b }])
+}
+
+table Extreme | value: F64 {
+  zero        | 0.0
+  tiniest     | 5e-324
+  one         | 1.0
+  huge        | -1e299
+  largest     | 1.7976931348623157e308
+  smallest    | -1.7976931348623157e308
+}
+
+test "the rules hold with extreme readings" (values: List<Extreme?>, a: Length, b: Length) {
+  readings = series_of(values.map(value => value.map(extreme => extreme.value)))
+  expect_rules_hold(readings, [Cycle { name: "a", length: a }])
+  expect_rules_hold(readings, [Cycle { name: "a", length: a }, Cycle { name: "b", length: b }])
+}
+
+test "readings that overflow are refused, but one such sentinel is only unusual" {
+  cycles = [Cycle { name: "a", length: 4 }]
+  expect split(List.filled(40, some(F64.max_value())), cycles) fails :too_large
+
+  var readings = List.filled(40, some(each(1.0, 5e-324)))
+  readings[7] = F64.max_value()
+  expect split(readings, cycles).unusual == [7]
 }
