@@ -6,9 +6,18 @@ import ./cycle
 import ./fit
 import ./wildness
 
-pub type CycleWindow = cycle.CycleWindow
-
 pub type Cycle = cycle.Cycle
+pub type CycleWindow = cycle.CycleWindow
+pub type Threshold = F64 where it > 0.0
+
+pub data Options {
+  // How many readings are smoothed together for the trend. It has to be more than the longest
+  // cycle's length, and is just over twice that by default. A larger window gives a stiffer trend.
+  trend_window: Int? = none,
+  // How many spreads from the fit a reading has to be to count as unusual. It doesn't change the
+  // fit.
+  threshold: Threshold = 5.0,
+}
 
 // The repeating pattern of one cycle, with a value for each reading.
 pub data Season { name: Text, values: List<F64> }
@@ -22,7 +31,7 @@ pub data Split {
   remainder: List<F64?>,
   // The usual size of the remainder around each position, as a standard deviation.
   spread: List<F64>,
-  // The positions, in order, whose remainder is more than five spreads from 0.
+  // The positions, in order, whose remainder is further from 0 than the threshold times the spread.
   unusual: List<Int>,
 }
 
@@ -32,6 +41,7 @@ pub type Problem =
   | cycle_too_short(Cycle)
   | cycle_repeated(Cycle)
   | not_covered_twice(Cycle)
+  | trend_window_too_short(Cycle)
   | not_finite(Int)
   | too_large
 
@@ -42,6 +52,7 @@ Problem is Shown {
       :cycle_too_short(c) => "the cycle {describe(c)} is shorter than 2 readings"
       :cycle_repeated(c) => "the cycle {describe(c)} has the name or the length of an earlier one"
       :not_covered_twice(c) => "the readings don't cover the cycle {describe(c)} twice"
+      :trend_window_too_short(c) => "the trend's window isn't longer than the cycle {describe(c)}"
       :not_finite(at) => "the reading at position {at} isn't finite (a missing one should be none)"
       :too_large => "the readings are so large that splitting them overflows"
     }
@@ -51,14 +62,16 @@ Problem is Shown {
 fn describe(c: Cycle) -> Text { "\"{c.name}\" (length {c.length})" }
 
 // Splits evenly spaced readings, in which a missing one is none.
-pub fn split(readings: [F64?], cycles: [Cycle]) -> Split fails Problem {
-  check(readings, cycles)
+pub fn split(readings: [F64?], cycles: [Cycle], options: Options = Options {}) -> Split
+    fails Problem {
+  check(readings, cycles, options)
 
-  series = fit.Series { readings, cycles, trend_window: fit.default_trend_window(cycles) }
+  trend_window = options.trend_window else fit.default_trend_window(cycles)
+  series = fit.Series { readings, cycles, trend_window }
   found = fit.find(series) else fail :too_large
   remainder = found.remainder(readings)
   spread = found.spreads(series, remainder)
-  unusual = wildness.unusual(remainder, spread, 5.0)
+  unusual = wildness.unusual(remainder, spread, options.threshold)
   seasons =
     List.filled_by(cycles.size, i => Season { name: cycles[i].name, values: found.seasons[i] })
   parts = Split { trend: found.trend, seasons, remainder, spread, unusual }
@@ -90,7 +103,7 @@ pub fn Split.expected_at(self, at: Int) -> F64 {
 }
 
 // Fails with the first thing that's wrong with the input.
-fn check(readings: [F64?], cycles: [Cycle]) fails Problem {
+fn check(readings: [F64?], cycles: [Cycle], options: Options) fails Problem {
   if cycles.is_empty() { fail :no_cycles }
   for index, c in cycles {
     if c.length < 2 { fail :cycle_too_short(c) }
@@ -101,6 +114,11 @@ fn check(readings: [F64?], cycles: [Cycle]) fails Problem {
     }
 
     if not cycle.is_covered_twice(readings, c.length) { fail :not_covered_twice(c) }
+
+    // The trend would follow this cycle, and take part of its season.
+    if options.trend_window is some(window) and window <= c.length {
+      fail :trend_window_too_short(c)
+    }
   }
 
   if readings.find_where(reading => reading is some(value) and not value.is_finite()) is some(at) {

@@ -32,3 +32,13 @@ test "a reading that isn't finite is refused by position" {
   readings[5] = each(F64.nan(), F64.infinity(), -F64.infinity())
   expect split(readings, [day]) fails :not_finite(5)
 }
+
+test "a trend window that would swallow a season is refused" {
+  options = Options { trend_window: each(168, 25) }
+  expect split(ones(400), [day, week], options) fails :trend_window_too_short(Cycle {
+    name: "week",
+    ..,
+  })
+
+  expect split(ones(400), [day, week], Options { trend_window: 169 }) succeeds
+}

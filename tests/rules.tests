@@ -1,13 +1,13 @@
 // The rules that hold of every series, however odd it is.
-import seasons { Cycle, split }
+import seasons { Cycle, CycleWindow, Options, split }
 
 type Length = Int where 2 <= it <= 6
 
 // Generated lists are short, so each is repeated, with a twist, to make a series.
 fn series_of(values: [F64?]) -> List<F64?> { values + values.reversed() + values }
 
-fn expect_rules_hold(readings: [F64?], cycles: [Cycle]) {
-  parts = split(readings, cycles) catch problem {
+fn expect_rules_hold(readings: [F64?], cycles: [Cycle], options: Options = Options {}) {
+  parts = split(readings, cycles, options) catch problem {
     expect problem is :not_covered_twice(_) | :cycle_repeated(_) | :too_large
     if problem is :too_large {
       expect readings.any(r => r is some(value) and value.abs() > 1e300)
@@ -47,6 +47,18 @@ test "the rules hold with one cycle" (values: List<i16?>, length: Length) {
 test "the rules hold with two cycles" (values: List<i16?>, a: Length, b: Length) {
   readings = series_of(values.map(value => value.map(n => F64(n))))
   expect_rules_hold(readings, [Cycle { name: "a", length: a }, Cycle { name: "b", length: b }])
+}
+
+type TrendWindow = Int where it > 6
+
+test "the rules hold with any windows" (
+  values: List<i16?>,
+  length: Length,
+  window: CycleWindow,
+  trend_window: TrendWindow,
+) {
+  readings = series_of(values.map(value => value.map(n => F64(n))))
+  expect_rules_hold(readings, [Cycle { name: "a", length, window }], Options { trend_window })
 }
 
 table Extreme | value: F64 {
