@@ -12,6 +12,8 @@ pub data Knot { at: F64, value: F64 }
 pub fn through(knots: [Knot], size: Size) -> List<F64> {
   require not knots.is_empty()
 
+  claim result.size == size
+
   var values = List.filled(size, 0.0), next = 0
   for at in 0..size {
     while next < knots.size and knots[next].at <= F64(at) { next += 1 }

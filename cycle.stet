@@ -17,14 +17,42 @@ pub data Cycle {
 pub fn is_covered_twice(readings: [F64?], length: Int) -> Bool {
   require length >= 1
 
+  claim result == (spans_two_repeats(readings, length) and mostly_seen_twice(readings, length))
+
   first = readings.find_where(reading => reading is not none) else return false
   last = readings.find_last_where(reading => reading is not none) else return false
   if (last - first + 1) / 2 < length { return false }
 
   var seen = List.filled(length, 0)
   for at, reading in readings {
+    invariant seen.size == length
+    invariant every position in 0..length {
+      seen[position] == times_seen(readings[..at], length, position)
+    }
+
     if reading is not none { seen[at % length] += 1 }
   }
 
   2 * seen.count(times => times >= 2) > length
+}
+
+// The claims are written in terms of these definitions, which are never compiled.
+
+pub spec fn spans_two_repeats(readings: [F64?], length: Int) -> Bool {
+  any first in 0..readings.size {
+    any last in 0..readings.size {
+      readings[first] is not none and readings[last] is not none and last - first + 1 >= 2 * length
+    }
+  }
+}
+
+pub spec fn mostly_seen_twice(readings: [F64?], length: Int) -> Bool {
+  2 * range_list(0, length).count(position => times_seen(readings, length, position) >= 2) > length
+}
+
+pub spec fn times_seen(readings: [F64?], length: Int, position: Int) -> Int {
+  if readings.is_empty() or length < 1 { return 0 }
+  last = readings.size - 1
+  is_match = readings[last] is not none and last % length == position
+  times_seen(readings[..last], length, position) + if is_match { 1 } else { 0 }
 }

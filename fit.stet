@@ -26,6 +26,8 @@ pub data Series { readings: [F64?], cycles: [Cycle], trend_window: Int }
 
 // Fits a trend and a season for each cycle. Returns none if the arithmetic overflows on the way.
 pub fn find(series: Series) -> Fit? {
+  claim if result is some(found) { found.suits(series) }
+
   zeros = List.filled(series.readings.size, 0.0)
   var fit = Fit { trend: zeros, seasons: List.filled(series.cycles.size, zeros) }
 
@@ -57,6 +59,8 @@ pub fn Fit.remainder(self, readings: [F64?]) -> List<F64?> {
 
 // Returns how far an ordinary reading is from the fit, around each position.
 pub fn Fit.spreads(self, series: Series, remainder: [F64?]) -> List<F64> {
+  claim result.size == remainder.size
+
   scale = series.allowance()
   least = @precision()
   spreads = wildness.spreads(remainder, series.trend_window, series.lengths())
@@ -107,6 +111,8 @@ fn Fit.weights(self, series: Series) -> List<F64?>? {
 }
 
 fn Fit.refine_by_medians(edit self, series: Series) {
+  claim if (old self).suits(series) { @suits(series) }
+
   // The trend is corrected and not replaced, since a median is only accurate on level ground.
   var misses = List<Point>()
   for at, rest in @remainder(series.readings) {
@@ -131,6 +137,8 @@ fn Fit.refine_by_medians(edit self, series: Series) {
 }
 
 fn Fit.refine_by_regression(edit self, series: Series, weights: [F64?]) {
+  claim if (old self).suits(series) { @suits(series) }
+
   for index in series.shortest_first() {
     c = series.cycles[index]
     has_line = series.observed() / c.length >= min_repeats_for_line
@@ -159,6 +167,8 @@ fn Fit.refit_season(
   weights: [F64?],
   smooth: fn([Point], Size) -> List<F64>,
 ) {
+  claim if (old self).suits(series) { @suits(series) }
+
   length = series.cycles[index].length
   shorter = series.lengths().filter(other => other < length)
   values = @left_for(@seasons[index], series.readings)
@@ -181,3 +191,10 @@ fn Series.shortest_first(self) -> List<Int> {
 fn Series.observed(self) -> Size { @readings.count(reading => reading is not none) }
 
 fn Series.lengths(self) -> List<Int> { @cycles.map(c => c.length) }
+
+// Whether there's a season for each cycle, and every component is as long as the readings.
+pub spec fn Fit.suits(self, series: Series) -> Bool {
+  @trend.size == series.readings.size
+    and @seasons.size == series.cycles.size
+    and every values in @seasons { values.size == series.readings.size }
+}

@@ -17,6 +17,8 @@ data Line { value: F64, slope: F64 }
 pub fn smooth(points: [Point], size: Size, window: Int, shape: Shape, reach: Size) -> List<F64> {
   require not points.is_empty(), window >= 1
 
+  claim result.size == size
+
   count = min(window, points.size)
   stride = count / fits_per_window
 

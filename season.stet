@@ -20,6 +20,8 @@ pub fn estimate(
 ) -> List<F64> {
   require weights.size == values.size, 1 <= length <= values.size
 
+  claim result.size == values.size
+
   // What repeats after 1 position is the trend's, and what repeats after a length that divides a
   // shorter cycle too is that cycle's. Otherwise a week and a day could hold opposite errors.
   var foreign_lengths: List<Int> = [1]

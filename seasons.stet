@@ -64,16 +64,61 @@ fn describe(c: Cycle) -> Text { "\"{c.name}\" (length {c.length})" }
 // Splits evenly spaced readings, in which a missing one is none.
 pub fn split(readings: [F64?], cycles: [Cycle], options: Options = Options {}) -> Split
     fails Problem {
+  // Every component is as long as the readings, and there's one season for each cycle.
+  claim if succeeds {
+    result.has_size(readings.size)
+      and result.seasons.size == cycles.size
+      and every i, c in cycles { result.seasons[i].name == c.name }
+  }
+
+  // The remainder is what the other components leave of a reading, and is none only without one.
+  claim if succeeds {
+    every at, reading in readings {
+      identical(
+        result.remainder[at],
+        reading.map(value => value - sum_at(result.trend, result.seasons, at)),
+      )
+    }
+  }
+
+  claim if succeeds { result.has_only_finite_numbers() }
+
+  // A missing reading is never unusual.
+  claim if succeeds {
+    every at in result.unusual { 0 <= at < readings.size and readings[at] is not none }
+  }
+
+  claim if succeeds {
+    every at, rest in result.remainder {
+      result.unusual.has(at)
+        == (rest is some(value) and value.abs() > options.threshold * result.spread[at])
+    }
+  }
+
+  // No cycle is accepted unless it's covered twice, and the one that's named really isn't.
+  claim if succeeds {
+    every c in cycles { is_covered(readings, c) }
+  }
+
+  claim if fails :not_covered_twice(c) { cycles.has(c) and not is_covered(readings, c) }
+
+  // Input that's sound is accepted, unless it overflows.
+  claim (succeeds or fails :too_large) == is_sound(readings, cycles, options)
+
   check(readings, cycles, options)
 
   trend_window = options.trend_window else fit.default_trend_window(cycles)
   series = fit.Series { readings, cycles, trend_window }
   found = fit.find(series) else fail :too_large
-  remainder = found.remainder(readings)
-  spread = found.spreads(series, remainder)
-  unusual = wildness.unusual(remainder, spread, options.threshold)
   seasons =
     List.filled_by(cycles.size, i => Season { name: cycles[i].name, values: found.seasons[i] })
+  remainder = List.filled_by(
+    readings.size,
+    at => readings[at].map(value => value - total(found.trend, seasons, at)),
+  )
+  spread = found.spreads(series, remainder)
+  unusual = wildness.unusual(remainder, spread, options.threshold)
+
   parts = Split { trend: found.trend, seasons, remainder, spread, unusual }
   if not parts.is_finite() { fail :too_large }
   parts
@@ -97,9 +142,22 @@ pub fn Split.season(self, name: Str) -> [F64]? {
 pub fn Split.expected_at(self, at: Int) -> F64 {
   require 0 <= at < @trend.size
 
-  var total = @trend[at]
-  for season in @seasons { total += season.values[at] }
-  total
+  claim identical(result, sum_at(@trend, @seasons, at))
+
+  total(@trend, @seasons, at)
+}
+
+fn total(trend: [F64], seasons: [Season], at: Int) -> F64 {
+  claim identical(result, sum_at(trend, seasons, at))
+
+  var sum = trend[at]
+  for index, season in seasons {
+    invariant identical(sum, sum_at(trend, seasons[..index], at))
+
+    sum += season.values[at]
+  }
+
+  sum
 }
 
 // Fails with the first thing that's wrong with the input.
@@ -124,4 +182,46 @@ fn check(readings: [F64?], cycles: [Cycle], options: Options) fails Problem {
   if readings.find_where(reading => reading is some(value) and not value.is_finite()) is some(at) {
     fail :not_finite(at)
   }
+}
+
+spec fn is_covered(readings: [F64?], c: Cycle) -> Bool {
+  cycle.spans_two_repeats(readings, c.length) and cycle.mostly_seen_twice(readings, c.length)
+}
+
+spec fn Split.has_size(self, size: Int) -> Bool {
+  @trend.size == size
+    and @remainder.size == size
+    and @spread.size == size
+    and every season in @seasons { season.values.size == size }
+}
+
+spec fn Split.has_only_finite_numbers(self) -> Bool {
+  (every value in @trend { value.is_finite() })
+    and (every season in @seasons {
+      every value in season.values { value.is_finite() }
+    })
+    and (every rest in @remainder {
+      if rest is some(value) { value.is_finite() }
+    })
+    and every value in @spread { value.is_finite() }
+}
+
+spec fn is_sound(readings: [F64?], cycles: [Cycle], options: Options) -> Bool {
+  cycles.size >= 1
+    and (every c in cycles { c.length >= 2 and is_covered(readings, c) })
+    and (every i, a in cycles {
+      every b in cycles[..i] { a.name != b.name and a.length != b.length }
+    })
+    and (every c in cycles {
+      if options.trend_window is some(window) { window > c.length }
+    })
+    and every reading in readings {
+      if reading is some(value) { value.is_finite() }
+    }
+}
+
+// The trend plus each season in turn, at one position.
+spec fn sum_at(trend: [F64], seasons: [Season], at: Int) -> F64 {
+  last = seasons.last() else return trend.get(at) else 0.0
+  sum_at(trend, seasons[..seasons.size - 1], at) + (last.values.get(at) else 0.0)
 }

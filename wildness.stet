@@ -23,6 +23,8 @@ const min_group = 5
 // block of neighbors or at one position of a cycle with one of these lengths. The series is noisier
 // there or the fit is wrong, and ignoring those readings would only make the fit worse.
 pub fn spreads(remainder: [F64?], block: Int, lengths: [Int]) -> List<F64> {
+  claim result.size == remainder.size
+
   var misses = List<Point>()
   for at, rest in remainder {
     if rest is some(value) { misses.push(Point { at, value: value.abs() }) }
@@ -76,6 +78,11 @@ pub fn weight(remainder: F64, spread: F64) -> F64 {
 // Returns the positions, in order, whose remainder is more than `threshold` spreads from 0.
 pub fn unusual(remainder: [F64?], spread: [F64], threshold: F64) -> List<Int> {
   require spread.size == remainder.size
+
+  claim every at in result { 0 <= at < remainder.size and remainder[at] is not none }
+  claim every at, rest in remainder {
+    result.has(at) == (rest is some(value) and value.abs() > threshold * spread[at])
+  }
 
   var positions = List<Int>()
   for at, rest in remainder {

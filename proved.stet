@@ -1,0 +1,38 @@
+// This file is only here for its proof. The package's users can't import it.
+import ./seasons { Cycle, Options }
+
+// Splits a series, and adds its components back together at one position. It returns the trend plus
+// the seasons there, and then that plus the remainder.
+pub fn add_back(readings: [F64?], cycles: [Cycle], options: Options, at: Size) -> (F64, F64)? {
+  require at < readings.size
+
+  claim if succeeds { (result is none) == (readings[at] is none) }
+
+  // The prover only follows rounding in numbers of this size. Larger ones are tested.
+  claim if succeeds and result is some((expected, sum)) and readings[at] is some(reading) {
+    if reading.abs() <= 1e50 and expected.abs() <= 1e50 {
+      (sum - reading).abs() <= 1e-15 * (reading.abs() + expected.abs()) + 1e-50
+    }
+  }
+
+  parts = seasons.split(readings, cycles, options)
+  expected = parts.expected_at(at)
+  remainder = try parts.remainder[at]
+  reading = try readings[at]
+  prove identical(remainder, reading - expected)
+  proof if reading.abs() <= 1e50 and expected.abs() <= 1e50 {
+    difference_adds_back(reading, expected)
+  }
+
+  (expected, expected + remainder)
+}
+
+proof fn difference_adds_back(a: F64, b: F64) {
+  require a.abs() <= 1e50, b.abs() <= 1e50
+
+  claim (b + (a - b) - a).abs() <= 1e-15 * (a.abs() + b.abs()) + 1e-50 by {
+    cases a >= 0.0
+    cases b >= 0.0
+    cases a - b >= 0.0
+  }
+}
