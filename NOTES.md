@@ -15,5 +15,21 @@
 2. They add back to each reading that I gave, within rounding.
 3. A cycle that my data doesn't cover twice is refused, and the refusal names it.
 4. A missing reading is never called unusual.
-5. A wild reading is reported, and doesn't bend the trend or the seasons, however large it is.
+5. A wild reading among sound ones is reported, and doesn't bend the trend or the seasons, however
+   large it is.
 6. I never get a NaN or an infinity back.
+
+## Other rules
+- A cycle's length is a whole number of readings.
+- A season averages about 0 over a repeat. What two cycles could both repeat goes to the shorter, so
+  a week's season has no daily pattern in it.
+- A pattern can grow or shrink steadily once there are six repeats' worth of observed readings. With
+  fewer it's only averaged, and such a change stays in the remainder.
+- Across a gap the trend is a straight line. Before the first reading and after the last it keeps
+  its slope for half a window, and is then level.
+- A position of a cycle that never has a reading gets a value between its neighbors'. So does one
+  whose only reading is far outside the rest of the pattern, and that reading is judged against it.
+- The spread is wider in a stretch, or at a position of a cycle, where most readings are noisier. It
+  errs on the wide side in a very short series.
+- In a series with no noise, the spread is still about a thousandth of the usual step between
+  readings, and never less than rounding error.
