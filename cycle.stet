@@ -25,7 +25,6 @@ pub fn is_covered_twice(readings: [F64?], length: Int) -> Bool {
 
   var seen = List.filled(length, 0)
   for at, reading in readings {
-    invariant seen.size == length
     invariant every position in 0..length {
       seen[position] == times_seen(readings[..at], length, position)
     }

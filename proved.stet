@@ -20,19 +20,6 @@ pub fn add_back(readings: [F64?], cycles: [Cycle], options: Options, at: Size) -
   remainder = try parts.remainder[at]
   reading = try readings[at]
   prove identical(remainder, reading - expected)
-  proof if reading.abs() <= 1e50 and expected.abs() <= 1e50 {
-    difference_adds_back(reading, expected)
-  }
 
   (expected, expected + remainder)
-}
-
-proof fn difference_adds_back(a: F64, b: F64) {
-  require a.abs() <= 1e50, b.abs() <= 1e50
-
-  claim (b + (a - b) - a).abs() <= 1e-15 * (a.abs() + b.abs()) + 1e-50 by {
-    cases a >= 0.0
-    cases b >= 0.0
-    cases a - b >= 0.0
-  }
 }

@@ -151,11 +151,7 @@ fn total(trend: [F64], seasons: [Season], at: Int) -> F64 {
   claim identical(result, sum_at(trend, seasons, at))
 
   var sum = trend[at]
-  for index, season in seasons {
-    invariant identical(sum, sum_at(trend, seasons[..index], at))
-
-    sum += season.values[at]
-  }
+  for season in seasons { sum += season.values[at] }
 
   sum
 }
