@@ -120,7 +120,7 @@ fn Fit.refine_by_medians(edit self, series: Series) {
   }
 
   // A slope takes two blocks, and outvoting a wild reading takes three readings in each.
-  block = max(min(series.trend_window, misses.size) / 2, 3)
+  block = max(min(series.trend_window, misses.size / 2), 3)
   correction = medians.smooth_to_ends(misses, @trend.size, block)
   for at, edit value in @trend { value += correction[at] }
 

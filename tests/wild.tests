@@ -126,3 +126,12 @@ test "a lone reading of an uneven pattern is believed" {
   parts = split(readings, [Cycle { name: "week", length: 7 }])
   expect parts.unusual == [] and parts.expected_at(2).is_near(42.0, 0.01)
 }
+
+test "a run of sentinels is resisted wherever it starts, if it's under half a trend window" {
+  var readings = sample(20 * 24, 1.0, 10, hour => growth(hour) + daily(hour))
+  start = 200 + 7 * each(0..8)
+  for at in start..start + 20 { readings[at] = 9999.0 }
+  parts = split(readings, [day])
+  expect parts.unusual == List.filled_by(20, i => start + i)
+  expect worst_error(parts.trend, growth) < 1.5
+}
