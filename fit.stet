@@ -33,7 +33,16 @@ pub fn find(series: Series) -> Fit? {
 
   // A regression can't be the start. It would smear a huge reading over its neighbors, and then
   // they would all look wild.
-  for _ in 0..median_passes { fit.refine_by_medians(series) }
+  for pass in 0..median_passes {
+    if pass == 0 and series.has_nested_cycles() {
+      fit.trend = series.straight_trend()
+    } else {
+      fit.refine_trend_by_medians(series)
+    }
+
+    fit.refine_seasons_by_medians(series)
+  }
+
   for _ in 0..regression_passes { fit.refine_by_regression(series, try fit.weights(series)) }
   fit
 }
@@ -110,7 +119,35 @@ fn Fit.weights(self, series: Series) -> List<F64?>? {
   )
 }
 
-fn Fit.refine_by_medians(edit self, series: Series) {
+// Returns a straight line through the readings. The medians of blocks would take part of a pattern
+// for a slope, and in a short series the misses from that would hide a wild reading. So the slope
+// comes from pairs of readings at one position of the longest cycle, between which the patterns
+// cancel if the cycles are nested.
+fn Series.straight_trend(self) -> List<F64> {
+  claim result.size == @readings.size
+
+  length = @longest()
+  var slopes = List<F64>(), latest = List<Point?>.filled(length, none)
+  for at, reading in @readings {
+    value = reading else continue
+    if latest[at % length] is some(earlier) {
+      slopes.push((value - earlier.value) / F64(at - earlier.at))
+    }
+
+    latest[at % length] = Point { at, value }
+  }
+
+  slope = medians.median(edit slopes)
+  var levels = List<F64>()
+  for at, reading in @readings {
+    if reading is some(value) { levels.push(value - slope * F64(at)) }
+  }
+
+  level = medians.median(edit levels)
+  List.filled_by(@readings.size, at => level + slope * F64(at))
+}
+
+fn Fit.refine_trend_by_medians(edit self, series: Series) {
   claim if (old self).suits(series) { @suits(series) }
 
   // The trend is corrected and not replaced, since a median is only accurate on level ground.
@@ -123,6 +160,10 @@ fn Fit.refine_by_medians(edit self, series: Series) {
   block = max(min(series.trend_window, misses.size / 2), 3)
   correction = medians.smooth_to_ends(misses, @trend.size, block)
   for at, edit value in @trend { value += correction[at] }
+}
+
+fn Fit.refine_seasons_by_medians(edit self, series: Series) {
+  claim if (old self).suits(series) { @suits(series) }
 
   weights = series.readings.map(reading => reading.map(_ => 1.0))
   for index in series.shortest_first() {
@@ -187,6 +228,11 @@ fn Fit.left_for(self, component: [F64], readings: [F64?]) -> List<F64> {
 fn Series.shortest_first(self) -> List<Int> {
   List.filled_by(@cycles.size, index => index).sorted_by(index => @cycles[index].length)
 }
+
+// Whether each cycle fits a whole number of times into the longest.
+fn Series.has_nested_cycles(self) -> Bool { @cycles.all(c => @longest() % c.length == 0) }
+
+fn Series.longest(self) -> Int { @lengths().max() else panic("there's at least one cycle") }
 
 fn Series.observed(self) -> Size { @readings.count(reading => reading is not none) }
 

@@ -135,3 +135,24 @@ test "a run of sentinels is resisted wherever it starts, if it's under half a tr
   expect parts.unusual == List.filled_by(20, i => start + i)
   expect worst_error(parts.trend, growth) < 1.5
 }
+
+// The rough start once took part of these patterns for a slope, which hid the wild reading.
+test "a wild reading is caught anywhere in a short quarterly, daily or monthly series" {
+  (pattern, size) = each(
+    ([13.0, -16.0, -3.0, 16.0][..], 8),
+    ([10.0, 11.0, -9.0, 14.0][..], 9),
+    ([-7.0, -10.0, -6.0, 10.0, -16.0, 17.0, 17.0][..], 15),
+    ([1.0, 7.0, -2.0, -2.0, 18.0, 12.0, -13.0, 14.0, 16.0, 21.0, 20.0, -6.0][..], 25),
+  )
+  mean = pattern.sum() / F64(pattern.size)
+  sound = sample(size, 0.0, 0, at => 100.0 + 1.25 * F64(at) + pattern[at % pattern.size] - mean)
+  miss = each(-300.0, 300.0)
+  for wild in 0..size {
+    var readings = copy sound
+    readings[wild] = sound[wild].map(reading => reading + miss)
+    parts = split(readings, [Cycle { name: "cycle", length: pattern.size }])
+    expect parts.unusual == [wild]
+    expect worst_error(parts.trend, at => 100.0 + 1.25 * F64(at)) < 0.01
+    expect worst_error(parts.seasons[0].values, at => pattern[at % pattern.size] - mean) < 0.01
+  }
+}

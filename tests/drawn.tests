@@ -1,0 +1,158 @@
+// Rule 5 on series whose cycles, length, gaps and wild reading are all drawn.
+import random
+import seasons { Cycle, Split, split }
+import ./samples { worst_error }
+
+// The second length, if there is one, is a shorter cycle that repeats within the first.
+table Calendar    | length: Int | inner: Int? {
+  quarters        | 4           | none
+  months          | 12          | none
+  halves          | 2           | none
+  shifts          | 3           | none
+  weekdays        | 5           | none
+  days            | 7           | none
+  hours           | 24          | none
+  months_by_three | 12          | 3
+  shifts_by_week  | 21          | 3
+}
+
+table Noise | size: F64 | least_wild: F64 {
+  silent    | 0.0       | 2.0
+  faint     | 0.001     | 2.0
+  loud      | 1.0       | 1000.0
+}
+
+table Scale | factor: F64 {
+  barely    | 1.0
+  plainly   | 10.0
+  grossly   | 1e3
+  sentinel  | 1e9
+  absurdly  | 1e290
+}
+
+type Repeats = Int where 2 <= it <= 14
+type GapSize = Int where 1 <= it <= 30
+type Place = first | last | at(u16)
+data Gap { from: u16, size: GapSize }
+
+data Drawn {
+  calendar: Calendar,
+  repeats: Repeats,
+  // This gives a part of a repeat at the end.
+  extra: u8,
+  slope: i8,
+  noise: Noise,
+  gaps: List<Gap>,
+  place: Place,
+  is_low: Bool,
+  // This chooses the patterns and the noise.
+  seed: u32,
+}
+
+fn Drawn.cycles(self) -> List<Cycle> {
+  var cycles: List<Cycle> = [Cycle { name: "outer", length: @calendar.length }]
+  if @calendar.inner is some(length) { cycles.push(Cycle { name: "inner", length }) }
+  cycles
+}
+
+// A series with no wild reading, and what it was built from. The signal is all but the noise.
+data Sound { readings: List<F64?>, trend: List<F64>, signal: List<F64> }
+
+// A gap spares the readings that each position of the cycle needs in order to have `keep` of them.
+fn Drawn.sound(self, repeats: Int, keep: Int) -> Sound {
+  length = @calendar.length
+  size = length * repeats + Int(@extra) % length
+  trend = List.filled_by(size, at => 100.0 + F64(@slope) / 8.0 * F64(at))
+  var rng = random.new(Int(@seed)), signal = copy trend, readings = List<F64?>()
+  for c in @cycles() {
+    var pattern = List<F64>()
+    for _ in 0..c.length { pattern.push(40.0 * rng.float()) }
+    mean = pattern.sum() / F64(c.length)
+    for at, edit value in signal { value += pattern[at % c.length] - mean }
+  }
+
+  for value in signal {
+    readings.push(value + @noise.size * (2.0 * rng.float() - 1.0))
+  }
+
+  for gap in @gaps {
+    from = Int(gap.from) % size
+    for at in from..min(from + gap.size, size) {
+      if count_matching(readings, at, length) > keep { readings[at] = none }
+    }
+  }
+
+  Sound { readings, trend, signal }
+}
+
+fn count_matching(readings: [F64?], at: Int, length: Int) -> Int {
+  var count = 0
+  for other in at % length..readings.size by length {
+    if readings[other] is not none { count += 1 }
+  }
+
+  count
+}
+
+fn observed(readings: [F64?]) -> List<Int> {
+  List.filled_by(readings.size, at => at).filter(at => readings[at] is not none)
+}
+
+fn Drawn.wild_position(self, readings: [F64?]) -> Int {
+  positions = observed(readings)
+  match @place {
+    :first => positions[0]
+    :last => positions[positions.size - 1]
+    :at(n) => positions[Int(n) % positions.size]
+  }
+}
+
+fn Drawn.split_with_wild(self, readings: [F64?], at: Int, miss: F64) -> Split {
+  var spoiled = copy readings
+  spoiled[at] = readings[at].map(value => if @is_low { value - miss } else { value + miss })
+  split(spoiled, @cycles())
+}
+
+// Returns the most that the trend or a season differs between two splits.
+fn distance(a: Split, b: Split) -> F64 {
+  var worst = worst_error(a.trend, at => b.trend[at])
+  for i, season in a.seasons {
+    worst = max(worst, worst_error(season.values, at => b.seasons[i].values[at]))
+  }
+
+  worst
+}
+
+test "a wild reading that two others outvote is reported, and bends nothing" (
+  drawn: Drawn,
+  scale: Scale,
+) {
+  sound = drawn.sound(drawn.repeats + 1, keep: 3)
+  wild = drawn.wild_position(sound.readings)
+  parts = drawn.split_with_wild(sound.readings, wild, drawn.noise.least_wild * scale.factor)
+  expect parts.unusual.has(wild)
+  if drawn.noise is not :loud { expect parts.unusual == [wild] }
+
+  // The wild one may be alone beyond a long gap, where the trend is meant to have leveled off.
+  tolerance = 0.01 + 5.0 * drawn.noise.size
+  for at in observed(sound.readings).filter(other => other != wild) {
+    expect parts.trend[at].is_near(sound.trend[at], tolerance)
+    expect parts.expected_at(at).is_near(sound.signal[at], tolerance)
+  }
+}
+
+test "a sentinel is reported whatever the gaps are, and its size makes no difference" (
+  drawn: Drawn,
+) {
+  readings = drawn.sound(drawn.repeats, keep: 0).readings
+  _ = split(readings, drawn.cycles()) catch :not_covered_twice(_) { return }
+
+  // One of four readings is a quarter of the series, which README.md gives as a limit.
+  if observed(readings).size == 4 { return }
+
+  at = drawn.wild_position(readings)
+  parts = drawn.split_with_wild(readings, at, 1e9)
+  larger = drawn.split_with_wild(readings, at, 1e290)
+  expect parts.unusual.has(at) and larger.unusual.has(at)
+  expect distance(parts, larger) <= 0.01
+}
