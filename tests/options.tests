@@ -1,4 +1,4 @@
-import seasons { Cycle, Options, split }
+import seasons { Cycle, CycleWindow, Options, Threshold, split }
 import ./samples { daily, day, growth, rms_error, sample, worst_error }
 
 fn wave(hour: Int) -> F64 { 10.0 * (F64(hour) / 30.0).sin() }
@@ -24,4 +24,45 @@ test "the threshold changes what's listed, and not the fit" {
   (usual, strict) = (split(readings, [day]), split(readings, [day], Options { threshold: 20.0 }))
   expect usual.unusual == [100, 200] and strict.unusual == [200]
   expect worst_error(strict.trend, at => usual.trend[at]) == 0.0
+}
+
+test "by default a reading is unusual from five spreads on" {
+  // These departures run from about 3 spreads to 8, in small steps.
+  var readings = sample(6000, 1.0, 4, daily)
+  for i in 0..100 { readings[59 * i] = daily(59 * i) + 3.0 + 0.06 * F64(i) }
+
+  listed = split(readings, [day]).unusual
+  expect listed == split(readings, [day], Options { threshold: 5.0 }).unusual
+  expect listed.size < split(readings, [day], Options { threshold: 4.8 }).unusual.size
+  expect listed.size > split(readings, [day], Options { threshold: 5.2 }).unusual.size
+}
+
+test "the default trend window is twice the longest cycle plus 1, and at least 15" {
+  (lengths, window) = each(
+    ([2][..], 15),
+    ([4][..], 15),
+    ([7][..], 15),
+    ([8][..], 17),
+    ([3, 12][..], 25),
+    ([24, 5][..], 49),
+  )
+  cycles = lengths.map(length => Cycle { name: "every {length}", length })
+  readings = sample(200, 1.0, 5, wave)
+  trend = split(readings, cycles).trend
+  for trend_window in window - 1..=window + 1 {
+    is_same = split(readings, cycles, Options { trend_window }).trend == trend
+    expect is_same == (trend_window == window)
+  }
+}
+
+test "the default cycle window is 11" {
+  readings = sample(20 * 24, 1.0, 6, daily)
+  values = split(readings, [day]).seasons[0].values
+  window = each(10, 11, 12)
+  expect (split(readings, [Cycle { ..day, window }]).seasons[0].values == values) == (window == 11)
+}
+
+test "a cycle window is at least 7, and a threshold is above 0" {
+  expect CycleWindow.of(6) is none and CycleWindow.of(7) is not none
+  expect Threshold.of(each(0.0, -1.0, F64.nan())) is none and Threshold.of(0.01) is not none
 }
