@@ -24,9 +24,10 @@
 - A season averages about 0 over a repeat. What two cycles could both repeat goes to the shorter, so
   a week's season has no daily pattern in it.
 - A pattern can grow or shrink steadily once there are six repeats' worth of observed readings. With
-  fewer it's only averaged, and such a change stays in the remainder.
-- Across a gap the trend is a straight line. Before the first reading and after the last it keeps
-  its slope for half a window, and is then level.
+  fewer it's only averaged, and such a change stays in the remainder. It goes on for one repeat past
+  the first and last readings, and then stops.
+- Across a gap the trend is a straight line. Before the first sound reading and after the last it
+  keeps its slope for half a window (or half the series, if that's shorter), and is then level.
 - A position of a cycle that never has a reading gets a value between its neighbors'. So does one
   whose only reading is far outside the rest of the pattern, and that reading is judged against it.
 - The spread is wider in a stretch, or at a position of a cycle, where most readings are noisier. It

@@ -55,3 +55,18 @@ test "gaps are filled with what the readings would have been" {
     i => demand(from + i),
   ) < 3.0
 }
+
+// Readings a whole repeat apart don't show the slope here, since the other pattern doesn't cancel.
+test "cycles that don't divide each other raise no false alarms in a short series" {
+  cycles = [Cycle { name: "five", length: 5 }, Cycle { name: "seven", length: 7 }]
+  var rng = random.new(1), alarms = 0
+  for seed in 0..100 {
+    var seven = List<F64>()
+    for _ in 0..7 { seven.push(40.0 * rng.float()) }
+    var readings = sample(38, 1.0, seed, at => 7.0 * F64(at % 5) + seven[at % 7])
+    for _ in 0..4 { readings[rng.below(38)] = none }
+    alarms += split(readings, cycles).unusual.size
+  }
+
+  expect alarms == 0
+}

@@ -29,6 +29,13 @@ test "a pattern can grow from six repeats' worth of readings on, and is averaged
   expect parts.remainder[18] is some(rest) and (rest.abs() < 1.0) == can_grow
 }
 
+test "past its last reading, a pattern goes on growing for one repeat" {
+  readings = sample(10 * 24, 0.0, 0, swelling) + List<F64?>.filled(4 * 24, none)
+  values = split(readings, [day]).seasons[0].values
+  expect values[18 + 10 * 24].is_near(swelling(18 + 10 * 24), 1.0)
+  expect values[18 + 13 * 24].is_near(swelling(18 + 10 * 24), 1.0)
+}
+
 test "past the first and last readings, the trend keeps its slope for half a window" {
   (options, reach) = each((Options {}, 24), (Options { trend_window: 81 }, 40))
   var readings = sample(500, 0.0, 0, hour => F64(hour) + daily(hour))
