@@ -23,3 +23,19 @@ pub fn add_back(readings: [F64?], cycles: [Cycle], options: Options, at: Size) -
 
   (expected, expected + remainder)
 }
+
+// Splits a series, and looks a season up by the name of one of its cycles. It returns what was
+// found, and then the season at that cycle's index.
+pub fn look_up(
+  readings: [F64?],
+  cycles: [Cycle],
+  options: Options,
+  index: Size,
+) -> (List<F64>?, List<F64>) {
+  require index < cycles.size
+
+  claim if succeeds { result.0 is some(found) and identical(found, result.1) }
+
+  parts = seasons.split(readings, cycles, options)
+  (parts.season(cycles[index].name).map(values => copy values), parts.seasons[index].values)
+}

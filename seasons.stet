@@ -88,6 +88,13 @@ pub fn split(readings: [F64?], cycles: [Cycle], options: Options = Options {}) -
     every at in result.unusual { 0 <= at < readings.size and readings[at] is not none }
   }
 
+  // The unusual positions are in order, and none is there twice.
+  claim if succeeds {
+    every i, at in result.unusual {
+      every earlier in result.unusual[..i] { earlier < at }
+    }
+  }
+
   claim if succeeds {
     every at, rest in result.remainder {
       result.unusual.has(at)
@@ -101,6 +108,38 @@ pub fn split(readings: [F64?], cycles: [Cycle], options: Options = Options {}) -
   }
 
   claim if fails :not_covered_twice(c) { cycles.has(c) and not is_covered(readings, c) }
+
+  // Each of the other refusals is true of what it names.
+  claim (fails :no_cycles) == cycles.is_empty()
+  claim if fails :cycle_too_short(c) { cycles.has(c) and c.length < 2 }
+  claim if fails :cycle_repeated(c) {
+    any i in 0..cycles.size {
+      cycles[i] == c and any b in cycles[..i] { b.name == c.name or b.length == c.length }
+    }
+  }
+
+  claim if fails :trend_window_too_short(c) {
+    cycles.has(c) and options.trend_window is some(window) and window <= c.length
+  }
+
+  claim if fails :not_finite(at) {
+    0 <= at < readings.size
+      and readings[at] is some(value)
+      and not value.is_finite()
+      and are_finite(readings[..at])
+  }
+
+  // A cycle that's named is the first one with anything wrong, and cycles come before readings.
+  claim if fails :cycle_too_short(c)
+      | :cycle_repeated(c)
+      | :not_covered_twice(c)
+      | :trend_window_too_short(c) {
+    any i in 0..cycles.size {
+      cycles[i] == c and are_usable(readings, cycles[..i], options)
+    }
+  }
+
+  claim if fails :not_finite(_) { are_usable(readings, cycles, options) }
 
   // Input that's sound is accepted, unless it overflows.
   claim (succeeds or fails :too_large) == is_sound(readings, cycles, options)
@@ -133,6 +172,11 @@ fn Split.is_finite(self) -> Bool {
 
 // Returns the pattern of the cycle with this name, or none if there was no such cycle.
 pub fn Split.season(self, name: Str) -> [F64]? {
+  claim (result is none) == every season in @seasons { season.name != name }
+  claim if result is some(values) {
+    any season in @seasons { season.name == name and identical(values, season.values[..]) }
+  }
+
   found = try @seasons.first_where(season => season.name == name)
   found.values[..]
 }
@@ -203,17 +247,23 @@ spec fn Split.has_only_finite_numbers(self) -> Bool {
 }
 
 spec fn is_sound(readings: [F64?], cycles: [Cycle], options: Options) -> Bool {
-  cycles.size >= 1
-    and (every c in cycles { c.length >= 2 and is_covered(readings, c) })
+  cycles.size >= 1 and are_usable(readings, cycles, options) and are_finite(readings)
+}
+
+spec fn are_usable(readings: [F64?], cycles: [Cycle], options: Options) -> Bool {
+  (every c in cycles { c.length >= 2 and is_covered(readings, c) })
     and (every i, a in cycles {
       every b in cycles[..i] { a.name != b.name and a.length != b.length }
     })
-    and (every c in cycles {
+    and every c in cycles {
       if options.trend_window is some(window) { window > c.length }
-    })
-    and every reading in readings {
-      if reading is some(value) { value.is_finite() }
     }
+}
+
+spec fn are_finite(readings: [F64?]) -> Bool {
+  every reading in readings {
+    if reading is some(value) { value.is_finite() }
+  }
 }
 
 // The trend plus each season in turn, at one position.

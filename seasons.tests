@@ -42,3 +42,17 @@ test "a trend window that would swallow a season is refused" {
 
   expect split(ones(400), [day, week], Options { trend_window: 169 }) succeeds
 }
+
+test "each problem prints as a sentence that names its cause" {
+  tick = Cycle { name: "tick", length: 1 }
+  expect "{Problem.no_cycles}" == "at least one cycle is needed"
+  expect "{Problem.cycle_too_short(tick)}"
+    == `the cycle "tick" (length 1) is shorter than 2 readings`
+  expect "{Problem.cycle_repeated(day)}"
+    == `the cycle "day" (length 24) has the name or the length of an earlier one`
+  expect "{Problem.trend_window_too_short(day)}"
+    == `the trend's window isn't longer than the cycle "day" (length 24)`
+  expect "{Problem.not_finite(5)}"
+    == "the reading at position 5 isn't finite (a missing one should be none)"
+  expect "{Problem.too_large}" == "the readings are so large that splitting them overflows"
+}

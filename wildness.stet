@@ -80,6 +80,10 @@ pub fn unusual(remainder: [F64?], spread: [F64], threshold: F64) -> List<Int> {
   require spread.size == remainder.size
 
   claim every at in result { 0 <= at < remainder.size and remainder[at] is not none }
+  claim every i, at in result {
+    every earlier in result[..i] { earlier < at }
+  }
+
   claim every at, rest in remainder {
     result.has(at) == (rest is some(value) and value.abs() > threshold * spread[at])
   }
