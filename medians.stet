@@ -5,11 +5,15 @@ import ./curve { Knot, Point }
 // Returns a value for each of 0..size, from lines that join the medians of blocks of points. It
 // ignores their weights. A block has at least `block` points, unless there are fewer in all.
 pub fn smooth(points: [Point], size: Size, block: Int) -> List<F64> {
+  require not points.is_empty(), block >= 1
+
   curve.through(middles(points, block), size)
 }
 
 // The same, except that the outermost lines go on as far as the points do.
 pub fn smooth_to_ends(points: [Point], size: Size, block: Int) -> List<F64> {
+  require not points.is_empty(), block >= 1
+
   knots = middles(points, block)
   if knots.size == 1 { return curve.through(knots, size) }
 

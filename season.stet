@@ -1,4 +1,7 @@
 // Estimates one season, by smoothing each position of its cycle across the repeats.
+
+must only panic explicitly
+
 import ./curve { Knot, Point }
 import ./medians
 
@@ -18,20 +21,25 @@ pub fn estimate(
   shorter: [Int],
   smooth: fn([Point], Size) -> List<F64>,
 ) -> List<F64> {
-  require weights.size == values.size, 1 <= length <= values.size
+  require weights.size == values.size, 1 <= length <= values.size, shorter.all(other => other >= 1)
 
   claim result.size == values.size
 
   // What repeats after 1 position is the trend's, and what repeats after a length that divides a
   // shorter cycle too is that cycle's. Otherwise a week and a day could hold opposite errors.
   var foreign_lengths: List<Int> = [1]
-  for other in shorter { foreign_lengths.push_unique(length.gcd(other)) }
+  for other in shorter {
+    invariant every foreign in foreign_lengths { 1 <= foreign <= length and length % foreign == 0 }
+
+    foreign_lengths.push_unique(length.gcd(other))
+  }
 
   // Removing each of those uses up a repeat at both ends. One more gives an unknown position in the
   // outermost a neighbor on both sides.
   margin = foreign_lengths.size + 1
   repeats = values.size.ceil_div(length) + 2 * margin
-  var pattern = List.filled(repeats * length, 0.0), counts = List.filled(length, 0)
+  size = repeats.checked_mul(length) else panic("the padded pattern fits in memory")
+  var pattern = List.filled(size, 0.0), counts = List.filled(length, 0)
   var points = List<Point>()
   for position in 0..length {
     points.clear()
@@ -60,12 +68,19 @@ pub fn estimate(
 
   is_known = known_positions(pattern, counts)
   if is_known.has(false) { pattern = with_unknown_filled(pattern, is_known) }
-  for foreign in foreign_lengths { pattern = without_repeats_of(foreign, pattern, length) }
+  for done, foreign in foreign_lengths {
+    invariant pattern.size == size - 2 * done * length
+
+    pattern = without_repeats_of(foreign, pattern, length)
+  }
+
   copy pattern[length..length + values.size]
 }
 
 // Returns the median of the readings at a position of the cycle, and of those just beside them.
 fn level_around(position: Size, values: [F64], weights: [F64?], length: Size) -> F64 {
+  require weights.size == values.size, length >= 1
+
   var nearby = List<F64>()
   for middle in position..values.size by length {
     for at in max(middle - 1, 0)..min(middle + 2, values.size) {
@@ -73,12 +88,15 @@ fn level_around(position: Size, values: [F64], weights: [F64?], length: Size) ->
     }
   }
 
+  if nearby.is_empty() { panic("the position has a reading") }
   medians.median(edit nearby)
 }
 
 // Says which positions of the cycle can be believed, given how many readings each has. A lone
 // reading can't be outvoted, so it's believed only if it's roughly like the rest of the pattern.
 fn known_positions(pattern: [F64], counts: [Int]) -> List<Bool> {
+  require counts.size <= pattern.size
+
   var low = F64.infinity(), high = -F64.infinity()
   for position, count in counts {
     if count >= 2 {
@@ -95,17 +113,24 @@ fn known_positions(pattern: [F64], counts: [Int]) -> List<Bool> {
 
 // Draws a straight line over the positions of the cycle that aren't known.
 fn with_unknown_filled(pattern: [F64], is_known: [Bool]) -> List<F64> {
+  require not is_known.is_empty()
+
   var knots = List<Knot>()
   for at, value in pattern {
     if is_known[at % is_known.size] { knots.push(Knot { at: F64(at), value }) }
   }
 
+  if knots.is_empty() { panic("some position has two readings") }
   curve.through(knots, pattern.size)
 }
 
 // Removes the part of a pattern that repeats after `step`, which divides `length`. The result is
 // shorter by `length` at each end.
 fn without_repeats_of(step: Size, pattern: [F64], length: Size) -> List<F64> {
+  require 1 <= step <= length, length % step == 0, 2 * length <= pattern.size
+
+  claim result.size == pattern.size - 2 * length
+
   // Averaging twice centers the average on a position, whether it's of an odd or an even number.
   count = length / step
   part = moving_average(moving_average(pattern, count, step), count, step)
@@ -115,6 +140,8 @@ fn without_repeats_of(step: Size, pattern: [F64], length: Size) -> List<F64> {
 // Returns, for each position that has room, the mean of `count` values that are `step` apart.
 fn moving_average(values: [F64], count: Size, step: Size) -> List<F64> {
   require count >= 1, step >= 1, count * step <= values.size
+
+  claim result.size == values.size - (count - 1) * step
 
   span = (count - 1) * step
   var sums = List.filled(values.size - span, 0.0)
