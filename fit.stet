@@ -21,8 +21,22 @@ const season_reach = 1
 // The seasons are in the order of the cycles.
 pub data Fit { trend: List<F64>, seasons: List<List<F64>> }
 
-// What is being fitted. The readings have to cover each cycle twice.
-pub data Series { readings: [F64?], cycles: [Cycle], trend_window: Int }
+// What is being fitted.
+pub type Series { readings: [F64?], cycles: [Cycle], trend_window: Int }
+  claim can_fit(@readings, @cycles, @trend_window)
+
+pub fn Series.new(readings: [F64?], cycles: [Cycle], trend_window: Int) -> Series {
+  proved require can_fit(readings, cycles, trend_window)
+
+  Series { readings, cycles, trend_window }
+}
+
+pub spec fn can_fit(readings: [F64?], cycles: [Cycle], trend_window: Int) -> Bool {
+  trend_window >= 1
+    and cycles.size >= 1
+    and (any reading in readings { reading is not none })
+    and every c in cycles { 1 <= c.length <= readings.size }
+}
 
 // Fits a trend and a season for each cycle. Returns none if the arithmetic overflows on the way.
 pub fn find(series: Series) -> Fit? {
@@ -50,6 +64,10 @@ pub fn find(series: Series) -> Fit? {
 // Two repeats of the longest cycle keep the trend from following a season, and the lower limit
 // keeps it from following the noise when the cycles are very short.
 pub fn default_trend_window(cycles: [Cycle]) -> Int {
+  proved require every c in cycles { 1 <= c.length <= Size.largest() }
+
+  claim result >= 15
+
   var window = 15
   for c in cycles { window = max(window, 2 * c.length + 1) }
   window
@@ -57,17 +75,23 @@ pub fn default_trend_window(cycles: [Cycle]) -> Int {
 
 // The trend and the seasons added together.
 pub fn Fit.total_at(self, at: Size) -> F64 {
+  proved require at < @trend.size and every values in @seasons { at < values.size }
+
   var total = @trend[at]
   for values in @seasons { total += values[at] }
   total
 }
 
 pub fn Fit.remainder(self, readings: [F64?]) -> List<F64?> {
+  proved require @has_size(readings.size)
+
   List.filled_by(readings.size, at => readings[at].map(reading => reading - @total_at(at)))
 }
 
 // Returns how far an ordinary reading is from the fit, around each position.
 pub fn Fit.spreads(self, series: Series, remainder: [F64?]) -> List<F64> {
+  proved require @suits(series) and any rest in remainder { rest is not none }
+
   claim result.size == remainder.size
 
   scale = series.allowance()
@@ -94,6 +118,8 @@ fn Series.allowance(self) -> F64 {
 // Returns the size of a miss that could be the fit's own error, from rounding or from stopping
 // after so many passes. Without it, such errors would look wild in a series that has no noise.
 fn Fit.precision(self) -> F64 {
+  proved require @trend.size >= 1 and @has_size(@trend.size)
+
   var largest = 0.0, mean_step = 0.0, previous = @total_at(0)
   for at in 0..@trend.size {
     total = @total_at(at)
@@ -108,6 +134,10 @@ fn Fit.precision(self) -> F64 {
 // Returns each reading's weight for the next pass, which is full for most of them. Returns none if
 // an overflow has left nothing to judge them by.
 fn Fit.weights(self, series: Series) -> List<F64?>? {
+  proved require @suits(series)
+
+  claim if result is some(weights) { weights.size == series.readings.size }
+
   remainder = @remainder(series.readings)
   if remainder.any(rest => rest is some(value) and not value.is_finite()) { return none }
   spreads = @spreads(series, remainder)
@@ -137,9 +167,12 @@ fn Series.straight_trend(self) -> List<F64> {
     latest[at % length] = Point { at, value }
   }
 
+  if slopes.is_empty() { panic("some position has two readings") }
   slope = medians.median(edit slopes)
   var levels = List<F64>()
   for at, reading in @readings {
+    invariant not levels.is_empty() or every earlier in @readings[..at] { earlier is none }
+
     if reading is some(value) { levels.push(value - slope * F64(at)) }
   }
 
@@ -148,7 +181,9 @@ fn Series.straight_trend(self) -> List<F64> {
 }
 
 fn Fit.refine_trend_by_medians(edit self, series: Series) {
-  claim if (old self).suits(series) { @suits(series) }
+  proved require @suits(series)
+
+  claim @suits(series)
 
   // The trend is corrected and not replaced, since a median is only accurate on level ground.
   var misses = List<Point>()
@@ -163,7 +198,9 @@ fn Fit.refine_trend_by_medians(edit self, series: Series) {
 }
 
 fn Fit.refine_seasons_by_medians(edit self, series: Series) {
-  claim if (old self).suits(series) { @suits(series) }
+  proved require @suits(series)
+
+  claim @suits(series)
 
   weights = series.readings.map(reading => reading.map(_ => 1.0))
   for index in series.shortest_first() {
@@ -178,7 +215,9 @@ fn Fit.refine_seasons_by_medians(edit self, series: Series) {
 }
 
 fn Fit.refine_by_regression(edit self, series: Series, weights: [F64?]) {
-  claim if (old self).suits(series) { @suits(series) }
+  proved require @suits(series) and weights.size == series.readings.size
+
+  claim @suits(series)
 
   for index in series.shortest_first() {
     c = series.cycles[index]
@@ -197,6 +236,8 @@ fn Fit.refine_by_regression(edit self, series: Series, weights: [F64?]) {
     if weights[at] is some(weight) and weight > 0.0 { trusted.push(Point { at, value, weight }) }
   }
 
+  // The spread is set by the upper quartile of the misses, so most readings keep their weight.
+  if trusted.is_empty() { panic("some reading isn't wild") }
   reach = min(series.trend_window, @trend.size) / 2
   @trend = loess.smooth(trusted, @trend.size, series.trend_window, :line, reach)
 }
@@ -208,7 +249,10 @@ fn Fit.refit_season(
   weights: [F64?],
   smooth: fn([Point], Size) -> List<F64>,
 ) {
-  claim if (old self).suits(series) { @suits(series) }
+  proved require @suits(series) and weights.size == series.readings.size
+  proved require 0 <= index < series.cycles.size
+
+  claim @suits(series)
 
   length = series.cycles[index].length
   shorter = series.lengths().filter(other => other < length)
@@ -219,6 +263,8 @@ fn Fit.refit_season(
 // Returns the readings less every component but this one. A missing reading gives a 0, which has
 // no weight and so is never used.
 fn Fit.left_for(self, component: [F64], readings: [F64?]) -> List<F64> {
+  proved require @has_size(readings.size) and component.size == readings.size
+
   List.filled_by(readings.size, at => {
     if readings[at] is some(reading) { reading - @total_at(at) + component[at] } else { 0.0 }
   })
@@ -226,13 +272,21 @@ fn Fit.left_for(self, component: [F64], readings: [F64?]) -> List<F64> {
 
 // A week repeats whatever a day does, so the shorter cycle has to get the first turn.
 fn Series.shortest_first(self) -> List<Int> {
+  claim every index in result { 0 <= index < @cycles.size }
+
   List.filled_by(@cycles.size, index => index).sorted_by(index => @cycles[index].length)
 }
 
 // Whether each cycle fits a whole number of times into the longest.
 fn Series.has_nested_cycles(self) -> Bool { @cycles.all(c => @longest() % c.length == 0) }
 
-fn Series.longest(self) -> Int { @lengths().max() else panic("there's at least one cycle") }
+fn Series.longest(self) -> Int {
+  claim any c in @cycles { c.length == result }
+
+  var longest = @cycles[0].length
+  for c in @cycles { longest = max(longest, c.length) }
+  longest
+}
 
 fn Series.observed(self) -> Size { @readings.count(reading => reading is not none) }
 
@@ -240,7 +294,9 @@ fn Series.lengths(self) -> List<Int> { @cycles.map(c => c.length) }
 
 // Whether there's a season for each cycle, and every component is as long as the readings.
 pub spec fn Fit.suits(self, series: Series) -> Bool {
-  @trend.size == series.readings.size
-    and @seasons.size == series.cycles.size
-    and every values in @seasons { values.size == series.readings.size }
+  @seasons.size == series.cycles.size and @has_size(series.readings.size)
+}
+
+pub spec fn Fit.has_size(self, size: Int) -> Bool {
+  @trend.size == size and every values in @seasons { values.size == size }
 }

@@ -1,7 +1,4 @@
 // Estimates one season, by smoothing each position of its cycle across the repeats.
-
-must only panic explicitly
-
 import ./curve { Knot, Point }
 import ./medians
 
@@ -21,7 +18,8 @@ pub fn estimate(
   shorter: [Int],
   smooth: fn([Point], Size) -> List<F64>,
 ) -> List<F64> {
-  require weights.size == values.size, 1 <= length <= values.size, shorter.all(other => other >= 1)
+  require weights.size == values.size, 1 <= length <= values.size
+  proved require every other in shorter { other >= 1 }
 
   claim result.size == values.size
 

@@ -2,6 +2,9 @@
 
 pub module
 
+// This covers the modules that it imports too.
+must only panic explicitly
+
 import ./cycle
 import ./fit
 import ./wildness
@@ -147,7 +150,7 @@ pub fn split(readings: [F64?], cycles: [Cycle], options: Options = Options {}) -
   check(readings, cycles, options)
 
   trend_window = options.trend_window else fit.default_trend_window(cycles)
-  series = fit.Series { readings, cycles, trend_window }
+  series = fit.Series.new(readings, cycles, trend_window)
   found = fit.find(series) else fail :too_large
   seasons =
     List.filled_by(cycles.size, i => Season { name: cycles[i].name, values: found.seasons[i] })
@@ -184,7 +187,7 @@ pub fn Split.season(self, name: Str) -> [F64]? {
 // Returns the trend plus the seasons at a position, which is what a reading there was expected to
 // be. It can stand in for one that's missing.
 pub fn Split.expected_at(self, at: Int) -> F64 {
-  require 0 <= at < @trend.size
+  require 0 <= at < @trend.size, @seasons.all(season => at < season.values.size)
 
   claim identical(result, sum_at(@trend, @seasons, at))
 
@@ -192,6 +195,8 @@ pub fn Split.expected_at(self, at: Int) -> F64 {
 }
 
 fn total(trend: [F64], seasons: [Season], at: Int) -> F64 {
+  proved require 0 <= at < trend.size and every season in seasons { at < season.values.size }
+
   claim identical(result, sum_at(trend, seasons, at))
 
   var sum = trend[at]

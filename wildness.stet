@@ -23,10 +23,16 @@ const min_group = 5
 // block of neighbors or at one position of a cycle with one of these lengths. The series is noisier
 // there or the fit is wrong, and ignoring those readings would only make the fit worse.
 pub fn spreads(remainder: [F64?], block: Int, lengths: [Int]) -> List<F64> {
+  require block >= 1
+  proved require every length in lengths { length >= 1 }
+  proved require any rest in remainder { rest is not none }
+
   claim result.size == remainder.size
 
   var misses = List<Point>()
   for at, rest in remainder {
+    invariant not misses.is_empty() or every earlier in remainder[..at] { earlier is none }
+
     if rest is some(value) { misses.push(Point { at, value: value.abs() }) }
   }
 
