@@ -49,6 +49,42 @@ pub spec fn mostly_seen_twice(readings: [F64?], length: Int) -> Bool {
   2 * range_list(0, length).count(position => times_seen(readings, length, position) >= 2) > length
 }
 
+// Whether two observed readings are at the same position of a cycle.
+pub spec fn has_pair(readings: [F64?], length: Int) -> Bool {
+  length >= 1 and any later in 0..readings.size {
+    any earlier in 0..later {
+      readings[earlier] is not none
+        and readings[later] is not none
+        and earlier % length == later % length
+    }
+  }
+}
+
+pub proof fn covered_has_pair(readings: [F64?], length: Int) {
+  require length >= 1, mostly_seen_twice(readings, length)
+
+  claim has_pair(readings, length)
+
+  prove any position in 0..length { times_seen(readings, length, position) >= 2 }
+  prove every position in 0..length {
+    if times_seen(readings, length, position) >= 2 { has_pair(readings, length) }
+  } by {
+    seen_at(readings, length, position)
+  }
+}
+
+proof fn seen_at(readings: [F64?], length: Int, position: Int) {
+  require length >= 1
+
+  claim if times_seen(readings, length, position) >= 1 {
+    any at in 0..readings.size { readings[at] is not none and at % length == position }
+  }
+
+  claim if times_seen(readings, length, position) >= 2 { has_pair(readings, length) }
+
+  if not readings.is_empty() { seen_at(readings[..readings.size - 1], length, position) }
+}
+
 pub spec fn times_seen(readings: [F64?], length: Int, position: Int) -> Int {
   if readings.is_empty() or length < 1 { return 0 }
   last = readings.size - 1

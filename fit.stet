@@ -35,7 +35,9 @@ pub spec fn can_fit(readings: [F64?], cycles: [Cycle], trend_window: Int) -> Boo
   trend_window >= 1
     and cycles.size >= 1
     and (any reading in readings { reading is not none })
-    and every c in cycles { 1 <= c.length <= readings.size }
+    and every c in cycles {
+      1 <= c.length <= readings.size and cycle.has_pair(readings, c.length)
+    }
 }
 
 // Fits a trend and a season for each cycle. Returns none if the arithmetic overflows on the way.
@@ -136,7 +138,7 @@ fn Fit.precision(self) -> F64 {
 fn Fit.weights(self, series: Series) -> List<F64?>? {
   proved require @suits(series)
 
-  claim if result is some(weights) { weights.size == series.readings.size }
+  claim if result is some(weights) { series.is_matched_by(weights) }
 
   remainder = @remainder(series.readings)
   if remainder.any(rest => rest is some(value) and not value.is_finite()) { return none }
@@ -159,6 +161,9 @@ fn Series.straight_trend(self) -> List<F64> {
   length = @longest()
   var slopes = List<F64>(), latest = List<Point?>.filled(length, none)
   for at, reading in @readings {
+    invariant every done in 0..at { @readings[done] is none or latest[done % length] is not none }
+    invariant not slopes.is_empty() or not cycle.has_pair(@readings[..at], length)
+
     value = reading else continue
     if latest[at % length] is some(earlier) {
       slopes.push((value - earlier.value) / F64(at - earlier.at))
@@ -167,7 +172,6 @@ fn Series.straight_trend(self) -> List<F64> {
     latest[at % length] = Point { at, value }
   }
 
-  if slopes.is_empty() { panic("some position has two readings") }
   slope = medians.median(edit slopes)
   var levels = List<F64>()
   for at, reading in @readings {
@@ -215,7 +219,7 @@ fn Fit.refine_seasons_by_medians(edit self, series: Series) {
 }
 
 fn Fit.refine_by_regression(edit self, series: Series, weights: [F64?]) {
-  proved require @suits(series) and weights.size == series.readings.size
+  proved require @suits(series) and series.is_matched_by(weights)
 
   claim @suits(series)
 
@@ -249,7 +253,7 @@ fn Fit.refit_season(
   weights: [F64?],
   smooth: fn([Point], Size) -> List<F64>,
 ) {
-  proved require @suits(series) and weights.size == series.readings.size
+  proved require @suits(series) and series.is_matched_by(weights)
   proved require 0 <= index < series.cycles.size
 
   claim @suits(series)
@@ -295,6 +299,12 @@ fn Series.lengths(self) -> List<Int> { @cycles.map(c => c.length) }
 // Whether there's a season for each cycle, and every component is as long as the readings.
 pub spec fn Fit.suits(self, series: Series) -> Bool {
   @seasons.size == series.cycles.size and @has_size(series.readings.size)
+}
+
+// Whether there's a weight for each observed reading, and for no other.
+spec fn Series.is_matched_by(self, weights: [F64?]) -> Bool {
+  weights.size == @readings.size
+    and every at, weight in weights { (weight is none) == (@readings[at] is none) }
 }
 
 pub spec fn Fit.has_size(self, size: Int) -> Bool {

@@ -1,5 +1,6 @@
 // Estimates one season, by smoothing each position of its cycle across the repeats.
 import ./curve { Knot, Point }
+import ./cycle
 import ./medians
 
 // With no more readings than this at a position, it's likely enough that half of them are wild.
@@ -7,7 +8,6 @@ const few_readings = 4
 
 // Returns the seasonal pattern in a series. Where the weight is none, the reading is missing. The
 // pattern leaves out whatever belongs to the trend, or to a cycle with one of the shorter lengths.
-// Some position of the cycle has to have two readings.
 //
 // `smooth` is given the points at one position of the cycle, numbered by repeat, and returns a
 // value for each of so many repeats.
@@ -19,6 +19,7 @@ pub fn estimate(
   smooth: fn([Point], Size) -> List<F64>,
 ) -> List<F64> {
   require weights.size == values.size, 1 <= length <= values.size
+  proved require cycle.has_pair(weights, length)
   proved require every other in shorter { other >= 1 }
 
   claim result.size == values.size
@@ -40,8 +41,42 @@ pub fn estimate(
   var pattern = List.filled(size, 0.0), counts = List.filled(length, 0)
   var points = List<Point>()
   for position in 0..length {
+    invariant counts.size == length
+    invariant every later in 0..weights.size {
+      every earlier in 0..later {
+        if weights[earlier] is not none
+            and weights[later] is not none
+            and earlier % length == later % length
+            and later % length < position {
+          counts[later % length] >= 2
+        }
+      }
+    }
+
     points.clear()
     for repeat in 0..(values.size - position).ceil_div(length) {
+      invariant points.is_empty()
+        or any seen in 0..weights.size { weights[seen] is not none and seen % length == position }
+      invariant every later in 0..weights.size {
+        if weights[later] is not none
+            and later % length == position
+            and later < repeat * length + position {
+          points.size >= 1
+        }
+      }
+
+      invariant every later in 0..weights.size {
+        every earlier in 0..later {
+          if weights[earlier] is not none
+              and weights[later] is not none
+              and earlier % length == position
+              and later % length == position
+              and later < repeat * length + position {
+            points.size >= 2
+          }
+        }
+      }
+
       at = repeat * length + position
       if weights[at] is some(weight) {
         points.push(Point { at: margin + repeat, value: values[at], weight })
@@ -78,15 +113,26 @@ pub fn estimate(
 // Returns the median of the readings at a position of the cycle, and of those just beside them.
 fn level_around(position: Size, values: [F64], weights: [F64?], length: Size) -> F64 {
   require weights.size == values.size, length >= 1
+  proved require any seen in 0..weights.size {
+    weights[seen] is not none and seen % length == position
+  }
 
   var nearby = List<F64>()
   for middle in position..values.size by length {
+    invariant middle % length == position
+    invariant not nearby.is_empty() or every done in 0..weights.size {
+      if done < middle and done % length == position { weights[done] is none }
+    }
+
+    spec before = nearby.size
     for at in max(middle - 1, 0)..min(middle + 2, values.size) {
+      invariant nearby.size >= before
+        and (not nearby.is_empty() or at <= middle or weights[middle] is none)
+
       if weights[at] is not none { nearby.push(values[at]) }
     }
   }
 
-  if nearby.is_empty() { panic("the position has a reading") }
   medians.median(edit nearby)
 }
 
@@ -94,6 +140,11 @@ fn level_around(position: Size, values: [F64], weights: [F64?], length: Size) ->
 // reading can't be outvoted, so it's believed only if it's roughly like the rest of the pattern.
 fn known_positions(pattern: [F64], counts: [Int]) -> List<Bool> {
   require counts.size <= pattern.size
+
+  claim result.size == counts.size
+  claim every position, count in counts {
+    if count >= 2 { result[position] }
+  }
 
   var low = F64.infinity(), high = -F64.infinity()
   for position, count in counts {
@@ -111,14 +162,17 @@ fn known_positions(pattern: [F64], counts: [Int]) -> List<Bool> {
 
 // Draws a straight line over the positions of the cycle that aren't known.
 fn with_unknown_filled(pattern: [F64], is_known: [Bool]) -> List<F64> {
-  require not is_known.is_empty()
+  require is_known.size <= pattern.size
+  proved require is_known.has(true)
 
   var knots = List<Knot>()
   for at, value in pattern {
+    invariant not knots.is_empty()
+      or every position, known in is_known { position >= at or not known }
+
     if is_known[at % is_known.size] { knots.push(Knot { at: F64(at), value }) }
   }
 
-  if knots.is_empty() { panic("some position has two readings") }
   curve.through(knots, pattern.size)
 }
 

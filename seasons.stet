@@ -67,6 +67,8 @@ fn describe(c: Cycle) -> Text { "\"{c.name}\" (length {c.length})" }
 // Splits evenly spaced readings, in which a missing one is none.
 pub fn split(readings: [F64?], cycles: [Cycle], options: Options = Options {}) -> Split
     fails Problem {
+  claim terminates
+
   // Every component is as long as the readings, and there's one season for each cycle.
   claim if succeeds {
     result.has_size(readings.size)
@@ -150,6 +152,10 @@ pub fn split(readings: [F64?], cycles: [Cycle], options: Options = Options {}) -
   check(readings, cycles, options)
 
   trend_window = options.trend_window else fit.default_trend_window(cycles)
+  prove every c in cycles { cycle.has_pair(readings, c.length) } by {
+    cycle.covered_has_pair(readings, c.length)
+  }
+
   series = fit.Series.new(readings, cycles, trend_window)
   found = fit.find(series) else fail :too_large
   seasons =
