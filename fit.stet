@@ -240,11 +240,13 @@ fn Fit.refine_by_regression(edit self, series: Series, weights: [F64?]) {
     if weights[at] is some(weight) and weight > 0.0 { trusted.push(Point { at, value, weight }) }
   }
 
-  // The spread is set by the upper quartile of the misses, so most readings keep their weight.
-  if trusted.is_empty() { panic("some reading isn't wild") }
+  if trusted.is_empty() { every_reading_is_wild() }
   reach = min(series.trend_window, @trend.size) / 2
   @trend = loess.smooth(trusted, @trend.size, series.trend_window, :line, reach)
 }
+
+// The spread is set by the upper quartile of the misses, so most readings keep their weight.
+pub fn every_reading_is_wild() -> never { panic("some reading keeps its weight") }
 
 fn Fit.refit_season(
   edit self,

@@ -37,7 +37,7 @@ pub fn estimate(
   // outermost a neighbor on both sides.
   margin = foreign_lengths.size + 1
   repeats = values.size.ceil_div(length) + 2 * margin
-  size = repeats.checked_mul(length) else panic("the padded pattern fits in memory")
+  size = repeats.checked_mul(length) else pattern_is_too_long()
   var pattern = List.filled(size, 0.0), counts = List.filled(length, 0)
   var points = List<Point>()
   for position in 0..length {
@@ -109,6 +109,9 @@ pub fn estimate(
 
   copy pattern[length..length + values.size]
 }
+
+// A pattern of 2^63 values would take far more cycles and readings than memory holds.
+pub fn pattern_is_too_long() -> never { panic("the padded pattern's size fits in an Int") }
 
 // Returns the median of the readings at a position of the cycle, and of those just beside them.
 fn level_around(position: Size, values: [F64], weights: [F64?], length: Size) -> F64 {

@@ -7,6 +7,7 @@ must only panic explicitly
 
 import ./cycle
 import ./fit
+import ./season
 import ./wildness
 
 pub type Cycle = cycle.Cycle
@@ -68,6 +69,7 @@ fn describe(c: Cycle) -> Text { "\"{c.name}\" (length {c.length})" }
 pub fn split(readings: [F64?], cycles: [Cycle], options: Options = Options {}) -> Split
     fails Problem {
   claim terminates
+  claim never panics except [fit.every_reading_is_wild, season.pattern_is_too_long]
 
   // Every component is as long as the readings, and there's one season for each cycle.
   claim if succeeds {
