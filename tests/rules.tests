@@ -26,7 +26,7 @@ fn expect_rules_hold(readings: [F64?], cycles: [Cycle], options: Options = Optio
     var terms = parts.seasons.map(season => season.values[at]) + [parts.trend[at]]
     expect (parts.remainder[at] is none) == (reading is none)
     if parts.remainder[at] is some(rest) { terms.push(rest) }
-    expect terms.all(term => term.is_finite())
+    expect terms.all(term => term.is_finite()) and parts.expected_at(at).is_finite()
 
     if reading is some(value) {
       var sum = 0.0, rounding = 0.0
