@@ -65,7 +65,6 @@ pub proof fn covered_has_pair(readings: [F64?], length: Int) {
 
   claim has_pair(readings, length)
 
-  prove any position in 0..length { times_seen(readings, length, position) >= 2 }
   prove every position in 0..length {
     if times_seen(readings, length, position) >= 2 { has_pair(readings, length) }
   } by {

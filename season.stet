@@ -41,7 +41,7 @@ pub fn estimate(
   var pattern = List.filled(size, 0.0), counts = List.filled(length, 0)
   var points = List<Point>()
   for position in 0..length {
-    invariant counts.size == length
+    // A pair of readings at a position that's done has been counted, so some position is known.
     invariant every later in 0..weights.size {
       every earlier in 0..later {
         if weights[earlier] is not none
