@@ -142,7 +142,9 @@ pub fn split(readings: [F64?], cycles: [Cycle], options: Options = Options {}) -
       | :not_covered_twice(c)
       | :trend_window_too_short(c) {
     any i in 0..cycles.size {
-      cycles[i] == c and are_usable(readings, cycles[..i], options)
+      cycles[i] == c
+        and are_usable(readings, cycles[..i], options)
+        and not are_usable(readings, cycles[..i + 1], options)
     }
   }
 
