@@ -42,39 +42,19 @@ pub fn estimate(
   var points = List<Point>()
   for position in 0..length {
     // A pair of readings at a position that's done has been counted, so some position is known.
-    invariant every later in 0..weights.size {
-      every earlier in 0..later {
-        if weights[earlier] is not none
-            and weights[later] is not none
-            and earlier % length == later % length
-            and later % length < position {
-          counts[later % length] >= 2
-        }
-      }
+    invariant every done in 0..position {
+      if is_seen_twice(weights, length, done, weights.size) { counts[done] >= 2 }
     }
 
     points.clear()
     for repeat in 0..(values.size - position).ceil_div(length) {
-      invariant points.is_empty()
-        or any seen in 0..weights.size { weights[seen] is not none and seen % length == position }
-      invariant every later in 0..weights.size {
-        if weights[later] is not none
-            and later % length == position
-            and later < repeat * length + position {
-          points.size >= 1
-        }
+      invariant points.is_empty() or is_seen(weights, length, position, weights.size)
+      invariant if is_seen(weights, length, position, repeat * length + position) {
+        points.size >= 1
       }
 
-      invariant every later in 0..weights.size {
-        every earlier in 0..later {
-          if weights[earlier] is not none
-              and weights[later] is not none
-              and earlier % length == position
-              and later % length == position
-              and later < repeat * length + position {
-            points.size >= 2
-          }
-        }
+      invariant if is_seen_twice(weights, length, position, repeat * length + position) {
+        points.size >= 2
       }
 
       at = repeat * length + position
@@ -99,6 +79,19 @@ pub fn estimate(
     }
   }
 
+  prove every later in 0..weights.size {
+    every earlier in 0..later {
+      if weights[earlier] is not none
+          and weights[later] is not none
+          and earlier % length == later % length {
+        is_seen(weights, length, later % length, later)
+          and is_seen_twice(weights, length, later % length, weights.size)
+      }
+    }
+  }
+
+  prove any count in counts { count >= 2 }
+
   is_known = known_positions(pattern, counts)
   if is_known.has(false) { pattern = with_unknown_filled(pattern, is_known) }
   for done, foreign in foreign_lengths {
@@ -116,16 +109,12 @@ pub fn pattern_is_too_long() -> never { panic("the padded pattern's size fits in
 // Returns the median of the readings at a position of the cycle, and of those just beside them.
 fn level_around(position: Size, values: [F64], weights: [F64?], length: Size) -> F64 {
   require weights.size == values.size, length >= 1
-  proved require any seen in 0..weights.size {
-    weights[seen] is not none and seen % length == position
-  }
+  proved require is_seen(weights, length, position, weights.size)
 
   var nearby = List<F64>()
   for middle in position..values.size by length {
     invariant middle % length == position
-    invariant not nearby.is_empty() or every done in 0..weights.size {
-      if done < middle and done % length == position { weights[done] is none }
-    }
+    invariant not nearby.is_empty() or not is_seen(weights, length, position, middle)
 
     spec before = nearby.size
     for at in max(middle - 1, 0)..min(middle + 2, values.size) {
@@ -210,4 +199,20 @@ fn moving_average(values: [F64], count: Size, step: Size) -> List<F64> {
 
   for edit sum in sums { sum /= F64(count) }
   sums
+}
+
+// Whether a position of the cycle has a reading before `end`.
+spec fn is_seen(weights: [F64?], length: Int, position: Int, end: Int) -> Bool {
+  length >= 1 and any at in 0..weights.size {
+    at < end and weights[at] is not none and at % length == position
+  }
+}
+
+spec fn is_seen_twice(weights: [F64?], length: Int, position: Int, end: Int) -> Bool {
+  length >= 1 and any at in 0..weights.size {
+    at < end
+      and weights[at] is not none
+      and at % length == position
+      and is_seen(weights, length, position, at)
+  }
 }
