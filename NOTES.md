@@ -9,6 +9,10 @@
 - **What are the components where a reading is missing?** The trend and the seasons are estimated
   there, so that they can fill the gap. The remainder is `none`, since a 0 would look like a perfect
   fit.
+- **How wild does a reading have to be for rule 5?** It has to stand out from what the other readings
+  show, and a very short series shows little. A narrower spread would catch smaller misses there, but
+  would flag more sound readings too. So the spread stays wide, and README.md lists where a wild
+  reading can go unreported.
 
 ## Rules that must always hold
 1. The trend, each season and the remainder are exactly as long as my readings.
@@ -18,6 +22,8 @@
 5. A wild reading among sound ones is reported, and doesn't bend the trend or the seasons, however
    large it is.
 6. I never get a NaN or an infinity back.
+7. A refusal is true of the cycle or the position that it names.
+8. The unusual positions are in order, and none is listed twice.
 
 ## Other rules
 - A cycle's length is a whole number of readings.

@@ -67,23 +67,51 @@ are proportional to the readings: a million with two cycles take about 4 seconds
 - Wild readings have to be outvoted. If half of those at one position of a cycle are wild, they can
   be taken for its pattern, and the same goes for half of a trend window, or a quarter of the series.
   With only two repeats, the one less like its neighbors is blamed.
+- A reading is judged against the spread, which is wide where the fit has little to go on: in a
+  series of under about 20 readings, or a short one whose trend bends sharply or jumps. There a
+  reading 20 or 50 times the noise can pass as ordinary, and pull the fit toward it.
+- A sound reading can be called unusual in a series of five or so readings, when it's alone beyond a
+  long gap, or when cycles that don't divide each other have only a few repeats.
 - A lasting jump goes into the trend as a ramp, and the readings on that ramp may be called unusual.
 
 ## What's proved, and what isn't
-These are proved of every call that returns:
+These are proved of every call of `split` that returns:
 - The trend, each season, the remainder and the spread are exactly as long as the readings.
 - The remainder is the reading less the trend and the seasons, and is `none` only where the reading
   is missing. Adding it back to their sum gives the reading, to within 1e-15 of the size of those two
   numbers, plus 1e-50. That bound is proved for numbers up to 1e50, and tested for larger ones.
 - A missing reading is never unusual. An observed one is unusual exactly when its remainder is over
   the threshold times its spread. That the spread is a fair one is only tested.
-- A cycle that isn't covered twice is never accepted, and a cycle that's named for that really isn't.
-  If several things are wrong, only the first is reported.
-- Input with none of the other problems above is accepted, or refused as `too_large`. That only huge
+- `unusual` is in order, and has no position twice.
+- The seasons have the cycles' names, in the order given. `season(name)` returns the values of the
+  one with that name, and `none` only if there's no such season. That those values are that cycle's
+  pattern is only tested.
+
+These are proved of its refusals:
+- A cycle that isn't covered twice is never accepted, and nor is other input with a problem in the
+  table above. Input with none of them is accepted, or refused as `too_large`. That only huge
   readings get this refusal is tested.
+- Each of the other refusals is true of the cycle or the position that it names. If several things
+  are wrong, it names the first cycle with a problem, or else the first reading that isn't finite.
+  The sentences that they print as are tested.
 
-That no NaN or infinity comes back is checked on every call.
+It's proved that `split` ends, and that no index, division or integer sum in the package can fail.
+It has two ways left to panic, apart from running out of memory. One is that every reading loses its
+weight, which the spread is meant to prevent, and which is only tested. The other is a padded pattern
+of 2^63 values. `expected_at` panics if it's given a position outside the series. The proofs take on
+trust what Stet's own libraries say of themselves.
 
-The quality of the split is only tested: on series built from known parts, with noise, gaps and wild
-readings, up to twenty years of hourly ones. The smoother is compared with its textbook definition.
-That a call ends and doesn't panic is tested on generated series, and not proved.
+That no NaN or infinity is in a split is checked on every call. That `expected_at` gives none is
+tested.
+
+The quality of the split is only tested, on series built from known parts:
+- That a wild reading is reported and bends nothing is tested on series with a straight trend, whose
+  cycles (2 to 24 long, alone or nested), length, gaps and wild reading are drawn. Where each
+  position of the cycle has three readings, the miss is at least 1000 times the noise. With fewer,
+  it's 1e9 or more, in a series of at least five readings. In a long search about 1 draw in 100,000
+  failed, each with gaps: a miss far smaller than two nested patterns went unreported, or a sound
+  reading that was alone beyond a gap was rejected.
+- Smaller misses, several wild readings at once, curved trends and cycles that don't divide each
+  other are tested on fixed series, up to twenty years of hourly readings.
+- The defaults, and the other rules in NOTES.md, are tested on fixed series. The smoother is compared
+  with its textbook definition.
