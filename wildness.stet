@@ -16,12 +16,16 @@ const normal_upper_quartile = 1.1503
 // A median of fewer remainders than this says too little to set a spread by.
 const min_group = 5
 
+// With fewer readings, the miss of a remote one can be the upper quartile, and so is allowed for.
+const min_to_widen_remote = 9
+
 // Returns the spread of the remainders around each position, which for normal noise is its standard
 // deviation. At least one remainder has to be present.
 //
 // It's never less than the whole series' spread. It's more where most readings miss the fit, in a
 // block of neighbors or at one position of a cycle with one of these lengths. The series is noisier
-// there or the fit is wrong, and ignoring those readings would only make the fit worse.
+// there or the fit is wrong, and ignoring those readings would only make the fit worse. It's also
+// more at a reading that's remote from the others.
 pub fn spreads(remainder: [F64?], block: Int, lengths: [Int]) -> List<F64> {
   require block >= 1
   proved require every length in lengths { length >= 1 }
@@ -46,7 +50,30 @@ pub fn spreads(remainder: [F64?], block: Int, lengths: [Int]) -> List<F64> {
   }
 
   for length in lengths { widen_by_position(edit spread, remainder, length) }
+  widen_where_remote(edit spread, misses, max(min(block, misses.size / 2) / 2, 2))
   spread
+}
+
+// A reading that gaps cut off from the rest is judged against a line drawn from far away, whose
+// error grows with the distance. Once it's ignored, nothing would bring the fit back to it.
+fn widen_where_remote(edit spread: [F64], misses: [Point], steps: Size) {
+  require steps >= 1
+  proved require every miss in misses { miss.at < spread.size }
+
+  if misses.size < min_to_widen_remote { return }
+
+  // This is how far it is to go that many readings from each, in whichever direction is shorter.
+  distances = List.filled_by(misses.size, i => {
+    before = if i >= steps { misses[i].at - misses[i - steps].at } else { spread.size }
+    after = if i + steps < misses.size { misses[i + steps].at - misses[i].at } else { spread.size }
+    F64(min(before, after))
+  })
+
+  if distances.all(distance => distance <= F64(2 * steps)) { return }
+
+  var reordered = copy distances
+  near = 2.0 * medians.median(edit reordered)
+  for i, miss in misses { spread[miss.at] *= max(distances[i] / near, 1.0) }
 }
 
 fn widen_by_position(edit spread: [F64], remainder: [F64?], length: Int) {

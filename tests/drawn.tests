@@ -156,3 +156,21 @@ test "a sentinel is reported whatever the gaps are, and its size makes no differ
   expect parts.unusual.has(at) and larger.unusual.has(at)
   expect distance(parts, larger) <= 0.01
 }
+
+test "a wild first reading doesn't cost the trend its only neighbor before a long gap" {
+  drawn = Drawn {
+    calendar: :shifts,
+    repeats: 12,
+    extra: 0,
+    slope: 1,
+    noise: :loud,
+    gaps: [Gap { from: 2, size: 29 }],
+    place: :first,
+    is_low: false,
+    seed: 4,
+  }
+
+  sound = drawn.sound(13, keep: 3)
+  parts = drawn.split_with_wild(sound.readings, 0, 1e6)
+  expect parts.unusual == [0] and parts.trend[1].is_near(sound.trend[1], 2.0)
+}

@@ -156,3 +156,18 @@ test "a wild reading is caught anywhere in a short quarterly, daily or monthly s
     expect worst_error(parts.seasons[0].values, at => pattern[at % pattern.size] - mean) < 0.01
   }
 }
+
+test "a sound reading that's alone beyond a long gap is believed, and a wild one there isn't" {
+  cycles = [Cycle { name: "shifts", length: 3 }]
+  var alarms = 0
+  for seed in 0..200 {
+    var readings = sample(42, 1.0, seed, at => F64(10 * at + 7 * (at % 3)))
+    for at in 1..30 { readings[at] = none }
+    alarms += split(readings, cycles).unusual.size
+
+    readings[0] = 1000.0
+    expect split(readings, cycles).unusual.has(0)
+  }
+
+  expect alarms == 0
+}
