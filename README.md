@@ -70,8 +70,8 @@ are proportional to the readings: a million with two cycles take about 4 seconds
 - A reading is judged against the spread, which is wide where the fit has little to go on: in a
   series of under about 20 readings, or a short one whose trend bends sharply or jumps. There a
   reading 20 or 50 times the noise can pass as ordinary, and pull the fit toward it.
-- A sound reading can be called unusual in a series of five or so readings, when it's alone beyond a
-  long gap, or when cycles that don't divide each other have only a few repeats.
+- A sound reading can be called unusual in a series of five or so readings, or when cycles that
+  don't divide each other have only a few repeats.
 - A lasting jump goes into the trend as a ramp, and the readings on that ramp may be called unusual.
 
 ## What's proved, and what isn't
@@ -108,9 +108,9 @@ The quality of the split is only tested, on series built from known parts:
 - That a wild reading is reported and bends nothing is tested on series with a straight trend, whose
   cycles (2 to 24 long, alone or nested), length, gaps and wild reading are drawn. Where each
   position of the cycle has three readings, the miss is at least 1000 times the noise. With fewer,
-  it's 1e9 or more, in a series of at least five readings. In a long search about 1 draw in 100,000
-  failed, each with gaps: a miss far smaller than two nested patterns went unreported, or a sound
-  reading that was alone beyond a gap was rejected.
+  it's 1e9 or more, in a series of at least five readings. Under 1 in 10,000 draws failed in long
+  searches, each with gaps. Most were a miss far smaller than the pattern that went unreported, with
+  two nested cycles or only six readings.
 - Smaller misses, several wild readings at once, curved trends and cycles that don't divide each
   other are tested on fixed series, up to twenty years of hourly readings.
 - The defaults, and the other rules in NOTES.md, are tested on fixed series. The smoother is compared
