@@ -171,3 +171,21 @@ test "a sound reading that's alone beyond a long gap is believed, and a wild one
 
   expect alarms == 0
 }
+
+test "a week of huge sentinels at one hour of the day bends nothing" {
+  var readings = sample(100 * 24, 1.0, 11, hour => growth(hour) + daily(hour))
+  wild = List.filled_by(7, i => (33 + i) * 24 + 5)
+  for at in wild { readings[at] = 1e30 }
+  parts = split(readings, [day])
+  expect parts.unusual == wild
+  expect worst_error(parts.trend, growth) < 1.0
+}
+
+test "a run that the trend outvotes isn't taken for a much shorter cycle's pattern" {
+  var readings = sample(4 * 365, 1.0, 12, at => growth(at) + 7.0 * F64(at % 7 - 3))
+  wild = List.filled_by(328, i => 897 + i)
+  for at in wild { readings[at] = 9999.0 }
+  parts = split(readings, [Cycle { name: "week", length: 7 }, Cycle { name: "year", length: 365 }])
+  expect parts.unusual == wild
+  expect worst_error(parts.trend, growth) < 1.0
+}
