@@ -32,6 +32,9 @@
 - A pattern can grow or shrink steadily once there are six repeats' worth of observed readings. With
   fewer it's only averaged, and such a change stays in the remainder. It goes on for one repeat past
   the first and last readings, and then stops.
+- A sudden change at a position of a cycle goes into the pattern once it has lasted one or two of
+  the cycle's windows. One that's larger than the seasons' whole swing has to last two to five, or
+  half of the series. Until then its readings are unusual, and those near its start may stay so.
 - Across a gap the trend is a straight line. Before the first sound reading and after the last it
   keeps its slope for half a window (or half the series, if that's shorter), and is then level.
 - A position of a cycle that never has a reading gets a value between its neighbors'. So does one

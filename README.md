@@ -64,9 +64,11 @@ reading loses weight if it's over three spreads from the fit, and all of it at s
 are proportional to the readings: a million with two cycles take about 4 seconds and 90 MB.
 
 - The components add up. If the swings grow in proportion to the level, split the logarithms.
-- Wild readings have to be outvoted. If half of those at one position of a cycle are wild, they can
-  be taken for its pattern, and the same goes for half of a trend window, or a quarter of the series.
-  With only two repeats, the one less like its neighbors is blamed.
+- Wild readings have to be outvoted. If half of those at one position of a cycle are wild, or half
+  of those there in four of its windows (22 of 44 repeats, by default), they can be taken for its
+  pattern. The same goes for half of a trend window, or a quarter of the series. Huge readings that
+  win in this way spoil the whole split, so pass a known sentinel as `none`. With only two repeats,
+  the one less like its neighbors is blamed.
 - A reading is judged against the spread, which is wide where the fit has little to go on: in a
   series of under about 20 readings, or a short one whose trend bends sharply or jumps. There a
   reading 20 or 50 times the noise can pass as ordinary, and pull the fit toward it.

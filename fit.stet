@@ -10,6 +10,10 @@ import ./wildness
 const median_passes = 5
 const regression_passes = 12
 
+// How many of a cycle's windows vote together on its rough pattern. Wild readings would too often
+// be most of a single window, and the passes can't wholly undo a huge error in the start.
+const windows_per_vote = 4
+
 // With fewer repeats than this, a line through each position of a cycle would fit the noise, so the
 // pattern is only averaged.
 const min_repeats_for_line = 6
@@ -59,6 +63,7 @@ pub fn find(series: Series) -> Fit? {
     fit.refine_seasons_by_medians(series)
   }
 
+  fit.follow_lasting_changes(series, try fit.weights(series))
   for _ in 0..regression_passes { fit.refine_by_regression(series, try fit.weights(series)) }
   fit
 }
@@ -208,14 +213,59 @@ fn Fit.refine_seasons_by_medians(edit self, series: Series) {
 
   weights = series.readings.map(reading => reading.map(_ => 1.0))
   for index in series.shortest_first() {
-    window = series.cycles[index].window
+    block = series.voting_repeats(series.cycles[index])
     @refit_season(
       index,
       series,
       weights,
-      (points, size) => medians.smooth_to_ends(points, size, window),
+      (points, size) => medians.smooth_to_ends(points, size, block),
     )
   }
+}
+
+// The rough seasons are too stiff for a pattern that changes, and the regression would ignore the
+// readings that show the change. So this takes medians once more, a window at a time. It lets in a
+// reading with no weight if those a repeat before and after it have none either, unless it misses
+// by more than the seasons' whole swing.
+fn Fit.follow_lasting_changes(edit self, series: Series, weights: [F64?]) {
+  proved require @suits(series) and series.is_matched_by(weights)
+
+  claim @suits(series)
+
+  remainder = @remainder(series.readings)
+  swing = @swing()
+  for index in series.shortest_first() {
+    c = series.cycles[index]
+
+    // With under two windows of readings, these medians would be the rough ones again.
+    if series.observed() / c.length / 2 < c.window { continue }
+
+    votes = List.filled_by(remainder.size, at => remainder[at].map(rest => {
+      is_lasting = not has_weight(weights, at - c.length) and not has_weight(weights, at + c.length)
+      if has_weight(weights, at) or (is_lasting and rest.abs() <= swing) { 1.0 } else { 0.0 }
+    }))
+
+    @refit_season(
+      index,
+      series,
+      votes,
+      (points, size) => medians.smooth_to_ends(points, size, c.window),
+    )
+  }
+}
+
+fn has_weight(weights: [F64?], at: Int) -> Bool {
+  0 <= at < weights.size and weights[at] is some(weight) and weight > 0.0
+}
+
+// Returns the sum of the seasons' ranges.
+fn Fit.swing(self) -> F64 {
+  var swing = 0.0
+  for values in @seasons {
+    if values.min() is some(low) and values.max() is some(high) { swing += high - low }
+  }
+
+  swing
 }
 
 fn Fit.refine_by_regression(edit self, series: Series, weights: [F64?]) {
@@ -227,11 +277,7 @@ fn Fit.refine_by_regression(edit self, series: Series, weights: [F64?]) {
     c = series.cycles[index]
     has_line = series.observed() / c.length >= min_repeats_for_line
     @refit_season(index, series, weights, (points, size) => {
-      trusted = points.filter(point => point.weight > 0.0)
-
-      // Readings that are all wild still say more about their position than its neighbors do.
-      if trusted.is_empty() { return medians.smooth(points, size, c.window) }
-      loess.smooth(trusted, size, c.window, if has_line { :line } else { :level }, season_reach)
+      loess.smooth(points, size, c.window, if has_line { :line } else { :level }, season_reach)
     })
   }
 
@@ -248,6 +294,7 @@ fn Fit.refine_by_regression(edit self, series: Series, weights: [F64?]) {
 // The spread is set by the upper quartile of the misses, so most readings keep their weight.
 pub fn every_reading_is_wild() -> never { panic("some reading keeps its weight") }
 
+// Estimates one season anew. `smooth` is given the points that have weight, at each position.
 fn Fit.refit_season(
   edit self,
   index: Int,
@@ -260,10 +307,15 @@ fn Fit.refit_season(
 
   claim @suits(series)
 
-  length = series.cycles[index].length
-  shorter = series.lengths().filter(other => other < length)
+  c = series.cycles[index]
+  shorter = series.lengths().filter(other => other < c.length)
   values = @left_for(@seasons[index], series.readings)
-  @seasons[index] = season.estimate(values, weights, length, shorter, smooth)
+  @seasons[index] = season.estimate(values, weights, c.length, shorter, (points, size) => {
+    trusted = points.filter(point => point.weight > 0.0)
+
+    // Readings that are all wild still say more about their position than its neighbors do.
+    if trusted.is_empty() { medians.smooth(points, size, c.window) } else { smooth(trusted, size) }
+  })
 }
 
 // Returns the readings less every component but this one. A missing reading gives a 0, which has
@@ -274,6 +326,17 @@ fn Fit.left_for(self, component: [F64], readings: [F64?]) -> List<F64> {
   List.filled_by(readings.size, at => {
     if readings[at] is some(reading) { reading - @total_at(at) + component[at] } else { 0.0 }
   })
+}
+
+// How many repeats vote together on a cycle's rough pattern. They span at least the trend's window,
+// so that a run of wild readings that's outvoted there is outvoted at each position too.
+fn Series.voting_repeats(self, c: Cycle) -> Int {
+  proved require c.length >= 1
+
+  claim result >= 1
+
+  size = @readings.size
+  max(windows_per_vote * min(c.window, size), min(@trend_window, size) / c.length + 2)
 }
 
 // A week repeats whatever a day does, so the shorter cycle has to get the first turn.

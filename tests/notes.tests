@@ -103,3 +103,15 @@ test "with no noise, the spread is a thousandth of the usual step, or else round
   expect level.spread.all(spread => 1e-9 < spread < 1e-7)
   expect split(sample(240, 0.0, 0, _ => 0.0), [day]).spread.all(spread => spread > 0.0)
 }
+
+test "a lasting change at one hour goes into the pattern, and a large one has to last longer" {
+  (size, days, is_followed) = each((30.0, 22, true), (1000.0, 21, false), (1000.0, 55, true))
+  changed = List.filled_by(days, i => (100 + i) * 24 + 3)
+  var readings = sample(200 * 24, 1.0, 6, daily)
+  for at in changed { readings[at] = daily(at) + size }
+
+  parts = split(readings, [day])
+  middle = changed[days / 2]
+  expect parts.expected_at(middle)
+    .is_near(daily(middle) + if is_followed { size } else { 0.0 }, 5.0)
+}
