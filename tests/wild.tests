@@ -189,3 +189,17 @@ test "a run that the trend outvotes isn't taken for a much shorter cycle's patte
   expect parts.unusual == wild
   expect worst_error(parts.trend, growth) < 1.0
 }
+
+fn sunshine(hour: Int) -> F64 {
+  if 7 <= hour % 24 < 17 { 100.0 + daily(hour) } else { 0.0 }
+}
+
+test "solar panels that are switched on late in the year aren't unusual ever after" {
+  var readings = sample(365 * 24, 1.0, 13, sunshine)
+  for at, edit reading in readings {
+    if at < 220 * 24 or sunshine(at) == 0.0 { reading = 0.0 }
+  }
+
+  readings[8004] = 50.0
+  expect split(readings, [day]).unusual.filter(at => at >= 250 * 24) == [8004]
+}
