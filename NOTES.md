@@ -39,7 +39,8 @@
   keeps its slope for half a window (or half the series, if that's shorter), and is then level.
 - A position of a cycle that never has a reading gets a value between its neighbors'. So does one
   whose only reading is far outside the rest of the pattern, and that reading is judged against it.
-- The spread is wider in a stretch, or at a position of a cycle, where most readings are noisier, and
-  at a reading that long gaps cut off from the rest. It errs on the wide side in a very short series.
+- The spread is wider where most readings are noisier: in a stretch, or at a position of a cycle
+  over four of its windows. It's also wider at a reading that long gaps cut off from the rest. It errs
+  on the wide side in a very short series.
 - In a series with no noise, the spread is still about a thousandth of the usual step between
   readings, and never less than rounding error.

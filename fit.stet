@@ -5,7 +5,7 @@ import ./cycle { Cycle }
 import ./loess
 import ./medians
 import ./season
-import ./wildness
+import ./wildness { Stretch }
 
 const median_passes = 5
 const regression_passes = 12
@@ -103,7 +103,9 @@ pub fn Fit.spreads(self, series: Series, remainder: [F64?]) -> List<F64> {
 
   scale = series.allowance()
   least = @precision()
-  spreads = wildness.spreads(remainder, series.trend_window, series.lengths())
+  stretches =
+    series.cycles.map(c => Stretch { length: c.length, repeats: series.voting_repeats(c) })
+  spreads = wildness.spreads(remainder, series.trend_window, stretches)
   spreads.map(spread => max(spread * scale, least))
 }
 

@@ -19,16 +19,19 @@ const min_group = 5
 // With fewer readings, the miss of a remote one can be the upper quartile, and so is allowed for.
 const min_to_widen_remote = 9
 
+// A number of repeats of a cycle, whose readings at each position are judged together.
+pub data Stretch { length: Int, repeats: Int }
+
 // Returns the spread of the remainders around each position, which for normal noise is its standard
 // deviation. At least one remainder has to be present.
 //
 // It's never less than the whole series' spread. It's more where most readings miss the fit, in a
-// block of neighbors or at one position of a cycle with one of these lengths. The series is noisier
-// there or the fit is wrong, and ignoring those readings would only make the fit worse. It's also
-// more at a reading that's remote from the others.
-pub fn spreads(remainder: [F64?], block: Int, lengths: [Int]) -> List<F64> {
+// block of neighbors or at one position of a cycle over such a stretch. The series is noisier there
+// or the fit is wrong, and ignoring those readings would only make the fit worse. It's also more at
+// a reading that's remote from the others.
+pub fn spreads(remainder: [F64?], block: Int, stretches: [Stretch]) -> List<F64> {
   require block >= 1
-  proved require every length in lengths { length >= 1 }
+  proved require every stretch in stretches { stretch.length >= 1 and stretch.repeats >= 1 }
   proved require any rest in remainder { rest is not none }
 
   claim result.size == remainder.size
@@ -49,7 +52,7 @@ pub fn spreads(remainder: [F64?], block: Int, lengths: [Int]) -> List<F64> {
     local = max(overall, spread_of_group(local, min(block, misses.size)))
   }
 
-  for length in lengths { widen_by_position(edit spread, remainder, length) }
+  for stretch in stretches { widen_by_position(edit spread, remainder, stretch) }
   widen_where_remote(edit spread, misses, max(min(block, misses.size / 2) / 2, 2))
   spread
 }
@@ -76,19 +79,25 @@ fn widen_where_remote(edit spread: [F64], misses: [Point], steps: Size) {
   for i, miss in misses { spread[miss.at] *= max(distances[i] / near, 1.0) }
 }
 
-fn widen_by_position(edit spread: [F64], remainder: [F64?], length: Int) {
-  require spread.size == remainder.size, length >= 1
+fn widen_by_position(edit spread: [F64], remainder: [F64?], stretch: Stretch) {
+  require spread.size == remainder.size, stretch.length >= 1, stretch.repeats >= 1
 
-  var sizes = List<F64>()
-  for position in 0..length {
-    sizes.clear()
-    for at in position..remainder.size by length {
-      if remainder[at] is some(value) { sizes.push(value.abs()) }
+  length = stretch.length
+  var misses = List<Point>()
+  for position in 0..min(length, remainder.size) {
+    repeats = (remainder.size - position).ceil_div(length)
+    misses.clear()
+    for repeat in 0..repeats {
+      if remainder[repeat * length + position] is some(value) {
+        misses.push(Point { at: repeat, value: value.abs() })
+      }
     }
 
-    if sizes.size < min_group { continue }
-    least = spread_of_group(medians.median(edit sizes), sizes.size)
-    for at in position..spread.size by length { spread[at] = max(spread[at], least) }
+    if misses.size < min_group { continue }
+    for repeat, local in medians.smooth(misses, repeats, stretch.repeats) {
+      at = repeat * length + position
+      spread[at] = max(spread[at], spread_of_group(local, min(stretch.repeats, misses.size)))
+    }
   }
 }
 
