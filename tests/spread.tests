@@ -1,6 +1,7 @@
 // Whether the spread is that of the noise around a reading, when most of the series has less.
 import random
 import seasons { Cycle, split }
+import ./samples { day, sample }
 
 type Length = Int where 4 <= it <= 8
 type LiveRepeats = Int where 130 <= it <= 160
@@ -38,4 +39,11 @@ test "positions that are live for only part of the series have the spread of the
 
   parts = split(readings, [Cycle { name: "cycle", length }])
   expect settled.all(at => not parts.unusual.has(at) and 0.3 < parts.spread[at] < 3.0)
+}
+
+test "a steady temperature in whole degrees isn't unusual whenever it's a degree off" {
+  var readings = sample(60 * 24, 0.4, 1, _ => 20.0).map(r => r.map(value => value.round()))
+  readings[700] = 26.0
+  parts = split(readings, [day])
+  expect parts.unusual == [700] and parts.spread[700].is_near(0.46, 0.1)
 }
