@@ -1,4 +1,4 @@
-// Whether the spread is that of the noise around a reading, when most of the series has less.
+// Whether the spread is that of the noise around a reading, when most readings show none of it.
 import random
 import seasons { Cycle, split }
 import ./samples { day, sample }
@@ -46,4 +46,41 @@ test "a steady temperature in whole degrees isn't unusual whenever it's a degree
   readings[700] = 26.0
   parts = split(readings, [day])
   expect parts.unusual == [700] and parts.spread[700].is_near(0.46, 0.1)
+}
+
+table Unit  | size: F64 {
+  whole     | 1.0
+  half      | 0.5
+  tenth     | 0.1
+  sixteenth | 0.0625
+}
+
+// The share of readings that noise takes to the next unit.
+type Percent = Int where 5 <= it <= 45
+
+test "rounded readings have the spread of their noise, however many of them tie" (
+  length: Length,
+  unit: Unit,
+  level: i16,
+  has_pattern: Bool,
+  off: Percent,
+  is_one_sided: Bool,
+  seed: u32,
+) {
+  var rng = random.new(Int(seed)), readings = List<F64?>()
+  for at in 0..600 {
+    steady = F64(level) + if has_pattern { F64(3 * (at % length)) } else { 0.0 }
+    is_off = rng.below(100) < off
+    noise = if not is_off { 0.0 } else if is_one_sided or rng.chance(0.5) { 1.0 } else { -1.0 }
+    readings.push((steady + noise) * unit.size)
+  }
+
+  wild = rng.below(600)
+  readings[wild] = readings[wild].map(value => value + 10.0 * unit.size)
+  parts = split(readings, [Cycle { name: "cycle", length }])
+  expect parts.unusual == [wild]
+  expect parts.spread.all(spread => 0.15 * unit.size < spread < 1.5 * unit.size)
+
+  // The readings that are a unit off count toward the fit.
+  expect (parts.remainder.filter_map(rest => rest).sum() / unit.size - 10.0).abs() < 0.02 * 600.0
 }
