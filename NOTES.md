@@ -44,3 +44,6 @@
   on the wide side in a very short series.
 - In a series with no noise, the spread is still about a thousandth of the usual step between
   readings, and never less than rounding error.
+- Where most readings tie with the one a repeat earlier, but about 1 in 100 or more (and at least
+  three) are one unit off, that's noise, and the spread is at least a third of the unit. This holds
+  for readings that are rounded to whole numbers or finer.

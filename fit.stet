@@ -4,6 +4,7 @@ import ./curve { Point }
 import ./cycle { Cycle }
 import ./loess
 import ./medians
+import ./rounding
 import ./season
 import ./wildness { Stretch }
 
@@ -26,13 +27,14 @@ const season_reach = 1
 pub data Fit { trend: List<F64>, seasons: List<List<F64>> }
 
 // What is being fitted.
-pub type Series { readings: [F64?], cycles: [Cycle], trend_window: Int }
+pub type Series { readings: [F64?], cycles: [Cycle], trend_window: Int, hidden_noise: F64 }
   claim can_fit(@readings, @cycles, @trend_window)
 
 pub fn Series.new(readings: [F64?], cycles: [Cycle], trend_window: Int) -> Series {
   proved require can_fit(readings, cycles, trend_window)
 
-  Series { readings, cycles, trend_window }
+  hidden_noise = rounding.hidden_noise(readings, longest_of(cycles))
+  Series { readings, cycles, trend_window, hidden_noise }
 }
 
 pub spec fn can_fit(readings: [F64?], cycles: [Cycle], trend_window: Int) -> Bool {
@@ -102,7 +104,7 @@ pub fn Fit.spreads(self, series: Series, remainder: [F64?]) -> List<F64> {
   claim result.size == remainder.size
 
   scale = series.allowance()
-  least = @precision()
+  least = max(@precision(), series.hidden_noise)
   stretches =
     series.cycles.map(c => Stretch { length: c.length, repeats: series.voting_repeats(c) })
   spreads = wildness.spreads(remainder, series.trend_window, stretches)
@@ -165,7 +167,7 @@ fn Fit.weights(self, series: Series) -> List<F64?>? {
 fn Series.straight_trend(self) -> List<F64> {
   claim result.size == @readings.size
 
-  length = @longest()
+  length = longest_of(@cycles)
   var slopes = List<F64>(), latest = List<Point?>.filled(length, none)
   for at, reading in @readings {
     invariant every done in 0..at { @readings[done] is none or latest[done % length] is not none }
@@ -349,13 +351,15 @@ fn Series.shortest_first(self) -> List<Int> {
 }
 
 // Whether each cycle fits a whole number of times into the longest.
-fn Series.has_nested_cycles(self) -> Bool { @cycles.all(c => @longest() % c.length == 0) }
+fn Series.has_nested_cycles(self) -> Bool { @cycles.all(c => longest_of(@cycles) % c.length == 0) }
 
-fn Series.longest(self) -> Int {
-  claim any c in @cycles { c.length == result }
+fn longest_of(cycles: [Cycle]) -> Int {
+  proved require cycles.size >= 1
 
-  var longest = @cycles[0].length
-  for c in @cycles { longest = max(longest, c.length) }
+  claim any c in cycles { c.length == result }
+
+  var longest = cycles[0].length
+  for c in cycles { longest = max(longest, c.length) }
   longest
 }
 

@@ -1,7 +1,7 @@
 // Whether the spread is that of the noise around a reading, when most readings show none of it.
 import random
 import seasons { Cycle, split }
-import ./samples { day, sample }
+import ./samples { daily, day, sample }
 
 type Length = Int where 4 <= it <= 8
 type LiveRepeats = Int where 130 <= it <= 160
@@ -83,4 +83,18 @@ test "rounded readings have the spread of their noise, however many of them tie"
 
   // The readings that are a unit off count toward the fit.
   expect (parts.remainder.filter_map(rest => rest).sum() / unit.size - 10.0).abs() < 0.02 * 600.0
+}
+
+fn every_nth(step: Int, size: Int) -> List<Int> { List.filled_by(size / step, i => i * step + 9) }
+
+test "among ties, a departure is unusual if it's rare, large, one run, or not from rounding" {
+  (wild, miss, swing) = each(
+    (every_nth(251, 1440), 1.0, 0.0),
+    (every_nth(11, 1440), 9999.0, 0.0),
+    (List.filled_by(20, i => 500 + i), -1.0, 0.0),
+    (every_nth(11, 1440), 1.0, 0.01),
+  )
+  var readings = sample(1440, 0.0, 0, hour => 1.0 + swing * daily(hour))
+  for at in wild { readings[at] = readings[at].map(value => value + miss) }
+  expect split(readings, [day]).unusual == wild
 }
