@@ -1,4 +1,5 @@
 // Whether a split finds the parts that a series was built from.
+import math { tau }
 import random
 import seasons { Cycle, split }
 import ./samples { daily, day, demand, growth, rms_error, sample, week, weekly, worst_error }
@@ -69,4 +70,30 @@ test "cycles that don't divide each other raise no false alarms in a short serie
   }
 
   expect alarms == 0
+}
+
+// Returns how many of 40 precise daily series, with a drawn week and a wave, have a false alarm.
+fn series_with_alarms(size: Size, wave_length: Int, gaps: Int) -> Int {
+  cycles = [Cycle { name: "week", length: 7 }, Cycle { name: "wave", length: wave_length }]
+  var rng = random.new(1), count = 0
+  for seed in 0..40 {
+    var seven = List<F64>()
+    for _ in 0..7 { seven.push(40.0 * rng.float()) }
+    var readings = sample(size, 0.1, seed, at => {
+      0.1 * F64(at) + seven[at % 7] + 20.0 * (tau * F64(at) / F64(wave_length) + 1.0).sin()
+    })
+
+    for _ in 0..gaps { readings[1 + rng.below(size - 2)] = none }
+    if not split(readings, cycles).unusual.is_empty() { count += 1 }
+  }
+
+  count
+}
+
+test "ten weeks of precise readings seldom raise a false alarm by week and month" {
+  expect series_with_alarms(70, 30, gaps: 0) <= 4
+}
+
+test "two years of precise readings with gaps seldom raise a false alarm by week and year" {
+  expect series_with_alarms(730, 365, gaps: 75) <= 1
 }
