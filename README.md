@@ -58,7 +58,7 @@ It fails with a `Problem`, which prints as a sentence, such as
 
 ## How it works
 The method is a variant of STL (seasonal-trend decomposition by local regression), so its numbers
-are like those of R's `stl` and not equal to them. Medians give a rough start. Then twelve passes
+are like those of R's `stl` and not equal to them. Medians give a rough start. Then a dozen passes
 each smooth the matching positions of every cycle, and then the whole series. Before each pass, a
 reading loses weight if it's over three spreads from the fit, and all of it at six. Time and memory
 are proportional to the readings: a million with two cycles take about 4 seconds and 90 MB.
@@ -73,7 +73,8 @@ are proportional to the readings: a million with two cycles take about 4 seconds
   series of under about 20 readings, or a short one whose trend bends sharply or jumps. There a
   reading 20 or 50 times the noise can pass as ordinary, and pull the fit toward it.
 - A sound reading can be called unusual in a series of five or so readings, or when cycles that
-  don't divide each other have only a few repeats.
+  don't divide each other have only a few repeats. That's common if the noise is under a hundredth
+  of the pattern, and either no cycle has nine repeats or there are gaps in a few months of days.
 - A lasting jump goes into the trend as a ramp, and the readings on that ramp may be called unusual.
 
 ## What's proved, and what isn't

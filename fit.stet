@@ -15,6 +15,12 @@ const regression_passes = 12
 // be most of a single window, and the passes can't wholly undo a huge error in the start.
 const windows_per_vote = 4
 
+// Where the medians may have been misled, one pass takes the spread to be at least this share of
+// the usual step between readings. That needs a cycle with so many repeats, or the pass would hide
+// a small wild reading. Both were chosen by simulation.
+const leeway = 0.2
+const min_repeats_for_leeway = 9
+
 // With fewer repeats than this, a line through each position of a cycle would fit the noise, so the
 // pattern is only averaged.
 const min_repeats_for_line = 6
@@ -66,6 +72,10 @@ pub fn find(series: Series) -> Fit? {
   }
 
   fit.follow_lasting_changes(series, try fit.weights(series))
+  if series.can_mislead_medians() {
+    fit.refine_by_regression(series, try fit.weights(series, least: leeway * fit.mean_step()))
+  }
+
   for _ in 0..regression_passes { fit.refine_by_regression(series, try fit.weights(series)) }
   fit
 }
@@ -131,20 +141,28 @@ fn Series.allowance(self) -> F64 {
 fn Fit.precision(self) -> F64 {
   proved require @trend.size >= 1 and @has_size(@trend.size)
 
-  var largest = 0.0, mean_step = 0.0, previous = @total_at(0)
+  var largest = 0.0
+  for at in 0..@trend.size { largest = max(largest, @total_at(at).abs()) }
+  1e-14 * largest + 1e-3 * @mean_step() + F64.smallest_normal()
+}
+
+// Returns how far the fit moves from one position to the next, on average.
+fn Fit.mean_step(self) -> F64 {
+  proved require @trend.size >= 1 and @has_size(@trend.size)
+
+  var mean = 0.0, previous = @total_at(0)
   for at in 0..@trend.size {
     total = @total_at(at)
-    largest = max(largest, total.abs())
-    mean_step += (total - previous).abs() / F64(@trend.size)
+    mean += (total - previous).abs() / F64(@trend.size)
     previous = total
   }
 
-  1e-14 * largest + 1e-3 * mean_step + F64.smallest_normal()
+  mean
 }
 
 // Returns each reading's weight for the next pass, which is full for most of them. Returns none if
-// an overflow has left nothing to judge them by.
-fn Fit.weights(self, series: Series) -> List<F64?>? {
+// an overflow has left nothing to judge them by. No spread is taken to be under `least`.
+fn Fit.weights(self, series: Series, least: F64 = 0.0) -> List<F64?>? {
   proved require @suits(series)
 
   claim if result is some(weights) { series.is_matched_by(weights) }
@@ -156,7 +174,7 @@ fn Fit.weights(self, series: Series) -> List<F64?>? {
 
   List.filled_by(
     remainder.size,
-    at => remainder[at].map(rest => wildness.weight(rest, spreads[at])),
+    at => remainder[at].map(rest => wildness.weight(rest, max(spreads[at], least))),
   )
 }
 
@@ -352,6 +370,15 @@ fn Series.shortest_first(self) -> List<Int> {
 
 // Whether each cycle fits a whole number of times into the longest.
 fn Series.has_nested_cycles(self) -> Bool { @cycles.all(c => longest_of(@cycles) % c.length == 0) }
+
+// Whether a cycle with few repeats can take up the rough error of one that doesn't divide it. Most
+// readings then fit exactly, so the medians stay where they are, and the other readings look wild.
+fn Series.can_mislead_medians(self) -> Bool {
+  observed = @observed()
+  not @has_nested_cycles()
+    and observed / longest_of(@cycles) < min_repeats_for_line
+    and @cycles.any(c => observed / c.length >= min_repeats_for_leeway)
+}
 
 fn longest_of(cycles: [Cycle]) -> Int {
   proved require cycles.size >= 1
