@@ -203,3 +203,19 @@ test "solar panels that are switched on late in the year aren't unusual ever aft
   readings[8004] = 50.0
   expect split(readings, [day]).unusual.filter(at => at >= 250 * 24) == [8004]
 }
+
+fn is_open(hour: Int) -> Bool { hour % 168 < 120 and 9 <= hour % 24 < 17 }
+
+test "a few weeks of a shop's sales aren't unusual whenever it's open" {
+  var readings = sample(each(3, 4) * 168, 5.0, 14, hour => 100.0 + daily(hour))
+  for at, edit reading in readings {
+    if not is_open(at) { reading = 0.0 }
+  }
+
+  readings[204] = 0.0
+  readings[310] = 10.0
+  unusual = split(readings, each([week][..], [day, week][..])).unusual
+
+  // Three readings of an hour give a rough spread, which lets one of the 120 sound ones through.
+  expect unusual.has(204) and unusual.has(310) and unusual.size <= 3
+}
