@@ -41,6 +41,35 @@ test "positions that are live for only part of the series have the spread of the
   expect settled.all(at => not parts.unusual.has(at) and 0.3 < parts.spread[at] < 3.0)
 }
 
+type FewRepeats = Int where 3 <= it <= 12
+type LongLength = Int where 120 <= it <= 200
+type LivePositions = Int where 16 <= it <= 28
+
+test "a live part of a cycle has the spread of its own noise, from three repeats on" (
+  length: LongLength,
+  repeats: FewRepeats,
+  opens_at: u8,
+  live_positions: LivePositions,
+  quiet: Quiet,
+  seed: u32,
+) {
+  var rng = random.new(Int(seed)), readings = List<F64?>(), live = List<Int>(), idle = List<Int>()
+  for at in 0..repeats * length {
+    (position, noise) = ((at - Int(opens_at)).floor_mod(length), bounded_noise(edit rng))
+    readings.push(if position < live_positions { 50.0 + noise } else { quiet.noise * noise })
+    if position < live_positions { live.push(at) }
+    if live_positions + 3 <= position < length - 3 { idle.push(at) }
+  }
+
+  // So few readings give a rough spread, which may be far off for some of them.
+  parts = split(readings, [Cycle { name: "cycle", length }])
+  expect live.count(at => parts.unusual.has(at)) <= live.size / 3
+  expect live.count(at => 0.3 < parts.spread[at] < 3.0) > live.size / 3
+
+  // The live noise moves the trend a little, so the idle readings have some spread too.
+  expect idle.all(at => parts.spread[at] < 0.3)
+}
+
 test "a steady temperature in whole degrees isn't unusual whenever it's a degree off" {
   var readings = sample(60 * 24, 0.4, 1, _ => 20.0).map(r => r.map(value => value.round()))
   readings[700] = 26.0
