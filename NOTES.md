@@ -42,6 +42,8 @@
 - The spread is wider where most readings are noisier: in a stretch, or at a position of a cycle
   over four of its windows. It's also wider at a reading that long gaps cut off from the rest. It errs
   on the wide side in a very short series.
+- With under 16 repeats, adjacent positions of a cycle share a wider spread if together they're over
+  three times as noisy as the whole series. It can reach a few quiet positions on each side.
 - In a series with no noise, the spread is still about a thousandth of the usual step between
   readings, and never less than rounding error.
 - Where most readings tie with the one a repeat earlier, but about 1 in 100 or more (and at least

@@ -16,6 +16,12 @@ const normal_upper_quartile = 1.1503
 // A median of fewer remainders than this says too little to set a spread by.
 const min_group = 5
 
+// A position of a cycle with fewer remainders than this is also judged along with those beside it.
+// That counts only if they're this many times as noisy as the whole series, since a run of wild
+// readings in one repeat makes them look somewhat noisier too. Both were chosen by simulation.
+const pooled_group = 16
+const min_pooled_contrast = 3.0
+
 // With fewer readings, the miss of a remote one can be the upper quartile, and so is allowed for.
 const min_to_widen_remote = 9
 
@@ -26,9 +32,9 @@ pub data Stretch { length: Int, repeats: Int }
 // deviation. At least one remainder has to be present.
 //
 // It's never less than the whole series' spread. It's more where most readings miss the fit, in a
-// block of neighbors or at one position of a cycle over such a stretch. The series is noisier there
-// or the fit is wrong, and ignoring those readings would only make the fit worse. It's also more at
-// a reading that's remote from the others.
+// block of neighbors, at one position of a cycle over such a stretch, or at a few adjacent ones.
+// The series is noisier there or the fit is wrong, and ignoring those readings would only make the
+// fit worse. It's also more at a reading that's remote from the others.
 pub fn spreads(remainder: [F64?], block: Int, stretches: [Stretch]) -> List<F64> {
   require block >= 1
   proved require every stretch in stretches { stretch.length >= 1 and stretch.repeats >= 1 }
@@ -52,7 +58,11 @@ pub fn spreads(remainder: [F64?], block: Int, stretches: [Stretch]) -> List<F64>
     local = max(overall, spread_of_group(local, min(block, misses.size)))
   }
 
-  for stretch in stretches { widen_by_position(edit spread, remainder, stretch) }
+  for stretch in stretches {
+    widen_by_position(edit spread, remainder, stretch)
+    widen_by_adjacent_positions(edit spread, remainder, stretch.length, overall)
+  }
+
   widen_where_remote(edit spread, misses, max(min(block, misses.size / 2) / 2, 2))
   spread
 }
@@ -99,6 +109,36 @@ fn widen_by_position(edit spread: [F64], remainder: [F64?], stretch: Stretch) {
       spread[at] = max(spread[at], spread_of_group(local, min(stretch.repeats, misses.size)))
     }
   }
+}
+
+// A position with few readings can't show its noise, since the fit goes through one of them. So
+// adjacent positions are pooled, and each takes the widest of the pools that it's in. The pool
+// that's centered on a shop's first open hour would be half silent.
+fn widen_by_adjacent_positions(edit spread: [F64], remainder: [F64?], length: Int, overall: F64) {
+  require spread.size == remainder.size, length >= 1
+
+  per_position = max(remainder.count(rest => rest is not none) / length, 1)
+  width = pooled_group.ceil_div(per_position)
+  if width < 2 or width >= length or length > remainder.size { return }
+
+  var widest = List.filled(length, 0.0), sizes = List<F64>()
+  for first in 0..length {
+    sizes.clear()
+    for position in first..first + width {
+      for at in position % length..remainder.size by length {
+        if remainder[at] is some(value) { sizes.push(value.abs()) }
+      }
+    }
+
+    if sizes.size < min_group { continue }
+    pooled = spread_of_group(medians.median(edit sizes), sizes.size)
+    if pooled <= min_pooled_contrast * overall { continue }
+    for position in first..first + width {
+      widest[position % length] = max(widest[position % length], pooled)
+    }
+  }
+
+  for at, edit local in spread { local = max(local, widest[at % length]) }
 }
 
 // Returns the spread that a group of remainders has, given the median of their sizes. It's low by
