@@ -70,6 +70,16 @@ test "a live part of a cycle has the spread of its own noise, from three repeats
   expect idle.all(at => parts.spread[at] < 0.3)
 }
 
+test "silence isn't unusual beside the noisy readings that a series starts with" {
+  var rng = random.new(5), readings = List<F64?>()
+  for at in 0..1000 {
+    noise = bounded_noise(edit rng)
+    readings.push(if 1 <= at % 200 <= 16 { 50.0 + noise } else { 0.0 })
+  }
+
+  expect split(readings, [Cycle { name: "cycle", length: 200 }]).unusual == []
+}
+
 test "a steady temperature in whole degrees isn't unusual whenever it's a degree off" {
   var readings = sample(60 * 24, 0.4, 1, _ => 20.0).map(r => r.map(value => value.round()))
   readings[700] = 26.0
