@@ -67,7 +67,7 @@ test "a live part of a cycle has the spread of its own noise, from three repeats
   expect live.count(at => 0.3 < parts.spread[at] < 3.0) > live.size / 3
 
   // The live noise moves the trend a little, so the idle readings have some spread too.
-  expect idle.all(at => parts.spread[at] < 0.3)
+  expect idle.all(at => parts.spread[at] < 0.3 and not parts.unusual.has(at))
 }
 
 test "silence isn't unusual beside the noisy readings that a series starts with" {
