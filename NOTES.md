@@ -44,6 +44,8 @@
   on the wide side in a very short series.
 - With under 16 repeats, adjacent positions of a cycle share a wider spread if together they're over
   three times as noisy as the whole series. It can reach a few quiet positions on each side.
+- Noisy readings also widen the spread of quiet ones in the same trend window, by about as much as
+  they could move the trend.
 - In a series with no noise, the spread is still about a thousandth of the usual step between
   readings, and never less than rounding error.
 - Where most readings tie with the one a repeat earlier, but about 1 in 100 or more (and at least

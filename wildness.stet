@@ -34,7 +34,7 @@ pub data Stretch { length: Int, repeats: Int }
 // It's never less than the whole series' spread. It's more where most readings miss the fit, in a
 // block of neighbors, at one position of a cycle over such a stretch, or at a few adjacent ones.
 // The series is noisier there or the fit is wrong, and ignoring those readings would only make the
-// fit worse. It's also more at a reading that's remote from the others.
+// fit worse. It's also more beside much noisier readings, and at one that's remote from the others.
 pub fn spreads(remainder: [F64?], block: Int, stretches: [Stretch]) -> List<F64> {
   require block >= 1
   proved require every stretch in stretches { stretch.length >= 1 and stretch.repeats >= 1 }
@@ -63,8 +63,25 @@ pub fn spreads(remainder: [F64?], block: Int, stretches: [Stretch]) -> List<F64>
     widen_by_adjacent_positions(edit spread, remainder, stretch.length, overall)
   }
 
+  widen_by_trend_error(edit spread, misses, min(block, misses.size))
   widen_where_remote(edit spread, misses, max(min(block, misses.size / 2) / 2, 2))
   spread
+}
+
+// Noisy readings move the trend, and so give a miss to the quiet ones in the same window. That's
+// about the standard error of the window's mean, and twice as much at an end of the series.
+fn widen_by_trend_error(edit spread: [F64], misses: [Point], count: Size) {
+  require 1 <= count <= misses.size
+  proved require every miss in misses { miss.at < spread.size }
+
+  for next in 0..misses.size by count {
+    first = min(next, misses.size - count)
+    var error = 0.0
+    for i in first..first + count { error = error.hypot(spread[misses[i].at] / F64(count)) }
+    for i in first..first + count {
+      spread[misses[i].at] = max(spread[misses[i].at], 2.0 * error)
+    }
+  }
 }
 
 // A reading that gaps cut off from the rest is judged against a line drawn from far away, whose
