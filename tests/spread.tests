@@ -87,6 +87,24 @@ test "a steady temperature in whole degrees isn't unusual whenever it's a degree
   expect parts.unusual == [700] and parts.spread[700].is_near(0.46, 0.1)
 }
 
+test "nor is it when those degrees are converted to Fahrenheit" {
+  var readings = sample(60 * 24, 0.4, 1, _ => 20.0).map(r => r.map(c => 32.0 + 1.8 * c.round()))
+  readings[700] = 78.8
+  expect split(readings, [day]).unusual == [700]
+}
+
+test "a disk that fills slowly isn't unusual around each new whole percent" {
+  var readings = sample(60 * 24, 0.0, 0, hour => F64(20 + hour / 200))
+  readings[700] = 29.0
+  expect split(readings, [day]).unusual == [700]
+}
+
+test "a job that runs each minute isn't unusual whenever it's a second off" {
+  var readings = sample(1440, 0.35, 1, run => 60.0 * F64(run)).map(r => r.map(time => time.round()))
+  readings[700] = 60.0 * 700.0 + 6.0
+  expect split(readings, [Cycle { name: "hour", length: 60 }]).unusual == [700]
+}
+
 table Unit  | size: F64 {
   whole     | 1.0
   half      | 0.5
