@@ -142,6 +142,41 @@ test "rounded readings have the spread of their noise, however many of them tie"
   expect (parts.remainder.filter_map(rest => rest).sum() / unit.size - 10.0).abs() < 0.02 * 600.0
 }
 
+// The slope is in units for each reading, and the noise is in units too.
+table Course | slope: F64 | noise: F64 {
+  level      | 0.0        | 0.33
+  creeping   | 0.011      | 0.0
+  sinking    | -0.013     | 0.05
+  counting   | 3.0        | 0.33
+  draining   | -1.0       | 0.33
+}
+
+table AnyUnit | size: F64 {
+  tenth       | 0.1
+  whole       | 1.0
+  fahrenheit  | 1.8
+  five        | 5.0
+  page        | 4096.0
+}
+
+test "rounding alone makes nothing unusual, whatever the unit and the trend are" (
+  length: Length,
+  unit: AnyUnit,
+  course: Course,
+  level: i16,
+  seed: u32,
+) {
+  var readings = sample(900, course.noise, Int(seed), at => F64(level) + course.slope * F64(at))
+    .map(reading => reading.map(value => value.round() * unit.size))
+  wild = Int(seed) % 900
+  readings[wild] = readings[wild].map(value => value + 10.0 * unit.size)
+  readings[(wild + 77) % 900] = none
+
+  // The noise takes a reading two units off about once in 200,000, which is fair to list.
+  unusual = split(readings, [Cycle { name: "cycle", length }]).unusual
+  expect unusual.has(wild) and unusual.size <= 3
+}
+
 fn every_nth(step: Int, size: Int) -> List<Int> { List.filled_by(size / step, i => i * step + 9) }
 
 test "among ties, a departure is unusual if it's rare, large, one run, or not from rounding" {
