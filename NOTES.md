@@ -48,6 +48,8 @@
   they could move the trend.
 - In a series with no noise, the spread is still about a thousandth of the usual step between
   readings, and never less than rounding error.
-- Where most readings tie with the one a repeat earlier, but about 1 in 100 or more (and at least
-  three) are one unit off, that's noise, and the spread is at least a third of the unit. This holds
-  for readings that are rounded to whole numbers or finer.
+- Where most readings tie with the one a repeat earlier (apart from a steady rise), but about 1 in
+  100 or more (and at least three) are one unit off, that's noise, and the spread is at least a third
+  of the unit. So are six or more lasting steps of one unit, if a step comes in every 50 repeats.
+- Such steps, or a unit over 1, count as rounding only if the readings take three values in a row on
+  that scale. A unit over 1 also has to be at most half of the usual reading.

@@ -166,7 +166,9 @@ test "rounding alone makes nothing unusual, whatever the unit and the trend are"
   level: i16,
   seed: u32,
 ) {
-  var readings = sample(900, course.noise, Int(seed), at => F64(level) + course.slope * F64(at))
+  // Near 0, readings that are one large unit off can't be told from sentinels.
+  start = F64(level) + if unit.size > 1.0 and -20 < level < 20 { 40.0 } else { 0.0 }
+  var readings = sample(900, course.noise, Int(seed), at => start + course.slope * F64(at))
     .map(reading => reading.map(value => value.round() * unit.size))
   wild = Int(seed) % 900
   readings[wild] = readings[wild].map(value => value + 10.0 * unit.size)
@@ -188,5 +190,16 @@ test "among ties, a departure is unusual if it's rare, large, one run, or not fr
   )
   var readings = sample(1440, 0.0, 0, hour => 1.0 + swing * daily(hour))
   for at in wild { readings[at] = readings[at].map(value => value + miss) }
+  expect split(readings, [day]).unusual == wild
+}
+
+test "sentinels on both sides of a steady reading aren't taken for a unit of rounding" {
+  (steady, low, high) = each((0.0, -9999.0, 9999.0), (20.0, -1e30, 1e30), (10.0, 0.0, 20.0))
+  var readings = sample(1440, 0.0, 0, _ => steady)
+  wild = every_nth(31, 1440)
+  for i, at in wild {
+    readings[at] = if i % 2 == 0 { low } else { high }
+  }
+
   expect split(readings, [day]).unusual == wild
 }
