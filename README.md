@@ -61,7 +61,7 @@ The method is a variant of STL (seasonal-trend decomposition by local regression
 are like those of R's `stl` and not equal to them. Medians give a rough start. Then a dozen passes
 each smooth the matching positions of every cycle, and then the whole series. Before each pass, a
 reading loses weight if it's over three spreads from the fit, and all of it at six. Time and memory
-are proportional to the readings: a million with two cycles take about 4 seconds and 90 MB.
+are proportional to the readings: a million with two cycles take about 6 seconds and 110 MB.
 
 - The components add up. If the swings grow in proportion to the level, split the logarithms.
 - Wild readings have to be outvoted. If half of those at one position of a cycle are wild, or half
@@ -75,6 +75,16 @@ are proportional to the readings: a million with two cycles take about 4 seconds
 - A sound reading can be called unusual in a series of five or so readings, or when cycles that
   don't divide each other have only a few repeats. That's common if the noise is under a hundredth
   of the pattern, and either no cycle has nine repeats or there are gaps in a few months of days.
+- An outage that lasts over half a trend window goes into the trend, and most of it isn't listed.
+  By default that's about one repeat of the longest cycle. Raise `trend_window` to catch longer ones.
+- A miss under about 1/200 of the usual step between readings isn't listed, however little noise
+  there is. For a steep running total, split the differences.
+- If over three quarters of the readings are silent, the rest need three repeats and several adjacent
+  positions, or else five repeats, to show their noise. Without that most of them are listed, and
+  with few repeats a few in a hundred still are. Readings that come at any time, as rain does,
+  are listed too. For a shop, you can leave the closed hours out and use cycles such as 8 and 40.
+- In a steady series of whole numbers, readings that are 1 off are taken for noise once they're about
+  1 in 100. That includes a sentinel of -1 among zeros.
 - A lasting jump goes into the trend as a ramp, and the readings on that ramp may be called unusual.
 
 ## What's proved, and what isn't
@@ -113,8 +123,11 @@ The quality of the split is only tested, on series built from known parts:
   position of the cycle has three readings, the miss is at least 1000 times the noise. With fewer,
   it's 1e9 or more, in a series of at least five readings. Under 1 in 10,000 draws failed in long
   searches, each with gaps. Most were a miss far smaller than the pattern that went unreported, with
-  two nested cycles or only six readings.
-- Smaller misses, several wild readings at once, curved trends and cycles that don't divide each
-  other are tested on fixed series, up to twenty years of hourly readings.
+  two nested cycles or only six readings. With six, the trend can also be several times the noise
+  off.
+- Clusters of wild readings, series that are mostly silent and rounded readings are tested on drawn
+  series too.
+- Smaller misses, scattered wild readings, curved trends and cycles that don't divide each other are
+  tested on fixed series, up to twenty years of hourly readings.
 - The defaults, and the other rules in NOTES.md, are tested on fixed series. The smoother is compared
   with its textbook definition.
