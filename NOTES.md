@@ -8,26 +8,10 @@
   positions have at least two readings. That refuses a week whose closed hours are all `none`,
   however many weeks there are. The alternative is to count only the positions that ever have a
   reading.
-- **What are the components where a reading is missing?** The trend and the seasons are estimated
-  there, so that they can fill the gap. The remainder is `none`, since a 0 would look like a perfect
-  fit.
-- **How wild does a reading have to be for rule 5?** It has to stand out from what the other readings
-  show, and a very short series shows little. A narrower spread would catch smaller misses there, but
-  would flag more sound readings too. So the spread stays wide, and README.md lists where a wild
-  reading can go unreported.
-- **Is a long outage wild, or a change in the trend?** Past half a trend window it's taken for the
-  trend, so 30 hours of zeros in 100 days, split by the day, are mostly not listed. A longer default
-  window would list them, but would follow real changes more slowly.
-- **Who wins when most readings at one position are wild?** They do, so two sentinels at the same
-  hour in three weeks become the pattern, and the sound reading is listed. Refusing any pattern
-  that's far from its neighbors would also refuse a real weekly spike.
 - **Is a rare event in a silent series unusual?** Rain on a fifth of the days is, and so are half of
   a shop's open hours if there are just two weeks. A unit's flicker, at 1 in 100 or more, isn't,
   even if it's a sentinel. The readings can't tell these apart. An option for the least spread would
   let the caller say.
-- **Does rule 5 cover a miss that's tiny beside the signal?** Today it doesn't: 20 times the noise
-  goes unlisted on a trend that climbs 10,000 times the noise at each reading. A lower floor for the
-  spread would list it, but risks listing the fit's own error in a series with no noise.
 
 ## Rules that must always hold
 1. The trend, each season and the remainder are exactly as long as my readings.
@@ -42,6 +26,10 @@
 
 ## Other rules
 - A cycle's length is a whole number of readings.
+- A missing reading has an estimated trend and seasons, and no remainder.
+- An outage of over half a trend window may go into the trend, and then isn't listed.
+- The majority at a position of a cycle wins, even if it's wild. The sound reading is then listed.
+- A miss that's tiny beside the usual step between readings isn't listed.
 - A season averages about 0 over a repeat. What two cycles could both repeat goes to the shorter, so
   a week's season has no daily pattern in it.
 - A pattern can grow or shrink steadily once there are six repeats' worth of observed readings. With
@@ -55,8 +43,8 @@
 - A position of a cycle that never has a reading gets a value between its neighbors'. So does one
   whose only reading is far outside the rest of the pattern, and that reading is judged against it.
 - The spread is wider where most readings are noisier: in a stretch, or at a position of a cycle
-  over four of its windows. It's also wider at a reading that long gaps cut off from the rest. It
-  errs on the wide side in a very short series.
+  over four of its windows. It's also wider at a reading that long gaps cut off from the rest.
+- The spread stays wide in a very short series, so a reading has to be wilder there to be listed.
 - With under 16 repeats, adjacent positions of a cycle share a wider spread if together they're over
   three times as noisy as the whole series. It can reach a few quiet positions on each side.
 - Noisy readings also widen the spread of quiet ones in the same trend window, by about as much as
