@@ -23,6 +23,7 @@
 6. I never get a NaN or an infinity back.
 7. A refusal is true of the cycle or the position that it names.
 8. The unusual positions are in order, and none is listed twice.
+9. Whether my steady reading's dropouts to 0 are reported doesn't depend on its units.
 
 ## Other rules
 - A cycle's length is a whole number of readings.
@@ -56,3 +57,6 @@
   of the unit. So are six or more lasting steps of one unit, if a step comes in every 50 repeats.
 - Such steps, or a unit over 1, count as rounding only if the readings take three values in a row on
   that scale. A unit over 1 also has to be at most half of the usual reading.
+- Dropouts are never rounding. A series is steady with dropouts if more than half of its observed
+  readings are one value above 0, and the rest are exactly 0. It gets the split that it would with
+  100 for that value, in its own units. If half or more are 0, it's judged like any other series.

@@ -84,7 +84,8 @@ are proportional to the readings: a million with two cycles take about 6 seconds
   with few repeats a few in a hundred still are. Readings that come at any time, as rain does,
   are listed too. For a shop, you can leave the closed hours out and use cycles such as 8 and 40.
 - In a steady series of whole numbers, readings that are 1 off are taken for noise once they're about
-  1 in 100. That includes a sentinel of -1 among zeros.
+  1 in 100. That includes a sentinel of -1 among zeros, but not dropouts. If most readings are one
+  value above 0 and the rest are exactly 0, the list is the same whatever that value is.
 - A lasting jump goes into the trend as a ramp, and the readings on that ramp may be called unusual.
 
 ## What's proved, and what isn't

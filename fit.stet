@@ -2,6 +2,7 @@
 // leave unexplained.
 import ./curve { Point }
 import ./cycle { Cycle }
+import ./dropouts
 import ./loess
 import ./medians
 import ./rounding
@@ -32,11 +33,14 @@ const season_reach = 1
 // The seasons are in the order of the cycles.
 pub data Fit { trend: List<F64>, seasons: List<List<F64>> }
 
+// A finished fit, and how far an ordinary reading is from it, around each position.
+pub data Found { fit: Fit, spread: List<F64> }
+
 // What is being fitted.
-pub type Series { readings: [F64?], cycles: [Cycle], trend_window: Int, hidden_noise: F64 }
+type Series { readings: [F64?], cycles: [Cycle], trend_window: Int, hidden_noise: F64 }
   claim can_fit(@readings, @cycles, @trend_window)
 
-pub fn Series.new(readings: [F64?], cycles: [Cycle], trend_window: Int) -> Series {
+fn Series.new(readings: [F64?], cycles: [Cycle], trend_window: Int) -> Series {
   proved require can_fit(readings, cycles, trend_window)
 
   hidden_noise = rounding.hidden_noise(readings, longest_of(cycles))
@@ -53,8 +57,35 @@ pub spec fn can_fit(readings: [F64?], cycles: [Cycle], trend_window: Int) -> Boo
 }
 
 // Fits a trend and a season for each cycle. Returns none if the arithmetic overflows on the way.
-pub fn find(series: Series) -> Fit? {
-  claim if result is some(found) { found.suits(series) }
+pub fn find(readings: [F64?], cycles: [Cycle], trend_window: Int) -> Found? {
+  proved require can_fit(readings, cycles, trend_window)
+
+  claim if result is some(found) { found.has_shape(readings.size, cycles.size) }
+
+  // A steady value with dropouts is always fitted in percent. In its own units a small drop would
+  // pass for rounding, and rounding errors could settle a tie another way.
+  if dropouts.steady_value(readings) is some(steady) and steady != 100.0 {
+    in_percent = readings.map(reading => reading.map(value => value / steady * 100.0))
+    found = try run_passes(Series.new(in_percent, cycles, trend_window))
+    return found.percent_of(steady)
+  }
+
+  run_passes(Series.new(readings, cycles, trend_window))
+}
+
+// Takes each number as a percentage of `whole`, and returns what that comes to.
+fn Found.percent_of(self, whole: F64) -> Found {
+  trend = percent_of(@fit.trend, whole)
+  seasons = @fit.seasons.map(values => percent_of(values, whole))
+  Found { fit: Fit { trend, seasons }, spread: percent_of(@spread, whole) }
+}
+
+fn percent_of(percents: [F64], whole: F64) -> List<F64> {
+  percents.map(percent => percent / 100.0 * whole)
+}
+
+fn run_passes(series: Series) -> Found? {
+  claim if result is some(found) { found.has_shape(series.readings.size, series.cycles.size) }
 
   zeros = List.filled(series.readings.size, 0.0)
   var fit = Fit { trend: zeros, seasons: List.filled(series.cycles.size, zeros) }
@@ -77,7 +108,8 @@ pub fn find(series: Series) -> Fit? {
   }
 
   for _ in 0..regression_passes { fit.refine_by_regression(series, try fit.weights(series)) }
-  fit
+  spread = fit.spreads(series, fit.remainder(series.readings))
+  Found { fit, spread }
 }
 
 // Two repeats of the longest cycle keep the trend from following a season, and the lower limit
@@ -108,7 +140,7 @@ pub fn Fit.remainder(self, readings: [F64?]) -> List<F64?> {
 }
 
 // Returns how far an ordinary reading is from the fit, around each position.
-pub fn Fit.spreads(self, series: Series, remainder: [F64?]) -> List<F64> {
+fn Fit.spreads(self, series: Series, remainder: [F64?]) -> List<F64> {
   proved require @suits(series) and any rest in remainder { rest is not none }
 
   claim result.size == remainder.size
@@ -395,8 +427,12 @@ fn Series.observed(self) -> Size { @readings.count(reading => reading is not non
 fn Series.lengths(self) -> List<Int> { @cycles.map(c => c.length) }
 
 // Whether there's a season for each cycle, and every component is as long as the readings.
-pub spec fn Fit.suits(self, series: Series) -> Bool {
+spec fn Fit.suits(self, series: Series) -> Bool {
   @seasons.size == series.cycles.size and @has_size(series.readings.size)
+}
+
+pub spec fn Found.has_shape(self, size: Int, seasons: Int) -> Bool {
+  @fit.seasons.size == seasons and @fit.has_size(size) and @spread.size == size
 }
 
 // Whether there's a weight for each observed reading, and for no other.

@@ -160,18 +160,17 @@ pub fn split(readings: [F64?], cycles: [Cycle], options: Options = Options {}) -
     cycle.covered_has_pair(readings, c.length)
   }
 
-  series = fit.Series.new(readings, cycles, trend_window)
-  found = fit.find(series) else fail :too_large
+  found = fit.find(readings, cycles, trend_window) else fail :too_large
+  (trend, spread) = (found.fit.trend, found.spread)
   seasons =
-    List.filled_by(cycles.size, i => Season { name: cycles[i].name, values: found.seasons[i] })
+    List.filled_by(cycles.size, i => Season { name: cycles[i].name, values: found.fit.seasons[i] })
   remainder = List.filled_by(
     readings.size,
-    at => readings[at].map(value => value - total(found.trend, seasons, at)),
+    at => readings[at].map(value => value - total(trend, seasons, at)),
   )
-  spread = found.spreads(series, remainder)
   unusual = wildness.unusual(remainder, spread, options.threshold)
 
-  parts = Split { trend: found.trend, seasons, remainder, spread, unusual }
+  parts = Split { trend, seasons, remainder, spread, unusual }
   if not parts.is_finite() { fail :too_large }
   parts
 }
