@@ -19,6 +19,19 @@ pub fn weekly(hour: Int) -> F64 {
 
 pub fn demand(hour: Int) -> F64 { growth(hour) + daily(hour) + weekly(hour) }
 
+// The shop is open from Monday to Friday, at hours 9 to 16.
+pub fn is_open(hour: Int) -> Bool { hour % 168 < 120 and 9 <= hour % 24 <= 16 }
+
+// The shop's true sales at an open hour.
+pub fn sales(hour: Int) -> F64 {
+  [60.0, 80.0, 110.0, 140.0, 130.0, 100.0, 90.0, 70.0][hour % 24 - 9] + F64(hour) / 100.0
+}
+
+pub fn shop(size: Size, closed: F64?) -> List<F64?> {
+  noise = [-5.0, 5.0, -4.0, 1.0, -2.0, -2.0, 1.0, -4.0, 5.0, -5.0, -1.0]
+  List.filled_by(size, at => if is_open(at) { some(sales(at) + noise[at % 11]) } else { closed })
+}
+
 // Returns readings of a signal, plus normal noise with this standard deviation.
 pub fn sample(size: Size, noise: F64, seed: Int, signal: fn(Int) -> F64) -> List<F64?> {
   var rng = random.new(seed), readings = List<F64?>()
