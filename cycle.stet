@@ -17,7 +17,9 @@ pub data Cycle {
 pub fn is_covered_twice(readings: [F64?], length: Int) -> Bool {
   require length >= 1
 
-  claim result == (spans_two_repeats(readings, length) and mostly_seen_twice(readings, length))
+  claim result
+    == (spans_two_repeats(readings, length)
+      and (mostly_seen_twice(readings, length) or open_part_seen_thrice(readings, length)))
 
   first = readings.find_where(reading => reading is not none) else return false
   last = readings.find_last_where(reading => reading is not none) else return false
@@ -46,7 +48,17 @@ pub spec fn spans_two_repeats(readings: [F64?], length: Int) -> Bool {
 }
 
 pub spec fn mostly_seen_twice(readings: [F64?], length: Int) -> Bool {
-  2 * range_list(0, length).count(position => times_seen(readings, length, position) >= 2) > length
+  2 * positions_seen(readings, length, 2) > length
+}
+
+pub spec fn open_part_seen_thrice(readings: [F64?], length: Int) -> Bool {
+  thrice = positions_seen(readings, length, 3)
+  thrice >= 2 and 2 * thrice > positions_seen(readings, length, 1)
+}
+
+// How many positions of a cycle have at least so many readings.
+spec fn positions_seen(readings: [F64?], length: Int, times: Int) -> Int {
+  range_list(0, length).count(position => times_seen(readings, length, position) >= times)
 }
 
 // Whether two observed readings are at the same position of a cycle.
@@ -61,7 +73,8 @@ pub spec fn has_pair(readings: [F64?], length: Int) -> Bool {
 }
 
 pub proof fn covered_has_pair(readings: [F64?], length: Int) {
-  require length >= 1, mostly_seen_twice(readings, length)
+  require length >= 1
+  require mostly_seen_twice(readings, length) or open_part_seen_thrice(readings, length)
 
   claim has_pair(readings, length)
 

@@ -239,7 +239,9 @@ fn check(readings: [F64?], cycles: [Cycle], options: Options) fails Problem {
 }
 
 spec fn is_covered(readings: [F64?], c: Cycle) -> Bool {
-  cycle.spans_two_repeats(readings, c.length) and cycle.mostly_seen_twice(readings, c.length)
+  cycle.spans_two_repeats(readings, c.length)
+    and (cycle.mostly_seen_twice(readings, c.length)
+      or cycle.open_part_seen_thrice(readings, c.length))
 }
 
 spec fn Split.has_size(self, size: Int) -> Bool {
