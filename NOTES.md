@@ -1,13 +1,6 @@
 # Notes
 
 ## Open questions about the spec
-- **What does "cover twice" mean when readings are missing?** Counting empty slots would accept a
-  cycle that was never seen to repeat, and asking for two readings at every position would refuse
-  two full weeks with one hour missing. So a cycle is covered twice when the stretch from the first
-  observed reading to the last is at least two cycles long, and more than half of the cycle's
-  positions have at least two readings. That refuses a week whose closed hours are all `none`,
-  however many weeks there are. The alternative is to count only the positions that ever have a
-  reading.
 - **Is a rare event in a silent series unusual?** Rain on a fifth of the days is, and so are half of
   a shop's open hours if there are just two weeks. A unit's flicker, at 1 in 100 or more, isn't,
   even if it's a sentinel. The readings can't tell these apart. An option for the least spread would
@@ -16,7 +9,12 @@
 ## Rules that must always hold
 1. The trend, each season and the remainder are exactly as long as my readings.
 2. They add back to each reading that I gave, within rounding.
-3. A cycle that my data doesn't cover twice is refused, and the refusal names it.
+3. A cycle is refused as not covered twice only if this rule says so, and is never accepted if it
+   does. The refusal names it. To cover it twice, the stretch from my first observed reading to my
+   last is at least two cycles long, and one of these is true:
+   - More than half of the cycle's positions have two readings or more.
+   - At least two positions have three readings or more, and such positions are more than half of
+     those that have any reading.
 4. A missing reading is never called unusual.
 5. A wild reading among sound ones is reported, and doesn't bend the trend or the seasons, however
    large it is.

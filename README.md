@@ -49,12 +49,26 @@ It fails with a `Problem`, which prints as a sentence, such as
 
 | Problem | When |
 |-|-|
-| `not_covered_twice(cycle)` | The observed readings span less than two repeats, or no more than half of the cycle's positions have two readings. |
+| `not_covered_twice(cycle)` | The readings don't cover that cycle twice, by the rule below. |
 | `no_cycles`, `cycle_too_short(cycle)` | There's no cycle, or one has a length under 2. |
 | `cycle_repeated(cycle)` | Two cycles share a name or a length. |
 | `trend_window_too_short(cycle)` | The trend's window isn't longer than that cycle. |
 | `not_finite(position)` | A reading is NaN or infinite. |
 | `too_large` | The arithmetic overflows, which takes readings near the limit of an F64. |
+
+A cycle is covered twice if the stretch from the first observed reading to the last is at least two
+cycles long, and one of these is true:
+- More than half of the cycle's positions have two readings or more.
+- At least two positions have three readings or more, and such positions are more than half of those
+  that have any reading.
+
+### Closed hours
+Pass a shop's closed hours as `none`. If it's closed for half of the week or more, it needs three
+weeks of readings. A position that never has a reading is estimated from its neighbors, so a night
+lies on a line from the last open hour to the next. **Those estimates aren't sales,** so add up
+`expected_at` over the open hours only. They also count toward the trend's level, since a season
+averages 0 over all of its positions. So the trend shows how sales change, but its level isn't the
+average of an open hour.
 
 ## How it works
 The method is a variant of STL (seasonal-trend decomposition by local regression), so its numbers
@@ -82,7 +96,7 @@ are proportional to the readings: a million with two cycles take about 6 seconds
 - If over three quarters of the readings are silent, the rest need three repeats and several adjacent
   positions, or else five repeats, to show their noise. Without that most of them are listed, and
   with few repeats a few in a hundred still are. Readings that come at any time, as rain does,
-  are listed too. For a shop, you can leave the closed hours out and use cycles such as 8 and 40.
+  are listed too. For a shop, you can pass the closed hours as `none`.
 - In a steady series of whole numbers, readings that are 1 off are taken for noise once they're about
   1 in 100. That includes a sentinel of -1 among zeros, but not dropouts. If most readings are one
   value above 0 and the rest are exactly 0, the list is the same whatever that value is.

@@ -13,7 +13,8 @@ pub data Cycle {
 }
 
 // Whether the readings cover a cycle twice: the observed ones stretch over two whole repeats, and
-// most of its positions have two of them.
+// most of its positions have two of them. Failing that, its open part will do, which is the
+// positions that ever have a reading, if most of those (and at least two) have three.
 pub fn is_covered_twice(readings: [F64?], length: Int) -> Bool {
   require length >= 1
 
@@ -25,6 +26,16 @@ pub fn is_covered_twice(readings: [F64?], length: Int) -> Bool {
   last = readings.find_last_where(reading => reading is not none) else return false
   if (last - first + 1) / 2 < length { return false }
 
+  seen = readings_by_position(readings, length)
+  thrice = seen.count(times => times >= 3)
+  2 * seen.count(times => times >= 2) > length
+    or (thrice >= 2 and 2 * thrice > seen.count(times => times >= 1))
+}
+
+// Returns how many observed readings each position of a cycle has.
+fn readings_by_position(readings: [F64?], length: Size) -> List<Int> {
+  require length >= 1
+
   var seen = List.filled(length, 0)
   for at, reading in readings {
     invariant every position in 0..length {
@@ -34,7 +45,7 @@ pub fn is_covered_twice(readings: [F64?], length: Int) -> Bool {
     if reading is not none { seen[at % length] += 1 }
   }
 
-  2 * seen.count(times => times >= 2) > length
+  seen
 }
 
 // The claims are written in terms of these definitions, which are never compiled.
