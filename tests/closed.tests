@@ -23,6 +23,13 @@ test "that shop needs three weeks" {
   expect split(shop(504, closed: none), [day, week]) succeeds
 }
 
+test "in three weeks of that shop, an hour with no sales is unusual" {
+  var readings = shop(504, closed: none)
+  readings[202] = 0.0
+  parts = split(readings, [day, week])
+  expect parts.unusual == [202] and parts.expected_at(202).is_near(sales(202), 8.0)
+}
+
 // Each x is an observed reading, and each dot a missing one.
 fn pictured(picture: Str) -> List<F64?> {
   picture.bytes.map(mark => if mark == 'x' { some(1.0) } else { none })
