@@ -32,6 +32,9 @@ pub fn shop(size: Size, closed: F64?) -> List<F64?> {
   List.filled_by(size, at => if is_open(at) { some(sales(at) + noise[at % 11]) } else { closed })
 }
 
+// This noise has a standard deviation of 1, and is never as far as 2 from 0.
+pub fn bounded_noise(edit rng: random.Rng) -> F64 { (rng.float() - 0.5) * 12.0.sqrt() }
+
 // Returns readings of a signal, plus normal noise with this standard deviation.
 pub fn sample(size: Size, noise: F64, seed: Int, signal: fn(Int) -> F64) -> List<F64?> {
   var rng = random.new(seed), readings = List<F64?>()

@@ -1,7 +1,7 @@
 // Whether the spread is that of the noise around a reading, when most readings show none of it.
 import random
 import seasons { Cycle, split }
-import ./samples { daily, day, sample }
+import ./samples { bounded_noise, daily, day, sample }
 
 type Length = Int where 4 <= it <= 8
 type LiveRepeats = Int where 130 <= it <= 160
@@ -11,9 +11,6 @@ table Quiet | noise: F64 {
   silent    | 0.0
   faint     | 0.01
 }
-
-// This noise has a standard deviation of 1, and is never as far as 2 from 0.
-fn bounded_noise(edit rng: random.Rng) -> F64 { (rng.float() - 0.5) * 12.0.sqrt() }
 
 test "positions that are live for only part of the series have the spread of their own noise" (
   length: Length,
