@@ -41,6 +41,9 @@
   keeps its slope for half a window (or half the series, if that's shorter), and is then level.
 - A position of a cycle that never has a reading gets a value between its neighbors'. So does one
   whose only reading is far outside the rest of the pattern, and that reading is judged against it.
+- If only the second way of rule 3 covers a cycle, its positions that never have a reading are closed.
+  A repeat's worth of readings is then one for each other position, and closed positions don't count
+  as a long gap.
 - The spread is wider where most readings are noisier: in a stretch, or at a position of a cycle
   over four of its windows. It's also wider at a reading that long gaps cut off from the rest.
 - The spread stays wide in a very short series, so a reading has to be wilder there to be listed.

@@ -68,7 +68,8 @@ weeks of readings. A position that never has a reading is estimated from its nei
 lies on a line from the last open hour to the next. **Those estimates aren't sales,** so add up
 `expected_at` over the open hours only. They also count toward the trend's level, since a season
 averages 0 over all of its positions. So the trend shows how sales change, but its level isn't the
-average of an open hour.
+average of an open hour. The trend's window counts observed readings, so the default of 337 spans
+over eight weeks of 40 open hours.
 
 ## How it works
 The method is a variant of STL (seasonal-trend decomposition by local regression), so its numbers

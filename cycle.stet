@@ -28,9 +28,22 @@ pub fn is_covered_twice(readings: [F64?], length: Int) -> Bool {
 
   seen = readings_by_position(readings, length)
   thrice = seen.count(times => times >= 3)
-  2 * seen.count(times => times >= 2) > length
-    or (thrice >= 2 and 2 * thrice > seen.count(times => times >= 1))
+  is_mostly_seen_twice(seen) or (thrice >= 2 and 2 * thrice > seen.count(times => times >= 1))
 }
+
+// Returns how many readings make up one repeat of a cycle. That's its length, unless it's only
+// covered by its open part. The other positions are then closed, and aren't gaps in that part.
+pub fn readings_per_repeat(readings: [F64?], length: Size) -> Int {
+  require length >= 1
+  proved require any reading in readings { reading is not none }
+
+  claim result >= 1
+
+  seen = readings_by_position(readings, length)
+  if is_mostly_seen_twice(seen) { length } else { seen.count(times => times >= 1) }
+}
+
+fn is_mostly_seen_twice(seen: [Int]) -> Bool { 2 * seen.count(times => times >= 2) > seen.size }
 
 // Returns how many observed readings each position of a cycle has.
 fn readings_by_position(readings: [F64?], length: Size) -> List<Int> {

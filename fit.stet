@@ -37,14 +37,23 @@ pub data Fit { trend: List<F64>, seasons: List<List<F64>> }
 pub data Found { fit: Fit, spread: List<F64> }
 
 // What is being fitted.
-type Series { readings: [F64?], cycles: [Cycle], trend_window: Int, hidden_noise: F64 }
+type Series {
+  readings: [F64?],
+  cycles: [Cycle],
+  // For each cycle, how many readings make up one repeat.
+  per_repeat: List<Int>,
+  trend_window: Int,
+  hidden_noise: F64,
+}
   claim can_fit(@readings, @cycles, @trend_window)
+  claim @per_repeat.size == @cycles.size and every count in @per_repeat { count >= 1 }
 
 fn Series.new(readings: [F64?], cycles: [Cycle], trend_window: Int) -> Series {
   proved require can_fit(readings, cycles, trend_window)
 
   hidden_noise = rounding.hidden_noise(readings, longest_of(cycles))
-  Series { readings, cycles, trend_window, hidden_noise }
+  per_repeat = cycles.map(c => cycle.readings_per_repeat(readings, c.length))
+  Series { readings, cycles, per_repeat, trend_window, hidden_noise }
 }
 
 pub spec fn can_fit(readings: [F64?], cycles: [Cycle], trend_window: Int) -> Bool {
@@ -149,7 +158,7 @@ fn Fit.spreads(self, series: Series, remainder: [F64?]) -> List<F64> {
   least = max(@precision(), series.hidden_noise)
   stretches =
     series.cycles.map(c => Stretch { length: c.length, repeats: series.voting_repeats(c) })
-  spreads = wildness.spreads(remainder, series.trend_window, stretches)
+  spreads = wildness.spreads(remainder, series.trend_window, stretches, series.usual_gap())
   spreads.map(spread => max(spread * scale, least))
 }
 
@@ -158,8 +167,8 @@ fn Series.allowance(self) -> F64 {
   // A fit follows some of the noise, so the remainders keep only a share of its variance.
   observed = F64(@observed())
   var share = 1.0 - max(loess.own_share(@trend_window), 2.0 / observed)
-  for c in @cycles {
-    share *= 1.0 - max(loess.own_share(c.window), F64(c.length) / observed)
+  for index, c in @cycles {
+    share *= 1.0 - max(loess.own_share(c.window), F64(@per_repeat[index]) / observed)
   }
 
   share = max(share, 0.1)
@@ -292,7 +301,7 @@ fn Fit.follow_lasting_changes(edit self, series: Series, weights: [F64?]) {
     c = series.cycles[index]
 
     // With under two windows of readings, these medians would be the rough ones again.
-    if series.observed() / c.length / 2 < c.window { continue }
+    if series.observed_repeats(index) / 2 < c.window { continue }
 
     votes = List.filled_by(remainder.size, at => remainder[at].map(rest => {
       is_lasting = not has_weight(weights, at - c.length) and not has_weight(weights, at + c.length)
@@ -329,7 +338,7 @@ fn Fit.refine_by_regression(edit self, series: Series, weights: [F64?]) {
 
   for index in series.shortest_first() {
     c = series.cycles[index]
-    has_line = series.observed() / c.length >= min_repeats_for_line
+    has_line = series.observed_repeats(index) >= min_repeats_for_line
     @refit_season(index, series, weights, (points, size) => {
       loess.smooth(points, size, c.window, if has_line { :line } else { :level }, season_reach)
     })
@@ -406,10 +415,10 @@ fn Series.has_nested_cycles(self) -> Bool { @cycles.all(c => longest_of(@cycles)
 // Whether a cycle with few repeats can take up the rough error of one that doesn't divide it. Most
 // readings then fit exactly, so the medians stay where they are, and the other readings look wild.
 fn Series.can_mislead_medians(self) -> Bool {
-  observed = @observed()
+  repeats = List.filled_by(@cycles.size, index => @observed_repeats(index))
   not @has_nested_cycles()
-    and observed / longest_of(@cycles) < min_repeats_for_line
-    and @cycles.any(c => observed / c.length >= min_repeats_for_leeway)
+    and repeats.any(count => count < min_repeats_for_line)
+    and repeats.any(count => count >= min_repeats_for_leeway)
 }
 
 fn longest_of(cycles: [Cycle]) -> Int {
@@ -423,6 +432,24 @@ fn longest_of(cycles: [Cycle]) -> Int {
 }
 
 fn Series.observed(self) -> Size { @readings.count(reading => reading is not none) }
+
+// How many whole repeats of a cycle the observed readings would fill.
+fn Series.observed_repeats(self, index: Int) -> Int {
+  proved require 0 <= index < @cycles.size
+
+  @observed() / @per_repeat[index]
+}
+
+// A cycle with closed positions has a gap in every repeat. This is the length of the longest such
+// cycle, or 0 if there's none.
+fn Series.usual_gap(self) -> Int {
+  var gap = 0
+  for index, c in @cycles {
+    if @per_repeat[index] < c.length { gap = max(gap, c.length) }
+  }
+
+  gap
+}
 
 fn Series.lengths(self) -> List<Int> { @cycles.map(c => c.length) }
 

@@ -34,8 +34,14 @@ pub data Stretch { length: Int, repeats: Int }
 // It's never less than the whole series' spread. It's more where most readings miss the fit, in a
 // block of neighbors, at one position of a cycle over such a stretch, or at a few adjacent ones.
 // The series is noisier there or the fit is wrong, and ignoring those readings would only make the
-// fit worse. It's also more beside much noisier readings, and at one that's remote from the others.
-pub fn spreads(remainder: [F64?], block: Int, stretches: [Stretch]) -> List<F64> {
+// fit worse. It's also more beside much noisier readings, and at one that's remote from the others,
+// which takes a distance of over `usual_gap`.
+pub fn spreads(
+  remainder: [F64?],
+  block: Int,
+  stretches: [Stretch],
+  usual_gap: Int = 0,
+) -> List<F64> {
   require block >= 1
   proved require every stretch in stretches { stretch.length >= 1 and stretch.repeats >= 1 }
   proved require any rest in remainder { rest is not none }
@@ -64,7 +70,7 @@ pub fn spreads(remainder: [F64?], block: Int, stretches: [Stretch]) -> List<F64>
   }
 
   widen_by_trend_error(edit spread, misses, min(block, misses.size))
-  widen_where_remote(edit spread, misses, max(min(block, misses.size / 2) / 2, 2))
+  widen_where_remote(edit spread, misses, max(min(block, misses.size / 2) / 2, 2), usual_gap)
   spread
 }
 
@@ -86,7 +92,7 @@ fn widen_by_trend_error(edit spread: [F64], misses: [Point], count: Size) {
 
 // A reading that gaps cut off from the rest is judged against a line drawn from far away, whose
 // error grows with the distance. Once it's ignored, nothing would bring the fit back to it.
-fn widen_where_remote(edit spread: [F64], misses: [Point], steps: Size) {
+fn widen_where_remote(edit spread: [F64], misses: [Point], steps: Size, usual_gap: Int) {
   require steps >= 1
   proved require every miss in misses { miss.at < spread.size }
 
@@ -102,7 +108,7 @@ fn widen_where_remote(edit spread: [F64], misses: [Point], steps: Size) {
   if distances.all(distance => distance <= F64(2 * steps)) { return }
 
   var reordered = copy distances
-  near = 2.0 * medians.median(edit reordered)
+  near = max(2.0 * medians.median(edit reordered), F64(usual_gap))
   for i, miss in misses { spread[miss.at] *= max(distances[i] / near, 1.0) }
 }
 

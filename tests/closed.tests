@@ -75,6 +75,7 @@ test "however much of a cycle is closed, the rest has its noise's spread, and a 
   parts = split(readings, [Cycle { name: "cycle", length }])
   expect parts.unusual == [wild]
   expect observed.all(at => parts.expected_at(at).is_near(signal[at], 5.0))
+  expect observed.all(at => 0.3 < parts.spread[at] < 3.0)
   expect 0.5 < observed.map(at => parts.spread[at]).sum() / F64(observed.size) < 2.5
 }
 
