@@ -13,6 +13,7 @@ import ./wildness
 pub type Cycle = cycle.Cycle
 pub type CycleWindow = cycle.CycleWindow
 pub type Threshold = F64 where it > 0.0
+pub type LeastSpread = F64 where it >= 0.0 and it.is_finite()
 
 pub data Options {
   // How many readings are smoothed together for the trend. It has to be more than the longest
@@ -21,6 +22,9 @@ pub data Options {
   // How many spreads from the fit a reading has to be to count as unusual. It doesn't change the
   // fit.
   threshold: Threshold = 5.0,
+  // No spread is under this, which is in the readings' units. It counts in the fit too, where a
+  // reading within three times this keeps its full weight. Set it for a series that's mostly silent.
+  least_spread: LeastSpread = 0.0,
 }
 
 // The repeating pattern of one cycle, with a value for each reading.
