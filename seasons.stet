@@ -113,6 +113,19 @@ pub fn split(readings: [F64?], cycles: [Cycle], options: Options = Options {}) -
     }
   }
 
+  // No spread is under the least, so a miss within the threshold times that is never unusual.
+  claim if succeeds {
+    every spread in result.spread { spread >= options.least_spread }
+  }
+
+  claim if succeeds {
+    every at, rest in result.remainder {
+      if rest is some(value) and value.abs() <= options.threshold * options.least_spread {
+        not result.unusual.has(at)
+      }
+    }
+  }
+
   // No cycle is accepted unless it's covered twice, and the one that's named really isn't.
   claim if succeeds {
     every c in cycles { is_covered(readings, c) }

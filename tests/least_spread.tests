@@ -1,6 +1,7 @@
 // The least spread, by which a caller says what's ordinary in a series that's mostly silent.
+import random
 import seasons { Cycle, LeastSpread, Options, split }
-import ./samples { day, shop, week }
+import ./samples { daily, day, sample, shop, week }
 
 test "with a least spread, only the wild hour of a shop's two weeks is unusual" {
   var readings = shop(336, closed: 0.0)
@@ -39,4 +40,59 @@ test "a least spread that's over every miss is the spread everywhere" {
 test "a least spread is finite, and 0 or more" {
   expect LeastSpread.of(each(-1.0, -5e-324, F64.nan(), F64.infinity())) is none
   expect LeastSpread.of(each(0.0, F64.max_value())) is not none
+}
+
+test "a least spread that's under the noise changes nothing, even if rounding hides the noise" {
+  noisy = sample(1440, 3.0, 1, daily)
+  rounded = sample(1440, 0.4, 1, _ => 20.0).map(r => r.map(value => value.round()))
+  for readings in [noisy, rounded] {
+    expect split(readings, [day], Options { least_spread: 0.2 }) == split(readings, [day])
+  }
+}
+
+type Length = Int where 4 <= it <= 12
+type Repeats = Int where 2 <= it <= 12
+
+// If every reading has its full weight, the fit is linear, and so doubles when the readings do.
+test "events within three least spreads of the fit keep their full weight" (
+  length: Length,
+  repeats: Repeats,
+  seed: u32,
+) {
+  var rng = random.new(Int(seed)), readings = List<F64?>()
+  for _ in 0..length * repeats {
+    readings.push(if rng.chance(0.15) { 8.0 + 2.0 * rng.float() } else { 0.0 })
+  }
+
+  // With two repeats, this leaves a position with only one reading.
+  gap = rng.below(length - 1) + 1
+  (readings[gap], readings[gap + length]) = (none, some(9.0))
+
+  (cycles, options) = ([Cycle { name: "cycle", length }], Options { least_spread: 5.0 })
+  parts = split(readings, cycles, options)
+  halved = split(readings.map(r => r.map(value => value / 2.0)), cycles, options)
+  expect parts.unusual == [] and parts.expected_at(gap + length) > 0.1
+  for at in 0..readings.size {
+    expect parts.expected_at(at).is_near(2.0 * halved.expected_at(at), 1e-9)
+  }
+}
+
+test "the only reading at a position is believed if it's within three least spreads" {
+  (value, is_believed) = each((14.0, true), (-14.0, true), (100.0, false))
+  var readings = List.filled(48, some(0.0))
+  (readings[10], readings[34]) = (none, some(value))
+  parts = split(readings, [day], Options { least_spread: 5.0 })
+  expect parts.expected_at(34).is_near(if is_believed { value } else { 0.0 }, 0.1)
+  expect parts.unusual.has(34) != is_believed
+}
+
+test "for a steady value with dropouts too, the least spread is in the readings' units" {
+  steady = each(0.001, 1.0, 100.0, 1e6)
+  readings = List.filled_by(720, at => some(if at % 83 == 50 { 0.0 } else { steady }))
+  low = split(readings, [day], Options { least_spread: 0.1 * steady })
+  expect low.unusual.size == 9 and low.expected_at(133).is_near(steady, 1e-9 * steady)
+  expect low.spread.all(spread => spread == 0.1 * steady)
+
+  high = split(readings, [day], Options { least_spread: each(0.4 * steady, F64.max_value()) })
+  expect high.unusual == [] and high.expected_at(133) < 0.9 * steady
 }
