@@ -1,10 +1,7 @@
 # Notes
 
 ## Open questions about the spec
-- **Is a rare event in a silent series unusual?** Rain on a fifth of the days is, and so are half of
-  a shop's open hours if there are just two weeks. A unit's flicker, at 1 in 100 or more, isn't,
-  even if it's a sentinel. The readings can't tell these apart. An option for the least spread would
-  let the caller say.
+None.
 
 ## Rules that must always hold
 1. The trend, each season and the remainder are exactly as long as my readings.
@@ -22,6 +19,8 @@
 7. A refusal is true of the cycle or the position that it names.
 8. The unusual positions are in order, and none is listed twice.
 9. Whether my steady reading's dropouts to 0 are reported doesn't depend on its units.
+10. No spread is under the least that I set, so a miss within the threshold times that is never
+    unusual.
 
 ## Other rules
 - A cycle's length is a whole number of readings.
@@ -41,6 +40,7 @@
   keeps its slope for half a window (or half the series, if that's shorter), and is then level.
 - A position of a cycle that never has a reading gets a value between its neighbors'. So does one
   whose only reading is far outside the rest of the pattern, and that reading is judged against it.
+  Within three least spreads isn't far.
 - If only the second way of rule 3 covers a cycle, its positions that never have a reading are closed.
   A repeat's worth of readings is then one for each other position, and closed positions don't count
   as a long gap.

@@ -43,6 +43,7 @@ demo/main.stet splits hourly demand by both the day and the week. Build it with
 | `Cycle.window` | 11 | How many repeats are smoothed together, at least 7. Raise it for a steadier pattern. |
 | `Options.trend_window` | Twice the longest cycle plus 1, and at least 15 | How many readings are smoothed together. Raise it for a stiffer trend. |
 | `Options.threshold` | 5 | How many spreads make a reading unusual. It's above 0, and doesn't change the fit. |
+| `Options.least_spread` | 0 | No spread is under this. It's in the readings' units, finite, and 0 or more. It changes the fit too. |
 
 It fails with a `Problem`, which prints as a sentence, such as
 `the readings don't cover the cycle "week" (length 168) twice`.
@@ -71,6 +72,22 @@ averages 0 over all of its positions. So the trend shows how sales change, but i
 average of an open hour. The trend's window counts observed readings, so the default of 337 spans
 over eight weeks of 40 open hours.
 
+### Mostly silent series
+Set `least_spread` when most readings are the same, usually 0, and the ordinary ones among the rest
+are listed. That happens with occasional orders, with rain, and with two weeks of a shop whose closed
+hours are 0. Such readings show no noise, so you have to say what an ordinary miss is.
+
+A reading within three least spreads of the fit keeps its full weight, and one within `threshold`
+least spreads is never unusual. So choose **a third of the largest miss that you'd call ordinary,** or
+a little more:
+- If an order of 10 on any day is ordinary, use 4. The orders then count toward the trend, and only a
+  miss of over 20 can be listed.
+- If an open hour may be 15 off its usual sales, use 5. What repeats goes into the seasons, so go by
+  the miss, and not by the sales.
+
+Too large a value hides wild readings, and lets them bend the fit. To check a number that comes from
+outside, use `seasons.LeastSpread.of(x)`, which is `none` unless it's finite and 0 or more.
+
 ## How it works
 The method is a variant of STL (seasonal-trend decomposition by local regression), so its numbers
 are like those of R's `stl` and not equal to them. Medians give a rough start. Then a dozen passes
@@ -97,7 +114,7 @@ are proportional to the readings: a million with two cycles take about 6 seconds
 - If over three quarters of the readings are silent, the rest need three repeats and several adjacent
   positions, or else five repeats, to show their noise. Without that most of them are listed, and
   with few repeats a few in a hundred still are. Readings that come at any time, as rain does,
-  are listed too. For a shop, you can pass the closed hours as `none`.
+  are listed too. Set `least_spread`, or pass a shop's closed hours as `none`.
 - In a steady series of whole numbers, readings that are 1 off are taken for noise once they're about
   1 in 100. That includes a sentinel of -1 among zeros, but not dropouts. If most readings are one
   value above 0 and the rest are exactly 0, the list is the same whatever that value is.

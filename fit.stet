@@ -43,17 +43,19 @@ type Series {
   // For each cycle, how many readings make up one repeat.
   per_repeat: List<Int>,
   trend_window: Int,
+  // No reading is weighed by a spread that's under this.
+  least_spread: F64,
   hidden_noise: F64,
 }
   claim can_fit(@readings, @cycles, @trend_window)
   claim @per_repeat.size == @cycles.size and every count in @per_repeat { count >= 1 }
 
-fn Series.new(readings: [F64?], cycles: [Cycle], trend_window: Int) -> Series {
+fn Series.new(readings: [F64?], cycles: [Cycle], trend_window: Int, least_spread: F64) -> Series {
   proved require can_fit(readings, cycles, trend_window)
 
   hidden_noise = rounding.hidden_noise(readings, longest_of(cycles))
   per_repeat = cycles.map(c => cycle.readings_per_repeat(readings, c.length))
-  Series { readings, cycles, per_repeat, trend_window, hidden_noise }
+  Series { readings, cycles, per_repeat, trend_window, least_spread, hidden_noise }
 }
 
 pub spec fn can_fit(readings: [F64?], cycles: [Cycle], trend_window: Int) -> Bool {
@@ -66,7 +68,8 @@ pub spec fn can_fit(readings: [F64?], cycles: [Cycle], trend_window: Int) -> Boo
 }
 
 // Fits a trend and a season for each cycle. Returns none if the arithmetic overflows on the way.
-pub fn find(readings: [F64?], cycles: [Cycle], trend_window: Int) -> Found? {
+// The least spread counts in the readings' weights, but the spread that's found may be under it.
+pub fn find(readings: [F64?], cycles: [Cycle], trend_window: Int, least_spread: F64) -> Found? {
   proved require can_fit(readings, cycles, trend_window)
 
   claim if result is some(found) { found.has_shape(readings.size, cycles.size) }
@@ -75,11 +78,12 @@ pub fn find(readings: [F64?], cycles: [Cycle], trend_window: Int) -> Found? {
   // pass for rounding, and rounding errors could settle a tie another way.
   if dropouts.steady_value(readings) is some(steady) and steady != 100.0 {
     in_percent = readings.map(reading => reading.map(value => value / steady * 100.0))
-    found = try run_passes(Series.new(in_percent, cycles, trend_window))
+    found =
+      try run_passes(Series.new(in_percent, cycles, trend_window, least_spread / steady * 100.0))
     return found.percent_of(steady)
   }
 
-  run_passes(Series.new(readings, cycles, trend_window))
+  run_passes(Series.new(readings, cycles, trend_window, least_spread))
 }
 
 // Takes each number as a percentage of `whole`, and returns what that comes to.
@@ -202,7 +206,8 @@ fn Fit.mean_step(self) -> F64 {
 }
 
 // Returns each reading's weight for the next pass, which is full for most of them. Returns none if
-// an overflow has left nothing to judge them by. No spread is taken to be under `least`.
+// an overflow has left nothing to judge them by. No spread is taken to be under `least`, or under
+// the series' own least.
 fn Fit.weights(self, series: Series, least: F64 = 0.0) -> List<F64?>? {
   proved require @suits(series)
 
@@ -213,9 +218,10 @@ fn Fit.weights(self, series: Series, least: F64 = 0.0) -> List<F64?>? {
   spreads = @spreads(series, remainder)
   if spreads.any(spread => not spread.is_finite()) { return none }
 
+  floor = max(least, series.least_spread)
   List.filled_by(
     remainder.size,
-    at => remainder[at].map(rest => wildness.weight(rest, max(spreads[at], least))),
+    at => remainder[at].map(rest => wildness.weight(rest, max(spreads[at], floor))),
   )
 }
 
@@ -373,7 +379,8 @@ fn Fit.refit_season(
   c = series.cycles[index]
   shorter = series.lengths().filter(other => other < c.length)
   values = @left_for(@seasons[index], series.readings)
-  @seasons[index] = season.estimate(values, weights, c.length, shorter, (points, size) => {
+  slack = wildness.full_weight_within * series.least_spread
+  @seasons[index] = season.estimate(values, weights, c.length, shorter, slack, (points, size) => {
     trusted = points.filter(point => point.weight > 0.0)
 
     // Readings that are all wild still say more about their position than its neighbors do.

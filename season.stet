@@ -8,6 +8,7 @@ const few_readings = 4
 
 // Returns the seasonal pattern in a series. Where the weight is none, the reading is missing. The
 // pattern leaves out whatever belongs to the trend, or to a cycle with one of the shorter lengths.
+// A position's only reading is always believed if it's within `slack` of the rest of the pattern.
 //
 // `smooth` is given the points at one position of the cycle, numbered by repeat, and returns a
 // value for each of so many repeats.
@@ -16,6 +17,7 @@ pub fn estimate(
   weights: [F64?],
   length: Size,
   shorter: [Int],
+  slack: F64,
   smooth: fn([Point], Size) -> List<F64>,
 ) -> List<F64> {
   require weights.size == values.size, 1 <= length <= values.size
@@ -92,7 +94,7 @@ pub fn estimate(
 
   prove any count in counts { count >= 2 }
 
-  is_known = known_positions(pattern, counts)
+  is_known = known_positions(pattern, counts, slack)
   if is_known.has(false) { pattern = with_unknown_filled(pattern, is_known) }
   for done, foreign in foreign_lengths {
     invariant pattern.size == size - 2 * done * length
@@ -130,7 +132,7 @@ fn level_around(position: Size, values: [F64], weights: [F64?], length: Size) ->
 
 // Says which positions of the cycle can be believed, given how many readings each has. A lone
 // reading can't be outvoted, so it's believed only if it's roughly like the rest of the pattern.
-fn known_positions(pattern: [F64], counts: [Int]) -> List<Bool> {
+fn known_positions(pattern: [F64], counts: [Int], slack: F64) -> List<Bool> {
   require counts.size <= pattern.size
 
   claim result.size == counts.size
@@ -145,10 +147,10 @@ fn known_positions(pattern: [F64], counts: [Int]) -> List<Bool> {
     }
   }
 
-  range = high - low
+  reach = max(high - low, slack)
   List.filled_by(counts.size, position => {
     counts[position] >= 2
-      or (counts[position] == 1 and low - range <= pattern[position] <= high + range)
+      or (counts[position] == 1 and low - reach <= pattern[position] <= high + reach)
   })
 }
 

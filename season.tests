@@ -11,6 +11,7 @@ fn estimate_by_lines(
     weights,
     length,
     shorter,
+    0.0,
     (points, size) => loess.smooth(points, size, 7, :line, size),
   )
   season.map(value => value.round_to(9))

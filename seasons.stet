@@ -23,7 +23,8 @@ pub data Options {
   // fit.
   threshold: Threshold = 5.0,
   // No spread is under this, which is in the readings' units. It counts in the fit too, where a
-  // reading within three times this keeps its full weight. Set it for a series that's mostly silent.
+  // reading within three times this keeps its full weight. Set it for a series that's mostly
+  // silent.
   least_spread: LeastSpread = 0.0,
 }
 
@@ -177,14 +178,15 @@ pub fn split(readings: [F64?], cycles: [Cycle], options: Options = Options {}) -
     cycle.covered_has_pair(readings, c.length)
   }
 
-  found = fit.find(readings, cycles, trend_window) else fail :too_large
-  (trend, spread) = (found.fit.trend, found.spread)
+  found = fit.find(readings, cycles, trend_window, options.least_spread) else fail :too_large
+  trend = found.fit.trend
   seasons =
     List.filled_by(cycles.size, i => Season { name: cycles[i].name, values: found.fit.seasons[i] })
   remainder = List.filled_by(
     readings.size,
     at => readings[at].map(value => value - total(trend, seasons, at)),
   )
+  spread = found.spread.map(local => max(local, options.least_spread))
   unusual = wildness.unusual(remainder, spread, options.threshold)
 
   parts = Split { trend, seasons, remainder, spread, unusual }

@@ -4,7 +4,7 @@ import ./medians
 
 // A reading has its full weight up to this many spreads from the fit. Ordinary noise is left alone,
 // or each pass would fit the rest more tightly and find more of it wild.
-const full_weight_within = 3.0
+pub const full_weight_within = 3.0
 
 // Beyond this many, it has no weight at all.
 const no_weight_beyond = 6.0
