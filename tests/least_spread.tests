@@ -96,3 +96,22 @@ test "for a steady value with dropouts too, the least spread is in the readings'
   high = split(readings, [day], Options { least_spread: each(0.4 * steady, F64.max_value()) })
   expect high.unusual == [] and high.expected_at(133) < 0.9 * steady
 }
+
+fn expect_no_spread_is_narrowed(readings: [F64?], length: Int) {
+  cycles = [Cycle { name: "cycle", length }]
+  by_default = split(readings, cycles).spread
+  for least_spread in [0.5, 1.0, 2.0, 3.0] {
+    for at, spread in split(readings, cycles, Options { least_spread }).spread {
+      expect spread >= by_default[at]
+    }
+  }
+}
+
+test "a least spread narrows no spread, though the fit that it gives has smaller misses" {
+  expect_no_spread_is_narrowed([0.0, 4.0, none, 0.0, 0.0, 6.5, 0.0, 0.0], 3)
+}
+
+test "a least spread never narrows a spread" (length: Length, repeats: Repeats, seed: u32) {
+  rain = sample(length * repeats, 6.0, Int(seed), _ => -3.0).map(r => r.map(mm => max(mm, 0.0)))
+  expect_no_spread_is_narrowed(rain, length)
+}
