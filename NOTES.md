@@ -1,7 +1,11 @@
 # Notes
 
 ## Open questions about the spec
-None.
+- **What does a least spread never narrow?** It's taken to be the spread that the default gives. A
+  least spread changes the fit, which can then have smaller misses, so setting one fits the series
+  twice and takes the wider spread. If it only has to be a floor under its own fit's spread, the
+  second fit can go. That would halve the time, but about 1 short series in 200 would get a narrower
+  spread somewhere.
 
 ## Rules that must always hold
 1. The trend, each season and the remainder are exactly as long as my readings.

@@ -85,7 +85,8 @@ a little more:
 - If an open hour may be 15 off its usual sales, use 5. What repeats goes into the seasons, so go by
   the miss, and not by the sales.
 
-Too large a value hides wild readings, and lets them bend the fit. To check a number that comes from
+Too large a value hides wild readings, and lets them bend the fit. No spread is ever narrower than
+it is by default. That takes a second fit, so a least spread doubles the time. To check a number from
 outside, use `seasons.LeastSpread.of(x)`, which is `none` unless it's finite and 0 or more.
 
 ## How it works
