@@ -68,7 +68,9 @@ test "events within three least spreads of the fit keep their full weight" (
   gap = rng.below(length - 1) + 1
   (readings[gap], readings[gap + length]) = (none, some(9.0))
 
-  (cycles, options) = ([Cycle { name: "cycle", length }], Options { least_spread: 5.0 })
+  // With few repeats, the rough start can miss a reading by twice the size of an event.
+  options = Options { least_spread: if repeats <= 4 { 10.0 } else { 5.0 } }
+  cycles = [Cycle { name: "cycle", length }]
   parts = split(readings, cycles, options)
   halved = split(readings.map(r => r.map(value => value / 2.0)), cycles, options)
   expect parts.unusual == [] and parts.expected_at(gap + length) > 0.1
