@@ -49,11 +49,16 @@ fn is_mostly_seen_twice(seen: [Int]) -> Bool { 2 * seen.count(times => times >= 
 fn readings_by_position(readings: [F64?], length: Size) -> List<Int> {
   require length >= 1
 
+  claim result == range_list(0, length).map(position => times_seen(readings, length, position))
+  claim every at, reading in readings { reading is none or result[at % length] >= 1 }
+
   var seen = List.filled(length, 0)
   for at, reading in readings {
     invariant every position in 0..length {
       seen[position] == times_seen(readings[..at], length, position)
     }
+
+    invariant every done in 0..at { readings[done] is none or seen[done % length] >= 1 }
 
     if reading is not none { seen[at % length] += 1 }
   }
