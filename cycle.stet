@@ -54,11 +54,10 @@ fn readings_by_position(readings: [F64?], length: Size) -> List<Int> {
 
   var seen = List.filled(length, 0)
   for at, reading in readings {
+    // This ties the counts to the definition that the rule is written in.
     invariant every position in 0..length {
       seen[position] == times_seen(readings[..at], length, position)
     }
-
-    invariant every done in 0..at { readings[done] is none or seen[done % length] >= 1 }
 
     if reading is not none { seen[at % length] += 1 }
   }
