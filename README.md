@@ -66,11 +66,11 @@ cycles long, and one of these is true:
 ### Closed hours
 Pass a shop's closed hours as `none`. If it's closed for half of the week or more, it needs three
 weeks of readings. A position that never has a reading is estimated from its neighbors, so a night
-lies on a line from the last open hour to the next. **Those estimates aren't sales,** so add up
-`expected_at` over the open hours only. They also count toward the trend's level, since a season
-averages 0 over all of its positions. So the trend shows how sales change, but its level isn't the
-average of an open hour. The trend's window counts observed readings, so the default of 337 spans
-over eight weeks of 40 open hours.
+lies on a line from the last open hour to the next, and a closed day gets the usual daily pattern.
+**Those estimates aren't sales,** so add up `expected_at` over the open hours only. They also count
+toward the trend's level, since a season averages 0 over all of its positions. So the trend shows
+how sales change, but its level isn't the average of an open hour. The trend's window counts
+observed readings, so the default of 337 spans over eight weeks of 40 open hours.
 
 ### Mostly silent series
 Set `least_spread` when most readings are the same, usually 0, and the ordinary ones among the rest
@@ -103,8 +103,8 @@ are proportional to the readings: a million with two cycles take about 6 seconds
   win in this way spoil the whole split, so pass a known sentinel as `none`. With only two repeats,
   the one less like its neighbors is blamed.
 - A reading is judged against the spread, which is wide where the fit has little to go on: in a
-  series of under about 20 readings, or a short one whose trend bends sharply or jumps. There a
-  reading 20 or 50 times the noise can pass as ordinary, and pull the fit toward it.
+  series of under about 20 observed readings, or a short one whose trend bends sharply or jumps.
+  There a reading 20 or 50 times the noise can pass as ordinary, and pull the fit toward it.
 - A sound reading can be called unusual in a series of five or so readings, or when cycles that
   don't divide each other have only a few repeats. That's common if the noise is under a hundredth
   of the pattern, and either no cycle has nine repeats or there are gaps in a few months of days.
@@ -129,6 +129,8 @@ These are proved of every call of `split` that returns:
   numbers, plus 1e-50. That bound is proved for numbers up to 1e50, and tested for larger ones.
 - A missing reading is never unusual. An observed one is unusual exactly when its remainder is over
   the threshold times its spread. That the spread is a fair one is only tested.
+- No spread is under `least_spread`, and a reading whose remainder is within the threshold times that
+  is never unusual. How it counts in the fit, and that it narrows no spread, are only tested.
 - `unusual` is in order, and has no position twice.
 - The seasons have the cycles' names, in the order given. `season(name)` returns the values of the
   one with that name, and `none` only if there's no such season. That those values are that cycle's
@@ -160,7 +162,9 @@ The quality of the split is only tested, on series built from known parts:
   two nested cycles or only six readings. With six, the trend can also be several times the noise
   off.
 - Clusters of wild readings, series that are mostly silent and rounded readings are tested on drawn
-  series too.
+  series too. So are cycles that are mostly closed, with 20 to 40 open positions.
+- That a steady value's dropouts get the same list in any unit is tested on drawn series, with values
+  from 1e-308 to 1e303. The fit is the same in each, so only rounding at the threshold could differ.
 - Smaller misses, scattered wild readings, curved trends and cycles that don't divide each other are
   tested on fixed series, up to twenty years of hourly readings.
 - The defaults, and the other rules in NOTES.md, are tested on fixed series. The smoother is compared

@@ -15,6 +15,20 @@ test "eight weeks of a shop are split, though its closed hours are missing" {
   expect 7.0 <= parts.trend[1185] - parts.trend[177] <= 13.0
 }
 
+test "its closed hours are estimated from the open ones, and count toward the trend's level" {
+  parts = split(shop(1344, closed: none), [day, week])
+  monday = 4 * 168
+  (evening, morning) = (parts.expected_at(monday + 16), parts.expected_at(monday + 33))
+  for hours in 1..17 {
+    at = monday + 16 + hours
+    expect parts.expected_at(at).is_near(evening + (morning - evening) * F64(hours) / 17.0, 0.1)
+    expect parts.remainder[at] is none
+  }
+
+  // On that day the open hours average 104, and the estimates for the others 72.
+  expect parts.trend[monday + 12].is_near((8.0 * 104.0 + 16.0 * 72.0) / 24.0, 2.0)
+}
+
 test "that shop needs three weeks" {
   expect split(shop(336, closed: none), [day, week]) fails :not_covered_twice(Cycle {
     name: "week",
