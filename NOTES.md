@@ -1,14 +1,10 @@
 # Notes
 
 ## Open questions about the spec
-- **What does a least spread never narrow?** It's taken to be the spread that the default gives. A
-  least spread changes the fit, which can then have smaller misses, so setting one fits the series
-  twice and takes the wider spread. If it only has to be a floor under its own fit's spread, the
-  second fit can go. That would halve the time, but about 1 short series in 200 would get a narrower
-  spread somewhere.
+None.
 
 ## Rules that must always hold
-1. The trend, each season and the remainder are exactly as long as my readings.
+1. The trend, the underlying trend, each season and the remainder are exactly as long as my readings.
 2. They add back to each reading that I gave, within rounding.
 3. A cycle is refused as not covered twice only if this rule says so, and is never accepted if it
    does. The refusal names it. To cover it twice, the stretch from my first observed reading to my
@@ -25,11 +21,17 @@
 9. Whether my steady reading's dropouts to 0 are reported doesn't depend on its units.
 10. No spread is under the least that I set, so a miss within the threshold times that is never
     unusual.
+11. However large a jump is, once it's named or found it bends neither the seasons nor the underlying
+    trend, and makes no sound reading unusual.
+12. The trend is the underlying trend plus the jumps so far, within rounding.
+13. A wild reading is never taken for a jump. Beside one, it's still reported, and doesn't bend the
+    jump's size.
 
 ## Other rules
 - A cycle's length is a whole number of readings.
 - A missing reading has an estimated trend and seasons, and no remainder.
-- An outage of over half a trend window may go into the trend, and then isn't listed.
+- An outage of over half a trend window may go into the trend, and then isn't listed. The search
+  takes it for two jumps.
 - The majority at a position of a cycle wins, even if it's wild. The sound reading is then listed.
 - A miss that's tiny beside the usual step between readings isn't listed.
 - A season averages about 0 over a repeat. What two cycles could both repeat goes to the shorter, so
@@ -40,8 +42,9 @@
 - A sudden change at a position of a cycle goes into the pattern once it has lasted one or two of
   the cycle's windows. One that's larger than the seasons' whole swing has to last two to five, or
   half of the series. Until then its readings are unusual, and those near its start may stay so.
-- Across a gap the trend is a straight line. Before the first sound reading and after the last it
-  keeps its slope for half a window (or half the series, if that's shorter), and is then level.
+- Across a gap the underlying trend is a straight line. Before the first sound reading and after the
+  last it keeps its slope for half a window (or half the series, if that's shorter), and is then
+  level.
 - A position of a cycle that never has a reading gets a value between its neighbors'. So does one
   whose only reading is far outside the rest of the pattern, and that reading is judged against it.
   Within three least spreads isn't far.
@@ -65,3 +68,15 @@
 - Dropouts are never rounding. A series is steady with dropouts if more than half of its observed
   readings are one value above 0, and the rest are exactly 0. It gets the split that it would with
   100 for that value, in its own units. If half or more are 0, it's judged like any other series.
+- A least spread is only a floor under its own fit's spread, which may be narrower than the default's.
+- A jump moves only the level, exactly at its position, which is the first at the new level. If none
+  is named or found, every number is as it would be without jumps.
+- A named jump always comes back, however small, and its reading may be missing. After the other
+  checks, it's refused if the observed readings span under three of the longest cycle, and then if a
+  stretch between jumps has under five observed readings. That names the earliest jump beside one.
+- A found jump is at the first observed reading at the new level. It's over five times the spread
+  there, whatever the threshold is. The stretch on each side has at least five observed readings, and
+  more than half a trend window of them.
+- On a straight trend, such a jump of twenty times the noise is found. Smooth growth and gradual
+  ramps aren't jumps.
+- The search refuses nothing new, and finds nothing in a span of under three of the longest cycle.
