@@ -85,9 +85,9 @@ a little more:
 - If an open hour may be 15 off its usual sales, use 5. What repeats goes into the seasons, so go by
   the miss, and not by the sales.
 
-Too large a value hides wild readings, and lets them bend the fit. No spread is ever narrower than
-it is by default. That takes a second fit, so a least spread doubles the time. To check a number from
-outside, use `seasons.LeastSpread.of(x)`, which is `none` unless it's finite and 0 or more.
+Too large a value hides wild readings, and lets them bend the fit. It's only a floor, and the fit that
+it gives can have a narrower spread than the default's. To check a number from outside,
+use `seasons.LeastSpread.of(x)`, which is `none` unless it's finite and 0 or more.
 
 ## How it works
 The method is a variant of STL (seasonal-trend decomposition by local regression), so its numbers
@@ -130,7 +130,7 @@ These are proved of every call of `split` that returns:
 - A missing reading is never unusual. An observed one is unusual exactly when its remainder is over
   the threshold times its spread. That the spread is a fair one is only tested.
 - No spread is under `least_spread`, and a reading whose remainder is within the threshold times that
-  is never unusual. How it counts in the fit, and that it narrows no spread, are only tested.
+  is never unusual. How it counts in the fit is only tested.
 - `unusual` is in order, and has no position twice.
 - The seasons have the cycles' names, in the order given. `season(name)` returns the values of the
   one with that name, and `none` only if there's no such season. That those values are that cycle's

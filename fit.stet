@@ -74,22 +74,6 @@ pub fn find(readings: [F64?], cycles: [Cycle], trend_window: Int, least_spread: 
 
   claim if result is some(found) { found.has_shape(readings.size, cycles.size) }
 
-  var found = try find_once(readings, cycles, trend_window, least_spread)
-
-  // A least spread must never narrow a spread, but the fit that it gives can have smaller misses.
-  if least_spread > 0.0 {
-    by_default = try find_once(readings, cycles, trend_window, least_spread: 0.0)
-    for at, edit local in found.spread { local = max(local, by_default.spread[at]) }
-  }
-
-  found
-}
-
-fn find_once(readings: [F64?], cycles: [Cycle], trend_window: Int, least_spread: F64) -> Found? {
-  proved require can_fit(readings, cycles, trend_window)
-
-  claim if result is some(found) { found.has_shape(readings.size, cycles.size) }
-
   // A steady value with dropouts is always fitted in percent. In its own units a small drop would
   // pass for rounding, and rounding errors could settle a tie another way.
   if dropouts.steady_value(readings) is some(steady) and steady != 100.0 {

@@ -99,21 +99,10 @@ test "for a steady value with dropouts too, the least spread is in the readings'
   expect high.unusual == [] and high.expected_at(133) < 0.9 * steady
 }
 
-fn expect_no_spread_is_narrowed(readings: [F64?], length: Int) {
-  cycles = [Cycle { name: "cycle", length }]
+test "a least spread is only a floor, so its fit can have a narrower spread than the default's" {
+  readings: List<F64?> = [0.0, 4.0, none, 0.0, 0.0, 6.5, 0.0, 0.0]
+  cycles = [Cycle { name: "cycle", length: 3 }]
   by_default = split(readings, cycles).spread
-  for least_spread in [0.5, 1.0, 2.0, 3.0] {
-    for at, spread in split(readings, cycles, Options { least_spread }).spread {
-      expect spread >= by_default[at]
-    }
-  }
-}
-
-test "a least spread narrows no spread, though the fit that it gives has smaller misses" {
-  expect_no_spread_is_narrowed([0.0, 4.0, none, 0.0, 0.0, 6.5, 0.0, 0.0], 3)
-}
-
-test "a least spread never narrows a spread" (length: Length, repeats: Repeats, seed: u32) {
-  rain = sample(length * repeats, 6.0, Int(seed), _ => -3.0).map(r => r.map(mm => max(mm, 0.0)))
-  expect_no_spread_is_narrowed(rain, length)
+  floored = split(readings, cycles, Options { least_spread: 3.0 }).spread
+  expect floored.all(spread => spread >= 3.0) and floored[0] < by_default[0]
 }
