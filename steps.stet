@@ -1,0 +1,122 @@
+// Measures how far a series steps at given positions, which are called cuts. The points on the two
+// sides of a cut are taken to lie on parallel lines, and the step is the distance between those.
+import ./curve { Point }
+import ./medians
+
+// Medians ignore the points' weights, and outvote wild ones. Regression is the more exact.
+pub type Method = by_medians | by_regression
+
+// Cuts that are close together share a slope, which is found at most this many times in a reach.
+// That makes the cost independent of how many cuts there are.
+const slopes_per_reach = 10
+
+// Returns the step at each cut, from up to `reach` points on either side. The points and the cuts
+// are in order of position. A cut with no point before it, or none until the next cut, gets a 0.
+pub fn measure(points: [Point], cuts: [Size], reach: Size, method: Method) -> List<F64> {
+  require reach >= 1
+
+  claim result.size == cuts.size
+
+  var steps = List.filled(cuts.size, 0.0), slope = 0.0, slope_at: Size? = none
+  for index, cut in cuts {
+    next = points.partition_point(point => point.at < cut)
+    if not (0 < next < points.size) or stretch_of(points[next].at, cuts) != index + 1 { continue }
+
+    // A line has to be longer to be as exact on the far side of a gap.
+    origin = points[next].at
+    count = reach + max(origin - points[next - 1].at - 1, 0)
+    if slope_at is not some(at) or origin - at > reach / slopes_per_reach {
+      near = points[max(next - count, 0)..min(next + count, points.size)]
+      slope = shared_slope(near.chunks_by(point => stretch_of(point.at, cuts)), method)
+      slope_at = origin
+    }
+
+    earlier = stretch_of(points[next - 1].at, cuts)
+    var from = next - 1, to = next + 1
+    while from > max(next - count, 0) and stretch_of(points[from - 1].at, cuts) == earlier {
+      from -= 1
+    }
+
+    while to < min(next + count, points.size) and stretch_of(points[to].at, cuts) == index + 1 {
+      to += 1
+    }
+
+    steps[index] = level(points[next..to], slope, origin, method)
+      - level(points[from..next], slope, origin, method)
+  }
+
+  steps
+}
+
+// The cuts divide a series into stretches, which are numbered from 0.
+pub fn stretch_of(at: Int, cuts: [Size]) -> Int {
+  claim 0 <= result <= cuts.size
+
+  cuts.partition_point(cut => cut <= at)
+}
+
+// Returns the height of each stretch over the first, given the steps between them.
+pub fn heights(steps: [F64]) -> List<F64> {
+  claim result.size == steps.size + 1
+
+  var sums = List.filled(steps.size + 1, 0.0)
+  for index, step in steps { sums[index + 1] = sums[index] + step }
+  sums
+}
+
+// Returns the slope of parallel lines, one through each group of points. It's 0 if no group has
+// two.
+pub fn shared_slope(groups: [[Point]], method: Method) -> F64 {
+  match method {
+    :by_medians => median_slope(groups)
+    :by_regression => least_squares_slope(groups)
+  }
+}
+
+fn median_slope(groups: [[Point]]) -> F64 {
+  var slopes = List<F64>()
+  for group in groups {
+    // Closer pairs would be noisier, and a run of wild points could spoil most of the farther ones.
+    apart = max(group.size / 4, 1)
+    for i in apart..group.size {
+      (a, b) = (group[i - apart], group[i])
+      slopes.push((b.value - a.value) / F64(b.at - a.at))
+    }
+  }
+
+  if slopes.is_empty() { 0.0 } else { medians.median(edit slopes) }
+}
+
+fn least_squares_slope(groups: [[Point]]) -> F64 {
+  var sum_xx = 0.0, sum_xy = 0.0
+  for group in groups {
+    if group.size < 2 { continue }
+    mean_x = mean(group, point => F64(point.at))
+    mean_y = mean(group, point => point.value)
+    for point in group {
+      x = F64(point.at) - mean_x
+      sum_xx += point.weight * x * x
+      sum_xy += point.weight * x * (point.value - mean_y)
+    }
+  }
+
+  if sum_xx > 0.0 { sum_xy / sum_xx } else { 0.0 }
+}
+
+// Returns the value at `origin` of a line with this slope through the points.
+pub fn level(points: [Point], slope: F64, origin: Size, method: Method) -> F64 {
+  require not points.is_empty()
+
+  match method {
+    :by_medians => {
+      var values = points.map(point => point.value - slope * F64(point.at - origin))
+      medians.median(edit values)
+    }
+
+    :by_regression => mean(points, point => point.value - slope * F64(point.at - origin))
+  }
+}
+
+fn mean(points: [Point], value_of: fn(Point) -> F64) -> F64 {
+  points.sum(point => point.weight * value_of(point)) / points.sum(point => point.weight)
+}
