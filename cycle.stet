@@ -12,6 +12,19 @@ pub data Cycle {
   window: CycleWindow = 11,
 }
 
+pub fn longest(cycles: [Cycle]) -> Cycle {
+  proved require cycles.size >= 1
+
+  claim cycles.has(result) and every c in cycles { c.length <= result.length }
+
+  var index = 0
+  for other, c in cycles {
+    if c.length > cycles[index].length { index = other }
+  }
+
+  cycles[index]
+}
+
 // Whether the readings cover a cycle twice: the observed ones stretch over two whole repeats, and
 // most of its positions have two of them. Failing that, its open part will do, which is the
 // positions that ever have a reading, if most of those (and at least two) have three.

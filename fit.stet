@@ -7,6 +7,8 @@ import ./loess
 import ./medians
 import ./rounding
 import ./season
+import ./steps
+import ./stretches
 import ./wildness { Stretch }
 
 const median_passes = 5
@@ -30,11 +32,13 @@ const min_repeats_for_line = 6
 // change comes from so few readings that following it further adds more error than it removes.
 const season_reach = 1
 
-// The seasons are in the order of the cycles.
-pub data Fit { trend: List<F64>, seasons: List<List<F64>> }
+// The seasons are in the order of the cycles. The trend has one of the steps at each cut, which is
+// a position where the level may jump.
+pub data Fit { trend: List<F64>, steps: List<F64>, seasons: List<List<F64>> }
 
-// A finished fit, and how far an ordinary reading is from it, around each position.
-pub data Found { fit: Fit, spread: List<F64> }
+// A finished fit, its trend without the steps, and how far an ordinary reading is from it, around
+// each position.
+pub data Found { fit: Fit, underlying: List<F64>, spread: List<F64> }
 
 // What is being fitted.
 type Series {
@@ -46,16 +50,24 @@ type Series {
   // No reading is weighed by a spread that's under this.
   least_spread: F64,
   hidden_noise: F64,
+  // These are in order.
+  cuts: [Size],
 }
   claim can_fit(@readings, @cycles, @trend_window)
   claim @per_repeat.size == @cycles.size and every count in @per_repeat { count >= 1 }
 
-fn Series.new(readings: [F64?], cycles: [Cycle], trend_window: Int, least_spread: F64) -> Series {
+fn Series.new(
+  readings: [F64?],
+  cycles: [Cycle],
+  trend_window: Int,
+  least_spread: F64,
+  cuts: [Size],
+) -> Series {
   proved require can_fit(readings, cycles, trend_window)
 
-  hidden_noise = rounding.hidden_noise(readings, longest_of(cycles))
+  hidden_noise = rounding.hidden_noise(readings, cycle.longest(cycles).length)
   per_repeat = cycles.map(c => cycle.readings_per_repeat(readings, c.length))
-  Series { readings, cycles, per_repeat, trend_window, least_spread, hidden_noise }
+  Series { readings, cycles, per_repeat, trend_window, least_spread, hidden_noise, cuts }
 }
 
 pub spec fn can_fit(readings: [F64?], cycles: [Cycle], trend_window: Int) -> Bool {
@@ -69,28 +81,36 @@ pub spec fn can_fit(readings: [F64?], cycles: [Cycle], trend_window: Int) -> Boo
 
 // Fits a trend and a season for each cycle. Returns none if the arithmetic overflows on the way.
 // The least spread counts in the readings' weights, but the spread that's found may be under it.
-pub fn find(readings: [F64?], cycles: [Cycle], trend_window: Int, least_spread: F64) -> Found? {
+pub fn find(
+  readings: [F64?],
+  cycles: [Cycle],
+  trend_window: Int,
+  least_spread: F64,
+  cuts: [Size],
+) -> Found? {
   proved require can_fit(readings, cycles, trend_window)
 
-  claim if result is some(found) { found.has_shape(readings.size, cycles.size) }
+  claim if result is some(found) { found.has_shape(readings.size, cycles.size, cuts.size) }
 
   // A steady value with dropouts is always fitted in percent. In its own units a small drop would
   // pass for rounding, and rounding errors could settle a tie another way.
   if dropouts.steady_value(readings) is some(steady) and steady != 100.0 {
     in_percent = readings.map(reading => reading.map(value => value / steady * 100.0))
-    found =
-      try run_passes(Series.new(in_percent, cycles, trend_window, least_spread / steady * 100.0))
+    found = try run_passes(
+      Series.new(in_percent, cycles, trend_window, least_spread / steady * 100.0, cuts)
+    )
     return found.percent_of(steady)
   }
 
-  run_passes(Series.new(readings, cycles, trend_window, least_spread))
+  run_passes(Series.new(readings, cycles, trend_window, least_spread, cuts))
 }
 
 // Takes each number as a percentage of `whole`, and returns what that comes to.
 fn Found.percent_of(self, whole: F64) -> Found {
   trend = percent_of(@fit.trend, whole)
   seasons = @fit.seasons.map(values => percent_of(values, whole))
-  Found { fit: Fit { trend, seasons }, spread: percent_of(@spread, whole) }
+  fit = Fit { trend, steps: percent_of(@fit.steps, whole), seasons }
+  Found { fit, underlying: percent_of(@underlying, whole), spread: percent_of(@spread, whole) }
 }
 
 fn percent_of(percents: [F64], whole: F64) -> List<F64> {
@@ -98,16 +118,23 @@ fn percent_of(percents: [F64], whole: F64) -> List<F64> {
 }
 
 fn run_passes(series: Series) -> Found? {
-  claim if result is some(found) { found.has_shape(series.readings.size, series.cycles.size) }
+  claim if result is some(found) {
+    found.has_shape(series.readings.size, series.cycles.size, series.cuts.size)
+  }
 
   zeros = List.filled(series.readings.size, 0.0)
-  var fit = Fit { trend: zeros, seasons: List.filled(series.cycles.size, zeros) }
+  var fit = Fit {
+    trend: zeros,
+    steps: List.filled(series.cuts.size, 0.0),
+    seasons: List.filled(series.cycles.size, zeros),
+  }
 
   // A regression can't be the start. It would smear a huge reading over its neighbors, and then
   // they would all look wild.
   for pass in 0..median_passes {
-    if pass == 0 and series.has_nested_cycles() {
+    if pass == 0 and (series.has_nested_cycles() or not series.cuts.is_empty()) {
       fit.trend = series.straight_trend()
+      fit.level_stretches(series)
     } else {
       fit.refine_trend_by_medians(series)
     }
@@ -122,7 +149,9 @@ fn run_passes(series: Series) -> Found? {
 
   for _ in 0..regression_passes { fit.refine_by_regression(series, try fit.weights(series)) }
   spread = fit.spreads(series, fit.remainder(series.readings))
-  Found { fit, spread }
+  var underlying = copy fit.trend
+  steps.shift(edit underlying, series.cuts, steps.heights(fit.steps).map(height => -height))
+  Found { fit, underlying, spread }
 }
 
 // Two repeats of the longest cycle keep the trend from following a season, and the lower limit
@@ -228,25 +257,22 @@ fn Fit.weights(self, series: Series, least: F64 = 0.0) -> List<F64?>? {
 // Returns a straight line through the readings. The medians of blocks would take part of a pattern
 // for a slope, and in a short series the misses from that would hide a wild reading. So the slope
 // comes from pairs of readings at one position of the longest cycle, between which the patterns
-// cancel if the cycles are nested.
+// cancel if the cycles are nested. No pair has a cut between its readings.
 fn Series.straight_trend(self) -> List<F64> {
   claim result.size == @readings.size
 
-  length = longest_of(@cycles)
+  length = @longest()
   var slopes = List<F64>(), latest = List<Point?>.filled(length, none)
   for at, reading in @readings {
-    invariant every done in 0..at { @readings[done] is none or latest[done % length] is not none }
-    invariant not slopes.is_empty() or not cycle.has_pair(@readings[..at], length)
-
     value = reading else continue
-    if latest[at % length] is some(earlier) {
+    if latest[at % length] is some(earlier) and not steps.is_cut_between(earlier.at, at, @cuts) {
       slopes.push((value - earlier.value) / F64(at - earlier.at))
     }
 
     latest[at % length] = Point { at, value }
   }
 
-  slope = medians.median(edit slopes)
+  slope = if slopes.is_empty() { 0.0 } else { medians.median(edit slopes) }
   var levels = List<F64>()
   for at, reading in @readings {
     invariant not levels.is_empty() or every earlier in @readings[..at] { earlier is none }
@@ -258,10 +284,51 @@ fn Series.straight_trend(self) -> List<F64> {
   List.filled_by(@readings.size, at => level + slope * F64(at))
 }
 
+// Moves each stretch of a trend that has no steps yet to the middle of its readings.
+fn Fit.level_stretches(edit self, series: Series) {
+  proved require @suits(series)
+
+  claim @suits(series)
+
+  if series.cuts.is_empty() { return }
+  heights = steps.middles(@remainder(series.readings), series.cuts)
+  steps.shift(edit @trend, series.cuts, heights)
+  @steps = List.filled_by(@steps.size, i => heights[i + 1] - heights[i])
+}
+
+// Measures the trend's steps anew, from `reach` readings with weight on each side of a cut.
+fn Fit.refine_steps(edit self, series: Series, weights: [F64?], reach: Size, method: steps.Method) {
+  proved require @suits(series) and series.is_matched_by(weights) and reach >= 1
+
+  claim @suits(series)
+
+  errors = steps.measure(@left_for_curve(series, weights), series.cuts, reach, method)
+  steps.shift(edit @trend, series.cuts, steps.heights(errors))
+  for index, edit step in @steps { step += errors[index] }
+}
+
+// Returns the readings that have weight, less the seasons and the trend's steps.
+fn Fit.left_for_curve(self, series: Series, weights: [F64?]) -> List<Point> {
+  proved require @suits(series) and series.is_matched_by(weights)
+
+  var values = @left_for(@trend, series.readings), trusted = List<Point>()
+  steps.shift(edit values, series.cuts, steps.heights(@steps).map(height => -height))
+  for at, value in values {
+    if weights[at] is some(weight) and weight > 0.0 { trusted.push(Point { at, value, weight }) }
+  }
+
+  trusted
+}
+
 fn Fit.refine_trend_by_medians(edit self, series: Series) {
   proved require @suits(series)
 
   claim @suits(series)
+
+  // A whole window on each side outvotes an outage that's too short to go into the trend.
+  if not series.cuts.is_empty() {
+    @refine_steps(series, series.full_weights(), min(series.trend_window, @trend.size), :by_medians)
+  }
 
   // The trend is corrected and not replaced, since a median is only accurate on level ground.
   var misses = List<Point>()
@@ -280,7 +347,7 @@ fn Fit.refine_seasons_by_medians(edit self, series: Series) {
 
   claim @suits(series)
 
-  weights = series.readings.map(reading => reading.map(_ => 1.0))
+  weights = series.full_weights()
   for index in series.shortest_first() {
     block = series.voting_repeats(series.cycles[index])
     @refit_season(
@@ -350,14 +417,16 @@ fn Fit.refine_by_regression(edit self, series: Series, weights: [F64?]) {
     })
   }
 
-  var trusted = List<Point>()
-  for at, value in @left_for(@trend, series.readings) {
-    if weights[at] is some(weight) and weight > 0.0 { trusted.push(Point { at, value, weight }) }
+  // The trend is taken to be straight for this far on each side of a position.
+  reach = min(series.trend_window, @trend.size) / 2
+  if not series.cuts.is_empty() {
+    @refine_steps(series, weights, max(reach, stretches.min_readings), :by_regression)
   }
 
+  trusted = @left_for_curve(series, weights)
   if trusted.is_empty() { every_reading_is_wild() }
-  reach = min(series.trend_window, @trend.size) / 2
   @trend = loess.smooth(trusted, @trend.size, series.trend_window, :line, reach)
+  steps.shift(edit @trend, series.cuts, steps.heights(@steps))
 }
 
 // The spread is set by the upper quartile of the misses, so most readings keep their weight.
@@ -417,7 +486,7 @@ fn Series.shortest_first(self) -> List<Int> {
 }
 
 // Whether each cycle fits a whole number of times into the longest.
-fn Series.has_nested_cycles(self) -> Bool { @cycles.all(c => longest_of(@cycles) % c.length == 0) }
+fn Series.has_nested_cycles(self) -> Bool { @cycles.all(c => @longest() % c.length == 0) }
 
 // Whether a cycle with few repeats can take up the rough error of one that doesn't divide it. Most
 // readings then fit exactly, so the medians stay where they are, and the other readings look wild.
@@ -428,15 +497,9 @@ fn Series.can_mislead_medians(self) -> Bool {
     and repeats.any(count => count >= min_repeats_for_leeway)
 }
 
-fn longest_of(cycles: [Cycle]) -> Int {
-  proved require cycles.size >= 1
+fn Series.longest(self) -> Int { cycle.longest(@cycles).length }
 
-  claim any c in cycles { c.length == result }
-
-  var longest = cycles[0].length
-  for c in cycles { longest = max(longest, c.length) }
-  longest
-}
+fn Series.full_weights(self) -> List<F64?> { @readings.map(reading => reading.map(_ => 1.0)) }
 
 fn Series.observed(self) -> Size { @readings.count(reading => reading is not none) }
 
@@ -460,13 +523,20 @@ fn Series.usual_gap(self) -> Int {
 
 fn Series.lengths(self) -> List<Int> { @cycles.map(c => c.length) }
 
-// Whether there's a season for each cycle, and every component is as long as the readings.
+// Whether there's a season for each cycle and a step for each cut, and every component is as long
+// as the readings.
 spec fn Fit.suits(self, series: Series) -> Bool {
-  @seasons.size == series.cycles.size and @has_size(series.readings.size)
+  @seasons.size == series.cycles.size
+    and @steps.size == series.cuts.size
+    and @has_size(series.readings.size)
 }
 
-pub spec fn Found.has_shape(self, size: Int, seasons: Int) -> Bool {
-  @fit.seasons.size == seasons and @fit.has_size(size) and @spread.size == size
+pub spec fn Found.has_shape(self, size: Int, seasons: Int, cuts: Int) -> Bool {
+  @fit.seasons.size == seasons
+    and @fit.steps.size == cuts
+    and @underlying.size == size
+    and @fit.has_size(size)
+    and @spread.size == size
 }
 
 // Whether there's a weight for each observed reading, and for no other.

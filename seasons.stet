@@ -8,6 +8,7 @@ must only panic explicitly
 import ./cycle
 import ./fit
 import ./season
+import ./stretches
 import ./wildness
 
 pub type Cycle = cycle.Cycle
@@ -26,7 +27,13 @@ pub data Options {
   // reading within three times this keeps its full weight. Set it for a series that's mostly
   // silent.
   least_spread: LeastSpread = 0.0,
+  // Where the level is known to jump, in any order. Each is the first position at its new level.
+  jumps: List<Int> = [],
 }
+
+// A lasting change in the level. It's at the first position that has the new level, and its size is
+// in the readings' units, and negative for a drop.
+pub data Jump { at: Int, size: F64 }
 
 // The repeating pattern of one cycle, with a value for each reading.
 pub data Season { name: Text, values: List<F64> }
@@ -34,7 +41,12 @@ pub data Season { name: Text, values: List<F64> }
 // A series taken apart. At each observed reading, the trend, the seasons and the remainder add up
 // to it. At a missing one, the trend and the seasons are estimates, and the remainder is none.
 pub data Split {
+  // This steps by each jump's size, at its position.
   trend: List<F64>,
+  // The trend less the jumps so far, which is one smooth curve.
+  underlying_trend: List<F64>,
+  // These are in order of position.
+  jumps: List<Jump>,
   // These are in the order that the cycles were given.
   seasons: List<Season>,
   remainder: List<F64?>,
@@ -52,6 +64,8 @@ pub type Problem =
   | not_covered_twice(Cycle)
   | trend_window_too_short(Cycle)
   | not_finite(Int)
+  | too_short_for_jumps(Cycle)
+  | stretch_too_short(Int)
   | too_large
 
 Problem is Shown {
@@ -63,6 +77,10 @@ Problem is Shown {
       :not_covered_twice(c) => "the readings don't cover the cycle {describe(c)} twice"
       :trend_window_too_short(c) => "the trend's window isn't longer than the cycle {describe(c)}"
       :not_finite(at) => "the reading at position {at} isn't finite (a missing one should be none)"
+      :too_short_for_jumps(c) =>
+        "a jump needs readings that span the cycle {describe(c)} three times"
+      :stretch_too_short(at) =>
+        "the jump at position {at} has under 5 observed readings on one side"
       :too_large => "the readings are so large that splitting them overflows"
     }
   }
@@ -172,14 +190,16 @@ pub fn split(readings: [F64?], cycles: [Cycle], options: Options = Options {}) -
   claim (succeeds or fails :too_large) == is_sound(readings, cycles, options)
 
   check(readings, cycles, options)
+  named = check_jumps(readings, cycles, options.jumps)
 
   trend_window = options.trend_window else fit.default_trend_window(cycles)
   prove every c in cycles { cycle.has_pair(readings, c.length) } by {
     cycle.covered_has_pair(readings, c.length)
   }
 
-  found = fit.find(readings, cycles, trend_window, options.least_spread) else fail :too_large
+  found = fit.find(readings, cycles, trend_window, options.least_spread, named) else fail :too_large
   trend = found.fit.trend
+  jumps = List.filled_by(named.size, i => Jump { at: named[i], size: found.fit.steps[i] })
   seasons =
     List.filled_by(cycles.size, i => Season { name: cycles[i].name, values: found.fit.seasons[i] })
   remainder = List.filled_by(
@@ -189,13 +209,24 @@ pub fn split(readings: [F64?], cycles: [Cycle], options: Options = Options {}) -
   spread = found.spread.map(local => max(local, options.least_spread))
   unusual = wildness.unusual(remainder, spread, options.threshold)
 
-  parts = Split { trend, seasons, remainder, spread, unusual }
+  parts = Split {
+    trend,
+    underlying_trend: found.underlying,
+    jumps,
+    seasons,
+    remainder,
+    spread,
+    unusual,
+  }
+
   if not parts.is_finite() { fail :too_large }
   parts
 }
 
 fn Split.is_finite(self) -> Bool {
   @trend.all(value => value.is_finite())
+    and @underlying_trend.all(value => value.is_finite())
+    and @jumps.all(jump => jump.size.is_finite())
     and @seasons.all(season => season.values.all(value => value.is_finite()))
     and @remainder.all(rest => rest is not some(value) or value.is_finite())
     and @spread.all(value => value.is_finite())
@@ -255,6 +286,21 @@ fn check(readings: [F64?], cycles: [Cycle], options: Options) fails Problem {
   if readings.find_where(reading => reading is some(value) and not value.is_finite()) is some(at) {
     fail :not_finite(at)
   }
+}
+
+// Returns the named jumps in order, or fails if the series has no room for them.
+fn check_jumps(readings: [F64?], cycles: [Cycle], jumps: [Int]) -> List<Size> fails Problem {
+  proved require cycles.size >= 1
+
+  if jumps.is_empty() { return [] }
+  longest = cycle.longest(cycles)
+  if not stretches.has_three_repeats(readings, longest.length) {
+    fail :too_short_for_jumps(longest)
+  }
+
+  positions = jumps.sorted()
+  if stretches.first_crowded(readings, positions) is some(at) { fail :stretch_too_short(at) }
+  positions.map(at => Size(at))
 }
 
 spec fn is_covered(readings: [F64?], c: Cycle) -> Bool {

@@ -55,6 +55,39 @@ pub fn stretch_of(at: Int, cuts: [Size]) -> Int {
   cuts.partition_point(cut => cut <= at)
 }
 
+pub fn is_cut_between(earlier: Int, later: Int, cuts: [Size]) -> Bool {
+  stretch_of(earlier, cuts) != stretch_of(later, cuts)
+}
+
+// Adds each stretch's height to the values in it.
+pub fn shift(edit values: [F64], cuts: [Size], by_stretch: [F64]) {
+  require by_stretch.size == cuts.size + 1
+
+  if cuts.is_empty() and by_stretch[0] == 0.0 { return }
+  var stretch = 0
+  for at, edit value in values {
+    while stretch < cuts.size and cuts[stretch] <= at { stretch += 1 }
+    value += by_stretch[stretch]
+  }
+}
+
+// Returns the median of the values in each stretch, or 0 if it has none.
+pub fn middles(values: [F64?], cuts: [Size]) -> List<F64> {
+  claim result.size == cuts.size + 1
+
+  var groups = List.filled(cuts.size + 1, List<F64>())
+  for at, value in values {
+    if value is some(number) { groups[stretch_of(at, cuts)].push(number) }
+  }
+
+  var found = List.filled(groups.size, 0.0)
+  for index, edit group in groups {
+    if not group.is_empty() { found[index] = medians.median(edit group) }
+  }
+
+  found
+}
+
 // Returns the height of each stretch over the first, given the steps between them.
 pub fn heights(steps: [F64]) -> List<F64> {
   claim result.size == steps.size + 1

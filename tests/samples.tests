@@ -27,9 +27,12 @@ pub fn sales(hour: Int) -> F64 {
   [60.0, 80.0, 110.0, 140.0, 130.0, 100.0, 90.0, 70.0][hour % 24 - 9] + F64(hour) / 100.0
 }
 
+pub fn fixed_noise(at: Int) -> F64 {
+  [-5.0, 5.0, -4.0, 1.0, -2.0, -2.0, 1.0, -4.0, 5.0, -5.0, -1.0][at % 11]
+}
+
 pub fn shop(size: Size, closed: F64?) -> List<F64?> {
-  noise = [-5.0, 5.0, -4.0, 1.0, -2.0, -2.0, 1.0, -4.0, 5.0, -5.0, -1.0]
-  List.filled_by(size, at => if is_open(at) { some(sales(at) + noise[at % 11]) } else { closed })
+  List.filled_by(size, at => if is_open(at) { some(sales(at) + fixed_noise(at)) } else { closed })
 }
 
 // This noise has a standard deviation of 1, and is never as far as 2 from 0.

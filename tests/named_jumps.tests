@@ -1,0 +1,103 @@
+// Jumps whose positions the caller gives.
+import seasons { Cycle, Options, Problem, Split, split }
+import ./jumpy {
+  demand_with, expect_jumps, expect_unbent_demand, jump, monthly, readings_of, rise, year,
+}
+import ./samples { day, week }
+
+fn named(readings: [F64?], jumps: List<Int>) -> Split {
+  split(readings, [day, week], Options { jumps })
+}
+
+test "a named jump is measured, and the growth is given without it" {
+  size = each(150.0, -150.0, 1e9)
+  expect_unbent_demand(named(demand_with([jump(1008, size)]), [1008]), size)
+}
+
+test "by default there's no jump, and the underlying trend is the trend" {
+  parts = split(demand_with([jump(1008, 150.0)]), [day, week])
+  expect parts.jumps == [] and parts.underlying_trend == parts.trend
+}
+
+test "a wild reading at a named jump is reported, and doesn't bend its size" {
+  var readings = demand_with([jump(1008, 150.0)])
+  (readings[400], readings[1008]) = (some(9999.0), some(9999.0))
+  parts = named(readings, [1008])
+  expect_jumps(parts, [jump(1008, 150.0)])
+  expect parts.unusual == [400, 1008]
+}
+
+test "a jump that's named in a gap stays there, and has no ramp" {
+  var readings = demand_with([jump(1008, 150.0)])
+  for at in 1000..1020 { readings[at] = none }
+  parts = named(readings, [1008])
+  expect_unbent_demand(parts, 150.0)
+  expect 146.0 <= parts.trend[1008] - parts.trend[1007] <= 154.0
+}
+
+test "jumps are named in any order, and come back in order" {
+  jumps = [jump(600, -90.0), jump(1916, 150.0)]
+  parts = named(demand_with(jumps), [1916, 600])
+  expect_jumps(parts, jumps)
+  expect parts.unusual == []
+}
+
+test "a named jump comes back however small it is" {
+  expect_unbent_demand(named(demand_with([]), [1008]), 0.0)
+}
+
+test "a jump is named in six years of months" {
+  jumps = [jump(40, -100.0)]
+  readings = readings_of(72, jumps, monthly)
+  parts = split(readings, [year], Options { jumps: [40] })
+  expect_jumps(parts, jumps, tolerance: 8.0)
+  expect parts.unusual == [] and 61.0 <= rise(parts.underlying_trend) <= 81.0
+
+  lenient = split(readings, [year], Options { jumps: [40], threshold: 1000.0 })
+  expect lenient.jumps == parts.jumps and lenient.trend == parts.trend
+}
+
+test "a jump with under five observed readings on a side is refused by position" {
+  at = each(-3, 0, 4, 2012, 2016, Int.min_value(), Int.max_value())
+  expect named(demand_with([]), [at]) fails :stretch_too_short(refused) and refused == at
+}
+
+test "the refusal names the earliest jump beside a short stretch" {
+  var readings = demand_with([])
+  expect named(readings, [1008, 1008]) fails :stretch_too_short(1008)
+  expect named(readings, [1012, 1008]) fails :stretch_too_short(1008)
+  expect named(readings, [3000, 2014, 500]) fails :stretch_too_short(2014)
+  expect named(readings, [3000, 500]) fails :stretch_too_short(3000)
+
+  readings[1010] = none
+  expect named(readings, [1008, 1013]) fails :stretch_too_short(1008)
+}
+
+test "five observed readings make a stretch" {
+  for positions in [List.filled(1, 5), [2011], [1008, 1013]] {
+    expect named(demand_with([]), positions).unusual == []
+  }
+}
+
+test "a named jump needs three of the longest cycle, after the other checks" {
+  var readings = demand_with([])
+  expect named(readings[..503], [each(250, 0)]) fails :too_short_for_jumps(Cycle {
+    name: "week",
+    ..,
+  })
+
+  expect named(readings[..504], [250]) succeeds
+  expect named(readings[..335], [250]) fails :not_covered_twice(Cycle { name: "week", .. })
+
+  readings[0] = none
+  expect named(readings[..504], [250]) fails :too_short_for_jumps(_)
+  readings[9] = F64.nan()
+  expect named(readings[..504], [0]) fails :not_finite(9)
+}
+
+test "the refusals of jumps print as sentences" {
+  expect "{Problem.too_short_for_jumps(week)}"
+    == `a jump needs readings that span the cycle "week" (length 168) three times`
+  expect "{Problem.stretch_too_short(4)}"
+    == "the jump at position 4 has under 5 observed readings on one side"
+}
