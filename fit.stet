@@ -32,6 +32,9 @@ const min_repeats_for_line = 6
 // change comes from so few readings that following it further adds more error than it removes.
 const season_reach = 1
 
+// The share of a value that the fit may be off by, from rounding alone.
+const rounding_error = 1e-14
+
 // The seasons are in the order of the cycles. The trend has one of the steps at each cut, which is
 // a position where the level may jump.
 pub data Fit { trend: List<F64>, steps: List<F64>, seasons: List<List<F64>> }
@@ -65,7 +68,14 @@ fn Series.new(
 ) -> Series {
   proved require can_fit(readings, cycles, trend_window)
 
-  hidden_noise = rounding.hidden_noise(readings, cycle.longest(cycles).length)
+  length = cycle.longest(cycles).length
+  var hidden_noise = rounding.hidden_noise(readings, length, [])
+
+  // A jump can break most of the ties, but the steps of a rounded reading have to count as well.
+  if not cuts.is_empty() {
+    hidden_noise = max(hidden_noise, rounding.hidden_noise(readings, length, cuts))
+  }
+
   per_repeat = cycles.map(c => cycle.readings_per_repeat(readings, c.length))
   Series { readings, cycles, per_repeat, trend_window, least_spread, hidden_noise, cuts }
 }
@@ -96,13 +106,13 @@ pub fn find(
   // pass for rounding, and rounding errors could settle a tie another way.
   if dropouts.steady_value(readings) is some(steady) and steady != 100.0 {
     in_percent = readings.map(reading => reading.map(value => value / steady * 100.0))
-    found = try run_passes(
+    found = try run_leveled(
       Series.new(in_percent, cycles, trend_window, least_spread / steady * 100.0, cuts)
     )
     return found.percent_of(steady)
   }
 
-  run_passes(Series.new(readings, cycles, trend_window, least_spread, cuts))
+  run_leveled(Series.new(readings, cycles, trend_window, least_spread, cuts))
 }
 
 // Takes each number as a percentage of `whole`, and returns what that comes to.
@@ -115,6 +125,56 @@ fn Found.percent_of(self, whole: F64) -> Found {
 
 fn percent_of(percents: [F64], whole: F64) -> List<F64> {
   percents.map(percent => percent / 100.0 * whole)
+}
+
+// Fits each stretch as a distance from its median reading. The passes then see the same numbers
+// however large the jumps are, and nothing in them is lost to rounding.
+fn run_leveled(series: Series) -> Found? {
+  claim if result is some(found) {
+    found.has_shape(series.readings.size, series.cycles.size, series.cuts.size)
+  }
+
+  cuts = series.cuts
+  if cuts.is_empty() { return run_passes(series) }
+
+  bases = steps.middles(series.readings, cuts)
+  leveled = List.filled_by(
+    series.readings.size,
+    at => series.readings[at].map(value => value - bases[steps.stretch_of(at, cuts)]),
+  )
+
+  // A huge jump can round its readings flat, and they would then say that there are no seasons. So
+  // they're left out, if the rest can do without them.
+  swing = steps.middles(leveled.map(miss => miss.map(value => value.abs())), cuts).max() else 0.0
+  blurs = bases.map(base => F64.epsilon() * base.abs())
+  sharp = List.filled_by(leveled.size, at => if 0.0 < swing <= blurs[steps.stretch_of(at, cuts)] {
+    none
+  } else {
+    leveled[at]
+  })
+
+  readings = if series.cycles.all(c => cycle.is_covered_twice(sharp, c.length)) {
+    sharp
+  } else {
+    leveled
+  }
+
+  var hidden_noise = series.hidden_noise
+  for at, reading in readings {
+    if reading is not none {
+      hidden_noise = max(hidden_noise, blurs[steps.stretch_of(at, cuts)])
+    }
+  }
+
+  var found = try run_passes(Series { ..series, readings, hidden_noise })
+  steps.shift(edit found.fit.trend, cuts, bases)
+  for index, edit step in found.fit.steps { step += bases[index + 1] - bases[index] }
+  for edit value in found.underlying { value += bases[0] }
+  for at, edit local in found.spread {
+    local = max(local, rounding_error * found.fit.trend[at].abs())
+  }
+
+  found
 }
 
 fn run_passes(series: Series) -> Found? {
@@ -204,7 +264,7 @@ fn Series.allowance(self) -> F64 {
     share *= 1.0 - max(loess.own_share(c.window), F64(@per_repeat[index]) / observed)
   }
 
-  share = max(share, 0.1)
+  share = max(share * (1.0 - F64(@cuts.size) / observed), 0.1)
 
   // A handful of remainders can also be small by luck. The 5 was chosen by simulation.
   (1.0 + 5.0 / (observed * share)) / share.sqrt()
@@ -217,7 +277,7 @@ fn Fit.precision(self) -> F64 {
 
   var largest = 0.0
   for at in 0..@trend.size { largest = max(largest, @total_at(at).abs()) }
-  1e-14 * largest + 1e-3 * @mean_step() + F64.smallest_normal()
+  rounding_error * largest + 1e-3 * @mean_step() + F64.smallest_normal()
 }
 
 // Returns how far the fit moves from one position to the next, on average.

@@ -1,6 +1,8 @@
 // Finds the noise in readings that are rounded so coarsely that most of them tie. A quantile of
 // their remainders is 0, so any reading that noise took to the next unit would look wild.
+import ./curve { Point }
 import ./medians
+import ./steps { is_cut_between }
 
 // A unit up to this size is tried first, and needs less evidence. A larger step between just two
 // values could be a sentinel in a steady series. The extra is for the error in a subtraction.
@@ -13,20 +15,21 @@ const max_changes_per_flicker = 50
 
 // Returns the standard deviation of the noise, if most readings equal the one a repeat earlier,
 // apart from a steady rise, and the rest are often one unit from it. Otherwise it returns 0.
-pub fn hidden_noise(readings: [F64?], length: Size) -> F64 {
+// Readings aren't compared across a cut.
+pub fn hidden_noise(readings: [F64?], length: Size, cuts: [Size]) -> F64 {
   require length >= 1
 
-  rise = usual_rise(readings, length)
+  rise = usual_rise(readings, length, cuts)
   leveled =
     List.filled_by(readings.size, at => readings[at].map(value => value - rise * F64(at / length)))
 
   // Taking the rise out leaves rounding errors in readings that would tie.
   slack = 1e-6 * rise.abs()
-  changes = changes_over(length, leveled, slack)
+  changes = changes_over(length, leveled, slack, cuts)
   sizes = changes.filter(change => change > 0.0)
   if sizes.size >= changes.size / 2 { return 0.0 }
 
-  steps = changes_over(1, leveled, slack).filter(step => step > 0.0)
+  steps = changes_over(1, leveled, slack, cuts).filter(step => step > 0.0)
   for limit in [max_small_unit, largest_unit(readings)] {
     var candidates = sizes.filter(size => size <= limit)
     if candidates.is_empty() { continue }
@@ -40,12 +43,14 @@ pub fn hidden_noise(readings: [F64?], length: Size) -> F64 {
 }
 
 // Returns the median of how much the readings rise in one repeat of a cycle.
-fn usual_rise(readings: [F64?], length: Size) -> F64 {
+fn usual_rise(readings: [F64?], length: Size, cuts: [Size]) -> F64 {
   require length >= 1
 
   var rises = List<F64>()
   for at in length..readings.size {
-    if readings[at] is some(value) and readings[at - length] is some(earlier) {
+    if readings[at] is some(value)
+        and readings[at - length] is some(earlier)
+        and not is_cut_between(at - length, at, cuts) {
       rises.push(value - earlier)
     }
   }
@@ -61,18 +66,18 @@ fn largest_unit(readings: [F64?]) -> F64 {
 
 // Returns, in order, how far each reading is from the last one at its position of a cycle. A
 // distance within the slack is given as 0.
-fn changes_over(length: Size, readings: [F64?], slack: F64) -> List<F64> {
+fn changes_over(length: Size, readings: [F64?], slack: F64, cuts: [Size]) -> List<F64> {
   require length >= 1
 
-  var changes = List<F64>(), latest = List<F64?>.filled(length, none)
+  var changes = List<F64>(), latest = List<Point?>.filled(length, none)
   for at, reading in readings {
     value = reading else continue
-    if latest[at % length] is some(earlier) {
-      change = (value - earlier).abs()
+    if latest[at % length] is some(earlier) and not is_cut_between(earlier.at, at, cuts) {
+      change = (value - earlier.value).abs()
       changes.push(if change <= slack { 0.0 } else { change })
     }
 
-    latest[at % length] = value
+    latest[at % length] = Point { at, value }
   }
 
   changes

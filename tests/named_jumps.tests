@@ -1,7 +1,8 @@
 // Jumps whose positions the caller gives.
 import seasons { Cycle, Options, Problem, Split, split }
 import ./jumpy {
-  demand_with, expect_jumps, expect_unbent_demand, jump, monthly, readings_of, rise, year,
+  demand_with, expect_jumps, expect_unbent_demand, jump, monthly, readings_of, rise, true_demand,
+  year,
 }
 import ./samples { day, week }
 
@@ -100,4 +101,47 @@ test "the refusals of jumps print as sentences" {
     == `a jump needs readings that span the cycle "week" (length 168) three times`
   expect "{Problem.stretch_too_short(4)}"
     == "the jump at position 4 has under 5 observed readings on one side"
+}
+
+test "a huge jump bends nothing, and hides no wild reading before it" {
+  size = each(1e12, -1e14, 1e15)
+  var readings = demand_with([jump(1008, size)])
+  expect_unbent_demand(named(readings, [1008]), size)
+
+  readings[400] = true_demand(400) + 40.0
+  expect named(readings, [1008]).unusual == [400]
+}
+
+test "readings that a jump has rounded flat have no say in the seasons" {
+  size = each(1e19, -1e38, 1e300)
+  jumps = [jump(600, size), jump(1400, -size)]
+  var readings = demand_with([])
+  for at in 600..1400 { readings[at] = size }
+  (readings[400], readings[700], readings[1500]) = (some(300.0), some(9999.0), some(300.0))
+  parts = named(readings, [600, 1400])
+  expect_jumps(parts, jumps, tolerance: 0.0)
+  expect parts.unusual == [400, 700, 1500]
+  for at in 0..2016 {
+    seasonal = parts.seasons[0].values[at] + parts.seasons[1].values[at]
+    expect (parts.underlying_trend[at] + seasonal).is_near(true_demand(at), 10.0)
+  }
+}
+
+test "if the other readings are too few to show the seasons, none is unusual" {
+  parts = named(demand_with([jump(100, 1e100)]), [100])
+  expect_jumps(parts, [jump(100, 1e100)])
+  expect parts.unusual == []
+}
+
+test "a jump doesn't make rounded readings' flickers unusual, even in three repeats" {
+  size = each(40.0, 40.5, 1e9)
+  readings = List.filled_by(
+    504,
+    at => some(
+      20.0 + (if at % 17 == 3 { 1.0 } else { 0.0 }) + (if at >= 250 { size } else { 0.0 })
+    ),
+  )
+  parts = split(readings, [week], Options { jumps: [250] })
+  expect_jumps(parts, [jump(250, size)], tolerance: 0.2)
+  expect parts.unusual == []
 }
