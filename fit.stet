@@ -14,6 +14,10 @@ import ./wildness { Stretch }
 const median_passes = 5
 const regression_passes = 12
 
+// Before this pass the rough seasons are still sharing out the pattern. A step would take up their
+// error, and in a short series they would then keep it.
+const first_pass_for_steps = 3
+
 // How many of a cycle's windows vote together on its rough pattern. Wild readings would too often
 // be most of a single window, and the passes can't wholly undo a huge error in the start.
 const windows_per_vote = 4
@@ -138,10 +142,7 @@ fn run_leveled(series: Series) -> Found? {
   if cuts.is_empty() { return run_passes(series) }
 
   bases = steps.middles(series.readings, cuts)
-  leveled = List.filled_by(
-    series.readings.size,
-    at => series.readings[at].map(value => value - bases[steps.stretch_of(at, cuts)]),
-  )
+  leveled = steps.less(series.readings, at => bases[steps.stretch_of(at, cuts)])
 
   // A huge jump can round its readings flat, and they would then say that there are no seasons. So
   // they're left out, if the rest can do without them.
@@ -196,6 +197,16 @@ fn run_passes(series: Series) -> Found? {
       fit.trend = series.straight_trend()
       fit.level_stretches(series)
     } else {
+      // A whole window on each side outvotes an outage that's too short to go into the trend.
+      if pass >= first_pass_for_steps and not series.cuts.is_empty() {
+        fit.refine_steps(
+          series,
+          series.full_weights(),
+          min(series.trend_window, zeros.size),
+          :by_medians,
+        )
+      }
+
       fit.refine_trend_by_medians(series)
     }
 
@@ -332,7 +343,12 @@ fn Series.straight_trend(self) -> List<F64> {
     latest[at % length] = Point { at, value }
   }
 
-  slope = if slopes.is_empty() { 0.0 } else { medians.median(edit slopes) }
+  slope = if slopes.is_empty() {
+    steps.slope_around(@readings, @cuts, length)
+  } else {
+    medians.median(edit slopes)
+  }
+
   var levels = List<F64>()
   for at, reading in @readings {
     invariant not levels.is_empty() or every earlier in @readings[..at] { earlier is none }
@@ -344,14 +360,14 @@ fn Series.straight_trend(self) -> List<F64> {
   List.filled_by(@readings.size, at => level + slope * F64(at))
 }
 
-// Moves each stretch of a trend that has no steps yet to the middle of its readings.
+// Moves each stretch of a trend that has no steps yet to the level of its readings.
 fn Fit.level_stretches(edit self, series: Series) {
   proved require @suits(series)
 
   claim @suits(series)
 
   if series.cuts.is_empty() { return }
-  heights = steps.middles(@remainder(series.readings), series.cuts)
+  heights = steps.line_up(@remainder(series.readings), series.cuts, series.longest())
   steps.shift(edit @trend, series.cuts, heights)
   @steps = List.filled_by(@steps.size, i => heights[i + 1] - heights[i])
 }
@@ -384,11 +400,6 @@ fn Fit.refine_trend_by_medians(edit self, series: Series) {
   proved require @suits(series)
 
   claim @suits(series)
-
-  // A whole window on each side outvotes an outage that's too short to go into the trend.
-  if not series.cuts.is_empty() {
-    @refine_steps(series, series.full_weights(), min(series.trend_window, @trend.size), :by_medians)
-  }
 
   // The trend is corrected and not replaced, since a median is only accurate on level ground.
   var misses = List<Point>()

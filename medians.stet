@@ -45,6 +45,25 @@ fn middle_of(points: [Point]) -> Knot {
   Knot { at, value: median(edit values) }
 }
 
+// Sorts the values into groups by their positions, and returns the median of each that has at least
+// `fewest` of them.
+pub fn by_group(values: [F64?], count: Size, fewest: Int, group_of: fn(Size) -> Int) -> List<F64?> {
+  require fewest >= 1
+
+  claim result.size == count
+
+  var groups = List.filled(count, List<F64>()), found = List<F64?>.filled(count, none)
+  for at, value in values {
+    if value is some(number) { groups[group_of(at)].push(number) }
+  }
+
+  for index, edit group in groups {
+    if group.size >= fewest { found[index] = median(edit group) }
+  }
+
+  found
+}
+
 // Of an even number of values it takes the middle one that's nearer to 0, and not the mean of the
 // two. That way even a pair survives one wild value. It leaves the values in any order.
 pub fn median(edit values: [F64]) -> F64 {

@@ -10,6 +10,10 @@ pub type Method = by_medians | by_regression
 // That makes the cost independent of how many cuts there are.
 const slopes_per_reach = 10
 
+// Stretches are lined up for at most this many rounds, and by enough values to outvote a wild one.
+const max_rounds = 8
+const min_overlap = 3
+
 // Returns the step at each cut, from up to `reach` points on either side. The points and the cuts
 // are in order of position. A cut with no point before it, or none until the next cut, gets a 0.
 pub fn measure(points: [Point], cuts: [Size], reach: Size, method: Method) -> List<F64> {
@@ -75,17 +79,66 @@ pub fn shift(edit values: [F64], cuts: [Size], by_stretch: [F64]) {
 pub fn middles(values: [F64?], cuts: [Size]) -> List<F64> {
   claim result.size == cuts.size + 1
 
-  var groups = List.filled(cuts.size + 1, List<F64>())
+  medians
+    .by_group(values, cuts.size + 1, 1, at => stretch_of(at, cuts))
+    .map(middle => middle else 0.0)
+}
+
+// Returns the height of each stretch, in values that otherwise only repeat after `length`. A
+// stretch's own median would depend on which part of the pattern it has. So the longest one gives
+// the pattern, and each round lines up the stretches that overlap what's known of it.
+pub fn line_up(values: [F64?], cuts: [Size], length: Size) -> List<F64> {
+  require length >= 1
+
+  claim result.size == cuts.size + 1
+
+  var counts = List.filled(cuts.size + 1, 0), known = List<F64?>.filled(cuts.size + 1, none)
   for at, value in values {
-    if value is some(number) { groups[stretch_of(at, cuts)].push(number) }
+    if value is not none { counts[stretch_of(at, cuts)] += 1 }
   }
 
-  var found = List.filled(groups.size, 0.0)
-  for index, edit group in groups {
-    if not group.is_empty() { found[index] = medians.median(edit group) }
+  own = middles(values, cuts)
+  if counts.find_max_by(count => count) is some(longest) { known[longest] = own[longest] }
+  for _ in 0..max_rounds {
+    if not known.has(none) { break }
+    leveled = less(values, at => known[stretch_of(at, cuts)])
+    pattern = medians.by_group(leveled, length, 1, at => at % length)
+    misses = less(values, at => pattern[at % length])
+    offered = medians.by_group(misses, known.size, min_overlap, at => stretch_of(at, cuts))
+    for index, edit height in known { height = height else offered[index] }
   }
 
-  found
+  List.filled_by(known.size, index => known[index] else own[index])
+}
+
+// Returns the slope of values that also repeat after `length`, even if no stretch is that long.
+// The pattern's own rises from one position to the next add up to 0. It's 0 if one is unknown.
+pub fn slope_around(values: [F64?], cuts: [Size], length: Size) -> F64 {
+  require length >= 1
+
+  rises = less(values, at => if at >= 1 and not is_cut_between(at - 1, at, cuts) {
+    values[at - 1]
+  } else {
+    none
+  })
+
+  var total = 0.0
+  for rise in medians.by_group(rises, length, 1, at => at % length) {
+    total += rise else return 0.0
+  }
+
+  total / F64(length)
+}
+
+// Subtracts something from each value. The difference is none if either is.
+pub fn less(values: [F64?], other: fn(Size) -> F64?) -> List<F64?> {
+  claim result.size == values.size
+
+  List.filled_by(values.size, at => if values[at] is some(a) and other(at) is some(b) {
+    some(a - b)
+  } else {
+    none
+  })
 }
 
 // Returns the height of each stretch over the first, given the steps between them.

@@ -1,8 +1,8 @@
 // Jumps whose positions the caller gives.
 import seasons { Cycle, Options, Problem, Split, split }
 import ./jumpy {
-  demand_with, expect_jumps, expect_unbent_demand, jump, monthly, readings_of, rise, true_demand,
-  year,
+  demand_with, expect_jumps, expect_unbent_demand, jump, monthly, readings_of, rise, so_far,
+  true_demand, year,
 }
 import ./samples { day, week }
 
@@ -144,4 +144,20 @@ test "a jump doesn't make rounded readings' flickers unusual, even in three repe
   parts = split(readings, [week], Options { jumps: [250] })
   expect_jumps(parts, [jump(250, size)], tolerance: 0.2)
   expect parts.unusual == []
+}
+
+test "jumps about a repeat apart don't go into the pattern of a short series" {
+  jumps = [jump(247, 30.0), jump(each(416, 423, 252), -20.0)]
+  readings = List.filled_by(623, at => some(true_demand(at) + so_far(jumps, at)))
+  parts = named(readings, jumps.map(real => real.at))
+  expect_jumps(parts, jumps, tolerance: 0.01)
+  expect parts.unusual == []
+}
+
+test "the growth is found even if no stretch is as long as the cycle" {
+  jumps = [jump(100, 30.0), jump(230, 50.0), jump(350, -20.0), jump(500, 1e6)]
+  readings = List.filled_by(600, at => some(true_demand(at) + so_far(jumps, at)))
+  parts = named(readings, jumps.map(real => real.at))
+  expect_jumps(parts, jumps, tolerance: 0.01)
+  expect parts.unusual == [] and rise(parts.underlying_trend).is_near(599.0 / 20.0, 0.01)
 }
