@@ -37,15 +37,15 @@ const min_repeats_for_line = 6
 const season_reach = 1
 
 // The share of a value that the fit may be off by, from rounding alone.
-const rounding_error = 1e-14
+pub const rounding_error = 1e-14
 
 // The seasons are in the order of the cycles. The trend has one of the steps at each cut, which is
 // a position where the level may jump.
 pub data Fit { trend: List<F64>, steps: List<F64>, seasons: List<List<F64>> }
 
 // A finished fit, its trend without the steps, and how far an ordinary reading is from it, around
-// each position.
-pub data Found { fit: Fit, underlying: List<F64>, spread: List<F64> }
+// each position. A miss of `least` could be the fit's own error, or come from rounding.
+pub data Found { fit: Fit, underlying: List<F64>, spread: List<F64>, least: F64 }
 
 // What is being fitted.
 type Series {
@@ -119,12 +119,31 @@ pub fn find(
   run_leveled(Series.new(readings, cycles, trend_window, least_spread, cuts))
 }
 
+// Whether nothing has overflowed, in the fit or in what it leaves of the readings.
+pub fn Found.is_finite(self, readings: [F64?]) -> Bool {
+  proved require @fit.has_size(readings.size)
+
+  are_finite(@fit.trend)
+    and are_finite(@fit.steps)
+    and are_finite(@underlying)
+    and are_finite(@spread)
+    and @fit.seasons.all(values => are_finite(values))
+    and @fit.remainder(readings).all(rest => rest is not some(value) or value.is_finite())
+}
+
+fn are_finite(values: [F64]) -> Bool { values.all(value => value.is_finite()) }
+
 // Takes each number as a percentage of `whole`, and returns what that comes to.
 fn Found.percent_of(self, whole: F64) -> Found {
   trend = percent_of(@fit.trend, whole)
   seasons = @fit.seasons.map(values => percent_of(values, whole))
   fit = Fit { trend, steps: percent_of(@fit.steps, whole), seasons }
-  Found { fit, underlying: percent_of(@underlying, whole), spread: percent_of(@spread, whole) }
+  Found {
+    fit,
+    underlying: percent_of(@underlying, whole),
+    spread: percent_of(@spread, whole),
+    least: @least / 100.0 * whole,
+  }
 }
 
 fn percent_of(percents: [F64], whole: F64) -> List<F64> {
@@ -222,7 +241,7 @@ fn run_passes(series: Series) -> Found? {
   spread = fit.spreads(series, fit.remainder(series.readings))
   var underlying = copy fit.trend
   steps.shift(edit underlying, series.cuts, steps.heights(fit.steps).map(height => -height))
-  Found { fit, underlying, spread }
+  Found { fit, underlying, spread, least: fit.least_miss(series) }
 }
 
 // Two repeats of the longest cycle keep the trend from following a season, and the lower limit
@@ -259,11 +278,17 @@ fn Fit.spreads(self, series: Series, remainder: [F64?]) -> List<F64> {
   claim result.size == remainder.size
 
   scale = series.allowance()
-  least = max(@precision(), series.hidden_noise)
+  least = @least_miss(series)
   stretches =
     series.cycles.map(c => Stretch { length: c.length, repeats: series.voting_repeats(c) })
   spreads = wildness.spreads(remainder, series.trend_window, stretches, series.usual_gap())
   spreads.map(spread => max(spread * scale, least))
+}
+
+fn Fit.least_miss(self, series: Series) -> F64 {
+  proved require @suits(series)
+
+  max(@precision(), series.hidden_noise)
 }
 
 // Returns the factor by which the remainders may understate the noise.

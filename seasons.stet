@@ -7,6 +7,7 @@ must only panic explicitly
 
 import ./cycle
 import ./fit
+import ./search
 import ./season
 import ./stretches
 import ./wildness
@@ -29,6 +30,8 @@ pub data Options {
   least_spread: LeastSpread = 0.0,
   // Where the level is known to jump, in any order. Each is the first position at its new level.
   jumps: List<Int> = [],
+  // Whether to search for other jumps too.
+  find_jumps: Bool = false,
 }
 
 // A lasting change in the level. It's at the first position that has the new level, and its size is
@@ -197,9 +200,12 @@ pub fn split(readings: [F64?], cycles: [Cycle], options: Options = Options {}) -
     cycle.covered_has_pair(readings, c.length)
   }
 
-  found = fit.find(readings, cycles, trend_window, options.least_spread, named) else fail :too_large
+  outcome = search.run(
+    readings, cycles, trend_window, options.least_spread, named, options.find_jumps,
+  ) else fail :too_large
+  (cuts, found) = (outcome.cuts, outcome.found)
   trend = found.fit.trend
-  jumps = List.filled_by(named.size, i => Jump { at: named[i], size: found.fit.steps[i] })
+  jumps = List.filled_by(cuts.size, i => Jump { at: cuts[i], size: found.fit.steps[i] })
   seasons =
     List.filled_by(cycles.size, i => Season { name: cycles[i].name, values: found.fit.seasons[i] })
   remainder = List.filled_by(

@@ -10,7 +10,7 @@ pub const full_weight_within = 3.0
 const no_weight_beyond = 6.0
 
 // For normal noise, the median and the upper quartile of its size, in standard deviations.
-const normal_median = 0.6745
+pub const normal_median = 0.6745
 const normal_upper_quartile = 1.1503
 
 // A median of fewer remainders than this says too little to set a spread by.

@@ -1,0 +1,105 @@
+// The search for jumps that the caller hasn't named.
+import seasons { Options, Split, split }
+import ./jumpy {
+  demand_with, expect_jumps, expect_unbent_demand, jump, monthly, readings_of, rise, true_demand,
+  weekday_demand, year,
+}
+import ./samples { day, shop, week }
+
+fn searched(readings: [F64?], jumps: List<Int> = []) -> Split {
+  split(readings, [day, week], Options { jumps, find_jumps: true })
+}
+
+fn run_of(from: Int, size: Size) -> List<Int> { List.filled_by(size, i => from + i) }
+
+test "a jump is found, and gives the same split as if it were named" {
+  size = each(150.0, -150.0, 1e9)
+  readings = demand_with([jump(1008, size)])
+  parts = searched(readings)
+  expect_unbent_demand(parts, size)
+  expect parts == searched(readings, [1008])
+  expect parts == split(readings, [day, week], Options { jumps: [1008] })
+}
+
+test "a wild reading just before a found jump stays with the old level" {
+  var readings = demand_with([jump(1008, 150.0)])
+  (readings[400], readings[1008]) = (some(9999.0), some(9999.0))
+  parts = searched(readings)
+  expect_jumps(parts, [jump(1009, 150.0)])
+  expect parts.unusual == [400, 1008]
+}
+
+test "so do missing readings" {
+  var readings = demand_with([jump(1008, 150.0)])
+  for at in 1000..1020 { readings[at] = none }
+  parts = searched(readings)
+  expect_jumps(parts, [jump(1020, 150.0)])
+  expect parts.unusual == []
+}
+
+test "a jump within half a window of the end is left as unusual, unless it's named" {
+  jumps = [jump(600, -90.0), jump(1916, 150.0)]
+  alone = searched(demand_with(jumps))
+  expect_jumps(alone, jumps[..1])
+  expect alone.unusual == run_of(1916, 100)
+
+  helped = searched(demand_with(jumps), [1916])
+  expect_jumps(helped, jumps)
+  expect helped.unusual == []
+}
+
+test "an excursion of over half a window is two jumps, and a shorter one is unusual" {
+  hours = each(72, 25, 24, 12)
+  jumps = [jump(1200, -150.0), jump(1200 + hours, 150.0)]
+  parts = split(readings_of(2016, jumps, weekday_demand), [day], Options { find_jumps: true })
+  if hours > 24 {
+    expect_jumps(parts, jumps)
+    expect parts.unusual == []
+  } else {
+    expect parts.jumps == [] and parts.unusual == run_of(1200, hours)
+  }
+}
+
+fn ramp(at: Int, from: Int, to: Int) -> F64 { (F64(at - from) / F64(to - from)).clamp(0.0, 1.0) }
+
+test "the search finds nothing in growth or a ramp, and changes no number" {
+  (growth, climb) = each((0.0, 0.0), (100.0, 0.0), (0.0, 150.0))
+  readings = readings_of(
+    2016,
+    [],
+    at => true_demand(at) + growth * 20.0.pow(F64(at) / 2016.0) + climb * ramp(at, 840, 1176),
+  )
+  parts = searched(readings)
+  expect parts.jumps == [] and parts.unusual == [] and parts == split(readings, [day, week])
+}
+
+test "a jump is found in six years of months, whatever the threshold is" {
+  jumps = [jump(40, -100.0)]
+  readings = readings_of(72, jumps, monthly)
+  parts = split(readings, [year], Options { find_jumps: true })
+  expect_jumps(parts, jumps, tolerance: 8.0)
+  expect parts.unusual == [] and 61.0 <= rise(parts.underlying_trend) <= 81.0
+
+  other = split(readings, [year], Options { find_jumps: true, threshold: each(1000.0, 0.1) })
+  expect other.jumps == parts.jumps and other.trend == parts.trend
+}
+
+test "a shop's jump is at its next open hour, unless it's within five least spreads" {
+  var readings = shop(2016, closed: none)
+  for at in 1008..2016 { readings[at] = readings[at].map(value => value + 60.0) }
+  parts = searched(readings)
+  expect_jumps(parts, [jump(1017, 60.0)])
+  expect parts.unusual == []
+
+  lenient = split(readings, [day, week], Options { find_jumps: true, least_spread: 20.0 })
+  expect lenient.jumps == [] and lenient.unusual == []
+  expect lenient == split(readings, [day, week], Options { least_spread: 20.0 })
+}
+
+test "the search needs three of the longest cycle, and refuses nothing with fewer" {
+  readings = demand_with([jump(250, 150.0)])
+  expect searched(demand_with([])[..503]).jumps == []
+  expect searched(readings[..503]) == split(readings[..503], [day, week])
+  expect_jumps(searched(readings[..504]), [jump(250, 150.0)])
+  expect searched(readings[..335]) fails :not_covered_twice(_)
+}
