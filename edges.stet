@@ -10,10 +10,11 @@ const faintest = 3.0
 const least_size = 4.5
 const tolerance = 5.0
 
-// A line misses a curve by far more at its ends than elsewhere, and an edge is at such an end.
+// A line misses a curve by far more at its ends than elsewhere, and an edge is at such an end. Wild
+// points add to the misses too, so this is never allowed over a quarter of the edge's size.
 const curve_tolerance = 12.0
 
-// An edge that's under this many times the noise is ignored beside one that's three times as large.
+// An edge that's under this many spreads is ignored beside one that's three times as large.
 const faint = 8.0
 
 // A ramp has at least this many points on the way, and never rises by this share in one position.
@@ -33,8 +34,9 @@ const max_moves = 3
 // How many points a level has to last for.
 pub type Hold = Size where it >= 5
 
-// A change of level. The index is of the first point at the new level.
-data Edge { index: Size, size: F64, noise: F64 }
+// A change of level. The index is of the first point at the new level. The noise is the spread
+// there, or more if the points around it aren't on straight lines.
+data Edge { index: Size, size: F64, spread: F64, noise: F64 }
 
 // A point, with its share of the way from the old level to the new. How far it's off each is under
 // 1 if it's at that level, and otherwise 1 however far that is.
@@ -101,7 +103,7 @@ fn Scan.lasting(self, edges: [Edge]) -> List<Edge> {
 }
 
 fn Edge.is_faint_beside(self, other: Edge) -> Bool {
-  @size.abs() < min(faint * @noise, other.size.abs() / 3.0)
+  @size.abs() < min(faint * @spread, other.size.abs() / 3.0)
 }
 
 // Compares the points before `from` with those from `to` on, and returns the abrupt edge between
@@ -137,7 +139,7 @@ fn Scan.edge_near(self, from: Int, to: Int, end: Int) -> Edge? {
   placed = @points[first..to + after.size].map(point => {
     value = point.value - slope * F64(point.at - origin)
     spread = @spread[point.at]
-    near = tolerance * spread + curve_tolerance * max(misfit - spread, 0.0)
+    near = tolerance * spread + min(curve_tolerance * max(misfit - spread, 0.0), size.abs() / 4.0)
     Placed {
       at: point.at,
       share: (value - old_level) / size,
@@ -148,7 +150,7 @@ fn Scan.edge_near(self, from: Int, to: Int, end: Int) -> Edge? {
 
   cut = best_cut(placed)
   if is_abrupt(placed[..cut], placed[cut..]) {
-    Edge { index: first + cut, size, noise }
+    Edge { index: first + cut, size, spread: @spread[origin], noise }
   } else {
     none
   }
