@@ -1,7 +1,7 @@
 // Series whose level jumps, and what a split of one should say.
 import math { tau }
 import seasons { Cycle, Jump, Split }
-import ./samples { fixed_noise }
+import ./samples { fixed_noise, worst_error }
 
 pub const year = Cycle { name: "year", length: 12 }
 
@@ -39,10 +39,23 @@ pub fn expect_jumps(parts: Split, jumps: [Jump], tolerance: F64 = 4.0) {
     expect parts.jumps[i].size.is_near(real.size, tolerance + 1e-15 * real.size.abs())
   }
 
+  expect_trend_adds_up(parts)
+}
+
+pub fn expect_trend_adds_up(parts: Split) {
   expect parts.underlying_trend.size == parts.trend.size
+
+  // Jumps from one end of the F64s to the other would overflow this sum at their full size.
+  quarters = parts.jumps.map(found => jump(found.at, found.size / 4.0))
+
+  // Each stretch is fitted from its median reading, so rounding is on the scale of all the parts.
+  var rounding = 1e-320 + quarters.sum(found => 1e-14 * found.size.abs())
+  for values in [parts.underlying_trend] + parts.seasons.map(season => season.values) {
+    rounding += 1e-14 * worst_error(values, _ => 0.0) / 4.0
+  }
+
   for at, value in parts.underlying_trend {
-    terms = value.abs() + parts.jumps.sum(found => found.size.abs())
-    expect parts.trend[at].is_near(value + so_far(parts.jumps, at), 1e-14 * terms)
+    expect (parts.trend[at] / 4.0).is_near(value / 4.0 + so_far(quarters, at), rounding)
   }
 }
 

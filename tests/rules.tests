@@ -1,5 +1,6 @@
 // The rules that hold of every series, however odd it is.
 import seasons { Cycle, CycleWindow, Options, split }
+import ./jumpy { expect_trend_adds_up }
 
 type Length = Int where 2 <= it <= 6
 
@@ -9,6 +10,8 @@ fn series_of(values: [F64?]) -> List<F64?> { values + values.reversed() + values
 fn expect_rules_hold(readings: [F64?], cycles: [Cycle], options: Options = Options {}) {
   parts = split(readings, cycles, options) catch problem {
     expect problem is :not_covered_twice(_) | :cycle_repeated(_) | :too_large
+      or (not options.jumps.is_empty()
+        and problem is :too_short_for_jumps(_) | :stretch_too_short(_))
     if problem is :too_large {
       expect readings.any(r => r is some(value) and value.abs() > 1e300)
     }
@@ -21,6 +24,9 @@ fn expect_rules_hold(readings: [F64?], cycles: [Cycle], options: Options = Optio
   expect parts.seasons.all(season => season.values.size == readings.size)
   expect parts.spread.size == readings.size and parts.spread.all(spread => spread.is_finite())
   expect parts.unusual.all(at => readings[at] is not none)
+  expect parts.underlying_trend.all(value => value.is_finite())
+  expect parts.jumps.all(found => found.size.is_finite())
+  expect_trend_adds_up(parts)
 
   for at, reading in readings {
     var terms = parts.seasons.map(season => season.values[at]) + [parts.trend[at]]
@@ -83,4 +89,32 @@ test "readings that overflow are refused, but one such sentinel is only unusual"
   var readings = List.filled(40, some(each(1.0, 5e-324)))
   readings[7] = F64.max_value()
   expect split(readings, cycles).unusual == [7]
+}
+
+type Position = Int where -2 <= it <= 60
+
+test "the rules hold with jumps" (
+  values: List<i16?>,
+  length: Length,
+  jumps: List<Position>,
+  find_jumps: Bool,
+) {
+  readings = series_of(values.map(value => value.map(n => F64(n))))
+  expect_rules_hold(readings, [Cycle { name: "a", length }], Options {
+    jumps: jumps.first_items(2),
+    find_jumps,
+  })
+}
+
+// Each value is held for long enough to be a level of its own.
+test "the rules hold with extreme levels, and the search refuses nothing new" (
+  values: List<Extreme?>,
+  length: Length,
+) {
+  readings = values.flat_map(value => List.filled(9, value.map(extreme => extreme.value)))
+  cycles = [Cycle { name: "a", length }]
+  expect_rules_hold(readings, cycles, Options { jumps: [9] })
+  expect_rules_hold(readings, cycles, Options { find_jumps: true })
+  _ = split(readings, cycles) catch _ { return }
+  expect split(readings, cycles, Options { find_jumps: true }) succeeds
 }
