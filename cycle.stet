@@ -102,6 +102,10 @@ spec fn positions_seen(readings: [F64?], length: Int, times: Int) -> Int {
   range_list(0, length).count(position => times_seen(readings, length, position) >= times)
 }
 
+pub spec fn has_same_gaps(a: [F64?], b: [F64?]) -> Bool {
+  a.size == b.size and every at in 0..a.size { (a[at] is none) == (b[at] is none) }
+}
+
 // Whether two observed readings are at the same position of a cycle.
 pub spec fn has_pair(readings: [F64?], length: Int) -> Bool {
   length >= 1 and any later in 0..readings.size {

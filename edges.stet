@@ -32,7 +32,7 @@ const min_for_slope = 12
 const max_moves = 3
 
 // How many points a level has to last for.
-pub type Hold = Size where it >= 5
+type Hold = Size where it >= 5
 
 // A change of level. The index is of the first point at the new level. The noise is the spread
 // there, or more if the points around it aren't on straight lines.
@@ -48,9 +48,13 @@ type Scan { points: [Point], spread: [F64], hold: Hold }
 
 // Returns the positions, in order, where the points take a new level. At least `hold` points lie
 // between any two, and between one and an end.
-pub fn find(points: [Point], spread: [F64], hold: Hold) -> List<Size> {
+pub fn find(points: [Point], spread: [F64], hold: Int) -> List<Size> {
+  require hold >= 5
   proved require every point in points { point.at < spread.size }
 
+  claim every at in result { at < spread.size }
+
+  if points.size / 2 < hold { return [] }
   scan = Scan { points, spread, hold }
   scan.lasting(scan.edges())
     .filter(edge => hold <= edge.index <= points.size - hold)
@@ -108,7 +112,7 @@ fn Edge.is_faint_beside(self, other: Edge) -> Bool {
 
 // Compares the points before `from` with those from `to` on, and returns the abrupt edge between
 // their levels, if there is one. It may lie among those points too. They stop at about `end`.
-fn Scan.edge_near(self, from: Int, to: Int, end: Int) -> Edge? {
+fn Scan.edge_near(self, from: Int, to: Int, end: Size) -> Edge? {
   if not (0 < from <= to < @points.size) { return none }
   before = @points[..from].last_items(@hold)
   after = @points[to..].first_items((end - to).clamp(5, @hold))

@@ -93,6 +93,12 @@ pub spec fn can_fit(readings: [F64?], cycles: [Cycle], trend_window: Int) -> Boo
     }
 }
 
+pub proof fn same_gaps_can_fit(a: [F64?], b: [F64?], cycles: [Cycle], trend_window: Int) {
+  require can_fit(a, cycles, trend_window), cycle.has_same_gaps(b, a)
+
+  claim can_fit(b, cycles, trend_window)
+}
+
 // Fits a trend and a season for each cycle. Returns none if the arithmetic overflows on the way.
 // The least spread counts in the readings' weights, but the spread that's found may be under it.
 pub fn find(
@@ -161,28 +167,11 @@ fn run_leveled(series: Series) -> Found? {
   if cuts.is_empty() { return run_passes(series) }
 
   bases = steps.middles(series.readings, cuts)
-  leveled = steps.less(series.readings, at => bases[steps.stretch_of(at, cuts)])
-
-  // A huge jump can round its readings flat, and they would then say that there are no seasons. So
-  // they're left out, if the rest can do without them.
-  swing = steps.middles(leveled.map(miss => miss.map(value => value.abs())), cuts).max() else 0.0
-  blurs = bases.map(base => F64.epsilon() * base.abs())
-  sharp = List.filled_by(leveled.size, at => if 0.0 < swing <= blurs[steps.stretch_of(at, cuts)] {
-    none
-  } else {
-    leveled[at]
-  })
-
-  readings = if series.cycles.all(c => cycle.is_covered_twice(sharp, c.length)) {
-    sharp
-  } else {
-    leveled
-  }
-
+  readings = without_bases(series, bases)
   var hidden_noise = series.hidden_noise
   for at, reading in readings {
     if reading is not none {
-      hidden_noise = max(hidden_noise, blurs[steps.stretch_of(at, cuts)])
+      hidden_noise = max(hidden_noise, blur(bases[steps.stretch_of(at, cuts)]))
     }
   }
 
@@ -196,6 +185,44 @@ fn run_leveled(series: Series) -> Found? {
 
   found
 }
+
+// Returns the readings less the base of each one's stretch.
+fn without_bases(series: Series, bases: [F64]) -> List<F64?> {
+  proved require bases.size == series.cuts.size + 1
+
+  claim result.size == series.readings.size and can_fit(result, series.cycles, series.trend_window)
+
+  leveled = List.filled_by(
+    series.readings.size,
+    at => series.readings[at].map(value => value - bases[steps.stretch_of(at, series.cuts)]),
+  )
+  proof same_gaps_can_fit(series.readings, leveled, series.cycles, series.trend_window)
+
+  // A huge jump can round its readings flat, and they would then say that there are no seasons. So
+  // they're left out, if the rest can do without them.
+  distances = leveled.map(miss => miss.map(value => value.abs()))
+  swing = steps.middles(distances, series.cuts).max() else return leveled
+  sharp = List.filled_by(
+    leveled.size,
+    at => if 0.0 < swing <= blur(bases[steps.stretch_of(at, series.cuts)]) {
+      none
+    } else {
+      leveled[at]
+    },
+  )
+  for index, c in series.cycles {
+    invariant every done in series.cycles[..index] { cycle.has_pair(sharp, done.length) }
+
+    if not cycle.is_covered_twice(sharp, c.length) { return leveled }
+    proof cycle.covered_has_pair(sharp, c.length)
+  }
+
+  prove cycle.has_pair(sharp, series.cycles[0].length)
+  sharp
+}
+
+// Returns how far apart the F64s can be around this one.
+fn blur(value: F64) -> F64 { F64.epsilon() * value.abs() }
 
 fn run_passes(series: Series) -> Found? {
   claim if result is some(found) {
@@ -250,6 +277,8 @@ pub fn default_trend_window(cycles: [Cycle]) -> Int {
   proved require every c in cycles { 1 <= c.length <= Size.largest() }
 
   claim result >= 15
+  claim (every c in cycles { 2 * c.length < result })
+    and (result == 15 or any c in cycles { result == 2 * c.length + 1 })
 
   var window = 15
   for c in cycles { window = max(window, 2 * c.length + 1) }

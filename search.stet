@@ -30,6 +30,7 @@ type Search {
   named: [Size],
 }
   claim fit.can_fit(@readings, @cycles, @trend_window)
+  claim are_places(@named, @readings.size)
 
 // Fits a series with the named jumps, which are in order, and if `is_on`, with any others that it
 // has. Returns none if the arithmetic overflows with just the named ones.
@@ -41,7 +42,21 @@ pub fn run(
   named: [Size],
   is_on: Bool,
 ) -> Outcome? {
-  proved require fit.can_fit(readings, cycles, trend_window)
+  proved require fit.can_fit(readings, cycles, trend_window) and are_places(named, readings.size)
+
+  claim if result is some(outcome) {
+    outcome.found.has_shape(readings.size, cycles.size, outcome.cuts.size)
+      and are_places(outcome.cuts, readings.size)
+      and (every at in named { outcome.cuts.has(at) })
+      and every index, at in outcome.cuts {
+        named.has(at) or is_worthy(readings, trend_window, least_spread, outcome, index)
+      }
+  }
+
+  claim if result is some(outcome)
+      and not (is_on and every c in cycles { stretches.spans_three_repeats(readings, c.length) }) {
+    outcome.cuts == named
+  }
 
   search = Search { readings, cycles, trend_window, least_spread, named }
   if is_on and stretches.has_three_repeats(readings, cycle.longest(cycles).length) {
@@ -52,15 +67,24 @@ pub fn run(
 }
 
 fn Search.fit_with(self, cuts: [Size]) -> Outcome? {
+  claim if result is some(outcome) { outcome.cuts == cuts and @is_fitted(outcome) }
+
   Outcome { cuts, found: try fit.find(@readings, @cycles, @trend_window, @least_spread, cuts) }
 }
 
 // Returns none if the arithmetic overflows. The search then gives up, so that it refuses nothing.
 fn Search.look(self) -> Outcome? {
+  claim if result is some(outcome) {
+    @suits(outcome.cuts) and @is_fitted(outcome) and @is_sound(outcome)
+  }
+
   spliced = splice.without_sudden_moves(@readings, @cycles, @trend_window)
+  proof fit.same_gaps_can_fit(@readings, spliced, @cycles, @trend_window)
   calm = try fit.find(spliced, @cycles, @trend_window, @least_spread, @named)
   var outcome = try @fit_with(@propose(calm, calm.spread))
   for round in 1..=max_rounds {
+    invariant @suits(outcome.cuts) and @is_fitted(outcome)
+
     var proposed = @propose(outcome.found, calm.spread)
 
     // No later round could confirm a new one.
@@ -73,15 +97,17 @@ fn Search.look(self) -> Outcome? {
     outcome = try @fit_with(proposed)
   }
 
-  while @large_enough(outcome, 1.0).size < outcome.cuts.size {
-    outcome = try @fit_with(@large_enough(outcome, margin))
-  }
-
-  outcome
+  @weeded(outcome)
 }
 
 // Returns the named jumps in order, with the edges that this fit's seasons leave between them.
 fn Search.propose(self, found: Found, calm_spread: [F64]) -> List<Size> {
+  proved require found.fit.has_size(@readings.size)
+    and found.spread.size == @readings.size
+    and calm_spread.size == @readings.size
+
+  claim @suits(result)
+
   // A jump that a fit doesn't have widens its spread, and would hide in that.
   least = max(@least_spread, found.least)
   var points = List<Point>(), spread = List.filled(@readings.size, least)
@@ -92,24 +118,126 @@ fn Search.propose(self, found: Found, calm_spread: [F64]) -> List<Size> {
       max(min(found.spread[at], calm_spread[at]), max(least, fit.rounding_error * value.abs()))
   }
 
-  hold = max(min(@trend_window / 2, @readings.size) + 1, stretches.min_readings)
   var cuts = copy @named
   for stretch in points.chunks_by(point => steps.stretch_of(point.at, @named)) {
-    cuts.append(edges.find(stretch, spread, hold))
+    cuts.append(edges.find(stretch, spread, @hold()))
   }
 
   cuts.sort()
   cuts
 }
 
-// Returns the jumps that are named, or are this many times as large as a found one has to be.
-fn Search.large_enough(self, outcome: Outcome, factor: F64) -> List<Size> {
-  named = Set.of(@named)
-  var kept = List<Size>()
-  for index, at in outcome.cuts {
-    least = factor * least_spreads * max(outcome.found.spread[at], @least_spread)
-    if named.has(at) or outcome.found.fit.steps[index].abs() > least { kept.push(at) }
+// Drops the found jumps that break a rule in their own fit, until none does.
+fn Search.weeded(self, take outcome: Outcome) -> Outcome? {
+  proved require @suits(outcome.cuts) and @is_fitted(outcome)
+
+  claim if result is some(sound) {
+    @suits(sound.cuts) and @is_fitted(sound) and @is_sound(sound)
   }
 
-  kept
+  named = Set.of(@named)
+  loop {
+    invariant @suits(outcome.cuts) and @is_fitted(outcome)
+    decreases outcome.cuts.size
+
+    var kept = List<Size>(), is_done = true
+    for index, at in outcome.cuts {
+      invariant kept.size <= index and (is_done or kept.size < index)
+      invariant are_places(kept, @readings.size)
+        and every k in kept { outcome.cuts[..index].has(k) }
+      invariant every i in 0..index {
+        if @named.has(outcome.cuts[i]) { kept.has(outcome.cuts[i]) }
+      }
+
+      invariant if is_done {
+        every i in 0..index {
+          @named.has(outcome.cuts[i])
+            or is_worthy(@readings, @trend_window, @least_spread, outcome, i)
+        }
+      }
+
+      if named.has(at) {
+        kept.push(at)
+      } else if not @has_room(outcome.cuts, index) or not @is_over(least_spreads, outcome, index) {
+        is_done = false
+      } else if @is_over(margin * least_spreads, outcome, index) {
+        kept.push(at)
+      }
+    }
+
+    if is_done { return outcome }
+    outcome = try @fit_with(kept)
+  }
+}
+
+// Whether a jump is at an observed reading, with a long enough stretch on each side.
+fn Search.has_room(self, cuts: [Size], index: Size) -> Bool {
+  proved require index < cuts.size and are_places(cuts, @readings.size)
+
+  at = cuts[index]
+  from = if index > 0 { cuts[index - 1] } else { 0 }
+  to = if index + 1 < cuts.size { cuts[index + 1] } else { @readings.size }
+  @readings[at] is not none
+    and stretches.observed(@readings, from, at) >= @hold()
+    and stretches.observed(@readings, at, to) >= @hold()
+}
+
+fn Search.is_over(self, spreads: F64, outcome: Outcome, index: Size) -> Bool {
+  proved require index < outcome.cuts.size and @suits(outcome.cuts) and @is_fitted(outcome)
+
+  spread = max(outcome.found.spread[outcome.cuts[index]], @least_spread)
+  outcome.found.fit.steps[index].abs() > spreads * spread
+}
+
+// How many observed readings a stretch beside a found jump needs.
+fn Search.hold(self) -> Int { max(@trend_window / 2 + 1, stretches.min_readings) }
+
+// Whether these are positions in a series of this size, in order.
+pub spec fn are_places(cuts: [Size], size: Int) -> Bool {
+  every later in 0..cuts.size {
+    cuts[later] < size and every earlier in 0..later { cuts[earlier] <= cuts[later] }
+  }
+}
+
+// Whether a jump keeps the rules for a found one.
+pub spec fn is_worthy(
+  readings: [F64?],
+  trend_window: Int,
+  least_spread: F64,
+  outcome: Outcome,
+  index: Int,
+) -> Bool {
+  cuts = outcome.cuts
+  0 <= index < cuts.size
+    and index < outcome.found.fit.steps.size
+    and cuts[index] < min(readings.size, outcome.found.spread.size)
+    and readings[cuts[index]] is not none
+    and outcome.found.fit.steps[index].abs()
+      > 5.0 * max(outcome.found.spread[cuts[index]], least_spread)
+    and stretches.is_long(
+      readings,
+      if index > 0 { cuts[index - 1] } else { 0 },
+      cuts[index],
+      trend_window,
+    )
+    and stretches.is_long(
+      readings,
+      cuts[index],
+      if index + 1 < cuts.size { cuts[index + 1] } else { readings.size },
+      trend_window,
+    )
+}
+
+spec fn Search.suits(self, cuts: [Size]) -> Bool {
+  are_places(cuts, @readings.size) and every at in @named { cuts.has(at) }
+}
+
+spec fn Search.is_fitted(self, outcome: Outcome) -> Bool {
+  outcome.found.has_shape(@readings.size, @cycles.size, outcome.cuts.size)
+}
+
+spec fn Search.is_sound(self, outcome: Outcome) -> Bool {
+  every index, at in outcome.cuts {
+    @named.has(at) or is_worthy(@readings, @trend_window, @least_spread, outcome, index)
+  }
 }

@@ -148,6 +148,31 @@ pub fn split(readings: [F64?], cycles: [Cycle], options: Options = Options {}) -
     }
   }
 
+  // The jumps are in order and inside the series, and each one that was named is among them.
+  claim if succeeds {
+    every i, jump in result.jumps {
+      0 <= jump.at < readings.size and every earlier in result.jumps[..i] { earlier.at <= jump.at }
+    }
+  }
+
+  claim if succeeds {
+    every at in options.jumps {
+      any jump in result.jumps { jump.at == at }
+    }
+  }
+
+  // There are others only with the search on and three repeats, and each of those keeps its rules.
+  claim if succeeds and not (options.find_jumps and spans_thrice(readings, cycles)) {
+    result.jumps.size == options.jumps.size
+      and every jump in result.jumps { options.jumps.has(jump.at) }
+  }
+
+  claim if succeeds {
+    every i, jump in result.jumps {
+      options.jumps.has(jump.at) or result.is_worthy(i, readings, window_of(cycles, options))
+    }
+  }
+
   // No cycle is accepted unless it's covered twice, and the one that's named really isn't.
   claim if succeeds {
     every c in cycles { is_covered(readings, c) }
@@ -189,8 +214,23 @@ pub fn split(readings: [F64?], cycles: [Cycle], options: Options = Options {}) -
 
   claim if fails :not_finite(_) { are_usable(readings, cycles, options) }
 
-  // Input that's sound is accepted, unless it overflows.
-  claim (succeeds or fails :too_large) == is_sound(readings, cycles, options)
+  // The refusals of jumps come after all of those, and the one for the span comes first.
+  claim if fails :too_short_for_jumps(c) {
+    is_sound(readings, cycles, options)
+      and not options.jumps.is_empty()
+      and is_longest(c, cycles)
+      and not stretches.spans_three_repeats(readings, c.length)
+  }
+
+  claim if fails :stretch_too_short(at) {
+    is_sound(readings, cycles, options)
+      and spans_thrice(readings, cycles)
+      and is_first_crowded(readings, options.jumps, at)
+  }
+
+  // Input that's sound and has room for its named jumps is accepted, unless it overflows.
+  claim (succeeds or fails :too_large)
+    == (is_sound(readings, cycles, options) and has_room(readings, cycles, options.jumps))
 
   check(readings, cycles, options)
   named = check_jumps(readings, cycles, options.jumps)
@@ -206,6 +246,10 @@ pub fn split(readings: [F64?], cycles: [Cycle], options: Options = Options {}) -
   (cuts, found) = (outcome.cuts, outcome.found)
   trend = found.fit.trend
   jumps = List.filled_by(cuts.size, i => Jump { at: cuts[i], size: found.fit.steps[i] })
+  prove every at in options.jumps {
+    any i in 0..cuts.size { cuts[i] == at and jumps[i].at == at }
+  }
+
   seasons =
     List.filled_by(cycles.size, i => Season { name: cycles[i].name, values: found.fit.seasons[i] })
   remainder = List.filled_by(
@@ -296,7 +340,28 @@ fn check(readings: [F64?], cycles: [Cycle], options: Options) fails Problem {
 
 // Returns the named jumps in order, or fails if the series has no room for them.
 fn check_jumps(readings: [F64?], cycles: [Cycle], jumps: [Int]) -> List<Size> fails Problem {
-  proved require cycles.size >= 1
+  proved require cycles.size >= 1 and every c in cycles { c.length >= 1 }
+
+  claim succeeds == has_room(readings, cycles, jumps)
+  claim if succeeds {
+    search.are_places(result, readings.size)
+      and result.size == jumps.size
+      and (every at in jumps {
+        any cut in result { cut == at }
+      })
+      and every cut in result { jumps.has(cut) }
+  }
+
+  claim if fails { fails :too_short_for_jumps(_) | :stretch_too_short(_) }
+  claim if fails :too_short_for_jumps(c) {
+    not jumps.is_empty()
+      and is_longest(c, cycles)
+      and not stretches.spans_three_repeats(readings, c.length)
+  }
+
+  claim if fails :stretch_too_short(at) {
+    spans_thrice(readings, cycles) and is_first_crowded(readings, jumps, at)
+  }
 
   if jumps.is_empty() { return [] }
   longest = cycle.longest(cycles)
@@ -305,6 +370,10 @@ fn check_jumps(readings: [F64?], cycles: [Cycle], jumps: [Int]) -> List<Size> fa
   }
 
   positions = jumps.sorted()
+  prove every at in jumps {
+    stretches.is_crowded(readings, positions, at) == stretches.is_crowded(readings, jumps, at)
+  }
+
   if stretches.first_crowded(readings, positions) is some(at) { fail :stretch_too_short(at) }
   positions.map(at => Size(at))
 }
@@ -315,8 +384,47 @@ spec fn is_covered(readings: [F64?], c: Cycle) -> Bool {
       or cycle.open_part_seen_thrice(readings, c.length))
 }
 
+spec fn has_room(readings: [F64?], cycles: [Cycle], jumps: [Int]) -> Bool {
+  jumps.is_empty()
+    or (spans_thrice(readings, cycles)
+      and every at in jumps { not stretches.is_crowded(readings, jumps, at) })
+}
+
+spec fn spans_thrice(readings: [F64?], cycles: [Cycle]) -> Bool {
+  every c in cycles { stretches.spans_three_repeats(readings, c.length) }
+}
+
+spec fn is_longest(c: Cycle, cycles: [Cycle]) -> Bool {
+  cycles.has(c) and every other in cycles { other.length <= c.length }
+}
+
+spec fn is_first_crowded(readings: [F64?], jumps: [Int], at: Int) -> Bool {
+  jumps.has(at) and stretches.is_crowded(readings, jumps, at) and every other in jumps {
+    other >= at or not stretches.is_crowded(readings, jumps, other)
+  }
+}
+
+// The window that the trend is smoothed with.
+spec fn window_of(cycles: [Cycle], options: Options) -> Int {
+  options.trend_window else max(15, 2 * (cycles.map(c => c.length).max() else 0) + 1)
+}
+
+// Whether a jump keeps the rules for a found one.
+spec fn Split.is_worthy(self, index: Int, readings: [F64?], window: Int) -> Bool {
+  if not (0 <= index < @jumps.size) { return false }
+  at = @jumps[index].at
+  from = if index > 0 { @jumps[index - 1].at } else { 0 }
+  to = if index + 1 < @jumps.size { @jumps[index + 1].at } else { readings.size }
+  0 <= at < min(readings.size, @spread.size)
+    and readings[at] is not none
+    and @jumps[index].size.abs() > 5.0 * @spread[at]
+    and stretches.is_long(readings, from, at, window)
+    and stretches.is_long(readings, at, to, window)
+}
+
 spec fn Split.has_size(self, size: Int) -> Bool {
   @trend.size == size
+    and @underlying_trend.size == size
     and @remainder.size == size
     and @spread.size == size
     and every season in @seasons { season.values.size == size }
@@ -324,6 +432,8 @@ spec fn Split.has_size(self, size: Int) -> Bool {
 
 spec fn Split.has_only_finite_numbers(self) -> Bool {
   (every value in @trend { value.is_finite() })
+    and (every value in @underlying_trend { value.is_finite() })
+    and (every jump in @jumps { jump.size.is_finite() })
     and (every season in @seasons {
       every value in season.values { value.is_finite() }
     })

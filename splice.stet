@@ -22,6 +22,8 @@ const min_block = 50
 pub fn without_sudden_moves(readings: [F64?], cycles: [Cycle], trend_window: Int) -> List<F64?> {
   proved require cycles.size >= 1 and every c in cycles { 1 <= c.length <= readings.size }
 
+  claim cycle.has_same_gaps(result, readings)
+
   // Each rise is from the observed reading before, and its span is how far back that is.
   var rises = List<F64?>.filled(readings.size, none), spans = List<Size>.filled(readings.size, 0)
   var latest: Point? = none
@@ -55,13 +57,9 @@ pub fn without_sudden_moves(readings: [F64?], cycles: [Cycle], trend_window: Int
   }))
 
   for at in sudden_positions(misses, block, []) { rises[at] = usual[at] }
-  var spliced = copy readings, level = 0.0
-  for at, edit reading in spliced {
-    if rises[at] is some(rise) { level += rise }
-    if reading is not none { reading = level }
-  }
-
-  spliced
+  var levels = List.filled(rises.size, 0.0)
+  for at in 1..rises.size { levels[at] = levels[at - 1] + (rises[at] else 0.0) }
+  List.filled_by(readings.size, at => readings[at].map(_ => levels[at]))
 }
 
 // Returns how much the series usually rises into each position from the one before.

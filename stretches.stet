@@ -6,15 +6,28 @@ pub const min_readings = 5
 // Whether the observed readings span three repeats of a cycle. With two, a jump in one of them
 // could as well be part of the pattern.
 pub fn has_three_repeats(readings: [F64?], length: Int) -> Bool {
+  require length >= 1
+
+  claim result == spans_three_repeats(readings, length)
+
   first = readings.find_where(reading => reading is not none) else return false
   last = readings.find_last_where(reading => reading is not none) else return false
   (last - first + 1) / 3 >= length
 }
 
-// Returns the earliest of these positions, which are in order, that's beside a stretch with too few
-// observed readings.
+// Returns the earliest of these positions that's beside a stretch with too few observed readings.
 pub fn first_crowded(readings: [F64?], positions: [Int]) -> Int? {
+  proved require is_in_order(positions)
+
+  claim if result is some(at) { positions.has(at) and is_crowded(readings, positions, at) }
+  claim every at in positions {
+    if is_crowded(readings, positions, at) { result is some(first) and first <= at }
+  }
+
   for index, at in positions {
+    invariant every done in 0..index { not is_crowded(readings, positions, positions[done]) }
+
+    proof neighbors_decide(readings, positions, index)
     from = if index > 0 { positions[index - 1] } else { 0 }
     to = if index + 1 < positions.size { positions[index + 1] } else { readings.size }
     if observed(readings, from, at) < min_readings or observed(readings, at, to) < min_readings {
@@ -27,6 +40,96 @@ pub fn first_crowded(readings: [F64?], positions: [Int]) -> Int? {
 
 // Returns how many readings are observed in from..to, which may reach outside the series.
 pub fn observed(readings: [F64?], from: Int, to: Int) -> Int {
+  claim result == max(seen_before(readings, to) - seen_before(readings, from), 0)
+
+  proof seen_between(readings, min(from, to), max(from, to))
   (start, end) = (max(from, 0), min(to, readings.size))
   if start < end { readings[start..end].count(reading => reading is not none) } else { 0 }
+}
+
+// The claims are written in terms of these definitions, which are never compiled.
+
+pub spec fn spans_three_repeats(readings: [F64?], length: Int) -> Bool {
+  any first in 0..readings.size {
+    any last in 0..readings.size {
+      readings[first] is not none and readings[last] is not none and last - first + 1 >= 3 * length
+    }
+  }
+}
+
+// Whether a jump is repeated, or has under five observed readings between it and an end or another.
+pub spec fn is_crowded(readings: [F64?], jumps: [Int], at: Int) -> Bool {
+  before = seen_before(readings, at)
+  jumps.count(other => other == at) >= 2
+    or before < 5
+    or seen_before(readings, readings.size) - before < 5
+    or any other in jumps {
+      other != at and -5 < seen_before(readings, other) - before < 5
+    }
+}
+
+// Whether from..to has at least five observed readings, and more than half a window of them.
+pub spec fn is_long(readings: [F64?], from: Int, to: Int, window: Int) -> Bool {
+  seen = seen_before(readings, to) - seen_before(readings, from)
+  seen >= 5 and 2 * seen > window
+}
+
+// How many readings are observed at positions under `end`.
+pub spec fn seen_before(readings: [F64?], end: Int) -> Int {
+  readings[..min(max(end, 0), readings.size)].count(reading => reading is not none)
+}
+
+pub spec fn is_in_order(positions: [Int]) -> Bool {
+  every later in 0..positions.size {
+    every earlier in 0..later { positions[earlier] <= positions[later] }
+  }
+}
+
+proof fn seen_between(readings: [F64?], from: Int, to: Int) {
+  require from <= to
+
+  spec start = min(max(from, 0), readings.size)
+  spec end = min(max(to, 0), readings.size)
+
+  claim seen_before(readings, to) - seen_before(readings, from)
+    == readings[start..end].count(reading => reading is not none)
+  claim seen_before(readings, from) <= seen_before(readings, to)
+
+  prove identical(readings[..end], readings[..start] + readings[start..end])
+  count_join(readings[..start], readings[start..end], reading => reading is not none)
+}
+
+// Among jumps that are in order, only the two beside one can crowd it.
+proof fn neighbors_decide(readings: [F64?], jumps: [Int], index: Int) {
+  require is_in_order(jumps), 0 <= index < jumps.size
+
+  spec at = jumps[index]
+  spec from = if index > 0 { jumps[index - 1] } else { 0 }
+  spec to = if index + 1 < jumps.size { jumps[index + 1] } else { readings.size }
+
+  claim is_crowded(readings, jumps, at)
+    == (seen_before(readings, at) - seen_before(readings, from) < 5
+      or seen_before(readings, to) - seen_before(readings, at) < 5)
+
+  prove every a in 0..jumps.size {
+    every b in 0..jumps.size {
+      if a <= b {
+        seen_before(readings, jumps[a]) <= seen_before(readings, jumps[b])
+      }
+    }
+  } by {
+    seen_between(readings, min(jumps[a], jumps[b]), max(jumps[a], jumps[b]))
+  }
+
+  prove seen_before(readings, 0) == 0 and seen_before(readings, from) >= 0
+  seen_between(readings, to, max(to, readings.size))
+  prove seen_before(readings, to) <= seen_before(readings, readings.size)
+  prove jumps == jumps[..index] + [at] + jumps[index + 1..]
+  prove jumps.count(other => other == at)
+    == jumps[..index].count(other => other == at)
+      + 1
+      + jumps[index + 1..].count(other => other == at)
+  prove (jumps[..index].count(other => other == at) >= 1) == (index > 0 and from == at)
+  prove (jumps[index + 1..].count(other => other == at) >= 1)
+    == (index + 1 < jumps.size and to == at)
 }
