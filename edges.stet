@@ -36,7 +36,9 @@ type Hold = Size where it >= 5
 
 // A change of level. The index is of the first point at the new level. The noise is the spread
 // there, or more if the points around it aren't on straight lines.
-data Edge { index: Size, size: F64, spread: F64, noise: F64 }
+data Edge { index: Size, size: F64, spread: F64, noise: F64, old_line: Line }
+
+data Line { origin: Size, level: F64, slope: F64 }
 
 // A point, with its share of the way from the old level to the new. How far it's off each is under
 // 1 if it's at that level, and otherwise 1 however far that is.
@@ -58,7 +60,7 @@ pub fn find(points: [Point], spread: [F64], hold: Int) -> List<Size> {
   scan = Scan { points, spread, hold }
   scan.lasting(scan.edges())
     .filter(edge => hold <= edge.index <= points.size - hold)
-    .filter(edge => edge.size.abs() > least_size * edge.noise)
+    .filter(edge => edge.size.abs() > least_size * edge.noise and not scan.is_undone_at_end(edge))
     .map(edge => points[edge.index].at)
 }
 
@@ -104,6 +106,27 @@ fn Scan.lasting(self, edges: [Edge]) -> List<Edge> {
   }
 
   kept
+}
+
+// Whether an edge is one side of a short excursion, whose other side is too near an end to be seen.
+fn Scan.is_undone_at_end(self, edge: Edge) -> Bool {
+  if not (@hold <= edge.index <= @points.size - @hold) { return false }
+
+  // Each of these goes outward, from the last point that the level beside the edge has to last for.
+  head = @points[..edge.index - @hold + 1]
+  tail = @points[edge.index + @hold - 1..]
+  (head.size <= @hold and edge.stays_at(1.0, head.reversed()))
+    or (tail.size <= @hold and edge.stays_at(0.0, tail))
+}
+
+// Whether the first point, and most of them, are about this share of the way to the new level.
+fn Edge.stays_at(self, share: F64, points: [Point]) -> Bool {
+  is_there = points.map(point => {
+    height = point.value - @old_line.slope * F64(point.at - @old_line.origin) - @old_line.level
+    (height / @size - share).abs() < 0.25
+  })
+
+  is_there.first() == true and is_there.count(there => there) > points.size / 2
 }
 
 fn Edge.is_faint_beside(self, other: Edge) -> Bool {
@@ -154,7 +177,8 @@ fn Scan.edge_near(self, from: Int, to: Int, end: Size) -> Edge? {
 
   cut = best_cut(placed)
   if is_abrupt(placed[..cut], placed[cut..]) {
-    Edge { index: first + cut, size, spread: @spread[origin], noise }
+    old_line = Line { origin, level: old_level, slope }
+    Edge { index: first + cut, size, spread: @spread[origin], noise, old_line }
   } else {
     none
   }

@@ -67,6 +67,14 @@ test "a jump has more than half a window between it and an end, or a named jump"
   expect parts.jumps.size == if is_found { 2 } else { 1 }
 }
 
+test "a short excursion isn't a jump, though few readings lie between it and an end" {
+  (margin, size) = (each(1, 4, 30, 70), each(-150.0, 1e9))
+  count = each(169 - margin, 168)
+  from = each(margin, 2016 - margin - count)
+  parts = searched(demand_with([jump(from, size), jump(from + count, -size)]))
+  expect parts.jumps == []
+}
+
 test "a ramp isn't a jump, however high it is" {
   (hours, height) = (each(6, 24, 100, 336), each(50.0, 150.0, -1e6))
   readings = readings_of(
