@@ -7,6 +7,8 @@ import ./fit { Found }
 import ./splice
 import ./steps
 import ./stretches
+import ./traces
+import ./wildness
 
 // The first round usually confirms the jumps. With many faint ones, no two rounds might agree.
 const max_rounds = 4
@@ -17,6 +19,11 @@ const least_spreads = 5.0
 // Each new fit moves the spreads a little. So when one jump is too small, those that are within
 // this factor of it go too, or they might need a fit each.
 const margin = 1.1
+
+// A jump that only a second look finds is over this many spreads, and narrows the spread there to
+// this share. Both were chosen by simulation.
+const clear_spreads = 10.0
+const narrowing = 0.67
 
 // A fit, and the positions of its jumps in order.
 pub data Outcome { cuts: List<Size>, found: Found }
@@ -81,11 +88,71 @@ fn Search.look(self) -> Outcome? {
   spliced = splice.without_sudden_moves(@readings, @cycles, @trend_window)
   proof fit.same_gaps_can_fit(@readings, spliced, @cycles, @trend_window)
   calm = try fit.find(spliced, @cycles, @trend_window, @least_spread, @named)
-  var outcome = try @fit_with(@propose(calm, calm.spread))
+  outcome = try @settle(@propose(calm, calm.spread), calm.spread)
+  @look_again(outcome, calm.spread) else outcome
+}
+
+// With few repeats or many gaps, a jump can hide in the seasons and the spread of a fit that lacks
+// it. It leaves a trace in the remainder, so this starts over from a fit with a cut at each trace.
+// Returns none unless that leads to other jumps, which fit better.
+fn Search.look_again(self, outcome: Outcome, calm_spread: [F64]) -> Outcome? {
+  proved require @is_fitted(outcome) and calm_spread.size == @readings.size
+
+  claim if result is some(better) {
+    @suits(better.cuts) and @is_fitted(better) and @is_sound(better)
+  }
+
+  remainder = outcome.found.fit.remainder(@readings)
+  hints = traces.find(remainder, max(@least_spread, outcome.found.least), @hold())
+  if hints.is_empty() { return none }
+
+  var cuts = (outcome.cuts + hints).sorted()
+  cuts.dedup()
+  trial = try @fit_with(cuts)
+  proposed = @propose(trial.found, calm_spread)
+  if proposed == outcome.cuts { return none }
+
+  other = try @settle(proposed, calm_spread)
+  if @is_better(other, outcome) { other } else { none }
+}
+
+// In a few repeats, a jump and a bent season can also mimic a run of wild readings. But they then
+// leave a wide spread, or leave another run out. So it takes a fit that does neither.
+fn Search.is_better(self, other: Outcome, first: Outcome) -> Bool {
+  proved require @suits(other.cuts) and @is_fitted(other) and @is_fitted(first)
+
+  (first_cuts, first_wild) = (Set.of(first.cuts), Set.of(@wild_in(first)))
+  newly_wild = Set.of(@wild_in(other).filter(at => not first_wild.has(at)))
+  for index, at in other.cuts {
+    if first_cuts.has(at) { continue }
+    is_narrower = other.found.spread[at] < narrowing * first.found.spread[at]
+    if not (is_narrower and @is_over(clear_spreads, other, index)) { return false }
+  }
+
+  other.cuts.any(at => not first_cuts.has(at)) and not newly_wild.any(at => newly_wild.has(at - 1))
+}
+
+fn Search.wild_in(self, outcome: Outcome) -> List<Size> {
+  proved require @is_fitted(outcome)
+
+  spread = outcome.found.spread.map(local => max(local, @least_spread))
+  wildness.unusual(outcome.found.fit.remainder(@readings), spread, least_spreads)
+    .map(at => Size(at))
+}
+
+// Starts from these jumps, and fits and looks in turn until the two agree.
+fn Search.settle(self, cuts: [Size], calm_spread: [F64]) -> Outcome? {
+  proved require @suits(cuts) and calm_spread.size == @readings.size
+
+  claim if result is some(outcome) {
+    @suits(outcome.cuts) and @is_fitted(outcome) and @is_sound(outcome)
+  }
+
+  var outcome = try @fit_with(cuts)
   for round in 1..=max_rounds {
     invariant @suits(outcome.cuts) and @is_fitted(outcome)
 
-    var proposed = @propose(outcome.found, calm.spread)
+    var proposed = @propose(outcome.found, calm_spread)
 
     // No later round could confirm a new one.
     if round == max_rounds {

@@ -135,3 +135,30 @@ test "occasional orders aren't jumps" {
   options = Options { find_jumps: true, least_spread: 4.0 }
   expect split(readings, [Cycle { name: "week", length: 7 }], options).jumps == []
 }
+
+test "a jump of twenty times the noise is found though no two readings are adjacent" {
+  seed = each(2..18)
+  jumps = [jump(35 * seed, each(20.0, -20.0))]
+  var readings = sample(672, 1.0, seed, at => daily(at) + so_far(jumps, at))
+  for at, edit reading in readings {
+    if at % 5 != 0 and at % 5 != 2 { reading = none }
+  }
+
+  expect_jumps(split(readings, [day], search), jumps, tolerance: 2.0)
+}
+
+test "a jump is found in three repeats, though gaps hide its hour's usual rise" {
+  at = each(26..48)
+  jumps = [jump(at, each(-150.0, 1e9))]
+  var readings = readings_of(73, jumps, weekday_demand)
+  (readings[at - 24], readings[at + 23]) = (none, none)
+  parts = split(readings, [day], search)
+  expect_jumps(parts, jumps, tolerance: 8.0)
+  expect parts.unusual == []
+}
+
+test "a long run of wild readings in three repeats isn't a jump" {
+  (from, count, size) = (each(25..48), each(12, 20), each(-150.0, 1e9))
+  readings = readings_of(72, [jump(from, size), jump(from + count, -size)], weekday_demand)
+  expect split(readings, [day], search).jumps == []
+}
