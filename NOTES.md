@@ -1,7 +1,9 @@
 # Notes
 
 ## Open questions about the spec
-None.
+- With six repeats or fewer, a long run of wild readings and a jump with a bent season can explain the
+  same readings. The search then sometimes picks the wrong one, against rule 13 or the promise to find
+  a jump of twenty times the noise (README.md says how often). Should it need more than three repeats?
 
 ## Rules that must always hold
 1. The trend, the underlying trend, each season and the remainder are exactly as long as my readings.
@@ -79,4 +81,8 @@ None.
   more than half a trend window of them.
 - On a straight trend, such a jump of twenty times the noise is found. Smooth growth and gradual
   ramps aren't jumps.
+- Two changes of level within half a trend window are found as one jump, at the second, if the level
+  after them is a new one. The readings between them stay with the old level.
+- Readings that a huge jump has rounded flat have no say in the seasons, if the rest cover each cycle
+  twice.
 - The search refuses nothing new, and finds nothing in a span of under three of the longest cycle.

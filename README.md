@@ -31,7 +31,9 @@ demo/main.stet splits hourly demand by both the day and the week. Build it with
 
 | Part | What it holds |
 |-|-|
-| `trend` | The slowly changing level, at every position. |
+| `trend` | The slowly changing level, at every position. It steps at each jump. |
+| `underlying_trend` | The trend less the jumps so far, which shows the growth without them. |
+| `jumps` | The position (`at`) and the `size` of each jump that was named or found, in order. |
 | `seasons` | A `name` and `values` for each cycle, in the order given. `season(name)` finds one's values. |
 | `remainder` | What those leave of each reading, or `none` where it's missing. |
 | `spread` | The usual size of the remainder around each position, as a standard deviation. |
@@ -44,6 +46,8 @@ demo/main.stet splits hourly demand by both the day and the week. Build it with
 | `Options.trend_window` | Twice the longest cycle plus 1, and at least 15 | How many readings are smoothed together. Raise it for a stiffer trend. |
 | `Options.threshold` | 5 | How many spreads make a reading unusual. It's above 0, and doesn't change the fit. |
 | `Options.least_spread` | 0 | No spread is under this. It's in the readings' units, finite, and 0 or more. It changes the fit too. |
+| `Options.jumps` | `[]` | The positions where the level is known to jump, in any order. |
+| `Options.find_jumps` | `false` | Whether to search for other jumps. |
 
 It fails with a `Problem`, which prints as a sentence, such as
 `the readings don't cover the cycle "week" (length 168) twice`.
@@ -55,6 +59,8 @@ It fails with a `Problem`, which prints as a sentence, such as
 | `cycle_repeated(cycle)` | Two cycles share a name or a length. |
 | `trend_window_too_short(cycle)` | The trend's window isn't longer than that cycle. |
 | `not_finite(position)` | A reading is NaN or infinite. |
+| `too_short_for_jumps(cycle)` | A jump is named, and the observed readings span under three of that cycle, which is the longest. |
+| `stretch_too_short(position)` | Under five observed readings lie between that named jump and another, or an end. |
 | `too_large` | The arithmetic overflows, which takes readings near the limit of an F64. |
 
 A cycle is covered twice if the stretch from the first observed reading to the last is at least two
@@ -62,6 +68,62 @@ cycles long, and one of these is true:
 - More than half of the cycle's positions have two readings or more.
 - At least two positions have three readings or more, and such positions are more than half of those
   that have any reading.
+
+### Lasting jumps
+A replaced meter moves the level for good, and that would pass for growth. Name the jumps that you
+know of, turn on the search, or do both.
+
+```stet
+import local/seasons { Cycle, Options }
+
+fn main() {
+  // Four weeks of daily use. The meter was replaced in the third.
+  used: List<F64?> = [
+    20.0, 22.0, 21.0, 25.0, 31.0, 44.0, 12.0,
+    24.0, 25.0, 25.0, 28.0, 35.0, 47.0, 16.0,
+    27.0, 29.0, 68.0, 72.0, 78.0, 91.0, 59.0,
+    71.0, 72.0, 72.0, 75.0, 82.0, 94.0, 63.0,
+  ]
+
+  parts = seasons.split(used, [Cycle { name: "week", length: 7 }], Options { find_jumps: true })
+  for jump in parts.jumps {
+    Console.print("a jump of {jump.size.round()} on day {jump.at}")  // 40 on day 16
+  }
+
+  growth = parts.underlying_trend[27] - parts.underlying_trend[0]
+  Console.print("growth without it: {growth.round()}")  // 14
+}
+```
+
+A jump moves only the level, and the seasons carry on through it. Its size is negative for a drop. If
+none is named or found, every number is as it would be without these settings.
+- **A named jump** is at the first position with the new level, whose reading may be missing. It
+  always comes back, however small it is.
+- **A found jump** is at the first observed reading at the new level, and is over five times the
+  spread there. So `least_spread` counts, and `threshold` doesn't. The stretch on each side has at
+  least five observed readings, and more than half a trend window of them. A shorter excursion is
+  left to `unusual`, and a longer one is two jumps.
+
+Jumps can be missed or mismeasured, so name those that you know of:
+- The search finds none in a span of under three of the longest cycle, and none within half a trend
+  window of an end or a named jump. Two jumps as close as that are taken as one, or as an excursion.
+- A jump of under twenty times the noise may be missed, and so may one on a sharp curve, or one that
+  takes several readings to arrive.
+- With six repeats or fewer, even a large jump is sometimes missed, or put in the wrong place or the
+  wrong repeat. In simulations that was about 1 series in 100 with three repeats and gaps, and up to
+  2 in 100 of any length when most readings were missing.
+- With so few repeats, a long run of wild readings can look just like a jump and a bent season. Up to
+  1 such run in 100 was taken for one.
+- A ramp that's only a few readings long and about twenty times the noise can be taken for a jump.
+  So, rarely, can a level that wanders at random.
+- A size assumes that the growth is straight for half a trend window on each side. It's less exact
+  on a curve, where the growth changes at the jump, across a long gap and beside a short stretch. If
+  half of a short stretch is wild, those readings set its level.
+- If cycles that don't divide each other have only about three repeats, jumps that are about a repeat
+  apart can trade part of their size with the growth, even if they're named.
+- A meter that scales the readings changes the swings too. Split the logarithms.
+- A jump of over about 1e15 times the pattern rounds the pattern out of its readings. The seasons
+  then come from the other readings, if those cover each cycle twice.
 
 ### Closed hours
 Pass a shop's closed hours as `none`. If it's closed for half of the week or more, it needs three
@@ -96,6 +158,11 @@ each smooth the matching positions of every cycle, and then the whole series. Be
 reading loses weight if it's over three spreads from the fit, and all of it at six. Time and memory
 are proportional to the readings: a million with two cycles take about 6 seconds and 110 MB.
 
+With jumps, each pass also measures them, as the distance between parallel lines on their two sides,
+and smooths the trend without them. The search fits the series with its sudden moves taken out, looks
+for edges in what those seasons leave, and fits again to confirm them. That usually takes two to four
+fits, however many jumps there are.
+
 - The components add up. If the swings grow in proportion to the level, split the logarithms.
 - Wild readings have to be outvoted. If half of those at one position of a cycle are wild, or half
   of those there in four of its windows (22 of 44 repeats, by default), they can be taken for its
@@ -109,7 +176,8 @@ are proportional to the readings: a million with two cycles take about 6 seconds
   don't divide each other have only a few repeats. That's common if the noise is under a hundredth
   of the pattern, and either no cycle has nine repeats or there are gaps in a few months of days.
 - An outage that lasts over half a trend window goes into the trend, and most of it isn't listed.
-  By default that's about one repeat of the longest cycle. Raise `trend_window` to catch longer ones.
+  By default that's about one repeat of the longest cycle. Raise `trend_window` to catch longer ones,
+  or turn on the search, which reports them as two jumps.
 - A miss under about 1/200 of the usual step between readings isn't listed, however little noise
   there is. For a steep running total, split the differences.
 - If over three quarters of the readings are silent, the rest need three repeats and several adjacent
@@ -119,11 +187,12 @@ are proportional to the readings: a million with two cycles take about 6 seconds
 - In a steady series of whole numbers, readings that are 1 off are taken for noise once they're about
   1 in 100. That includes a sentinel of -1 among zeros, but not dropouts. If most readings are one
   value above 0 and the rest are exactly 0, the list is the same whatever that value is.
-- A lasting jump goes into the trend as a ramp, and the readings on that ramp may be called unusual.
+- A jump that's neither named nor found goes into the trend as a ramp and bends the seasons. The
+  readings on that ramp may be called unusual.
 
 ## What's proved, and what isn't
 These are proved of every call of `split` that returns:
-- The trend, each season, the remainder and the spread are exactly as long as the readings.
+- Both trends, each season, the remainder and the spread are exactly as long as the readings.
 - The remainder is the reading less the trend and the seasons, and is `none` only where the reading
   is missing. Adding it back to their sum gives the reading, to within 1e-15 of the size of those two
   numbers, plus 1e-50. That bound is proved for numbers up to 1e50, and tested for larger ones.
@@ -135,14 +204,21 @@ These are proved of every call of `split` that returns:
 - The seasons have the cycles' names, in the order given. `season(name)` returns the values of the
   one with that name, and `none` only if there's no such season. That those values are that cycle's
   pattern is only tested.
+- The jumps are in order and inside the series, and every named one is among them. There are others
+  only if the search is on and the readings span three of each cycle.
+- A found jump is at an observed reading, is over five times the spread there, and has a long enough
+  stretch on each side. The search checks that on every call, and drops any that fails. That it finds
+  the real jumps, and no others, is only tested.
 
 These are proved of its refusals:
 - A cycle that isn't covered twice is never accepted, and nor is other input with a problem in the
   table above. Input with none of them is accepted, or refused as `too_large`. That only huge
   readings get this refusal is tested.
 - Each of the other refusals is true of the cycle or the position that it names. If several things
-  are wrong, it names the first cycle with a problem, or else the first reading that isn't finite.
-  The sentences that they print as are tested.
+  are wrong, it names the first cycle with a problem, or else the first reading that isn't finite,
+  or else the longest cycle if it's too long for jumps, or else the earliest jump beside a short
+  stretch. The sentences that they print as are tested.
+- The search makes no difference to those refusals. That it doesn't cause `too_large` is tested.
 
 It's proved that `split` ends, and that no index, division or integer sum in the package can fail.
 It has two ways left to panic, apart from running out of memory. One is that every reading loses its
@@ -167,5 +243,10 @@ The quality of the split is only tested, on series built from known parts:
   from 1e-308 to 1e303. The fit is the same in each, so only rounding at the threshold could differ.
 - Smaller misses, scattered wild readings, curved trends and cycles that don't divide each other are
   tested on fixed series, up to twenty years of hourly readings.
+- Jumps are tested on drawn series of 10 to 20 repeats with a straight trend, and up to three jumps of
+  20, 150 or 1e9 times the noise. The search finds just those, their size changes nothing else, and a
+  wild reading beside one is reported. Curves, ramps, excursions, short series and a thousand jumps
+  in a million readings are tested on fixed series.
+- That the trend is the underlying trend plus the jumps so far is tested on drawn series of any shape.
 - The defaults, and the other rules in NOTES.md, are tested on fixed series. The smoother is compared
   with its textbook definition.

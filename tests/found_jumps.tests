@@ -1,5 +1,5 @@
 // The search for jumps that the caller hasn't named.
-import seasons { Options, Split, split }
+import seasons { Cycle, Options, Split, split }
 import ./jumpy {
   demand_with, expect_jumps, expect_unbent_demand, jump, monthly, readings_of, rise, true_demand,
   weekday_demand, year,
@@ -102,4 +102,17 @@ test "the search needs three of the longest cycle, and refuses nothing with fewe
   expect searched(readings[..503]) == split(readings[..503], [day, week])
   expect_jumps(searched(readings[..504]), [jump(250, 150.0)])
   expect searched(readings[..335]) fails :not_covered_twice(_)
+}
+
+test "the example in README.md reports the jump, and the growth without it" {
+  used: List<F64?> = [
+    20.0, 22.0, 21.0, 25.0, 31.0, 44.0, 12.0,
+    24.0, 25.0, 25.0, 28.0, 35.0, 47.0, 16.0,
+    27.0, 29.0, 68.0, 72.0, 78.0, 91.0, 59.0,
+    71.0, 72.0, 72.0, 75.0, 82.0, 94.0, 63.0,
+  ]
+
+  parts = split(used, [Cycle { name: "week", length: 7 }], Options { find_jumps: true })
+  expect_jumps(parts, [jump(16, 40.0)], tolerance: 0.5)
+  expect rise(parts.underlying_trend).round() == 14.0
 }
