@@ -175,14 +175,17 @@ fn Search.propose(self, found: Found, calm_spread: [F64]) -> List<Size> {
 
   claim @suits(result)
 
-  // A jump that a fit doesn't have widens its spread, and would hide in that.
+  // A jump that a fit doesn't have widens its spread, and would hide in that. The calm fit limits
+  // it, but loosely, since a spread that's too narrow would make a sound reading wild.
   least = max(@least_spread, found.least)
   var points = List<Point>(), spread = List.filled(@readings.size, least)
   for at, reading in @readings {
     value = reading else continue
     points.push(Point { at, value: value - found.fit.seasons.sum(values => values[at]) })
-    spread[at] =
-      max(min(found.spread[at], calm_spread[at]), max(least, fit.rounding_error * value.abs()))
+    spread[at] = max(
+      min(found.spread[at], 2.0 * calm_spread[at]),
+      max(least, fit.rounding_error * value.abs()),
+    )
   }
 
   var cuts = copy @named

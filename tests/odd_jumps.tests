@@ -1,4 +1,5 @@
 // The search, on series that could mislead it.
+import math { tau }
 import random
 import seasons { Cycle, Options, Split, split }
 import ./jumpy {
@@ -162,3 +163,27 @@ test "a long run of wild readings in three repeats isn't a jump" {
   readings = readings_of(72, [jump(from, size), jump(from + count, -size)], weekday_demand)
   expect split(readings, [day], search).jumps == []
 }
+
+test "the fit's own error doesn't make the first reading after a jump wild" {
+  var rng = random.new(9216), pattern = List<F64>()
+  size = 180 + rng.below(30)
+  is_smooth = rng.chance(0.5)
+  for i in 0..30 {
+    pattern.push(if is_smooth { 25.0 * wave(i, 30) } else { 40.0 * rng.float() })
+  }
+
+  slope = (rng.float() - 0.5) * if rng.chance(0.5) { 4.0 } else { 0.2 }
+
+  // The last two are only just far enough apart, so moving one would lose it.
+  jumps = [jump(79, 20.0), jump(123, 1e9), jump(154, -150.0)]
+  readings = List.filled_by(size, at => {
+    some(100.0 + slope * F64(at) + pattern[at % 30] + 20.0 * wave(at, 7) + so_far(jumps, at))
+  })
+
+  cycles = [Cycle { name: "month", length: 30 }, Cycle { name: "week", length: 7 }]
+  parts = split(readings, cycles, search)
+  expect_jumps(parts, jumps, tolerance: 0.5)
+  expect parts.unusual == []
+}
+
+fn wave(at: Int, length: Int) -> F64 { (tau * F64(at) / F64(length)).sin() }
