@@ -93,12 +93,6 @@ pub spec fn can_fit(readings: [F64?], cycles: [Cycle], trend_window: Int) -> Boo
     }
 }
 
-pub proof fn same_gaps_can_fit(a: [F64?], b: [F64?], cycles: [Cycle], trend_window: Int) {
-  require can_fit(a, cycles, trend_window), cycle.has_same_gaps(b, a)
-
-  claim can_fit(b, cycles, trend_window)
-}
-
 // Fits a trend and a season for each cycle. Returns none if the arithmetic overflows on the way.
 // The least spread counts in the readings' weights, but the spread that's found may be under it.
 pub fn find(
@@ -196,7 +190,6 @@ fn without_bases(series: Series, bases: [F64]) -> List<F64?> {
     series.readings.size,
     at => series.readings[at].map(value => value - bases[steps.stretch_of(at, series.cuts)]),
   )
-  proof same_gaps_can_fit(series.readings, leveled, series.cycles, series.trend_window)
 
   // A huge jump can round its readings flat, and they would then say that there are no seasons. So
   // they're left out, if the rest can do without them.
@@ -210,9 +203,7 @@ fn without_bases(series: Series, bases: [F64]) -> List<F64?> {
       leveled[at]
     },
   )
-  for index, c in series.cycles {
-    invariant every done in series.cycles[..index] { cycle.has_pair(sharp, done.length) }
-
+  for c in series.cycles {
     if not cycle.is_covered_twice(sharp, c.length) { return leveled }
     proof cycle.covered_has_pair(sharp, c.length)
   }

@@ -86,7 +86,6 @@ fn Search.look(self) -> Outcome? {
   }
 
   spliced = splice.without_sudden_moves(@readings, @cycles, @trend_window)
-  proof fit.same_gaps_can_fit(@readings, spliced, @cycles, @trend_window)
   calm = try fit.find(spliced, @cycles, @trend_window, @least_spread, @named)
   outcome = try @settle(@propose(calm, calm.spread), calm.spread)
   @look_again(outcome, calm.spread) else outcome

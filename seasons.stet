@@ -370,10 +370,6 @@ fn check_jumps(readings: [F64?], cycles: [Cycle], jumps: [Int]) -> List<Size> fa
   }
 
   positions = jumps.sorted()
-  prove every at in jumps {
-    stretches.is_crowded(readings, positions, at) == stretches.is_crowded(readings, jumps, at)
-  }
-
   if stretches.first_crowded(readings, positions) is some(at) { fail :stretch_too_short(at) }
   positions.map(at => Size(at))
 }

@@ -25,8 +25,6 @@ pub fn first_crowded(readings: [F64?], positions: [Int]) -> Int? {
   }
 
   for index, at in positions {
-    invariant every done in 0..index { not is_crowded(readings, positions, positions[done]) }
-
     proof neighbors_decide(readings, positions, index)
     from = if index > 0 { positions[index - 1] } else { 0 }
     to = if index + 1 < positions.size { positions[index + 1] } else { readings.size }
@@ -42,7 +40,6 @@ pub fn first_crowded(readings: [F64?], positions: [Int]) -> Int? {
 pub fn observed(readings: [F64?], from: Int, to: Int) -> Int {
   claim result == max(seen_before(readings, to) - seen_before(readings, from), 0)
 
-  proof seen_between(readings, min(from, to), max(from, to))
   (start, end) = (max(from, 0), min(to, readings.size))
   if start < end { readings[start..end].count(reading => reading is not none) } else { 0 }
 }
@@ -85,20 +82,6 @@ pub spec fn is_in_order(positions: [Int]) -> Bool {
   }
 }
 
-proof fn seen_between(readings: [F64?], from: Int, to: Int) {
-  require from <= to
-
-  spec start = min(max(from, 0), readings.size)
-  spec end = min(max(to, 0), readings.size)
-
-  claim seen_before(readings, to) - seen_before(readings, from)
-    == readings[start..end].count(reading => reading is not none)
-  claim seen_before(readings, from) <= seen_before(readings, to)
-
-  prove identical(readings[..end], readings[..start] + readings[start..end])
-  count_join(readings[..start], readings[start..end], reading => reading is not none)
-}
-
 // Among jumps that are in order, only the two beside one can crowd it.
 proof fn neighbors_decide(readings: [F64?], jumps: [Int], index: Int) {
   require is_in_order(jumps), 0 <= index < jumps.size
@@ -117,18 +100,8 @@ proof fn neighbors_decide(readings: [F64?], jumps: [Int], index: Int) {
         seen_before(readings, jumps[a]) <= seen_before(readings, jumps[b])
       }
     }
-  } by {
-    seen_between(readings, min(jumps[a], jumps[b]), max(jumps[a], jumps[b]))
   }
 
-  prove seen_before(readings, 0) == 0 and seen_before(readings, from) >= 0
-  seen_between(readings, to, max(to, readings.size))
-  prove seen_before(readings, to) <= seen_before(readings, readings.size)
-  prove jumps == jumps[..index] + [at] + jumps[index + 1..]
-  prove jumps.count(other => other == at)
-    == jumps[..index].count(other => other == at)
-      + 1
-      + jumps[index + 1..].count(other => other == at)
   prove (jumps[..index].count(other => other == at) >= 1) == (index > 0 and from == at)
   prove (jumps[index + 1..].count(other => other == at) >= 1)
     == (index + 1 < jumps.size and to == at)
