@@ -47,6 +47,10 @@ pub data Fit { trend: List<F64>, steps: List<F64>, seasons: List<List<F64>> }
 // each position. A miss of `least` could be the fit's own error, or come from rounding.
 pub data Found { fit: Fit, underlying: List<F64>, spread: List<F64>, least: F64 }
 
+// How each position of a cycle is smoothed. Medians are taken over a block of repeats.
+type Smoother = by_medians(Block) | by_regression(loess.Shape)
+type Block = Int where it >= 1
+
 // What is being fitted.
 type Series {
   readings: [F64?],
@@ -466,12 +470,7 @@ fn Fit.refine_seasons_by_medians(edit self, series: Series) {
   weights = series.full_weights()
   for index in series.shortest_first() {
     block = series.voting_repeats(series.cycles[index])
-    @refit_season(
-      index,
-      series,
-      weights,
-      (points, size) => medians.smooth_to_ends(points, size, block),
-    )
+    @refit_season(index, series, weights, :by_medians(block))
   }
 }
 
@@ -497,12 +496,7 @@ fn Fit.follow_lasting_changes(edit self, series: Series, weights: [F64?]) {
       if has_weight(weights, at) or (is_lasting and rest.abs() <= swing) { 1.0 } else { 0.0 }
     }))
 
-    @refit_season(
-      index,
-      series,
-      votes,
-      (points, size) => medians.smooth_to_ends(points, size, c.window),
-    )
+    @refit_season(index, series, votes, :by_medians(c.window))
   }
 }
 
@@ -526,11 +520,8 @@ fn Fit.refine_by_regression(edit self, series: Series, weights: [F64?]) {
   claim @suits(series)
 
   for index in series.shortest_first() {
-    c = series.cycles[index]
     has_line = series.observed_repeats(index) >= min_repeats_for_line
-    @refit_season(index, series, weights, (points, size) => {
-      loess.smooth(points, size, c.window, if has_line { :line } else { :level }, season_reach)
-    })
+    @refit_season(index, series, weights, :by_regression(if has_line { :line } else { :level }))
   }
 
   // The trend is taken to be straight for this far on each side of a position.
@@ -548,14 +539,8 @@ fn Fit.refine_by_regression(edit self, series: Series, weights: [F64?]) {
 // The spread is set by the upper quartile of the misses, so most readings keep their weight.
 pub fn every_reading_is_wild() -> never { panic("some reading keeps its weight") }
 
-// Estimates one season anew. `smooth` is given the points that have weight, at each position.
-fn Fit.refit_season(
-  edit self,
-  index: Int,
-  series: Series,
-  weights: [F64?],
-  smooth: fn([Point], Size) -> List<F64>,
-) {
+// Estimates one season anew, from the points that have weight at each position.
+fn Fit.refit_season(edit self, index: Int, series: Series, weights: [F64?], smoother: Smoother) {
   proved require @suits(series) and series.is_matched_by(weights)
   proved require 0 <= index < series.cycles.size
 
@@ -569,7 +554,11 @@ fn Fit.refit_season(
     trusted = points.filter(point => point.weight > 0.0)
 
     // Readings that are all wild still say more about their position than its neighbors do.
-    if trusted.is_empty() { medians.smooth(points, size, c.window) } else { smooth(trusted, size) }
+    if trusted.is_empty() { return medians.smooth(points, size, c.window) }
+    match smoother {
+      :by_medians(block) => medians.smooth_to_ends(trusted, size, block)
+      :by_regression(shape) => loess.smooth(trusted, size, c.window, shape, season_reach)
+    }
   })
 }
 

@@ -45,18 +45,27 @@ fn middle_of(points: [Point]) -> Knot {
   Knot { at, value: median(edit values) }
 }
 
-// Sorts the values into groups by their positions, and returns the median of each that has at least
-// `fewest` of them.
-pub fn by_group(values: [F64?], count: Size, fewest: Int, group_of: fn(Size) -> Int) -> List<F64?> {
-  require fewest >= 1
+// Returns the median of the values at each position of a cycle, or none where there are none.
+pub fn by_position(values: [F64?], length: Size) -> List<F64?> {
+  require length >= 1
 
-  claim result.size == count
+  claim result.size == length
 
-  var groups = List.filled(count, List<F64>()), found = List<F64?>.filled(count, none)
+  var groups = List.filled(length, List<F64>())
   for at, value in values {
-    if value is some(number) { groups[group_of(at)].push(number) }
+    if value is some(number) { groups[at % length].push(number) }
   }
 
+  of_groups(edit groups, 1)
+}
+
+// Returns the median of each group that has at least `fewest` values, and leaves them in any order.
+pub fn of_groups(edit groups: [List<F64>], fewest: Int) -> List<F64?> {
+  require fewest >= 1
+
+  claim result.size == groups.size
+
+  var found = List<F64?>.filled(groups.size, none)
   for index, edit group in groups {
     if group.size >= fewest { found[index] = median(edit group) }
   }

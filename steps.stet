@@ -79,9 +79,21 @@ pub fn shift(edit values: [F64], cuts: [Size], by_stretch: [F64]) {
 pub fn middles(values: [F64?], cuts: [Size]) -> List<F64> {
   claim result.size == cuts.size + 1
 
-  medians
-    .by_group(values, cuts.size + 1, 1, at => stretch_of(at, cuts))
-    .map(middle => middle else 0.0)
+  medians_by_stretch(values, cuts, 1).map(middle => middle else 0.0)
+}
+
+// Returns the median of each stretch that has at least `fewest` values.
+fn medians_by_stretch(values: [F64?], cuts: [Size], fewest: Int) -> List<F64?> {
+  require fewest >= 1
+
+  claim result.size == cuts.size + 1
+
+  var groups = List.filled(cuts.size + 1, List<F64>())
+  for at, value in values {
+    if value is some(number) { groups[stretch_of(at, cuts)].push(number) }
+  }
+
+  medians.of_groups(edit groups, fewest)
 }
 
 // Returns the height of each stretch, in values that otherwise only repeat after `length`. A
@@ -102,9 +114,9 @@ pub fn line_up(values: [F64?], cuts: [Size], length: Size) -> List<F64> {
   for _ in 0..max_rounds {
     if not known.has(none) { break }
     leveled = less(values, at => known[stretch_of(at, cuts)])
-    pattern = medians.by_group(leveled, length, 1, at => at % length)
+    pattern = medians.by_position(leveled, length)
     misses = less(values, at => pattern[at % length])
-    offered = medians.by_group(misses, known.size, min_overlap, at => stretch_of(at, cuts))
+    offered = medians_by_stretch(misses, cuts, min_overlap)
     for index, edit height in known { height = height else offered[index] }
   }
 
@@ -123,9 +135,7 @@ pub fn slope_around(values: [F64?], cuts: [Size], length: Size) -> F64 {
   })
 
   var total = 0.0
-  for rise in medians.by_group(rises, length, 1, at => at % length) {
-    total += rise else return 0.0
-  }
+  for rise in medians.by_position(rises, length) { total += rise else return 0.0 }
 
   total / F64(length)
 }
