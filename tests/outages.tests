@@ -1,0 +1,112 @@
+// Outages that read one number, and so are dead stretches once their jumps are named or found.
+import seasons { Cycle, Options, Split, split }
+import ./jumpy {
+  expect_jumps, expect_trend_adds_up, jump, monthly, readings_of, rise, true_demand, weekday_demand,
+  year,
+}
+import ./samples { day, week, worst_error }
+
+const search = Options { find_jumps: true }
+
+// The meter reads this from `from` until just before `to`.
+data Outage { from: Size, to: Size, reads: F64? = 0.0 }
+
+fn Outage.over(self, readings: [F64?]) -> List<F64?> {
+  List.filled_by(readings.size, at => if @from <= at < @to { @reads } else { readings[at] })
+}
+
+fn Outage.edges(self) -> List<Int> { [Int(@from), @to].filter(at => 0 < at < 2016) }
+
+fn Outage.named_or_not(self) -> Options { each(search, Options { jumps: @edges() }) }
+
+fn demand() -> List<F64?> { readings_of(2016, [], weekday_demand) }
+
+fn net_jump(parts: Split) -> F64 { parts.jumps.sum(found => found.size) }
+
+// `plain` is the series with no jump and no outage, and `wild` is what else may be unusual.
+fn expect_sound(parts: Split, outage: Outage, plain: [F64?], cycles: [Cycle], wild: [Int] = []) {
+  expect parts.jumps.map(found => found.at) == outage.edges()
+  expect 96.0 <= rise(parts.underlying_trend) <= 106.0
+  expect parts.unusual.filter(at => not (outage.from <= at < outage.to)) == wild
+  expect_trend_adds_up(parts)
+
+  with_gap = split(Outage { ..outage, reads: none }.over(plain), cycles)
+  for i, season in parts.seasons {
+    expect worst_error(season.values, at => with_gap.seasons[i].values[at]) <= 2.0
+  }
+}
+
+test "an outage at 0 bends neither the growth nor the daily pattern" {
+  (from, to, tolerance) = each((1200, 1248, 5.0), (1212, 1260, 5.0), (1200, 1440, 10.0))
+  outage = Outage { from, to }
+  parts = split(outage.over(demand()), [day], outage.named_or_not())
+  expect_sound(parts, outage, demand(), [day])
+  expect net_jump(parts).abs() <= 4.0
+  expect worst_error(parts.trend[from..to], _ => 0.0) <= tolerance
+}
+
+test "nor does one at a sentinel" {
+  outage = Outage { from: 1200, to: 1248, reads: -9999.0 }
+  parts = split(outage.over(demand()), [day], outage.named_or_not())
+  expect_sound(parts, outage, demand(), [day])
+  expect net_jump(parts).abs() <= 4.0
+  expect worst_error(parts.trend[1200..1248], _ => -9999.0) <= 5.0
+}
+
+test "a wild reading is listed, in an outage or outside it" {
+  outage = Outage { from: 1200, to: 1248 }
+  var readings = outage.over(demand())
+  (readings[400], readings[1220]) = (some(9999.0), some(9999.0))
+  parts = split(readings, [day], outage.named_or_not())
+  expect_sound(parts, outage, demand(), [day], wild: [400])
+  expect parts.unusual.has(1220)
+}
+
+test "the jumps around an outage add up to what a new meter adds" {
+  outage = Outage { from: 1200, to: 1248 }
+  readings = outage.over(readings_of(2016, [jump(1248, 150.0)], weekday_demand))
+  parts = split(readings, [day], outage.named_or_not())
+  expect_sound(parts, outage, demand(), [day])
+  expect 146.0 <= net_jump(parts) <= 154.0
+}
+
+test "the first or the last stretch can be dead" {
+  outage = each(Outage { from: 1968, to: 2016 }, Outage { from: 0, to: 48 })
+  parts = split(outage.over(demand()), [day], outage.named_or_not())
+  expect_sound(parts, outage, demand(), [day])
+}
+
+test "an outage of two weeks doesn't bend the weekly pattern" {
+  outage = Outage { from: 1008, to: 1344 }
+  plain = readings_of(2016, [], true_demand)
+  parts = split(outage.over(plain), [day, week], outage.named_or_not())
+  expect_sound(parts, outage, plain, [day, week])
+  expect net_jump(parts).abs() <= 4.0
+}
+
+test "half a year at 0 doesn't bend six years' growth" {
+  readings = Outage { from: 27, to: 33 }.over(readings_of(72, [], monthly))
+  parts = split(readings, [year], Options { jumps: [27, 33] })
+  expect net_jump(parts).abs() <= 4.0 and 67.0 <= rise(parts.underlying_trend) <= 77.0
+}
+
+test "a dip that keeps its pattern is an ordinary stretch" {
+  readings = readings_of(2016, [jump(1200, -150.0), jump(1248, 150.0)], weekday_demand)
+  parts = split(readings, [day], search)
+  expect_jumps(parts, [jump(1200, -148.7), jump(1248, 150.2)], tolerance: 0.05)
+}
+
+test "so is an outage, if the live readings don't cover the cycle twice" {
+  readings = Outage { from: 18, to: 78 }.over(demand()[..96])
+  parts = split(readings, [day], Options { jumps: [18, 78] })
+  expect_jumps(parts, [jump(18, -489.3), jump(78, 517.8)], tolerance: 0.05)
+}
+
+test "a steady value has no live readings, so just its dropouts are listed" {
+  steady = each(1.0, 0.001, 100.0)
+  var readings = Outage { from: 500, to: 560 }.over(List.filled(720, some(steady)))
+  (readings[50], readings[131]) = (some(0.0), some(0.0))
+  parts = split(readings, [day], search)
+  expect_jumps(parts, [jump(500, -steady), jump(560, steady)], tolerance: 1e-9 * steady)
+  expect parts.unusual.filter(at => not (500 <= at < 560)) == [50, 131]
+}
