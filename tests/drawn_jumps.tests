@@ -1,7 +1,7 @@
-// The rules for jumps, on series whose cycles, gaps, jumps and wild reading are all drawn.
+// The rules for jumps, on series whose cycles, gaps, jumps, outage and wild readings are all drawn.
 import random
-import seasons { Cycle, Jump, Options, split }
-import ./jumpy { expect_jumps, jump, so_far }
+import seasons { Cycle, Jump, Options, Split, split }
+import ./jumpy { expect_jumps, expect_trend_adds_up, jump, so_far }
 import ./samples { bounded_noise, worst_error }
 
 // The second length, if there is one, is a shorter cycle that repeats within the first.
@@ -107,4 +107,112 @@ test "a wild reading beside a jump is reported, and is no jump itself" (
   moved = sample.jumps.map(real => if real.at == wild { jump(wild + 1, real.size) } else { real })
   expect_jumps(found, moved, tolerance: 7.0)
   expect found.unusual == [wild]
+}
+
+type Place = first | middle | last
+
+// What a dead meter reads. If it's stuck, that's a reading from before.
+table Number | value: F64? | is_far: Bool {
+  zero       | 0.0         | false
+  stuck      | none        | false
+  sentinel   | -99999.0    | true
+  huge       | 3.4e38      | true
+}
+
+data DrawnOutage { place: Place, number: Number, has_new_meter: Bool, has_wild: Bool, seed: u32 }
+
+// The sample doesn't have the outage, but does have any new meter, as a jump at its end.
+data Outage { sample: Sample, from: Int, to: Int, number: F64, wild: Int? }
+
+// It starts at any hour, and lasts from just over half a trend window to four repeats more.
+fn DrawnOutage.in_sample(self, sample: Sample) -> Outage {
+  var rng = random.new(Int(@seed))
+  size = sample.readings.size
+  least = sample.cycles[0].length + 5
+  count = least + rng.below(4 * sample.cycles[0].length)
+  var from = match @place {
+    :first => 0
+    :middle => least + rng.below(size - count - 2 * least)
+    :last => size - count
+  }
+
+  var to = from + count
+  if sample.readings[from] is none { from += 1 }
+  if to < size and sample.readings[to] is none { to += 1 }
+
+  var jumps = sample.jumps.filter(real => not (from - least < real.at < to + least))
+  if @has_new_meter and @place is :middle { jumps.push(jump(to, 150.0)) }
+  jumps.sort_by(real => real.at)
+  number = @number.value else (sample.with_jumps()[from] else panic("it starts at a reading"))
+  wild = if @has_wild { some(from + 1 + rng.below(count - 3)) } else { none }
+  Outage { sample: Sample { ..sample, jumps }, from, to, number, wild }
+}
+
+fn Outage.reading(self, number: F64?) -> List<F64?> {
+  var readings = @sample.with_jumps()
+  for at in @from..@to {
+    if readings[at] is not none { readings[at] = number }
+  }
+
+  readings
+}
+
+fn Outage.readings(self) -> List<F64?> {
+  var readings = @reading(@number)
+  if @wild is some(at) { readings[at] = -1e40 }
+  readings
+}
+
+fn Outage.named(self) -> Options {
+  var jumps = @sample.named().jumps
+  for at in [@from, @to] {
+    if 0 < at < @sample.readings.size { jumps.push_unique(at) }
+  }
+
+  Options { jumps }
+}
+
+// The split is the one with the outage missing, and with the level free to change across it.
+fn Outage.expect_no_say_in(self, parts: Split) {
+  size = @sample.readings.size
+  jumps = @named().jumps.filter(at => at != @from and not (at == @to and @from == 0))
+  with_gap = split(@reading(none), @sample.cycles, Options { jumps })
+  for i, season in parts.seasons {
+    expect worst_error(season.values, at => with_gap.seasons[i].values[at]) < 0.01
+  }
+
+  // The underlying trend starts at the first stretch's level, and is rounded on that scale.
+  start = parts.underlying_trend[0]
+  offset = start - with_gap.underlying_trend[0]
+  expect worst_error(parts.underlying_trend, at => with_gap.underlying_trend[at] + offset)
+    < 0.01 + 1e-14 * start.abs()
+  for at in 0..size {
+    if @from <= at < @to { continue }
+    expect parts.trend[at].is_near(with_gap.trend[at], 0.01) and not parts.unusual.has(at)
+  }
+
+  average = parts.trend[@from..@to].sum() / F64(@to - @from)
+  expect average.is_near(@number, 0.01 + 1e-13 * @number.abs())
+  expect_trend_adds_up(parts)
+}
+
+test "a dead stretch has no say, whatever its number is and wherever it starts" (
+  drawn: Drawn,
+  drawn_outage: DrawnOutage,
+) {
+  outage = drawn_outage.in_sample(drawn.sample())
+  parts = split(outage.readings(), outage.sample.cycles, outage.named())
+  outage.expect_no_say_in(parts)
+  if outage.wild is some(at) { expect parts.unusual.has(at) }
+}
+
+test "the search finds just the edges of a dead stretch that's far from the level" (
+  drawn: Drawn,
+  drawn_outage: DrawnOutage,
+) {
+  number = if drawn_outage.number.is_far { drawn_outage.number } else { Number.sentinel }
+  outage = DrawnOutage { ..drawn_outage, number }.in_sample(drawn.sample())
+  parts = split(outage.readings(), outage.sample.cycles, Options { find_jumps: true })
+  expect parts.jumps.map(found => found.at) == outage.named().jumps.sorted()
+  outage.expect_no_say_in(parts)
 }
