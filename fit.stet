@@ -99,12 +99,14 @@ pub spec fn can_fit(readings: [F64?], cycles: [Cycle], trend_window: Int) -> Boo
 
 // Fits a trend and a season for each cycle. Returns none if the arithmetic overflows on the way.
 // The least spread counts in the readings' weights, but the spread that's found may be under it.
+// If the readings are part of a series that's steady with dropouts, `steady_whole` is its value.
 pub fn find(
   readings: [F64?],
   cycles: [Cycle],
   trend_window: Int,
   least_spread: F64,
   cuts: [Size],
+  steady_whole: F64? = none,
 ) -> Found? {
   proved require can_fit(readings, cycles, trend_window)
 
@@ -112,7 +114,7 @@ pub fn find(
 
   // A steady value with dropouts is always fitted in percent. In its own units a small drop would
   // pass for rounding, and rounding errors could settle a tie another way.
-  if dropouts.steady_value(readings) is some(steady) and steady != 100.0 {
+  if (steady_whole else dropouts.steady_value(readings)) is some(steady) and steady != 100.0 {
     in_percent = readings.map(reading => reading.map(value => value / steady * 100.0))
     found = try run_leveled(
       Series.new(in_percent, cycles, trend_window, least_spread / steady * 100.0, cuts)
@@ -207,13 +209,22 @@ fn without_bases(series: Series, bases: [F64]) -> List<F64?> {
       leveled[at]
     },
   )
-  for c in series.cycles {
-    if not cycle.is_covered_twice(sharp, c.length) { return leveled }
-    proof cycle.covered_has_pair(sharp, c.length)
+  if is_enough(sharp, series.cycles) { sharp } else { leveled }
+}
+
+// Whether what's left of a series still covers each cycle twice.
+pub fn is_enough(readings: [F64?], cycles: [Cycle]) -> Bool {
+  proved require cycles.size >= 1 and every c in cycles { 1 <= c.length <= readings.size }
+
+  claim if result { can_fit(readings, cycles, 1) }
+
+  for c in cycles {
+    if not cycle.is_covered_twice(readings, c.length) { return false }
+    proof cycle.covered_has_pair(readings, c.length)
   }
 
-  prove cycle.has_pair(sharp, series.cycles[0].length)
-  sharp
+  prove cycle.has_pair(readings, cycles[0].length)
+  true
 }
 
 // Returns how far apart the F64s can be around this one.

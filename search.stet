@@ -4,6 +4,7 @@ import ./curve { Point }
 import ./cycle { Cycle }
 import ./edges
 import ./fit { Found }
+import ./outages
 import ./splice
 import ./steps
 import ./stretches
@@ -35,6 +36,8 @@ type Search {
   trend_window: Int,
   least_spread: F64,
   named: [Size],
+  // Whether a fit leaves out its dead stretches.
+  minds_outages: Bool,
 }
   claim fit.can_fit(@readings, @cycles, @trend_window)
   claim are_places(@named, @readings.size)
@@ -65,9 +68,14 @@ pub fn run(
     outcome.cuts == named
   }
 
-  search = Search { readings, cycles, trend_window, least_spread, named }
+  search = Search { readings, cycles, trend_window, least_spread, named, minds_outages: true }
   if is_on and stretches.has_three_repeats(readings, cycle.longest(cycles).length) {
-    if search.look() is some(outcome) and outcome.found.is_finite(readings) { return outcome }
+    // The first look takes no stretch for dead, or one that it only tried could change the jumps.
+    if Search { ..search, minds_outages: false }.look() is some(first)
+        and search.mind_outages(first) is some(outcome)
+        and outcome.found.is_finite(readings) {
+      return outcome
+    }
   }
 
   search.fit_with(named)
@@ -76,7 +84,26 @@ pub fn run(
 fn Search.fit_with(self, cuts: [Size]) -> Outcome? {
   claim if result is some(outcome) { outcome.cuts == cuts and @is_fitted(outcome) }
 
+  if @minds_outages
+      and outages.fit_around(@readings, @cycles, @trend_window, @least_spread, cuts)
+        is some(found) {
+    return Outcome { cuts, found }
+  }
+
   Outcome { cuts, found: try fit.find(@readings, @cycles, @trend_window, @least_spread, cuts) }
+}
+
+// Returns the outcome of a first look, fitted again if it has a dead stretch.
+fn Search.mind_outages(self, take first: Outcome) -> Outcome? {
+  proved require @suits(first.cuts) and @is_fitted(first) and @is_sound(first)
+
+  claim if result is some(outcome) {
+    @suits(outcome.cuts) and @is_fitted(outcome) and @is_sound(outcome)
+  }
+
+  found = outages.fit_around(@readings, @cycles, @trend_window, @least_spread, first.cuts)
+    else return first
+  @weeded(Outcome { cuts: first.cuts, found })
 }
 
 // Returns none if the arithmetic overflows. The search then gives up, so that it refuses nothing.

@@ -59,6 +59,15 @@ pub fn stretch_of(at: Int, cuts: [Size]) -> Int {
   cuts.partition_point(cut => cut <= at)
 }
 
+// Returns the values in one stretch.
+pub fn part<T>(values: [T], cuts: [Size], stretch: Size) -> [T] {
+  require stretch <= cuts.size
+
+  before_end = if stretch < cuts.size { values.first_items(cuts[stretch]) } else { values }
+  start = if stretch > 0 { cuts[stretch - 1] } else { 0 }
+  before_end[min(start, before_end.size)..]
+}
+
 pub fn is_cut_between(earlier: Int, later: Int, cuts: [Size]) -> Bool {
   stretch_of(earlier, cuts) != stretch_of(later, cuts)
 }

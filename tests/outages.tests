@@ -110,3 +110,27 @@ test "a steady value has no live readings, so just its dropouts are listed" {
   expect_jumps(parts, [jump(500, -steady), jump(560, steady)], tolerance: 1e-9 * steady)
   expect parts.unusual.filter(at => not (500 <= at < 560)) == [50, 131]
 }
+
+test "dead stretches that follow each other have a level each" {
+  (zero, sentinel) =
+    (Outage { from: 1200, to: 1248 }, Outage { from: 1248, to: 1300, reads: -9999.0 })
+  readings = sentinel.over(zero.over(readings_of(2016, [jump(1300, 150.0)], weekday_demand)))
+  parts = split(readings, [day], each(search, Options { jumps: [1200, 1248, 1300] }))
+  expect_jumps(parts, [jump(1200, -561.0), jump(1248, -10001.0), jump(1300, 10712.0)])
+  expect 96.0 <= rise(parts.underlying_trend) <= 106.0
+}
+
+test "a flaky time between two steady ones gets the same split in any unit" {
+  in_unit = each(1.0, 0.001)
+  flaky = List.filled_by(720, at => if 200 <= at < 500 and at % 29 != 3 and at % 100 < 85 {
+    0.0
+  } else {
+    1.0
+  })
+
+  options = Options { jumps: [200, 500] }
+  parts = split(flaky.map(share => some(share * in_unit)), [day], options)
+  in_percent = split(flaky.map(share => some(share * 100.0)), [day], options)
+  expect parts.unusual == in_percent.unusual
+  expect worst_error(parts.spread, at => in_percent.spread[at] / 100.0 * in_unit) < 1e-9 * in_unit
+}

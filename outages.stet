@@ -1,0 +1,96 @@
+// A meter that's out reads one number, which has no pattern and no growth. So once cuts mark off
+// such a dead stretch, the fit is made from the live ones alone.
+import ./cycle { Cycle }
+import ./dropouts
+import ./fit { Found }
+import ./steps
+
+// Fits a series as if its dead stretches were missing, and then moves the trend to each one's
+// number. Returns none if none is dead, the live ones are too few, or the arithmetic overflows.
+pub fn fit_around(
+  readings: [F64?],
+  cycles: [Cycle],
+  trend_window: Int,
+  least_spread: F64,
+  cuts: [Size],
+) -> Found? {
+  proved require fit.can_fit(readings, cycles, trend_window)
+
+  claim if result is some(found) { found.has_shape(readings.size, cycles.size, cuts.size) }
+
+  numbers = dead_numbers(readings, cuts)
+  live = try live_readings(readings, cycles, cuts, numbers)
+
+  // The level can change once between two live stretches, at the start of the second.
+  first_live = try numbers.find_where(number => number is none)
+  joins = List
+    .filled_by(cuts.size, index => index)
+    .filter(index => index >= first_live and numbers[index + 1] is none)
+  var found = try fit.find(
+    live,
+    cycles,
+    trend_window,
+    least_spread,
+    joins.map(index => cuts[index]),
+    dropouts.steady_value(readings),
+  )
+
+  offsets = offsets_to(numbers, found.fit.trend, cuts)
+  var sizes = List.filled_by(cuts.size, index => offsets[index + 1] - offsets[index])
+  for i, index in joins { sizes[index] += found.fit.steps[i] }
+  found.fit.steps = sizes
+  steps.shift(edit found.fit.trend, cuts, offsets)
+  for edit value in found.underlying { value += offsets[0] }
+  for at, edit local in found.spread {
+    local = max(local, fit.rounding_error * found.fit.trend[at].abs())
+  }
+
+  if found.is_finite(readings) { found } else { none }
+}
+
+// Returns the number that each stretch reads, or none if it's live. It's dead if there's a cut, and
+// at least nine in ten of its observed readings are that number.
+fn dead_numbers(readings: [F64?], cuts: [Size]) -> List<F64?> {
+  claim result.size == cuts.size + 1
+
+  if cuts.is_empty() { return [none] }
+  middles = steps.middles(readings, cuts)
+  List.filled_by(middles.size, index => {
+    stretch = steps.part(readings, cuts, index)
+    observed = stretch.count(reading => reading is not none)
+    same = stretch.count(reading => reading == middles[index])
+    if observed > 0 and 10 * same >= 9 * observed { some(middles[index]) } else { none }
+  })
+}
+
+// Returns the readings with the dead stretches missing, if there's one and the rest can do without.
+fn live_readings(readings: [F64?], cycles: [Cycle], cuts: [Size], numbers: [F64?]) -> List<F64?>? {
+  proved require numbers.size == cuts.size + 1 and fit.can_fit(readings, cycles, 1)
+
+  claim if result is some(live) { live.size == readings.size and fit.can_fit(live, cycles, 1) }
+
+  if numbers.all(number => number is none) { return none }
+  live = List.filled_by(readings.size, at => if numbers[steps.stretch_of(at, cuts)] is none {
+    readings[at]
+  } else {
+    none
+  })
+
+  if fit.is_enough(live, cycles) { live } else { none }
+}
+
+// Returns how far the trend has to move in each stretch, so as to average its number if it has one.
+fn offsets_to(numbers: [F64?], trend: [F64], cuts: [Size]) -> List<F64> {
+  proved require numbers.size == cuts.size + 1
+
+  claim result.size == numbers.size
+
+  List.filled_by(numbers.size, index => {
+    number = numbers[index] else return 0.0
+    values = steps.part(trend, cuts, index)
+    first = values.first() else return 0.0
+
+    // A plain sum could overflow, and would round the growth out of a high level.
+    number - first - values.sum(value => (value - first) / F64(values.size))
+  })
+}
