@@ -1,9 +1,14 @@
 // A meter that's out reads one number, which has no pattern and no growth. So once cuts mark off
 // such a dead stretch, the fit is made from the live ones alone.
+import ./curve { Point }
 import ./cycle { Cycle }
 import ./dropouts
 import ./fit { Found }
 import ./steps
+
+// A long run of one number is ordinary in a series that's rounded or mostly silent. It only
+// suggests an outage if this share of the other readings differ from the one before.
+const min_moving = 0.9
 
 // Fits a series as if its dead stretches were missing, and then moves the trend to each one's
 // number. Returns none if none is dead, the live ones are too few, or the arithmetic overflows.
@@ -46,6 +51,49 @@ pub fn fit_around(
   }
 
   if found.is_finite(readings) { found } else { none }
+}
+
+// Whether these cuts mark off a dead stretch that a fit can go around.
+pub fn has_any(readings: [F64?], cycles: [Cycle], cuts: [Size]) -> Bool {
+  proved require fit.can_fit(readings, cycles, 1)
+
+  live_readings(readings, cycles, cuts, dead_numbers(readings, cuts)) is not none
+}
+
+// Returns the readings without those that may be an outage's, even if the cuts miss its edges.
+// Those are the runs of a dead stretch's number that reach into it, and other runs of `long`
+// readings or more. Returns none if there's no such run, or the rest are too few.
+pub fn without_flat_runs(
+  readings: [F64?],
+  cycles: [Cycle],
+  cuts: [Size],
+  long: Int,
+) -> List<F64?>? {
+  proved require fit.can_fit(readings, cycles, 1)
+
+  claim if result is some(rest) { rest.size == readings.size and fit.can_fit(rest, cycles, 1) }
+
+  numbers = dead_numbers(readings, cuts)
+  var points = List<Point>()
+  for at, reading in readings {
+    if reading is some(value) { points.push(Point { at, value }) }
+  }
+
+  runs = points.chunks_by(point => point.value)
+  short = runs.filter(run => run.size < long)
+  are_ties_rare = F64(short.size) >= min_moving * short.sum(run => F64(run.size))
+
+  var flat = Set<Size>()
+  for run in runs {
+    is_dead = run.any(point => numbers[steps.stretch_of(point.at, cuts)] == point.value)
+    if is_dead or (are_ties_rare and run.size >= long) {
+      for point in run { flat.add(point.at) }
+    }
+  }
+
+  if flat.is_empty() { return none }
+  rest = List.filled_by(readings.size, at => if flat.has(at) { none } else { readings[at] })
+  if fit.is_enough(rest, cycles) { rest } else { none }
 }
 
 // Returns the number that each stretch reads, or none if it's live. It's dead if there's a cut, and

@@ -38,8 +38,11 @@ type Search {
   named: [Size],
   // Whether a fit leaves out its dead stretches.
   minds_outages: Bool,
+  // The readings that are taken to have the seasons in them, which an outage's don't.
+  seasonal: [F64?],
 }
   claim fit.can_fit(@readings, @cycles, @trend_window)
+  claim @seasonal.size == @readings.size and fit.can_fit(@seasonal, @cycles, @trend_window)
   claim are_places(@named, @readings.size)
 
 // Fits a series with the named jumps, which are in order, and if `is_on`, with any others that it
@@ -68,7 +71,16 @@ pub fn run(
     outcome.cuts == named
   }
 
-  search = Search { readings, cycles, trend_window, least_spread, named, minds_outages: true }
+  search = Search {
+    readings,
+    cycles,
+    trend_window,
+    least_spread,
+    named,
+    minds_outages: true,
+    seasonal: readings,
+  }
+
   if is_on and stretches.has_three_repeats(readings, cycle.longest(cycles).length) {
     // The first look takes no stretch for dead, or one that it only tried could change the jumps.
     if Search { ..search, minds_outages: false }.look() is some(first)
@@ -93,12 +105,21 @@ fn Search.fit_with(self, cuts: [Size]) -> Outcome? {
   Outcome { cuts, found: try fit.find(@readings, @cycles, @trend_window, @least_spread, cuts) }
 }
 
-// Returns the outcome of a first look, fitted again if it has a dead stretch.
+// An outage bends the seasons of the first look, which may then misplace its edges, or miss one of
+// them or another jump. So once there's a jump, this starts over without the flat readings'
+// seasons. The first look stands unless there's a dead stretch.
 fn Search.mind_outages(self, take first: Outcome) -> Outcome? {
   proved require @suits(first.cuts) and @is_fitted(first) and @is_sound(first)
 
   claim if result is some(outcome) {
     @suits(outcome.cuts) and @is_fitted(outcome) and @is_sound(outcome)
+  }
+
+  if first.cuts.is_empty() { return first }
+  if outages.without_flat_runs(@readings, @cycles, first.cuts, @hold()) is some(seasonal)
+      and Search { ..self, seasonal }.look() is some(second)
+      and outages.has_any(@readings, @cycles, second.cuts) {
+    return second
   }
 
   found = outages.fit_around(@readings, @cycles, @trend_window, @least_spread, first.cuts)
@@ -112,7 +133,7 @@ fn Search.look(self) -> Outcome? {
     @suits(outcome.cuts) and @is_fitted(outcome) and @is_sound(outcome)
   }
 
-  spliced = splice.without_sudden_moves(@readings, @cycles, @trend_window)
+  spliced = splice.without_sudden_moves(@seasonal, @cycles, @trend_window)
   calm = try fit.find(spliced, @cycles, @trend_window, @least_spread, @named)
   outcome = try @settle(@propose(calm, calm.spread), calm.spread)
   @look_again(outcome, calm.spread) else outcome
@@ -128,7 +149,7 @@ fn Search.look_again(self, outcome: Outcome, calm_spread: [F64]) -> Outcome? {
     @suits(better.cuts) and @is_fitted(better) and @is_sound(better)
   }
 
-  remainder = outcome.found.fit.remainder(@readings)
+  remainder = outcome.found.fit.remainder(@seasonal)
   hints = traces.find(remainder, max(@least_spread, outcome.found.least), @hold())
   if hints.is_empty() { return none }
 
@@ -162,7 +183,7 @@ fn Search.wild_in(self, outcome: Outcome) -> List<Size> {
   proved require @is_fitted(outcome)
 
   spread = outcome.found.spread.map(local => max(local, @least_spread))
-  wildness.unusual(outcome.found.fit.remainder(@readings), spread, least_spreads)
+  wildness.unusual(outcome.found.fit.remainder(@seasonal), spread, least_spreads)
     .map(at => Size(at))
 }
 
@@ -207,7 +228,8 @@ fn Search.propose(self, found: Found, calm_spread: [F64]) -> List<Size> {
   var points = List<Point>(), spread = List.filled(@readings.size, least)
   for at, reading in @readings {
     value = reading else continue
-    points.push(Point { at, value: value - found.fit.seasons.sum(values => values[at]) })
+    pattern = if @seasonal[at] is none { 0.0 } else { found.fit.seasons.sum(values => values[at]) }
+    points.push(Point { at, value: value - pattern })
     spread[at] = max(
       min(found.spread[at], 2.0 * calm_spread[at]),
       max(least, fit.rounding_error * value.abs()),

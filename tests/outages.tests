@@ -4,7 +4,7 @@ import ./jumpy {
   expect_jumps, expect_trend_adds_up, jump, monthly, readings_of, rise, true_demand, weekday_demand,
   year,
 }
-import ./samples { day, week, worst_error }
+import ./samples { day, shop, week, worst_error }
 
 const search = Options { find_jumps: true }
 
@@ -133,4 +133,36 @@ test "a flaky time between two steady ones gets the same split in any unit" {
   in_percent = split(flaky.map(share => some(share * 100.0)), [day], options)
   expect parts.unusual == in_percent.unusual
   expect worst_error(parts.spread, at => in_percent.spread[at] / 100.0 * in_unit) < 1e-9 * in_unit
+}
+
+test "the search finds both edges of an outage exactly, though its first look doesn't" {
+  (outage, has_week) = each(
+    (Outage { from: 498, to: 834 }, true),
+    (Outage { from: 449, to: 1649, reads: -9999.0 }, true),
+    (Outage { from: 413, to: 461, reads: 200.0 }, false),
+    (Outage { from: 402, to: 642, reads: 700.0 }, false),
+  )
+  cycles: List<Cycle> = if has_week { [day, week] } else { [day] }
+  readings = outage.over(if has_week { readings_of(2016, [], true_demand) } else { demand() })
+  expect split(readings, cycles, search)
+    == split(readings, cycles, Options { jumps: outage.edges() })
+}
+
+test "the search finds a stuck meter's other edge, if one is named" {
+  outage = Outage { from: 1200, to: 1248, reads: 480.0 }
+  parts =
+    split(outage.over(demand()), [day], Options { jumps: [each(1200, 1248)], find_jumps: true })
+  expect_sound(parts, outage, demand(), [day])
+}
+
+test "an outage doesn't hide a small jump from the search" {
+  outage = Outage { from: 100, to: 186, reads: -99999.0 }
+  readings = outage.over(readings_of(240, [jump(49, 70.0)], weekday_demand))
+  expect split(readings, [day], search).jumps.map(found => found.at) == [49, 100, 186]
+}
+
+test "a shop's silent weekends aren't taken for outages, just because it has a jump" {
+  var readings = shop(672, closed: 0.0)
+  for at in 400..672 { readings[at] = readings[at].map(value => value + 400.0) }
+  expect split(readings, [day], search).jumps.map(found => found.at) == [400]
 }
