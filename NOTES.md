@@ -1,9 +1,13 @@
 # Notes
 
 ## Open questions about the spec
-- With six repeats or fewer, a long run of wild readings and a jump with a bent season can explain the
-  same readings. The search then sometimes picks the wrong one, against rule 13 or the promise to find
-  a jump of twenty times the noise (README.md says how often). Should it need more than three repeats?
+- The search can miss both ends of an outage whose number is near the level (README.md says how
+  near). There's then no jump, so nothing is dead, and the outage goes into the trend. Should a long
+  run of one number be tried as an outage even then? That would find these, but would also put jumps
+  in some series that have none today, such as those with closed days at 0.
+- Rule 14 can't hold where the readings or an F64 can't show the growth: if no live stretch is longer
+  than the longest cycle, or if the first stretch is dead at a huge number, where rule 12 puts the
+  underlying trend. README.md gives both as limits. Is that enough?
 
 ## Rules that must always hold
 1. The trend, the underlying trend, each season and the remainder are exactly as long as my readings.
@@ -24,16 +28,22 @@
 10. No spread is under the least that I set, so a miss within the threshold times that is never
     unusual.
 11. However large a jump is, once it's named or found it bends neither the seasons nor the underlying
-    trend, and makes no sound reading unusual.
+    trend, and makes no sound reading unusual. A dead stretch's readings aren't sound.
 12. The trend is the underlying trend plus the jumps so far, within rounding.
-13. A wild reading is never taken for a jump. Beside one, it's still reported, and doesn't bend the
-    jump's size.
+13. A wild reading is never taken for a jump, except that with six repeats or fewer a long run of
+    them can be. Beside a jump, it's still reported, and doesn't bend the jump's size.
+14. Where the live readings cover every cycle twice, a dead stretch bends neither the seasons nor the
+    growth, whatever its number is and at whatever hour it starts. Once there's a jump, a stretch is
+    dead if at least nine in ten of its observed readings are the same number.
+15. The package can be added to a new program without an error.
 
 ## Other rules
 - A cycle's length is a whole number of readings.
 - A missing reading has an estimated trend and seasons, and no remainder.
 - An outage of over half a trend window may go into the trend, and then isn't listed. The search
-  takes it for two jumps.
+  takes it for two jumps, if it's far enough from the level.
+- The trend's average over a dead stretch counts its missing positions too. The spread there is what
+  it would be in a gap.
 - The majority at a position of a cycle wins, even if it's wild. The sound reading is then listed.
 - A miss that's tiny beside the usual step between readings isn't listed.
 - A season averages about 0 over a repeat. What two cycles could both repeat goes to the shorter, so
@@ -80,9 +90,11 @@
   there, whatever the threshold is. The stretch on each side has at least five observed readings, and
   more than half a trend window of them.
 - On a straight trend, such a jump of twenty times the noise is found. Smooth growth and gradual
-  ramps aren't jumps.
+  ramps aren't jumps. Both are within the limits that README.md gives for jumps, which the owner has
+  accepted. With six repeats or fewer, the readings can't always tell a jump from a long wild run.
 - Two changes of level within half a trend window are found as one jump, at the second, if the level
   after them is a new one. The readings between them stay with the old level.
 - Readings that a huge jump has rounded flat have no say in the seasons, if the rest cover each cycle
   twice.
 - The search refuses nothing new, and finds nothing in a span of under three of the longest cycle.
+- A dead stretch causes no refusal. If fitting around it would overflow, it's an ordinary stretch.

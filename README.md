@@ -125,6 +125,30 @@ Jumps can be missed or mismeasured, so name those that you know of:
 - A jump of over about 1e15 times the pattern rounds the pattern out of its readings. The seasons
   then come from the other readings, if those cover each cycle twice.
 
+### Outages
+A meter that's out often reads one number, such as 0 or -9999. Name the jumps at its two ends, or
+turn on the search. Once there's a jump, a stretch between jumps or beside an end is **dead** if at
+least nine in ten of its observed readings are the same number. The others are live.
+
+If the live readings alone cover every cycle twice:
+- A dead stretch has no say in the seasons or the growth. They go through it as through a gap, or
+  past an end.
+- The jumps between two live stretches add up to the change of level from one to the other.
+- Over a dead stretch, the trend averages its number.
+- Its readings still have a remainder. They lack the seasons, so many may be listed as unusual. A
+  wild one among them is listed, unless it happens to be near the trend plus the seasons.
+
+Otherwise it's an ordinary stretch, and can bend the seasons and the growth. **So is an outage that's
+noisy, or less flat than nine in ten. Pass such readings as `none`.** That also avoids these limits:
+- The search can miss an outage whose number is within two or three times the seasons' whole swing
+  of the level. If it finds one end, or you name one, it usually finds the other. In a series that's
+  rounded or mostly silent, name both.
+- If no live stretch is longer than the longest cycle, the growth can be taken for a change of level
+  across the outage, or the other way around.
+- The underlying trend starts at the first stretch's level. If that's a sentinel of over about 1e15
+  times the growth, the growth is rounded out of it. A change of level is rounded out of the jumps
+  around such a sentinel too. The trend over the live stretches keeps both.
+
 ### Closed hours
 Pass a shop's closed hours as `none`. If it's closed for half of the week or more, it needs three
 weeks of readings. A position that never has a reading is estimated from its neighbors, so a night
@@ -161,7 +185,8 @@ are proportional to the readings: a million with two cycles take about 6 seconds
 With jumps, each pass also measures them, as the distance between parallel lines on their two sides,
 and smooths the trend without them. The search fits the series with its sudden moves taken out, looks
 for edges in what those seasons leave, and fits again to confirm them. That usually takes two to four
-fits, however many jumps there are.
+fits, however many jumps there are. If it finds any and there's an outage, it searches once more,
+without taking the seasons out of the outage's readings.
 
 - The components add up. If the swings grow in proportion to the level, split the logarithms.
 - Wild readings have to be outvoted. If half of those at one position of a cycle are wild, or half
@@ -177,7 +202,7 @@ fits, however many jumps there are.
   of the pattern, and either no cycle has nine repeats or there are gaps in a few months of days.
 - An outage that lasts over half a trend window goes into the trend, and most of it isn't listed.
   By default that's about one repeat of the longest cycle. Raise `trend_window` to catch longer ones,
-  or turn on the search, which reports them as two jumps.
+  or turn on the search, which reports them as two jumps (see Outages).
 - A miss under about 1/200 of the usual step between readings isn't listed, however little noise
   there is. For a steep running total, split the differences.
 - If over three quarters of the readings are silent, the rest need three repeats and several adjacent
@@ -247,6 +272,11 @@ The quality of the split is only tested, on series built from known parts:
   20, 150 or 1e9 times the noise. The search finds just those, their size changes nothing else, and a
   wild reading beside one is reported. Curves, ramps, excursions, short series and a thousand jumps
   in a million readings are tested on fixed series.
+- Outages are tested on those drawn series too, with any start, four numbers from 0 to 3.4e38, and a
+  wild reading or a new meter. The split is the one with the outage missing, and the search finds the
+  ends of one that's far from the level. Which stretches are dead is compared with a plain count.
 - That the trend is the underlying trend plus the jumps so far is tested on drawn series of any shape.
 - The defaults, and the other rules in NOTES.md, are tested on fixed series. The smoother is compared
   with its textbook definition.
+
+test/add.sh adds the package to a new program, and runs each example above.

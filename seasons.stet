@@ -29,6 +29,7 @@ pub data Options {
   // silent.
   least_spread: LeastSpread = 0.0,
   // Where the level is known to jump, in any order. Each is the first position at its new level.
+  // A stretch between jumps that reads one number is taken for an outage, as README.md says.
   jumps: List<Int> = [],
   // Whether to search for other jumps too.
   find_jumps: Bool = false,
