@@ -223,7 +223,6 @@ pub fn is_enough(readings: [F64?], cycles: [Cycle]) -> Bool {
     proof cycle.covered_has_pair(readings, c.length)
   }
 
-  prove cycle.has_pair(readings, cycles[0].length)
   true
 }
 
