@@ -1,13 +1,10 @@
 # Notes
 
 ## Open questions about the spec
-- The search can miss both ends of an outage whose number is near the level (README.md says how
-  near). There's then no jump, so nothing is dead, and the outage goes into the trend. Should a long
-  run of one number be tried as an outage even then? That would find these, but would also put jumps
-  in some series that have none today, such as those with closed days at 0.
-- Rule 14 can't hold where the readings or an F64 can't show the growth: if no live stretch is longer
-  than the longest cycle, or if the first stretch is dead at a huge number, where rule 12 puts the
-  underlying trend. README.md gives both as limits. Is that enough?
+- A score can be too large for an F64, as when a sentinel of 1e308 is among readings with little
+  noise. Rule 6 allows no infinity, and such a series isn't refused, so the score is the largest F64,
+  with its sign. Two such scores tie, and the earlier comes first, even if the later reading is the
+  wilder. Is that all right?
 
 ## Rules that must always hold
 1. The trend, the underlying trend, each season and the remainder are exactly as long as my readings.
@@ -34,8 +31,14 @@
     them can be. Beside a jump, it's still reported, and doesn't bend the jump's size.
 14. Where the live readings cover every cycle twice, a dead stretch bends neither the seasons nor the
     growth, whatever its number is and at whatever hour it starts. Once there's a jump, a stretch is
-    dead if at least nine in ten of its observed readings are the same number.
+    dead if at least nine in ten of its observed readings are the same number. This is within the two
+    limits on growth that README.md gives under Outages: if no live stretch is longer than the longest
+    cycle, and if the first stretch is dead at a huge sentinel.
 15. The package can be added to a new program without an error.
+16. The scores are exactly as long as my readings, and a position has one just if its reading is
+    observed.
+17. The worst-first list has each unusual position once and no other, and no score in it is larger in
+    size than one before it.
 
 ## Other rules
 - A cycle's length is a whole number of readings.
@@ -97,4 +100,9 @@
 - Readings that a huge jump has rounded flat have no say in the seasons, if the rest cover each cycle
   twice.
 - The search refuses nothing new, and finds nothing in a span of under three of the longest cycle.
+- A long run of one number isn't tried as an outage while there's no jump.
 - A dead stretch causes no refusal. If fitting around it would overflow, it's an ordinary stretch.
+- A score is the remainder over the spread there, the least spread included, whatever the threshold
+  is. Of two unusual positions whose scores are the same size, the earlier is first.
+- Scores cause no refusal. A reading that's exactly on the fit scores 0, even where tiny readings have
+  rounded the spread to 0.
