@@ -56,6 +56,9 @@ pub data Split {
   remainder: List<F64?>,
   // The usual size of the remainder around each position, as a standard deviation.
   spread: List<F64>,
+  // The remainder over the spread, or none where the reading is missing. One that's too large for
+  // an F64 is the largest F64, with its sign.
+  scores: List<F64?>,
   // The positions, in order, whose remainder is further from 0 than the threshold times the spread.
   unusual: List<Int>,
 }
@@ -116,6 +119,19 @@ pub fn split(readings: [F64?], cycles: [Cycle], options: Options = Options {}) -
   }
 
   claim if succeeds { result.has_only_finite_numbers() }
+
+  // Just the observed readings have a score, which is the remainder over the spread.
+  claim if succeeds {
+    every at, reading in readings { (result.scores[at] is none) == (reading is none) }
+  }
+
+  claim if succeeds {
+    every at, score in result.scores {
+      if score is some(value) and result.remainder[at] is some(rest) {
+        is_score(value, rest, result.spread[at])
+      }
+    }
+  }
 
   // A missing reading is never unusual.
   claim if succeeds {
@@ -258,6 +274,8 @@ pub fn split(readings: [F64?], cycles: [Cycle], options: Options = Options {}) -
     at => readings[at].map(value => value - total(trend, seasons, at)),
   )
   spread = found.spread.map(local => max(local, options.least_spread))
+  scores =
+    List.filled_by(readings.size, at => remainder[at].map(rest => wildness.score(rest, spread[at])))
   unusual = wildness.unusual(remainder, spread, options.threshold)
 
   parts = Split {
@@ -267,6 +285,7 @@ pub fn split(readings: [F64?], cycles: [Cycle], options: Options = Options {}) -
     seasons,
     remainder,
     spread,
+    scores,
     unusual,
   }
 
@@ -424,6 +443,7 @@ spec fn Split.has_size(self, size: Int) -> Bool {
     and @underlying_trend.size == size
     and @remainder.size == size
     and @spread.size == size
+    and @scores.size == size
     and every season in @seasons { season.values.size == size }
 }
 
@@ -437,7 +457,22 @@ spec fn Split.has_only_finite_numbers(self) -> Bool {
     and (every rest in @remainder {
       if rest is some(value) { value.is_finite() }
     })
-    and every value in @spread { value.is_finite() }
+    and (every value in @spread { value.is_finite() })
+    and every score in @scores {
+      if score is some(value) { value.is_finite() }
+    }
+}
+
+// Whether a score is the remainder over the spread, or stands in for that where it isn't finite.
+spec fn is_score(score: F64, remainder: F64, spread: F64) -> Bool {
+  ratio = remainder / spread
+  if remainder == 0.0 {
+    score == 0.0
+  } else if ratio.is_finite() {
+    score == ratio
+  } else {
+    score == if ratio > 0.0 { F64.max_value() } else { -F64.max_value() }
+  }
 }
 
 spec fn is_sound(readings: [F64?], cycles: [Cycle], options: Options) -> Bool {

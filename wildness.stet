@@ -180,6 +180,15 @@ pub fn weight(remainder: F64, spread: F64) -> F64 {
   (1.0 - excess * excess) * (1.0 - excess * excess)
 }
 
+// Returns how many spreads a reading with this remainder is above the fit.
+pub fn score(remainder: F64, spread: F64) -> F64 {
+  // Tiny readings can round the spread to 0, and 0 over that would be NaN.
+  if remainder == 0.0 { return 0.0 }
+
+  // A huge sentinel over a narrow spread overflows, and a split never holds an infinity.
+  (remainder / spread).clamp(-F64.max_value(), F64.max_value())
+}
+
 // Returns the positions, in order, whose remainder is more than `threshold` spreads from 0.
 pub fn unusual(remainder: [F64?], spread: [F64], threshold: F64) -> List<Int> {
   require spread.size == remainder.size

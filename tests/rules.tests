@@ -1,11 +1,30 @@
 // The rules that hold of every series, however odd it is.
-import seasons { Cycle, CycleWindow, Options, split }
+import seasons { Cycle, CycleWindow, Options, Split, split }
 import ./jumpy { expect_trend_adds_up }
 
 type Length = Int where 2 <= it <= 6
 
 // Generated lists are short, so each is repeated, with a twist, to make a series.
 fn series_of(values: [F64?]) -> List<F64?> { values + values.reversed() + values }
+
+fn expect_scores_fit(parts: Split) {
+  expect parts.scores.map(score => score is none) == parts.remainder.map(rest => rest is none)
+  for at, rest in parts.remainder {
+    (miss, score) = (rest else continue, parts.scores[at] else continue)
+    expect score.is_finite() and (score == 0.0 or score.sign() == miss.sign())
+
+    // Multiplying back undoes the division, unless the score is at the limit of an F64.
+    spread = parts.spread[at]
+    if score.abs() == F64.max_value() {
+      expect miss.abs() >= 1e308 * spread
+    } else {
+      expect (score / 2.0 * spread).is_near(
+        miss / 2.0,
+        1e-15 * miss.abs() + 1e-323 * max(spread, 1.0),
+      )
+    }
+  }
+}
 
 fn expect_rules_hold(readings: [F64?], cycles: [Cycle], options: Options = Options {}) {
   parts = split(readings, cycles, options) catch problem {
@@ -27,6 +46,7 @@ fn expect_rules_hold(readings: [F64?], cycles: [Cycle], options: Options = Optio
   expect parts.underlying_trend.all(value => value.is_finite())
   expect parts.jumps.all(found => found.size.is_finite())
   expect_trend_adds_up(parts)
+  expect_scores_fit(parts)
 
   for at, reading in readings {
     var terms = parts.seasons.map(season => season.values[at]) + [parts.trend[at]]

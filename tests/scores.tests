@@ -1,0 +1,111 @@
+// How many spreads each reading is from the fit.
+import seasons { Cycle, Options, Split, split }
+import ./jumpy { jump, readings_of, weekday_demand }
+import ./samples { day, fixed_noise }
+
+fn demand() -> List<F64?> { readings_of(2016, [], weekday_demand) }
+
+// Adds each amount to the reading at its position.
+fn moved(take readings: List<F64?>, moves: [(Int, F64)]) -> List<F64?> {
+  for (at, amount) in moves { readings[at] = readings[at].map(value => value + amount) }
+  readings
+}
+
+fn demand_with_three_misses() -> List<F64?> {
+  var readings = moved(demand(), [(400, 60.0), (900, -300.0), (1500, 150.0)])
+  readings[700] = none
+  readings
+}
+
+fn expect_scores(parts: Split, scores: [(Int, F64)]) {
+  for (at, expected) in scores {
+    expect parts.scores[at] is some(score) and score.is_near(expected, 0.1)
+  }
+}
+
+fn is_within(score: F64?, limit: F64) -> Bool { score is some(value) and value.abs() < limit }
+
+test "in four weeks of sales, the mistyped day stands out and the missing one has no score" {
+  var sales: List<F64?> = [
+    20.0, 22.0, 21.0, 25.0, 31.0, 44.0, 12.0,
+    24.0, 25.0, 25.0, 28.0, 35.0, 47.0, 16.0,
+    27.0, 29.0, 28.0, 320.0, 38.0, 51.0, 19.0,
+    31.0, 32.0, 32.0, 35.0, 42.0, 54.0, 23.0,
+  ]
+
+  sales[9] = none
+  parts = split(sales, [Cycle { name: "week", length: 7 }])
+  expect parts.scores.size == 28 and parts.scores[9] is none
+  expect_scores(parts, [(17, 634.3)])
+  for at, score in parts.scores { expect at == 9 or at == 17 or is_within(score, 1.0) }
+}
+
+test "ordinary readings have small scores" {
+  parts = split(demand(), [day])
+  expect parts.scores.size == 2016 and parts.scores.all(score => is_within(score, 2.0))
+}
+
+test "a score is positive above the fit, and negative below" {
+  parts = split(demand_with_three_misses(), [day])
+  expect_scores(parts, [(400, 21.4), (900, -110.9), (1500, 53.4)])
+  expect parts.scores[700] is none and parts.unusual == [400, 900, 1500]
+}
+
+test "the threshold changes no score" {
+  parts = split(demand_with_three_misses(), [day], Options { threshold: 100.0 })
+  expect parts.scores == split(demand_with_three_misses(), [day]).scores
+}
+
+test "the least spread counts in a score" {
+  parts = split(demand_with_three_misses(), [day], Options { least_spread: 20.0 })
+  expect_scores(parts, [(400, 2.4), (900, -15.2), (1500, 7.4)])
+}
+
+test "a small miss in a quiet time scores more than a large one in a noisy time" {
+  noisy_later = List.filled_by(
+    2016,
+    at => some(weekday_demand(at) + fixed_noise(at) * if at >= 1680 { 10.0 } else { 1.0 }),
+  )
+  parts = split(moved(noisy_later, [(400, 150.0), (1900, 500.0)]), [day])
+  expect_scores(parts, [(400, 33.5), (1900, 21.5)])
+}
+
+test "readings that are equally far from the fit have scores of the same size" {
+  var readings = demand()
+  for (at, value) in [(100, 1e20), (400, -1e20), (900, 2e20), (1500, 1e20)] { readings[at] = value }
+  parts = split(readings, [day], Options { least_spread: 20.0 })
+  expect_scores(parts, [(100, 5e18), (400, -5e18), (900, 1e19), (1500, 5e18)])
+}
+
+test "a jump that's named or found isn't in the scores" {
+  readings =
+    moved(readings_of(2016, [jump(1008, 150.0)], weekday_demand), [(400, 60.0), (1010, -300.0)])
+  parts = split(readings, [day], each(Options { jumps: [1008] }, Options { find_jumps: true }))
+  expect_scores(parts, [(400, 21.4), (1010, -110.6)])
+}
+
+test "a dead stretch's readings have scores too" {
+  var readings = demand()
+  for at in 1200..1248 { readings[at] = 0.0 }
+  (readings[400], readings[1220]) = (some(9999.0), some(9999.0))
+  parts = split(readings, [day], Options { find_jumps: true })
+  expect parts.scores.size == 2016 and parts.scores.all(score => score is not none)
+}
+
+test "a score that would overflow is the largest F64, with its sign" {
+  var readings = List.filled(400, some(1.0))
+  (readings[7], readings[101], readings[202]) = (some(1e300), some(-1e305), some(1e200))
+  parts = split(readings, [day])
+  expect parts.scores[7] == F64.max_value() and parts.scores[101] == -F64.max_value()
+  expect is_within(parts.scores[202], 1e300)
+}
+
+test "scores are finite where tiny readings have rounded the spread to 0" {
+  var readings = List.filled(240, some(5e-324))
+  readings[50] = 0.0
+  parts = split(readings, [day])
+  expect parts.spread.all(spread => spread == 0.0)
+  for at, score in parts.scores {
+    expect score == if at == 50 { -F64.max_value() } else { 0.0 }
+  }
+}
