@@ -61,6 +61,8 @@ pub data Split {
   scores: List<F64?>,
   // The positions, in order, whose remainder is further from 0 than the threshold times the spread.
   unusual: List<Int>,
+  // The same positions by the size of their scores, largest first, and the earlier first in a tie.
+  worst_first: List<Int>,
 }
 
 // Why a series can't be split. A problem with a cycle holds that cycle.
@@ -149,6 +151,14 @@ pub fn split(readings: [F64?], cycles: [Cycle], options: Options = Options {}) -
     every at, rest in result.remainder {
       result.unusual.has(at)
         == (rest is some(value) and value.abs() > options.threshold * result.spread[at])
+    }
+  }
+
+  // The worst-first list has each unusual position once, and no other.
+  claim if succeeds { is_permutation(result.worst_first, result.unusual) }
+  claim if succeeds {
+    every i, at in result.worst_first {
+      every earlier in result.worst_first[..i] { result.is_ranked_above(earlier, at) }
     }
   }
 
@@ -277,6 +287,7 @@ pub fn split(readings: [F64?], cycles: [Cycle], options: Options = Options {}) -
   scores =
     List.filled_by(readings.size, at => remainder[at].map(rest => wildness.score(rest, spread[at])))
   unusual = wildness.unusual(remainder, spread, options.threshold)
+  worst_first = wildness.worst_first(unusual, scores)
 
   parts = Split {
     trend,
@@ -287,6 +298,7 @@ pub fn split(readings: [F64?], cycles: [Cycle], options: Options = Options {}) -
     spread,
     scores,
     unusual,
+    worst_first,
   }
 
   if not parts.is_finite() { fail :too_large }
@@ -436,6 +448,13 @@ spec fn Split.is_worthy(self, index: Int, readings: [F64?], window: Int) -> Bool
     and @jumps[index].size.abs() > 5.0 * @spread[at]
     and stretches.is_long(readings, from, at, window)
     and stretches.is_long(readings, at, to, window)
+}
+
+// Whether the score at one position is larger in size than at another, or as large and earlier.
+spec fn Split.is_ranked_above(self, first: Int, second: Int) -> Bool {
+  @scores.get(first) is some(some(a))
+    and @scores.get(second) is some(some(b))
+    and (a.abs() > b.abs() or (a.abs() == b.abs() and first < second))
 }
 
 spec fn Split.has_size(self, size: Int) -> Bool {

@@ -209,3 +209,11 @@ pub fn unusual(remainder: [F64?], spread: [F64], threshold: F64) -> List<Int> {
 
   positions
 }
+
+// Returns these positions with the largest score first, whatever its sign. Those that tie stay in
+// the order given.
+pub fn worst_first(positions: [Int], scores: [F64?]) -> List<Int> {
+  proved require every at in positions { 0 <= at < scores.size and scores[at] is not none }
+
+  positions.sorted_by(at => -(scores[at] else panic("an unusual reading has a score")).abs())
+}

@@ -26,6 +26,18 @@ fn expect_scores_fit(parts: Split) {
   }
 }
 
+// The list is what comes of picking the first of the worst that are left, until none is.
+fn expect_worst_first(parts: Split) {
+  var left = copy parts.unusual, picked = List<Int>()
+  while not left.is_empty() {
+    sizes = left.map(at => (parts.scores[at] else panic("it has a score")).abs())
+    worst = sizes.find_where(size => sizes.all(other => other <= size)) else panic("one is worst")
+    picked.push(left.remove(worst))
+  }
+
+  expect parts.worst_first == picked
+}
+
 fn expect_rules_hold(readings: [F64?], cycles: [Cycle], options: Options = Options {}) {
   parts = split(readings, cycles, options) catch problem {
     expect problem is :not_covered_twice(_) | :cycle_repeated(_) | :too_large
@@ -47,6 +59,7 @@ fn expect_rules_hold(readings: [F64?], cycles: [Cycle], options: Options = Optio
   expect parts.jumps.all(found => found.size.is_finite())
   expect_trend_adds_up(parts)
   expect_scores_fit(parts)
+  expect_worst_first(parts)
 
   for at, reading in readings {
     var terms = parts.seasons.map(season => season.values[at]) + [parts.trend[at]]

@@ -1,4 +1,4 @@
-// How many spreads each reading is from the fit.
+// How many spreads each reading is from the fit, and the unusual ones in order of that.
 import seasons { Cycle, Options, Split, split }
 import ./jumpy { jump, readings_of, weekday_demand }
 import ./samples { day, fixed_noise }
@@ -37,28 +37,33 @@ test "in four weeks of sales, the mistyped day stands out and the missing one ha
   parts = split(sales, [Cycle { name: "week", length: 7 }])
   expect parts.scores.size == 28 and parts.scores[9] is none
   expect_scores(parts, [(17, 634.3)])
+  expect parts.worst_first == [17]
   for at, score in parts.scores { expect at == 9 or at == 17 or is_within(score, 1.0) }
 }
 
 test "ordinary readings have small scores" {
   parts = split(demand(), [day])
   expect parts.scores.size == 2016 and parts.scores.all(score => is_within(score, 2.0))
+  expect parts.worst_first == []
 }
 
 test "a score is positive above the fit, and negative below" {
   parts = split(demand_with_three_misses(), [day])
   expect_scores(parts, [(400, 21.4), (900, -110.9), (1500, 53.4)])
   expect parts.scores[700] is none and parts.unusual == [400, 900, 1500]
+  expect parts.worst_first == [900, 1500, 400]
 }
 
 test "the threshold changes no score" {
   parts = split(demand_with_three_misses(), [day], Options { threshold: 100.0 })
   expect parts.scores == split(demand_with_three_misses(), [day]).scores
+  expect parts.worst_first == [900]
 }
 
 test "the least spread counts in a score" {
   parts = split(demand_with_three_misses(), [day], Options { least_spread: 20.0 })
   expect_scores(parts, [(400, 2.4), (900, -15.2), (1500, 7.4)])
+  expect parts.worst_first == [900, 1500]
 }
 
 test "a small miss in a quiet time scores more than a large one in a noisy time" {
@@ -68,13 +73,26 @@ test "a small miss in a quiet time scores more than a large one in a noisy time"
   )
   parts = split(moved(noisy_later, [(400, 150.0), (1900, 500.0)]), [day])
   expect_scores(parts, [(400, 33.5), (1900, 21.5)])
+  expect parts.worst_first == [400, 1900]
+  expect parts.remainder[400] is some(quiet)
+    and parts.remainder[1900] is some(loud)
+    and quiet < loud
 }
 
-test "readings that are equally far from the fit have scores of the same size" {
+test "of readings that are equally far from the fit, the earlier comes first" {
   var readings = demand()
   for (at, value) in [(100, 1e20), (400, -1e20), (900, 2e20), (1500, 1e20)] { readings[at] = value }
   parts = split(readings, [day], Options { least_spread: 20.0 })
   expect_scores(parts, [(100, 5e18), (400, -5e18), (900, 1e19), (1500, 5e18)])
+  expect parts.worst_first == [900, 100, 400, 1500]
+}
+
+// A long list is sorted another way than a short one.
+test "ties stay in order of position in a long list too" {
+  var readings = demand()
+  for at in 0..2016 by 25 { readings[at] = [1e20, -2e20, -1e20, 2e20][at % 4] }
+  parts = split(readings, [day], Options { least_spread: 20.0 })
+  expect parts.worst_first == List.filled_by(40, i => 25 + 50 * i) + List.filled_by(41, i => 50 * i)
 }
 
 test "a jump that's named or found isn't in the scores" {
@@ -82,6 +100,7 @@ test "a jump that's named or found isn't in the scores" {
     moved(readings_of(2016, [jump(1008, 150.0)], weekday_demand), [(400, 60.0), (1010, -300.0)])
   parts = split(readings, [day], each(Options { jumps: [1008] }, Options { find_jumps: true }))
   expect_scores(parts, [(400, 21.4), (1010, -110.6)])
+  expect parts.worst_first == [1010, 400]
 }
 
 test "a dead stretch's readings have scores too" {
@@ -90,6 +109,7 @@ test "a dead stretch's readings have scores too" {
   (readings[400], readings[1220]) = (some(9999.0), some(9999.0))
   parts = split(readings, [day], Options { find_jumps: true })
   expect parts.scores.size == 2016 and parts.scores.all(score => score is not none)
+  expect parts.worst_first.size == 45 and parts.worst_first[..3] == [400, 1220, 1206]
 }
 
 test "a score that would overflow is the largest F64, with its sign" {
@@ -98,6 +118,7 @@ test "a score that would overflow is the largest F64, with its sign" {
   parts = split(readings, [day])
   expect parts.scores[7] == F64.max_value() and parts.scores[101] == -F64.max_value()
   expect is_within(parts.scores[202], 1e300)
+  expect parts.worst_first == [7, 101, 202]
 }
 
 test "scores are finite where tiny readings have rounded the spread to 0" {
