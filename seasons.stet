@@ -130,7 +130,7 @@ pub fn split(readings: [F64?], cycles: [Cycle], options: Options = Options {}) -
   claim if succeeds {
     every at, score in result.scores {
       if score is some(value) and result.remainder[at] is some(rest) {
-        is_score(value, rest, result.spread[at])
+        wildness.is_score(value, rest, result.spread[at])
       }
     }
   }
@@ -158,7 +158,9 @@ pub fn split(readings: [F64?], cycles: [Cycle], options: Options = Options {}) -
   claim if succeeds { is_permutation(result.worst_first, result.unusual) }
   claim if succeeds {
     every i, at in result.worst_first {
-      every earlier in result.worst_first[..i] { result.is_ranked_above(earlier, at) }
+      every earlier in result.worst_first[..i] {
+        wildness.is_ranked_above(result.scores, earlier, at)
+      }
     }
   }
 
@@ -284,8 +286,7 @@ pub fn split(readings: [F64?], cycles: [Cycle], options: Options = Options {}) -
     at => readings[at].map(value => value - total(trend, seasons, at)),
   )
   spread = found.spread.map(local => max(local, options.least_spread))
-  scores =
-    List.filled_by(readings.size, at => remainder[at].map(rest => wildness.score(rest, spread[at])))
+  scores = wildness.scores(remainder, spread)
   unusual = wildness.unusual(remainder, spread, options.threshold)
   worst_first = wildness.worst_first(unusual, scores)
 
@@ -450,13 +451,6 @@ spec fn Split.is_worthy(self, index: Int, readings: [F64?], window: Int) -> Bool
     and stretches.is_long(readings, at, to, window)
 }
 
-// Whether the score at one position is larger in size than at another, or as large and earlier.
-spec fn Split.is_ranked_above(self, first: Int, second: Int) -> Bool {
-  @scores.get(first) is some(some(a))
-    and @scores.get(second) is some(some(b))
-    and (a.abs() > b.abs() or (a.abs() == b.abs() and first < second))
-}
-
 spec fn Split.has_size(self, size: Int) -> Bool {
   @trend.size == size
     and @underlying_trend.size == size
@@ -480,18 +474,6 @@ spec fn Split.has_only_finite_numbers(self) -> Bool {
     and every score in @scores {
       if score is some(value) { value.is_finite() }
     }
-}
-
-// Whether a score is the remainder over the spread, or stands in for that where it isn't finite.
-spec fn is_score(score: F64, remainder: F64, spread: F64) -> Bool {
-  ratio = remainder / spread
-  if remainder == 0.0 {
-    score == 0.0
-  } else if ratio.is_finite() {
-    score == ratio
-  } else {
-    score == if ratio > 0.0 { F64.max_value() } else { -F64.max_value() }
-  }
 }
 
 spec fn is_sound(readings: [F64?], cycles: [Cycle], options: Options) -> Bool {

@@ -180,8 +180,29 @@ pub fn weight(remainder: F64, spread: F64) -> F64 {
   (1.0 - excess * excess) * (1.0 - excess * excess)
 }
 
-// Returns how many spreads a reading with this remainder is above the fit.
-pub fn score(remainder: F64, spread: F64) -> F64 {
+// Returns how many spreads each observed reading is above the fit.
+pub fn scores(remainder: [F64?], spread: [F64]) -> List<F64?> {
+  require spread.size == remainder.size
+
+  claim result.size == remainder.size
+  claim every at, rest in remainder { (result[at] is none) == (rest is none) }
+  claim every at, scored in result {
+    if scored is some(value)
+        and remainder[at] is some(rest)
+        and rest.is_finite()
+        and spread[at].is_finite() {
+      value.is_finite() and is_score(value, rest, spread[at])
+    }
+  }
+
+  List.filled_by(remainder.size, at => remainder[at].map(rest => score(rest, spread[at])))
+}
+
+fn score(remainder: F64, spread: F64) -> F64 {
+  claim if remainder.is_finite() and spread.is_finite() {
+    result.is_finite() and is_score(result, remainder, spread)
+  }
+
   // Tiny readings can round the spread to 0, and 0 over that would be NaN.
   if remainder == 0.0 { return 0.0 }
 
@@ -216,4 +237,23 @@ pub fn worst_first(positions: [Int], scores: [F64?]) -> List<Int> {
   proved require every at in positions { 0 <= at < scores.size and scores[at] is not none }
 
   positions.sorted_by(at => -(scores[at] else panic("an unusual reading has a score")).abs())
+}
+
+// Whether a score is the remainder over the spread, or stands in for that where it isn't finite.
+pub spec fn is_score(score: F64, remainder: F64, spread: F64) -> Bool {
+  ratio = remainder / spread
+  if remainder == 0.0 {
+    score == 0.0
+  } else if ratio.is_finite() {
+    score == ratio
+  } else {
+    score == if ratio > 0.0 { F64.max_value() } else { -F64.max_value() }
+  }
+}
+
+// Whether the score at one position is larger in size than at another, or as large and earlier.
+pub spec fn is_ranked_above(scores: [F64?], first: Int, second: Int) -> Bool {
+  scores.get(first) is some(some(a))
+    and scores.get(second) is some(some(b))
+    and (a.abs() > b.abs() or (a.abs() == b.abs() and first < second))
 }
