@@ -1,6 +1,7 @@
 # seasons
-Splits evenly spaced readings into a trend, one or more repeating seasons and a remainder, and lists
-the readings that are unusual. Readings may be missing, and wild ones don't bend the result.
+Splits evenly spaced readings into a trend, one or more repeating seasons and a remainder, scores each
+reading, and lists those that are unusual. Readings may be missing, and wild ones don't bend the
+result.
 
 Add it to a program with `stet add PATH_TO_THIS_FOLDER local/seasons`.
 
@@ -37,7 +38,9 @@ demo/main.stet splits hourly demand by both the day and the week. Build it with
 | `seasons` | A `name` and `values` for each cycle, in the order given. `season(name)` finds one's values. |
 | `remainder` | What those leave of each reading, or `none` where it's missing. |
 | `spread` | The usual size of the remainder around each position, as a standard deviation. |
+| `scores` | How many spreads each reading is above the fit (or below, if negative), or `none` where it's missing. |
 | `unusual` | The positions, from 0 and in order, whose remainder is more than `threshold` spreads. |
+| `worst_first` | The same positions, by the size of their scores, largest first. |
 | `expected_at(position)` | The trend plus the seasons, which can fill a gap. |
 
 | Setting | Default | What it does |
@@ -68,6 +71,37 @@ cycles long, and one of these is true:
 - More than half of the cycle's positions have two readings or more.
 - At least two positions have three readings or more, and such positions are more than half of those
   that have any reading.
+
+### Scores, and the worst first
+If there's only time to look into a few unusual readings, start at the top of `worst_first`.
+
+```stet
+import local/seasons { Cycle }
+
+fn main() {
+  // Four weeks of daily sales, with three odd days.
+  sales: List<F64?> = [
+    20.0, 22.0, 21.0, 25.0, 51.0, 44.0, 12.0,
+    24.0, 25.0, 25.0, 28.0, 35.0, 2.0, 16.0,
+    27.0, 29.0, 28.0, 320.0, 38.0, 51.0, 19.0,
+    31.0, 32.0, 32.0, 35.0, 42.0, 54.0, 23.0,
+  ]
+
+  parts = seasons.split(sales, [Cycle { name: "week", length: 7 }])
+  Console.print("unusual: {parts.unusual}")  // [4, 12, 17]
+  Console.print("worst first: {parts.worst_first}")  // [17, 12, 4]
+
+  scores = parts.worst_first.filter_map(day => parts.scores[day])
+  Console.print("their scores: {scores.map(score => score.round())}")  // [650, -102, 44]
+}
+```
+
+A score is the remainder over the spread there, so a small miss in a quiet month can outrank a large
+one in a noisy month. `least_spread` counts, and `threshold` doesn't. Every observed reading has a
+score, whether it's unusual or not, and in a dead stretch too.
+- `worst_first` ignores the sign. Of two scores with the same size, the earlier position comes first.
+- A score is never NaN or infinite. One that's too large for an F64, as a sentinel of 1e308 can be, is
+  the largest F64 with its sign, so two of those tie. One that's too small for an F64 is 0.
 
 ### Lasting jumps
 A replaced meter moves the level for good, and that would pass for growth. Name the jumps that you
@@ -217,7 +251,8 @@ without taking the seasons out of the outage's readings.
 
 ## What's proved, and what isn't
 These are proved of every call of `split` that returns:
-- Both trends, each season, the remainder and the spread are exactly as long as the readings.
+- Both trends, each season, the remainder, the spread and the scores are exactly as long as the
+  readings.
 - The remainder is the reading less the trend and the seasons, and is `none` only where the reading
   is missing. Adding it back to their sum gives the reading, to within 1e-15 of the size of those two
   numbers, plus 1e-50. That bound is proved for numbers up to 1e50, and tested for larger ones.
@@ -226,6 +261,11 @@ These are proved of every call of `split` that returns:
 - No spread is under `least_spread`, and a reading whose remainder is within the threshold times that
   is never unusual. How it counts in the fit is only tested.
 - `unusual` is in order, and has no position twice.
+- A position has a score just if its reading is observed. That's its remainder over its spread, or
+  the largest F64 with that sign if the division overflows, or 0 if the remainder is. That the
+  threshold changes no score is only tested.
+- `worst_first` has each unusual position once, and no other. No score in it is larger in size than
+  one before it, and those of the same size are in order of position.
 - The seasons have the cycles' names, in the order given. `season(name)` returns the values of the
   one with that name, and `none` only if there's no such season. That those values are that cycle's
   pattern is only tested.
@@ -251,8 +291,8 @@ weight, which the spread is meant to prevent, and which is only tested. The othe
 of 2^63 values. `expected_at` panics if it's given a position outside the series. The proofs take on
 trust what Stet's own libraries say of themselves.
 
-That no NaN or infinity is in a split is checked on every call. That `expected_at` gives none is
-tested.
+That no NaN or infinity is in a split is checked on every call, apart from the scores, for which it's
+proved from that check. That `expected_at` gives none is tested.
 
 The quality of the split is only tested, on series built from known parts:
 - That a wild reading is reported and bends nothing is tested on series with a straight trend, whose

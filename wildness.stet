@@ -236,6 +236,20 @@ pub fn unusual(remainder: [F64?], spread: [F64], threshold: F64) -> List<Int> {
 pub fn worst_first(positions: [Int], scores: [F64?]) -> List<Int> {
   proved require every at in positions { 0 <= at < scores.size and scores[at] is not none }
 
+  // Without these claims, the proofs in `split` look inside the sort, and give up on its indexes.
+  claim is_permutation(result, positions)
+
+  spec are_finite = every at in positions { scores[at] is some(value) and value.is_finite() }
+  spec are_in_order = every i, at in positions {
+    every earlier in positions[..i] { earlier < at }
+  }
+
+  claim if are_finite and are_in_order {
+    every i, at in result {
+      every earlier in result[..i] { is_ranked_above(scores, earlier, at) }
+    }
+  }
+
   positions.sorted_by(at => -(scores[at] else panic("an unusual reading has a score")).abs())
 }
 

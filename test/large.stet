@@ -41,5 +41,9 @@ fn main() -> u8 {
   Console.print("{hours} readings in {took}: the trend is within {trend_error.to_fixed(2)}")
   Console.print("{found} of {wild.size} wild readings were found, with {false_alarms} false alarms")
 
+  // Each wild reading is far wilder than any false alarm.
+  if not parts.worst_first.first_items(found).all(hour => wild.has(hour)) { return 1 }
+  if parts.worst_first.sorted() != parts.unusual { return 1 }
+
   if trend_error < 1.0 and found == wild.size and false_alarms <= hours / 10_000 { 0 } else { 1 }
 }
