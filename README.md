@@ -100,6 +100,8 @@ A score is the remainder over the spread there, so a small miss in a quiet month
 one in a noisy month. `least_spread` counts, and `threshold` doesn't. Every observed reading has a
 score, whether it's unusual or not, and in a dead stretch too.
 - `worst_first` ignores the sign. Of two scores with the same size, the earlier position comes first.
+  They have to be exactly the same, so rounding can decide the order of readings that are equally far
+  off, such as a steady value's dropouts.
 - A score is never NaN or infinite. One that's too large for an F64, as a sentinel of 1e308 can be, is
   the largest F64 with its sign, so two of those tie. One that's too small for an F64 is 0.
 
