@@ -1,0 +1,80 @@
+# Reviews
+
+## 2027-01-07, of 5c96a66: three bugs
+I called `split` from a throwaway program, on series built from known parts:
+- Wild readings, jumps and outages, alone and together, at the ends and in the middle, named and
+  searched for, with gaps and with nested and other cycles (some 70,000 series).
+- 20,000 drawn series of ties, tiny and huge readings and extreme settings. None panicked, and the
+  search refused nothing new.
+- Counts, solar power, series with no noise, long runs of `none` at each end, and narrow windows.
+- Thirteen series of a million readings, and adding the package to a new program.
+
+I found nothing wrong in how `scores` and `worst_first` follow from the remainder and the spread.
+
+Below, "the noise" at position p is entry p mod 11 of -5, 5, -4, 1, -2, -2, 1, -4, 5, -5, -1. "The
+demand" is 2,016 readings of 500 + p/20 + 80 sin(2πp/24) plus the noise, with one cycle of 24. Settings
+that aren't given are the defaults.
+
+### 1. The search misses a plain outage at an end, and the whole split is spoiled
+**Input.** 180 monthly readings of 5000 + p + 200 sin(2πp/12) plus the noise, with one cycle of 12. The
+last 15 (165 to 179) read 0, and the one at 60 is 100 higher. `find_jumps` is on.
+
+**Right.** A jump at 165. NOTES.md says that on a straight trend a jump of twenty times the noise is
+found, and this is over a thousand times. None of README.md's limits applies: there are 15 repeats, 13
+readings are enough for a stretch, and 0 is about 13 swings from the level. Naming 165 gives a jump of
+-5170, growth of 176 and a season within ±202, and lists 60 with a score of 23. Outages of 13, 14, 16
+and 17 months are found.
+
+**Got.** No jump, growth of -6031, a season from -647 to 791, and nothing unusual. The score at 60 is
+0.5. It's missed without the wild reading too, and with -9999 for 0. With normal noise, 12 of 1,000
+drawn monthly series missed an outage of 13 to 26 readings at the start or the end. So did 8 of 1,000
+quarterly ones, with outages of 8 to 16.
+
+### 2. In five months of days, by week and month, a wild reading isn't listed and bends the fit
+**Input.** 150 readings of 5000 + p + 300 sin(2πp/7) + 300 sin(2πp/30) plus the noise, with cycles of 7
+and 30. The one at 22 is 150 higher, which is 40 times the noise.
+
+**Right.** `unusual` is [22], and the fit stays where it was (rule 5). The first 120 readings alone
+give that, with a score of 29, and so do 180 readings, with 33. README.md allows such a miss only in
+under about 20 readings, or where the trend bends or jumps. For cycles that don't divide each other it
+warns only of false alarms.
+
+**Got.** `unusual` is empty, and the score at 22 is 2.8. The reading widens its own spread from 4.8 to
+34, moves the fit there by 49, and bends the month's season by up to 30. Put at 7, it isn't listed, and
+the sound readings at 0 and 14 are. It's missed at 39 of the 150 positions, and a miss of 100 at 144 of
+them. With normal noise and drawn phases, 117 of 400 were missed. It also happens with 135 and 165
+readings, and with 240 of which 90 in a row are missing.
+
+### 3. One odd reading after a huge opening sentinel hides the outage from the search
+**Input.** The demand reads 1e20 from 0 to 47. It's 60 higher at 48, and 300 lower at 900. `find_jumps`
+is on.
+
+**Right.** A jump at 48 or 49, a season within ±84, and 48 and 900 listed (rules 5 and 13). That's what
+comes of naming either position, or of a sentinel of 1e17. Without the 60, the search finds 48.
+README.md's limit for such a first stretch gives up only the underlying growth.
+
+**Got.** No jump, a season of up to ±1.5e19, and nothing unusual. The score at 900 is 6.5e-12, and the
+components at 48 and at 60 add back to 0, for readings of 560 and 501. The jump is also missed with
+1e18, 9.96921e36 and ±3.4e38, and at all 64 lengths of outage that I tried, from 25 to 792.
+
+### For the owner to decide
+README.md or NOTES.md allows each of these. They give a misleading answer with no warning.
+- **An outage that ended under half a trend window ago.** The demand reads 0 from 1892 to 1991, with the
+  search on. Only the first end is found, the growth is 916 for 101, and nothing is listed. Anyone who
+  splits their readings the day after an outage gets this.
+- **Two outages a day apart.** With 0 from 1200 to 1247 and from 1272 to 1319, the search takes them as
+  one stretch that isn't dead. The growth is 136 for 101, and nothing is listed.
+- **A long outage with no search.** With 0 from 1200 to 1247, none of it is listed. With 1e20 there, the
+  season reaches 4e18, and a reading 300 too low at 900 isn't listed either.
+- **Two sentinels that outvote a position.** In the demand's first 504 readings, by day and week, -9999
+  at 100 and 268 goes into the seasons. The sound reading at 436 is listed, and those two aren't.
+- **Dropouts still depend on units, if there's one other reading.** Take 1,000 readings of 1, with a
+  cycle of 24 and a 0 at 50, 120, … 960. All 14 are listed, but none is once the reading at 5 is 3, or if
+  the steady value is -1. At 100 times those values, all 14 are listed each time.
+- **A dead stretch crowds the worst-first list.** With 0 from 1200 to 1247 and the search on, a reading 60
+  too high at 400 comes 21st of 45, and all the others are the outage's.
+- **Scores that overflow tie,** as NOTES.md asks. In the demand over 100, 1e308 at 400 comes before
+  1.7e308 at 900.
+- **The search can take minutes.** A million readings took 8 s without it, and with it 15 to 26 s if
+  there were few jumps or none. With thousands of jumps, faint ones or flaky outages, they took 85 to
+  150 s. Three ran at once, on four cores. README.md says that it usually takes two to four fits.
