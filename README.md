@@ -252,49 +252,58 @@ without taking the seasons out of the outage's readings.
   readings on that ramp may be called unusual.
 
 ## What's proved, and what isn't
+The proofs cover the shape of a split, how its parts follow from each other, and the refusals. **That
+the trend, the seasons, the spread and the jumps are the right ones is only tested.** A poor fit keeps
+every rule below too.
+
 These are proved of every call of `split` that returns:
 - Both trends, each season, the remainder, the spread and the scores are exactly as long as the
   readings.
 - The remainder is the reading less the trend and the seasons, and is `none` only where the reading
-  is missing. Adding it back to their sum gives the reading, to within 1e-15 of the size of those two
-  numbers, plus 1e-50. That bound is proved for numbers up to 1e50, and tested for larger ones.
+  is missing.
+- The components add back to each observed reading, to within 1e-15 × (|reading| + |fit|) + 1e-50. The
+  fit is `expected_at` there. So where that's huge, as in an outage at 1e20, an ordinary reading can
+  add back to 0. The bound is proved for numbers up to 1e50, and tested for larger ones.
 - A missing reading is never unusual. An observed one is unusual exactly when its remainder is over
-  the threshold times its spread. That the spread is a fair one is only tested.
+  the threshold times its spread.
 - No spread is under `least_spread`, and a reading whose remainder is within the threshold times that
   is never unusual. How it counts in the fit is only tested.
 - `unusual` is in order, and has no position twice.
-- A position has a score just if its reading is observed. That's its remainder over its spread, or
-  the largest F64 with that sign if the division overflows, or 0 if the remainder is. That the
-  threshold changes no score is only tested.
+- Every observed reading has a score, and no missing one does. The score is the remainder over the
+  spread. It's 0 if the remainder is 0, and the largest F64 with its sign if the division overflows.
+  That the threshold changes no score is only tested.
 - `worst_first` has each unusual position once, and no other. No score in it is larger in size than
   one before it, and those of the same size are in order of position.
 - The seasons have the cycles' names, in the order given. `season(name)` returns the values of the
-  one with that name, and `none` only if there's no such season. That those values are that cycle's
-  pattern is only tested.
+  one with that name, and `none` only if there's no such season.
 - The jumps are in order and inside the series, and every named one is among them. There are others
   only if the search is on and the readings span three of each cycle.
 - A found jump is at an observed reading, is over five times the spread there, and has a long enough
-  stretch on each side. The search checks that on every call, and drops any that fails. That it finds
-  the real jumps, and no others, is only tested.
+  stretch on each side. The search checks that on every call, and drops any that fails. A search that
+  missed every jump would keep this rule.
 
 These are proved of its refusals:
-- A cycle that isn't covered twice is never accepted, and nor is other input with a problem in the
-  table above. Input with none of them is accepted, or refused as `too_large`. That only huge
-  readings get this refusal is tested.
-- Each of the other refusals is true of the cycle or the position that it names. If several things
-  are wrong, it names the first cycle with a problem, or else the first reading that isn't finite,
-  or else the longest cycle if it's too long for jumps, or else the earliest jump beside a short
-  stretch. The sentences that they print as are tested.
-- The search makes no difference to those refusals. That it doesn't cause `too_large` is tested.
+- Input is refused if it has any problem in the table above apart from `too_large`, such as a cycle
+  that isn't covered twice. That's so with the search on or off.
+- Such a refusal is true of the cycle or the position that it names. If several things are wrong, it
+  names the first cycle with a problem, or else the first reading that isn't finite, or else the
+  longest cycle if it's too long for jumps, or else the earliest jump beside a short stretch. The
+  sentence that it prints as is only tested.
+- Any other input is accepted, or refused as `too_large`. That only huge readings get that refusal,
+  and that the search never causes it, is only tested.
 
 It's proved that `split` ends, and that no index, division or integer sum in the package can fail.
 It has two ways left to panic, apart from running out of memory. One is that every reading loses its
 weight, which the spread is meant to prevent, and which is only tested. The other is a padded pattern
-of 2^63 values. `expected_at` panics if it's given a position outside the series. The proofs take on
-trust what Stet's own libraries say of themselves.
+of 2^63 values. The proofs take on trust what Stet's own libraries say of themselves.
 
-That no NaN or infinity is in a split is checked on every call, apart from the scores, for which it's
-proved from that check. That `expected_at` gives none is tested.
+Your own code panics if it gives `expected_at` a position outside the series, or builds a `Cycle` or
+`Options` with a `window`, `threshold` or `least_spread` that's out of range. Those aren't a `Problem`,
+so check a number from outside first.
+
+A split never holds a NaN or an infinity. Every call checks that, and fails with `too_large` if it
+finds one. The scores need no check, since they're proved finite if the rest is. That `expected_at` is
+finite is only tested.
 
 The quality of the split is only tested, on series built from known parts:
 - That a wild reading is reported and bends nothing is tested on series with a straight trend, whose
@@ -320,5 +329,7 @@ The quality of the split is only tested, on series built from known parts:
 - That the trend is the underlying trend plus the jumps so far is tested on drawn series of any shape.
 - The defaults, and the other rules in NOTES.md, are tested on fixed series. The smoother is compared
   with its textbook definition.
+
+REVIEWS.md has series that these tests don't reach, where an outage or a wild reading is missed.
 
 test/add.sh adds the package to a new program, and runs each example above.
