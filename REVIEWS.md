@@ -1,5 +1,87 @@
 # Reviews
 
+## 2027-01-07, of 23c7cd1: five more bugs
+I called `split` from a throwaway program that added the package, on some 40,000 series built from
+known parts. I looked where the review below didn't:
+- Years of days and weeks, three or more cycles, and windows from the smallest to the largest Int.
+- Steep and curved trends and growing swings, each with a wild reading, a jump and an outage.
+- A jump or an outage beside a long gap, closed hours, a changed rate of sampling, and stuck meters.
+- Noise that wanders, has heavy tails or depends on the hour, and readings rounded to whole numbers.
+- Fifteen awkward shapes of series, at 100,000 and 200,000 readings. Twice the readings took about
+  twice the time, and at most 24 s.
+
+I saw no panic. "The noise" and "the demand" are as in the review below, whose bugs are still open.
+
+### 1. In four years of days, by week and year, a wild last reading is missed and sound ones are blamed
+**Input.** 1,461 readings of 5000 + p/10 + 1000 sin(2πp/7) + 1000 sin(2πp/365) plus the noise, with
+cycles of 7 and 365. The last, at 1460, is 400 higher, which is over 100 times the noise.
+
+**Right.** `unusual` is [1460], and the fit stays where it was (rule 5). Without the 400 nothing is
+listed, and with it at 90 the list is [90].
+
+**Got.** 1460 isn't listed, and scores 2.8. The fit there moves by 341, and the week's season bends by
+up to 317. Nineteen sound readings from 1404 to 1453 are listed, and `worst_first` begins 1439, 1432,
+1425. A wild first reading does the same. With normal noise and drawn phases, the last was missed in 199
+of 200 series of 1,461 days, and 184 of 200 of 1,600 days. None was with 1,300 or 1,826.
+
+Bug 2 below also reaches years of days. With 1,826 of them, a reading 150 too high away from the ends
+was missed in 187 of 200 drawn series.
+
+### 2. On a steep trend, the search misses an outage in the middle, and the whole split is spoiled
+**Input.** 720 readings of 5000 + 20p + 80 sin(2πp/24) plus the noise, with one cycle of 24. They read 0
+from 246 to 283, and the one at 500 is 300 higher. `find_jumps` is on.
+
+**Right.** Jumps at 246 and 284, as NOTES.md promises on a straight trend. There are 30 repeats, 25
+readings are enough for a stretch, and 0 is 60 swings from the level. Naming them gives a season within
+±85, and lists 500 with a score of 108. The outage is found if it's one reading longer.
+
+**Got.** No jump, a season from -739 to 918, and nothing unusual. The score at 500 is 0.8. The same
+happens in 364 weeks of 5000 + 10p + 100 sin(2πp/52) plus the noise, with 0 from 138 to 198. With normal
+noise, 27 of 2,000 drawn outages in those two series weren't found as their two jumps, and 7 of those
+spoiled the season. Bug 1 below is like this, but at an end.
+
+### 3. On a curved trend, a dead stretch bends the growth
+**Input.** 364 weekly readings of 5000 + p²/100 + 200 sin(2πp/52) plus the noise, with one cycle of 52.
+They read 0 from 240 to 299. The jumps at 240 and 300 are named, or searched for.
+
+**Right.** Growth of about 1318, and two jumps that add up to about 0, since the level didn't change.
+With `none` for the zeros, the growth is 1305. Rule 14 allows just two limits, and neither applies: both
+live stretches are longer than the cycle, and the first isn't dead. README.md says that a jump's size is
+less exact on a curve, but also that the growth goes through a dead stretch as through a gap.
+
+**Got.** Growth of 1089, and jumps of -5679 and 5861, which make a rise of 182 that never happened. With
+the zeros from 60 to 119 instead, the growth is 1540 (1331 with `none`), and sound readings such as those
+at 0, 53 and 55 are listed.
+
+### 4. The search misses a jump of forty times the noise across a long gap
+**Input.** The demand is missing from 500 to 1499, and 150 higher from 1500 on. `find_jumps` is on.
+
+**Right.** A jump of 150 at 1500, and growth of 101, which is what naming it gives. The trend is straight,
+so NOTES.md says that it's found. README.md says only that a size is less exact across a long gap, and
+over half of the readings are observed.
+
+**Got.** No jump, and growth of 251. A jump of 300 is found. With normal noise and a gap of 720, 4 of 40
+drawn jumps of twenty times the noise weren't found in their place.
+
+### 5. Whole numbers that are 1 off are listed, though there are enough of them to be noise
+**Input.** 120 monthly readings, with one cycle of 12. Each is 500 plus entry p mod 12 of 0, 10, 20, 10,
+5, 0, 30, 20, 0, 5, 10, 15. Those at 40 to 43 and 80 to 82 are 1 higher.
+
+**Right.** Nothing unusual, and a spread of at least a third. NOTES.md says so once about 1 in 100, and
+at least three, are one unit off. These are 7 in 120.
+
+**Got.** All seven are listed, with scores of 93 and a spread of 0.011. It's the same if the ones that
+are 1 higher are 40, 52, 64, 80 and 92, or 5, 50 and 115.
+
+### For the owner to decide
+README.md or NOTES.md allows each of these. They give a misleading answer with no warning.
+- **One wild reading after a long gap sets the growth.** The demand is missing from 1715 to 2014, and 150
+  too high at 2015. The growth is 209 for 101, the reading scores 0.002, and nothing is listed.
+- **A meter that sticks at its last reading isn't noticed.** The demand repeats its reading at 1199 until
+  1299, with the search on. There's no jump, and nothing is listed. Naming both ends lists 91 readings.
+- **Noise that wanders is taken for a jump.** Where each noise value keeps 0.8 of the one before, the
+  search found a jump in 20 of about 1,000 series that had none. README.md says that this is rare.
+
 ## 2027-01-07, of 5c96a66: three bugs
 I called `split` from a throwaway program, on series built from known parts:
 - Wild readings, jumps and outages, alone and together, at the ends and in the middle, named and
