@@ -1,12 +1,11 @@
 // The search, on series that could mislead it.
-import math { tau }
 import random
 import seasons { Cycle, Options, Split, split }
 import ./jumpy {
   demand_with, expect_jumps, expect_unbent_demand, jump, readings_of, so_far, true_demand,
   weekday_demand,
 }
-import ./samples { daily, day, sample, week }
+import ./samples { daily, day, sample, wave, week }
 
 const search = Options { find_jumps: true }
 
@@ -185,5 +184,3 @@ test "the fit's own error doesn't make the first reading after a jump wild" {
   expect_jumps(parts, jumps, tolerance: 0.5)
   expect parts.unusual == []
 }
-
-fn wave(at: Int, length: Int) -> F64 { (tau * F64(at) / F64(length)).sin() }

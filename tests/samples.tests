@@ -27,6 +27,8 @@ pub fn sales(hour: Int) -> F64 {
   [60.0, 80.0, 110.0, 140.0, 130.0, 100.0, 90.0, 70.0][hour % 24 - 9] + F64(hour) / 100.0
 }
 
+pub fn wave(at: Int, length: Int) -> F64 { (tau * F64(at) / F64(length)).sin() }
+
 pub fn fixed_noise(at: Int) -> F64 {
   [-5.0, 5.0, -4.0, 1.0, -2.0, -2.0, 1.0, -4.0, 5.0, -5.0, -1.0][at % 11]
 }
