@@ -1,7 +1,8 @@
 // Rule 5, with cycles that don't divide each other.
+import random
 import seasons { Cycle, split }
 import ./jumpy { readings_of }
-import ./samples { wave }
+import ./samples { bounded_noise, wave }
 
 fn cycles_of(lengths: [Int]) -> List<Cycle> {
   lengths.map(length => Cycle { name: "{length}", length })
@@ -32,4 +33,86 @@ test "a wild reading is resisted in five months of days, by week and month" {
   days = readings_of(150, [], at => 5000.0 + F64(at) + 300.0 * (wave(at, 7) + wave(at, 30)))
   expect split(days, cycles_of([7, 30])).unusual == []
   expect_resisted(days, [7, 30], each(22, 7), 150.0, tolerance: 15.0)
+}
+
+// No length divides the next. Thirty nearly divides 91, which makes those two hard to tell apart.
+table Calendar        | shortest: Int | middle: Int? | longest: Int {
+  week_and_month      | 7             | none         | 30
+  shifts_and_week     | 5             | none         | 7
+  eight_and_twelve    | 8             | none         | 12
+  quarter_and_year    | 12            | none         | 52
+  week_month_and_term | 7             | 30           | 91
+}
+
+// The noise has a standard deviation of 1.
+table Swing | size: F64 {
+  slight    | 10.0
+  large     | 100.0
+  dominant  | 1000.0
+}
+
+table Miss | size: F64 {
+  least    | 40.0
+  plain    | 110.0
+  gross    | 1000.0
+  sentinel | 1e9
+}
+
+type Repeats = Int where 4 <= it <= 9
+type Place = first | last | at(u16)
+
+data Drawn {
+  calendar: Calendar,
+  repeats: Repeats,
+  // This gives a part of a repeat at the end.
+  extra: u8,
+  slope: i8,
+  swing: Swing,
+  is_smooth: Bool,
+  // This chooses the patterns and the noise.
+  seed: u32,
+}
+
+fn Drawn.lengths(self) -> List<Int> {
+  [some(@calendar.shortest), @calendar.middle, @calendar.longest].filter_map(length => length)
+}
+
+fn Drawn.readings(self) -> List<F64?> {
+  size = @calendar.longest * @repeats + Int(@extra) % @calendar.longest
+  var rng = random.new(Int(@seed))
+  var signal = List.filled_by(size, at => 5000.0 + F64(@slope) / 64.0 * F64(at))
+  for length in @lengths() {
+    phase = rng.below(length)
+    var pattern = List<F64>()
+    for at in 0..length {
+      pattern.push(if @is_smooth { wave(at + phase, length) } else { 2.0 * rng.float() - 1.0 })
+    }
+
+    for at, edit value in signal { value += @swing.size * pattern[at % length] }
+  }
+
+  var readings = List<F64?>()
+  for value in signal { readings.push(value + bounded_noise(edit rng)) }
+  readings
+}
+
+test "a wild reading is listed and bends nothing, whatever the cycles, the length and its place" (
+  drawn: Drawn,
+  place: Place,
+  miss: Miss,
+  is_low: Bool,
+) {
+  readings = drawn.readings()
+  wild = match place {
+    :first => 0
+    :last => readings.size - 1
+    :at(n) => Int(n) % readings.size
+  }
+
+  size = if is_low { -miss.size } else { miss.size }
+  expect_resisted(readings, drawn.lengths(), wild, size, tolerance: 4.0)
+}
+
+test "sound readings aren't listed, whatever the cycles and the length" (drawn: Drawn) {
+  expect split(drawn.readings(), cycles_of(drawn.lengths())).unusual == []
 }
