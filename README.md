@@ -218,6 +218,10 @@ each smooth the matching positions of every cycle, and then the whole series. Be
 reading loses weight if it's over three spreads from the fit, and all of it at six. Time and memory
 are proportional to the readings: a million with two cycles take about 6 seconds and 110 MB.
 
+Medians can't tell apart the patterns of cycles that don't divide each other, such as a week and a
+year. So there the start has some passes of averages too, in which no reading may pull harder than a
+limit that shrinks to the noise. A long series then takes up to half as long again.
+
 With jumps, each pass also measures them, as the distance between parallel lines on their two sides,
 and smooths the trend without them. The search fits the series with its sudden moves taken out, looks
 for edges in what those seasons leave, and fits again to confirm them. That usually takes two to four
@@ -234,8 +238,9 @@ without taking the seasons out of the outage's readings.
   series of under about 20 observed readings, or a short one whose trend bends sharply or jumps.
   There a reading 20 or 50 times the noise can pass as ordinary, and pull the fit toward it.
 - A sound reading can be called unusual in a series of five or so readings, or when cycles that
-  don't divide each other have only a few repeats. That's common if the noise is under a hundredth
-  of the pattern, and either no cycle has nine repeats or there are gaps in a few months of days.
+  don't divide each other have only two or three repeats. In simulations that was up to 1 series in
+  20 with gaps, and 1 in 100 without. With three repeats of cycles that nearly divide each other, such
+  as 30 and 91, a wild reading was also misjudged in up to 2 series in 100.
 - An outage that lasts over half a trend window goes into the trend, and most of it isn't listed.
   By default that's about one repeat of the longest cycle. Raise `trend_window` to catch longer ones,
   or turn on the search, which reports them as two jumps (see Outages).
@@ -313,12 +318,14 @@ The quality of the split is only tested, on series built from known parts:
   searches, each with gaps. Most were a miss far smaller than the pattern that went unreported, with
   two nested cycles or only six readings. With six, the trend can also be several times the noise
   off.
+- It's also tested on drawn series of two or three cycles that don't divide each other, with four to nine
+  repeats, no gaps, and a miss of at least 40 times the noise.
 - Clusters of wild readings, series that are mostly silent and rounded readings are tested on drawn
   series too. So are cycles that are mostly closed, with 20 to 40 open positions.
 - That a steady value's dropouts get the same list in any unit is tested on drawn series, with values
   from 1e-308 to 1e303. The fit is the same in each, so only rounding at the threshold could differ.
-- Smaller misses, scattered wild readings, curved trends and cycles that don't divide each other are
-  tested on fixed series, up to twenty years of hourly readings.
+- Smaller misses, scattered wild readings, curved trends and years of days are tested on fixed
+  series, up to twenty years of hourly readings.
 - Jumps are tested on drawn series of 10 to 20 repeats with a straight trend, and up to three jumps of
   20, 150 or 1e9 times the noise. The search finds just those, their size changes nothing else, and a
   wild reading beside one is reported. Curves, ramps, excursions, short series and a thousand jumps

@@ -22,11 +22,12 @@ const first_pass_for_steps = 3
 // be most of a single window, and the passes can't wholly undo a huge error in the start.
 const windows_per_vote = 4
 
-// Where the medians may have been misled, one pass takes the spread to be at least this share of
-// the usual step between readings. That needs a cycle with so many repeats, or the pass would hide
-// a small wild reading. Both were chosen by simulation.
-const leeway = 0.2
-const min_repeats_for_leeway = 9
+// Untangling takes at most this many passes. Its slack ends at this many times the upper quartile
+// of the misses, and it's done once no miss changes by over this share of that. All three were
+// chosen by simulation.
+const max_untangling_passes = 100
+const final_slack = 2.0
+const settled = 0.02
 
 // With fewer repeats than this, a line through each position of a cycle would fit the noise, so the
 // pattern is only averaged.
@@ -47,8 +48,8 @@ pub data Fit { trend: List<F64>, steps: List<F64>, seasons: List<List<F64>> }
 // each position. A miss of `least` could be the fit's own error, or come from rounding.
 pub data Found { fit: Fit, underlying: List<F64>, spread: List<F64>, least: F64 }
 
-// How each position of a cycle is smoothed. Medians are taken over a block of repeats.
-type Smoother = by_medians(Block) | by_regression(loess.Shape)
+// How each position of a cycle is smoothed. Medians and means are taken over a block of repeats.
+type Smoother = by_medians(Block) | by_means(Block) | by_regression(loess.Shape)
 type Block = Int where it >= 1
 
 // What is being fitted.
@@ -134,10 +135,14 @@ pub fn Found.is_finite(self, readings: [F64?]) -> Bool {
     and are_finite(@underlying)
     and are_finite(@spread)
     and @fit.seasons.all(values => are_finite(values))
-    and @fit.remainder(readings).all(rest => rest is not some(value) or value.is_finite())
+    and not has_overflowed(@fit.remainder(readings))
 }
 
 fn are_finite(values: [F64]) -> Bool { values.all(value => value.is_finite()) }
+
+fn has_overflowed(remainder: [F64?]) -> Bool {
+  remainder.any(rest => rest is some(value) and not value.is_finite())
+}
 
 // Takes each number as a percentage of `whole`, and returns what that comes to.
 fn Found.percent_of(self, whole: F64) -> Found {
@@ -264,11 +269,8 @@ fn run_passes(series: Series) -> Found? {
     fit.refine_seasons_by_medians(series)
   }
 
+  if not series.has_nested_cycles() { fit.untangle_seasons(series) }
   fit.follow_lasting_changes(series, try fit.weights(series))
-  if series.can_mislead_medians() {
-    fit.refine_by_regression(series, try fit.weights(series, least: leeway * fit.mean_step()))
-  }
-
   for _ in 0..regression_passes { fit.refine_by_regression(series, try fit.weights(series)) }
   spread = fit.spreads(series, fit.remainder(series.readings))
   var underlying = copy fit.trend
@@ -365,22 +367,20 @@ fn Fit.mean_step(self) -> F64 {
 }
 
 // Returns each reading's weight for the next pass, which is full for most of them. Returns none if
-// an overflow has left nothing to judge them by. No spread is taken to be under `least`, or under
-// the series' own least.
-fn Fit.weights(self, series: Series, least: F64 = 0.0) -> List<F64?>? {
+// an overflow has left nothing to judge them by. No spread is taken to be under the series' least.
+fn Fit.weights(self, series: Series) -> List<F64?>? {
   proved require @suits(series)
 
   claim if result is some(weights) { series.is_matched_by(weights) }
 
   remainder = @remainder(series.readings)
-  if remainder.any(rest => rest is some(value) and not value.is_finite()) { return none }
+  if has_overflowed(remainder) { return none }
   spreads = @spreads(series, remainder)
   if spreads.any(spread => not spread.is_finite()) { return none }
 
-  floor = max(least, series.least_spread)
   List.filled_by(
     remainder.size,
-    at => remainder[at].map(rest => wildness.weight(rest, max(spreads[at], floor))),
+    at => remainder[at].map(rest => wildness.weight(rest, max(spreads[at], series.least_spread))),
   )
 }
 
@@ -484,6 +484,48 @@ fn Fit.refine_seasons_by_medians(edit self, series: Series) {
   }
 }
 
+// Medians can't share out the patterns of cycles that don't divide each other. Each takes up some
+// of the other's error, most readings then fit exactly, and the medians stay where they are. Means
+// do get there, but a wild reading would bend them. So no reading may pull harder than a miss of
+// `slack` does, which halves on each pass until it's down to the noise.
+fn Fit.untangle_seasons(edit self, series: Series) {
+  proved require @suits(series)
+
+  claim @suits(series)
+
+  least = max(@least_miss(series), series.least_spread)
+  var slack = @mean_step(), remainder = @remainder(series.readings)
+  remoteness = wildness.remoteness(remainder, series.trend_window, series.usual_gap())
+  for _ in 0..max_untangling_passes {
+    invariant @suits(series) and cycle.has_same_gaps(remainder, series.readings)
+
+    noise = max(final_slack * wildness.upper_quartile(remainder), least)
+    slack = max(slack, noise)
+
+    // The next pass's weights will report an overflow.
+    if not slack.is_finite() or has_overflowed(remainder) { return }
+
+    weights = List.filled_by(
+      remainder.size,
+      at => remainder[at].map(rest => wildness.capped_weight(rest, slack * remoteness[at])),
+    )
+
+    for index in series.shortest_first() {
+      @refit_season(index, series, weights, :by_means(series.voting_repeats(series.cycles[index])))
+    }
+
+    @refine_trend_by_regression(series, weights)
+    before = replace(edit remainder, @remainder(series.readings))
+    changes = steps.less(remainder, at => before[at])
+    has_moved = changes.any(change => change is some(value) and value.abs() > settled * noise)
+    if slack == noise and not has_moved { break }
+    slack /= 2.0
+  }
+
+  // Of two readings at a position, the means split a miss between both, and the medians blame one.
+  @refine_seasons_by_medians(series)
+}
+
 // The rough seasons are too stiff for a pattern that changes, and the regression would ignore the
 // readings that show the change. So this takes medians once more, a window at a time. It lets in a
 // reading with no weight if those a repeat before and after it have none either, unless it misses
@@ -534,6 +576,14 @@ fn Fit.refine_by_regression(edit self, series: Series, weights: [F64?]) {
     @refit_season(index, series, weights, :by_regression(if has_line { :line } else { :level }))
   }
 
+  @refine_trend_by_regression(series, weights)
+}
+
+fn Fit.refine_trend_by_regression(edit self, series: Series, weights: [F64?]) {
+  proved require @suits(series) and series.is_matched_by(weights)
+
+  claim @suits(series)
+
   // The trend is taken to be straight for this far on each side of a position.
   reach = min(series.trend_window, @trend.size) / 2
   if not series.cuts.is_empty() {
@@ -567,6 +617,7 @@ fn Fit.refit_season(edit self, index: Int, series: Series, weights: [F64?], smoo
     if trusted.is_empty() { return medians.smooth(points, size, c.window) }
     match smoother {
       :by_medians(block) => medians.smooth_to_ends(trusted, size, block)
+      :by_means(block) => loess.smooth(trusted, size, block, :level, season_reach)
       :by_regression(shape) => loess.smooth(trusted, size, c.window, shape, season_reach)
     }
   })
@@ -602,15 +653,6 @@ fn Series.shortest_first(self) -> List<Int> {
 
 // Whether each cycle fits a whole number of times into the longest.
 fn Series.has_nested_cycles(self) -> Bool { @cycles.all(c => @longest() % c.length == 0) }
-
-// Whether a cycle with few repeats can take up the rough error of one that doesn't divide it. Most
-// readings then fit exactly, so the medians stay where they are, and the other readings look wild.
-fn Series.can_mislead_medians(self) -> Bool {
-  repeats = List.filled_by(@cycles.size, index => @observed_repeats(index))
-  not @has_nested_cycles()
-    and repeats.any(count => count < min_repeats_for_line)
-    and repeats.any(count => count >= min_repeats_for_leeway)
-}
 
 fn Series.longest(self) -> Int { cycle.longest(@cycles).length }
 

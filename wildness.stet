@@ -56,8 +56,7 @@ pub fn spreads(
   }
 
   // The median would be 0 for a series that's silent half of the time, such as solar power.
-  var sizes = misses.map(miss => miss.value)
-  overall = medians.nth_least(edit sizes, misses.size * 3 / 4) / normal_upper_quartile
+  overall = upper_quartile(remainder) / normal_upper_quartile
 
   var spread = medians.smooth(misses, remainder.size, block)
   for edit local in spread {
@@ -70,8 +69,29 @@ pub fn spreads(
   }
 
   widen_by_trend_error(edit spread, misses, min(block, misses.size))
-  widen_where_remote(edit spread, misses, max(min(block, misses.size / 2) / 2, 2), usual_gap)
+  widen_where_remote(edit spread, misses, block, usual_gap)
   spread
+}
+
+// Returns how many times wider the spread is at each position, just for being remote.
+pub fn remoteness(remainder: [F64?], block: Int, usual_gap: Int) -> List<F64> {
+  claim result.size == remainder.size
+
+  var misses = List<Point>(), factors = List.filled(remainder.size, 1.0)
+  for at, rest in remainder {
+    if rest is some(value) { misses.push(Point { at, value }) }
+  }
+
+  widen_where_remote(edit factors, misses, block, usual_gap)
+  factors
+}
+
+// Returns the size that three quarters of the remainders are within.
+pub fn upper_quartile(remainder: [F64?]) -> F64 {
+  proved require any rest in remainder { rest is not none }
+
+  var sizes = remainder.filter_map(rest => rest.map(value => value.abs()))
+  medians.nth_least(edit sizes, sizes.size * 3 / 4)
 }
 
 // Noisy readings move the trend, and so give a miss to the quiet ones in the same window. That's
@@ -92,13 +112,13 @@ fn widen_by_trend_error(edit spread: [F64], misses: [Point], count: Size) {
 
 // A reading that gaps cut off from the rest is judged against a line drawn from far away, whose
 // error grows with the distance. Once it's ignored, nothing would bring the fit back to it.
-fn widen_where_remote(edit spread: [F64], misses: [Point], steps: Size, usual_gap: Int) {
-  require steps >= 1
+fn widen_where_remote(edit spread: [F64], misses: [Point], block: Int, usual_gap: Int) {
   proved require every miss in misses { miss.at < spread.size }
 
   if misses.size < min_to_widen_remote { return }
 
   // This is how far it is to go that many readings from each, in whichever direction is shorter.
+  steps = max(min(block, misses.size / 2) / 2, 2)
   distances = List.filled_by(misses.size, i => {
     before = if i >= steps { misses[i].at - misses[i - steps].at } else { spread.size }
     after = if i + steps < misses.size { misses[i + steps].at - misses[i].at } else { spread.size }
@@ -178,6 +198,12 @@ pub fn weight(remainder: F64, spread: F64) -> F64 {
 
   excess = (miss / spread - full_weight_within) / (no_weight_beyond - full_weight_within)
   (1.0 - excess * excess) * (1.0 - excess * excess)
+}
+
+// Returns a weight with which a reading pulls on the fit no harder than a miss of `slack` would.
+pub fn capped_weight(remainder: F64, slack: F64) -> F64 {
+  miss = remainder.abs()
+  if miss <= slack { 1.0 } else if miss >= no_weight_beyond * slack { 0.0 } else { slack / miss }
 }
 
 // Returns how many spreads each observed reading is above the fit.

@@ -2,7 +2,7 @@
 import random
 import seasons { Cycle, split }
 import ./jumpy { readings_of }
-import ./samples { bounded_noise, wave }
+import ./samples { bounded_noise, sample, wave }
 
 fn cycles_of(lengths: [Int]) -> List<Cycle> {
   lengths.map(length => Cycle { name: "{length}", length })
@@ -115,4 +115,29 @@ test "a wild reading is listed and bends nothing, whatever the cycles, the lengt
 
 test "sound readings aren't listed, whatever the cycles and the length" (drawn: Drawn) {
   expect split(drawn.readings(), cycles_of(drawn.lengths())).unusual == []
+}
+
+test "cycles that nearly divide each other get the many passes that they need" {
+  drawn = Drawn {
+    calendar: :week_month_and_term,
+    repeats: 4,
+    extra: 204,
+    slope: 0,
+    swing: :dominant,
+    is_smooth: false,
+    seed: 7,
+  }
+
+  expect_resisted(drawn.readings(), drawn.lengths(), 385, 40.0, tolerance: 4.0)
+}
+
+test "sound readings beyond a long gap aren't listed, though the trend has curved away" {
+  (before, gap, after) = each((282, 346, 12), (425, 436, 49), (208, 111, 2))
+  size = before + gap + after
+  var weeks = sample(size, 1.0, 1, at => {
+    100.0 * (F64(at) / F64(size)).powi(2) + 10.0 * (wave(at, 12) + wave(at, 52))
+  })
+
+  for at in before..before + gap { weeks[at] = none }
+  expect split(weeks, cycles_of([12, 52])).unusual == []
 }
