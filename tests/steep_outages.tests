@@ -1,7 +1,8 @@
 // The search for outages on a straight trend, however steep it is.
+import random
 import seasons { Cycle, Options, Split, split }
 import ./jumpy { expect_jumps, jump, readings_of, rise, weekday_demand, year }
-import ./samples { day, wave, worst_error }
+import ./samples { bounded_noise, day, wave, worst_error }
 
 const search = Options { find_jumps: true }
 
@@ -52,4 +53,84 @@ test "a wild reading just after a huge opening sentinel doesn't hide the outage"
   parts = split(with_outage(hours, 0, 48, 1e20), [day], search)
   expect parts.jumps.map(found => found.at) == [49] and reach_of_season(parts) <= 84.0
   expect parts.unusual == [48, 900]
+}
+
+table Calendar | length: Int {
+  quarters     | 4
+  days         | 7
+  months       | 12
+  hours        | 24
+  weeks        | 52
+}
+
+// This is the rise in one reading. The noise has a standard deviation of 1.
+table Steepness | slope: F64 {
+  level         | 0.0
+  gentle        | 0.3
+  steep         | 6.0
+  very_steep    | 100.0
+  sheer         | 1e6
+}
+
+// How many times further the outage's number is from the level than it needs to be.
+table Distance | factor: F64 {
+  barely       | 1.0
+  plainly      | 30.0
+  absurdly     | 1e18
+}
+
+type Repeats = Int where 8 <= it <= 16
+type Place = first | middle | last
+
+data Drawn {
+  calendar: Calendar,
+  repeats: Repeats,
+  steepness: Steepness,
+  is_falling: Bool,
+  place: Place,
+  distance: Distance,
+  is_low: Bool,
+  // Whether a tenth of the outage is a run of wild readings.
+  is_flaky: Bool,
+  // This chooses the pattern, the noise, and the outage's start and length.
+  seed: u32,
+}
+
+test "the search gives the split that naming an outage would, however steep the trend is" (
+  drawn: Drawn,
+) {
+  length = drawn.calendar.length
+  least = max(length + 1, 8)
+  size = least * drawn.repeats
+  slope = if drawn.is_falling { -drawn.steepness.slope } else { drawn.steepness.slope }
+  var rng = random.new(Int(drawn.seed)), pattern = List<F64>(), readings = List<F64?>()
+  for _ in 0..length { pattern.push(40.0 * rng.float()) }
+  for at in 0..size {
+    readings.push(slope * F64(at) + pattern[at % length] + bounded_noise(edit rng))
+  }
+
+  count = least + rng.below(2 * least)
+  from = match drawn.place {
+    :first => 0
+    :middle => least + rng.below(size - count - 2 * least + 1)
+    :last => size - count
+  }
+
+  // README.md asks for three swings, and a few readings' growth.
+  to = from + count
+  far = drawn.distance.factor * (160.0 + 4.0 * slope.abs())
+  ends = [slope * F64(from), slope * F64(to)]
+  number = if drawn.is_low { min(ends[0], ends[1]) - far } else { max(ends[0], ends[1]) + far }
+  readings = with_outage(readings, from, to, number)
+  if drawn.is_flaky {
+    wild = min(count / 10, 4)
+    start = from + 1 + rng.below(count - wild - 2)
+    readings = with_outage(readings, start, start + wild, -1e40)
+  }
+
+  cycles = [Cycle { name: "cycle", length }]
+  jumps = [from, to].filter(at => 0 < at < size)
+  parts = split(readings, cycles, search)
+  expect parts.jumps.map(found => found.at) == jumps
+  expect parts == split(readings, cycles, Options { jumps })
 }
