@@ -39,6 +39,9 @@
     observed.
 17. The worst-first list has each unusual position once and no other, and no score in it is larger in
     size than one before it.
+18. On a straight trend, however steep, the search finds an outage that's long enough and far from the
+    level, at an end or in the middle. README.md says how long and how far, under Lasting jumps and
+    Outages, and which series are too short.
 
 ## Other rules
 - A cycle's length is a whole number of readings.
@@ -100,7 +103,9 @@
 - Readings that a huge jump has rounded flat have no say in the seasons, if the rest cover each cycle
   twice.
 - The search refuses nothing new, and finds nothing in a span of under three of the longest cycle.
-- A long run of one number isn't tried as an outage while there's no jump.
+- A long run of one number is tried as an outage. If there's no other jump, it's only taken for one if
+  it's further from the level than the seasons' whole swing. A trend that runs into a floor and stays
+  there isn't an outage.
 - A dead stretch causes no refusal. If fitting around it would overflow, it's an ordinary stretch.
 - A score is the remainder over the spread there, the least spread included, whatever the threshold
   is. Of two unusual positions whose scores are the same size, the earlier is first.

@@ -177,7 +177,8 @@ If the live readings alone cover every cycle twice:
 Otherwise it's an ordinary stretch, and can bend the seasons and the growth. **So is an outage that's
 noisy, or less flat than nine in ten. Pass such readings as `none`.** That also avoids these limits:
 - The search can miss an outage whose number is within two or three times the seasons' whole swing
-  of the level. If it finds one end, or you name one, it usually finds the other. In a series that's
+  of the level, or within about three readings' growth of it, which looks like a trend that has run
+  into a floor. If it finds one end, or you name one, it usually finds the other. In a series that's
   rounded or mostly silent, name both.
 - If no live stretch is longer than the longest cycle, the growth can be taken for a change of level
   across the outage, or the other way around.
@@ -225,8 +226,8 @@ limit that shrinks to the noise. A long series then takes up to half as long aga
 With jumps, each pass also measures them, as the distance between parallel lines on their two sides,
 and smooths the trend without them. The search fits the series with its sudden moves taken out, looks
 for edges in what those seasons leave, and fits again to confirm them. That usually takes two to four
-fits, however many jumps there are. If it finds any and there's an outage, it searches once more,
-without taking the seasons out of the outage's readings.
+fits, however many jumps there are. If there's a dead stretch or a long run of one number, it searches
+once more, knowing that those readings have neither the seasons nor the slope.
 
 - The components add up. If the swings grow in proportion to the level, split the logarithms.
 - Wild readings have to be outvoted. If half of those at one position of a cycle are wild, or half
@@ -333,6 +334,8 @@ The quality of the split is only tested, on series built from known parts:
 - Outages are tested on those drawn series too, with any start, four numbers from 0 to 3.4e38, and a
   wild reading or a new meter. The split is the one with the outage missing, and the search finds the
   ends of one that's far from the level. Which stretches are dead is compared with a plain count.
+- That the search gives the split that naming such an outage would is tested on drawn series of 8 to
+  16 repeats, whose straight trend rises or falls by up to a million times the noise a reading.
 - That the trend is the underlying trend plus the jumps so far is tested on drawn series of any shape.
 - The defaults, and the other rules in NOTES.md, are tested on fixed series. The smoother is compared
   with its textbook definition.

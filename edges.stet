@@ -2,6 +2,7 @@
 import ./curve { Point }
 import ./medians
 import ./steps
+import ./stretches
 import ./wildness
 
 // These are multiples of the noise. A change under the first isn't noticed, and one under the
@@ -31,6 +32,10 @@ const min_for_slope = 12
 // How many times an edge is measured, each time from where it was last found.
 const max_moves = 3
 
+// A trend that runs into a floor can seem to miss it by this many readings' growth. It was chosen
+// by simulation.
+const growth_to_floor = 3
+
 // How many points a level has to last for.
 type Hold = Size where it >= 5
 
@@ -44,21 +49,24 @@ data Line { origin: Size, level: F64, slope: F64 }
 // 1 if it's at that level, and otherwise 1 however far that is.
 data Placed { at: Size, share: F64, off_old: F64, off_new: F64 }
 
+// The positions that read an outage's number, and the whole swing of the seasons that they lack.
+pub data Flat { positions: Set<Size>, swing: F64 }
+
 // What is being searched. The spread is the points' noise, by position.
-type Scan { points: [Point], spread: [F64], hold: Hold }
+type Scan { points: [Point], spread: [F64], flat: read Flat, hold: Hold }
   claim every point in @points { point.at < @spread.size }
 
 // Returns the positions, in order, where the points take a new level. At least `hold` points lie
 // between any two, and between one and an end.
-pub fn find(points: [Point], spread: [F64], hold: Int) -> List<Size> {
+pub fn find(points: [Point], spread: [F64], flat: Flat, hold: Int) -> List<Size> {
   require hold >= 5
   proved require every point in points { point.at < spread.size }
 
   claim every at in result { at < spread.size }
 
   if points.size / 2 < hold { return [] }
-  scan = Scan { points, spread, hold }
-  scan.lasting(scan.edges())
+  scan = Scan { points, spread, flat, hold }
+  scan.lasting(scan.edges().filter(edge => not scan.is_blip_at_end(edge)))
     .filter(edge => hold <= edge.index <= points.size - hold)
     .filter(edge => edge.size.abs() > least_size * edge.noise and not scan.is_undone_at_end(edge))
     .map(edge => points[edge.index].at)
@@ -115,19 +123,31 @@ fn Scan.is_undone_at_end(self, edge: Edge) -> Bool {
   // Each of these goes outward, from the last point that the level beside the edge has to last for.
   head = @points[..edge.index - @hold + 1]
   tail = @points[edge.index + @hold - 1..]
-  (head.size <= @hold and edge.stays_at(1.0, head.reversed()))
-    or (tail.size <= @hold and edge.stays_at(0.0, tail))
+  (head.size <= @hold and @stays_at(edge, 1.0, head.reversed()))
+    or (tail.size <= @hold and @stays_at(edge, 0.0, tail))
 }
 
 // Whether the first point, and most of them, are about this share of the way to the new level.
-fn Edge.stays_at(self, share: F64, points: [Point]) -> Bool {
+fn Scan.stays_at(self, edge: Edge, share: F64, points: [Point]) -> Bool {
+  line = edge.old_line
   is_there = points.map(point => {
-    height = point.value - @old_line.slope * F64(point.at - @old_line.origin) - @old_line.level
-    (height / @size - share).abs() < 0.25
+    height = point.value - line.slope * F64(point.at - line.origin) - line.level
+    (height / edge.size - share).abs() < 0.25 and not @is_flat(point)
   })
 
   is_there.first() == true and is_there.count(there => there) > points.size / 2
 }
+
+// Whether an edge is just a few wild points in an outage, which so near an end can pass for a
+// level.
+fn Scan.is_blip_at_end(self, edge: Edge) -> Bool {
+  if edge.index > @points.size or @hold <= edge.index <= @points.size - @hold { return false }
+  before = @points[..edge.index].last_items(stretches.min_readings)
+  after = @points[edge.index..].first_items(stretches.min_readings)
+  before.any(a => @is_flat(a) and after.any(b => b.value == a.value))
+}
+
+fn Scan.is_flat(self, point: Point) -> Bool { @flat.positions.has(point.at) }
 
 fn Edge.is_faint_beside(self, other: Edge) -> Bool {
   @size.abs() < min(faint * @spread, other.size.abs() / 3.0)
@@ -136,6 +156,38 @@ fn Edge.is_faint_beside(self, other: Edge) -> Bool {
 // Compares the points before `from` with those from `to` on, and returns the abrupt edge between
 // their levels, if there is one. It may lie among those points too. They stop at about `end`.
 fn Scan.edge_near(self, from: Int, to: Int, end: Size) -> Edge? {
+  @outage_edge_near(from, to, end) else @parallel_edge_near(from, to, end)
+}
+
+// An outage doesn't share the slope of the points beside it, so this first tilts it to match. That
+// would also make an edge of a trend that runs into a floor, so the two have to be far apart.
+fn Scan.outage_edge_near(self, from: Int, to: Int, end: Size) -> Edge? {
+  if @flat.positions.is_empty() or not (0 < from <= to < @points.size) { return none }
+  reach = max(@hold, min_for_slope)
+  sides = [@points[..from].last_items(reach), @points[to..].first_items(reach)]
+  if not sides.any(side => side.any(point => @is_flat(point))) { return none }
+
+  live = sides.map(side => side.filter(point => not @is_flat(point)))
+  slope = steps.shared_slope([live[0][..], live[1][..]], :by_medians)
+  (first, origin) = (from - sides[0].size, @points[to].at)
+  points = @points[first..to + sides[1].size].map(point => if @is_flat(point) {
+    Point { ..point, value: point.value + slope * F64(point.at - origin) }
+  } else {
+    point
+  })
+
+  edge =
+    try Scan { ..self, points }.parallel_edge_near(from - first, to - first, max(end - first, 0))
+  growth = slope.abs() * F64(growth_to_floor + origin - @points[to - 1].at - 1)
+  if edge.size.abs() > @flat.swing + growth {
+    Edge { ..edge, index: first + edge.index }
+  } else {
+    none
+  }
+}
+
+// This takes the points on the two sides to lie on parallel lines.
+fn Scan.parallel_edge_near(self, from: Int, to: Int, end: Size) -> Edge? {
   if not (0 < from <= to < @points.size) { return none }
   before = @points[..from].last_items(@hold)
   after = @points[to..].first_items((end - to).clamp(5, @hold))

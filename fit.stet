@@ -557,7 +557,7 @@ fn has_weight(weights: [F64?], at: Int) -> Bool {
 }
 
 // Returns the sum of the seasons' ranges.
-fn Fit.swing(self) -> F64 {
+pub fn Fit.swing(self) -> F64 {
   var swing = 0.0
   for values in @seasons {
     if values.min() is some(low) and values.max() is some(high) { swing += high - low }

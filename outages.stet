@@ -5,10 +5,15 @@ import ./cycle { Cycle }
 import ./dropouts
 import ./fit { Found }
 import ./steps
+import ./stretches
 
-// A long run of one number is ordinary in a series that's rounded or mostly silent. It only
-// suggests an outage if this share of the other readings differ from the one before.
+// A long run of one number is ordinary in a series that's rounded or mostly silent. Unless it
+// stands apart, it only suggests an outage if this share of the others differ from the one before.
 const min_moving = 0.9
+
+// A run's number is over this share of its readings. That's less than in a dead stretch, since a
+// run may take in a dropout that comes a few readings before it.
+const min_in_run = 0.75
 
 // Fits a series as if its dead stretches were missing, and then moves the trend to each one's
 // number. Returns none if none is dead, the live ones are too few, or the arithmetic overflows.
@@ -60,14 +65,29 @@ pub fn has_any(readings: [F64?], cycles: [Cycle], cuts: [Size]) -> Bool {
   live_readings(readings, cycles, cuts, dead_numbers(readings, cuts)) is not none
 }
 
+// Whether a dead stretch's number is further from the level beside it than the seasons' whole
+// swing.
+pub fn has_far_edge(readings: [F64?], cuts: [Size], found: Found) -> Bool {
+  proved require every cut in cuts { cut < found.fit.trend.size }
+
+  (numbers, trend, swing) = (dead_numbers(readings, cuts), found.fit.trend, found.fit.swing())
+  for index, cut in cuts {
+    for (side, beside) in [(numbers[index], cut), (numbers[index + 1], max(cut - 1, 0))] {
+      if side is some(number) and (trend[beside] - number).abs() > swing { return true }
+    }
+  }
+
+  false
+}
+
 // Returns the readings without those that may be an outage's, even if the cuts miss its edges.
-// Those are the runs of a dead stretch's number that reach into it, and other runs of `long`
+// Those are the runs of a dead stretch's number that reach into it, and suspect runs of `long`
 // readings or more. Returns none if there's no such run, or the rest are too few.
 pub fn without_flat_runs(
   readings: [F64?],
   cycles: [Cycle],
   cuts: [Size],
-  long: Int,
+  long: Size,
 ) -> List<F64?>? {
   proved require fit.can_fit(readings, cycles, 1)
 
@@ -79,14 +99,9 @@ pub fn without_flat_runs(
     if reading is some(value) { points.push(Point { at, value }) }
   }
 
-  runs = points.chunks_by(point => point.value)
-  short = runs.filter(run => run.size < long)
-  are_ties_rare = F64(short.size) >= min_moving * short.sum(run => F64(run.size))
-
-  var flat = Set<Size>()
-  for run in runs {
-    is_dead = run.any(point => numbers[steps.stretch_of(point.at, cuts)] == point.value)
-    if is_dead or (are_ties_rare and run.size >= long) {
+  var flat = long_runs(points, long)
+  for run in points.chunks_by(point => point.value) {
+    if run.any(point => numbers[steps.stretch_of(point.at, cuts)] == point.value) {
       for point in run { flat.add(point.at) }
     }
   }
@@ -94,6 +109,58 @@ pub fn without_flat_runs(
   if flat.is_empty() { return none }
   rest = List.filled_by(readings.size, at => if flat.has(at) { none } else { readings[at] })
   if fit.is_enough(rest, cycles) { rest } else { none }
+}
+
+// Returns the positions where one number is read for `long` readings or more, and that suggests an
+// outage.
+fn long_runs(points: [Point], long: Size) -> Set<Size> {
+  var all = Set<Size>(), apart = Set<Size>(), from = 0
+  while from < points.size {
+    decreases points.size - from
+
+    (number, to) = (points[from].value, from + run_length(points[from..]))
+    same = points[from..to].filter(point => point.value == number).map(point => point.at)
+    if to - from >= long and F64(same.size) > min_in_run * F64(to - from) {
+      all.extend(same)
+      sides = [points[..from].last_items(long), points[to..].first_items(long)]
+      if sides.any(side => stands_apart(number, side)) { apart.extend(same) }
+    }
+
+    from = to
+  }
+
+  if not all.is_empty() and keeps_moving(points, all, long) { all } else { apart }
+}
+
+// Returns how long the first point's number lasts. A few wild readings don't end it.
+fn run_length(points: [Point]) -> Size {
+  require not points.is_empty()
+
+  claim 1 <= result <= points.size
+
+  var length = 1
+  for index, point in points {
+    if index - length >= stretches.min_readings { break }
+    if point.value == points[0].value { length = index + 1 }
+  }
+
+  length
+}
+
+// Whether these points vary, and a number is further from all of them than they vary by.
+fn stands_apart(number: F64, points: [Point]) -> Bool {
+  values = points.map(point => point.value)
+  (low, high) = (values.min() else return false, values.max() else return false)
+  low < high and max(low - number, number - high) > high - low
+}
+
+// Whether the points outside the flat positions seldom tie, and last for `long` somewhere.
+fn keeps_moving(points: [Point], flat: Set<Size>, long: Size) -> Bool {
+  others = points
+    .chunks_by(point => flat.has(point.at))
+    .filter(part => part.first() is some(first) and not flat.has(first.at))
+  moves = others.sum(part => F64(part.chunks_by(point => point.value).size))
+  moves >= min_moving * others.sum(part => F64(part.size)) and others.any(part => part.size >= long)
 }
 
 // Returns the number that each stretch reads, or none if it's live. It's dead if there's a cut, and

@@ -105,9 +105,9 @@ fn Search.fit_with(self, cuts: [Size]) -> Outcome? {
   Outcome { cuts, found: try fit.find(@readings, @cycles, @trend_window, @least_spread, cuts) }
 }
 
-// An outage bends the seasons of the first look, which may then misplace its edges, or miss one of
-// them or another jump. So once there's a jump, this starts over without the flat readings'
-// seasons. The first look stands unless there's a dead stretch.
+// An outage has neither the seasons nor the slope, so the first look may misplace its edges, or
+// miss them or another jump. So this starts over, knowing which readings are flat. The first look
+// stands unless there's a dead stretch, and if it found no jump, one that's far from the level.
 fn Search.mind_outages(self, take first: Outcome) -> Outcome? {
   proved require @suits(first.cuts) and @is_fitted(first) and @is_sound(first)
 
@@ -115,10 +115,11 @@ fn Search.mind_outages(self, take first: Outcome) -> Outcome? {
     @suits(outcome.cuts) and @is_fitted(outcome) and @is_sound(outcome)
   }
 
-  if first.cuts.is_empty() { return first }
   if outages.without_flat_runs(@readings, @cycles, first.cuts, @hold()) is some(seasonal)
       and Search { ..self, seasonal }.look() is some(second)
-      and outages.has_any(@readings, @cycles, second.cuts) {
+      and outages.has_any(@readings, @cycles, second.cuts)
+      and (not first.cuts.is_empty()
+        or outages.has_far_edge(@readings, second.cuts, second.found)) {
     return second
   }
 
@@ -236,9 +237,11 @@ fn Search.propose(self, found: Found, calm_spread: [F64]) -> List<Size> {
     )
   }
 
+  positions = Set.of(points.map(point => point.at).filter(at => @seasonal[at] is none))
+  flat = edges.Flat { positions, swing: found.fit.swing() }
   var cuts = copy @named
   for stretch in points.chunks_by(point => steps.stretch_of(point.at, @named)) {
-    cuts.append(edges.find(stretch, spread, @hold()))
+    cuts.append(edges.find(stretch, spread, flat, @hold()))
   }
 
   cuts.sort()

@@ -2,7 +2,7 @@
 import random
 import seasons { Cycle, Options, Split, split }
 import ./jumpy { expect_jumps, jump, readings_of, rise, weekday_demand, year }
-import ./samples { bounded_noise, day, wave, worst_error }
+import ./samples { bounded_noise, day, sample, wave, worst_error }
 
 const search = Options { find_jumps: true }
 
@@ -55,6 +55,25 @@ test "a wild reading just after a huge opening sentinel doesn't hide the outage"
   expect parts.unusual == [48, 900]
 }
 
+test "a few wild readings near the end of the series don't hide the outage that they're in" {
+  weeks = readings_of(530, [], at => 100.0 * F64(at) + 40.0 * wave(at, 52))
+  (from, to, wild) = each((472, 530, 523), (472, 530, 524), (0, 58, 2), (0, 58, 3))
+  readings = with_outage(with_outage(weeks, from, to, -9999.0), wild, wild + 4, -1e40)
+  parts = split(readings, [Cycle { name: "year", length: 52 }], search)
+  expect parts.jumps.map(found => found.at) == [from, to].filter(at => 0 < at < 530)
+}
+
+test "live readings that often tie aren't taken for part of the outage before them" {
+  before = [
+    1, -1, 41, 42, 2, 1, 38, 39, 0, -1, 40, 41, 2, 1, 40, 40, -1, 0, 39, 39, -1,
+    1, 41, 39, 1, -1, 38, 40, -1, 0, 39, 39, 1, 2, 41, 40, -1, 1, 41, 42, 1, -1,
+  ]
+
+  quarters = before[..] + List.filled(13, 160) + [41, -1, 0, 41, 41, -1, 0, 41, 41]
+  parts = split(quarters.map(n => some(F64(n))), [Cycle { name: "year", length: 4 }], search)
+  expect parts.jumps.map(found => found.at) == [42, 55]
+}
+
 table Calendar | length: Int {
   quarters     | 4
   days         | 7
@@ -92,6 +111,8 @@ data Drawn {
   is_low: Bool,
   // Whether a tenth of the outage is a run of wild readings.
   is_flaky: Bool,
+  // Whether the readings are whole numbers at two heights, so that many of them tie.
+  has_ties: Bool,
   // This chooses the pattern, the noise, and the outage's start and length.
   seed: u32,
 }
@@ -104,9 +125,13 @@ test "the search gives the split that naming an outage would, however steep the 
   size = least * drawn.repeats
   slope = if drawn.is_falling { -drawn.steepness.slope } else { drawn.steepness.slope }
   var rng = random.new(Int(drawn.seed)), pattern = List<F64>(), readings = List<F64?>()
-  for _ in 0..length { pattern.push(40.0 * rng.float()) }
+  for at in 0..length {
+    pattern.push(if drawn.has_ties { 40.0 * F64(2 * at / length) } else { 40.0 * rng.float() })
+  }
+
   for at in 0..size {
-    readings.push(slope * F64(at) + pattern[at % length] + bounded_noise(edit rng))
+    value = slope * F64(at) + pattern[at % length] + bounded_noise(edit rng)
+    readings.push(if drawn.has_ties { value.round() } else { value })
   }
 
   count = least + rng.below(2 * least)
@@ -133,4 +158,16 @@ test "the search gives the split that naming an outage would, however steep the 
   parts = split(readings, cycles, search)
   expect parts.jumps.map(found => found.at) == jumps
   expect parts == split(readings, cycles, Options { jumps })
+}
+
+test "a series that runs into a floor and stays there has no outage" {
+  (length, swing, slope) = (each(4, 24), each(0.0, 10.0, 100.0), each(1.0, 30.0, 1000.0))
+  (size, is_valley) = (30 * length + 80, each(false, true))
+  readings = sample(size, 1.0, 1, at => {
+    from_middle = if is_valley { (at - size / 2).abs() } else { size - at }
+    slope * (F64(from_middle - size / 6) + 0.4) + swing * wave(at, length)
+  })
+
+  floored = readings.map(reading => reading.map(value => max(value, 0.0)))
+  expect split(floored, [Cycle { name: "cycle", length }], search).jumps == []
 }
