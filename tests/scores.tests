@@ -121,6 +121,21 @@ test "a score that would overflow is the largest F64, with its sign" {
   expect parts.worst_first == [7, 101, 202]
 }
 
+test "in a series that's mostly 0, the largest incident comes first" {
+  (at_100, at_300) = each((30.0, 8.0), (-30.0, 30.0))
+  incidents =
+    moved(List.filled(364, some(0.0)), [(50, 5.0), (100, at_100), (200, 500.0), (300, at_300)])
+  expect split(incidents, [Cycle { name: "week", length: 7 }]).worst_first == [200, 100, 300, 50]
+}
+
+test "of two sentinels whose scores overflow, the larger comes first" {
+  var readings = demand().map(reading => reading.map(value => value / 100.0))
+  (readings[400], readings[900]) = (some(1e308), some(1.7e308))
+  parts = split(readings, [day])
+  expect parts.scores[400] == F64.max_value() and parts.scores[900] == F64.max_value()
+  expect parts.worst_first == [900, 400]
+}
+
 test "scores are finite where tiny readings have rounded the spread to 0" {
   var readings = List.filled(240, some(5e-324))
   readings[50] = 0.0
