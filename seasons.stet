@@ -159,7 +159,20 @@ pub fn split(readings: [F64?], cycles: [Cycle], options: Options = Options {}) -
   claim if succeeds {
     every i, at in result.worst_first {
       every earlier in result.worst_first[..i] {
-        wildness.is_ranked_above(result.scores, earlier, at)
+        wildness.is_ranked_above(result.scores, result.remainder, earlier, at)
+      }
+    }
+  }
+
+  // A score that's too large to hold never puts a reading behind one that's nearer to the fit.
+  claim if succeeds {
+    every i, at in result.worst_first {
+      every earlier in result.worst_first[..i] {
+        if result.scores[at] is some(score) and score.abs() == F64.max_value() {
+          result.remainder[earlier] is some(first)
+            and result.remainder[at] is some(second)
+            and first.abs() >= second.abs()
+        }
       }
     }
   }
@@ -288,7 +301,7 @@ pub fn split(readings: [F64?], cycles: [Cycle], options: Options = Options {}) -
   spread = found.spread.map(local => max(local, options.least_spread))
   scores = wildness.scores(remainder, spread)
   unusual = wildness.unusual(remainder, spread, options.threshold)
-  worst_first = wildness.worst_first(unusual, scores)
+  worst_first = wildness.worst_first(unusual, scores, remainder)
 
   parts = Split {
     trend,

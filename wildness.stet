@@ -259,20 +259,29 @@ pub fn unusual(remainder: [F64?], spread: [F64], threshold: F64) -> List<Int> {
 
 // Returns these positions with the largest score first, whatever its sign. Those that tie stay in
 // the order given.
-pub fn worst_first(positions: [Int], scores: [F64?]) -> List<Int> {
-  proved require every at in positions { 0 <= at < scores.size and scores[at] is not none }
+pub fn worst_first(positions: [Int], scores: [F64?], remainder: [F64?]) -> List<Int> {
+  proved require remainder.size == scores.size
+  proved require every at in positions {
+    0 <= at < scores.size and scores[at] is not none and remainder[at] is not none
+  }
 
   // Without these claims, the proofs in `split` look inside the sort, and give up on its indexes.
   claim is_permutation(result, positions)
 
-  spec are_finite = every at in positions { scores[at] is some(value) and value.is_finite() }
+  spec are_finite = every at in positions {
+    scores[at] is some(value)
+      and value.is_finite()
+      and remainder[at] is some(rest)
+      and rest.is_finite()
+  }
+
   spec are_in_order = every i, at in positions {
     every earlier in positions[..i] { earlier < at }
   }
 
   claim if are_finite and are_in_order {
     every i, at in result {
-      every earlier in result[..i] { is_ranked_above(scores, earlier, at) }
+      every earlier in result[..i] { is_ranked_above(scores, remainder, earlier, at) }
     }
   }
 
@@ -291,9 +300,18 @@ pub spec fn is_score(score: F64, remainder: F64, spread: F64) -> Bool {
   }
 }
 
-// Whether the score at one position is larger in size than at another, or as large and earlier.
-pub spec fn is_ranked_above(scores: [F64?], first: Int, second: Int) -> Bool {
+// Whether the score at one position is larger in size than at another. Of two that are too large to
+// hold, it goes by the remainders. In any tie that's left, it's whether the position is earlier.
+pub spec fn is_ranked_above(scores: [F64?], remainder: [F64?], first: Int, second: Int) -> Bool {
   scores.get(first) is some(some(a))
     and scores.get(second) is some(some(b))
-    and (a.abs() > b.abs() or (a.abs() == b.abs() and first < second))
+    and remainder.get(first) is some(some(rest_a))
+    and remainder.get(second) is some(some(rest_b))
+    and if a.abs() != b.abs() {
+      a.abs() > b.abs()
+    } else if a.abs() == F64.max_value() and rest_a.abs() != rest_b.abs() {
+      rest_a.abs() > rest_b.abs()
+    } else {
+      first < second
+    }
 }

@@ -26,13 +26,22 @@ fn expect_scores_fit(parts: Split) {
   }
 }
 
-// The list is what comes of picking the first of the worst that are left, until none is.
+fn size_at(values: [F64?], at: Int) -> F64 { (values[at] else panic("it's observed")).abs() }
+
+// The list is what comes of picking the first of the worst that are left, until none is. Among
+// scores that are too large to hold, the worst are the farthest from the fit.
 fn expect_worst_first(parts: Split) {
   var left = copy parts.unusual, picked = List<Int>()
   while not left.is_empty() {
-    sizes = left.map(at => (parts.scores[at] else panic("it has a score")).abs())
-    worst = sizes.find_where(size => sizes.all(other => other <= size)) else panic("one is worst")
-    picked.push(left.remove(worst))
+    sizes = left.map(at => size_at(parts.scores, at))
+    var worst = left.filter(at => sizes.all(size => size <= size_at(parts.scores, at)))
+    if sizes.has(F64.max_value()) {
+      misses = worst.map(at => size_at(parts.remainder, at))
+      worst.retain(at => misses.all(miss => miss <= size_at(parts.remainder, at)))
+    }
+
+    picked.push(worst[0])
+    left.retain(at => at != worst[0])
   }
 
   expect parts.worst_first == picked
@@ -113,6 +122,12 @@ test "the rules hold with extreme readings" (values: List<Extreme?>, a: Length, 
   readings = series_of(values.map(value => value.map(extreme => extreme.value)))
   expect_rules_hold(readings, [Cycle { name: "a", length: a }])
   expect_rules_hold(readings, [Cycle { name: "a", length: a }, Cycle { name: "b", length: b }])
+}
+
+test "the rules hold with a few incidents among zeros" (incidents: List<i8>) {
+  var readings = List.filled(364, some(0.0))
+  for i, size in incidents.first_items(12) { readings[30 * i] = F64(size) }
+  expect_rules_hold(readings, [Cycle { name: "week", length: 7 }])
 }
 
 test "readings that overflow are refused, but one such sentinel is only unusual" {
