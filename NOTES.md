@@ -1,10 +1,7 @@
 # Notes
 
 ## Open questions about the spec
-- A score can be too large for an F64, as when a sentinel of 1e308 is among readings with little
-  noise. Rule 6 allows no infinity, and such a series isn't refused, so the score is the largest F64,
-  with its sign. Two such scores tie, and the earlier comes first, even if the later reading is the
-  wilder. Is that all right?
+None.
 
 ## Rules that must always hold
 1. The trend, the underlying trend, each season and the remainder are exactly as long as my readings.
@@ -42,6 +39,8 @@
 18. On a straight trend, however steep, the search finds an outage that's long enough and far from the
     level, at an end or in the middle. README.md says how long and how far, under Lasting jumps and
     Outages, and which series are too short.
+19. Of two unusual readings whose scores are too large to hold, the one farther from the fit comes
+    first.
 
 ## Other rules
 - A cycle's length is a whole number of readings.
@@ -108,6 +107,7 @@
   there isn't an outage.
 - A dead stretch causes no refusal. If fitting around it would overflow, it's an ordinary stretch.
 - A score is the remainder over the spread there, the least spread included, whatever the threshold
-  is. Of two unusual positions whose scores are the same size, the earlier is first.
+  is. Of two unusual positions whose scores are the same size, the earlier is first, unless rule 19
+  decides.
 - Scores cause no refusal. A reading that's exactly on the fit scores 0, even where tiny readings have
   rounded the spread to 0.

@@ -103,7 +103,9 @@ score, whether it's unusual or not, and in a dead stretch too.
   They have to be exactly the same, so rounding can decide the order of readings that are equally far
   off, such as a steady value's dropouts.
 - A score is never NaN or infinite. One that's too large for an F64, as a sentinel of 1e308 can be, is
-  the largest F64 with its sign, so two of those tie. One that's too small for an F64 is 0.
+  the largest F64 with its sign. One that's too small for an F64 is 0.
+- Among scores that are too large, the larger remainder comes first, whatever its sign, and of equal
+  remainders the earlier position. That's the usual order in a series that's mostly 0.
 
 ### Lasting jumps
 A replaced meter moves the level for good, and that would pass for growth. Name the jumps that you
@@ -279,7 +281,8 @@ These are proved of every call of `split` that returns:
   spread. It's 0 if the remainder is 0, and the largest F64 with its sign if the division overflows.
   That the threshold changes no score is only tested.
 - `worst_first` has each unusual position once, and no other. No score in it is larger in size than
-  one before it, and those of the same size are in order of position.
+  one before it. Those whose size is the largest F64 are in order of their remainders' size, largest
+  first. Any that still tie are in order of position.
 - The seasons have the cycles' names, in the order given. `season(name)` returns the values of the
   one with that name, and `none` only if there's no such season.
 - The jumps are in order and inside the series, and every named one is among them. There are others

@@ -62,6 +62,7 @@ pub data Split {
   // The positions, in order, whose remainder is further from 0 than the threshold times the spread.
   unusual: List<Int>,
   // The same positions by the size of their scores, largest first, and the earlier first in a tie.
+  // But among scores that are too large for an F64, the larger remainder is first.
   worst_first: List<Int>,
 }
 

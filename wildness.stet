@@ -257,8 +257,8 @@ pub fn unusual(remainder: [F64?], spread: [F64], threshold: F64) -> List<Int> {
   positions
 }
 
-// Returns these positions with the largest score first, whatever its sign. Those that tie stay in
-// the order given.
+// Returns these positions with the largest score first, whatever its sign. Among scores that are
+// too large to hold, the largest remainder is first. Those that still tie stay in the order given.
 pub fn worst_first(positions: [Int], scores: [F64?], remainder: [F64?]) -> List<Int> {
   proved require remainder.size == scores.size
   proved require every at in positions {
@@ -285,7 +285,11 @@ pub fn worst_first(positions: [Int], scores: [F64?], remainder: [F64?]) -> List<
     }
   }
 
-  positions.sorted_by(at => -(scores[at] else panic("an unusual reading has a score")).abs())
+  positions.sorted_by(at => {
+    size = (scores[at] else panic("an unusual reading has a score")).abs()
+    miss = (remainder[at] else panic("an unusual reading has a remainder")).abs()
+    (-size, if size == F64.max_value() { -miss } else { 0.0 })
+  })
 }
 
 // Whether a score is the remainder over the spread, or stands in for that where it isn't finite.

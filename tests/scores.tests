@@ -118,7 +118,7 @@ test "a score that would overflow is the largest F64, with its sign" {
   parts = split(readings, [day])
   expect parts.scores[7] == F64.max_value() and parts.scores[101] == -F64.max_value()
   expect is_within(parts.scores[202], 1e300)
-  expect parts.worst_first == [7, 101, 202]
+  expect parts.worst_first == [101, 7, 202]
 }
 
 test "in a series that's mostly 0, the largest incident comes first" {
