@@ -4,7 +4,7 @@ import ./jumpy {
   expect_jumps, expect_trend_adds_up, jump, monthly, readings_of, rise, true_demand, weekday_demand,
   year,
 }
-import ./samples { day, shop, week, worst_error }
+import ./samples { day, shop, wave, week, worst_error }
 
 const search = Options { find_jumps: true }
 
@@ -165,4 +165,16 @@ test "a shop's silent weekends aren't taken for outages, just because it has a j
   var readings = shop(672, closed: 0.0)
   for at in 400..672 { readings[at] = readings[at].map(value => value + 400.0) }
   expect split(readings, [day], search).jumps.map(found => found.at) == [400]
+}
+
+test "an outage on an even curve bends neither the growth nor the level" {
+  (from, to, change) = each((240, 300, 0.0), (60, 120, 0.0), (240, 300, 300.0))
+  outage = Outage { from, to }
+  weeks =
+    readings_of(364, [jump(to, change)], at => 5000.0 + F64(at * at) / 100.0 + 200.0 * wave(at, 52))
+  parts = split(outage.over(weeks), [Cycle { name: "year", length: 52 }], outage.named_or_not())
+  expect parts.jumps.map(found => found.at) == outage.edges()
+  expect rise(parts.underlying_trend).is_near(1318.0, 65.0)
+    and net_jump(parts).is_near(change, 50.0)
+  expect parts.unusual.all(at => from <= at < to)
 }
