@@ -1,7 +1,10 @@
 # Notes
 
 ## Open questions about the spec
-None.
+- Rule 14 has one limit that the owner hasn't accepted. On an even curve, a live stretch of barely one
+  cycle still lets an outage bend the growth a little, since its seasons take up some of the curve.
+  On 5000 + p²/100 in 364 weeks, with 0 from 53 to 202, the growth is 7% too high, and 3% with those
+  readings missing. Is that all right?
 
 ## Rules that must always hold
 1. The trend, the underlying trend, each season and the remainder are exactly as long as my readings.
@@ -28,9 +31,10 @@ None.
     them can be. Beside a jump, it's still reported, and doesn't bend the jump's size.
 14. Where the live readings cover every cycle twice, a dead stretch bends neither the seasons nor the
     growth, whatever its number is and at whatever hour it starts. Once there's a jump, a stretch is
-    dead if at least nine in ten of its observed readings are the same number. This is within the two
+    dead if at least nine in ten of its observed readings are the same number. This is within the
     limits on growth that README.md gives under Outages: if no live stretch is longer than the longest
-    cycle, and if the first stretch is dead at a huge sentinel.
+    cycle, if a curve bends unevenly around the outage or beside a short live stretch, and if the first
+    stretch is dead at a huge sentinel.
 15. The package can be added to a new program without an error.
 16. The scores are exactly as long as my readings, and a position has one just if its reading is
     observed.

@@ -154,9 +154,10 @@ Jumps can be missed or mismeasured, so name those that you know of:
   1 such run in 100 was taken for one.
 - A ramp that's only a few readings long and about twenty times the noise can be taken for a jump.
   So, rarely, can a level that wanders at random.
-- A size assumes that the growth is straight for half a trend window on each side. It's less exact
-  on a curve, where the growth changes at the jump, across a long gap and beside a short stretch. If
-  half of a short stretch is wild, those readings set its level.
+- A size assumes that the growth is straight for half a trend window on each side. Across an outage,
+  or a gap of five readings or more, it may curve evenly. It's less exact on any other curve, where
+  the growth changes at the jump, across a long gap and beside a short stretch. If half of a short
+  stretch is wild, those readings set its level.
 - If cycles that don't divide each other have only about three repeats, jumps that are about a repeat
   apart can trade part of their size with the growth, even if they're named.
 - A meter that scales the readings changes the swings too. Split the logarithms.
@@ -184,6 +185,10 @@ noisy, or less flat than nine in ten. Pass such readings as `none`.** That also 
   rounded or mostly silent, name both.
 - If no live stretch is longer than the longest cycle, the growth can be taken for a change of level
   across the outage, or the other way around.
+- Where a curve bends unevenly around an outage, the readings can't tell that from a change of level.
+  Some of the growth then goes into the jumps, or the other way around. An even curve, whose slope
+  changes at a steady rate, is followed. But beside a live stretch of under two cycles the seasons
+  can take up some of its bend, most of all if that stretch is barely one cycle long.
 - The underlying trend starts at the first stretch's level. If that's a sentinel of over about 1e15
   times the growth, the growth is rounded out of it. A change of level is rounded out of the jumps
   around such a sentinel too. The trend over the live stretches keeps both.
@@ -339,6 +344,8 @@ The quality of the split is only tested, on series built from known parts:
   ends of one that's far from the level. Which stretches are dead is compared with a plain count.
 - That the search gives the split that naming such an outage would is tested on drawn series of 8 to
   16 repeats, whose straight trend rises or falls by up to a million times the noise a reading.
+- That an outage on an even curve changes neither the level nor the growth is tested on drawn series
+  with two cycles of live readings on each side, and on fixed ones with less.
 - That the trend is the underlying trend plus the jumps so far is tested on drawn series of any shape.
 - The defaults, and the other rules in NOTES.md, are tested on fixed series. The smoother is compared
   with its textbook definition.

@@ -1,7 +1,9 @@
 // Measures how far a series steps at given positions, which are called cuts. The points on the two
 // sides of a cut are taken to lie on parallel lines, and the step is the distance between those.
+// Across a gap, lines would take a curve for a step, so there they may bend.
 import ./curve { Point }
 import ./medians
+import ./stretches
 
 // Medians ignore the points' weights, and outvote wild ones. Regression is the more exact.
 pub type Method = by_medians | by_regression
@@ -10,9 +12,15 @@ pub type Method = by_medians | by_regression
 // That makes the cost independent of how many cuts there are.
 const slopes_per_reach = 10
 
+// A bend counts only if it's over this many standard errors, since it makes a step noisier.
+const least_bend = 3.0
+
 // Stretches are lined up for at most this many rounds, and by enough values to outvote a wild one.
 const max_rounds = 8
 const min_overlap = 3
+
+// The shape that the points around a cut share. The slope is at the origin.
+data Course { origin: Size, slope: F64, bend: F64 }
 
 // Returns the step at each cut, from up to `reach` points on either side. The points and the cuts
 // are in order of position. A cut with no point before it, or none until the next cut, gets a 0.
@@ -21,20 +29,28 @@ pub fn measure(points: [Point], cuts: [Size], reach: Size, method: Method) -> Li
 
   claim result.size == cuts.size
 
-  var steps = List.filled(cuts.size, 0.0), slope = 0.0, slope_at: Size? = none
+  var steps = List.filled(cuts.size, 0.0), latest: Course? = none
   for index, cut in cuts {
     next = points.partition_point(point => point.at < cut)
     if not (0 < next < points.size) or stretch_of(points[next].at, cuts) != index + 1 { continue }
 
     // A line has to be longer to be as exact on the far side of a gap.
     origin = points[next].at
-    count = reach + max(origin - points[next - 1].at - 1, 0)
-    if slope_at is not some(at) or origin - at > reach / slopes_per_reach {
+    gap = max(origin - points[next - 1].at - 1, 0)
+    count = reach + gap
+    course = if latest is some(known) and origin - known.origin <= reach / slopes_per_reach {
+      known
+    } else {
       near = points[max(next - count, 0)..min(next + count, points.size)]
-      slope = shared_slope(near.chunks_by(point => stretch_of(point.at, cuts)), method)
-      slope_at = origin
+      groups = near.chunks_by(point => stretch_of(point.at, cuts))
+      if method is :by_regression and gap >= stretches.min_readings {
+        bent_course(groups, origin)
+      } else {
+        Course { origin, slope: shared_slope(groups, method), bend: 0.0 }
+      }
     }
 
+    latest = course
     earlier = stretch_of(points[next - 1].at, cuts)
     var from = next - 1, to = next + 1
     while from > max(next - count, 0) and stretch_of(points[from - 1].at, cuts) == earlier {
@@ -45,11 +61,55 @@ pub fn measure(points: [Point], cuts: [Size], reach: Size, method: Method) -> Li
       to += 1
     }
 
-    steps[index] = level(points[next..to], slope, origin, method)
-      - level(points[from..next], slope, origin, method)
+    steps[index] = course.level(points[next..to], origin, method)
+      - course.level(points[from..next], origin, method)
   }
 
   steps
+}
+
+// Returns the parallel parabolas that best fit the groups, or lines if noise could explain the
+// bend.
+fn bent_course(groups: [[Point]], origin: Size) -> Course {
+  // The bend comes from what parallel lines leave of the points, and would leave of a parabola.
+  misses = off_lines(groups, point => point.value)
+  shape = off_lines(groups, point => F64(point.at - origin).powi(2))
+  var sum_xx = 0.0, sum_xy = 0.0, sum_yy = 0.0
+  for i, miss in misses {
+    sum_xx += miss.weight * shape[i].value * shape[i].value
+    sum_xy += miss.weight * shape[i].value * miss.value
+    sum_yy += miss.weight * miss.value * miss.value
+  }
+
+  // Shrinking it by what noise could explain keeps it from coming and going between passes.
+  explained = sum_xy / sum_xx * sum_xy
+  freedom = misses.size - groups.size - 2
+  by_noise = least_bend.powi(2) * (sum_yy - explained) / F64(freedom)
+  is_bent = freedom >= stretches.min_readings and explained > by_noise and explained.is_finite()
+  bend = if is_bent { sum_xy / sum_xx * (1.0 - by_noise / explained) } else { 0.0 }
+  slope = least_squares_slope(groups, point => without_bend(point, bend, origin))
+  Course { origin, slope, bend }
+}
+
+// Returns the points with these values, less the parallel lines that best fit the groups.
+fn off_lines(groups: [[Point]], value_of: fn(Point) -> F64) -> List<Point> {
+  slope = least_squares_slope(groups, value_of)
+  groups.flat_map(group => {
+    middle = mean(group, point => value_of(point) - slope * F64(point.at))
+    group.map(point => Point { ..point, value: value_of(point) - slope * F64(point.at) - middle })
+  })
+}
+
+fn without_bend(point: Point, bend: F64, origin: Size) -> F64 {
+  point.value - bend * F64(point.at - origin).powi(2)
+}
+
+// Returns the height at `origin` of this course through the points, apart from its bend.
+fn Course.level(self, points: [Point], origin: Size, method: Method) -> F64 {
+  require not points.is_empty()
+
+  straight = points.map(point => Point { ..point, value: without_bend(point, @bend, @origin) })
+  level(straight, @slope, origin, method)
 }
 
 // The cuts divide a series into stretches, which are numbered from 0.
@@ -174,7 +234,7 @@ pub fn heights(steps: [F64]) -> List<F64> {
 pub fn shared_slope(groups: [[Point]], method: Method) -> F64 {
   match method {
     :by_medians => median_slope(groups)
-    :by_regression => least_squares_slope(groups)
+    :by_regression => least_squares_slope(groups, point => point.value)
   }
 }
 
@@ -192,16 +252,16 @@ fn median_slope(groups: [[Point]]) -> F64 {
   if slopes.is_empty() { 0.0 } else { medians.median(edit slopes) }
 }
 
-fn least_squares_slope(groups: [[Point]]) -> F64 {
+fn least_squares_slope(groups: [[Point]], value_of: fn(Point) -> F64) -> F64 {
   var sum_xx = 0.0, sum_xy = 0.0
   for group in groups {
     if group.size < 2 { continue }
     mean_x = mean(group, point => F64(point.at))
-    mean_y = mean(group, point => point.value)
+    mean_y = mean(group, value_of)
     for point in group {
       x = F64(point.at) - mean_x
       sum_xx += point.weight * x * x
-      sum_xy += point.weight * x * (point.value - mean_y)
+      sum_xy += point.weight * x * (value_of(point) - mean_y)
     }
   }
 

@@ -37,3 +37,11 @@ test "a regression goes by the weights" {
   points[60] = Point { at: 60, value: 0.0, weight: 1e-15 }
   expect rounded(measure(points, [20, 25, 60], 10, :by_regression)) == [7.0, -30.0, 1000.0]
 }
+
+test "a step in a gap is measured on a curve, however few points are on one side" {
+  (from, to) = each((10, 40), (35, 65), (60, 95))
+  points = List
+    .filled_by(100, at => Point { at, value: F64(at * at) + if at >= to { 7.0 } else { 0.0 } })
+    .filter(point => not (from <= point.at < to))
+  expect rounded(measure(points, [to], 10, :by_regression)) == [7.0]
+}
