@@ -219,3 +219,11 @@ test "a few weeks of a shop's sales aren't unusual whenever it's open" {
   // Three readings of an hour give a rough spread, which lets one of the 120 sound ones through.
   expect unusual.has(204) and unusual.has(310) and unusual.size <= 3
 }
+
+test "a wild reading is caught among six around a long gap" {
+  var readings = List<F64?>.filled(22, none)
+  for at, value in [96.3, 102.4, 96.8, 102.8, -904.6] { readings[at] = value }
+  readings[21] = 95.3
+  parts = split(readings, [Cycle { name: "pair", length: 2 }])
+  expect parts.worst_first.first() == 4 and worst_error(parts.trend, _ => 100.0) <= 15.0
+}
