@@ -1,7 +1,7 @@
 // Rule 5 on series whose cycles, length, gaps and wild reading are all drawn.
 import random
 import seasons { Cycle, Split, split }
-import ./samples { worst_error }
+import ./samples { bounded_noise, worst_error }
 
 // The second length, if there is one, is a shorter cycle that repeats within the first.
 table Calendar    | length: Int | inner: Int? {
@@ -173,4 +173,32 @@ test "a wild first reading doesn't cost the trend its only neighbor before a lon
   sound = drawn.sound(13, keep: 3)
   parts = drawn.split_with_wild(sound.readings, 0, 1e6)
   expect parts.unusual == [0] and parts.trend[1].is_near(sound.trend[1], 2.0)
+}
+
+type Handful = Int where 5 <= it <= 9
+
+// The miss is the one that README.md gives for so few readings.
+test "a wild reading is caught among a handful, however far off the one other reading is" (
+  together: Handful,
+  slope: i8,
+  is_reversed: Bool,
+  seed: u32,
+) {
+  var rng = random.new(Int(seed))
+  pattern = [40.0 * rng.float(), 40.0 * rng.float()]
+  for alone in together + 5..=together + 60 {
+    truth = List.filled_by(alone + 1, at => F64(slope) / 64.0 * F64(at) + pattern[at % 2])
+    var readings = List<F64?>.filled(alone + 1, none)
+    for at in 0..=alone {
+      if at < together or at == alone { readings[at] = truth[at] + bounded_noise(edit rng) }
+    }
+
+    // The even position of the cycle has three readings or more.
+    wild = 2 * rng.below(3)
+    readings[wild] = truth[wild] + if rng.chance(0.5) { 5000.0 } else { -5000.0 }
+    if is_reversed { readings.reverse() }
+    parts = split(readings, [Cycle { name: "pair", length: 2 }])
+    at = if is_reversed { alone - wild } else { wild }
+    expect parts.worst_first.first() == at and parts.expected_at(at).is_near(truth[wild], 15.0)
+  }
 }
