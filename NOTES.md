@@ -17,7 +17,8 @@
      those that have any reading.
 4. A missing reading is never called unusual.
 5. A wild reading among sound ones is reported, and doesn't bend the trend or the seasons, however
-   large it is, and whether or not my cycles divide each other.
+   large it is, and whether or not my cycles divide each other. README.md gives the limits, under How
+   it works, such as for a handful of readings around a long gap.
 6. I never get a NaN or an infinity back.
 7. A refusal is true of the cycle or the position that it names.
 8. The unusual positions are in order, and none is listed twice.

@@ -245,6 +245,9 @@ once more, knowing that those readings have neither the seasons nor the slope.
 - A reading is judged against the spread, which is wide where the fit has little to go on: in a
   series of under about 20 observed readings, or a short one whose trend bends sharply or jumps.
   There a reading 20 or 50 times the noise can pass as ordinary, and pull the fit toward it.
+  If a long gap parts a dozen readings or fewer, so can one that's hundreds of times the noise, since
+  the slope across the gap is so uncertain. With five to nine readings, it can take several thousand
+  times the noise to be sure of being listed.
 - A sound reading can be called unusual in a series of five or so readings, or when cycles that
   don't divide each other have only two or three repeats. In simulations that was up to 1 series in
   20 with gaps, and 1 in 100 without. With three repeats of cycles that nearly divide each other, such
@@ -327,6 +330,8 @@ The quality of the split is only tested, on series built from known parts:
   searches, each with gaps. Most were a miss far smaller than the pattern that went unreported, with
   two nested cycles or only six readings. With six, the trend can also be several times the noise
   off.
+- With six to ten readings, one of them beyond a gap of up to 60, it's tested for a miss of 5000 times
+  the noise.
 - It's also tested on drawn series of two or three cycles that don't divide each other, with four to nine
   repeats, no gaps, and a miss of at least 40 times the noise.
 - Clusters of wild readings, series that are mostly silent and rounded readings are tested on drawn

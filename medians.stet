@@ -2,6 +2,10 @@
 import sorted
 import ./curve { Knot, Point }
 
+// In a smaller block, a point beyond a long gap is often the median. It's then taken to lie among
+// the others, and a line that went on as far as that point would overshoot it many times over.
+const min_block_to_follow = 5
+
 // Returns a value for each of 0..size, from lines that join the medians of blocks of points. It
 // ignores their weights. A block has at least `block` points, unless there are fewer in all.
 pub fn smooth(points: [Point], size: Size, block: Int) -> List<F64> {
@@ -10,14 +14,20 @@ pub fn smooth(points: [Point], size: Size, block: Int) -> List<F64> {
   curve.through(middles(points, block), size)
 }
 
-// The same, except that the outermost lines go on as far as the points do.
+// The same, except that the outermost lines go on as far as the points do. With small blocks they
+// stop once they've doubled in length, and the curve is then level.
 pub fn smooth_to_ends(points: [Point], size: Size, block: Int) -> List<F64> {
   require not points.is_empty(), block >= 1
 
   knots = middles(points, block)
   if knots.size == 1 { return curve.through(knots, size) }
 
-  (from, to) = (F64(points[0].at), F64(points[points.size - 1].at))
+  var from = F64(points[0].at), to = F64(points[points.size - 1].at)
+  if block < min_block_to_follow {
+    from = max(from, 2.0 * knots[0].at - knots[1].at)
+    to = min(to, 2.0 * knots[knots.size - 1].at - knots[knots.size - 2].at)
+  }
+
   first = Knot { at: from, value: curve.on_line(knots[0], knots[1], from) }
   last = Knot { at: to, value: curve.on_line(knots[knots.size - 2], knots[knots.size - 1], to) }
   curve.through([first] + knots + [last], size)
