@@ -188,6 +188,8 @@ fn Scan.outage_edge_near(self, from: Int, to: Int, end: Size) -> Edge? {
 
 // This takes the points on the two sides to lie on parallel lines.
 fn Scan.parallel_edge_near(self, from: Int, to: Int, end: Size) -> Edge? {
+  claim if result is some(edge) { edge.index <= @points.size }
+
   if not (0 < from <= to < @points.size) { return none }
   before = @points[..from].last_items(@hold)
   after = @points[to..].first_items((end - to).clamp(5, @hold))

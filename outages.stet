@@ -72,9 +72,9 @@ pub fn has_far_edge(readings: [F64?], cuts: [Size], found: Found) -> Bool {
 
   (numbers, trend, swing) = (dead_numbers(readings, cuts), found.fit.trend, found.fit.swing())
   for index, cut in cuts {
-    for (side, beside) in [(numbers[index], cut), (numbers[index + 1], max(cut - 1, 0))] {
-      if side is some(number) and (trend[beside] - number).abs() > swing { return true }
-    }
+    (before, after) = (trend[max(cut - 1, 0)], trend[cut])
+    if numbers[index] is some(number) and (after - number).abs() > swing { return true }
+    if numbers[index + 1] is some(number) and (before - number).abs() > swing { return true }
   }
 
   false
@@ -87,9 +87,9 @@ pub fn without_flat_runs(
   readings: [F64?],
   cycles: [Cycle],
   cuts: [Size],
-  long: Size,
+  long: Int,
 ) -> List<F64?>? {
-  proved require fit.can_fit(readings, cycles, 1)
+  proved require fit.can_fit(readings, cycles, 1) and long >= 1
 
   claim if result is some(rest) { rest.size == readings.size and fit.can_fit(rest, cycles, 1) }
 
@@ -113,7 +113,9 @@ pub fn without_flat_runs(
 
 // Returns the positions where one number is read for `long` readings or more, and that suggests an
 // outage.
-fn long_runs(points: [Point], long: Size) -> Set<Size> {
+fn long_runs(points: [Point], long: Int) -> Set<Size> {
+  require long >= 1
+
   var all = Set<Size>(), apart = Set<Size>(), from = 0
   while from < points.size {
     decreases points.size - from
@@ -155,7 +157,7 @@ fn stands_apart(number: F64, points: [Point]) -> Bool {
 }
 
 // Whether the points outside the flat positions seldom tie, and last for `long` somewhere.
-fn keeps_moving(points: [Point], flat: Set<Size>, long: Size) -> Bool {
+fn keeps_moving(points: [Point], flat: Set<Size>, long: Int) -> Bool {
   others = points
     .chunks_by(point => flat.has(point.at))
     .filter(part => part.first() is some(first) and not flat.has(first.at))

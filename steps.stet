@@ -12,8 +12,10 @@ pub type Method = by_medians | by_regression
 // That makes the cost independent of how many cuts there are.
 const slopes_per_reach = 10
 
-// A bend counts only if it's over this many standard errors, since it makes a step noisier.
+// A bend counts only if it's over this many standard errors, since it makes a step noisier. It
+// takes this many more points than the fit has unknowns, to show the noise.
 const least_bend = 3.0
+const min_freedom = 5.0
 
 // Stretches are lined up for at most this many rounds, and by enough values to outvote a wild one.
 const max_rounds = 8
@@ -72,43 +74,38 @@ pub fn measure(points: [Point], cuts: [Size], reach: Size, method: Method) -> Li
 // bend.
 fn bent_course(groups: [[Point]], origin: Size) -> Course {
   // The bend comes from what parallel lines leave of the points, and would leave of a parabola.
-  misses = off_lines(groups, point => point.value)
-  shape = off_lines(groups, point => F64(point.at - origin).powi(2))
-  var sum_xx = 0.0, sum_xy = 0.0, sum_yy = 0.0
-  for i, miss in misses {
-    sum_xx += miss.weight * shape[i].value * shape[i].value
-    sum_xy += miss.weight * shape[i].value * miss.value
-    sum_yy += miss.weight * miss.value * miss.value
+  slope_x = least_squares_slope(groups, point => square(point, origin))
+  slope_y = least_squares_slope(groups, point => point.value)
+  var sum_xx = 0.0, sum_xy = 0.0, sum_yy = 0.0, freedom = -2.0
+  for group in groups {
+    level_x = mean(group, point => square(point, origin) - slope_x * F64(point.at - origin))
+    level_y = mean(group, point => point.value - slope_y * F64(point.at - origin))
+    freedom += F64(group.size - 1)
+    for point in group {
+      x = square(point, origin) - slope_x * F64(point.at - origin) - level_x
+      y = point.value - slope_y * F64(point.at - origin) - level_y
+      sum_xx += point.weight * x * x
+      sum_xy += point.weight * x * y
+      sum_yy += point.weight * y * y
+    }
   }
 
   // Shrinking it by what noise could explain keeps it from coming and going between passes.
   explained = sum_xy / sum_xx * sum_xy
-  freedom = misses.size - groups.size - 2
-  by_noise = least_bend.powi(2) * (sum_yy - explained) / F64(freedom)
-  is_bent = freedom >= stretches.min_readings and explained > by_noise and explained.is_finite()
+  by_noise = least_bend.powi(2) * (sum_yy - explained) / freedom
+  is_bent = freedom >= min_freedom and explained > by_noise and explained.is_finite()
   bend = if is_bent { sum_xy / sum_xx * (1.0 - by_noise / explained) } else { 0.0 }
-  slope = least_squares_slope(groups, point => without_bend(point, bend, origin))
-  Course { origin, slope, bend }
+  Course { origin, slope: slope_y - bend * slope_x, bend }
 }
 
-// Returns the points with these values, less the parallel lines that best fit the groups.
-fn off_lines(groups: [[Point]], value_of: fn(Point) -> F64) -> List<Point> {
-  slope = least_squares_slope(groups, value_of)
-  groups.flat_map(group => {
-    middle = mean(group, point => value_of(point) - slope * F64(point.at))
-    group.map(point => Point { ..point, value: value_of(point) - slope * F64(point.at) - middle })
-  })
-}
-
-fn without_bend(point: Point, bend: F64, origin: Size) -> F64 {
-  point.value - bend * F64(point.at - origin).powi(2)
-}
+fn square(point: Point, origin: Size) -> F64 { F64(point.at - origin).powi(2) }
 
 // Returns the height at `origin` of this course through the points, apart from its bend.
 fn Course.level(self, points: [Point], origin: Size, method: Method) -> F64 {
   require not points.is_empty()
 
-  straight = points.map(point => Point { ..point, value: without_bend(point, @bend, @origin) })
+  straight =
+    points.map(point => Point { ..point, value: point.value - @bend * square(point, @origin) })
   level(straight, @slope, origin, method)
 }
 
