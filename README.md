@@ -355,6 +355,7 @@ The quality of the split is only tested, on series built from known parts:
 - The defaults, and the other rules in NOTES.md, are tested on fixed series. The smoother is compared
   with its textbook definition.
 
-REVIEWS.md has series that these tests don't reach, where an outage or a wild reading is missed.
+REVIEWS.md has two faults that are still open: the search can miss a jump across a very long gap, and
+whole numbers that are 1 off can be listed.
 
 test/add.sh adds the package to a new program, and runs each example above.

@@ -1,4 +1,6 @@
 # Reviews
+Of the bugs below, 4 and 5 of the review of 23c7cd1 are still open. The others are fixed, and have
+tests. Scores that overflow are now ranked by their remainders.
 
 ## 2027-01-07, of 23c7cd1: five more bugs
 I called `split` from a throwaway program that added the package, on some 40,000 series built from

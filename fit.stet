@@ -516,14 +516,23 @@ fn Fit.untangle_seasons(edit self, series: Series) {
 
     @refine_trend_by_regression(series, weights)
     before = replace(edit remainder, @remainder(series.readings))
-    changes = steps.less(remainder, at => before[at])
-    has_moved = changes.any(change => change is some(value) and value.abs() > settled * noise)
-    if slack == noise and not has_moved { break }
+    if slack == noise and largest_change(before, remainder) <= settled * noise { break }
     slack /= 2.0
   }
 
   // Of two readings at a position, the means split a miss between both, and the medians blame one.
   @refine_seasons_by_medians(series)
+}
+
+fn largest_change(before: [F64?], after: [F64?]) -> F64 {
+  require before.size == after.size
+
+  var largest = 0.0
+  for at, rest in after {
+    if rest is some(new) and before[at] is some(was) { largest = max(largest, (new - was).abs()) }
+  }
+
+  largest
 }
 
 // The rough seasons are too stiff for a pattern that changes, and the regression would ignore the
