@@ -269,7 +269,14 @@ fn run_passes(series: Series) -> Found? {
     fit.refine_seasons_by_medians(series)
   }
 
-  if not series.has_nested_cycles() { fit.untangle_seasons(series) }
+  if not series.has_nested_cycles() {
+    rough = copy fit
+    fit.untangle_seasons(series)
+
+    // Its sums are longer than the later passes' are, and mustn't be what overflows.
+    if has_overflowed(fit.remainder(series.readings)) { fit = rough }
+  }
+
   fit.follow_lasting_changes(series, try fit.weights(series))
   for _ in 0..regression_passes { fit.refine_by_regression(series, try fit.weights(series)) }
   spread = fit.spreads(series, fit.remainder(series.readings))
@@ -502,7 +509,7 @@ fn Fit.untangle_seasons(edit self, series: Series) {
     noise = max(final_slack * wildness.upper_quartile(remainder), least)
     slack = max(slack, noise)
 
-    // The next pass's weights will report an overflow.
+    // An overflow leaves nothing to weigh the readings by.
     if not slack.is_finite() or has_overflowed(remainder) { return }
 
     weights = List.filled_by(

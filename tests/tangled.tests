@@ -2,7 +2,7 @@
 import random
 import seasons { Cycle, split }
 import ./jumpy { readings_of }
-import ./samples { bounded_noise, sample, wave }
+import ./samples { bounded_noise, fixed_noise, sample, wave }
 
 fn cycles_of(lengths: [Int]) -> List<Cycle> {
   lengths.map(length => Cycle { name: "{length}", length })
@@ -140,4 +140,9 @@ test "sound readings beyond a long gap aren't listed, though the trend has curve
 
   for at in before..before + gap { weeks[at] = none }
   expect split(weeks, cycles_of([12, 52])).unusual == []
+}
+
+test "readings near the limit of an F64 aren't refused just because their cycles are untangled" {
+  readings = List.filled_by(84, at => some(4e306 * fixed_noise(at)))
+  expect split(readings, cycles_of([5, 7])) succeeds
 }
