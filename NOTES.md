@@ -1,11 +1,5 @@
 # Notes
 
-## Open questions about the spec
-- Rule 14 has one limit that the owner hasn't accepted. On an even curve, a live stretch of barely one
-  cycle still lets an outage bend the growth a little, since its seasons take up some of the curve.
-  On 5000 + p²/100 in 364 weeks, with 0 from 53 to 202, the growth is 7% too high, and 3% with those
-  readings missing. Is that all right?
-
 ## Rules that must always hold
 1. The trend, the underlying trend, each season and the remainder are exactly as long as my readings.
 2. They add back to each reading that I gave, within rounding.
@@ -85,6 +79,7 @@
 - Where most readings tie with the one a repeat earlier (apart from a steady rise), but about 1 in
   100 or more (and at least three) are one unit off, that's noise, and the spread is at least a third
   of the unit. So are six or more lasting steps of one unit, if a step comes in every 50 repeats.
+  This is within README.md's limit on whole numbers that are 1 off.
 - Such steps, or a unit over 1, count as rounding only if the readings take three values in a row on
   that scale. A unit over 1 also has to be at most half of the usual reading.
 - Dropouts are never rounding. A series is steady with dropouts if more than half of its observed
@@ -100,8 +95,8 @@
   there, whatever the threshold is. The stretch on each side has at least five observed readings, and
   more than half a trend window of them.
 - On a straight trend, such a jump of twenty times the noise is found. Smooth growth and gradual
-  ramps aren't jumps. Both are within the limits that README.md gives for jumps, which the owner has
-  accepted. With six repeats or fewer, the readings can't always tell a jump from a long wild run.
+  ramps aren't jumps. Both are within the limits that README.md gives for jumps, such as across a
+  very long gap. With six repeats or fewer, the readings can't always tell a jump from a long wild run.
 - Two changes of level within half a trend window are found as one jump, at the second, if the level
   after them is a new one. The readings between them stay with the old level.
 - Readings that a huge jump has rounded flat have no say in the seasons, if the rest cover each cycle

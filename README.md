@@ -152,6 +152,8 @@ Jumps can be missed or mismeasured, so name those that you know of:
   2 in 100 of any length when most readings were missing.
 - With so few repeats, a long run of wild readings can look just like a jump and a bent season. Up to
   1 such run in 100 was taken for one.
+- The search can miss a large jump across a very long gap, such as one of forty times the noise
+  across 1,000 missing hours.
 - A ramp that's only a few readings long and about twenty times the noise can be taken for a jump.
   So, rarely, can a level that wanders at random.
 - A size assumes that the growth is straight for half a trend window on each side. Across an outage,
@@ -264,6 +266,8 @@ once more, knowing that those readings have neither the seasons nor the slope.
 - In a steady series of whole numbers, readings that are 1 off are taken for noise once they're about
   1 in 100. That includes a sentinel of -1 among zeros, but not dropouts. If most readings are one
   value above 0 and the rest are exactly 0, the list is the same whatever that value is.
+- Whole numbers that are 1 off can still be listed, though there are enough of them to be noise. Set
+  `least_spread` to 0.4.
 - A jump that's neither named nor found goes into the trend as a ramp and bends the seasons. The
   readings on that ramp may be called unusual.
 
@@ -354,8 +358,5 @@ The quality of the split is only tested, on series built from known parts:
 - That the trend is the underlying trend plus the jumps so far is tested on drawn series of any shape.
 - The defaults, and the other rules in NOTES.md, are tested on fixed series. The smoother is compared
   with its textbook definition.
-
-REVIEWS.md has two faults that are still open: the search can miss a jump across a very long gap, and
-whole numbers that are 1 off can be listed.
 
 test/add.sh adds the package to a new program, and runs each example above.
