@@ -116,3 +116,14 @@ test "the example in README.md reports the jump, and the growth without it" {
   expect_jumps(parts, [jump(16, 40.0)], tolerance: 0.5)
   expect rise(parts.underlying_trend).round() == 14.0
 }
+
+test "missing readings at the end are expected at the level after a found jump" {
+  jumps = [jump(1008, 150.0)]
+  readings = readings_of(2016, jumps, weekday_demand) + List<F64?>.filled(24, none)
+  parts = split(readings, [day], Options { find_jumps: true })
+  expect_jumps(parts, jumps)
+  for at in 2016..2040 {
+    expect parts.scores[at] is none
+      and parts.expected_at(at).is_near(weekday_demand(at) + 150.0, 10.0)
+  }
+}

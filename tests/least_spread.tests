@@ -106,3 +106,14 @@ test "a least spread is only a floor, so its fit can have a narrower spread than
   floored = split(readings, cycles, Options { least_spread: 3.0 }).spread
   expect floored.all(spread => spread >= 3.0) and floored[0] < by_default[0]
 }
+
+test "with a least spread of 0.4, whole numbers that are 1 off aren't listed, but one 10 off is" {
+  pattern = [0.0, 10.0, 20.0, 10.0, 5.0, 0.0, 30.0, 20.0, 0.0, 5.0, 10.0, 15.0]
+  var months = List.filled_by(120, at => some(500.0 + pattern[at % 12]))
+  for at in [40, 41, 42, 43, 80, 81, 82] { months[at] = months[at].map(value => value + 1.0) }
+  (cycles, options) = ([Cycle { name: "year", length: 12 }], Options { least_spread: 0.4 })
+  expect split(months, cycles, options).unusual == []
+
+  months[100] = months[100].map(value => value + 10.0)
+  expect split(months, cycles, options).unusual == [100]
+}

@@ -2,7 +2,7 @@
 import seasons { Cycle, Options, Problem, Split, split }
 import ./jumpy {
   demand_with, expect_jumps, expect_unbent_demand, jump, monthly, readings_of, rise, so_far,
-  true_demand, year,
+  true_demand, weekday_demand, year,
 }
 import ./samples { day, week }
 
@@ -160,4 +160,13 @@ test "the growth is found even if no stretch is as long as the cycle" {
   parts = named(readings, jumps.map(real => real.at))
   expect_jumps(parts, jumps, tolerance: 0.01)
   expect parts.unusual == [] and rise(parts.underlying_trend).is_near(599.0 / 20.0, 0.01)
+}
+
+test "a named jump is measured across a very long gap, with the search on or off" {
+  jumps = [jump(1500, 150.0)]
+  var readings = readings_of(2016, jumps, weekday_demand)
+  for at in 500..1500 { readings[at] = none }
+  parts = split(readings, [day], Options { jumps: [1500], find_jumps: each(false, true) })
+  expect_jumps(parts, jumps)
+  expect 96.0 <= rise(parts.underlying_trend) <= 106.0 and parts.unusual == []
 }

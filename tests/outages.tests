@@ -178,3 +178,39 @@ test "an outage on an even curve bends neither the growth nor the level" {
     and net_jump(parts).is_near(change, 50.0)
   expect parts.unusual.all(at => from <= at < to)
 }
+
+test "naming their ends mends a late outage, two that are close together, and a stuck meter" {
+  outages: List<Outage> = each(
+    [Outage { from: 1892, to: 1992 }],
+    [Outage { from: 1200, to: 1248 }, Outage { from: 1272, to: 1320 }],
+    [Outage { from: 1200, to: 1300, reads: demand()[1199] }],
+  )
+  var readings = demand()
+  for outage in outages { readings = outage.over(readings) }
+  parts = split(readings, [day], Options { jumps: outages.flat_map(outage => outage.edges()) })
+  expect net_jump(parts).abs() <= 4.0 and 96.0 <= rise(parts.underlying_trend) <= 106.0
+  expect parts.unusual.all(at => outages.any(outage => outage.from <= at < outage.to))
+}
+
+test "the search finds an outage and a new meter in years of days, by week and year" {
+  outage = Outage { from: 1000, to: 1400 }
+  var days = readings_of(
+    2192,
+    [jump(1400, 300.0)],
+    at => 5000.0 + F64(at) / 10.0 + 1000.0 * (wave(at, 7) + wave(at, 365)),
+  )
+  days[500] = days[500].map(value => value + 150.0)
+  cycles = [Cycle { name: "week", length: 7 }, Cycle { name: "year", length: 365 }]
+  parts = split(outage.over(days), cycles, search)
+  expect parts.jumps.map(found => found.at) == [1000, 1400] and net_jump(parts).is_near(300.0, 5.0)
+  expect rise(parts.underlying_trend).is_near(219.0, 5.0)
+  expect parts.unusual.filter(at => not (outage.from <= at < outage.to)) == [500]
+}
+
+test "with a least spread, the search finds an outage and lists just the wild reading" {
+  var readings = Outage { from: 1200, to: 1248 }.over(demand())
+  readings[400] = readings[400].map(value => value + 300.0)
+  parts = split(readings, [day], Options { find_jumps: true, least_spread: 20.0 })
+  expect parts.jumps.map(found => found.at) == [1200, 1248] and parts.unusual == [400]
+  expect parts.scores[400] is some(score) and score.is_near(15.0, 0.5)
+}

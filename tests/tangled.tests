@@ -2,7 +2,7 @@
 import random
 import seasons { Cycle, split }
 import ./jumpy { readings_of }
-import ./samples { bounded_noise, fixed_noise, sample, wave }
+import ./samples { bounded_noise, fixed_noise, sample, wave, worst_error }
 
 fn cycles_of(lengths: [Int]) -> List<Cycle> {
   lengths.map(length => Cycle { name: "{length}", length })
@@ -29,8 +29,29 @@ test "a wild reading is resisted in years of days, by week and year" {
   expect_resisted(days, [7, 365], wild, miss, tolerance: 15.0)
 }
 
+fn by_week_and_month(at: Int) -> F64 { 5000.0 + F64(at) + 300.0 * (wave(at, 7) + wave(at, 30)) }
+
+test "a gap is filled beside a wild reading, by week and month in either order" {
+  var days = readings_of(150, [], by_week_and_month)
+  days[22] = days[22].map(value => value + 150.0)
+  for at in 60..70 { days[at] = none }
+  (week_first, month_first) = (split(days, cycles_of([7, 30])), split(days, cycles_of([30, 7])))
+  for parts in [week_first, month_first] {
+    expect parts.unusual == [22]
+    for at in 60..70 {
+      expect parts.expected_at(at).is_near(by_week_and_month(at), 8.0)
+    }
+  }
+
+  expect worst_error(week_first.trend, at => month_first.trend[at]) <= 1e-6
+  for season in week_first.seasons {
+    expect month_first.season(season.name) is some(values)
+      and worst_error(season.values, at => values[at]) <= 1e-6
+  }
+}
+
 test "a wild reading is resisted in five months of days, by week and month" {
-  days = readings_of(150, [], at => 5000.0 + F64(at) + 300.0 * (wave(at, 7) + wave(at, 30)))
+  days = readings_of(150, [], by_week_and_month)
   expect split(days, cycles_of([7, 30])).unusual == []
   expect_resisted(days, [7, 30], each(22, 7), 150.0, tolerance: 15.0)
 }
