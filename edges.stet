@@ -1,7 +1,7 @@
 // Finds where the level of a series without seasons changes abruptly, and stays changed.
 import ./curve { Point }
+import ./lines
 import ./medians
-import ./steps
 import ./stretches
 import ./wildness
 
@@ -168,7 +168,7 @@ fn Scan.outage_edge_near(self, from: Int, to: Int, end: Size) -> Edge? {
   if not sides.any(side => side.any(point => @is_flat(point))) { return none }
 
   live = sides.map(side => side.filter(point => not @is_flat(point)))
-  slope = steps.shared_slope([live[0][..], live[1][..]], :by_medians)
+  slope = lines.shared_slope([live[0][..], live[1][..]], :by_medians)
   (first, origin) = (from - sides[0].size, @points[to].at)
   points = @points[first..to + sides[1].size].map(point => if @is_flat(point) {
     Point { ..point, value: point.value + slope * F64(point.at - origin) }
@@ -199,9 +199,9 @@ fn Scan.parallel_edge_near(self, from: Int, to: Int, end: Size) -> Edge? {
   missing = max(origin - @points[from - 1].at - (to - from + 1), 0)
   reach = max(@hold, min_for_slope) + missing
   (long_before, long_after) = (@points[..from].last_items(reach), @points[to..].first_items(reach))
-  slope = steps.shared_slope([long_before, long_after], :by_medians)
-  old_level = steps.level(before, slope, origin, :by_medians)
-  new_level = steps.level(after, slope, origin, :by_medians)
+  slope = lines.shared_slope([long_before, long_after], :by_medians)
+  old_level = lines.level(before, slope, origin, :by_medians)
+  new_level = lines.level(after, slope, origin, :by_medians)
   size = new_level - old_level
   if not (size.abs() > faintest * @spread[origin]) { return none }
 
@@ -242,7 +242,7 @@ fn Scan.parallel_edge_near(self, from: Int, to: Int, end: Size) -> Edge? {
 fn scatter(points: [Point], slope: F64, origin: Size) -> F64 {
   require not points.is_empty()
 
-  level = steps.level(points, slope, origin, :by_medians)
+  level = lines.level(points, slope, origin, :by_medians)
   var misses = points.map(point => (point.value - slope * F64(point.at - origin) - level).abs())
   medians.median(edit misses) / wildness.normal_median
 }

@@ -3,13 +3,14 @@
 import ./curve { Point }
 import ./cycle { Cycle }
 import ./dropouts
+import ./lines
 import ./loess
 import ./medians
 import ./rounding
 import ./season
 import ./steps
-import ./stretches
-import ./wildness { Stretch }
+import ./stretches { is_cut_between, stretch_of }
+import ./wildness { Repeats }
 
 const median_passes = 5
 const regression_passes = 12
@@ -171,17 +172,17 @@ fn run_leveled(series: Series) -> Found? {
   cuts = series.cuts
   if cuts.is_empty() { return run_passes(series) }
 
-  bases = steps.middles(series.readings, cuts)
+  bases = stretches.medians_or_zero(series.readings, cuts)
   readings = without_bases(series, bases)
   var hidden_noise = series.hidden_noise
   for at, reading in readings {
     if reading is not none {
-      hidden_noise = max(hidden_noise, blur(bases[steps.stretch_of(at, cuts)]))
+      hidden_noise = max(hidden_noise, blur(bases[stretch_of(at, cuts)]))
     }
   }
 
   var found = try run_passes(Series { ..series, readings, hidden_noise })
-  steps.shift(edit found.fit.trend, cuts, bases)
+  stretches.shift(edit found.fit.trend, cuts, bases)
   for index, edit step in found.fit.steps { step += bases[index + 1] - bases[index] }
   for edit value in found.underlying { value += bases[0] }
   for at, edit local in found.spread {
@@ -199,20 +200,16 @@ fn without_bases(series: Series, bases: [F64]) -> List<F64?> {
 
   leveled = List.filled_by(
     series.readings.size,
-    at => series.readings[at].map(value => value - bases[steps.stretch_of(at, series.cuts)]),
+    at => series.readings[at].map(value => value - bases[stretch_of(at, series.cuts)]),
   )
 
   // A huge jump can round its readings flat, and they would then say that there are no seasons. So
   // they're left out, if the rest can do without them.
   distances = leveled.map(miss => miss.map(value => value.abs()))
-  swing = steps.middles(distances, series.cuts).max() else return leveled
+  swing = stretches.medians_or_zero(distances, series.cuts).max() else return leveled
   sharp = List.filled_by(
     leveled.size,
-    at => if 0.0 < swing <= blur(bases[steps.stretch_of(at, series.cuts)]) {
-      none
-    } else {
-      leveled[at]
-    },
+    at => if 0.0 < swing <= blur(bases[stretch_of(at, series.cuts)]) { none } else { leveled[at] },
   )
   if is_enough(sharp, series.cycles) { sharp } else { leveled }
 }
@@ -281,7 +278,7 @@ fn run_passes(series: Series) -> Found? {
   for _ in 0..regression_passes { fit.refine_by_regression(series, try fit.weights(series)) }
   spread = fit.spreads(series, fit.remainder(series.readings))
   var underlying = copy fit.trend
-  steps.shift(edit underlying, series.cuts, steps.heights(fit.steps).map(height => -height))
+  stretches.shift(edit underlying, series.cuts, stretches.heights(fit.steps).map(height => -height))
   Found { fit, underlying, spread, least: fit.least_miss(series) }
 }
 
@@ -322,9 +319,9 @@ fn Fit.spreads(self, series: Series, remainder: [F64?]) -> List<F64> {
 
   scale = series.allowance()
   least = @least_miss(series)
-  stretches =
-    series.cycles.map(c => Stretch { length: c.length, repeats: series.voting_repeats(c) })
-  spreads = wildness.spreads(remainder, series.trend_window, stretches, series.usual_gap())
+  by_position =
+    series.cycles.map(c => Repeats { length: c.length, count: series.voting_repeats(c) })
+  spreads = wildness.spreads(remainder, series.trend_window, by_position, series.usual_gap())
   spreads.map(spread => max(spread * scale, least))
 }
 
@@ -402,7 +399,7 @@ fn Series.straight_trend(self) -> List<F64> {
   var slopes = List<F64>(), latest = List<Point?>.filled(length, none)
   for at, reading in @readings {
     value = reading else continue
-    if latest[at % length] is some(earlier) and not steps.is_cut_between(earlier.at, at, @cuts) {
+    if latest[at % length] is some(earlier) and not is_cut_between(earlier.at, at, @cuts) {
       slopes.push((value - earlier.value) / F64(at - earlier.at))
     }
 
@@ -434,18 +431,18 @@ fn Fit.level_stretches(edit self, series: Series) {
 
   if series.cuts.is_empty() { return }
   heights = steps.line_up(@remainder(series.readings), series.cuts, series.longest())
-  steps.shift(edit @trend, series.cuts, heights)
+  stretches.shift(edit @trend, series.cuts, heights)
   @steps = List.filled_by(@steps.size, i => heights[i + 1] - heights[i])
 }
 
 // Measures the trend's steps anew, from `reach` readings with weight on each side of a cut.
-fn Fit.refine_steps(edit self, series: Series, weights: [F64?], reach: Size, method: steps.Method) {
+fn Fit.refine_steps(edit self, series: Series, weights: [F64?], reach: Size, method: lines.Method) {
   proved require @suits(series) and series.is_matched_by(weights) and reach >= 1
 
   claim @suits(series)
 
   errors = steps.measure(@left_for_curve(series, weights), series.cuts, reach, method)
-  steps.shift(edit @trend, series.cuts, steps.heights(errors))
+  stretches.shift(edit @trend, series.cuts, stretches.heights(errors))
   for index, edit step in @steps { step += errors[index] }
 }
 
@@ -454,7 +451,7 @@ fn Fit.left_for_curve(self, series: Series, weights: [F64?]) -> List<Point> {
   proved require @suits(series) and series.is_matched_by(weights)
 
   var values = @left_for(@trend, series.readings), trusted = List<Point>()
-  steps.shift(edit values, series.cuts, steps.heights(@steps).map(height => -height))
+  stretches.shift(edit values, series.cuts, stretches.heights(@steps).map(height => -height))
   for at, value in values {
     if weights[at] is some(weight) and weight > 0.0 { trusted.push(Point { at, value, weight }) }
   }
@@ -609,7 +606,7 @@ fn Fit.refine_trend_by_regression(edit self, series: Series, weights: [F64?]) {
   trusted = @left_for_curve(series, weights)
   if trusted.is_empty() { every_reading_is_wild() }
   @trend = loess.smooth(trusted, @trend.size, series.trend_window, :line, reach)
-  steps.shift(edit @trend, series.cuts, steps.heights(@steps))
+  stretches.shift(edit @trend, series.cuts, stretches.heights(@steps))
 }
 
 // The spread is set by the upper quartile of the misses, so most readings keep their weight.

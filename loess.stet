@@ -23,7 +23,7 @@ pub fn smooth(points: [Point], size: Size, window: Int, shape: Shape, reach: Siz
   stride = count / fits_per_window
 
   // A window with room for more points than there are weighs them more evenly.
-  stretch = F64(window) / F64(count)
+  widening = F64(window) / F64(count)
 
   var knots = List<Knot>(), first = 0, index = 0
   loop {
@@ -32,7 +32,7 @@ pub fn smooth(points: [Point], size: Size, window: Int, shape: Shape, reach: Siz
       first += 1
     }
 
-    line = fit_at(at, points[first..first + count], stretch, shape)
+    line = fit_at(at, points[first..first + count], widening, shape)
     if index == 0 { knots.push(line.knot(at, -F64(reach))) }
     knots.push(line.knot(at, 0.0))
     if index == points.size - 1 {
@@ -56,12 +56,12 @@ fn Line.knot(self, origin: Size, offset: F64) -> Knot {
 
 // Fits the neighbors by weighted least squares, with the nearest counting most. One of them is at
 // the position `at`.
-fn fit_at(at: Size, neighbors: [Point], stretch: F64, shape: Shape) -> Line {
+fn fit_at(at: Size, neighbors: [Point], widening: F64, shape: Shape) -> Line {
   require not neighbors.is_empty()
 
   // The radius is one past the farthest neighbor, so that each of them has some weight.
   farthest = max(at - neighbors[0].at, neighbors[neighbors.size - 1].at - at)
-  per_radius = 1.0 / (F64(farthest + 1) * stretch)
+  per_radius = 1.0 / (F64(farthest + 1) * widening)
 
   var total = 0.0, sum_x = 0.0, sum_y = 0.0, sum_xx = 0.0, sum_xy = 0.0
   for point in neighbors {

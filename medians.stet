@@ -11,7 +11,7 @@ const min_block_to_follow = 5
 pub fn smooth(points: [Point], size: Size, block: Int) -> List<F64> {
   require not points.is_empty(), block >= 1
 
-  curve.through(middles(points, block), size)
+  curve.through(block_knots(points, block), size)
 }
 
 // The same, except that the outermost lines go on as far as the points do. With small blocks they
@@ -19,7 +19,7 @@ pub fn smooth(points: [Point], size: Size, block: Int) -> List<F64> {
 pub fn smooth_to_ends(points: [Point], size: Size, block: Int) -> List<F64> {
   require not points.is_empty(), block >= 1
 
-  knots = middles(points, block)
+  knots = block_knots(points, block)
   if knots.size == 1 { return curve.through(knots, size) }
 
   var from = F64(points[0].at), to = F64(points[points.size - 1].at)
@@ -33,21 +33,21 @@ pub fn smooth_to_ends(points: [Point], size: Size, block: Int) -> List<F64> {
   curve.through([first] + knots + [last], size)
 }
 
-fn middles(points: [Point], block: Int) -> List<Knot> {
+fn block_knots(points: [Point], block: Int) -> List<Knot> {
   require not points.is_empty(), block >= 1
 
   blocks = max(points.size / block, 1)
   var knots = List<Knot>(), rest = points
   for left in reverse 1..=blocks {
     count = rest.size / left
-    knots.push(middle_of(rest[..count]))
+    knots.push(median_knot(rest[..count]))
     rest = rest[count..]
   }
 
   knots
 }
 
-fn middle_of(points: [Point]) -> Knot {
+fn median_knot(points: [Point]) -> Knot {
   require not points.is_empty()
 
   var values = points.map(point => point.value)

@@ -4,8 +4,7 @@ import ./curve { Point }
 import ./cycle { Cycle }
 import ./dropouts
 import ./fit { Found }
-import ./steps
-import ./stretches
+import ./stretches { stretch_of }
 
 // A long run of one number is ordinary in a series that's rounded or mostly silent. Unless it
 // stands apart, it only suggests an outage if this share of the others differ from the one before.
@@ -49,7 +48,7 @@ pub fn fit_around(
   var sizes = List.filled_by(cuts.size, index => offsets[index + 1] - offsets[index])
   for i, index in joins { sizes[index] += found.fit.steps[i] }
   found.fit.steps = sizes
-  steps.shift(edit found.fit.trend, cuts, offsets)
+  stretches.shift(edit found.fit.trend, cuts, offsets)
   for edit value in found.underlying { value += offsets[0] }
   for at, edit local in found.spread {
     local = max(local, fit.rounding_error * found.fit.trend[at].abs())
@@ -101,7 +100,7 @@ pub fn without_flat_runs(
 
   var flat = long_runs(points, long)
   for run in points.chunks_by(point => point.value) {
-    if run.any(point => numbers[steps.stretch_of(point.at, cuts)] == point.value) {
+    if run.any(point => numbers[stretch_of(point.at, cuts)] == point.value) {
       for point in run { flat.add(point.at) }
     }
   }
@@ -171,12 +170,12 @@ fn dead_numbers(readings: [F64?], cuts: [Size]) -> List<F64?> {
   claim result.size == cuts.size + 1
 
   if cuts.is_empty() { return [none] }
-  middles = steps.middles(readings, cuts)
-  List.filled_by(middles.size, index => {
-    stretch = steps.part(readings, cuts, index)
+  usual = stretches.medians_or_zero(readings, cuts)
+  List.filled_by(usual.size, index => {
+    stretch = stretches.values_in(readings, cuts, index)
     observed = stretch.count(reading => reading is not none)
-    same = stretch.count(reading => reading == middles[index])
-    if observed > 0 and 10 * same >= 9 * observed { some(middles[index]) } else { none }
+    same = stretch.count(reading => reading == usual[index])
+    if observed > 0 and 10 * same >= 9 * observed { some(usual[index]) } else { none }
   })
 }
 
@@ -187,7 +186,7 @@ fn live_readings(readings: [F64?], cycles: [Cycle], cuts: [Size], numbers: [F64?
   claim if result is some(live) { live.size == readings.size and fit.can_fit(live, cycles, 1) }
 
   if numbers.all(number => number is none) { return none }
-  live = List.filled_by(readings.size, at => if numbers[steps.stretch_of(at, cuts)] is none {
+  live = List.filled_by(readings.size, at => if numbers[stretch_of(at, cuts)] is none {
     readings[at]
   } else {
     none
@@ -204,7 +203,7 @@ fn offsets_to(numbers: [F64?], trend: [F64], cuts: [Size]) -> List<F64> {
 
   List.filled_by(numbers.size, index => {
     number = numbers[index] else return 0.0
-    values = steps.part(trend, cuts, index)
+    values = stretches.values_in(trend, cuts, index)
     first = values.first() else return 0.0
 
     // A plain sum could overflow, and would round the growth out of a high level.

@@ -2,7 +2,7 @@
 // their remainders is 0, so any reading that noise took to the next unit would look wild.
 import ./curve { Point }
 import ./medians
-import ./steps { is_cut_between }
+import ./stretches { is_cut_between }
 
 // A unit up to this size is tried first, and needs less evidence. A larger step between just two
 // values could be a sentinel in a steady series. The extra is for the error in a subtraction.

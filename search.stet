@@ -6,8 +6,7 @@ import ./edges
 import ./fit { Found }
 import ./outages
 import ./splice
-import ./steps
-import ./stretches
+import ./stretches { stretch_of }
 import ./traces
 import ./wildness
 
@@ -240,7 +239,7 @@ fn Search.propose(self, found: Found, calm_spread: [F64]) -> List<Size> {
   positions = Set.of(points.map(point => point.at).filter(at => @seasonal[at] is none))
   flat = edges.Flat { positions, swing: found.fit.swing() }
   var cuts = copy @named
-  for stretch in points.chunks_by(point => steps.stretch_of(point.at, @named)) {
+  for stretch in points.chunks_by(point => stretch_of(point.at, @named)) {
     cuts.append(edges.find(stretch, spread, flat, @hold()))
   }
 

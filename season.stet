@@ -170,33 +170,33 @@ fn with_unknown_filled(pattern: [F64], is_known: [Bool]) -> List<F64> {
   curve.through(knots, pattern.size)
 }
 
-// Removes the part of a pattern that repeats after `step`, which divides `length`. The result is
+// Removes the part of a pattern that repeats after `stride`, which divides `length`. The result is
 // shorter by `length` at each end.
-fn without_repeats_of(step: Size, pattern: [F64], length: Size) -> List<F64> {
-  require 1 <= step <= length, length % step == 0, 2 * length <= pattern.size
+fn without_repeats_of(stride: Size, pattern: [F64], length: Size) -> List<F64> {
+  require 1 <= stride <= length, length % stride == 0, 2 * length <= pattern.size
 
   claim result.size == pattern.size - 2 * length
 
   // Averaging twice centers the average on a position, whether it's of an odd or an even number.
-  count = length / step
-  part = moving_average(moving_average(pattern, count, step), count, step)
-  List.filled_by(pattern.size - 2 * length, at => pattern[length + at] - part[step + at])
+  count = length / stride
+  part = moving_average(moving_average(pattern, count, stride), count, stride)
+  List.filled_by(pattern.size - 2 * length, at => pattern[length + at] - part[stride + at])
 }
 
-// Returns, for each position that has room, the mean of `count` values that are `step` apart.
-fn moving_average(values: [F64], count: Size, step: Size) -> List<F64> {
-  require count >= 1, step >= 1, count * step <= values.size
+// Returns, for each position that has room, the mean of `count` values that are `stride` apart.
+fn moving_average(values: [F64], count: Size, stride: Size) -> List<F64> {
+  require count >= 1, stride >= 1, count * stride <= values.size
 
-  claim result.size == values.size - (count - 1) * step
+  claim result.size == values.size - (count - 1) * stride
 
-  span = (count - 1) * step
+  span = (count - 1) * stride
   var sums = List.filled(values.size - span, 0.0)
-  for at in 0..step {
-    for taken in 0..count { sums[at] += values[at + taken * step] }
+  for at in 0..stride {
+    for taken in 0..count { sums[at] += values[at + taken * stride] }
   }
 
-  for at in step..sums.size {
-    sums[at] = sums[at - step] + (values[at + span] - values[at - step])
+  for at in stride..sums.size {
+    sums[at] = sums[at - stride] + (values[at + span] - values[at - stride])
   }
 
   for edit sum in sums { sum /= F64(count) }

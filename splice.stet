@@ -2,9 +2,9 @@
 // known. Among the rises from one reading to the next, a jump is just one wild value.
 import ./curve { Point }
 import ./cycle { Cycle }
+import ./gaps
 import ./medians
-import ./steps
-import ./wildness { Stretch }
+import ./wildness { Repeats }
 
 // A rise is sudden if it's this many spreads from the usual one.
 const sudden = 5.0
@@ -77,8 +77,8 @@ fn usual_rises(take rises: List<F64?>, cycles: [Cycle], block: Int) -> List<F64>
   }
 
   // Fewer rises vote together from here on, and two wild ones could win.
-  by_position = cycles.map(c => Stretch { length: c.length, repeats: rises.size })
-  for at in sudden_positions(steps.less(rises, at => usual[at]), block, by_position) {
+  by_position = cycles.map(c => Repeats { length: c.length, count: rises.size })
+  for at in sudden_positions(gaps.subtract(rises, at => usual[at]), block, by_position) {
     rises[at] = none
   }
 
@@ -90,9 +90,9 @@ fn usual_rises(take rises: List<F64?>, cycles: [Cycle], block: Int) -> List<F64>
   usual
 }
 
-fn sudden_positions(misses: [F64?], block: Int, by_position: [Stretch]) -> List<Int> {
+fn sudden_positions(misses: [F64?], block: Int, by_position: [Repeats]) -> List<Int> {
   require block >= 1
-  proved require every stretch in by_position { stretch.length >= 1 and stretch.repeats >= 1 }
+  proved require every repeats in by_position { repeats.length >= 1 and repeats.count >= 1 }
 
   if misses.all(miss => miss is none) { return [] }
   spread = wildness.spreads(misses, block, by_position, usual_gap: misses.size)

@@ -11,7 +11,7 @@ fn rounded(steps: [F64]) -> List<F64> { steps.map(step => step.round_to(6)) }
 test "steps are measured apart from the slope, however close together they are" {
   steps = measure(staircase(), [20, 25, 60, 80], each(2, 10, 1000), each(Method.all))
   expect rounded(steps) == [7.0, -30.0, 1000.0, 0.0]
-  expect rounded(heights(steps)) == [0.0, 7.0, -23.0, 977.0, 977.0]
+  expect rounded(stretches.heights(steps)) == [0.0, 7.0, -23.0, 977.0, 977.0]
 }
 
 test "a step in a gap is measured across it" {

@@ -1,7 +1,71 @@
-// Jumps cut a series into stretches. These rules say whether it has room for them.
+// Cuts divide a series into stretches, which are numbered from 0. This works on values a stretch at
+// a time, and says whether a series has room for its jumps.
+import ./medians
 
 // With fewer observed readings, a stretch's level couldn't outvote its wild ones.
 pub const min_readings = 5
+
+// Returns the number of the stretch that a position is in. The cuts are in order.
+pub fn stretch_of(at: Int, cuts: [Size]) -> Int {
+  claim 0 <= result <= cuts.size
+
+  cuts.partition_point(cut => cut <= at)
+}
+
+// Returns the values in one stretch.
+pub fn values_in<T>(values: [T], cuts: [Size], stretch: Size) -> [T] {
+  require stretch <= cuts.size
+
+  before_end = if stretch < cuts.size { values.first_items(cuts[stretch]) } else { values }
+  start = if stretch > 0 { cuts[stretch - 1] } else { 0 }
+  before_end[min(start, before_end.size)..]
+}
+
+pub fn is_cut_between(earlier: Int, later: Int, cuts: [Size]) -> Bool {
+  stretch_of(earlier, cuts) != stretch_of(later, cuts)
+}
+
+// Adds each stretch's height to the values in it.
+pub fn shift(edit values: [F64], cuts: [Size], by_stretch: [F64]) {
+  require by_stretch.size == cuts.size + 1
+
+  if cuts.is_empty() and by_stretch[0] == 0.0 { return }
+  var stretch = 0
+  for at, edit value in values {
+    while stretch < cuts.size and cuts[stretch] <= at { stretch += 1 }
+    value += by_stretch[stretch]
+  }
+}
+
+// Returns the median of the values in each stretch, or 0 if it has none.
+pub fn medians_or_zero(values: [F64?], cuts: [Size]) -> List<F64> {
+  claim result.size == cuts.size + 1
+
+  medians_by_stretch(values, cuts, 1).map(median => median else 0.0)
+}
+
+// Returns the median of each stretch that has at least `fewest` values.
+pub fn medians_by_stretch(values: [F64?], cuts: [Size], fewest: Int) -> List<F64?> {
+  require fewest >= 1
+
+  claim result.size == cuts.size + 1
+
+  var groups = List.filled(cuts.size + 1, List<F64>())
+  for at, value in values {
+    if value is some(number) { groups[stretch_of(at, cuts)].push(number) }
+  }
+
+  medians.of_groups(edit groups, fewest)
+}
+
+// Returns the height of each stretch over the first, given the steps between them.
+pub fn heights(steps: [F64]) -> List<F64> {
+  claim result.size == steps.size + 1
+
+  var sums = List.filled(steps.size + 1, 0.0)
+  for index, step in steps { sums[index + 1] = sums[index] + step }
+  sums
+}
 
 // Whether the observed readings span three repeats of a cycle. With two, a jump in one of them
 // could as well be part of the pattern.

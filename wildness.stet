@@ -25,25 +25,25 @@ const min_pooled_contrast = 3.0
 // With fewer readings, the miss of a remote one can be the upper quartile, and so is allowed for.
 const min_to_widen_remote = 9
 
-// A number of repeats of a cycle, whose readings at each position are judged together.
-pub data Stretch { length: Int, repeats: Int }
+// So many repeats of a cycle of this length, whose readings at each position are judged together.
+pub data Repeats { length: Int, count: Int }
 
 // Returns the spread of the remainders around each position, which for normal noise is its standard
 // deviation. At least one remainder has to be present.
 //
 // It's never less than the whole series' spread. It's more where most readings miss the fit, in a
-// block of neighbors, at one position of a cycle over such a stretch, or at a few adjacent ones.
+// block of neighbors, at one position of a cycle over such repeats, or at a few adjacent ones.
 // The series is noisier there or the fit is wrong, and ignoring those readings would only make the
 // fit worse. It's also more beside much noisier readings, and at one that's remote from the others,
 // which takes a distance of over `usual_gap`.
 pub fn spreads(
   remainder: [F64?],
   block: Int,
-  stretches: [Stretch],
+  by_position: [Repeats],
   usual_gap: Int = 0,
 ) -> List<F64> {
   require block >= 1
-  proved require every stretch in stretches { stretch.length >= 1 and stretch.repeats >= 1 }
+  proved require every repeats in by_position { repeats.length >= 1 and repeats.count >= 1 }
   proved require any rest in remainder { rest is not none }
 
   claim result.size == remainder.size
@@ -63,9 +63,9 @@ pub fn spreads(
     local = max(overall, spread_of_group(local, min(block, misses.size)))
   }
 
-  for stretch in stretches {
-    widen_by_position(edit spread, remainder, stretch)
-    widen_by_adjacent_positions(edit spread, remainder, stretch.length, overall)
+  for repeats in by_position {
+    widen_by_position(edit spread, remainder, repeats)
+    widen_by_adjacent_positions(edit spread, remainder, repeats.length, overall)
   }
 
   widen_by_trend_error(edit spread, misses, min(block, misses.size))
@@ -118,24 +118,24 @@ fn widen_where_remote(edit spread: [F64], misses: [Point], block: Int, usual_gap
   if misses.size < min_to_widen_remote { return }
 
   // This is how far it is to go that many readings from each, in whichever direction is shorter.
-  steps = max(min(block, misses.size / 2) / 2, 2)
+  count = max(min(block, misses.size / 2) / 2, 2)
   distances = List.filled_by(misses.size, i => {
-    before = if i >= steps { misses[i].at - misses[i - steps].at } else { spread.size }
-    after = if i + steps < misses.size { misses[i + steps].at - misses[i].at } else { spread.size }
+    before = if i >= count { misses[i].at - misses[i - count].at } else { spread.size }
+    after = if i + count < misses.size { misses[i + count].at - misses[i].at } else { spread.size }
     F64(min(before, after))
   })
 
-  if distances.all(distance => distance <= F64(2 * steps)) { return }
+  if distances.all(distance => distance <= F64(2 * count)) { return }
 
   var reordered = copy distances
   near = max(2.0 * medians.median(edit reordered), F64(usual_gap))
   for i, miss in misses { spread[miss.at] *= max(distances[i] / near, 1.0) }
 }
 
-fn widen_by_position(edit spread: [F64], remainder: [F64?], stretch: Stretch) {
-  require spread.size == remainder.size, stretch.length >= 1, stretch.repeats >= 1
+fn widen_by_position(edit spread: [F64], remainder: [F64?], together: Repeats) {
+  require spread.size == remainder.size, together.length >= 1, together.count >= 1
 
-  length = stretch.length
+  length = together.length
   var misses = List<Point>()
   for position in 0..min(length, remainder.size) {
     repeats = (remainder.size - position).ceil_div(length)
@@ -147,9 +147,9 @@ fn widen_by_position(edit spread: [F64], remainder: [F64?], stretch: Stretch) {
     }
 
     if misses.size < min_group { continue }
-    for repeat, local in medians.smooth(misses, repeats, stretch.repeats) {
+    for repeat, local in medians.smooth(misses, repeats, together.count) {
       at = repeat * length + position
-      spread[at] = max(spread[at], spread_of_group(local, min(stretch.repeats, misses.size)))
+      spread[at] = max(spread[at], spread_of_group(local, min(together.count, misses.size)))
     }
   }
 }

@@ -21,7 +21,7 @@ test "a noisy stretch has a spread of its own" {
 test "a noisy position of a cycle has a spread of its own" {
   var remainder = noise(2400, 1.0)
   for at in 3..2400 by 24 { remainder[at] = remainder[at].map(value => 10.0 * value) }
-  spread = spreads(remainder, 49, [Stretch { length: 24, repeats: 100 }])
+  spread = spreads(remainder, 49, [Repeats { length: 24, count: 100 }])
   expect spread[1202].is_near(1.1, 0.2) and spread[1203].is_near(10.0, 2.0)
 }
 
