@@ -3,6 +3,7 @@
 import ./curve { Point }
 import ./cycle { Cycle }
 import ./dropouts
+import ./gaps
 import ./lines
 import ./loess
 import ./medians
@@ -395,15 +396,15 @@ fn Fit.weights(self, series: Series) -> List<F64?>? {
 fn Series.straight_trend(self) -> List<F64> {
   claim result.size == @readings.size
 
-  length = @longest()
+  (length, points) = (@longest(), gaps.observed_points(@readings))
   var slopes = List<F64>(), latest = List<Point?>.filled(length, none)
-  for at, reading in @readings {
-    value = reading else continue
+  for point in points {
+    (at, value) = (point.at, point.value)
     if latest[at % length] is some(earlier) and not is_cut_between(earlier.at, at, @cuts) {
       slopes.push((value - earlier.value) / F64(at - earlier.at))
     }
 
-    latest[at % length] = Point { at, value }
+    latest[at % length] = point
   }
 
   slope = if slopes.is_empty() {
@@ -412,14 +413,7 @@ fn Series.straight_trend(self) -> List<F64> {
     medians.median(edit slopes)
   }
 
-  var levels = List<F64>()
-  for at, reading in @readings {
-    invariant not levels.is_empty() or every earlier in @readings[..at] { earlier is none }
-
-    if reading is some(value) { levels.push(value - slope * F64(at)) }
-  }
-
-  level = medians.median(edit levels)
+  level = lines.level(points, slope, origin: 0, method: :by_medians)
   List.filled_by(@readings.size, at => level + slope * F64(at))
 }
 
@@ -465,10 +459,7 @@ fn Fit.refine_trend_by_medians(edit self, series: Series) {
   claim @suits(series)
 
   // The trend is corrected and not replaced, since a median is only accurate on level ground.
-  var misses = List<Point>()
-  for at, rest in @remainder(series.readings) {
-    if rest is some(value) { misses.push(Point { at, value }) }
-  }
+  misses = gaps.observed_points(@remainder(series.readings))
 
   // A slope takes two blocks, and outvoting a wild reading takes three readings in each.
   block = max(min(series.trend_window, misses.size / 2), 3)

@@ -4,6 +4,7 @@ import ./curve { Point }
 import ./cycle { Cycle }
 import ./dropouts
 import ./fit { Found }
+import ./gaps
 import ./stretches { stretch_of }
 
 // A long run of one number is ordinary in a series that's rounded or mostly silent. Unless it
@@ -93,11 +94,7 @@ pub fn without_flat_runs(
   claim if result is some(rest) { rest.size == readings.size and fit.can_fit(rest, cycles, 1) }
 
   numbers = dead_numbers(readings, cuts)
-  var points = List<Point>()
-  for at, reading in readings {
-    if reading is some(value) { points.push(Point { at, value }) }
-  }
-
+  points = gaps.observed_points(readings)
   var flat = long_runs(points, long)
   for run in points.chunks_by(point => point.value) {
     if run.any(point => numbers[stretch_of(point.at, cuts)] == point.value) {

@@ -2,6 +2,7 @@
 // at once and the seasons take only a share, so most of such a jump is still there as a sudden
 // move.
 import ./curve { Point }
+import ./gaps
 import ./medians
 import ./wildness
 
@@ -19,11 +20,7 @@ data Move { index: Size, at: Size, size: F64 }
 pub fn find(remainder: [F64?], least: F64, hold: Int) -> List<Size> {
   require hold >= votes
 
-  var points = List<Point>()
-  for at, rest in remainder {
-    if rest is some(value) { points.push(Point { at, value }) }
-  }
-
+  points = gaps.observed_points(remainder)
   if points.size / 2 < hold { return [] }
   var sizes = List.filled_by(points.size - 1, i => (points[i + 1].value - points[i].value).abs())
   noise = max(medians.median(edit sizes) / wildness.normal_median, least)

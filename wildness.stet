@@ -1,5 +1,6 @@
 // Judges how wild each reading is, by comparing its remainder with the usual size of remainders.
 import ./curve { Point }
+import ./gaps
 import ./medians
 
 // A reading has its full weight up to this many spreads from the fit. Ordinary noise is left alone,
@@ -48,12 +49,8 @@ pub fn spreads(
 
   claim result.size == remainder.size
 
-  var misses = List<Point>()
-  for at, rest in remainder {
-    invariant not misses.is_empty() or every earlier in remainder[..at] { earlier is none }
-
-    if rest is some(value) { misses.push(Point { at, value: value.abs() }) }
-  }
+  var misses = gaps.observed_points(remainder)
+  for edit miss in misses { miss.value = miss.value.abs() }
 
   // The median would be 0 for a series that's silent half of the time, such as solar power.
   overall = upper_quartile(remainder) / normal_upper_quartile
@@ -77,12 +74,8 @@ pub fn spreads(
 pub fn remoteness(remainder: [F64?], block: Int, usual_gap: Int) -> List<F64> {
   claim result.size == remainder.size
 
-  var misses = List<Point>(), factors = List.filled(remainder.size, 1.0)
-  for at, rest in remainder {
-    if rest is some(value) { misses.push(Point { at, value }) }
-  }
-
-  widen_where_remote(edit factors, misses, block, usual_gap)
+  var factors = List.filled(remainder.size, 1.0)
+  widen_where_remote(edit factors, gaps.observed_points(remainder), block, usual_gap)
   factors
 }
 
