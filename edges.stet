@@ -30,7 +30,7 @@ const least_leap = 0.67
 const min_for_slope = 12
 
 // How many times an edge is measured, each time from where it was last found.
-const max_moves = 3
+const max_tries = 3
 
 // A trend that runs into a floor can seem to miss it by this many readings' growth. It was chosen
 // by simulation.
@@ -78,10 +78,10 @@ fn Scan.edges(self) -> List<Edge> {
   for start in 3..@points.size - 2 by @hold / 4 {
     // The levels are only exact once the edge is between their points.
     var index = start
-    for move in 1..=max_moves {
+    for tries in 1..=max_tries {
       if found.last() is some(last) and last.index == index { break }
       edge = @edge_near(index, index, @points.size) else break
-      if edge.index == index or move == max_moves { found.push(edge) }
+      if edge.index == index or tries == max_tries { found.push(edge) }
       index = edge.index
     }
   }
@@ -91,20 +91,20 @@ fn Scan.edges(self) -> List<Edge> {
   found
 }
 
-// Joins up the edges that are too close together. What's between two is then an excursion, which
+// Merges the edges that are too close together. What's between two is then an excursion, which
 // leaves one edge if the level after it is a new one.
 fn Scan.lasting(self, edges: [Edge]) -> List<Edge> {
   var kept = List<Edge>(), from = 0
   for i, edge in edges {
     if kept.last() is some(last) and edge.index - last.index < @hold {
       if edge.is_faint_beside(last) { continue }
-      needs_joining = not last.is_faint_beside(edge)
+      needs_merging = not last.is_faint_beside(edge)
       _ = kept.pop()
-      if needs_joining {
+      if needs_merging {
         // Without a limit, a long chain of edges would be read over and over.
         from = max(from, edge.index - 2 * @hold)
         end = if i + 1 < edges.size { edges[i + 1].index } else { @points.size }
-        if @edge_near(from, edge.index, end) is some(joined) { kept.push(joined) }
+        if @edge_near(from, edge.index, end) is some(merged) { kept.push(merged) }
         continue
       }
     }
@@ -229,10 +229,10 @@ fn Scan.parallel_edge_near(self, from: Int, to: Int, end: Size) -> Edge? {
     }
   })
 
-  cut = best_cut(placed)
-  if is_abrupt(placed[..cut], placed[cut..]) {
+  division = best_division(placed)
+  if is_abrupt(placed[..division], placed[division..]) {
     old_line = Line { origin, level: old_level, slope }
-    Edge { index: first + cut, size, spread: @spread[origin], noise, old_line }
+    Edge { index: first + division, size, spread: @spread[origin], noise, old_line }
   } else {
     none
   }
@@ -249,16 +249,16 @@ fn scatter(points: [Point], slope: F64, origin: Size) -> F64 {
 
 // Returns where the points are best divided between the two levels. One that's at neither is wild,
 // and stays with the old level.
-fn best_cut(points: [Placed]) -> Size {
+fn best_division(points: [Placed]) -> Size {
   claim result <= points.size
 
-  var cut = 0, cost = 0.0, lowest = 0.0
+  var division = 0, cost = 0.0, lowest = 0.0
   for i, point in points {
     cost += point.off_old.powi(2) - point.off_new.powi(2)
-    if cost <= lowest { (cut, lowest) = (i + 1, cost) }
+    if cost <= lowest { (division, lowest) = (i + 1, cost) }
   }
 
-  cut
+  division
 }
 
 // Whether the points go from one level to the other at once, and not by way of a ramp.

@@ -4,21 +4,21 @@ import ./curve { Point }
 import ./cycle { Cycle }
 import ./dropouts
 import ./gaps
+import ./jump_sizes
 import ./lines
 import ./loess
 import ./medians
 import ./rounding
 import ./season
-import ./steps
 import ./stretches { is_cut_between, stretch_of }
 import ./wildness { Repeats }
 
 const median_passes = 5
 const regression_passes = 12
 
-// Before this pass the rough seasons are still sharing out the pattern. A step would take up their
-// error, and in a short series they would then keep it.
-const first_pass_for_steps = 3
+// Before this pass the rough seasons are still sharing out the pattern. A jump's size would take up
+// their error, and in a short series they would then keep it.
+const first_pass_for_jumps = 3
 
 // How many of a cycle's windows vote together on its rough pattern. Wild readings would too often
 // be most of a single window, and the passes can't wholly undo a huge error in the start.
@@ -42,13 +42,12 @@ const season_reach = 1
 // The share of a value that the fit may be off by, from rounding alone.
 pub const rounding_error = 1e-14
 
-// The seasons are in the order of the cycles. The trend has one of the steps at each cut, which is
-// a position where the level may jump.
-pub data Fit { trend: List<F64>, steps: List<F64>, seasons: List<List<F64>> }
+// The seasons are in the order of the cycles. The trend jumps by one of the sizes at each cut.
+pub data Components { trend: List<F64>, jump_sizes: List<F64>, seasons: List<List<F64>> }
 
-// A finished fit, its trend without the steps, and how far an ordinary reading is from it, around
-// each position. A miss of `least` could be the fit's own error, or come from rounding.
-pub data Found { fit: Fit, underlying: List<F64>, spread: List<F64>, least: F64 }
+// A finished fit, its trend without the jumps, and how far an ordinary reading is from it, around
+// each position. The least miss could be the fit's own error, or come from rounding.
+pub data Fit { components: Components, underlying: List<F64>, spread: List<F64>, least_miss: F64 }
 
 // How each position of a cycle is smoothed. Medians and means are taken over a block of repeats.
 type Smoother = by_medians(Block) | by_means(Block) | by_regression(loess.Shape)
@@ -103,41 +102,41 @@ pub spec fn can_fit(readings: [F64?], cycles: [Cycle], trend_window: Int) -> Boo
 // Fits a trend and a season for each cycle. Returns none if the arithmetic overflows on the way.
 // The least spread counts in the readings' weights, but the spread that's found may be under it.
 // If the readings are part of a series that's steady with dropouts, `steady_whole` is its value.
-pub fn find(
+pub fn Fit.find(
   readings: [F64?],
   cycles: [Cycle],
   trend_window: Int,
   least_spread: F64,
   cuts: [Size],
   steady_whole: F64? = none,
-) -> Found? {
+) -> Fit? {
   proved require can_fit(readings, cycles, trend_window)
 
-  claim if result is some(found) { found.has_shape(readings.size, cycles.size, cuts.size) }
+  claim if result is some(fit) { fit.has_shape(readings.size, cycles.size, cuts.size) }
 
   // A steady value with dropouts is always fitted in percent. In its own units a small drop would
   // pass for rounding, and rounding errors could settle a tie another way.
   if (steady_whole else dropouts.steady_value(readings)) is some(steady) and steady != 100.0 {
     in_percent = readings.map(reading => reading.map(value => value / steady * 100.0))
-    found = try run_leveled(
+    fit = try run_leveled(
       Series.new(in_percent, cycles, trend_window, least_spread / steady * 100.0, cuts)
     )
-    return found.percent_of(steady)
+    return fit.percent_of(steady)
   }
 
   run_leveled(Series.new(readings, cycles, trend_window, least_spread, cuts))
 }
 
 // Whether nothing has overflowed, in the fit or in what it leaves of the readings.
-pub fn Found.is_finite(self, readings: [F64?]) -> Bool {
-  proved require @fit.has_size(readings.size)
+pub fn Fit.is_finite(self, readings: [F64?]) -> Bool {
+  proved require @components.has_size(readings.size)
 
-  are_finite(@fit.trend)
-    and are_finite(@fit.steps)
+  are_finite(@components.trend)
+    and are_finite(@components.jump_sizes)
     and are_finite(@underlying)
     and are_finite(@spread)
-    and @fit.seasons.all(values => are_finite(values))
-    and not has_overflowed(@fit.remainder(readings))
+    and @components.seasons.all(values => are_finite(values))
+    and not has_overflowed(@components.remainder(readings))
 }
 
 fn are_finite(values: [F64]) -> Bool { values.all(value => value.is_finite()) }
@@ -147,15 +146,15 @@ fn has_overflowed(remainder: [F64?]) -> Bool {
 }
 
 // Takes each number as a percentage of `whole`, and returns what that comes to.
-fn Found.percent_of(self, whole: F64) -> Found {
-  trend = percent_of(@fit.trend, whole)
-  seasons = @fit.seasons.map(values => percent_of(values, whole))
-  fit = Fit { trend, steps: percent_of(@fit.steps, whole), seasons }
-  Found {
-    fit,
+fn Fit.percent_of(self, whole: F64) -> Fit {
+  trend = percent_of(@components.trend, whole)
+  seasons = @components.seasons.map(values => percent_of(values, whole))
+  components = Components { trend, jump_sizes: percent_of(@components.jump_sizes, whole), seasons }
+  Fit {
+    components,
     underlying: percent_of(@underlying, whole),
     spread: percent_of(@spread, whole),
-    least: @least / 100.0 * whole,
+    least_miss: @least_miss / 100.0 * whole,
   }
 }
 
@@ -165,9 +164,9 @@ fn percent_of(percents: [F64], whole: F64) -> List<F64> {
 
 // Fits each stretch as a distance from its median reading. The passes then see the same numbers
 // however large the jumps are, and nothing in them is lost to rounding.
-fn run_leveled(series: Series) -> Found? {
-  claim if result is some(found) {
-    found.has_shape(series.readings.size, series.cycles.size, series.cuts.size)
+fn run_leveled(series: Series) -> Fit? {
+  claim if result is some(fit) {
+    fit.has_shape(series.readings.size, series.cycles.size, series.cuts.size)
   }
 
   cuts = series.cuts
@@ -182,15 +181,15 @@ fn run_leveled(series: Series) -> Found? {
     }
   }
 
-  var found = try run_passes(Series { ..series, readings, hidden_noise })
-  stretches.shift(edit found.fit.trend, cuts, bases)
-  for index, edit step in found.fit.steps { step += bases[index + 1] - bases[index] }
-  for edit value in found.underlying { value += bases[0] }
-  for at, edit local in found.spread {
-    local = max(local, rounding_error * found.fit.trend[at].abs())
+  var fit = try run_passes(Series { ..series, readings, hidden_noise })
+  stretches.shift(edit fit.components.trend, cuts, bases)
+  for index, edit size in fit.components.jump_sizes { size += bases[index + 1] - bases[index] }
+  for edit value in fit.underlying { value += bases[0] }
+  for at, edit local in fit.spread {
+    local = max(local, rounding_error * fit.components.trend[at].abs())
   }
 
-  found
+  fit
 }
 
 // Returns the readings less the base of each one's stretch.
@@ -232,15 +231,15 @@ pub fn is_enough(readings: [F64?], cycles: [Cycle]) -> Bool {
 // Returns how far apart the F64s can be around this one.
 fn blur(value: F64) -> F64 { F64.epsilon() * value.abs() }
 
-fn run_passes(series: Series) -> Found? {
-  claim if result is some(found) {
-    found.has_shape(series.readings.size, series.cycles.size, series.cuts.size)
+fn run_passes(series: Series) -> Fit? {
+  claim if result is some(fit) {
+    fit.has_shape(series.readings.size, series.cycles.size, series.cuts.size)
   }
 
   zeros = List.filled(series.readings.size, 0.0)
-  var fit = Fit {
+  var components = Components {
     trend: zeros,
-    steps: List.filled(series.cuts.size, 0.0),
+    jump_sizes: List.filled(series.cuts.size, 0.0),
     seasons: List.filled(series.cycles.size, zeros),
   }
 
@@ -248,12 +247,12 @@ fn run_passes(series: Series) -> Found? {
   // they would all look wild.
   for pass in 0..median_passes {
     if pass == 0 and (series.has_nested_cycles() or not series.cuts.is_empty()) {
-      fit.trend = series.straight_trend()
-      fit.level_stretches(series)
+      components.trend = series.straight_trend()
+      components.level_stretches(series)
     } else {
       // A whole window on each side outvotes an outage that's too short to go into the trend.
-      if pass >= first_pass_for_steps and not series.cuts.is_empty() {
-        fit.refine_steps(
+      if pass >= first_pass_for_jumps and not series.cuts.is_empty() {
+        components.refine_jump_sizes(
           series,
           series.full_weights(),
           min(series.trend_window, zeros.size),
@@ -261,26 +260,33 @@ fn run_passes(series: Series) -> Found? {
         )
       }
 
-      fit.refine_trend_by_medians(series)
+      components.refine_trend_by_medians(series)
     }
 
-    fit.refine_seasons_by_medians(series)
+    components.refine_seasons_by_medians(series)
   }
 
   if not series.has_nested_cycles() {
-    rough = copy fit
-    fit.untangle_seasons(series)
+    rough = copy components
+    components.untangle_seasons(series)
 
     // Its sums are longer than the later passes' are, and mustn't be what overflows.
-    if has_overflowed(fit.remainder(series.readings)) { fit = rough }
+    if has_overflowed(components.remainder(series.readings)) { components = rough }
   }
 
-  fit.follow_lasting_changes(series, try fit.weights(series))
-  for _ in 0..regression_passes { fit.refine_by_regression(series, try fit.weights(series)) }
-  spread = fit.spreads(series, fit.remainder(series.readings))
-  var underlying = copy fit.trend
-  stretches.shift(edit underlying, series.cuts, stretches.heights(fit.steps).map(height => -height))
-  Found { fit, underlying, spread, least: fit.least_miss(series) }
+  components.follow_lasting_changes(series, try components.weights(series))
+  for _ in 0..regression_passes {
+    components.refine_by_regression(series, try components.weights(series))
+  }
+
+  spread = components.spreads(series, components.remainder(series.readings))
+  var underlying = copy components.trend
+  stretches.shift(
+    edit underlying,
+    series.cuts,
+    stretches.heights(components.jump_sizes).map(height => -height),
+  )
+  Fit { components, underlying, spread, least_miss: components.least_miss(series) }
 }
 
 // Two repeats of the longest cycle keep the trend from following a season, and the lower limit
@@ -298,7 +304,7 @@ pub fn default_trend_window(cycles: [Cycle]) -> Int {
 }
 
 // The trend and the seasons added together.
-pub fn Fit.total_at(self, at: Size) -> F64 {
+pub fn Components.total_at(self, at: Size) -> F64 {
   proved require at < @trend.size and every values in @seasons { at < values.size }
 
   var total = @trend[at]
@@ -306,14 +312,14 @@ pub fn Fit.total_at(self, at: Size) -> F64 {
   total
 }
 
-pub fn Fit.remainder(self, readings: [F64?]) -> List<F64?> {
+pub fn Components.remainder(self, readings: [F64?]) -> List<F64?> {
   proved require @has_size(readings.size)
 
   List.filled_by(readings.size, at => readings[at].map(reading => reading - @total_at(at)))
 }
 
 // Returns how far an ordinary reading is from the fit, around each position.
-fn Fit.spreads(self, series: Series, remainder: [F64?]) -> List<F64> {
+fn Components.spreads(self, series: Series, remainder: [F64?]) -> List<F64> {
   proved require @suits(series) and any rest in remainder { rest is not none }
 
   claim result.size == remainder.size
@@ -326,7 +332,7 @@ fn Fit.spreads(self, series: Series, remainder: [F64?]) -> List<F64> {
   spreads.map(spread => max(spread * scale, least))
 }
 
-fn Fit.least_miss(self, series: Series) -> F64 {
+fn Components.least_miss(self, series: Series) -> F64 {
   proved require @suits(series)
 
   max(@precision(), series.hidden_noise)
@@ -349,7 +355,7 @@ fn Series.allowance(self) -> F64 {
 
 // Returns the size of a miss that could be the fit's own error, from rounding or from stopping
 // after so many passes. Without it, such errors would look wild in a series that has no noise.
-fn Fit.precision(self) -> F64 {
+fn Components.precision(self) -> F64 {
   proved require @trend.size >= 1 and @has_size(@trend.size)
 
   var largest = 0.0
@@ -358,7 +364,7 @@ fn Fit.precision(self) -> F64 {
 }
 
 // Returns how far the fit moves from one position to the next, on average.
-fn Fit.mean_step(self) -> F64 {
+fn Components.mean_step(self) -> F64 {
   proved require @trend.size >= 1 and @has_size(@trend.size)
 
   var mean = 0.0, previous = @total_at(0)
@@ -373,7 +379,7 @@ fn Fit.mean_step(self) -> F64 {
 
 // Returns each reading's weight for the next pass, which is full for most of them. Returns none if
 // an overflow has left nothing to judge them by. No spread is taken to be under the series' least.
-fn Fit.weights(self, series: Series) -> List<F64?>? {
+fn Components.weights(self, series: Series) -> List<F64?>? {
   proved require @suits(series)
 
   claim if result is some(weights) { series.is_matched_by(weights) }
@@ -408,7 +414,7 @@ fn Series.straight_trend(self) -> List<F64> {
   }
 
   slope = if slopes.is_empty() {
-    steps.slope_around(@readings, @cuts, length)
+    jump_sizes.slope_around(@readings, @cuts, length)
   } else {
     medians.median(edit slopes)
   }
@@ -417,35 +423,41 @@ fn Series.straight_trend(self) -> List<F64> {
   List.filled_by(@readings.size, at => level + slope * F64(at))
 }
 
-// Moves each stretch of a trend that has no steps yet to the level of its readings.
-fn Fit.level_stretches(edit self, series: Series) {
+// Moves each stretch of a trend that has no jumps yet to the level of its readings.
+fn Components.level_stretches(edit self, series: Series) {
   proved require @suits(series)
 
   claim @suits(series)
 
   if series.cuts.is_empty() { return }
-  heights = steps.line_up(@remainder(series.readings), series.cuts, series.longest())
+  heights = jump_sizes.line_up(@remainder(series.readings), series.cuts, series.longest())
   stretches.shift(edit @trend, series.cuts, heights)
-  @steps = List.filled_by(@steps.size, i => heights[i + 1] - heights[i])
+  @jump_sizes = List.filled_by(@jump_sizes.size, i => heights[i + 1] - heights[i])
 }
 
-// Measures the trend's steps anew, from `reach` readings with weight on each side of a cut.
-fn Fit.refine_steps(edit self, series: Series, weights: [F64?], reach: Size, method: lines.Method) {
+// Measures the trend's jumps anew, from `reach` readings with weight on each side of a cut.
+fn Components.refine_jump_sizes(
+  edit self,
+  series: Series,
+  weights: [F64?],
+  reach: Size,
+  method: lines.Method,
+) {
   proved require @suits(series) and series.is_matched_by(weights) and reach >= 1
 
   claim @suits(series)
 
-  errors = steps.measure(@left_for_curve(series, weights), series.cuts, reach, method)
+  errors = jump_sizes.measure(@left_for_curve(series, weights), series.cuts, reach, method)
   stretches.shift(edit @trend, series.cuts, stretches.heights(errors))
-  for index, edit step in @steps { step += errors[index] }
+  for index, edit size in @jump_sizes { size += errors[index] }
 }
 
-// Returns the readings that have weight, less the seasons and the trend's steps.
-fn Fit.left_for_curve(self, series: Series, weights: [F64?]) -> List<Point> {
+// Returns the readings that have weight, less the seasons and the trend's jumps.
+fn Components.left_for_curve(self, series: Series, weights: [F64?]) -> List<Point> {
   proved require @suits(series) and series.is_matched_by(weights)
 
   var values = @left_for(@trend, series.readings), trusted = List<Point>()
-  stretches.shift(edit values, series.cuts, stretches.heights(@steps).map(height => -height))
+  stretches.shift(edit values, series.cuts, stretches.heights(@jump_sizes).map(height => -height))
   for at, value in values {
     if weights[at] is some(weight) and weight > 0.0 { trusted.push(Point { at, value, weight }) }
   }
@@ -453,7 +465,7 @@ fn Fit.left_for_curve(self, series: Series, weights: [F64?]) -> List<Point> {
   trusted
 }
 
-fn Fit.refine_trend_by_medians(edit self, series: Series) {
+fn Components.refine_trend_by_medians(edit self, series: Series) {
   proved require @suits(series)
 
   claim @suits(series)
@@ -467,7 +479,7 @@ fn Fit.refine_trend_by_medians(edit self, series: Series) {
   for at, edit value in @trend { value += correction[at] }
 }
 
-fn Fit.refine_seasons_by_medians(edit self, series: Series) {
+fn Components.refine_seasons_by_medians(edit self, series: Series) {
   proved require @suits(series)
 
   claim @suits(series)
@@ -483,7 +495,7 @@ fn Fit.refine_seasons_by_medians(edit self, series: Series) {
 // of the other's error, most readings then fit exactly, and the medians stay where they are. Means
 // do get there, but a wild reading would bend them. So no reading may pull harder than a miss of
 // `slack` does, which halves on each pass until it's down to the noise.
-fn Fit.untangle_seasons(edit self, series: Series) {
+fn Components.untangle_seasons(edit self, series: Series) {
   proved require @suits(series)
 
   claim @suits(series)
@@ -534,7 +546,7 @@ fn largest_change(before: [F64?], after: [F64?]) -> F64 {
 // readings that show the change. So this takes medians once more, a window at a time. It lets in a
 // reading with no weight if those a repeat before and after it have none either, unless it misses
 // by more than the seasons' whole swing.
-fn Fit.follow_lasting_changes(edit self, series: Series, weights: [F64?]) {
+fn Components.follow_lasting_changes(edit self, series: Series, weights: [F64?]) {
   proved require @suits(series) and series.is_matched_by(weights)
 
   claim @suits(series)
@@ -561,7 +573,7 @@ fn has_weight(weights: [F64?], at: Int) -> Bool {
 }
 
 // Returns the sum of the seasons' ranges.
-pub fn Fit.swing(self) -> F64 {
+pub fn Components.swing(self) -> F64 {
   var swing = 0.0
   for values in @seasons {
     if values.min() is some(low) and values.max() is some(high) { swing += high - low }
@@ -570,7 +582,7 @@ pub fn Fit.swing(self) -> F64 {
   swing
 }
 
-fn Fit.refine_by_regression(edit self, series: Series, weights: [F64?]) {
+fn Components.refine_by_regression(edit self, series: Series, weights: [F64?]) {
   proved require @suits(series) and series.is_matched_by(weights)
 
   claim @suits(series)
@@ -583,7 +595,7 @@ fn Fit.refine_by_regression(edit self, series: Series, weights: [F64?]) {
   @refine_trend_by_regression(series, weights)
 }
 
-fn Fit.refine_trend_by_regression(edit self, series: Series, weights: [F64?]) {
+fn Components.refine_trend_by_regression(edit self, series: Series, weights: [F64?]) {
   proved require @suits(series) and series.is_matched_by(weights)
 
   claim @suits(series)
@@ -591,20 +603,26 @@ fn Fit.refine_trend_by_regression(edit self, series: Series, weights: [F64?]) {
   // The trend is taken to be straight for this far on each side of a position.
   reach = min(series.trend_window, @trend.size) / 2
   if not series.cuts.is_empty() {
-    @refine_steps(series, weights, max(reach, stretches.min_readings), :by_regression)
+    @refine_jump_sizes(series, weights, max(reach, stretches.min_readings), :by_regression)
   }
 
   trusted = @left_for_curve(series, weights)
   if trusted.is_empty() { every_reading_is_wild() }
   @trend = loess.smooth(trusted, @trend.size, series.trend_window, :line, reach)
-  stretches.shift(edit @trend, series.cuts, stretches.heights(@steps))
+  stretches.shift(edit @trend, series.cuts, stretches.heights(@jump_sizes))
 }
 
 // The spread is set by the upper quartile of the misses, so most readings keep their weight.
 pub fn every_reading_is_wild() -> never { panic("some reading keeps its weight") }
 
 // Estimates one season anew, from the points that have weight at each position.
-fn Fit.refit_season(edit self, index: Int, series: Series, weights: [F64?], smoother: Smoother) {
+fn Components.refit_season(
+  edit self,
+  index: Int,
+  series: Series,
+  weights: [F64?],
+  smoother: Smoother,
+) {
   proved require @suits(series) and series.is_matched_by(weights)
   proved require 0 <= index < series.cycles.size
 
@@ -629,7 +647,7 @@ fn Fit.refit_season(edit self, index: Int, series: Series, weights: [F64?], smoo
 
 // Returns the readings less every component but this one. A missing reading gives a 0, which has
 // no weight and so is never used.
-fn Fit.left_for(self, component: [F64], readings: [F64?]) -> List<F64> {
+fn Components.left_for(self, component: [F64], readings: [F64?]) -> List<F64> {
   proved require @has_size(readings.size) and component.size == readings.size
 
   List.filled_by(readings.size, at => {
@@ -684,19 +702,19 @@ fn Series.usual_gap(self) -> Int {
 
 fn Series.lengths(self) -> List<Int> { @cycles.map(c => c.length) }
 
-// Whether there's a season for each cycle and a step for each cut, and every component is as long
+// Whether there's a season for each cycle and a size for each cut, and every component is as long
 // as the readings.
-spec fn Fit.suits(self, series: Series) -> Bool {
+spec fn Components.suits(self, series: Series) -> Bool {
   @seasons.size == series.cycles.size
-    and @steps.size == series.cuts.size
+    and @jump_sizes.size == series.cuts.size
     and @has_size(series.readings.size)
 }
 
-pub spec fn Found.has_shape(self, size: Int, seasons: Int, cuts: Int) -> Bool {
-  @fit.seasons.size == seasons
-    and @fit.steps.size == cuts
+pub spec fn Fit.has_shape(self, size: Int, seasons: Int, cuts: Int) -> Bool {
+  @components.seasons.size == seasons
+    and @components.jump_sizes.size == cuts
     and @underlying.size == size
-    and @fit.has_size(size)
+    and @components.has_size(size)
     and @spread.size == size
 }
 
@@ -706,6 +724,6 @@ spec fn Series.is_matched_by(self, weights: [F64?]) -> Bool {
     and every at, weight in weights { (weight is none) == (@readings[at] is none) }
 }
 
-pub spec fn Fit.has_size(self, size: Int) -> Bool {
+pub spec fn Components.has_size(self, size: Int) -> Bool {
   @trend.size == size and every values in @seasons { values.size == size }
 }

@@ -3,13 +3,13 @@
 import ./curve { Point }
 import ./cycle { Cycle }
 import ./dropouts
-import ./fit { Found }
+import ./fit { Fit, can_fit, is_enough, rounding_error }
 import ./gaps
 import ./stretches { stretch_of }
 
 // A long run of one number is ordinary in a series that's rounded or mostly silent. Unless it
 // stands apart, it only suggests an outage if this share of the others differ from the one before.
-const min_moving = 0.9
+const min_changing = 0.9
 
 // A run's number is over this share of its readings. That's less than in a dead stretch, since a
 // run may take in a dropout that comes a few readings before it.
@@ -23,54 +23,55 @@ pub fn fit_around(
   trend_window: Int,
   least_spread: F64,
   cuts: [Size],
-) -> Found? {
-  proved require fit.can_fit(readings, cycles, trend_window)
+) -> Fit? {
+  proved require can_fit(readings, cycles, trend_window)
 
-  claim if result is some(found) { found.has_shape(readings.size, cycles.size, cuts.size) }
+  claim if result is some(fit) { fit.has_shape(readings.size, cycles.size, cuts.size) }
 
   numbers = dead_numbers(readings, cuts)
   live = try live_readings(readings, cycles, cuts, numbers)
 
   // The level can change once between two live stretches, at the start of the second.
   first_live = try numbers.find_where(number => number is none)
-  joins = List
+  live_indexes = List
     .filled_by(cuts.size, index => index)
     .filter(index => index >= first_live and numbers[index + 1] is none)
-  var found = try fit.find(
+  var fit = try Fit.find(
     live,
     cycles,
     trend_window,
     least_spread,
-    joins.map(index => cuts[index]),
+    live_indexes.map(index => cuts[index]),
     dropouts.steady_value(readings),
   )
 
-  offsets = offsets_to(numbers, found.fit.trend, cuts)
+  offsets = offsets_to(numbers, fit.components.trend, cuts)
   var sizes = List.filled_by(cuts.size, index => offsets[index + 1] - offsets[index])
-  for i, index in joins { sizes[index] += found.fit.steps[i] }
-  found.fit.steps = sizes
-  stretches.shift(edit found.fit.trend, cuts, offsets)
-  for edit value in found.underlying { value += offsets[0] }
-  for at, edit local in found.spread {
-    local = max(local, fit.rounding_error * found.fit.trend[at].abs())
+  for i, index in live_indexes { sizes[index] += fit.components.jump_sizes[i] }
+  fit.components.jump_sizes = sizes
+  stretches.shift(edit fit.components.trend, cuts, offsets)
+  for edit value in fit.underlying { value += offsets[0] }
+  for at, edit local in fit.spread {
+    local = max(local, rounding_error * fit.components.trend[at].abs())
   }
 
-  if found.is_finite(readings) { found } else { none }
+  if fit.is_finite(readings) { fit } else { none }
 }
 
 // Whether these cuts mark off a dead stretch that a fit can go around.
 pub fn has_any(readings: [F64?], cycles: [Cycle], cuts: [Size]) -> Bool {
-  proved require fit.can_fit(readings, cycles, 1)
+  proved require can_fit(readings, cycles, 1)
 
   live_readings(readings, cycles, cuts, dead_numbers(readings, cuts)) is not none
 }
 
 // Whether a dead stretch's number is further from the level beside it than the seasons' whole
 // swing.
-pub fn has_far_edge(readings: [F64?], cuts: [Size], found: Found) -> Bool {
-  proved require every cut in cuts { cut < found.fit.trend.size }
+pub fn has_far_edge(readings: [F64?], cuts: [Size], fit: Fit) -> Bool {
+  proved require every cut in cuts { cut < fit.components.trend.size }
 
-  (numbers, trend, swing) = (dead_numbers(readings, cuts), found.fit.trend, found.fit.swing())
+  (numbers, trend, swing) =
+    (dead_numbers(readings, cuts), fit.components.trend, fit.components.swing())
   for index, cut in cuts {
     (before, after) = (trend[max(cut - 1, 0)], trend[cut])
     if numbers[index] is some(number) and (after - number).abs() > swing { return true }
@@ -89,9 +90,9 @@ pub fn without_flat_runs(
   cuts: [Size],
   long: Int,
 ) -> List<F64?>? {
-  proved require fit.can_fit(readings, cycles, 1) and long >= 1
+  proved require can_fit(readings, cycles, 1) and long >= 1
 
-  claim if result is some(rest) { rest.size == readings.size and fit.can_fit(rest, cycles, 1) }
+  claim if result is some(rest) { rest.size == readings.size and can_fit(rest, cycles, 1) }
 
   numbers = dead_numbers(readings, cuts)
   points = gaps.observed_points(readings)
@@ -104,7 +105,7 @@ pub fn without_flat_runs(
 
   if flat.is_empty() { return none }
   rest = List.filled_by(readings.size, at => if flat.has(at) { none } else { readings[at] })
-  if fit.is_enough(rest, cycles) { rest } else { none }
+  if is_enough(rest, cycles) { rest } else { none }
 }
 
 // Returns the positions where one number is read for `long` readings or more, and that suggests an
@@ -127,7 +128,7 @@ fn long_runs(points: [Point], long: Int) -> Set<Size> {
     from = to
   }
 
-  if not all.is_empty() and keeps_moving(points, all, long) { all } else { apart }
+  if not all.is_empty() and keeps_changing(points, all, long) { all } else { apart }
 }
 
 // Returns how long the first point's number lasts. A few wild readings don't end it.
@@ -153,12 +154,13 @@ fn stands_apart(number: F64, points: [Point]) -> Bool {
 }
 
 // Whether the points outside the flat positions seldom tie, and last for `long` somewhere.
-fn keeps_moving(points: [Point], flat: Set<Size>, long: Int) -> Bool {
+fn keeps_changing(points: [Point], flat: Set<Size>, long: Int) -> Bool {
   others = points
     .chunks_by(point => flat.has(point.at))
     .filter(part => part.first() is some(first) and not flat.has(first.at))
-  moves = others.sum(part => F64(part.chunks_by(point => point.value).size))
-  moves >= min_moving * others.sum(part => F64(part.size)) and others.any(part => part.size >= long)
+  changes = others.sum(part => F64(part.chunks_by(point => point.value).size))
+  changes >= min_changing * others.sum(part => F64(part.size))
+    and others.any(part => part.size >= long)
 }
 
 // Returns the number that each stretch reads, or none if it's live. It's dead if there's a cut, and
@@ -178,9 +180,9 @@ fn dead_numbers(readings: [F64?], cuts: [Size]) -> List<F64?> {
 
 // Returns the readings with the dead stretches missing, if there's one and the rest can do without.
 fn live_readings(readings: [F64?], cycles: [Cycle], cuts: [Size], numbers: [F64?]) -> List<F64?>? {
-  proved require numbers.size == cuts.size + 1 and fit.can_fit(readings, cycles, 1)
+  proved require numbers.size == cuts.size + 1 and can_fit(readings, cycles, 1)
 
-  claim if result is some(live) { live.size == readings.size and fit.can_fit(live, cycles, 1) }
+  claim if result is some(live) { live.size == readings.size and can_fit(live, cycles, 1) }
 
   if numbers.all(number => number is none) { return none }
   live = List.filled_by(readings.size, at => if numbers[stretch_of(at, cuts)] is none {
@@ -189,7 +191,7 @@ fn live_readings(readings: [F64?], cycles: [Cycle], cuts: [Size], numbers: [F64?
     none
   })
 
-  if fit.is_enough(live, cycles) { live } else { none }
+  if is_enough(live, cycles) { live } else { none }
 }
 
 // Returns how far the trend has to move in each stretch, so as to average its number if it has one.

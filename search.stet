@@ -3,7 +3,7 @@
 import ./curve { Point }
 import ./cycle { Cycle }
 import ./edges
-import ./fit { Found }
+import ./fit { Fit, can_fit, rounding_error }
 import ./outages
 import ./splice
 import ./stretches { stretch_of }
@@ -26,7 +26,7 @@ const clear_spreads = 10.0
 const narrowing = 0.67
 
 // A fit, and the positions of its jumps in order.
-pub data Outcome { cuts: List<Size>, found: Found }
+pub data Outcome { cuts: List<Size>, fit: Fit }
 
 // What is being searched. The named jumps are in order.
 type Search {
@@ -40,8 +40,8 @@ type Search {
   // The readings that are taken to have the seasons in them, which an outage's don't.
   seasonal: [F64?],
 }
-  claim fit.can_fit(@readings, @cycles, @trend_window)
-  claim @seasonal.size == @readings.size and fit.can_fit(@seasonal, @cycles, @trend_window)
+  claim can_fit(@readings, @cycles, @trend_window)
+  claim @seasonal.size == @readings.size and can_fit(@seasonal, @cycles, @trend_window)
   claim are_places(@named, @readings.size)
 
 // Fits a series with the named jumps, which are in order, and if `is_on`, with any others that it
@@ -54,10 +54,10 @@ pub fn run(
   named: [Size],
   is_on: Bool,
 ) -> Outcome? {
-  proved require fit.can_fit(readings, cycles, trend_window) and are_places(named, readings.size)
+  proved require can_fit(readings, cycles, trend_window) and are_places(named, readings.size)
 
   claim if result is some(outcome) {
-    outcome.found.has_shape(readings.size, cycles.size, outcome.cuts.size)
+    outcome.fit.has_shape(readings.size, cycles.size, outcome.cuts.size)
       and are_places(outcome.cuts, readings.size)
       and (every at in named { outcome.cuts.has(at) })
       and every index, at in outcome.cuts {
@@ -84,7 +84,7 @@ pub fn run(
     // The first look takes no stretch for dead, or one that it only tried could change the jumps.
     if Search { ..search, minds_outages: false }.look() is some(first)
         and search.mind_outages(first) is some(outcome)
-        and outcome.found.is_finite(readings) {
+        and outcome.fit.is_finite(readings) {
       return outcome
     }
   }
@@ -96,12 +96,11 @@ fn Search.fit_with(self, cuts: [Size]) -> Outcome? {
   claim if result is some(outcome) { outcome.cuts == cuts and @is_fitted(outcome) }
 
   if @minds_outages
-      and outages.fit_around(@readings, @cycles, @trend_window, @least_spread, cuts)
-        is some(found) {
-    return Outcome { cuts, found }
+      and outages.fit_around(@readings, @cycles, @trend_window, @least_spread, cuts) is some(fit) {
+    return Outcome { cuts, fit }
   }
 
-  Outcome { cuts, found: try fit.find(@readings, @cycles, @trend_window, @least_spread, cuts) }
+  Outcome { cuts, fit: try Fit.find(@readings, @cycles, @trend_window, @least_spread, cuts) }
 }
 
 // An outage has neither the seasons nor the slope, so the first look may misplace its edges, or
@@ -117,14 +116,13 @@ fn Search.mind_outages(self, take first: Outcome) -> Outcome? {
   if outages.without_flat_runs(@readings, @cycles, first.cuts, @hold()) is some(seasonal)
       and Search { ..self, seasonal }.look() is some(second)
       and outages.has_any(@readings, @cycles, second.cuts)
-      and (not first.cuts.is_empty()
-        or outages.has_far_edge(@readings, second.cuts, second.found)) {
+      and (not first.cuts.is_empty() or outages.has_far_edge(@readings, second.cuts, second.fit)) {
     return second
   }
 
-  found = outages.fit_around(@readings, @cycles, @trend_window, @least_spread, first.cuts)
+  fit = outages.fit_around(@readings, @cycles, @trend_window, @least_spread, first.cuts)
     else return first
-  @weeded(Outcome { cuts: first.cuts, found })
+  @weeded(Outcome { cuts: first.cuts, fit })
 }
 
 // Returns none if the arithmetic overflows. The search then gives up, so that it refuses nothing.
@@ -133,8 +131,8 @@ fn Search.look(self) -> Outcome? {
     @suits(outcome.cuts) and @is_fitted(outcome) and @is_sound(outcome)
   }
 
-  spliced = splice.without_sudden_moves(@seasonal, @cycles, @trend_window)
-  calm = try fit.find(spliced, @cycles, @trend_window, @least_spread, @named)
+  spliced = splice.without_sudden_rises(@seasonal, @cycles, @trend_window)
+  calm = try Fit.find(spliced, @cycles, @trend_window, @least_spread, @named)
   outcome = try @settle(@propose(calm, calm.spread), calm.spread)
   @look_again(outcome, calm.spread) else outcome
 }
@@ -149,14 +147,14 @@ fn Search.look_again(self, outcome: Outcome, calm_spread: [F64]) -> Outcome? {
     @suits(better.cuts) and @is_fitted(better) and @is_sound(better)
   }
 
-  remainder = outcome.found.fit.remainder(@seasonal)
-  hints = traces.find(remainder, max(@least_spread, outcome.found.least), @hold())
-  if hints.is_empty() { return none }
+  remainder = outcome.fit.components.remainder(@seasonal)
+  traced = traces.find(remainder, max(@least_spread, outcome.fit.least_miss), @hold())
+  if traced.is_empty() { return none }
 
-  var cuts = (outcome.cuts + hints).sorted()
+  var cuts = (outcome.cuts + traced).sorted()
   cuts.dedup()
   trial = try @fit_with(cuts)
-  proposed = @propose(trial.found, calm_spread)
+  proposed = @propose(trial.fit, calm_spread)
   if proposed == outcome.cuts { return none }
 
   other = try @settle(proposed, calm_spread)
@@ -172,7 +170,7 @@ fn Search.is_better(self, other: Outcome, first: Outcome) -> Bool {
   newly_wild = Set.of(@wild_in(other).filter(at => not first_wild.has(at)))
   for index, at in other.cuts {
     if first_cuts.has(at) { continue }
-    is_narrower = other.found.spread[at] < narrowing * first.found.spread[at]
+    is_narrower = other.fit.spread[at] < narrowing * first.fit.spread[at]
     if not (is_narrower and @is_over(clear_spreads, other, index)) { return false }
   }
 
@@ -182,8 +180,8 @@ fn Search.is_better(self, other: Outcome, first: Outcome) -> Bool {
 fn Search.wild_in(self, outcome: Outcome) -> List<Size> {
   proved require @is_fitted(outcome)
 
-  spread = outcome.found.spread.map(local => max(local, @least_spread))
-  wildness.unusual(outcome.found.fit.remainder(@seasonal), spread, least_spreads)
+  spread = outcome.fit.spread.map(local => max(local, @least_spread))
+  wildness.unusual(outcome.fit.components.remainder(@seasonal), spread, least_spreads)
     .map(at => Size(at))
 }
 
@@ -199,7 +197,7 @@ fn Search.settle(self, cuts: [Size], calm_spread: [F64]) -> Outcome? {
   for round in 1..=max_rounds {
     invariant @suits(outcome.cuts) and @is_fitted(outcome)
 
-    var proposed = @propose(outcome.found, calm_spread)
+    var proposed = @propose(outcome.fit, calm_spread)
 
     // No later round could confirm a new one.
     if round == max_rounds {
@@ -215,29 +213,32 @@ fn Search.settle(self, cuts: [Size], calm_spread: [F64]) -> Outcome? {
 }
 
 // Returns the named jumps in order, with the edges that this fit's seasons leave between them.
-fn Search.propose(self, found: Found, calm_spread: [F64]) -> List<Size> {
-  proved require found.fit.has_size(@readings.size)
-    and found.spread.size == @readings.size
+fn Search.propose(self, fit: Fit, calm_spread: [F64]) -> List<Size> {
+  proved require fit.components.has_size(@readings.size)
+    and fit.spread.size == @readings.size
     and calm_spread.size == @readings.size
 
   claim @suits(result)
 
   // A jump that a fit doesn't have widens its spread, and would hide in that. The calm fit limits
   // it, but loosely, since a spread that's too narrow would make a sound reading wild.
-  least = max(@least_spread, found.least)
+  least = max(@least_spread, fit.least_miss)
   var points = List<Point>(), spread = List.filled(@readings.size, least)
   for at, reading in @readings {
     value = reading else continue
-    pattern = if @seasonal[at] is none { 0.0 } else { found.fit.seasons.sum(values => values[at]) }
+    pattern = if @seasonal[at] is none {
+      0.0
+    } else {
+      fit.components.seasons.sum(values => values[at])
+    }
+
     points.push(Point { at, value: value - pattern })
-    spread[at] = max(
-      min(found.spread[at], 2.0 * calm_spread[at]),
-      max(least, fit.rounding_error * value.abs()),
-    )
+    spread[at] =
+      max(min(fit.spread[at], 2.0 * calm_spread[at]), max(least, rounding_error * value.abs()))
   }
 
   positions = Set.of(points.map(point => point.at).filter(at => @seasonal[at] is none))
-  flat = edges.Flat { positions, swing: found.fit.swing() }
+  flat = edges.Flat { positions, swing: fit.components.swing() }
   var cuts = copy @named
   for stretch in points.chunks_by(point => stretch_of(point.at, @named)) {
     cuts.append(edges.find(stretch, spread, flat, @hold()))
@@ -305,8 +306,8 @@ fn Search.has_room(self, cuts: [Size], index: Size) -> Bool {
 fn Search.is_over(self, spreads: F64, outcome: Outcome, index: Size) -> Bool {
   proved require index < outcome.cuts.size and @suits(outcome.cuts) and @is_fitted(outcome)
 
-  spread = max(outcome.found.spread[outcome.cuts[index]], @least_spread)
-  outcome.found.fit.steps[index].abs() > spreads * spread
+  spread = max(outcome.fit.spread[outcome.cuts[index]], @least_spread)
+  outcome.fit.components.jump_sizes[index].abs() > spreads * spread
 }
 
 // How many observed readings a stretch beside a found jump needs.
@@ -329,11 +330,11 @@ pub spec fn is_worthy(
 ) -> Bool {
   cuts = outcome.cuts
   0 <= index < cuts.size
-    and index < outcome.found.fit.steps.size
-    and cuts[index] < min(readings.size, outcome.found.spread.size)
+    and index < outcome.fit.components.jump_sizes.size
+    and cuts[index] < min(readings.size, outcome.fit.spread.size)
     and readings[cuts[index]] is not none
-    and outcome.found.fit.steps[index].abs()
-      > 5.0 * max(outcome.found.spread[cuts[index]], least_spread)
+    and outcome.fit.components.jump_sizes[index].abs()
+      > 5.0 * max(outcome.fit.spread[cuts[index]], least_spread)
     and stretches.is_long(
       readings,
       if index > 0 { cuts[index - 1] } else { 0 },
@@ -353,7 +354,7 @@ spec fn Search.suits(self, cuts: [Size]) -> Bool {
 }
 
 spec fn Search.is_fitted(self, outcome: Outcome) -> Bool {
-  outcome.found.has_shape(@readings.size, @cycles.size, outcome.cuts.size)
+  outcome.fit.has_shape(@readings.size, @cycles.size, outcome.cuts.size)
 }
 
 spec fn Search.is_sound(self, outcome: Outcome) -> Bool {

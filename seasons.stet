@@ -6,7 +6,7 @@ pub module
 must only panic explicitly
 
 import ./cycle
-import ./fit
+import ./fit { default_trend_window }
 import ./search
 import ./season
 import ./stretches
@@ -45,7 +45,7 @@ pub data Season { name: Text, values: List<F64> }
 // A series taken apart. At each observed reading, the trend, the seasons and the remainder add up
 // to it. At a missing one, the trend and the seasons are estimates, and the remainder is none.
 pub data Split {
-  // This steps by each jump's size, at its position.
+  // This changes by each jump's size, at its position.
   trend: List<F64>,
   // The trend less the jumps so far, which is one smooth curve.
   underlying_trend: List<F64>,
@@ -278,7 +278,7 @@ pub fn split(readings: [F64?], cycles: [Cycle], options: Options = Options {}) -
   check(readings, cycles, options)
   named = check_jumps(readings, cycles, options.jumps)
 
-  trend_window = options.trend_window else fit.default_trend_window(cycles)
+  trend_window = options.trend_window else default_trend_window(cycles)
   prove every c in cycles { cycle.has_pair(readings, c.length) } by {
     cycle.covered_has_pair(readings, c.length)
   }
@@ -286,27 +286,30 @@ pub fn split(readings: [F64?], cycles: [Cycle], options: Options = Options {}) -
   outcome = search.run(
     readings, cycles, trend_window, options.least_spread, named, options.find_jumps,
   ) else fail :too_large
-  (cuts, found) = (outcome.cuts, outcome.found)
-  trend = found.fit.trend
-  jumps = List.filled_by(cuts.size, i => Jump { at: cuts[i], size: found.fit.steps[i] })
+  (cuts, fit) = (outcome.cuts, outcome.fit)
+  trend = fit.components.trend
+  jumps = List.filled_by(cuts.size, i => Jump { at: cuts[i], size: fit.components.jump_sizes[i] })
   prove every at in options.jumps {
     any i in 0..cuts.size { cuts[i] == at and jumps[i].at == at }
   }
 
-  seasons =
-    List.filled_by(cycles.size, i => Season { name: cycles[i].name, values: found.fit.seasons[i] })
+  seasons = List.filled_by(cycles.size, i => Season {
+    name: cycles[i].name,
+    values: fit.components.seasons[i],
+  })
+
   remainder = List.filled_by(
     readings.size,
     at => readings[at].map(value => value - total(trend, seasons, at)),
   )
-  spread = found.spread.map(local => max(local, options.least_spread))
+  spread = fit.spread.map(local => max(local, options.least_spread))
   scores = wildness.scores(remainder, spread)
   unusual = wildness.unusual(remainder, spread, options.threshold)
   worst_first = wildness.worst_first(unusual, scores, remainder)
 
   parts = Split {
     trend,
-    underlying_trend: found.underlying,
+    underlying_trend: fit.underlying,
     jumps,
     seasons,
     remainder,

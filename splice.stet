@@ -1,4 +1,4 @@
-// Takes the sudden moves out of a series, so that its seasons can be fitted before its jumps are
+// Takes the sudden rises out of a series, so that its seasons can be fitted before its jumps are
 // known. Among the rises from one reading to the next, a jump is just one wild value.
 import ./curve { Point }
 import ./cycle { Cycle }
@@ -19,7 +19,7 @@ const min_votes = 3
 const min_block = 50
 
 // Returns the readings with the usual rise in place of each sudden one, starting from 0.
-pub fn without_sudden_moves(readings: [F64?], cycles: [Cycle], trend_window: Int) -> List<F64?> {
+pub fn without_sudden_rises(readings: [F64?], cycles: [Cycle], trend_window: Int) -> List<F64?> {
   proved require cycles.size >= 1 and every c in cycles { 1 <= c.length <= readings.size }
 
   claim cycle.has_same_gaps(result, readings)

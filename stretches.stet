@@ -58,12 +58,12 @@ pub fn medians_by_stretch(values: [F64?], cuts: [Size], fewest: Int) -> List<F64
   medians.of_groups(edit groups, fewest)
 }
 
-// Returns the height of each stretch over the first, given the steps between them.
-pub fn heights(steps: [F64]) -> List<F64> {
-  claim result.size == steps.size + 1
+// Returns the height of each stretch over the first, given the sizes of the jumps between them.
+pub fn heights(sizes: [F64]) -> List<F64> {
+  claim result.size == sizes.size + 1
 
-  var sums = List.filled(steps.size + 1, 0.0)
-  for index, step in steps { sums[index + 1] = sums[index] + step }
+  var sums = List.filled(sizes.size + 1, 0.0)
+  for index, size in sizes { sums[index + 1] = sums[index] + size }
   sums
 }
 

@@ -1,21 +1,21 @@
-// Finds the traces that jumps leave in the remainder of a fit that lacks them. The trend can't move
-// at once and the seasons take only a share, so most of such a jump is still there as a sudden
-// move.
+// Finds the traces that jumps leave in the remainder of a fit that lacks them. The trend can't
+// change at once and the seasons take only a share, so most of such a jump is still there. A trace
+// is a sudden rise that lasts.
 import ./curve { Point }
 import ./gaps
 import ./medians
 import ./wildness
 
-// A move is sudden if it's this many times the standard deviation of them all.
+// A rise is sudden if it's this many times the standard deviation of them all.
 const sudden = 4.0
 
-// This many readings on each side show whether a move lasts, since they outvote two wild ones.
+// This many readings on each side show whether a rise lasts, since they outvote two wild ones.
 const votes = 5
 
 // The index counts only the observed readings.
-data Move { index: Size, at: Size, size: F64 }
+data Trace { index: Size, at: Size, size: F64 }
 
-// Returns the positions, in order, of the sudden moves that last. At least `hold` readings lie
+// Returns the positions, in order, of the traces. At least `hold` readings lie
 // between any two, and between one and an end. The noise isn't taken to be under `least`.
 pub fn find(remainder: [F64?], least: F64, hold: Int) -> List<Size> {
   require hold >= votes
@@ -25,27 +25,28 @@ pub fn find(remainder: [F64?], least: F64, hold: Int) -> List<Size> {
   var sizes = List.filled_by(points.size - 1, i => (points[i + 1].value - points[i].value).abs())
   noise = max(medians.median(edit sizes) / wildness.normal_median, least)
 
-  var kept = List<Move>()
+  var kept = List<Trace>()
   for index in hold..=points.size - hold {
     rise = points[index].value - points[index - 1].value
     if not (rise.abs() > sudden * noise) { continue }
-    lasting = middle(points[index..index + votes]) - middle(points[index - votes..index])
+    lasting =
+      median_value(points[index..index + votes]) - median_value(points[index - votes..index])
     if not (lasting / rise > 0.5) { continue }
 
-    // The seasons' share comes back in the other repeats, as smaller moves.
+    // The seasons' share comes back in the other repeats, as smaller traces.
     size = min(rise.abs(), lasting.abs())
     if kept.last() is some(last) and index - last.index < hold {
       if size <= last.size { continue }
       _ = kept.pop()
     }
 
-    kept.push(Move { index, at: points[index].at, size })
+    kept.push(Trace { index, at: points[index].at, size })
   }
 
-  kept.map(move => move.at)
+  kept.map(trace => trace.at)
 }
 
-fn middle(points: [Point]) -> F64 {
+fn median_value(points: [Point]) -> F64 {
   require not points.is_empty()
 
   var values = points.map(point => point.value)

@@ -1,6 +1,6 @@
-// Measures how far a series steps at given positions, which are called cuts. The points on the two
-// sides of a cut are taken to lie on parallel lines, and the step is the distance between those.
-// Across a gap, lines would take a curve for a step, so there they may bend.
+// Measures the size of the jump at each cut. The points on the two sides of a cut are taken to lie
+// on parallel lines, and the size is the distance between those. Across a gap, lines would take a
+// curve for a jump, so there they may bend.
 import ./curve { Point }
 import ./gaps
 import ./lines { Method }
@@ -11,7 +11,7 @@ import ./stretches { is_cut_between, stretch_of }
 // That makes the cost independent of how many cuts there are.
 const slopes_per_reach = 10
 
-// A bend counts only if it's over this many standard errors, since it makes a step noisier. It
+// A bend counts only if it's over this many standard errors, since it makes a size noisier. It
 // takes this many more points than the fit has unknowns, to show the noise.
 const least_bend = 3.0
 const min_freedom = 5.0
@@ -23,14 +23,14 @@ const min_overlap = 3
 // The shape that the points around a cut share. The slope is at the origin.
 data Course { origin: Size, slope: F64, bend: F64 }
 
-// Returns the step at each cut, from up to `reach` points on either side. The points and the cuts
+// Returns the size at each cut, from up to `reach` points on either side. The points and the cuts
 // are in order of position. A cut with no point before it, or none until the next cut, gets a 0.
 pub fn measure(points: [Point], cuts: [Size], reach: Size, method: Method) -> List<F64> {
   require reach >= 1
 
   claim result.size == cuts.size
 
-  var steps = List.filled(cuts.size, 0.0), latest: Course? = none
+  var sizes = List.filled(cuts.size, 0.0), latest: Course? = none
   for index, cut in cuts {
     next = points.partition_point(point => point.at < cut)
     if not (0 < next < points.size) or stretch_of(points[next].at, cuts) != index + 1 { continue }
@@ -62,11 +62,11 @@ pub fn measure(points: [Point], cuts: [Size], reach: Size, method: Method) -> Li
       to += 1
     }
 
-    steps[index] = course.level(points[next..to], origin, method)
+    sizes[index] = course.level(points[next..to], origin, method)
       - course.level(points[from..next], origin, method)
   }
 
-  steps
+  sizes
 }
 
 // Returns the parallel parabolas that best fit the groups, or lines if noise could explain the
