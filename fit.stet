@@ -1,15 +1,16 @@
 // The passes that take turns at estimating each season and the trend, each from what the others
 // leave unexplained.
 import ./curve { Point }
-import ./cycle { Cycle }
+import ./cycle
 import ./dropouts
+import ./facts { Facts }
 import ./gaps
 import ./jump_sizes
 import ./lines
 import ./loess
 import ./medians
-import ./rounding
 import ./season
+import ./series { Series, can_fit }
 import ./stretches { is_cut_between, stretch_of }
 import ./wildness { Repeats }
 
@@ -19,10 +20,6 @@ const regression_passes = 12
 // Before this pass the rough seasons are still sharing out the pattern. A jump's size would take up
 // their error, and in a short series they would then keep it.
 const first_pass_for_jumps = 3
-
-// How many of a cycle's windows vote together on its rough pattern. Wild readings would too often
-// be most of a single window, and the passes can't wholly undo a huge error in the start.
-const windows_per_vote = 4
 
 // Untangling takes at most this many passes. Its slack ends at this many times the upper quartile
 // of the misses, and it's done once no miss changes by over this share of that. All three were
@@ -53,78 +50,24 @@ pub data Fit { components: Components, underlying: List<F64>, spread: List<F64>,
 type Smoother = by_medians(Block) | by_means(Block) | by_regression(loess.Shape)
 type Block = Int where it >= 1
 
-// What is being fitted.
-type Series {
-  readings: [F64?],
-  cycles: [Cycle],
-  // For each cycle, how many readings make up one repeat.
-  per_repeat: List<Int>,
-  trend_window: Int,
-  // No reading is weighed by a spread that's under this.
-  least_spread: F64,
-  hidden_noise: F64,
-  // These are in order.
-  cuts: [Size],
-}
-  claim can_fit(@readings, @cycles, @trend_window)
-  claim @per_repeat.size == @cycles.size and every count in @per_repeat { count >= 1 }
-
-fn Series.new(
-  readings: [F64?],
-  cycles: [Cycle],
-  trend_window: Int,
-  least_spread: F64,
-  cuts: [Size],
-) -> Series {
-  proved require can_fit(readings, cycles, trend_window)
-
-  length = cycle.longest(cycles).length
-  var hidden_noise = rounding.hidden_noise(readings, length, [])
-
-  // A jump can break most of the ties, but the steps of a rounded reading have to count as well.
-  if not cuts.is_empty() {
-    hidden_noise = max(hidden_noise, rounding.hidden_noise(readings, length, cuts))
-  }
-
-  per_repeat = cycles.map(c => cycle.readings_per_repeat(readings, c.length))
-  Series { readings, cycles, per_repeat, trend_window, least_spread, hidden_noise, cuts }
-}
-
-pub spec fn can_fit(readings: [F64?], cycles: [Cycle], trend_window: Int) -> Bool {
-  trend_window >= 1
-    and cycles.size >= 1
-    and (any reading in readings { reading is not none })
-    and every c in cycles {
-      1 <= c.length <= readings.size and cycle.has_pair(readings, c.length)
-    }
-}
-
 // Fits a trend and a season for each cycle. Returns none if the arithmetic overflows on the way.
-// The least spread counts in the readings' weights, but the spread that's found may be under it.
-// If the readings are part of a series that's steady with dropouts, `steady_whole` is its value.
-pub fn Fit.find(
-  readings: [F64?],
-  cycles: [Cycle],
-  trend_window: Int,
-  least_spread: F64,
-  cuts: [Size],
-  steady_whole: F64? = none,
-) -> Fit? {
-  proved require can_fit(readings, cycles, trend_window)
-
-  claim if result is some(fit) { fit.has_shape(readings.size, cycles.size, cuts.size) }
+// The least spread counts in the readings' weights, but the fit's spread may be under it. If the
+// readings are part of a series that's steady with dropouts, `steady_whole` is its value.
+pub fn Fit.find(series: Series, cuts: [Size], steady_whole: F64? = none) -> Fit? {
+  claim if result is some(fit) { fit.has_shape(series, cuts.size) }
 
   // A steady value with dropouts is always fitted in percent. In its own units a small drop would
   // pass for rounding, and rounding errors could settle a tie another way.
-  if (steady_whole else dropouts.steady_value(readings)) is some(steady) and steady != 100.0 {
-    in_percent = readings.map(reading => reading.map(value => value / steady * 100.0))
-    fit = try run_leveled(
-      Series.new(in_percent, cycles, trend_window, least_spread / steady * 100.0, cuts)
-    )
+  if (steady_whole else dropouts.steady_value(series.readings)) is some(steady)
+      and steady != 100.0 {
+    percents = series.readings.map(reading => reading.map(value => value / steady * 100.0))
+    least_spread = series.least_spread / steady * 100.0
+    in_percent = Series.new(percents, series.cycles, series.trend_window, least_spread)
+    fit = try run_leveled(Facts.new(in_percent, cuts))
     return fit.percent_of(steady)
   }
 
-  run_leveled(Series.new(readings, cycles, trend_window, least_spread, cuts))
+  run_leveled(Facts.new(series, cuts))
 }
 
 // Whether nothing has overflowed, in the fit or in what it leaves of the readings.
@@ -164,24 +107,22 @@ fn percent_of(percents: [F64], whole: F64) -> List<F64> {
 
 // Fits each stretch as a distance from its median reading. The passes then see the same numbers
 // however large the jumps are, and nothing in them is lost to rounding.
-fn run_leveled(series: Series) -> Fit? {
-  claim if result is some(fit) {
-    fit.has_shape(series.readings.size, series.cycles.size, series.cuts.size)
-  }
+fn run_leveled(facts: Facts) -> Fit? {
+  claim if result is some(fit) { fit.has_shape(facts.series, facts.cuts.size) }
 
-  cuts = series.cuts
-  if cuts.is_empty() { return run_passes(series) }
+  cuts = facts.cuts
+  if cuts.is_empty() { return run_passes(facts) }
 
-  bases = stretches.medians_or_zero(series.readings, cuts)
-  readings = without_bases(series, bases)
-  var hidden_noise = series.hidden_noise
+  bases = stretches.medians_or_zero(facts.series.readings, cuts)
+  readings = without_bases(facts.series, cuts, bases)
+  var hidden_noise = facts.hidden_noise
   for at, reading in readings {
     if reading is not none {
       hidden_noise = max(hidden_noise, blur(bases[stretch_of(at, cuts)]))
     }
   }
 
-  var fit = try run_passes(Series { ..series, readings, hidden_noise })
+  var fit = try run_passes(facts.with_readings(readings, hidden_noise))
   stretches.shift(edit fit.components.trend, cuts, bases)
   for index, edit size in fit.components.jump_sizes { size += bases[index + 1] - bases[index] }
   for edit value in fit.underlying { value += bases[0] }
@@ -193,114 +134,82 @@ fn run_leveled(series: Series) -> Fit? {
 }
 
 // Returns the readings less the base of each one's stretch.
-fn without_bases(series: Series, bases: [F64]) -> List<F64?> {
-  proved require bases.size == series.cuts.size + 1
+fn without_bases(series: Series, cuts: [Size], bases: [F64]) -> List<F64?> {
+  proved require bases.size == cuts.size + 1
 
-  claim result.size == series.readings.size and can_fit(result, series.cycles, series.trend_window)
+  claim result.size == series.readings.size and can_fit(result, series.cycles)
 
   leveled = List.filled_by(
     series.readings.size,
-    at => series.readings[at].map(value => value - bases[stretch_of(at, series.cuts)]),
+    at => series.readings[at].map(value => value - bases[stretch_of(at, cuts)]),
   )
 
   // A huge jump can round its readings flat, and they would then say that there are no seasons. So
   // they're left out, if the rest can do without them.
   distances = leveled.map(miss => miss.map(value => value.abs()))
-  swing = stretches.medians_or_zero(distances, series.cuts).max() else return leveled
-  sharp = List.filled_by(
-    leveled.size,
-    at => if 0.0 < swing <= blur(bases[stretch_of(at, series.cuts)]) { none } else { leveled[at] },
-  )
-  if is_enough(sharp, series.cycles) { sharp } else { leveled }
-}
-
-// Whether what's left of a series still covers each cycle twice.
-pub fn is_enough(readings: [F64?], cycles: [Cycle]) -> Bool {
-  proved require cycles.size >= 1 and every c in cycles { 1 <= c.length <= readings.size }
-
-  claim if result { can_fit(readings, cycles, 1) }
-
-  for c in cycles {
-    if not cycle.is_covered_twice(readings, c.length) { return false }
-    proof cycle.covered_has_pair(readings, c.length)
-  }
-
-  true
+  swing = stretches.medians_or_zero(distances, cuts).max() else return leveled
+  sharp = series.with_readings(leveled)
+    .readings_without(at => 0.0 < swing <= blur(bases[stretch_of(at, cuts)]))
+  sharp else leveled
 }
 
 // Returns how far apart the F64s can be around this one.
 fn blur(value: F64) -> F64 { F64.epsilon() * value.abs() }
 
-fn run_passes(series: Series) -> Fit? {
-  claim if result is some(fit) {
-    fit.has_shape(series.readings.size, series.cycles.size, series.cuts.size)
-  }
+fn run_passes(facts: Facts) -> Fit? {
+  claim if result is some(fit) { fit.has_shape(facts.series, facts.cuts.size) }
 
-  zeros = List.filled(series.readings.size, 0.0)
+  zeros = List.filled(facts.series.readings.size, 0.0)
   var components = Components {
     trend: zeros,
-    jump_sizes: List.filled(series.cuts.size, 0.0),
-    seasons: List.filled(series.cycles.size, zeros),
+    jump_sizes: List.filled(facts.cuts.size, 0.0),
+    seasons: List.filled(facts.series.cycles.size, zeros),
   }
 
   // A regression can't be the start. It would smear a huge reading over its neighbors, and then
   // they would all look wild.
   for pass in 0..median_passes {
-    if pass == 0 and (series.has_nested_cycles() or not series.cuts.is_empty()) {
-      components.trend = series.straight_trend()
-      components.level_stretches(series)
+    if pass == 0 and (facts.series.has_nested_cycles() or not facts.cuts.is_empty()) {
+      components.trend = straight_trend(facts)
+      components.level_stretches(facts)
     } else {
       // A whole window on each side outvotes an outage that's too short to go into the trend.
-      if pass >= first_pass_for_jumps and not series.cuts.is_empty() {
+      if pass >= first_pass_for_jumps and not facts.cuts.is_empty() {
         components.refine_jump_sizes(
-          series,
-          series.full_weights(),
-          min(series.trend_window, zeros.size),
+          facts,
+          facts.series.full_weights(),
+          min(facts.series.trend_window, zeros.size),
           :by_medians,
         )
       }
 
-      components.refine_trend_by_medians(series)
+      components.refine_trend_by_medians(facts)
     }
 
-    components.refine_seasons_by_medians(series)
+    components.refine_seasons_by_medians(facts)
   }
 
-  if not series.has_nested_cycles() {
+  if not facts.series.has_nested_cycles() {
     rough = copy components
-    components.untangle_seasons(series)
+    components.untangle_seasons(facts)
 
     // Its sums are longer than the later passes' are, and mustn't be what overflows.
-    if has_overflowed(components.remainder(series.readings)) { components = rough }
+    if has_overflowed(components.remainder(facts.series.readings)) { components = rough }
   }
 
-  components.follow_lasting_changes(series, try components.weights(series))
+  components.follow_lasting_changes(facts, try components.weights(facts))
   for _ in 0..regression_passes {
-    components.refine_by_regression(series, try components.weights(series))
+    components.refine_by_regression(facts, try components.weights(facts))
   }
 
-  spread = components.spreads(series, components.remainder(series.readings))
+  spread = components.spreads(facts, components.remainder(facts.series.readings))
   var underlying = copy components.trend
   stretches.shift(
     edit underlying,
-    series.cuts,
+    facts.cuts,
     stretches.heights(components.jump_sizes).map(height => -height),
   )
-  Fit { components, underlying, spread, least_miss: components.least_miss(series) }
-}
-
-// Two repeats of the longest cycle keep the trend from following a season, and the lower limit
-// keeps it from following the noise when the cycles are very short.
-pub fn default_trend_window(cycles: [Cycle]) -> Int {
-  proved require every c in cycles { 1 <= c.length <= Size.largest() }
-
-  claim result >= 15
-  claim (every c in cycles { 2 * c.length < result })
-    and (result == 15 or any c in cycles { result == 2 * c.length + 1 })
-
-  var window = 15
-  for c in cycles { window = max(window, 2 * c.length + 1) }
-  window
+  Fit { components, underlying, spread, least_miss: components.least_miss(facts) }
 }
 
 // The trend and the seasons added together.
@@ -319,35 +228,38 @@ pub fn Components.remainder(self, readings: [F64?]) -> List<F64?> {
 }
 
 // Returns how far an ordinary reading is from the fit, around each position.
-fn Components.spreads(self, series: Series, remainder: [F64?]) -> List<F64> {
-  proved require @suits(series) and any rest in remainder { rest is not none }
+fn Components.spreads(self, facts: Facts, remainder: [F64?]) -> List<F64> {
+  proved require @suits(facts) and any rest in remainder { rest is not none }
 
   claim result.size == remainder.size
 
-  scale = series.allowance()
-  least = @least_miss(series)
-  by_position =
-    series.cycles.map(c => Repeats { length: c.length, count: series.voting_repeats(c) })
-  spreads = wildness.spreads(remainder, series.trend_window, by_position, series.usual_gap())
+  scale = allowance(facts)
+  least = @least_miss(facts)
+  by_position = facts.series.cycles.map(c => Repeats {
+    length: c.length,
+    count: facts.series.voting_repeats(c),
+  })
+
+  spreads = wildness.spreads(remainder, facts.series.trend_window, by_position, facts.usual_gap())
   spreads.map(spread => max(spread * scale, least))
 }
 
-fn Components.least_miss(self, series: Series) -> F64 {
-  proved require @suits(series)
+fn Components.least_miss(self, facts: Facts) -> F64 {
+  proved require @suits(facts)
 
-  max(@precision(), series.hidden_noise)
+  max(@precision(), facts.hidden_noise)
 }
 
 // Returns the factor by which the remainders may understate the noise.
-fn Series.allowance(self) -> F64 {
+fn allowance(facts: Facts) -> F64 {
   // A fit follows some of the noise, so the remainders keep only a share of its variance.
-  observed = F64(@observed())
-  var share = 1.0 - max(loess.own_share(@trend_window), 2.0 / observed)
-  for index, c in @cycles {
-    share *= 1.0 - max(loess.own_share(c.window), F64(@per_repeat[index]) / observed)
+  observed = F64(facts.series.observed())
+  var share = 1.0 - max(loess.own_share(facts.series.trend_window), 2.0 / observed)
+  for index, c in facts.series.cycles {
+    share *= 1.0 - max(loess.own_share(c.window), F64(facts.per_repeat[index]) / observed)
   }
 
-  share = max(share * (1.0 - F64(@cuts.size) / observed), 0.1)
+  share = max(share * (1.0 - F64(facts.cuts.size) / observed), 0.1)
 
   // A handful of remainders can also be small by luck. The 5 was chosen by simulation.
   (1.0 + 5.0 / (observed * share)) / share.sqrt()
@@ -379,19 +291,21 @@ fn Components.mean_step(self) -> F64 {
 
 // Returns each reading's weight for the next pass, which is full for most of them. Returns none if
 // an overflow has left nothing to judge them by. No spread is taken to be under the series' least.
-fn Components.weights(self, series: Series) -> List<F64?>? {
-  proved require @suits(series)
+fn Components.weights(self, facts: Facts) -> List<F64?>? {
+  proved require @suits(facts)
 
-  claim if result is some(weights) { series.is_matched_by(weights) }
+  claim if result is some(weights) { facts.series.is_matched_by(weights) }
 
-  remainder = @remainder(series.readings)
+  remainder = @remainder(facts.series.readings)
   if has_overflowed(remainder) { return none }
-  spreads = @spreads(series, remainder)
+  spreads = @spreads(facts, remainder)
   if spreads.any(spread => not spread.is_finite()) { return none }
 
   List.filled_by(
     remainder.size,
-    at => remainder[at].map(rest => wildness.weight(rest, max(spreads[at], series.least_spread))),
+    at => remainder[at].map(
+      rest => wildness.weight(rest, max(spreads[at], facts.series.least_spread))
+    ),
   )
 }
 
@@ -399,14 +313,14 @@ fn Components.weights(self, series: Series) -> List<F64?>? {
 // for a slope, and in a short series the misses from that would hide a wild reading. So the slope
 // comes from pairs of readings at one position of the longest cycle, between which the patterns
 // cancel if the cycles are nested. No pair has a cut between its readings.
-fn Series.straight_trend(self) -> List<F64> {
-  claim result.size == @readings.size
+fn straight_trend(facts: Facts) -> List<F64> {
+  claim result.size == facts.series.readings.size
 
-  (length, points) = (@longest(), gaps.observed_points(@readings))
+  (length, points) = (facts.series.longest(), gaps.observed_points(facts.series.readings))
   var slopes = List<F64>(), latest = List<Point?>.filled(length, none)
   for point in points {
     (at, value) = (point.at, point.value)
-    if latest[at % length] is some(earlier) and not is_cut_between(earlier.at, at, @cuts) {
+    if latest[at % length] is some(earlier) and not is_cut_between(earlier.at, at, facts.cuts) {
       slopes.push((value - earlier.value) / F64(at - earlier.at))
     }
 
@@ -414,50 +328,51 @@ fn Series.straight_trend(self) -> List<F64> {
   }
 
   slope = if slopes.is_empty() {
-    jump_sizes.slope_around(@readings, @cuts, length)
+    jump_sizes.slope_around(facts.series.readings, facts.cuts, length)
   } else {
     medians.median(edit slopes)
   }
 
   level = lines.level(points, slope, origin: 0, method: :by_medians)
-  List.filled_by(@readings.size, at => level + slope * F64(at))
+  List.filled_by(facts.series.readings.size, at => level + slope * F64(at))
 }
 
 // Moves each stretch of a trend that has no jumps yet to the level of its readings.
-fn Components.level_stretches(edit self, series: Series) {
-  proved require @suits(series)
+fn Components.level_stretches(edit self, facts: Facts) {
+  proved require @suits(facts)
 
-  claim @suits(series)
+  claim @suits(facts)
 
-  if series.cuts.is_empty() { return }
-  heights = jump_sizes.line_up(@remainder(series.readings), series.cuts, series.longest())
-  stretches.shift(edit @trend, series.cuts, heights)
+  if facts.cuts.is_empty() { return }
+  heights =
+    jump_sizes.line_up(@remainder(facts.series.readings), facts.cuts, facts.series.longest())
+  stretches.shift(edit @trend, facts.cuts, heights)
   @jump_sizes = List.filled_by(@jump_sizes.size, i => heights[i + 1] - heights[i])
 }
 
 // Measures the trend's jumps anew, from `reach` readings with weight on each side of a cut.
 fn Components.refine_jump_sizes(
   edit self,
-  series: Series,
+  facts: Facts,
   weights: [F64?],
   reach: Size,
   method: lines.Method,
 ) {
-  proved require @suits(series) and series.is_matched_by(weights) and reach >= 1
+  proved require @suits(facts) and facts.series.is_matched_by(weights) and reach >= 1
 
-  claim @suits(series)
+  claim @suits(facts)
 
-  errors = jump_sizes.measure(@left_for_curve(series, weights), series.cuts, reach, method)
-  stretches.shift(edit @trend, series.cuts, stretches.heights(errors))
+  errors = jump_sizes.measure(@left_for_curve(facts, weights), facts.cuts, reach, method)
+  stretches.shift(edit @trend, facts.cuts, stretches.heights(errors))
   for index, edit size in @jump_sizes { size += errors[index] }
 }
 
 // Returns the readings that have weight, less the seasons and the trend's jumps.
-fn Components.left_for_curve(self, series: Series, weights: [F64?]) -> List<Point> {
-  proved require @suits(series) and series.is_matched_by(weights)
+fn Components.left_for_curve(self, facts: Facts, weights: [F64?]) -> List<Point> {
+  proved require @suits(facts) and facts.series.is_matched_by(weights)
 
-  var values = @left_for(@trend, series.readings), trusted = List<Point>()
-  stretches.shift(edit values, series.cuts, stretches.heights(@jump_sizes).map(height => -height))
+  var values = @left_for(@trend, facts.series.readings), trusted = List<Point>()
+  stretches.shift(edit values, facts.cuts, stretches.heights(@jump_sizes).map(height => -height))
   for at, value in values {
     if weights[at] is some(weight) and weight > 0.0 { trusted.push(Point { at, value, weight }) }
   }
@@ -465,29 +380,29 @@ fn Components.left_for_curve(self, series: Series, weights: [F64?]) -> List<Poin
   trusted
 }
 
-fn Components.refine_trend_by_medians(edit self, series: Series) {
-  proved require @suits(series)
+fn Components.refine_trend_by_medians(edit self, facts: Facts) {
+  proved require @suits(facts)
 
-  claim @suits(series)
+  claim @suits(facts)
 
   // The trend is corrected and not replaced, since a median is only accurate on level ground.
-  misses = gaps.observed_points(@remainder(series.readings))
+  misses = gaps.observed_points(@remainder(facts.series.readings))
 
   // A slope takes two blocks, and outvoting a wild reading takes three readings in each.
-  block = max(min(series.trend_window, misses.size / 2), 3)
+  block = max(min(facts.series.trend_window, misses.size / 2), 3)
   correction = medians.smooth_to_ends(misses, @trend.size, block)
   for at, edit value in @trend { value += correction[at] }
 }
 
-fn Components.refine_seasons_by_medians(edit self, series: Series) {
-  proved require @suits(series)
+fn Components.refine_seasons_by_medians(edit self, facts: Facts) {
+  proved require @suits(facts)
 
-  claim @suits(series)
+  claim @suits(facts)
 
-  weights = series.full_weights()
-  for index in series.shortest_first() {
-    block = series.voting_repeats(series.cycles[index])
-    @refit_season(index, series, weights, :by_medians(block))
+  weights = facts.series.full_weights()
+  for index in facts.series.shortest_first() {
+    block = facts.series.voting_repeats(facts.series.cycles[index])
+    @refit_season(index, facts, weights, :by_medians(block))
   }
 }
 
@@ -495,16 +410,16 @@ fn Components.refine_seasons_by_medians(edit self, series: Series) {
 // of the other's error, most readings then fit exactly, and the medians stay where they are. Means
 // do get there, but a wild reading would bend them. So no reading may pull harder than a miss of
 // `slack` does, which halves on each pass until it's down to the noise.
-fn Components.untangle_seasons(edit self, series: Series) {
-  proved require @suits(series)
+fn Components.untangle_seasons(edit self, facts: Facts) {
+  proved require @suits(facts)
 
-  claim @suits(series)
+  claim @suits(facts)
 
-  least = max(@least_miss(series), series.least_spread)
-  var slack = @mean_step(), remainder = @remainder(series.readings)
-  remoteness = wildness.remoteness(remainder, series.trend_window, series.usual_gap())
+  least = max(@least_miss(facts), facts.series.least_spread)
+  var slack = @mean_step(), remainder = @remainder(facts.series.readings)
+  remoteness = wildness.remoteness(remainder, facts.series.trend_window, facts.usual_gap())
   for _ in 0..max_untangling_passes {
-    invariant @suits(series) and cycle.has_same_gaps(remainder, series.readings)
+    invariant @suits(facts) and cycle.has_same_gaps(remainder, facts.series.readings)
 
     noise = max(final_slack * wildness.upper_quartile(remainder), least)
     slack = max(slack, noise)
@@ -517,18 +432,23 @@ fn Components.untangle_seasons(edit self, series: Series) {
       at => remainder[at].map(rest => wildness.capped_weight(rest, slack * remoteness[at])),
     )
 
-    for index in series.shortest_first() {
-      @refit_season(index, series, weights, :by_means(series.voting_repeats(series.cycles[index])))
+    for index in facts.series.shortest_first() {
+      @refit_season(
+        index,
+        facts,
+        weights,
+        :by_means(facts.series.voting_repeats(facts.series.cycles[index])),
+      )
     }
 
-    @refine_trend_by_regression(series, weights)
-    before = replace(edit remainder, @remainder(series.readings))
+    @refine_trend_by_regression(facts, weights)
+    before = replace(edit remainder, @remainder(facts.series.readings))
     if slack == noise and largest_change(before, remainder) <= settled * noise { break }
     slack /= 2.0
   }
 
   // Of two readings at a position, the means split a miss between both, and the medians blame one.
-  @refine_seasons_by_medians(series)
+  @refine_seasons_by_medians(facts)
 }
 
 fn largest_change(before: [F64?], after: [F64?]) -> F64 {
@@ -546,25 +466,25 @@ fn largest_change(before: [F64?], after: [F64?]) -> F64 {
 // readings that show the change. So this takes medians once more, a window at a time. It lets in a
 // reading with no weight if those a repeat before and after it have none either, unless it misses
 // by more than the seasons' whole swing.
-fn Components.follow_lasting_changes(edit self, series: Series, weights: [F64?]) {
-  proved require @suits(series) and series.is_matched_by(weights)
+fn Components.follow_lasting_changes(edit self, facts: Facts, weights: [F64?]) {
+  proved require @suits(facts) and facts.series.is_matched_by(weights)
 
-  claim @suits(series)
+  claim @suits(facts)
 
-  remainder = @remainder(series.readings)
+  remainder = @remainder(facts.series.readings)
   swing = @swing()
-  for index in series.shortest_first() {
-    c = series.cycles[index]
+  for index in facts.series.shortest_first() {
+    c = facts.series.cycles[index]
 
     // With under two windows of readings, these medians would be the rough ones again.
-    if series.observed_repeats(index) / 2 < c.window { continue }
+    if facts.observed_repeats(index) / 2 < c.window { continue }
 
     votes = List.filled_by(remainder.size, at => remainder[at].map(rest => {
       is_lasting = not has_weight(weights, at - c.length) and not has_weight(weights, at + c.length)
       if has_weight(weights, at) or (is_lasting and rest.abs() <= swing) { 1.0 } else { 0.0 }
     }))
 
-    @refit_season(index, series, votes, :by_medians(c.window))
+    @refit_season(index, facts, votes, :by_medians(c.window))
   }
 }
 
@@ -582,34 +502,34 @@ pub fn Components.swing(self) -> F64 {
   swing
 }
 
-fn Components.refine_by_regression(edit self, series: Series, weights: [F64?]) {
-  proved require @suits(series) and series.is_matched_by(weights)
+fn Components.refine_by_regression(edit self, facts: Facts, weights: [F64?]) {
+  proved require @suits(facts) and facts.series.is_matched_by(weights)
 
-  claim @suits(series)
+  claim @suits(facts)
 
-  for index in series.shortest_first() {
-    has_line = series.observed_repeats(index) >= min_repeats_for_line
-    @refit_season(index, series, weights, :by_regression(if has_line { :line } else { :level }))
+  for index in facts.series.shortest_first() {
+    has_line = facts.observed_repeats(index) >= min_repeats_for_line
+    @refit_season(index, facts, weights, :by_regression(if has_line { :line } else { :level }))
   }
 
-  @refine_trend_by_regression(series, weights)
+  @refine_trend_by_regression(facts, weights)
 }
 
-fn Components.refine_trend_by_regression(edit self, series: Series, weights: [F64?]) {
-  proved require @suits(series) and series.is_matched_by(weights)
+fn Components.refine_trend_by_regression(edit self, facts: Facts, weights: [F64?]) {
+  proved require @suits(facts) and facts.series.is_matched_by(weights)
 
-  claim @suits(series)
+  claim @suits(facts)
 
   // The trend is taken to be straight for this far on each side of a position.
-  reach = min(series.trend_window, @trend.size) / 2
-  if not series.cuts.is_empty() {
-    @refine_jump_sizes(series, weights, max(reach, stretches.min_readings), :by_regression)
+  reach = min(facts.series.trend_window, @trend.size) / 2
+  if not facts.cuts.is_empty() {
+    @refine_jump_sizes(facts, weights, max(reach, stretches.min_readings), :by_regression)
   }
 
-  trusted = @left_for_curve(series, weights)
+  trusted = @left_for_curve(facts, weights)
   if trusted.is_empty() { every_reading_is_wild() }
-  @trend = loess.smooth(trusted, @trend.size, series.trend_window, :line, reach)
-  stretches.shift(edit @trend, series.cuts, stretches.heights(@jump_sizes))
+  @trend = loess.smooth(trusted, @trend.size, facts.series.trend_window, :line, reach)
+  stretches.shift(edit @trend, facts.cuts, stretches.heights(@jump_sizes))
 }
 
 // The spread is set by the upper quartile of the misses, so most readings keep their weight.
@@ -619,19 +539,19 @@ pub fn every_reading_is_wild() -> never { panic("some reading keeps its weight")
 fn Components.refit_season(
   edit self,
   index: Int,
-  series: Series,
+  facts: Facts,
   weights: [F64?],
   smoother: Smoother,
 ) {
-  proved require @suits(series) and series.is_matched_by(weights)
-  proved require 0 <= index < series.cycles.size
+  proved require @suits(facts) and facts.series.is_matched_by(weights)
+  proved require 0 <= index < facts.series.cycles.size
 
-  claim @suits(series)
+  claim @suits(facts)
 
-  c = series.cycles[index]
-  shorter = series.lengths().filter(other => other < c.length)
-  values = @left_for(@seasons[index], series.readings)
-  slack = wildness.full_weight_within * series.least_spread
+  c = facts.series.cycles[index]
+  shorter = facts.series.lengths().filter(other => other < c.length)
+  values = @left_for(@seasons[index], facts.series.readings)
+  slack = wildness.full_weight_within * facts.series.least_spread
   @seasons[index] = season.estimate(values, weights, c.length, shorter, slack, (points, size) => {
     trusted = points.filter(point => point.weight > 0.0)
 
@@ -655,75 +575,22 @@ fn Components.left_for(self, component: [F64], readings: [F64?]) -> List<F64> {
   })
 }
 
-// How many repeats vote together on a cycle's rough pattern. They span at least the trend's window,
-// so that a run of wild readings that's outvoted there is outvoted at each position too.
-fn Series.voting_repeats(self, c: Cycle) -> Int {
-  proved require c.length >= 1
-
-  claim result >= 1
-
-  size = @readings.size
-  max(windows_per_vote * min(c.window, size), min(@trend_window, size) / c.length + 2)
-}
-
-// A week repeats whatever a day does, so the shorter cycle has to get the first turn.
-fn Series.shortest_first(self) -> List<Int> {
-  claim every index in result { 0 <= index < @cycles.size }
-
-  List.filled_by(@cycles.size, index => index).sorted_by(index => @cycles[index].length)
-}
-
-// Whether each cycle fits a whole number of times into the longest.
-fn Series.has_nested_cycles(self) -> Bool { @cycles.all(c => @longest() % c.length == 0) }
-
-fn Series.longest(self) -> Int { cycle.longest(@cycles).length }
-
-fn Series.full_weights(self) -> List<F64?> { @readings.map(reading => reading.map(_ => 1.0)) }
-
-fn Series.observed(self) -> Size { @readings.count(reading => reading is not none) }
-
-// How many whole repeats of a cycle the observed readings would fill.
-fn Series.observed_repeats(self, index: Int) -> Int {
-  proved require 0 <= index < @cycles.size
-
-  @observed() / @per_repeat[index]
-}
-
-// A cycle with closed positions has a gap in every repeat. This is the length of the longest such
-// cycle, or 0 if there's none.
-fn Series.usual_gap(self) -> Int {
-  var gap = 0
-  for index, c in @cycles {
-    if @per_repeat[index] < c.length { gap = max(gap, c.length) }
-  }
-
-  gap
-}
-
-fn Series.lengths(self) -> List<Int> { @cycles.map(c => c.length) }
-
 // Whether there's a season for each cycle and a size for each cut, and every component is as long
 // as the readings.
-spec fn Components.suits(self, series: Series) -> Bool {
-  @seasons.size == series.cycles.size
-    and @jump_sizes.size == series.cuts.size
-    and @has_size(series.readings.size)
-}
-
-pub spec fn Fit.has_shape(self, size: Int, seasons: Int, cuts: Int) -> Bool {
-  @components.seasons.size == seasons
-    and @components.jump_sizes.size == cuts
-    and @underlying.size == size
-    and @components.has_size(size)
-    and @spread.size == size
-}
-
-// Whether there's a weight for each observed reading, and for no other.
-spec fn Series.is_matched_by(self, weights: [F64?]) -> Bool {
-  weights.size == @readings.size
-    and every at, weight in weights { (weight is none) == (@readings[at] is none) }
+spec fn Components.suits(self, facts: Facts) -> Bool {
+  @seasons.size == facts.series.cycles.size
+    and @jump_sizes.size == facts.cuts.size
+    and @has_size(facts.series.readings.size)
 }
 
 pub spec fn Components.has_size(self, size: Int) -> Bool {
   @trend.size == size and every values in @seasons { values.size == size }
+}
+
+pub spec fn Fit.has_shape(self, series: Series, cuts: Int) -> Bool {
+  @components.seasons.size == series.cycles.size
+    and @components.jump_sizes.size == cuts
+    and @components.has_size(series.readings.size)
+    and @underlying.size == series.readings.size
+    and @spread.size == series.readings.size
 }

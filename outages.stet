@@ -1,10 +1,10 @@
 // A meter that's out reads one number, which has no pattern and no growth. So once cuts mark off
 // such a dead stretch, the fit is made from the live ones alone.
 import ./curve { Point }
-import ./cycle { Cycle }
 import ./dropouts
-import ./fit { Fit, can_fit, is_enough, rounding_error }
+import ./fit { Fit, rounding_error }
 import ./gaps
+import ./series { Series, can_fit }
 import ./stretches { stretch_of }
 
 // A long run of one number is ordinary in a series that's rounded or mostly silent. Unless it
@@ -17,19 +17,11 @@ const min_in_run = 0.75
 
 // Fits a series as if its dead stretches were missing, and then moves the trend to each one's
 // number. Returns none if none is dead, the live ones are too few, or the arithmetic overflows.
-pub fn fit_around(
-  readings: [F64?],
-  cycles: [Cycle],
-  trend_window: Int,
-  least_spread: F64,
-  cuts: [Size],
-) -> Fit? {
-  proved require can_fit(readings, cycles, trend_window)
+pub fn fit_around(series: Series, cuts: [Size]) -> Fit? {
+  claim if result is some(fit) { fit.has_shape(series, cuts.size) }
 
-  claim if result is some(fit) { fit.has_shape(readings.size, cycles.size, cuts.size) }
-
-  numbers = dead_numbers(readings, cuts)
-  live = try live_readings(readings, cycles, cuts, numbers)
+  numbers = dead_numbers(series.readings, cuts)
+  live = try live_readings(series, cuts, numbers)
 
   // The level can change once between two live stretches, at the start of the second.
   first_live = try numbers.find_where(number => number is none)
@@ -37,12 +29,9 @@ pub fn fit_around(
     .filled_by(cuts.size, index => index)
     .filter(index => index >= first_live and numbers[index + 1] is none)
   var fit = try Fit.find(
-    live,
-    cycles,
-    trend_window,
-    least_spread,
+    series.with_readings(live),
     live_indexes.map(index => cuts[index]),
-    dropouts.steady_value(readings),
+    dropouts.steady_value(series.readings),
   )
 
   offsets = offsets_to(numbers, fit.components.trend, cuts)
@@ -55,14 +44,12 @@ pub fn fit_around(
     local = max(local, rounding_error * fit.components.trend[at].abs())
   }
 
-  if fit.is_finite(readings) { fit } else { none }
+  if fit.is_finite(series.readings) { fit } else { none }
 }
 
 // Whether these cuts mark off a dead stretch that a fit can go around.
-pub fn has_any(readings: [F64?], cycles: [Cycle], cuts: [Size]) -> Bool {
-  proved require can_fit(readings, cycles, 1)
-
-  live_readings(readings, cycles, cuts, dead_numbers(readings, cuts)) is not none
+pub fn has_any(series: Series, cuts: [Size]) -> Bool {
+  live_readings(series, cuts, dead_numbers(series.readings, cuts)) is not none
 }
 
 // Whether a dead stretch's number is further from the level beside it than the seasons' whole
@@ -84,18 +71,15 @@ pub fn has_far_edge(readings: [F64?], cuts: [Size], fit: Fit) -> Bool {
 // Returns the readings without those that may be an outage's, even if the cuts miss its edges.
 // Those are the runs of a dead stretch's number that reach into it, and suspect runs of `long`
 // readings or more. Returns none if there's no such run, or the rest are too few.
-pub fn without_flat_runs(
-  readings: [F64?],
-  cycles: [Cycle],
-  cuts: [Size],
-  long: Int,
-) -> List<F64?>? {
-  proved require can_fit(readings, cycles, 1) and long >= 1
+pub fn without_flat_runs(series: Series, cuts: [Size], long: Int) -> List<F64?>? {
+  proved require long >= 1
 
-  claim if result is some(rest) { rest.size == readings.size and can_fit(rest, cycles, 1) }
+  claim if result is some(rest) {
+    rest.size == series.readings.size and can_fit(rest, series.cycles)
+  }
 
-  numbers = dead_numbers(readings, cuts)
-  points = gaps.observed_points(readings)
+  numbers = dead_numbers(series.readings, cuts)
+  points = gaps.observed_points(series.readings)
   var flat = long_runs(points, long)
   for run in points.chunks_by(point => point.value) {
     if run.any(point => numbers[stretch_of(point.at, cuts)] == point.value) {
@@ -104,8 +88,7 @@ pub fn without_flat_runs(
   }
 
   if flat.is_empty() { return none }
-  rest = List.filled_by(readings.size, at => if flat.has(at) { none } else { readings[at] })
-  if is_enough(rest, cycles) { rest } else { none }
+  series.readings_without(at => flat.has(at))
 }
 
 // Returns the positions where one number is read for `long` readings or more, and that suggests an
@@ -179,19 +162,15 @@ fn dead_numbers(readings: [F64?], cuts: [Size]) -> List<F64?> {
 }
 
 // Returns the readings with the dead stretches missing, if there's one and the rest can do without.
-fn live_readings(readings: [F64?], cycles: [Cycle], cuts: [Size], numbers: [F64?]) -> List<F64?>? {
-  proved require numbers.size == cuts.size + 1 and can_fit(readings, cycles, 1)
+fn live_readings(series: Series, cuts: [Size], numbers: [F64?]) -> List<F64?>? {
+  proved require numbers.size == cuts.size + 1
 
-  claim if result is some(live) { live.size == readings.size and can_fit(live, cycles, 1) }
+  claim if result is some(live) {
+    live.size == series.readings.size and can_fit(live, series.cycles)
+  }
 
   if numbers.all(number => number is none) { return none }
-  live = List.filled_by(readings.size, at => if numbers[stretch_of(at, cuts)] is none {
-    readings[at]
-  } else {
-    none
-  })
-
-  if is_enough(live, cycles) { live } else { none }
+  series.readings_without(at => numbers[stretch_of(at, cuts)] is not none)
 }
 
 // Returns how far the trend has to move in each stretch, so as to average its number if it has one.

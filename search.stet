@@ -1,10 +1,10 @@
 // Looks for jumps that the caller hasn't named. They show best once the seasons are known, and the
 // seasons once the jumps are, so fitting and looking take turns.
 import ./curve { Point }
-import ./cycle { Cycle }
 import ./edges
-import ./fit { Fit, can_fit, rounding_error }
+import ./fit { Fit, rounding_error }
 import ./outages
+import ./series { Series, can_fit }
 import ./splice
 import ./stretches { stretch_of }
 import ./traces
@@ -30,61 +30,40 @@ pub data Outcome { cuts: List<Size>, fit: Fit }
 
 // What is being searched. The named jumps are in order.
 type Search {
-  readings: [F64?],
-  cycles: [Cycle],
-  trend_window: Int,
-  least_spread: F64,
+  series: Series,
   named: [Size],
   // Whether a fit leaves out its dead stretches.
   minds_outages: Bool,
   // The readings that are taken to have the seasons in them, which an outage's don't.
   seasonal: [F64?],
 }
-  claim can_fit(@readings, @cycles, @trend_window)
-  claim @seasonal.size == @readings.size and can_fit(@seasonal, @cycles, @trend_window)
-  claim are_places(@named, @readings.size)
+  claim @seasonal.size == @series.readings.size and can_fit(@seasonal, @series.cycles)
+  claim are_places(@named, @series.readings.size)
 
 // Fits a series with the named jumps, which are in order, and if `is_on`, with any others that it
 // has. Returns none if the arithmetic overflows with just the named ones.
-pub fn run(
-  readings: [F64?],
-  cycles: [Cycle],
-  trend_window: Int,
-  least_spread: F64,
-  named: [Size],
-  is_on: Bool,
-) -> Outcome? {
-  proved require can_fit(readings, cycles, trend_window) and are_places(named, readings.size)
+pub fn run(series: Series, named: [Size], is_on: Bool) -> Outcome? {
+  proved require are_places(named, series.readings.size)
 
   claim if result is some(outcome) {
-    outcome.fit.has_shape(readings.size, cycles.size, outcome.cuts.size)
-      and are_places(outcome.cuts, readings.size)
+    outcome.fit.has_shape(series, outcome.cuts.size)
+      and are_places(outcome.cuts, series.readings.size)
       and (every at in named { outcome.cuts.has(at) })
-      and every index, at in outcome.cuts {
-        named.has(at) or is_worthy(readings, trend_window, least_spread, outcome, index)
-      }
+      and every index, at in outcome.cuts { named.has(at) or is_worthy(series, outcome, index) }
   }
 
   claim if result is some(outcome)
-      and not (is_on and every c in cycles { stretches.spans_three_repeats(readings, c.length) }) {
+      and not (is_on
+        and every c in series.cycles { stretches.spans_three_repeats(series.readings, c.length) }) {
     outcome.cuts == named
   }
 
-  search = Search {
-    readings,
-    cycles,
-    trend_window,
-    least_spread,
-    named,
-    minds_outages: true,
-    seasonal: readings,
-  }
-
-  if is_on and stretches.has_three_repeats(readings, cycle.longest(cycles).length) {
+  search = Search { series, named, minds_outages: true, seasonal: series.readings }
+  if is_on and stretches.has_three_repeats(series.readings, series.longest()) {
     // The first look takes no stretch for dead, or one that it only tried could change the jumps.
     if Search { ..search, minds_outages: false }.look() is some(first)
         and search.mind_outages(first) is some(outcome)
-        and outcome.fit.is_finite(readings) {
+        and outcome.fit.is_finite(series.readings) {
       return outcome
     }
   }
@@ -95,12 +74,11 @@ pub fn run(
 fn Search.fit_with(self, cuts: [Size]) -> Outcome? {
   claim if result is some(outcome) { outcome.cuts == cuts and @is_fitted(outcome) }
 
-  if @minds_outages
-      and outages.fit_around(@readings, @cycles, @trend_window, @least_spread, cuts) is some(fit) {
+  if @minds_outages and outages.fit_around(@series, cuts) is some(fit) {
     return Outcome { cuts, fit }
   }
 
-  Outcome { cuts, fit: try Fit.find(@readings, @cycles, @trend_window, @least_spread, cuts) }
+  Outcome { cuts, fit: try Fit.find(@series, cuts) }
 }
 
 // An outage has neither the seasons nor the slope, so the first look may misplace its edges, or
@@ -113,15 +91,15 @@ fn Search.mind_outages(self, take first: Outcome) -> Outcome? {
     @suits(outcome.cuts) and @is_fitted(outcome) and @is_sound(outcome)
   }
 
-  if outages.without_flat_runs(@readings, @cycles, first.cuts, @hold()) is some(seasonal)
+  if outages.without_flat_runs(@series, first.cuts, @hold()) is some(seasonal)
       and Search { ..self, seasonal }.look() is some(second)
-      and outages.has_any(@readings, @cycles, second.cuts)
-      and (not first.cuts.is_empty() or outages.has_far_edge(@readings, second.cuts, second.fit)) {
+      and outages.has_any(@series, second.cuts)
+      and (not first.cuts.is_empty()
+        or outages.has_far_edge(@series.readings, second.cuts, second.fit)) {
     return second
   }
 
-  fit = outages.fit_around(@readings, @cycles, @trend_window, @least_spread, first.cuts)
-    else return first
+  fit = outages.fit_around(@series, first.cuts) else return first
   @weeded(Outcome { cuts: first.cuts, fit })
 }
 
@@ -131,8 +109,8 @@ fn Search.look(self) -> Outcome? {
     @suits(outcome.cuts) and @is_fitted(outcome) and @is_sound(outcome)
   }
 
-  spliced = splice.without_sudden_rises(@seasonal, @cycles, @trend_window)
-  calm = try Fit.find(spliced, @cycles, @trend_window, @least_spread, @named)
+  spliced = splice.without_sudden_rises(@series.with_readings(@seasonal))
+  calm = try Fit.find(@series.with_readings(spliced), @named)
   outcome = try @settle(@propose(calm, calm.spread), calm.spread)
   @look_again(outcome, calm.spread) else outcome
 }
@@ -141,14 +119,14 @@ fn Search.look(self) -> Outcome? {
 // it. It leaves a trace in the remainder, so this starts over from a fit with a cut at each trace.
 // Returns none unless that leads to other jumps, which fit better.
 fn Search.look_again(self, outcome: Outcome, calm_spread: [F64]) -> Outcome? {
-  proved require @is_fitted(outcome) and calm_spread.size == @readings.size
+  proved require @is_fitted(outcome) and calm_spread.size == @series.readings.size
 
   claim if result is some(better) {
     @suits(better.cuts) and @is_fitted(better) and @is_sound(better)
   }
 
   remainder = outcome.fit.components.remainder(@seasonal)
-  traced = traces.find(remainder, max(@least_spread, outcome.fit.least_miss), @hold())
+  traced = traces.find(remainder, max(@series.least_spread, outcome.fit.least_miss), @hold())
   if traced.is_empty() { return none }
 
   var cuts = (outcome.cuts + traced).sorted()
@@ -180,14 +158,14 @@ fn Search.is_better(self, other: Outcome, first: Outcome) -> Bool {
 fn Search.wild_in(self, outcome: Outcome) -> List<Size> {
   proved require @is_fitted(outcome)
 
-  spread = outcome.fit.spread.map(local => max(local, @least_spread))
+  spread = outcome.fit.spread.map(local => max(local, @series.least_spread))
   wildness.unusual(outcome.fit.components.remainder(@seasonal), spread, least_spreads)
     .map(at => Size(at))
 }
 
 // Starts from these jumps, and fits and looks in turn until the two agree.
 fn Search.settle(self, cuts: [Size], calm_spread: [F64]) -> Outcome? {
-  proved require @suits(cuts) and calm_spread.size == @readings.size
+  proved require @suits(cuts) and calm_spread.size == @series.readings.size
 
   claim if result is some(outcome) {
     @suits(outcome.cuts) and @is_fitted(outcome) and @is_sound(outcome)
@@ -214,17 +192,17 @@ fn Search.settle(self, cuts: [Size], calm_spread: [F64]) -> Outcome? {
 
 // Returns the named jumps in order, with the edges that this fit's seasons leave between them.
 fn Search.propose(self, fit: Fit, calm_spread: [F64]) -> List<Size> {
-  proved require fit.components.has_size(@readings.size)
-    and fit.spread.size == @readings.size
-    and calm_spread.size == @readings.size
+  proved require fit.components.has_size(@series.readings.size)
+    and fit.spread.size == @series.readings.size
+    and calm_spread.size == @series.readings.size
 
   claim @suits(result)
 
   // A jump that a fit doesn't have widens its spread, and would hide in that. The calm fit limits
   // it, but loosely, since a spread that's too narrow would make a sound reading wild.
-  least = max(@least_spread, fit.least_miss)
-  var points = List<Point>(), spread = List.filled(@readings.size, least)
-  for at, reading in @readings {
+  least = max(@series.least_spread, fit.least_miss)
+  var points = List<Point>(), spread = List.filled(@series.readings.size, least)
+  for at, reading in @series.readings {
     value = reading else continue
     pattern = if @seasonal[at] is none {
       0.0
@@ -264,7 +242,7 @@ fn Search.weeded(self, take outcome: Outcome) -> Outcome? {
     var kept = List<Size>(), is_done = true
     for index, at in outcome.cuts {
       invariant kept.size <= index and (is_done or kept.size < index)
-      invariant are_places(kept, @readings.size)
+      invariant are_places(kept, @series.readings.size)
         and every k in kept { outcome.cuts[..index].has(k) }
       invariant every i in 0..index {
         if @named.has(outcome.cuts[i]) { kept.has(outcome.cuts[i]) }
@@ -272,8 +250,7 @@ fn Search.weeded(self, take outcome: Outcome) -> Outcome? {
 
       invariant if is_done {
         every i in 0..index {
-          @named.has(outcome.cuts[i])
-            or is_worthy(@readings, @trend_window, @least_spread, outcome, i)
+          @named.has(outcome.cuts[i]) or is_worthy(@series, outcome, i)
         }
       }
 
@@ -293,25 +270,25 @@ fn Search.weeded(self, take outcome: Outcome) -> Outcome? {
 
 // Whether a jump is at an observed reading, with a long enough stretch on each side.
 fn Search.has_room(self, cuts: [Size], index: Size) -> Bool {
-  proved require index < cuts.size and are_places(cuts, @readings.size)
+  proved require index < cuts.size and are_places(cuts, @series.readings.size)
 
   at = cuts[index]
   from = if index > 0 { cuts[index - 1] } else { 0 }
-  to = if index + 1 < cuts.size { cuts[index + 1] } else { @readings.size }
-  @readings[at] is not none
-    and stretches.observed(@readings, from, at) >= @hold()
-    and stretches.observed(@readings, at, to) >= @hold()
+  to = if index + 1 < cuts.size { cuts[index + 1] } else { @series.readings.size }
+  @series.readings[at] is not none
+    and stretches.observed(@series.readings, from, at) >= @hold()
+    and stretches.observed(@series.readings, at, to) >= @hold()
 }
 
 fn Search.is_over(self, spreads: F64, outcome: Outcome, index: Size) -> Bool {
   proved require index < outcome.cuts.size and @suits(outcome.cuts) and @is_fitted(outcome)
 
-  spread = max(outcome.fit.spread[outcome.cuts[index]], @least_spread)
+  spread = max(outcome.fit.spread[outcome.cuts[index]], @series.least_spread)
   outcome.fit.components.jump_sizes[index].abs() > spreads * spread
 }
 
 // How many observed readings a stretch beside a found jump needs.
-fn Search.hold(self) -> Int { max(@trend_window / 2 + 1, stretches.min_readings) }
+fn Search.hold(self) -> Int { max(@series.trend_window / 2 + 1, stretches.min_readings) }
 
 // Whether these are positions in a series of this size, in order.
 pub spec fn are_places(cuts: [Size], size: Int) -> Bool {
@@ -321,44 +298,36 @@ pub spec fn are_places(cuts: [Size], size: Int) -> Bool {
 }
 
 // Whether a jump keeps the rules for a found one.
-pub spec fn is_worthy(
-  readings: [F64?],
-  trend_window: Int,
-  least_spread: F64,
-  outcome: Outcome,
-  index: Int,
-) -> Bool {
-  cuts = outcome.cuts
+pub spec fn is_worthy(series: Series, outcome: Outcome, index: Int) -> Bool {
+  (readings, cuts) = (series.readings, outcome.cuts)
   0 <= index < cuts.size
     and index < outcome.fit.components.jump_sizes.size
     and cuts[index] < min(readings.size, outcome.fit.spread.size)
     and readings[cuts[index]] is not none
     and outcome.fit.components.jump_sizes[index].abs()
-      > 5.0 * max(outcome.fit.spread[cuts[index]], least_spread)
+      > 5.0 * max(outcome.fit.spread[cuts[index]], series.least_spread)
     and stretches.is_long(
       readings,
       if index > 0 { cuts[index - 1] } else { 0 },
       cuts[index],
-      trend_window,
+      series.trend_window,
     )
     and stretches.is_long(
       readings,
       cuts[index],
       if index + 1 < cuts.size { cuts[index + 1] } else { readings.size },
-      trend_window,
+      series.trend_window,
     )
 }
 
 spec fn Search.suits(self, cuts: [Size]) -> Bool {
-  are_places(cuts, @readings.size) and every at in @named { cuts.has(at) }
+  are_places(cuts, @series.readings.size) and every at in @named { cuts.has(at) }
 }
 
 spec fn Search.is_fitted(self, outcome: Outcome) -> Bool {
-  outcome.fit.has_shape(@readings.size, @cycles.size, outcome.cuts.size)
+  outcome.fit.has_shape(@series, outcome.cuts.size)
 }
 
 spec fn Search.is_sound(self, outcome: Outcome) -> Bool {
-  every index, at in outcome.cuts {
-    @named.has(at) or is_worthy(@readings, @trend_window, @least_spread, outcome, index)
-  }
+  every index, at in outcome.cuts { @named.has(at) or is_worthy(@series, outcome, index) }
 }

@@ -6,9 +6,10 @@ pub module
 must only panic explicitly
 
 import ./cycle
-import ./fit { default_trend_window }
+import ./fit
 import ./search
 import ./season
+import ./series { Series, default_trend_window }
 import ./stretches
 import ./wildness
 
@@ -283,9 +284,8 @@ pub fn split(readings: [F64?], cycles: [Cycle], options: Options = Options {}) -
     cycle.covered_has_pair(readings, c.length)
   }
 
-  outcome = search.run(
-    readings, cycles, trend_window, options.least_spread, named, options.find_jumps,
-  ) else fail :too_large
+  series = Series.new(readings, cycles, trend_window, options.least_spread)
+  outcome = search.run(series, named, options.find_jumps) else fail :too_large
   (cuts, fit) = (outcome.cuts, outcome.fit)
   trend = fit.components.trend
   jumps = List.filled_by(cuts.size, i => Jump { at: cuts[i], size: fit.components.jump_sizes[i] })

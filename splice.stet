@@ -4,6 +4,7 @@ import ./curve { Point }
 import ./cycle { Cycle }
 import ./gaps
 import ./medians
+import ./series { Series }
 import ./wildness { Repeats }
 
 // A rise is sudden if it's this many spreads from the usual one.
@@ -19,10 +20,10 @@ const min_votes = 3
 const min_block = 50
 
 // Returns the readings with the usual rise in place of each sudden one, starting from 0.
-pub fn without_sudden_rises(readings: [F64?], cycles: [Cycle], trend_window: Int) -> List<F64?> {
-  proved require cycles.size >= 1 and every c in cycles { 1 <= c.length <= readings.size }
+pub fn without_sudden_rises(series: Series) -> List<F64?> {
+  claim cycle.has_same_gaps(result, series.readings)
 
-  claim cycle.has_same_gaps(result, readings)
+  (readings, cycles) = (series.readings, series.cycles)
 
   // Each rise is from the observed reading before, and its span is how far back that is.
   var rises = List<F64?>.filled(readings.size, none), spans = List<Size>.filled(readings.size, 0)
@@ -36,7 +37,7 @@ pub fn without_sudden_rises(readings: [F64?], cycles: [Cycle], trend_window: Int
     latest = Point { at, value }
   }
 
-  block = max(trend_window, min_block)
+  block = max(series.trend_window, min_block)
   by_one = usual_rises(
     List.filled_by(rises.size, at => if spans[at] == 1 { rises[at] } else { none }),
     cycles,
