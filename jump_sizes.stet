@@ -2,10 +2,8 @@
 // on parallel lines, and the size is the distance between those. Across a gap, lines would take a
 // curve for a jump, so there they may bend.
 import ./curve { Point }
-import ./gaps
 import ./lines { Method }
-import ./medians
-import ./stretches { is_cut_between, stretch_of }
+import ./stretches { stretch_of }
 
 // Cuts that are close together share a slope, which is found at most this many times in a reach.
 // That makes the cost independent of how many cuts there are.
@@ -15,10 +13,6 @@ const slopes_per_reach = 10
 // takes this many more points than the fit has unknowns, to show the noise.
 const least_bend = 3.0
 const min_freedom = 5.0
-
-// Stretches are lined up for at most this many rounds, and by enough values to outvote a wild one.
-const max_rounds = 8
-const min_overlap = 3
 
 // The shape that the points around a cut share. The slope is at the origin.
 data Course { origin: Size, slope: F64, bend: F64 }
@@ -106,48 +100,4 @@ fn Course.level(self, points: [Point], origin: Size, method: Method) -> F64 {
   straight =
     points.map(point => Point { ..point, value: point.value - @bend * square(point, @origin) })
   lines.level(straight, @slope, origin, method)
-}
-
-// Returns the height of each stretch, in values that otherwise only repeat after `length`. A
-// stretch's own median would depend on which part of the pattern it has. So the longest one gives
-// the pattern, and each round lines up the stretches that overlap what's known of it.
-pub fn line_up(values: [F64?], cuts: [Size], length: Size) -> List<F64> {
-  require length >= 1
-
-  claim result.size == cuts.size + 1
-
-  var counts = List.filled(cuts.size + 1, 0), known = List<F64?>.filled(cuts.size + 1, none)
-  for at, value in values {
-    if value is not none { counts[stretch_of(at, cuts)] += 1 }
-  }
-
-  own = stretches.medians_or_zero(values, cuts)
-  if counts.find_max_by(count => count) is some(longest) { known[longest] = own[longest] }
-  for _ in 0..max_rounds {
-    if not known.has(none) { break }
-    leveled = gaps.subtract(values, at => known[stretch_of(at, cuts)])
-    pattern = medians.by_position(leveled, length)
-    misses = gaps.subtract(values, at => pattern[at % length])
-    offered = stretches.medians_by_stretch(misses, cuts, min_overlap)
-    for index, edit height in known { height = height else offered[index] }
-  }
-
-  List.filled_by(known.size, index => known[index] else own[index])
-}
-
-// Returns the slope of values that also repeat after `length`, even if no stretch is that long.
-// The pattern's own rises from one position to the next add up to 0. It's 0 if one is unknown.
-pub fn slope_around(values: [F64?], cuts: [Size], length: Size) -> F64 {
-  require length >= 1
-
-  rises = gaps.subtract(values, at => if at >= 1 and not is_cut_between(at - 1, at, cuts) {
-    values[at - 1]
-  } else {
-    none
-  })
-
-  var total = 0.0
-  for rise in medians.by_position(rises, length) { total += rise else return 0.0 }
-
-  total / F64(length)
 }

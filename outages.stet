@@ -2,7 +2,7 @@
 // such a dead stretch, the fit is made from the live ones alone.
 import ./curve { Point }
 import ./dropouts
-import ./fit { Fit, rounding_error }
+import ./fit { Fit }
 import ./gaps
 import ./series { Series, can_fit }
 import ./stretches { stretch_of }
@@ -34,16 +34,11 @@ pub fn fit_around(series: Series, cuts: [Size]) -> Fit? {
     dropouts.steady_value(series.readings),
   )
 
-  offsets = offsets_to(numbers, fit.components.trend, cuts)
-  var sizes = List.filled_by(cuts.size, index => offsets[index + 1] - offsets[index])
-  for i, index in live_indexes { sizes[index] += fit.components.jump_sizes[i] }
+  // The other cuts have no jump so far. Adding to -0 changes nothing, not even the sign of a 0.
+  var sizes = List.filled(cuts.size, -0.0)
+  for i, index in live_indexes { sizes[index] = fit.components.jump_sizes[i] }
   fit.components.jump_sizes = sizes
-  stretches.shift(edit fit.components.trend, cuts, offsets)
-  for edit value in fit.underlying { value += offsets[0] }
-  for at, edit local in fit.spread {
-    local = max(local, rounding_error * fit.components.trend[at].abs())
-  }
-
+  fit.shift(cuts, offsets_to(numbers, fit.components.trend, cuts))
   if fit.is_finite(series.readings) { fit } else { none }
 }
 

@@ -2,10 +2,11 @@
 // seasons once the jumps are, so fitting and looking take turns.
 import ./curve { Point }
 import ./edges
-import ./fit { Fit, rounding_error }
+import ./fit { Fit }
 import ./outages
 import ./series { Series, can_fit }
 import ./splice
+import ./spreads { rounding_error }
 import ./stretches { stretch_of }
 import ./traces
 import ./wildness

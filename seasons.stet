@@ -6,7 +6,7 @@ pub module
 must only panic explicitly
 
 import ./cycle
-import ./fit
+import ./regression
 import ./search
 import ./season
 import ./series { Series, default_trend_window }
@@ -103,7 +103,7 @@ fn describe(c: Cycle) -> Text { "\"{c.name}\" (length {c.length})" }
 pub fn split(readings: [F64?], cycles: [Cycle], options: Options = Options {}) -> Split
     fails Problem {
   claim terminates
-  claim never panics except [fit.every_reading_is_wild, season.pattern_is_too_long]
+  claim never panics except [regression.every_reading_is_wild, season.pattern_is_too_long]
 
   // Every component is as long as the readings, and there's one season for each cycle.
   claim if succeeds {

@@ -1,4 +1,5 @@
 import ./cycle { Cycle }
+import ./series { Series }
 
 test "the straight trend ignores the pattern, the gaps and a wild reading" {
   pattern = [9.0, 0.0, -9.0]
