@@ -50,7 +50,7 @@ data Line { origin: Size, level: F64, slope: F64 }
 data Placed { at: Size, share: F64, off_old: F64, off_new: F64 }
 
 // The positions that read an outage's number, and the whole swing of the seasons that they lack.
-pub data Flat { positions: Set<Size>, swing: F64 }
+pub data Flat { positions: read Set<Size>, swing: F64 }
 
 // What is being searched. The spread is the points' noise, by position.
 type Scan { points: [Point], spread: [F64], flat: read Flat, hold: Hold }

@@ -1,10 +1,13 @@
 // Looks for jumps that the caller hasn't named. They show best once the seasons are known, and the
-// seasons once the jumps are, so fitting and looking take turns.
-import ./curve { Point }
+// seasons once the jumps are, so fitting and looking for edges take turns.
+//
+// `find_jumps` has the three stages. The first two are each a `look`, which lists its own work.
 import ./edges
 import ./fit { Fit }
+import ./flat_runs
+import ./gaps
 import ./outages
-import ./series { Series, can_fit }
+import ./series { Series }
 import ./splice
 import ./spreads { rounding_error }
 import ./stretches { stretch_of }
@@ -21,7 +24,7 @@ const least_spreads = 5.0
 // this factor of it go too, or they might need a fit each.
 const margin = 1.1
 
-// A jump that only a second look finds is over this many spreads, and narrows the spread there to
+// A jump that only its trace leads to is over this many spreads, and narrows the spread there to
 // this share. Both were chosen by simulation.
 const clear_spreads = 10.0
 const narrowing = 0.67
@@ -29,16 +32,9 @@ const narrowing = 0.67
 // A fit, and the positions of its jumps in order.
 pub data Outcome { cuts: List<Size>, fit: Fit }
 
-// What is being searched. The named jumps are in order.
-type Search {
-  series: Series,
-  named: [Size],
-  // Whether a fit leaves out its dead stretches.
-  minds_outages: Bool,
-  // The readings that are taken to have the seasons in them, which an outage's don't.
-  seasonal: [F64?],
-}
-  claim @seasonal.size == @series.readings.size and can_fit(@seasonal, @series.cycles)
+// What is being searched. The named jumps are in order. The flat positions are those whose readings
+// are taken for an outage's, and so have neither the seasons nor the slope.
+type Search { series: Series, named: [Size], flat: Set<Size> }
   claim are_places(@named, @series.readings.size)
 
 // Fits a series with the named jumps, which are in order, and if `is_on`, with any others that it
@@ -46,12 +42,7 @@ type Search {
 pub fn run(series: Series, named: [Size], is_on: Bool) -> Outcome? {
   proved require are_places(named, series.readings.size)
 
-  claim if result is some(outcome) {
-    outcome.fit.has_shape(series, outcome.cuts.size)
-      and are_places(outcome.cuts, series.readings.size)
-      and (every at in named { outcome.cuts.has(at) })
-      and every index, at in outcome.cuts { named.has(at) or is_worthy(series, outcome, index) }
-  }
+  claim if result is some(outcome) { is_answer(series, named, outcome) }
 
   claim if result is some(outcome)
       and not (is_on
@@ -59,75 +50,139 @@ pub fn run(series: Series, named: [Size], is_on: Bool) -> Outcome? {
     outcome.cuts == named
   }
 
-  search = Search { series, named, minds_outages: true, seasonal: series.readings }
-  if is_on and stretches.has_three_repeats(series.readings, series.longest()) {
-    // The first look takes no stretch for dead, or one that it only tried could change the jumps.
-    if Search { ..search, minds_outages: false }.look() is some(first)
-        and search.mind_outages(first) is some(outcome)
-        and outcome.fit.is_finite(series.readings) {
-      return outcome
-    }
+  if is_on
+      and stretches.has_three_repeats(series.readings, series.longest())
+      and find_jumps(series, named) is some(outcome)
+      and outcome.fit.is_finite(series.readings) {
+    return outcome
   }
 
-  search.fit_with(named)
-}
-
-fn Search.fit_with(self, cuts: [Size]) -> Outcome? {
-  claim if result is some(outcome) { outcome.cuts == cuts and @is_fitted(outcome) }
-
-  if @minds_outages and outages.fit_around(@series, cuts) is some(fit) {
-    return Outcome { cuts, fit }
-  }
-
-  Outcome { cuts, fit: try Fit.find(@series, cuts) }
-}
-
-// An outage has neither the seasons nor the slope, so the first look may misplace its edges, or
-// miss them or another jump. So this starts over, knowing which readings are flat. The first look
-// stands unless there's a dead stretch, and if it found no jump, one that's far from the level.
-fn Search.mind_outages(self, take first: Outcome) -> Outcome? {
-  proved require @suits(first.cuts) and @is_fitted(first) and @is_sound(first)
-
-  claim if result is some(outcome) {
-    @suits(outcome.cuts) and @is_fitted(outcome) and @is_sound(outcome)
-  }
-
-  if outages.without_flat_runs(@series, first.cuts, @hold()) is some(seasonal)
-      and Search { ..self, seasonal }.look() is some(second)
-      and outages.has_any(@series, second.cuts)
-      and (not first.cuts.is_empty()
-        or outages.has_far_edge(@series.readings, second.cuts, second.fit)) {
-    return second
-  }
-
-  fit = outages.fit_around(@series, first.cuts) else return first
-  @weeded(Outcome { cuts: first.cuts, fit })
+  Outcome { cuts: named, fit: try outages.best_fit(series, named) }
 }
 
 // Returns none if the arithmetic overflows. The search then gives up, so that it refuses nothing.
-fn Search.look(self) -> Outcome? {
-  claim if result is some(outcome) {
-    @suits(outcome.cuts) and @is_fitted(outcome) and @is_sound(outcome)
+fn find_jumps(series: Series, named: [Size]) -> Outcome? {
+  proved require are_places(named, series.readings.size)
+
+  claim if result is some(outcome) { is_answer(series, named, outcome) }
+
+  // First, look as if there were no outages. That's all there is to do if nothing suggests one.
+  plain = Search { series, named, flat: Set() }
+  first = try plain.look()
+  flat = flat_runs.find(series.readings, first.cuts, plain.hold())
+  if flat.is_empty() { return first }
+
+  // An outage can make that look misplace its ends, or miss them or another jump. So second, start
+  // over, knowing which readings are flat.
+  wary = Search { series, named, flat }
+  if wary.look() is some(second)
+      and flat_runs.are_confirmed(series, second.cuts, second.fit, not first.cuts.is_empty()) {
+    return second
   }
 
-  spliced = splice.without_sudden_rises(@series.with_readings(@seasonal))
-  calm = try Fit.find(@series.with_readings(spliced), @named)
+  // Failing that, keep the first look's jumps, and fit around any dead stretch that they mark off.
+  fit = outages.fit_around(series, first.cuts) else return first
+  wary.weeded(Outcome { cuts: first.cuts, fit })
+}
+
+// Takes the seasons from a calm fit, proposes the edges that they leave, settles those, and then
+// tries the traces of any that are still hidden. Returns none if the arithmetic overflows, or too
+// few readings are left without the flat ones.
+fn Search.look(self) -> Outcome? {
+  claim if result is some(outcome) { is_answer(@series, @named, outcome) }
+
+  calm = try @calm_fit()
   outcome = try @settle(@propose(calm, calm.spread), calm.spread)
-  @look_again(outcome, calm.spread) else outcome
+  @retry_from_traces(outcome, calm.spread) else outcome
+}
+
+// Fits the series without its flat readings and its sudden rises, so that no jump can bend it.
+fn Search.calm_fit(self) -> Fit? {
+  claim if result is some(fit) { fit.has_shape(@series, @named.size) }
+
+  seasonal = try @series.readings_without(at => @flat.has(at))
+  spliced = splice.without_sudden_rises(@series.with_readings(seasonal))
+  Fit.find(@series.with_readings(spliced), @named)
+}
+
+// Returns the named jumps in order, with the edges that this fit's seasons leave between them.
+fn Search.propose(self, fit: Fit, calm_spread: [F64]) -> List<Size> {
+  proved require fit.components.has_size(@series.readings.size)
+    and fit.spread.size == @series.readings.size
+    and calm_spread.size == @series.readings.size
+
+  claim @suits(result)
+
+  // A jump that a fit doesn't have widens its spread, and would hide in that. The calm fit limits
+  // it, but loosely, since a spread that's too narrow would make a sound reading wild.
+  least = max(@series.least_spread, fit.least_miss)
+  var points = gaps.observed_points(@series.readings), spread = List.filled(calm_spread.size, least)
+  for edit point in points {
+    at = point.at
+    spread[at] = max(
+      min(fit.spread[at], 2.0 * calm_spread[at]),
+      max(least, rounding_error * point.value.abs()),
+    )
+
+    if not @flat.has(at) {
+      point.value -= fit.components.seasons.sum(values => values[at])
+    }
+  }
+
+  flat = edges.Flat { positions: @flat, swing: fit.components.swing() }
+  var cuts = copy @named
+  for stretch in points.chunks_by(point => stretch_of(point.at, @named)) {
+    cuts.append(edges.find(stretch, spread, flat, @hold()))
+  }
+
+  cuts.sort()
+  cuts
+}
+
+// Starts from these jumps, and fits and looks in turn until the two agree.
+fn Search.settle(self, cuts: [Size], calm_spread: [F64]) -> Outcome? {
+  proved require @suits(cuts) and calm_spread.size == @series.readings.size
+
+  claim if result is some(outcome) { is_answer(@series, @named, outcome) }
+
+  var outcome = try @fit_with(cuts)
+  for round in 1..=max_rounds {
+    invariant @suits(outcome.cuts) and @is_fitted(outcome)
+
+    var proposed = @propose(outcome.fit, calm_spread)
+
+    // No later round could confirm a new one.
+    if round == max_rounds {
+      fitted = Set.of(outcome.cuts)
+      proposed.retain(at => fitted.has(at))
+    }
+
+    if proposed == outcome.cuts { break }
+    outcome = try @fit_with(proposed)
+  }
+
+  @weeded(outcome)
+}
+
+// With no flat readings, no stretch is taken for dead. One that's only being tried could change the
+// jumps.
+fn Search.fit_with(self, cuts: [Size]) -> Outcome? {
+  claim if result is some(outcome) { outcome.cuts == cuts and @is_fitted(outcome) }
+
+  fit = if @flat.is_empty() { Fit.find(@series, cuts) } else { outages.best_fit(@series, cuts) }
+  Outcome { cuts, fit: try fit }
 }
 
 // With few repeats or many gaps, a jump can hide in the seasons and the spread of a fit that lacks
 // it. It leaves a trace in the remainder, so this starts over from a fit with a cut at each trace.
 // Returns none unless that leads to other jumps, which fit better.
-fn Search.look_again(self, outcome: Outcome, calm_spread: [F64]) -> Outcome? {
+fn Search.retry_from_traces(self, outcome: Outcome, calm_spread: [F64]) -> Outcome? {
   proved require @is_fitted(outcome) and calm_spread.size == @series.readings.size
 
-  claim if result is some(better) {
-    @suits(better.cuts) and @is_fitted(better) and @is_sound(better)
-  }
+  claim if result is some(better) { is_answer(@series, @named, better) }
 
-  remainder = outcome.fit.components.remainder(@seasonal)
-  traced = traces.find(remainder, max(@series.least_spread, outcome.fit.least_miss), @hold())
+  least = max(@series.least_spread, outcome.fit.least_miss)
+  traced = traces.find(@remainder(outcome), least, @hold())
   if traced.is_empty() { return none }
 
   var cuts = (outcome.cuts + traced).sorted()
@@ -160,80 +215,28 @@ fn Search.wild_in(self, outcome: Outcome) -> List<Size> {
   proved require @is_fitted(outcome)
 
   spread = outcome.fit.spread.map(local => max(local, @series.least_spread))
-  wildness.unusual(outcome.fit.components.remainder(@seasonal), spread, least_spreads)
-    .map(at => Size(at))
+  wildness.unusual(@remainder(outcome), spread, least_spreads).map(at => Size(at))
 }
 
-// Starts from these jumps, and fits and looks in turn until the two agree.
-fn Search.settle(self, cuts: [Size], calm_spread: [F64]) -> Outcome? {
-  proved require @suits(cuts) and calm_spread.size == @series.readings.size
+// Returns what a fit leaves of the readings, or none where they're flat.
+fn Search.remainder(self, outcome: Outcome) -> List<F64?> {
+  proved require @is_fitted(outcome)
 
-  claim if result is some(outcome) {
-    @suits(outcome.cuts) and @is_fitted(outcome) and @is_sound(outcome)
+  claim result.size == @series.readings.size
+
+  var remainder = outcome.fit.components.remainder(@series.readings)
+  for at, edit rest in remainder {
+    if @flat.has(at) { rest = none }
   }
 
-  var outcome = try @fit_with(cuts)
-  for round in 1..=max_rounds {
-    invariant @suits(outcome.cuts) and @is_fitted(outcome)
-
-    var proposed = @propose(outcome.fit, calm_spread)
-
-    // No later round could confirm a new one.
-    if round == max_rounds {
-      fitted = Set.of(outcome.cuts)
-      proposed.retain(at => fitted.has(at))
-    }
-
-    if proposed == outcome.cuts { break }
-    outcome = try @fit_with(proposed)
-  }
-
-  @weeded(outcome)
-}
-
-// Returns the named jumps in order, with the edges that this fit's seasons leave between them.
-fn Search.propose(self, fit: Fit, calm_spread: [F64]) -> List<Size> {
-  proved require fit.components.has_size(@series.readings.size)
-    and fit.spread.size == @series.readings.size
-    and calm_spread.size == @series.readings.size
-
-  claim @suits(result)
-
-  // A jump that a fit doesn't have widens its spread, and would hide in that. The calm fit limits
-  // it, but loosely, since a spread that's too narrow would make a sound reading wild.
-  least = max(@series.least_spread, fit.least_miss)
-  var points = List<Point>(), spread = List.filled(@series.readings.size, least)
-  for at, reading in @series.readings {
-    value = reading else continue
-    pattern = if @seasonal[at] is none {
-      0.0
-    } else {
-      fit.components.seasons.sum(values => values[at])
-    }
-
-    points.push(Point { at, value: value - pattern })
-    spread[at] =
-      max(min(fit.spread[at], 2.0 * calm_spread[at]), max(least, rounding_error * value.abs()))
-  }
-
-  positions = Set.of(points.map(point => point.at).filter(at => @seasonal[at] is none))
-  flat = edges.Flat { positions, swing: fit.components.swing() }
-  var cuts = copy @named
-  for stretch in points.chunks_by(point => stretch_of(point.at, @named)) {
-    cuts.append(edges.find(stretch, spread, flat, @hold()))
-  }
-
-  cuts.sort()
-  cuts
+  remainder
 }
 
 // Drops the found jumps that break a rule in their own fit, until none does.
 fn Search.weeded(self, take outcome: Outcome) -> Outcome? {
   proved require @suits(outcome.cuts) and @is_fitted(outcome)
 
-  claim if result is some(sound) {
-    @suits(sound.cuts) and @is_fitted(sound) and @is_sound(sound)
-  }
+  claim if result is some(sound) { is_answer(@series, @named, sound) }
 
   named = Set.of(@named)
   loop {
@@ -298,6 +301,14 @@ pub spec fn are_places(cuts: [Size], size: Int) -> Bool {
   }
 }
 
+// Whether an outcome fits the series, and has the named jumps, and its others keep their rules.
+pub spec fn is_answer(series: Series, named: [Size], outcome: Outcome) -> Bool {
+  outcome.fit.has_shape(series, outcome.cuts.size)
+    and are_places(outcome.cuts, series.readings.size)
+    and (every at in named { outcome.cuts.has(at) })
+    and every index, at in outcome.cuts { named.has(at) or is_worthy(series, outcome, index) }
+}
+
 // Whether a jump keeps the rules for a found one.
 pub spec fn is_worthy(series: Series, outcome: Outcome, index: Int) -> Bool {
   (readings, cuts) = (series.readings, outcome.cuts)
@@ -327,8 +338,4 @@ spec fn Search.suits(self, cuts: [Size]) -> Bool {
 
 spec fn Search.is_fitted(self, outcome: Outcome) -> Bool {
   outcome.fit.has_shape(@series, outcome.cuts.size)
-}
-
-spec fn Search.is_sound(self, outcome: Outcome) -> Bool {
-  every index, at in outcome.cuts { @named.has(at) or is_worthy(@series, outcome, index) }
 }
