@@ -1,4 +1,6 @@
 // Finds where the level of a series without seasons changes abruptly, and stays changed.
+part flat_edges
+
 import ./curve { Point }
 import ./lines
 import ./medians
@@ -32,10 +34,6 @@ const min_for_slope = 12
 // How many times an edge is measured, each time from where it was last found.
 const max_tries = 3
 
-// A trend that runs into a floor can seem to miss it by this many readings' growth. It was chosen
-// by simulation.
-const growth_to_floor = 3
-
 // How many points a level has to last for.
 type Hold = Size where it >= 5
 
@@ -48,9 +46,6 @@ data Line { origin: Size, level: F64, slope: F64 }
 // A point, with its share of the way from the old level to the new. How far it's off each is under
 // 1 if it's at that level, and otherwise 1 however far that is.
 data Placed { at: Size, share: F64, off_old: F64, off_new: F64 }
-
-// The positions that read an outage's number, and the whole swing of the seasons that they lack.
-pub data Flat { positions: read Set<Size>, swing: F64 }
 
 // What is being searched. The spread is the points' noise, by position.
 type Scan { points: [Point], spread: [F64], flat: read Flat, hold: Hold }
@@ -138,17 +133,6 @@ fn Scan.stays_at(self, edge: Edge, share: F64, points: [Point]) -> Bool {
   is_there.first() == true and is_there.count(there => there) > points.size / 2
 }
 
-// Whether an edge is just a few wild points in an outage, which so near an end can pass for a
-// level.
-fn Scan.is_blip_at_end(self, edge: Edge) -> Bool {
-  if edge.index > @points.size or @hold <= edge.index <= @points.size - @hold { return false }
-  before = @points[..edge.index].last_items(stretches.min_readings)
-  after = @points[edge.index..].first_items(stretches.min_readings)
-  before.any(a => @is_flat(a) and after.any(b => b.value == a.value))
-}
-
-fn Scan.is_flat(self, point: Point) -> Bool { @flat.positions.has(point.at) }
-
 fn Edge.is_faint_beside(self, other: Edge) -> Bool {
   @size.abs() < min(faint * @spread, other.size.abs() / 3.0)
 }
@@ -157,33 +141,6 @@ fn Edge.is_faint_beside(self, other: Edge) -> Bool {
 // their levels, if there is one. It may lie among those points too. They stop at about `end`.
 fn Scan.edge_near(self, from: Int, to: Int, end: Size) -> Edge? {
   @outage_edge_near(from, to, end) else @parallel_edge_near(from, to, end)
-}
-
-// An outage doesn't share the slope of the points beside it, so this first tilts it to match. That
-// would also make an edge of a trend that runs into a floor, so the two have to be far apart.
-fn Scan.outage_edge_near(self, from: Int, to: Int, end: Size) -> Edge? {
-  if @flat.positions.is_empty() or not (0 < from <= to < @points.size) { return none }
-  reach = max(@hold, min_for_slope)
-  sides = [@points[..from].last_items(reach), @points[to..].first_items(reach)]
-  if not sides.any(side => side.any(point => @is_flat(point))) { return none }
-
-  live = sides.map(side => side.filter(point => not @is_flat(point)))
-  slope = lines.shared_slope([live[0][..], live[1][..]], :by_medians)
-  (first, origin) = (from - sides[0].size, @points[to].at)
-  points = @points[first..to + sides[1].size].map(point => if @is_flat(point) {
-    Point { ..point, value: point.value + slope * F64(point.at - origin) }
-  } else {
-    point
-  })
-
-  edge =
-    try Scan { ..self, points }.parallel_edge_near(from - first, to - first, max(end - first, 0))
-  growth = slope.abs() * F64(growth_to_floor + origin - @points[to - 1].at - 1)
-  if edge.size.abs() > @flat.swing + growth {
-    Edge { ..edge, index: first + edge.index }
-  } else {
-    none
-  }
 }
 
 // This takes the points on the two sides to lie on parallel lines.
