@@ -14,11 +14,28 @@ const least_size = 4.5
 const tolerance = 5.0
 
 // A line misses a curve by far more at its ends than elsewhere, and an edge is at such an end. Wild
-// points add to the misses too, so this is never allowed over a quarter of the edge's size.
+// points add to the misses too, so this is never allowed over `near_share` of the edge's size.
 const curve_tolerance = 12.0
 
-// An edge that's under this many spreads is ignored beside one that's three times as large.
+// A point that's within this share of an edge's size from a level is near it. That leaves the
+// middle half of the way near to neither level.
+const near_share = 0.25
+
+// The scatter of a few points is a rough measure of their spread. So up to this many spreads of it
+// are put down to noise, and only the rest to a curve.
+const scatter_by_noise = 1.5
+
+// A gap is short if this many would fit in a level's hold. A curve adds little across one.
+const short_gaps_per_hold = 4
+
+// An edge is looked for this many times in each hold, so that no lasting level is passed over. Each
+// start has this many points on both sides, which outvote a wild one.
+const starts_per_hold = 4
+const min_beside_start = 3
+
+// An edge that's under this many spreads is ignored beside one that's so many times as large.
 const faint = 8.0
+const dwarfing = 3.0
 
 // A ramp has at least this many points on the way, and never rises by this share in one position.
 const min_on_ramp = 3
@@ -27,6 +44,12 @@ const steepest_ramp = 0.3
 // Noise can hide the points on a low ramp. So the few on each side of an edge have to have this
 // share of it between them.
 const least_leap = 0.67
+
+// Those few are one in so many of the points around the edge. That's at least enough to outvote a
+// wild one, and never so many that they reach past a short ramp.
+const points_per_few = 8
+const min_few = 3
+const max_few = 5
 
 // The fewest points on each side of an edge that its slope is taken from.
 const min_for_slope = 12
@@ -41,7 +64,20 @@ type Hold = Size where it >= 5
 // there, or more if the points around it aren't on straight lines.
 data Edge { index: Size, size: F64, spread: F64, noise: F64, old_line: Line }
 
+// Its level is its value at the origin.
 data Line { origin: Size, level: F64, slope: F64 }
+
+// The points on the two sides of a possible edge. The short lists give the levels, and the long
+// ones the slope. So many readings are missing between the sides.
+type Sides {
+  before: [Point],
+  after: [Point],
+  long_before: [Point],
+  long_after: [Point],
+  missing: Int,
+}
+  claim not @before.is_empty() and not @after.is_empty()
+  claim not @long_before.is_empty() and not @long_after.is_empty()
 
 // A point, with its share of the way from the old level to the new. How far it's off each is under
 // 1 if it's at that level, and otherwise 1 however far that is.
@@ -70,7 +106,7 @@ pub fn find(points: [Point], spread: [F64], flat: Flat, hold: Int) -> List<Size>
 // Returns every abrupt edge, in order, whose level lasts for about half of `hold` or more.
 fn Scan.edges(self) -> List<Edge> {
   var found = List<Edge>()
-  for start in 3..@points.size - 2 by @hold / 4 {
+  for start in min_beside_start..=@points.size - min_beside_start by @hold / starts_per_hold {
     // The levels are only exact once the edge is between their points.
     var index = start
     for tries in 1..=max_tries {
@@ -124,17 +160,15 @@ fn Scan.is_undone_at_end(self, edge: Edge) -> Bool {
 
 // Whether the first point, and most of them, are about this share of the way to the new level.
 fn Scan.stays_at(self, edge: Edge, share: F64, points: [Point]) -> Bool {
-  line = edge.old_line
   is_there = points.map(point => {
-    height = point.value - line.slope * F64(point.at - line.origin) - line.level
-    (height / edge.size - share).abs() < 0.25 and not @is_flat(point)
+    (edge.old_line.miss(point) / edge.size - share).abs() < near_share and not @is_flat(point)
   })
 
   is_there.first() == true and is_there.count(there => there) > points.size / 2
 }
 
 fn Edge.is_faint_beside(self, other: Edge) -> Bool {
-  @size.abs() < min(faint * @spread, other.size.abs() / 3.0)
+  @size.abs() < min(faint * @spread, other.size.abs() / dwarfing)
 }
 
 // Compares the points before `from` with those from `to` on, and returns the abrupt edge between
@@ -148,59 +182,95 @@ fn Scan.parallel_edge_near(self, from: Int, to: Int, end: Size) -> Edge? {
   claim if result is some(edge) { edge.index <= @points.size }
 
   if not (0 < from <= to < @points.size) { return none }
-  before = @points[..from].last_items(@hold)
-  after = @points[to..].first_items((end - to).clamp(5, @hold))
+  sides = @sides(from, to, end)
+  (old_line, new_line) = sides.parallel_lines()
+  (size, spread) = (new_line.level - old_line.level, @spread[@points[to].at])
+  if not (size.abs() > faintest * spread) { return none }
 
-  // A line has to be longer to be as exact on the far side of a gap.
-  origin = @points[to].at
-  missing = max(origin - @points[from - 1].at - (to - from + 1), 0)
-  reach = max(@hold, min_for_slope) + missing
-  (long_before, long_after) = (@points[..from].last_items(reach), @points[to..].first_items(reach))
-  slope = lines.shared_slope([long_before, long_after], :by_medians)
-  old_level = lines.level(before, slope, origin, :by_medians)
-  new_level = lines.level(after, slope, origin, :by_medians)
-  size = new_level - old_level
-  if not (size.abs() > faintest * @spread[origin]) { return none }
-
-  // Where the trend is curved the lines miss it, and more so across a gap.
-  var misfit = max(scatter(before, slope, origin), scatter(after, slope, origin))
-  if missing > @hold / 4 {
-    // Beyond what noise explains, the error is taken to grow with the gap.
-    long = max(scatter(long_before, slope, origin), scatter(long_after, slope, origin))
-    misfit = max(misfit, long + max(long - 1.5 * @spread[origin], 0.0) * F64(missing) / F64(@hold))
-  }
-
-  noise = max(@spread[origin], misfit)
+  misfit = @misfit(sides, old_line, new_line, spread)
+  noise = max(spread, misfit)
   if not (size.abs() > faintest * noise) { return none }
 
-  first = from - before.size
-  placed = @points[first..to + after.size].map(point => {
-    value = point.value - slope * F64(point.at - origin)
-    spread = @spread[point.at]
-    near = tolerance * spread + min(curve_tolerance * max(misfit - spread, 0.0), size.abs() / 4.0)
-    Placed {
-      at: point.at,
-      share: (value - old_level) / size,
-      off_old: min((value - old_level).abs() / near, 1.0),
-      off_new: min((value - new_level).abs() / near, 1.0),
-    }
-  })
-
+  first = from - sides.before.size
+  placed = @points[first..to + sides.after.size].map(
+    point => place(point, old_line, new_line, @spread[point.at], misfit)
+  )
   division = best_division(placed)
-  if is_abrupt(placed[..division], placed[division..]) {
-    old_line = Line { origin, level: old_level, slope }
-    Edge { index: first + division, size, spread: @spread[origin], noise, old_line }
-  } else {
-    none
+  if not is_abrupt(placed[..division], placed[division..]) { return none }
+  Edge { index: first + division, size, spread, noise, old_line }
+}
+
+// Returns the points to compare, before `from` and from `to` on.
+fn Scan.sides(self, from: Size, to: Size, end: Size) -> Sides {
+  proved require 0 < from <= to < @points.size
+
+  claim result.before.size <= from and result.after.size <= @points.size - to
+
+  (earlier, later) = (@points[..from], @points[to..])
+  missing = max(later[0].at - earlier[from - 1].at - (to - from + 1), 0)
+
+  // A line has to be longer to be as exact on the far side of a gap.
+  reach = max(@hold, min_for_slope) + missing
+  Sides {
+    before: earlier.last_items(@hold),
+    after: later.first_items((end - to).clamp(stretches.min_readings, @hold)),
+    long_before: earlier.last_items(reach),
+    long_after: later.first_items(reach),
+    missing,
   }
 }
 
-// Returns how far the points are from a line with this slope, as a standard deviation.
-fn scatter(points: [Point], slope: F64, origin: Size) -> F64 {
+// Returns the lines at the old level and at the new.
+fn Sides.parallel_lines(self) -> (Line, Line) {
+  slope = lines.shared_slope([@long_before, @long_after], :by_medians)
+  line = Line { origin: @after[0].at, level: 0.0, slope }
+  (line.moved_to(@before), line.moved_to(@after))
+}
+
+// Returns how far the lines miss their points, as a standard deviation. They do where the trend is
+// curved, and more so across a gap.
+fn Scan.misfit(self, sides: Sides, old_line: Line, new_line: Line, spread: F64) -> F64 {
+  near = max(old_line.scatter(sides.before), new_line.scatter(sides.after))
+  if sides.missing <= @hold / short_gaps_per_hold { return near }
+
+  long = max(
+    old_line.moved_to(sides.long_before).scatter(sides.long_before),
+    new_line.moved_to(sides.long_after).scatter(sides.long_after),
+  )
+
+  // Beyond what noise explains, the error is taken to grow with the gap.
+  from_curve = max(long - scatter_by_noise * spread, 0.0)
+  max(near, long + from_curve * F64(sides.missing) / F64(@hold))
+}
+
+// Says where a point with this spread lies between the two levels.
+fn place(point: Point, old_line: Line, new_line: Line, spread: F64, misfit: F64) -> Placed {
+  size = new_line.level - old_line.level
+  for_curve = min(curve_tolerance * max(misfit - spread, 0.0), near_share * size.abs())
+  near = tolerance * spread + for_curve
+  Placed {
+    at: point.at,
+    share: old_line.miss(point) / size,
+    off_old: min(old_line.miss(point).abs() / near, 1.0),
+    off_new: min(new_line.miss(point).abs() / near, 1.0),
+  }
+}
+
+// Returns how far a point is above the line.
+fn Line.miss(self, point: Point) -> F64 { point.value - @slope * F64(point.at - @origin) - @level }
+
+// Returns the parallel line through these points.
+fn Line.moved_to(self, points: [Point]) -> Line {
   require not points.is_empty()
 
-  level = lines.level(points, slope, origin, :by_medians)
-  var misses = points.map(point => (point.value - slope * F64(point.at - origin) - level).abs())
+  Line { ..self, level: lines.level(points, @slope, @origin, :by_medians) }
+}
+
+// Returns how far the points are from the line, as a standard deviation.
+fn Line.scatter(self, points: [Point]) -> F64 {
+  require not points.is_empty()
+
+  var misses = points.map(point => @miss(point).abs())
   medians.median(edit misses) / wildness.normal_median
 }
 
@@ -220,7 +290,7 @@ fn best_division(points: [Placed]) -> Size {
 
 // Whether the points go from one level to the other at once, and not by way of a ramp.
 fn is_abrupt(before: [Placed], after: [Placed]) -> Bool {
-  few = ((before.size + after.size) / 8).clamp(3, 5)
+  few = ((before.size + after.size) / points_per_few).clamp(min_few, max_few)
   var olds = before.filter(point => point.off_old < 1.0).last_items(few).map(point => point.share)
   var news = after.filter(point => point.off_new < 1.0).first_items(few).map(point => point.share)
   if olds.is_empty() or news.is_empty() { return false }
