@@ -17,6 +17,11 @@ const min_freedom = 5.0
 // The shape that the points around a cut share. The slope is at the origin.
 data Course { origin: Size, slope: F64, bend: F64 }
 
+// The points within reach of a cut, which may take in other cuts too. The gap is how many positions
+// between the two sides have no point.
+type Sides { before: [Point], after: [Point], both: [Point], gap: Int }
+  claim not @before.is_empty() and not @after.is_empty()
+
 // Returns the size at each cut, from up to `reach` points on either side. The points and the cuts
 // are in order of position. A cut with no point before it, or none until the next cut, gets a 0.
 pub fn measure(points: [Point], cuts: [Size], reach: Size, method: Method) -> List<F64> {
@@ -25,42 +30,70 @@ pub fn measure(points: [Point], cuts: [Size], reach: Size, method: Method) -> Li
   claim result.size == cuts.size
 
   var sizes = List.filled(cuts.size, 0.0), latest: Course? = none
-  for index, cut in cuts {
-    next = points.partition_point(point => point.at < cut)
-    if not (0 < next < points.size) or stretch_of(points[next].at, cuts) != index + 1 { continue }
-
-    // A line has to be longer to be as exact on the far side of a gap.
-    origin = points[next].at
-    gap = max(origin - points[next - 1].at - 1, 0)
-    count = reach + gap
-    course = if latest is some(known) and origin - known.origin <= reach / slopes_per_reach {
+  for index in 0..cuts.size {
+    sides = sides_of(points, cuts, index, reach) else continue
+    course = if latest is some(known)
+        and sides.origin() - known.origin <= reach / slopes_per_reach {
       known
     } else {
-      near = points[max(next - count, 0)..min(next + count, points.size)]
-      groups = near.chunks_by(point => stretch_of(point.at, cuts))
-      if method is :by_regression and gap >= stretches.min_readings {
-        bent_course(groups, origin)
-      } else {
-        Course { origin, slope: lines.shared_slope(groups, method), bend: 0.0 }
-      }
+      sides.course(cuts, method)
     }
 
     latest = course
-    earlier = stretch_of(points[next - 1].at, cuts)
-    var from = next - 1, to = next + 1
-    while from > max(next - count, 0) and stretch_of(points[from - 1].at, cuts) == earlier {
-      from -= 1
-    }
-
-    while to < min(next + count, points.size) and stretch_of(points[to].at, cuts) == index + 1 {
-      to += 1
-    }
-
-    sizes[index] = course.level(points[next..to], origin, method)
-      - course.level(points[from..next], origin, method)
+    sizes[index] = course.level(first_stretch(sides.after, cuts), sides.origin(), method)
+      - course.level(last_stretch(sides.before, cuts), sides.origin(), method)
   }
 
   sizes
+}
+
+// Returns the points around a cut, or none if it has none before it, or none until the next cut.
+fn sides_of(points: [Point], cuts: [Size], index: Size, reach: Size) -> Sides? {
+  proved require index < cuts.size and reach >= 1
+
+  next = points.partition_point(point => point.at < cuts[index])
+  if not (0 < next < points.size) or stretch_of(points[next].at, cuts) != index + 1 { return none }
+
+  // A line has to be longer to be as exact on the far side of a gap.
+  gap = max(points[next].at - points[next - 1].at - 1, 0)
+  (from, to) = (max(next - reach - gap, 0), min(next + reach + gap, points.size))
+  Sides { before: points[from..next], after: points[next..to], both: points[from..to], gap }
+}
+
+fn Sides.origin(self) -> Size { @after[0].at }
+
+// Returns the shape that all of the stretches on these sides share.
+fn Sides.course(self, cuts: [Size], method: Method) -> Course {
+  groups = @both.chunks_by(point => stretch_of(point.at, cuts))
+  if method is :by_regression and @gap >= stretches.min_readings {
+    bent_course(groups, @origin())
+  } else {
+    Course { origin: @origin(), slope: lines.shared_slope(groups, method), bend: 0.0 }
+  }
+}
+
+// Returns the points that are in the same stretch as the first.
+fn first_stretch(points: [Point], cuts: [Size]) -> [Point] {
+  require not points.is_empty()
+
+  claim not result.is_empty()
+
+  stretch = stretch_of(points[0].at, cuts)
+  var to = 1
+  while to < points.size and stretch_of(points[to].at, cuts) == stretch { to += 1 }
+  points[..to]
+}
+
+// Returns the points that are in the same stretch as the last.
+fn last_stretch(points: [Point], cuts: [Size]) -> [Point] {
+  require not points.is_empty()
+
+  claim not result.is_empty()
+
+  var from = points.size - 1
+  stretch = stretch_of(points[from].at, cuts)
+  while from > 0 and stretch_of(points[from - 1].at, cuts) == stretch { from -= 1 }
+  points[from..]
 }
 
 // Returns the parallel parabolas that best fit the groups, or lines if noise could explain the
