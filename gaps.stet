@@ -7,6 +7,7 @@ pub fn observed_points(values: [F64?]) -> List<Point> {
   claim not result.is_empty() or every value in values { value is none }
 
   var points = List<Point>()
+  points.reserve(values.size)
   for at, observed in values {
     invariant not points.is_empty() or every earlier in values[..at] { earlier is none }
 

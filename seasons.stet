@@ -288,9 +288,9 @@ pub fn split(readings: [F64?], cycles: [Cycle], options: Options = Options {}) -
   outcome = search.run(series, named, options.find_jumps) else fail :too_large
   (cuts, fit) = (outcome.cuts, outcome.fit)
   trend = fit.components.trend
-  jumps = List.filled_by(cuts.size, i => Jump { at: cuts[i], size: fit.components.jump_sizes[i] })
+  jumps = jumps_at(cuts, fit.components.jump_sizes)
   prove every at in options.jumps {
-    any i in 0..cuts.size { cuts[i] == at and jumps[i].at == at }
+    any jump in jumps { jump.at == at }
   }
 
   seasons = List.filled_by(cycles.size, i => Season {
@@ -321,6 +321,18 @@ pub fn split(readings: [F64?], cycles: [Cycle], options: Options = Options {}) -
 
   if not parts.is_finite() { fail :too_large }
   parts
+}
+
+fn jumps_at(cuts: [Size], sizes: [F64]) -> List<Jump> {
+  proved require sizes.size == cuts.size
+
+  claim result.size == cuts.size
+    and every i, jump in result { jump.at == cuts[i] and identical(jump.size, sizes[i]) }
+  claim every cut in cuts {
+    any jump in result { jump.at == cut }
+  }
+
+  List.filled_by(cuts.size, i => Jump { at: cuts[i], size: sizes[i] })
 }
 
 fn Split.is_finite(self) -> Bool {
