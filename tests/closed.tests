@@ -1,7 +1,7 @@
 // Series in which most positions of a cycle never have a reading, like a shop's closed hours.
 import random
 import seasons { Cycle, split }
-import ./samples { bounded_noise, day, is_open, sales, sample, shop, week }
+import ./helpers/samples { bounded_noise, day, is_open, sales, sample, shop, week }
 
 test "eight weeks of a shop are split, though its closed hours are missing" {
   var readings = shop(1344, closed: none)
@@ -94,12 +94,13 @@ test "however much of a cycle is closed, the rest has its noise's spread, and a 
 }
 
 // It grows by a tenth on each repeat of 24.
-fn swelling(hour: Int) -> F64 { (F64(hour % 24) - 2.5) * (10.0 + F64(hour) / 24.0) }
+fn swelling_ramp(hour: Int) -> F64 { (F64(hour % 24) - 2.5) * (10.0 + F64(hour) / 24.0) }
 
 test "a pattern can grow from six repeats of its open positions on" {
   (days, can_grow) = each((5, false), (6, true))
-  readings = List.filled_by(days * 24, at => if at % 24 < 6 { some(swelling(at)) } else { none })
-  expect split(readings, [day]).expected_at(0).is_near(swelling(0), 0.5) == can_grow
+  readings =
+    List.filled_by(days * 24, at => if at % 24 < 6 { some(swelling_ramp(at)) } else { none })
+  expect split(readings, [day]).expected_at(0).is_near(swelling_ramp(0), 0.5) == can_grow
 }
 
 test "a lasting change at one open hour goes into the pattern" {

@@ -1,7 +1,8 @@
 // Rule 5 for wild readings that come together, up to the limits that README.md gives.
 import random
 import seasons { Cycle, split }
-import ./samples { growth, sample, worst_error }
+import ./helpers/checks { worst_error }
+import ./helpers/samples { growth, sample }
 
 // The second length, if there is one, is a longer cycle.
 table Calendar   | length: Int | outer: Int? | size: Int {

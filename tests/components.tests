@@ -2,7 +2,8 @@
 import math { tau }
 import random
 import seasons { Cycle, split }
-import ./samples { daily, day, demand, growth, rms_error, sample, week, weekly, worst_error }
+import ./helpers/checks { rms_error, worst_error }
+import ./helpers/samples { daily, day, growth, load, sample, seven_days, week, weekly }
 
 test "a line and one pattern come apart exactly, from two repeats on" {
   size = each(48, 49, 71, 120, 144, 500)
@@ -12,14 +13,14 @@ test "a line and one pattern come apart exactly, from two repeats on" {
 }
 
 test "growth, the day and the week are found under noise" {
-  parts = split(sample(each(2, 4, 12) * 168, 2.0, 1, demand), [day, week])
+  parts = split(sample(each(2, 4, 12) * 168, 2.0, 1, load), [day, week])
   expect rms_error(parts.trend, growth) < 0.5
   expect rms_error(parts.seasons[0].values, daily) < 2.0
   expect rms_error(parts.seasons[1].values, weekly) < 2.0
 }
 
 test "the order of the cycles only sets the order of the seasons" {
-  readings = sample(600, 2.0, 2, demand)
+  readings = sample(600, 2.0, 2, load)
   (a, b) = (split(readings, [day, week]), split(readings, [week, day]))
   expect b.seasons.map(season => season.name) == ["week", "day"]
   expect a.season("day") == a.seasons[0].values[..] and a.season("year") is none
@@ -43,7 +44,7 @@ test "a season may grow" {
 }
 
 test "gaps are filled with what the readings would have been" {
-  var readings = sample(8 * 168, 2.0, 4, demand), rng = random.new(4)
+  var readings = sample(8 * 168, 2.0, 4, load), rng = random.new(4)
   (from, to) = each((0, 100), (500, 850), (1244, 1344))
   for at, edit reading in readings {
     if from <= at < to or rng.chance(0.2) { reading = none }
@@ -51,10 +52,8 @@ test "gaps are filled with what the readings would have been" {
 
   parts = split(readings, [day, week])
   expect rms_error(parts.trend, growth) < 0.7
-  expect rms_error(
-    List.filled_by(to - from, i => parts.expected_at(from + i)),
-    i => demand(from + i),
-  ) < 3.0
+  expect rms_error(List.filled_by(to - from, i => parts.expected_at(from + i)), i => load(from + i))
+    < 3.0
 }
 
 // Readings a whole repeat apart don't show the slope here, since the other pattern doesn't cancel.
@@ -74,7 +73,7 @@ test "cycles that don't divide each other raise no false alarms in a short serie
 
 // Returns how many of 40 precise daily series, with a drawn week and a wave, have a false alarm.
 fn series_with_alarms(size: Size, wave_length: Int, gaps: Int) -> Int {
-  cycles = [Cycle { name: "week", length: 7 }, Cycle { name: "wave", length: wave_length }]
+  cycles = [seven_days, Cycle { name: "wave", length: wave_length }]
   var rng = random.new(1), count = 0
   for seed in 0..40 {
     var seven = List<F64>()

@@ -1,8 +1,8 @@
 // Rule 14 on a trend that curves evenly, wherever the outage lies.
 import random
 import seasons { Cycle, Options, split }
-import ./jumpy { rise }
-import ./samples { bounded_noise }
+import ./helpers/checks { net_jump, rise }
+import ./helpers/samples { Outage, bounded_noise, jump, so_far }
 
 table Calendar | length: Int {
   days         | 7
@@ -48,17 +48,14 @@ test "the jumps around an outage on an even curve add up to the true change of l
   for at in 0..size {
     curve = F64(drawn.bend) * (F64(at - lowest) / F64(length)).powi(2)
     value = 5000.0 + curve + pattern[at % length] + bounded_noise(edit rng)
-    readings.push(if from <= at < to { none } else { value })
+    readings.push(value)
   }
 
   cycles = [Cycle { name: "cycle", length }]
-  dead = List.filled_by(size, at => if readings[at] is some(value) {
-    some(value + if at >= to { change } else { 0.0 })
-  } else {
-    some(0.0)
-  })
-
-  parts = split(dead, cycles, Options { jumps: [from, to] })
-  expect parts.jumps.sum(found => found.size).is_near(change, 8.0)
-  expect rise(parts.underlying_trend).is_near(rise(split(readings, cycles).trend), 12.0)
+  with_change =
+    List.filled_by(size, at => readings[at].map(value => value + so_far([jump(to, change)], at)))
+  parts = split(Outage { from, to }.over(with_change), cycles, Options { jumps: [from, to] })
+  expect net_jump(parts).is_near(change, 8.0)
+  with_gap = split(Outage { from, to, reads: none }.over(readings), cycles)
+  expect rise(parts.underlying_trend).is_near(rise(with_gap.trend), 12.0)
 }

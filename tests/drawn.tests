@@ -1,7 +1,8 @@
 // Rule 5 on series whose cycles, length, gaps and wild reading are all drawn.
 import random
 import seasons { Cycle, Split, split }
-import ./samples { bounded_noise, worst_error }
+import ./helpers/checks { worst_error }
+import ./helpers/samples { bounded_noise }
 
 // The second length, if there is one, is a shorter cycle that repeats within the first.
 table Calendar    | length: Int | inner: Int? {

@@ -1,8 +1,8 @@
 // The rules for jumps, on series whose cycles, gaps, jumps, outage and wild readings are all drawn.
 import random
 import seasons { Cycle, Jump, Options, Split, split }
-import ./jumpy { expect_jumps, expect_trend_adds_up, jump, so_far }
-import ./samples { bounded_noise, worst_error }
+import ./helpers/checks { expect_jumps, expect_trend_adds_up, jump_positions, worst_error }
+import ./helpers/samples { Outage, bounded_noise, jump, sample, search, so_far }
 
 // The second length, if there is one, is a shorter cycle that repeats within the first.
 table Calendar   | length: Int | inner: Int? {
@@ -83,8 +83,7 @@ test "on a straight trend, the search finds just the jumps, from twenty times th
 ) {
   sample = drawn.sample()
   readings = sample.with_jumps()
-  expect split(readings, sample.cycles, Options { find_jumps: true })
-    == split(readings, sample.cycles, sample.named())
+  expect split(readings, sample.cycles, search) == split(readings, sample.cycles, sample.named())
 }
 
 type Offset = Int where -4 <= it <= 4
@@ -103,7 +102,7 @@ test "a wild reading beside a jump is reported, and is no jump itself" (
   expect_jumps(named, sample.jumps, tolerance: 7.0)
   expect named.unusual == [wild]
 
-  found = split(readings, sample.cycles, Options { find_jumps: true })
+  found = split(readings, sample.cycles, search)
   moved = sample.jumps.map(real => if real.at == wild { jump(wild + 1, real.size) } else { real })
   expect_jumps(found, moved, tolerance: 7.0)
   expect found.unusual == [wild]
@@ -122,10 +121,10 @@ table Number | value: F64? | is_far: Bool {
 data DrawnOutage { place: Place, number: Number, has_new_meter: Bool, has_wild: Bool, seed: u32 }
 
 // The sample doesn't have the outage, but does have any new meter, as a jump at its end.
-data Outage { sample: Sample, from: Int, to: Int, number: F64, wild: Int? }
+data Interrupted { sample: Sample, outage: Outage, number: F64, wild: Int? }
 
 // It starts at any hour, and lasts from just over half a trend window to four repeats more.
-fn DrawnOutage.in_sample(self, sample: Sample) -> Outage {
+fn DrawnOutage.in_sample(self, sample: Sample) -> Interrupted {
   var rng = random.new(Int(@seed))
   size = sample.readings.size
   least = sample.cycles[0].length + 5
@@ -145,38 +144,35 @@ fn DrawnOutage.in_sample(self, sample: Sample) -> Outage {
   jumps.sort_by(real => real.at)
   number = @number.value else (sample.with_jumps()[from] else panic("it starts at a reading"))
   wild = if @has_wild { some(from + 1 + rng.below(count - 3)) } else { none }
-  Outage { sample: Sample { ..sample, jumps }, from, to, number, wild }
-}
-
-fn Outage.reading(self, number: F64?) -> List<F64?> {
-  var readings = @sample.with_jumps()
-  for at in @from..@to {
-    if readings[at] is not none { readings[at] = number }
+  Interrupted {
+    sample: Sample { ..sample, jumps },
+    outage: Outage { from, to, reads: number },
+    number,
+    wild,
   }
-
-  readings
 }
 
-fn Outage.readings(self) -> List<F64?> {
-  var readings = @reading(@number)
+fn Interrupted.readings(self) -> List<F64?> {
+  var readings = @outage.over(@sample.with_jumps())
   if @wild is some(at) { readings[at] = -1e40 }
   readings
 }
 
-fn Outage.named(self) -> Options {
+fn Interrupted.named(self) -> Options {
   var jumps = @sample.named().jumps
-  for at in [@from, @to] {
-    if 0 < at < @sample.readings.size { jumps.push_unique(at) }
-  }
-
+  for at in @outage.ends(@sample.readings.size) { jumps.push_unique(at) }
   Options { jumps }
 }
 
 // The split is the one with the outage missing, and with the level free to change across it.
-fn Outage.expect_no_say_in(self, parts: Split) {
-  size = @sample.readings.size
-  jumps = @named().jumps.filter(at => at != @from and not (at == @to and @from == 0))
-  with_gap = split(@reading(none), @sample.cycles, Options { jumps })
+fn Interrupted.expect_no_say_in(self, parts: Split) {
+  (size, from, to) = (@sample.readings.size, @outage.from, @outage.to)
+  jumps = @named().jumps.filter(at => at != from and not (at == to and from == 0))
+  with_gap = split(
+    Outage { ..@outage, reads: none }.over(@sample.with_jumps()),
+    @sample.cycles,
+    Options { jumps },
+  )
   for i, season in parts.seasons {
     expect worst_error(season.values, at => with_gap.seasons[i].values[at]) < 0.01
   }
@@ -187,11 +183,11 @@ fn Outage.expect_no_say_in(self, parts: Split) {
   expect worst_error(parts.underlying_trend, at => with_gap.underlying_trend[at] + offset)
     < 0.01 + 1e-14 * start.abs()
   for at in 0..size {
-    if @from <= at < @to { continue }
+    if @outage.has(at) { continue }
     expect parts.trend[at].is_near(with_gap.trend[at], 0.01) and not parts.unusual.has(at)
   }
 
-  average = parts.trend[@from..@to].sum() / F64(@to - @from)
+  average = parts.trend[from..to].sum() / F64(to - from)
   expect average.is_near(@number, 0.01 + 1e-13 * @number.abs())
   expect_trend_adds_up(parts)
 }
@@ -200,10 +196,10 @@ test "a dead stretch has no say, whatever its number is and wherever it starts" 
   drawn: Drawn,
   drawn_outage: DrawnOutage,
 ) {
-  outage = drawn_outage.in_sample(drawn.sample())
-  parts = split(outage.readings(), outage.sample.cycles, outage.named())
-  outage.expect_no_say_in(parts)
-  if outage.wild is some(at) { expect parts.unusual.has(at) }
+  interrupted = drawn_outage.in_sample(drawn.sample())
+  parts = split(interrupted.readings(), interrupted.sample.cycles, interrupted.named())
+  interrupted.expect_no_say_in(parts)
+  if interrupted.wild is some(at) { expect parts.unusual.has(at) }
 }
 
 test "the search finds just the edges of a dead stretch that's far from the level" (
@@ -211,8 +207,8 @@ test "the search finds just the edges of a dead stretch that's far from the leve
   drawn_outage: DrawnOutage,
 ) {
   number = if drawn_outage.number.is_far { drawn_outage.number } else { Number.sentinel }
-  outage = DrawnOutage { ..drawn_outage, number }.in_sample(drawn.sample())
-  parts = split(outage.readings(), outage.sample.cycles, Options { find_jumps: true })
-  expect parts.jumps.map(found => found.at) == outage.named().jumps.sorted()
-  outage.expect_no_say_in(parts)
+  interrupted = DrawnOutage { ..drawn_outage, number }.in_sample(drawn.sample())
+  parts = split(interrupted.readings(), interrupted.sample.cycles, search)
+  expect jump_positions(parts) == interrupted.named().jumps.sorted()
+  interrupted.expect_no_say_in(parts)
 }

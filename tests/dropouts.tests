@@ -1,7 +1,7 @@
 // A series that holds one value above 0, apart from dropouts to exactly 0.
 import random
 import seasons { Cycle, split }
-import ./samples { day }
+import ./helpers/samples { day }
 
 const hours: List<Int> = [50, 131, 215, 302, 390, 477, 569, 660]
 

@@ -1,20 +1,14 @@
 // The search for jumps that the caller hasn't named.
-import seasons { Cycle, Options, Split, split }
-import ./jumpy {
-  demand_with, expect_jumps, expect_unbent_demand, jump, monthly, readings_of, rise, true_demand,
-  weekday_demand, year,
+import seasons { Options, split }
+import ./helpers/checks { expect_jumps, expect_unbent_demand, rise }
+import ./helpers/samples {
+  day, demand, demand_with_weekends, growth, jump, monthly, readings_of, run_of, search, searched,
+  seven_days, shop, twelve_weeks_of, week, year,
 }
-import ./samples { day, shop, week }
-
-fn searched(readings: [F64?], jumps: List<Int> = []) -> Split {
-  split(readings, [day, week], Options { jumps, find_jumps: true })
-}
-
-fn run_of(from: Int, size: Size) -> List<Int> { List.filled_by(size, i => from + i) }
 
 test "a jump is found, and gives the same split as if it were named" {
   size = each(150.0, -150.0, 1e9)
-  readings = demand_with([jump(1008, size)])
+  readings = twelve_weeks_of(demand_with_weekends, [jump(1008, size)])
   parts = searched(readings)
   expect_unbent_demand(parts, size)
   expect parts == searched(readings, [1008])
@@ -22,7 +16,7 @@ test "a jump is found, and gives the same split as if it were named" {
 }
 
 test "a wild reading just before a found jump stays with the old level" {
-  var readings = demand_with([jump(1008, 150.0)])
+  var readings = twelve_weeks_of(demand_with_weekends, [jump(1008, 150.0)])
   (readings[400], readings[1008]) = (some(9999.0), some(9999.0))
   parts = searched(readings)
   expect_jumps(parts, [jump(1009, 150.0)])
@@ -30,7 +24,7 @@ test "a wild reading just before a found jump stays with the old level" {
 }
 
 test "so do missing readings" {
-  var readings = demand_with([jump(1008, 150.0)])
+  var readings = twelve_weeks_of(demand_with_weekends, [jump(1008, 150.0)])
   for at in 1000..1020 { readings[at] = none }
   parts = searched(readings)
   expect_jumps(parts, [jump(1020, 150.0)])
@@ -39,11 +33,11 @@ test "so do missing readings" {
 
 test "a jump within half a window of the end is left as unusual, unless it's named" {
   jumps = [jump(600, -90.0), jump(1916, 150.0)]
-  alone = searched(demand_with(jumps))
+  alone = searched(twelve_weeks_of(demand_with_weekends, jumps))
   expect_jumps(alone, jumps[..1])
   expect alone.unusual == run_of(1916, 100)
 
-  helped = searched(demand_with(jumps), [1916])
+  helped = searched(twelve_weeks_of(demand_with_weekends, jumps), [1916])
   expect_jumps(helped, jumps)
   expect helped.unusual == []
 }
@@ -51,7 +45,7 @@ test "a jump within half a window of the end is left as unusual, unless it's nam
 test "an excursion of over half a window is two jumps, and a shorter one is unusual" {
   hours = each(72, 25, 24, 12)
   jumps = [jump(1200, -150.0), jump(1200 + hours, 150.0)]
-  parts = split(readings_of(2016, jumps, weekday_demand), [day], Options { find_jumps: true })
+  parts = split(twelve_weeks_of(demand, jumps), [day], search)
   if hours > 24 {
     expect_jumps(parts, jumps)
     expect parts.unusual == []
@@ -67,7 +61,9 @@ test "the search finds nothing in growth or a ramp, and changes no number" {
   readings = readings_of(
     2016,
     [],
-    at => true_demand(at) + growth * 20.0.pow(F64(at) / 2016.0) + climb * ramp(at, 840, 1176),
+    at => demand_with_weekends(at)
+      + growth * 20.0.pow(F64(at) / 2016.0)
+      + climb * ramp(at, 840, 1176),
   )
   parts = searched(readings)
   expect parts.jumps == [] and parts.unusual == [] and parts == split(readings, [day, week])
@@ -76,7 +72,7 @@ test "the search finds nothing in growth or a ramp, and changes no number" {
 test "a jump is found in six years of months, whatever the threshold is" {
   jumps = [jump(40, -100.0)]
   readings = readings_of(72, jumps, monthly)
-  parts = split(readings, [year], Options { find_jumps: true })
+  parts = split(readings, [year], search)
   expect_jumps(parts, jumps, tolerance: 8.0)
   expect parts.unusual == [] and 61.0 <= rise(parts.underlying_trend) <= 81.0
 
@@ -97,8 +93,8 @@ test "a shop's jump is at its next open hour, unless it's within five least spre
 }
 
 test "the search needs three of the longest cycle, and refuses nothing with fewer" {
-  readings = demand_with([jump(250, 150.0)])
-  expect searched(demand_with([])[..503]).jumps == []
+  readings = twelve_weeks_of(demand_with_weekends, [jump(250, 150.0)])
+  expect searched(twelve_weeks_of(demand_with_weekends)[..503]).jumps == []
   expect searched(readings[..503]) == split(readings[..503], [day, week])
   expect_jumps(searched(readings[..504]), [jump(250, 150.0)])
   expect searched(readings[..335]) fails :not_covered_twice(_)
@@ -112,18 +108,17 @@ test "the example in README.md reports the jump, and the growth without it" {
     71.0, 72.0, 72.0, 75.0, 82.0, 94.0, 63.0,
   ]
 
-  parts = split(used, [Cycle { name: "week", length: 7 }], Options { find_jumps: true })
+  parts = split(used, [seven_days], search)
   expect_jumps(parts, [jump(16, 40.0)], tolerance: 0.5)
   expect rise(parts.underlying_trend).round() == 14.0
 }
 
 test "missing readings at the end are expected at the level after a found jump" {
   jumps = [jump(1008, 150.0)]
-  readings = readings_of(2016, jumps, weekday_demand) + List<F64?>.filled(24, none)
-  parts = split(readings, [day], Options { find_jumps: true })
+  readings = twelve_weeks_of(demand, jumps) + List<F64?>.filled(24, none)
+  parts = split(readings, [day], search)
   expect_jumps(parts, jumps)
   for at in 2016..2040 {
-    expect parts.scores[at] is none
-      and parts.expected_at(at).is_near(weekday_demand(at) + 150.0, 10.0)
+    expect parts.scores[at] is none and parts.expected_at(at).is_near(demand(at) + 150.0, 10.0)
   }
 }

@@ -1,7 +1,7 @@
 // The least spread, by which a caller says what's ordinary in a series that's mostly silent.
 import random
 import seasons { Cycle, LeastSpread, Options, split }
-import ./samples { daily, day, sample, shop, week }
+import ./helpers/samples { daily, day, sample, seven_days, shop, week, year }
 
 test "with a least spread, only the wild hour of a shop's two weeks is unusual" {
   var readings = shop(336, closed: 0.0)
@@ -10,8 +10,6 @@ test "with a least spread, only the wild hour of a shop's two weeks is unusual" 
   expect parts.unusual == [204] and parts.expected_at(204).is_near(142.0, 15.0)
   expect parts.spread.all(spread => spread >= 5.0)
 }
-
-const seven_days = Cycle { name: "week", length: 7 }
 
 // An order of 10 on every fifth day, and one of 500.
 fn orders() -> List<F64?> {
@@ -111,7 +109,7 @@ test "with a least spread of 0.4, whole numbers that are 1 off aren't listed, bu
   pattern = [0.0, 10.0, 20.0, 10.0, 5.0, 0.0, 30.0, 20.0, 0.0, 5.0, 10.0, 15.0]
   var months = List.filled_by(120, at => some(500.0 + pattern[at % 12]))
   for at in [40, 41, 42, 43, 80, 81, 82] { months[at] = months[at].map(value => value + 1.0) }
-  (cycles, options) = ([Cycle { name: "year", length: 12 }], Options { least_spread: 0.4 })
+  (cycles, options) = ([year], Options { least_spread: 0.4 })
   expect split(months, cycles, options).unusual == []
 
   months[100] = months[100].map(value => value + 10.0)

@@ -1,11 +1,12 @@
 // The "other rules" of NOTES.md, as a caller sees them.
 import seasons { Cycle, Options, split }
-import ./samples { daily, day, demand, growth, sample, week, worst_error }
+import ./helpers/checks { worst_error }
+import ./helpers/samples { daily, day, growth, load, sample, week }
 
 fn mean(values: [F64]) -> F64 { values.sum() / F64(values.size) }
 
 test "a season averages about 0, and the week's has no daily pattern in it" {
-  parts = split(sample(6 * 168, 1.0, 1, demand), [week, day])
+  parts = split(sample(6 * 168, 1.0, 1, load), [week, day])
   (by_week, by_day) = (parts.seasons[0].values, parts.seasons[1].values)
   expect by_week.chunks(168).all(repeat => mean(repeat).abs() < 0.05)
   expect by_day.chunks(24).all(repeat => mean(repeat).abs() < 0.05)
@@ -15,11 +16,11 @@ test "a season averages about 0, and the week's has no daily pattern in it" {
 }
 
 // It grows by a tenth on each repeat.
-fn swelling(hour: Int) -> F64 { daily(hour) * (1.0 + F64(hour) / 240.0) }
+fn fast_swelling(hour: Int) -> F64 { daily(hour) * (1.0 + F64(hour) / 240.0) }
 
 test "a pattern can grow from six repeats' worth of readings on, and is averaged before that" {
   (size, missing, can_grow) = each((143, 0, false), (144, 0, true), (150, 7, false), (150, 6, true))
-  var readings = sample(size, 0.0, 0, swelling)
+  var readings = sample(size, 0.0, 0, fast_swelling)
   for i in 0..missing { readings[60 + i] = none }
 
   // Hour 18 is the pattern's lowest, and it's 22 lower four days later.
@@ -30,10 +31,10 @@ test "a pattern can grow from six repeats' worth of readings on, and is averaged
 }
 
 test "past its last reading, a pattern goes on growing for one repeat" {
-  readings = sample(10 * 24, 0.0, 0, swelling) + List<F64?>.filled(4 * 24, none)
+  readings = sample(10 * 24, 0.0, 0, fast_swelling) + List<F64?>.filled(4 * 24, none)
   values = split(readings, [day]).seasons[0].values
-  expect values[18 + 10 * 24].is_near(swelling(18 + 10 * 24), 1.0)
-  expect values[18 + 13 * 24].is_near(swelling(18 + 10 * 24), 1.0)
+  expect values[18 + 10 * 24].is_near(fast_swelling(18 + 10 * 24), 1.0)
+  expect values[18 + 13 * 24].is_near(fast_swelling(18 + 10 * 24), 1.0)
 }
 
 test "past the first and last readings, the trend keeps its slope for half a window" {

@@ -1,22 +1,16 @@
 // The search, on series that could mislead it.
 import random
-import seasons { Cycle, Options, Split, split }
-import ./jumpy {
-  demand_with, expect_jumps, expect_unbent_demand, jump, readings_of, so_far, true_demand,
-  weekday_demand,
+import seasons { Cycle, Options, split }
+import ./helpers/checks { expect_jumps }
+import ./helpers/samples {
+  daily, day, demand, demand_with_weekends, jump, readings_of, run_of, sample, search, searched,
+  seven_days, so_far, twelve_weeks_of, wave, week,
 }
-import ./samples { daily, day, sample, wave, week }
-
-const search = Options { find_jumps: true }
-
-fn searched(readings: [F64?]) -> Split { split(readings, [day, week], search) }
-
-fn run_of(from: Int, size: Size) -> List<Int> { List.filled_by(size, i => from + i) }
 
 test "a jump of any size is found, and a small one beside it too" {
   size = each(1e6, 1e14, -1e19, 1e300)
-  var readings = demand_with([jump(500, 150.0), jump(1300, size)])
-  readings[200] = true_demand(200) + 60.0
+  var readings = twelve_weeks_of(demand_with_weekends, [jump(500, 150.0), jump(1300, size)])
+  readings[200] = demand_with_weekends(200) + 60.0
   parts = searched(readings)
   expect_jumps(parts, [jump(500, 150.0), jump(1300, size)])
   expect parts.unusual == [200]
@@ -24,7 +18,7 @@ test "a jump of any size is found, and a small one beside it too" {
 
 test "a run of wild readings just before a jump stays with the old level" {
   (count, miss) = (each(1, 2, 3, 20, 100), each(9999.0, -500.0, 75.0, 220.0))
-  var readings = demand_with([jump(1008, 150.0)])
+  var readings = twelve_weeks_of(demand_with_weekends, [jump(1008, 150.0)])
   for at in 1008 - count..1008 { readings[at] = readings[at].map(value => value + miss) }
   parts = searched(readings)
   expect_jumps(parts, [jump(1008, 150.0)])
@@ -33,7 +27,7 @@ test "a run of wild readings just before a jump stays with the old level" {
 
 test "a run of wild readings soon after a jump doesn't move it" {
   (from, count) = (each(1009, 1030, 1100), each(1, 20, 100))
-  var readings = demand_with([jump(1008, 150.0)])
+  var readings = twelve_weeks_of(demand_with_weekends, [jump(1008, 150.0)])
   for at in from..from + count { readings[at] = 9999.0 }
   for parts in [searched(readings), split(readings, [day, week], Options { jumps: [1008] })] {
     expect_jumps(parts, [jump(1008, 150.0)])
@@ -42,9 +36,9 @@ test "a run of wild readings soon after a jump doesn't move it" {
 }
 
 test "a wild reading that happens to be at the new level isn't taken for the jump" {
-  var readings = demand_with([jump(1008, 150.0)])
+  var readings = twelve_weeks_of(demand_with_weekends, [jump(1008, 150.0)])
   wild = each(1005, 900)
-  readings[wild] = true_demand(wild) + 150.0
+  readings[wild] = demand_with_weekends(wild) + 150.0
   parts = searched(readings)
   expect_jumps(parts, [jump(1008, 150.0)])
   expect parts.unusual == [wild]
@@ -61,7 +55,7 @@ test "a jump has more than half a window between it and an end, or a named jump"
     (983, true),
     (984, false),
   )
-  readings = readings_of(1008, [jump(at, 150.0)], weekday_demand)
+  readings = readings_of(1008, [jump(at, 150.0)], demand)
   parts = split(readings, [day], Options { jumps: [500], find_jumps: true })
   expect parts.jumps.any(found => found.at == at) == is_found
   expect parts.jumps.size == if is_found { 2 } else { 1 }
@@ -71,7 +65,8 @@ test "a short excursion isn't a jump, though few readings lie between it and an 
   (margin, size) = (each(1, 4, 30, 70), each(-150.0, 1e9))
   count = each(169 - margin, 168)
   from = each(margin, 2016 - margin - count)
-  parts = searched(demand_with([jump(from, size), jump(from + count, -size)]))
+  parts =
+    searched(twelve_weeks_of(demand_with_weekends, [jump(from, size), jump(from + count, -size)]))
   expect parts.jumps == []
 }
 
@@ -80,15 +75,17 @@ test "a ramp isn't a jump, however high it is" {
   readings = readings_of(
     2016,
     [],
-    at => true_demand(at) + height * (F64(at - 900) / F64(hours)).clamp(0.0, 1.0),
+    at => demand_with_weekends(at) + height * (F64(at - 900) / F64(hours)).clamp(0.0, 1.0),
   )
   expect searched(readings).jumps == []
 }
 
-fn booming(at: Int) -> F64 { true_demand(at) + 100.0 * 20.0.pow(F64(at) / 2016.0) }
+fn booming(at: Int) -> F64 {
+  demand_with_weekends(at) + 100.0 * 20.0.pow(F64(at) / 2016.0)
+}
 
 test "growth across a long gap isn't a jump" {
-  var readings = readings_of(2016, [], booming)
+  var readings = twelve_weeks_of(booming)
   from = each(300, 800, 1300)
   for at in from..from + each(100, 500) { readings[at] = none }
   expect searched(readings).jumps == []
@@ -96,7 +93,7 @@ test "growth across a long gap isn't a jump" {
 
 test "a jump is found and measured on a curve" {
   jumps = [jump(each(400, 1008, 1700), -150.0)]
-  parts = searched(readings_of(2016, jumps, booming))
+  parts = searched(twelve_weeks_of(booming, jumps))
 
   // The trend itself misses this curve by more toward the end, where the spread is about 9.
   expect_jumps(parts, jumps, tolerance: parts.spread[jumps[0].at] / 2.0)
@@ -133,7 +130,7 @@ test "occasional orders aren't jumps" {
   }
 
   options = Options { find_jumps: true, least_spread: 4.0 }
-  expect split(readings, [Cycle { name: "week", length: 7 }], options).jumps == []
+  expect split(readings, [seven_days], options).jumps == []
 }
 
 test "a jump of twenty times the noise is found though no two readings are adjacent" {
@@ -150,7 +147,7 @@ test "a jump of twenty times the noise is found though no two readings are adjac
 test "a jump is found in three repeats, though gaps hide its hour's usual rise" {
   at = each(26..48)
   jumps = [jump(at, each(-150.0, 1e9))]
-  var readings = readings_of(73, jumps, weekday_demand)
+  var readings = readings_of(73, jumps, demand)
   (readings[at - 24], readings[at + 23]) = (none, none)
   parts = split(readings, [day], search)
   expect_jumps(parts, jumps, tolerance: 8.0)
@@ -159,7 +156,7 @@ test "a jump is found in three repeats, though gaps hide its hour's usual rise" 
 
 test "a long run of wild readings in three repeats isn't a jump" {
   (from, count, size) = (each(25..48), each(12, 20), each(-150.0, 1e9))
-  readings = readings_of(72, [jump(from, size), jump(from + count, -size)], weekday_demand)
+  readings = readings_of(72, [jump(from, size), jump(from + count, -size)], demand)
   expect split(readings, [day], search).jumps == []
 }
 
@@ -179,7 +176,7 @@ test "the fit's own error doesn't make the first reading after a jump wild" {
     some(100.0 + slope * F64(at) + pattern[at % 30] + 20.0 * wave(at, 7) + so_far(jumps, at))
   })
 
-  cycles = [Cycle { name: "month", length: 30 }, Cycle { name: "week", length: 7 }]
+  cycles = [Cycle { name: "month", length: 30 }, seven_days]
   parts = split(readings, cycles, search)
   expect_jumps(parts, jumps, tolerance: 0.5)
   expect parts.unusual == []

@@ -1,13 +1,14 @@
 import seasons { Cycle, CycleWindow, Options, Threshold, split }
-import ./samples { daily, day, growth, rms_error, sample, worst_error }
+import ./helpers/checks { rms_error, worst_error }
+import ./helpers/samples { daily, day, growth, sample }
 
-fn wave(hour: Int) -> F64 { 10.0 * (F64(hour) / 30.0).sin() }
+fn slow_wave(hour: Int) -> F64 { 10.0 * (F64(hour) / 30.0).sin() }
 
 test "a wide trend window leaves a slow wave in the remainder" {
-  readings = sample(2000, 0.1, 1, hour => growth(hour) + wave(hour) + daily(hour))
+  readings = sample(2000, 0.1, 1, hour => growth(hour) + slow_wave(hour) + daily(hour))
   stiff = split(readings, [day], Options { trend_window: each(2000, Int.max_value()) })
   expect rms_error(stiff.trend, growth) < 1.0
-  expect rms_error(split(readings, [day]).trend, hour => growth(hour) + wave(hour)) < 0.5
+  expect rms_error(split(readings, [day]).trend, hour => growth(hour) + slow_wave(hour)) < 0.5
 }
 
 test "a wide cycle window gives a steadier pattern" {
@@ -47,7 +48,7 @@ test "the default trend window is twice the longest cycle plus 1, and at least 1
     ([24, 5][..], 49),
   )
   cycles = lengths.map(length => Cycle { name: "every {length}", length })
-  readings = sample(200, 1.0, 5, wave)
+  readings = sample(200, 1.0, 5, slow_wave)
   trend = split(readings, cycles).trend
   for trend_window in window - 1..=window + 1 {
     is_same = split(readings, cycles, Options { trend_window }).trend == trend

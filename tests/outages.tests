@@ -1,33 +1,20 @@
 // Outages that read one number, and so are dead stretches once their jumps are named or found.
 import seasons { Cycle, Options, Split, split }
-import ./jumpy {
-  expect_jumps, expect_trend_adds_up, jump, monthly, readings_of, rise, true_demand, weekday_demand,
-  year,
+import ./helpers/checks {
+  expect_jumps, expect_trend_adds_up, jump_positions, net_jump, rise, worst_error,
 }
-import ./samples { day, shop, wave, week, worst_error }
-
-const search = Options { find_jumps: true }
-
-// The meter reads this from `from` until just before `to`.
-data Outage { from: Size, to: Size, reads: F64? = 0.0 }
-
-fn Outage.over(self, readings: [F64?]) -> List<F64?> {
-  List.filled_by(readings.size, at => if @from <= at < @to { @reads } else { readings[at] })
+import ./helpers/samples {
+  Outage, day, demand, demand_with_weekends, jump, monthly, readings_of, search, seven_days, shop,
+  twelve_weeks_of, wave, week, year,
 }
 
-fn Outage.edges(self) -> List<Int> { [Int(@from), @to].filter(at => 0 < at < 2016) }
-
-fn Outage.named_or_not(self) -> Options { each(search, Options { jumps: @edges() }) }
-
-fn demand() -> List<F64?> { readings_of(2016, [], weekday_demand) }
-
-fn net_jump(parts: Split) -> F64 { parts.jumps.sum(found => found.size) }
+fn named_or_not(outage: Outage) -> Options { each(search, Options { jumps: outage.ends(2016) }) }
 
 // `plain` is the series with no jump and no outage, and `wild` is what else may be unusual.
 fn expect_sound(parts: Split, outage: Outage, plain: [F64?], cycles: [Cycle], wild: [Int] = []) {
-  expect parts.jumps.map(found => found.at) == outage.edges()
+  expect jump_positions(parts) == outage.ends(2016)
   expect 96.0 <= rise(parts.underlying_trend) <= 106.0
-  expect parts.unusual.filter(at => not (outage.from <= at < outage.to)) == wild
+  expect parts.unusual.filter(at => not outage.has(at)) == wild
   expect_trend_adds_up(parts)
 
   with_gap = split(Outage { ..outage, reads: none }.over(plain), cycles)
@@ -39,47 +26,47 @@ fn expect_sound(parts: Split, outage: Outage, plain: [F64?], cycles: [Cycle], wi
 test "an outage at 0 bends neither the growth nor the daily pattern" {
   (from, to, tolerance) = each((1200, 1248, 5.0), (1212, 1260, 5.0), (1200, 1440, 10.0))
   outage = Outage { from, to }
-  parts = split(outage.over(demand()), [day], outage.named_or_not())
-  expect_sound(parts, outage, demand(), [day])
+  parts = split(outage.over(twelve_weeks_of(demand)), [day], named_or_not(outage))
+  expect_sound(parts, outage, twelve_weeks_of(demand), [day])
   expect net_jump(parts).abs() <= 4.0
   expect worst_error(parts.trend[from..to], _ => 0.0) <= tolerance
 }
 
 test "nor does one at a sentinel" {
   outage = Outage { from: 1200, to: 1248, reads: -9999.0 }
-  parts = split(outage.over(demand()), [day], outage.named_or_not())
-  expect_sound(parts, outage, demand(), [day])
+  parts = split(outage.over(twelve_weeks_of(demand)), [day], named_or_not(outage))
+  expect_sound(parts, outage, twelve_weeks_of(demand), [day])
   expect net_jump(parts).abs() <= 4.0
   expect worst_error(parts.trend[1200..1248], _ => -9999.0) <= 5.0
 }
 
 test "a wild reading is listed, in an outage or outside it" {
   outage = Outage { from: 1200, to: 1248 }
-  var readings = outage.over(demand())
+  var readings = outage.over(twelve_weeks_of(demand))
   (readings[400], readings[1220]) = (some(9999.0), some(9999.0))
-  parts = split(readings, [day], outage.named_or_not())
-  expect_sound(parts, outage, demand(), [day], wild: [400])
+  parts = split(readings, [day], named_or_not(outage))
+  expect_sound(parts, outage, twelve_weeks_of(demand), [day], wild: [400])
   expect parts.unusual.has(1220)
 }
 
 test "the jumps around an outage add up to what a new meter adds" {
   outage = Outage { from: 1200, to: 1248 }
-  readings = outage.over(readings_of(2016, [jump(1248, 150.0)], weekday_demand))
-  parts = split(readings, [day], outage.named_or_not())
-  expect_sound(parts, outage, demand(), [day])
+  readings = outage.over(twelve_weeks_of(demand, [jump(1248, 150.0)]))
+  parts = split(readings, [day], named_or_not(outage))
+  expect_sound(parts, outage, twelve_weeks_of(demand), [day])
   expect 146.0 <= net_jump(parts) <= 154.0
 }
 
 test "the first or the last stretch can be dead" {
   outage = each(Outage { from: 1968, to: 2016 }, Outage { from: 0, to: 48 })
-  parts = split(outage.over(demand()), [day], outage.named_or_not())
-  expect_sound(parts, outage, demand(), [day])
+  parts = split(outage.over(twelve_weeks_of(demand)), [day], named_or_not(outage))
+  expect_sound(parts, outage, twelve_weeks_of(demand), [day])
 }
 
 test "an outage of two weeks doesn't bend the weekly pattern" {
   outage = Outage { from: 1008, to: 1344 }
-  plain = readings_of(2016, [], true_demand)
-  parts = split(outage.over(plain), [day, week], outage.named_or_not())
+  plain = twelve_weeks_of(demand_with_weekends)
+  parts = split(outage.over(plain), [day, week], named_or_not(outage))
   expect_sound(parts, outage, plain, [day, week])
   expect net_jump(parts).abs() <= 4.0
 }
@@ -91,13 +78,13 @@ test "half a year at 0 doesn't bend six years' growth" {
 }
 
 test "a dip that keeps its pattern is an ordinary stretch" {
-  readings = readings_of(2016, [jump(1200, -150.0), jump(1248, 150.0)], weekday_demand)
+  readings = twelve_weeks_of(demand, [jump(1200, -150.0), jump(1248, 150.0)])
   parts = split(readings, [day], search)
   expect_jumps(parts, [jump(1200, -148.7), jump(1248, 150.2)], tolerance: 0.05)
 }
 
 test "so is an outage, if the live readings don't cover the cycle twice" {
-  readings = Outage { from: 18, to: 78 }.over(demand()[..96])
+  readings = Outage { from: 18, to: 78 }.over(twelve_weeks_of(demand)[..96])
   parts = split(readings, [day], Options { jumps: [18, 78] })
   expect_jumps(parts, [jump(18, -489.3), jump(78, 517.8)], tolerance: 0.05)
 }
@@ -114,7 +101,7 @@ test "a steady value has no live readings, so just its dropouts are listed" {
 test "dead stretches that follow each other have a level each" {
   (zero, sentinel) =
     (Outage { from: 1200, to: 1248 }, Outage { from: 1248, to: 1300, reads: -9999.0 })
-  readings = sentinel.over(zero.over(readings_of(2016, [jump(1300, 150.0)], weekday_demand)))
+  readings = sentinel.over(zero.over(twelve_weeks_of(demand, [jump(1300, 150.0)])))
   parts = split(readings, [day], each(search, Options { jumps: [1200, 1248, 1300] }))
   expect_jumps(parts, [jump(1200, -561.0), jump(1248, -10001.0), jump(1300, 10712.0)])
   expect 96.0 <= rise(parts.underlying_trend) <= 106.0
@@ -143,28 +130,33 @@ test "the search finds both edges of an outage exactly, though its first look do
     (Outage { from: 402, to: 642, reads: 700.0 }, false),
   )
   cycles: List<Cycle> = if has_week { [day, week] } else { [day] }
-  readings = outage.over(if has_week { readings_of(2016, [], true_demand) } else { demand() })
+  readings = outage.over(
+    if has_week { twelve_weeks_of(demand_with_weekends) } else { twelve_weeks_of(demand) }
+  )
   expect split(readings, cycles, search)
-    == split(readings, cycles, Options { jumps: outage.edges() })
+    == split(readings, cycles, Options { jumps: outage.ends(2016) })
 }
 
 test "the search finds a stuck meter's other edge, if one is named" {
   outage = Outage { from: 1200, to: 1248, reads: 480.0 }
-  parts =
-    split(outage.over(demand()), [day], Options { jumps: [each(1200, 1248)], find_jumps: true })
-  expect_sound(parts, outage, demand(), [day])
+  parts = split(outage.over(twelve_weeks_of(demand)), [day], Options {
+    jumps: [each(1200, 1248)],
+    find_jumps: true,
+  })
+
+  expect_sound(parts, outage, twelve_weeks_of(demand), [day])
 }
 
 test "an outage doesn't hide a small jump from the search" {
   outage = Outage { from: 100, to: 186, reads: -99999.0 }
-  readings = outage.over(readings_of(240, [jump(49, 70.0)], weekday_demand))
-  expect split(readings, [day], search).jumps.map(found => found.at) == [49, 100, 186]
+  readings = outage.over(readings_of(240, [jump(49, 70.0)], demand))
+  expect jump_positions(split(readings, [day], search)) == [49, 100, 186]
 }
 
 test "a shop's silent weekends aren't taken for outages, just because it has a jump" {
   var readings = shop(672, closed: 0.0)
   for at in 400..672 { readings[at] = readings[at].map(value => value + 400.0) }
-  expect split(readings, [day], search).jumps.map(found => found.at) == [400]
+  expect jump_positions(split(readings, [day], search)) == [400]
 }
 
 test "an outage on an even curve bends neither the growth nor the level" {
@@ -172,8 +164,8 @@ test "an outage on an even curve bends neither the growth nor the level" {
   outage = Outage { from, to }
   weeks =
     readings_of(364, [jump(to, change)], at => 5000.0 + F64(at * at) / 100.0 + 200.0 * wave(at, 52))
-  parts = split(outage.over(weeks), [Cycle { name: "year", length: 52 }], outage.named_or_not())
-  expect parts.jumps.map(found => found.at) == outage.edges()
+  parts = split(outage.over(weeks), [Cycle { name: "year", length: 52 }], named_or_not(outage))
+  expect jump_positions(parts) == outage.ends(2016)
   expect rise(parts.underlying_trend).is_near(1318.0, 65.0)
     and net_jump(parts).is_near(change, 50.0)
   expect parts.unusual.all(at => from <= at < to)
@@ -183,13 +175,13 @@ test "naming their ends mends a late outage, two that are close together, and a 
   outages: List<Outage> = each(
     [Outage { from: 1892, to: 1992 }],
     [Outage { from: 1200, to: 1248 }, Outage { from: 1272, to: 1320 }],
-    [Outage { from: 1200, to: 1300, reads: demand()[1199] }],
+    [Outage { from: 1200, to: 1300, reads: twelve_weeks_of(demand)[1199] }],
   )
-  var readings = demand()
+  var readings = twelve_weeks_of(demand)
   for outage in outages { readings = outage.over(readings) }
-  parts = split(readings, [day], Options { jumps: outages.flat_map(outage => outage.edges()) })
+  parts = split(readings, [day], Options { jumps: outages.flat_map(outage => outage.ends(2016)) })
   expect net_jump(parts).abs() <= 4.0 and 96.0 <= rise(parts.underlying_trend) <= 106.0
-  expect parts.unusual.all(at => outages.any(outage => outage.from <= at < outage.to))
+  expect parts.unusual.all(at => outages.any(outage => outage.has(at)))
 }
 
 test "the search finds an outage and a new meter in years of days, by week and year" {
@@ -200,17 +192,17 @@ test "the search finds an outage and a new meter in years of days, by week and y
     at => 5000.0 + F64(at) / 10.0 + 1000.0 * (wave(at, 7) + wave(at, 365)),
   )
   days[500] = days[500].map(value => value + 150.0)
-  cycles = [Cycle { name: "week", length: 7 }, Cycle { name: "year", length: 365 }]
+  cycles = [seven_days, Cycle { name: "year", length: 365 }]
   parts = split(outage.over(days), cycles, search)
-  expect parts.jumps.map(found => found.at) == [1000, 1400] and net_jump(parts).is_near(300.0, 5.0)
+  expect jump_positions(parts) == [1000, 1400] and net_jump(parts).is_near(300.0, 5.0)
   expect rise(parts.underlying_trend).is_near(219.0, 5.0)
-  expect parts.unusual.filter(at => not (outage.from <= at < outage.to)) == [500]
+  expect parts.unusual.filter(at => not outage.has(at)) == [500]
 }
 
 test "with a least spread, the search finds an outage and lists just the wild reading" {
-  var readings = Outage { from: 1200, to: 1248 }.over(demand())
+  var readings = Outage { from: 1200, to: 1248 }.over(twelve_weeks_of(demand))
   readings[400] = readings[400].map(value => value + 300.0)
   parts = split(readings, [day], Options { find_jumps: true, least_spread: 20.0 })
-  expect parts.jumps.map(found => found.at) == [1200, 1248] and parts.unusual == [400]
+  expect jump_positions(parts) == [1200, 1248] and parts.unusual == [400]
   expect parts.scores[400] is some(score) and score.is_near(15.0, 0.5)
 }

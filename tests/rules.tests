@@ -1,6 +1,7 @@
 // The rules that hold of every series, however odd it is.
 import seasons { Cycle, CycleWindow, Options, Split, split }
-import ./jumpy { expect_trend_adds_up }
+import ./helpers/checks { expect_trend_adds_up }
+import ./helpers/samples { search, seven_days }
 
 type Length = Int where 2 <= it <= 6
 
@@ -127,7 +128,7 @@ test "the rules hold with extreme readings" (values: List<Extreme?>, a: Length, 
 test "the rules hold with a few incidents among zeros" (incidents: List<i8>) {
   var readings = List.filled(364, some(0.0))
   for i, size in incidents.first_items(12) { readings[30 * i] = F64(size) }
-  expect_rules_hold(readings, [Cycle { name: "week", length: 7 }])
+  expect_rules_hold(readings, [seven_days])
 }
 
 test "readings that overflow are refused, but one such sentinel is only unusual" {
@@ -162,7 +163,7 @@ test "the rules hold with extreme levels, and the search refuses nothing new" (
   readings = values.flat_map(value => List.filled(9, value.map(extreme => extreme.value)))
   cycles = [Cycle { name: "a", length }]
   expect_rules_hold(readings, cycles, Options { jumps: [9] })
-  expect_rules_hold(readings, cycles, Options { find_jumps: true })
+  expect_rules_hold(readings, cycles, search)
   _ = split(readings, cycles) catch _ { return }
-  expect split(readings, cycles, Options { find_jumps: true }) succeeds
+  expect split(readings, cycles, search) succeeds
 }

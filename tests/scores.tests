@@ -1,18 +1,11 @@
 // How many spreads each reading is from the fit, and the unusual ones in order of that.
-import seasons { Cycle, Options, Split, split }
-import ./jumpy { jump, readings_of, weekday_demand }
-import ./samples { day, fixed_noise }
-
-fn demand() -> List<F64?> { readings_of(2016, [], weekday_demand) }
-
-// Adds each amount to the reading at its position.
-fn moved(take readings: List<F64?>, moves: [(Int, F64)]) -> List<F64?> {
-  for (at, amount) in moves { readings[at] = readings[at].map(value => value + amount) }
-  readings
+import seasons { Options, Split, split }
+import ./helpers/samples {
+  day, demand, fixed_noise, jump, sales, search, seven_days, twelve_weeks_of, with_misses,
 }
 
 fn demand_with_three_misses() -> List<F64?> {
-  var readings = moved(demand(), [(400, 60.0), (900, -300.0), (1500, 150.0)])
+  var readings = with_misses(twelve_weeks_of(demand), [(400, 60.0), (900, -300.0), (1500, 150.0)])
   readings[700] = none
   readings
 }
@@ -34,7 +27,7 @@ test "in four weeks of sales, the mistyped day stands out and the missing one ha
   ]
 
   sales[9] = none
-  parts = split(sales, [Cycle { name: "week", length: 7 }])
+  parts = split(sales, [seven_days])
   expect parts.scores.size == 28 and parts.scores[9] is none
   expect_scores(parts, [(17, 634.3)])
   expect parts.worst_first == [17]
@@ -42,7 +35,7 @@ test "in four weeks of sales, the mistyped day stands out and the missing one ha
 }
 
 test "ordinary readings have small scores" {
-  parts = split(demand(), [day])
+  parts = split(twelve_weeks_of(demand), [day])
   expect parts.scores.size == 2016 and parts.scores.all(score => is_within(score, 2.0))
   expect parts.worst_first == []
 }
@@ -69,9 +62,9 @@ test "the least spread counts in a score" {
 test "a small miss in a quiet time scores more than a large one in a noisy time" {
   noisy_later = List.filled_by(
     2016,
-    at => some(weekday_demand(at) + fixed_noise(at) * if at >= 1680 { 10.0 } else { 1.0 }),
+    at => some(demand(at) + fixed_noise(at) * if at >= 1680 { 10.0 } else { 1.0 }),
   )
-  parts = split(moved(noisy_later, [(400, 150.0), (1900, 500.0)]), [day])
+  parts = split(with_misses(noisy_later, [(400, 150.0), (1900, 500.0)]), [day])
   expect_scores(parts, [(400, 33.5), (1900, 21.5)])
   expect parts.worst_first == [400, 1900]
   expect parts.remainder[400] is some(quiet)
@@ -80,7 +73,7 @@ test "a small miss in a quiet time scores more than a large one in a noisy time"
 }
 
 test "of readings that are equally far from the fit, the earlier comes first" {
-  var readings = demand()
+  var readings = twelve_weeks_of(demand)
   for (at, value) in [(100, 1e20), (400, -1e20), (900, 2e20), (1500, 1e20)] { readings[at] = value }
   parts = split(readings, [day], Options { least_spread: 20.0 })
   expect_scores(parts, [(100, 5e18), (400, -5e18), (900, 1e19), (1500, 5e18)])
@@ -89,7 +82,7 @@ test "of readings that are equally far from the fit, the earlier comes first" {
 
 // A long list is sorted another way than a short one.
 test "ties stay in order of position in a long list too" {
-  var readings = demand()
+  var readings = twelve_weeks_of(demand)
   for at in 0..2016 by 25 { readings[at] = [1e20, -2e20, -1e20, 2e20][at % 4] }
   parts = split(readings, [day], Options { least_spread: 20.0 })
   expect parts.worst_first == List.filled_by(40, i => 25 + 50 * i) + List.filled_by(41, i => 50 * i)
@@ -97,17 +90,17 @@ test "ties stay in order of position in a long list too" {
 
 test "a jump that's named or found isn't in the scores" {
   readings =
-    moved(readings_of(2016, [jump(1008, 150.0)], weekday_demand), [(400, 60.0), (1010, -300.0)])
-  parts = split(readings, [day], each(Options { jumps: [1008] }, Options { find_jumps: true }))
+    with_misses(twelve_weeks_of(demand, [jump(1008, 150.0)]), [(400, 60.0), (1010, -300.0)])
+  parts = split(readings, [day], each(Options { jumps: [1008] }, search))
   expect_scores(parts, [(400, 21.4), (1010, -110.6)])
   expect parts.worst_first == [1010, 400]
 }
 
 test "a dead stretch's readings have scores too" {
-  var readings = demand()
+  var readings = twelve_weeks_of(demand)
   for at in 1200..1248 { readings[at] = 0.0 }
   (readings[400], readings[1220]) = (some(9999.0), some(9999.0))
-  parts = split(readings, [day], Options { find_jumps: true })
+  parts = split(readings, [day], search)
   expect parts.scores.size == 2016 and parts.scores.all(score => score is not none)
   expect parts.worst_first.size == 45 and parts.worst_first[..3] == [400, 1220, 1206]
 }
@@ -123,13 +116,17 @@ test "a score that would overflow is the largest F64, with its sign" {
 
 test "in a series that's mostly 0, the largest incident comes first" {
   (at_100, at_300) = each((30.0, 8.0), (-30.0, 30.0))
-  incidents =
-    moved(List.filled(364, some(0.0)), [(50, 5.0), (100, at_100), (200, 500.0), (300, at_300)])
-  expect split(incidents, [Cycle { name: "week", length: 7 }]).worst_first == [200, 100, 300, 50]
+  incidents = with_misses(List.filled(364, some(0.0)), [
+    (50, 5.0),
+    (100, at_100),
+    (200, 500.0),
+    (300, at_300),
+  ])
+  expect split(incidents, [seven_days]).worst_first == [200, 100, 300, 50]
 }
 
 test "of two sentinels whose scores overflow, the larger comes first" {
-  var readings = demand().map(reading => reading.map(value => value / 100.0))
+  var readings = twelve_weeks_of(demand).map(reading => reading.map(value => value / 100.0))
   (readings[400], readings[900]) = (some(1e308), some(1.7e308))
   parts = split(readings, [day])
   expect parts.scores[400] == F64.max_value() and parts.scores[900] == F64.max_value()

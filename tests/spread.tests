@@ -1,7 +1,7 @@
 // Whether the spread is that of the noise around a reading, when most readings show none of it.
 import random
 import seasons { Cycle, split }
-import ./samples { bounded_noise, daily, day, sample }
+import ./helpers/samples { bounded_noise, daily, day, sample }
 
 type Length = Int where 4 <= it <= 8
 type LiveRepeats = Int where 130 <= it <= 160

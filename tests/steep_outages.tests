@@ -1,15 +1,9 @@
 // The search for outages on a straight trend, however steep it is.
 import random
 import seasons { Cycle, Options, Split, split }
-import ./jumpy { expect_jumps, jump, readings_of, rise, weekday_demand, year }
-import ./samples { bounded_noise, day, sample, wave, worst_error }
-
-const search = Options { find_jumps: true }
-
-// The meter reads this number from `from` until just before `to`.
-fn with_outage(take readings: List<F64?>, from: Int, to: Int, number: F64) -> List<F64?> {
-  for at in from..to { readings[at] = number }
-  readings
+import ./helpers/checks { expect_jumps, jump_positions, rise, worst_error }
+import ./helpers/samples {
+  Outage, bounded_noise, day, demand, jump, readings_of, sample, search, wave, year,
 }
 
 fn reach_of_season(parts: Split) -> F64 { worst_error(parts.seasons[0].values, _ => 0.0) }
@@ -21,7 +15,7 @@ test "an outage in the last 15 of 180 months is found" {
     [],
     at => 5000.0 + F64(at) + 200.0 * wave(at, 12) + if at == 60 { 100.0 } else { 0.0 },
   )
-  parts = split(with_outage(months, 165, 180, number), [year], search)
+  parts = split(Outage { from: 165, to: 180, reads: number }.over(months), [year], search)
   expect_jumps(parts, [jump(165, number - 5170.0)], tolerance: 10.0)
   expect rise(parts.underlying_trend).is_near(176.0, 10.0)
   expect reach_of_season(parts) <= 205.0 and parts.unusual.has(60)
@@ -33,34 +27,39 @@ test "an outage is found in the middle of steeply growing hours" {
     [],
     at => 5000.0 + 20.0 * F64(at) + 80.0 * wave(at, 24) + if at == 500 { 300.0 } else { 0.0 },
   )
-  parts = split(with_outage(hours, 246, 284, 0.0), [day], search)
-  expect parts.jumps.map(found => found.at) == [246, 284]
+  parts = split(Outage { from: 246, to: 284, reads: 0.0 }.over(hours), [day], search)
+  expect jump_positions(parts) == [246, 284]
   expect reach_of_season(parts) <= 90.0 and parts.worst_first.first() == 500
 }
 
 test "an outage is found in the middle of steeply growing weeks" {
   weeks = readings_of(364, [], at => 5000.0 + 10.0 * F64(at) + 100.0 * wave(at, 52))
-  parts = split(with_outage(weeks, 138, 199, 0.0), [Cycle { name: "year", length: 52 }], search)
-  expect parts.jumps.map(found => found.at) == [138, 199] and reach_of_season(parts) <= 105.0
+  parts = split(
+    Outage { from: 138, to: 199, reads: 0.0 }.over(weeks),
+    [Cycle { name: "year", length: 52 }],
+    search,
+  )
+  expect jump_positions(parts) == [138, 199] and reach_of_season(parts) <= 105.0
 }
 
 test "a wild reading just after a huge opening sentinel doesn't hide the outage" {
   hours = readings_of(
     2016,
     [],
-    at => weekday_demand(at) + if at == 48 { 60.0 } else if at == 900 { -300.0 } else { 0.0 },
+    at => demand(at) + if at == 48 { 60.0 } else if at == 900 { -300.0 } else { 0.0 },
   )
-  parts = split(with_outage(hours, 0, 48, 1e20), [day], search)
-  expect parts.jumps.map(found => found.at) == [49] and reach_of_season(parts) <= 84.0
+  parts = split(Outage { from: 0, to: 48, reads: 1e20 }.over(hours), [day], search)
+  expect jump_positions(parts) == [49] and reach_of_season(parts) <= 84.0
   expect parts.unusual == [48, 900]
 }
 
 test "a few wild readings near the end of the series don't hide the outage that they're in" {
   weeks = readings_of(530, [], at => 100.0 * F64(at) + 40.0 * wave(at, 52))
   (from, to, wild) = each((472, 530, 523), (472, 530, 524), (0, 58, 2), (0, 58, 3))
-  readings = with_outage(with_outage(weeks, from, to, -9999.0), wild, wild + 4, -1e40)
+  outage = Outage { from, to, reads: -9999.0 }
+  readings = Outage { from: wild, to: wild + 4, reads: -1e40 }.over(outage.over(weeks))
   parts = split(readings, [Cycle { name: "year", length: 52 }], search)
-  expect parts.jumps.map(found => found.at) == [from, to].filter(at => 0 < at < 530)
+  expect jump_positions(parts) == outage.ends(530)
 }
 
 test "live readings that often tie aren't taken for part of the outage before them" {
@@ -71,7 +70,7 @@ test "live readings that often tie aren't taken for part of the outage before th
 
   quarters = before[..] + List.filled(13, 160) + [41, -1, 0, 41, 41, -1, 0, 41, 41]
   parts = split(quarters.map(n => some(F64(n))), [Cycle { name: "year", length: 4 }], search)
-  expect parts.jumps.map(found => found.at) == [42, 55]
+  expect jump_positions(parts) == [42, 55]
 }
 
 table Calendar | length: Int {
@@ -146,17 +145,18 @@ test "the search gives the split that naming an outage would, however steep the 
   far = drawn.distance.factor * (160.0 + 4.0 * slope.abs())
   ends = [slope * F64(from), slope * F64(to)]
   number = if drawn.is_low { min(ends[0], ends[1]) - far } else { max(ends[0], ends[1]) + far }
-  readings = with_outage(readings, from, to, number)
+  outage = Outage { from, to, reads: number }
+  readings = outage.over(readings)
   if drawn.is_flaky {
     wild = min(count / 10, 4)
     start = from + 1 + rng.below(count - wild - 2)
-    readings = with_outage(readings, start, start + wild, -1e40)
+    readings = Outage { from: start, to: start + wild, reads: -1e40 }.over(readings)
   }
 
   cycles = [Cycle { name: "cycle", length }]
-  jumps = [from, to].filter(at => 0 < at < size)
+  jumps = outage.ends(size)
   parts = split(readings, cycles, search)
-  expect parts.jumps.map(found => found.at) == jumps
+  expect jump_positions(parts) == jumps
   expect parts == split(readings, cycles, Options { jumps })
 }
 

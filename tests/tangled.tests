@@ -1,12 +1,8 @@
 // Rule 5, with cycles that don't divide each other.
 import random
-import seasons { Cycle, split }
-import ./jumpy { readings_of }
-import ./samples { bounded_noise, fixed_noise, sample, wave, worst_error }
-
-fn cycles_of(lengths: [Int]) -> List<Cycle> {
-  lengths.map(length => Cycle { name: "{length}", length })
-}
+import seasons { split }
+import ./helpers/checks { worst_error }
+import ./helpers/samples { bounded_noise, cycles_of, fixed_noise, readings_of, sample, wave }
 
 // Just that reading is listed, and the fit is the one with it missing.
 fn expect_resisted(sound: [F64?], lengths: [Int], wild: Int, miss: F64, tolerance: F64) {

@@ -1,13 +1,14 @@
 // Whether wild readings are reported and resisted, and ordinary ones are left alone.
 import random
 import seasons { Cycle, split }
-import ./samples { daily, day, demand, growth, rms_error, sample, week, worst_error }
+import ./helpers/checks { rms_error, worst_error }
+import ./helpers/samples { daily, day, growth, is_open, load, sample, seven_days, week }
 
 test "wild readings are listed and bend nothing, however large they are" {
-  var readings = sample(5 * 168, 1.0, 1, demand)
+  var readings = sample(5 * 168, 1.0, 1, load)
   clean = split(readings, [day, week])
   (wild, size) = ([0, 200, 201, 555, 839], each(15.0, -500.0, 1e9, -1e300))
-  for at in wild { readings[at] = demand(at) + size }
+  for at in wild { readings[at] = load(at) + size }
 
   parts = split(readings, [day, week])
   expect clean.unusual == [] and parts.unusual == wild
@@ -36,7 +37,7 @@ test "a tenth of the readings can be wild, and another tenth missing" {
 }
 
 test "a day's outage is unusual, and isn't a dip in the trend" {
-  var readings = sample(5 * 168, 1.0, 3, demand)
+  var readings = sample(5 * 168, 1.0, 3, load)
   for at in 400..424 { readings[at] = 0.0 }
   parts = split(readings, [day, week])
   expect parts.unusual == List.filled_by(24, i => 400 + i)
@@ -44,7 +45,7 @@ test "a day's outage is unusual, and isn't a dip in the trend" {
 }
 
 test "a steep trend makes nothing unusual, even at the ends" {
-  var readings = sample(4 * 168, 1.0, 4, hour => demand(hour) + 100.0 * F64(hour))
+  var readings = sample(4 * 168, 1.0, 4, hour => load(hour) + 100.0 * F64(hour))
   for at in 5..readings.size by 11 { readings[at] = none }
   expect split(readings, [day, week]).unusual == []
 }
@@ -102,28 +103,28 @@ test "plain noise is seldom unusual, even in a very short series" {
 }
 
 test "with only two repeats, the reading that's unlike its neighbors is the one blamed" {
-  var readings = sample(2 * 168, 1.0, 8, demand)
+  var readings = sample(2 * 168, 1.0, 8, load)
   at = each(50, 140, 218, 308)
-  readings[at] = demand(at) + each(-15.0, 15.0, 1e9)
+  readings[at] = load(at) + each(-15.0, 15.0, 1e9)
   expect split(readings, [day, week]).unusual == [at]
 }
 
 test "a wild reading is caught even if its only match is missing" {
-  var readings = sample(2 * 168, 1.0, 9, demand)
+  var readings = sample(2 * 168, 1.0, 9, load)
   readings[50] = none
   expect split(readings, [day, week]).unusual == []
 
   readings[218] = each(0.0, 9999.0)
   parts = split(readings, [day, week])
   expect parts.unusual == [218]
-  expect parts.expected_at(50).is_near(demand(50), 4.0)
+  expect parts.expected_at(50).is_near(load(50), 4.0)
 }
 
 test "a lone reading of an uneven pattern is believed" {
   pattern = [5.0, 9.0, -8.0, 7.0, -6.0, 2.0, -9.0]
   var readings = sample(14, 0.0, 0, at => 50.0 + pattern[at % 7])
   readings[2] = none
-  parts = split(readings, [Cycle { name: "week", length: 7 }])
+  parts = split(readings, [seven_days])
   expect parts.unusual == [] and parts.expected_at(2).is_near(42.0, 0.01)
 }
 
@@ -185,7 +186,7 @@ test "a run that the trend outvotes isn't taken for a much shorter cycle's patte
   var readings = sample(4 * 365, 1.0, 12, at => growth(at) + 7.0 * F64(at % 7 - 3))
   wild = List.filled_by(328, i => 897 + i)
   for at in wild { readings[at] = 9999.0 }
-  parts = split(readings, [Cycle { name: "week", length: 7 }, Cycle { name: "year", length: 365 }])
+  parts = split(readings, [seven_days, Cycle { name: "year", length: 365 }])
   expect parts.unusual == wild
   expect worst_error(parts.trend, growth) < 1.0
 }
@@ -203,8 +204,6 @@ test "solar panels that are switched on late in the year aren't unusual ever aft
   readings[8004] = 50.0
   expect split(readings, [day]).unusual.filter(at => at >= 250 * 24) == [8004]
 }
-
-fn is_open(hour: Int) -> Bool { hour % 168 < 120 and 9 <= hour % 24 < 17 }
 
 test "a few weeks of a shop's sales aren't unusual whenever it's open" {
   var readings = sample(each(3, 4) * 168, 5.0, 14, hour => 100.0 + daily(hour))

@@ -1,40 +1,28 @@
-// Series whose level jumps, and what a split of one should say.
-import math { tau }
-import seasons { Cycle, Jump, Split }
-import ./samples { fixed_noise, worst_error }
+// Ways to measure a split, and what one of a series with jumps should say.
+import seasons { Jump, Split }
+import ./samples { demand_with_weekends, jump, so_far }
 
-pub const year = Cycle { name: "year", length: 12 }
-
-pub fn weekday_demand(hour: Int) -> F64 {
-  500.0 + F64(hour) / 20.0 + 80.0 * (tau * F64(hour) / 24.0).sin()
+pub fn worst_error(values: [F64], truth: fn(Int) -> F64) -> F64 {
+  var worst = 0.0
+  for at, value in values { worst = max(worst, (value - truth(at)).abs()) }
+  worst
 }
 
-pub fn true_demand(hour: Int) -> F64 {
-  weekday_demand(hour) - if hour % 168 >= 120 { 70.0 } else { 0.0 }
+pub fn rms_error(values: [F64], truth: fn(Int) -> F64) -> F64 {
+  var sum = 0.0
+  for at, value in values { sum += (value - truth(at)).powi(2) }
+  (sum / F64(values.size)).sqrt()
 }
-
-pub fn monthly(month: Int) -> F64 {
-  pattern = [-30.0, -25.0, -10.0, 0.0, 10.0, 25.0, 40.0, 35.0, 10.0, -5.0, -20.0, -30.0]
-  300.0 + F64(month) + pattern[month % 12]
-}
-
-pub fn jump(at: Int, size: F64) -> Jump { Jump { at, size } }
-
-pub fn so_far(jumps: [Jump], at: Int) -> F64 {
-  jumps.sum(each_jump => if each_jump.at <= at { each_jump.size } else { 0.0 })
-}
-
-pub fn readings_of(size: Size, jumps: [Jump], truth: fn(Int) -> F64) -> List<F64?> {
-  List.filled_by(size, at => some(truth(at) + fixed_noise(at) + so_far(jumps, at)))
-}
-
-pub fn demand_with(jumps: [Jump]) -> List<F64?> { readings_of(2016, jumps, true_demand) }
 
 pub fn rise(values: [F64]) -> F64 { values[values.size - 1] - values[0] }
 
+pub fn jump_positions(parts: Split) -> List<Int> { parts.jumps.map(found => found.at) }
+
+pub fn net_jump(parts: Split) -> F64 { parts.jumps.sum(found => found.size) }
+
 // These are the only jumps, and they're all that the trend has over the underlying trend.
 pub fn expect_jumps(parts: Split, jumps: [Jump], tolerance: F64 = 4.0) {
-  expect parts.jumps.map(found => found.at) == jumps.map(real => real.at)
+  expect jump_positions(parts) == jumps.map(real => real.at)
   for i, real in jumps {
     expect parts.jumps[i].size.is_near(real.size, tolerance + 1e-15 * real.size.abs())
   }
@@ -65,6 +53,6 @@ pub fn expect_unbent_demand(parts: Split, size: F64) {
   expect_jumps(parts, jumps)
   expect parts.unusual == [] and 96.0 <= rise(parts.underlying_trend) <= 106.0
   for at in 0..2016 {
-    expect parts.expected_at(at).is_near(true_demand(at) + so_far(jumps, at), 10.0)
+    expect parts.expected_at(at).is_near(demand_with_weekends(at) + so_far(jumps, at), 10.0)
   }
 }
