@@ -1,7 +1,8 @@
 // Series in which most positions of a cycle never have a reading, like a shop's closed hours.
 import random
 import seasons { Cycle, split }
-import ./helpers/samples { bounded_noise, day, is_open, sales, sample, shop, week }
+import ./helpers/draws { bounded_noise }
+import ./helpers/samples { day, is_open, sales, sample, shop, week }
 
 test "eight weeks of a shop are split, though its closed hours are missing" {
   var readings = shop(1344, closed: none)

@@ -3,6 +3,7 @@ import math { tau }
 import random
 import seasons { Cycle, split }
 import ./helpers/checks { rms_error, worst_error }
+import ./helpers/draws { draw_pattern }
 import ./helpers/samples { daily, day, growth, load, sample, seven_days, week, weekly }
 
 test "a line and one pattern come apart exactly, from two repeats on" {
@@ -61,8 +62,7 @@ test "cycles that don't divide each other raise no false alarms in a short serie
   cycles = [Cycle { name: "five", length: 5 }, Cycle { name: "seven", length: 7 }]
   var rng = random.new(1), alarms = 0
   for seed in 0..100 {
-    var seven = List<F64>()
-    for _ in 0..7 { seven.push(40.0 * rng.float()) }
+    seven = draw_pattern(edit rng, 7)
     var readings = sample(38, 1.0, seed, at => 7.0 * F64(at % 5) + seven[at % 7])
     for _ in 0..4 { readings[rng.below(38)] = none }
     alarms += split(readings, cycles).unusual.size
@@ -76,8 +76,7 @@ fn series_with_alarms(size: Size, wave_length: Int, gaps: Int) -> Int {
   cycles = [seven_days, Cycle { name: "wave", length: wave_length }]
   var rng = random.new(1), count = 0
   for seed in 0..40 {
-    var seven = List<F64>()
-    for _ in 0..7 { seven.push(40.0 * rng.float()) }
+    seven = draw_pattern(edit rng, 7)
     var readings = sample(size, 0.1, seed, at => {
       0.1 * F64(at) + seven[at % 7] + 20.0 * (tau * F64(at) / F64(wave_length) + 1.0).sin()
     })

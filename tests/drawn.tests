@@ -2,20 +2,11 @@
 import random
 import seasons { Cycle, Split, split }
 import ./helpers/checks { worst_error }
-import ./helpers/samples { bounded_noise }
+import ./helpers/draws { Calendar, Place, bounded_noise, draw_pattern }
 
-// The second length, if there is one, is a shorter cycle that repeats within the first.
-table Calendar    | length: Int | inner: Int? {
-  quarters        | 4           | none
-  months          | 12          | none
-  halves          | 2           | none
-  shifts          | 3           | none
-  weekdays        | 5           | none
-  days            | 7           | none
-  hours           | 24          | none
-  months_by_three | 12          | 3
-  shifts_by_week  | 21          | 3
-}
+type Nested = Calendar
+  where it is :quarters | :months | :halves | :shifts | :weekdays | :days | :hours
+    | :months_by_three | :shifts_by_week
 
 table Noise | size: F64 | least_wild: F64 {
   silent    | 0.0       | 2.0
@@ -33,11 +24,10 @@ table Scale | factor: F64 {
 
 type Repeats = Int where 2 <= it <= 14
 type GapSize = Int where 1 <= it <= 30
-type Place = first | last | at(u16)
 data Gap { from: u16, size: GapSize }
 
 data Drawn {
-  calendar: Calendar,
+  calendar: Nested,
   repeats: Repeats,
   // This gives a part of a repeat at the end.
   extra: u8,
@@ -50,24 +40,17 @@ data Drawn {
   seed: u32,
 }
 
-fn Drawn.cycles(self) -> List<Cycle> {
-  var cycles: List<Cycle> = [Cycle { name: "outer", length: @calendar.length }]
-  if @calendar.inner is some(length) { cycles.push(Cycle { name: "inner", length }) }
-  cycles
-}
-
 // A series with no wild reading, and what it was built from. The signal is all but the noise.
 data Sound { readings: List<F64?>, trend: List<F64>, signal: List<F64> }
 
 // A gap spares the readings that each position of the cycle needs in order to have `keep` of them.
 fn Drawn.sound(self, repeats: Int, keep: Int) -> Sound {
-  length = @calendar.length
+  length = @calendar.longest()
   size = length * repeats + Int(@extra) % length
   trend = List.filled_by(size, at => 100.0 + F64(@slope) / 8.0 * F64(at))
   var rng = random.new(Int(@seed)), signal = copy trend, readings = List<F64?>()
-  for c in @cycles() {
-    var pattern = List<F64>()
-    for _ in 0..c.length { pattern.push(40.0 * rng.float()) }
+  for c in @calendar.cycles() {
+    pattern = draw_pattern(edit rng, c.length)
     mean = pattern.sum() / F64(c.length)
     for at, edit value in signal { value += pattern[at % c.length] - mean }
   }
@@ -101,17 +84,13 @@ fn observed(readings: [F64?]) -> List<Int> {
 
 fn Drawn.wild_position(self, readings: [F64?]) -> Int {
   positions = observed(readings)
-  match @place {
-    :first => positions[0]
-    :last => positions[positions.size - 1]
-    :at(n) => positions[Int(n) % positions.size]
-  }
+  positions[@place.among(positions.size)]
 }
 
 fn Drawn.split_with_wild(self, readings: [F64?], at: Int, miss: F64) -> Split {
   var spoiled = copy readings
   spoiled[at] = readings[at].map(value => if @is_low { value - miss } else { value + miss })
-  split(spoiled, @cycles())
+  split(spoiled, @calendar.cycles())
 }
 
 // Returns the most that the trend or a season differs between two splits.
@@ -146,7 +125,7 @@ test "a sentinel is reported whatever the gaps are, and its size makes no differ
   drawn: Drawn,
 ) {
   readings = drawn.sound(drawn.repeats, keep: 0).readings
-  _ = split(readings, drawn.cycles()) catch :not_covered_twice(_) { return }
+  _ = split(readings, drawn.calendar.cycles()) catch :not_covered_twice(_) { return }
 
   // One of four readings is a quarter of the series, which README.md gives as a limit.
   if observed(readings).size == 4 { return }
@@ -186,7 +165,7 @@ test "a wild reading is caught among a handful, however far off the one other re
   seed: u32,
 ) {
   var rng = random.new(Int(seed))
-  pattern = [40.0 * rng.float(), 40.0 * rng.float()]
+  pattern = draw_pattern(edit rng, 2)
   for alone in together + 5..=together + 60 {
     truth = List.filled_by(alone + 1, at => F64(slope) / 64.0 * F64(at) + pattern[at % 2])
     var readings = List<F64?>.filled(alone + 1, none)

@@ -2,15 +2,10 @@
 import random
 import seasons { Cycle, Jump, Options, Split, split }
 import ./helpers/checks { expect_jumps, expect_trend_adds_up, jump_positions, worst_error }
-import ./helpers/samples { Outage, bounded_noise, jump, sample, search, so_far }
+import ./helpers/draws { Calendar, Timing, draw_pattern, draw_readings }
+import ./helpers/samples { Outage, jump, sample, search, so_far }
 
-// The second length, if there is one, is a shorter cycle that repeats within the first.
-table Calendar   | length: Int | inner: Int? {
-  days           | 7           | none
-  months         | 12          | none
-  hours          | 24          | none
-  shifts_by_week | 21          | 3
-}
+type Nested = Calendar where it is :days | :months | :hours | :shifts_by_week
 
 // The noise has a standard deviation of 1.
 table Height | size: F64 {
@@ -23,7 +18,7 @@ type Repeats = Int where 10 <= it <= 20
 type Count = Int where 0 <= it <= 3
 
 data Drawn {
-  calendar: Calendar,
+  calendar: Nested,
   repeats: Repeats,
   slope: i8,
   has_gaps: Bool,
@@ -37,16 +32,13 @@ data Drawn {
 data Sample { cycles: List<Cycle>, readings: List<F64?>, jumps: List<Jump> }
 
 fn Drawn.sample(self) -> Sample {
-  length = @calendar.length
+  length = @calendar.longest()
   size = length * @repeats
-  var cycles: List<Cycle> = [Cycle { name: "outer", length }]
-  if @calendar.inner is some(inner) { cycles.push(Cycle { name: "inner", length: inner }) }
-
-  var rng = random.new(Int(@seed)), readings = List<F64?>(), pattern = List<F64>()
-  for _ in 0..length { pattern.push(40.0 * rng.float()) }
-  for at in 0..size {
-    value = 100.0 + F64(@slope) / 32.0 * F64(at) + pattern[at % length] + bounded_noise(edit rng)
-    readings.push(if @has_gaps and at % 29 == 11 { none } else { value })
+  var rng = random.new(Int(@seed))
+  pattern = draw_pattern(edit rng, length)
+  var readings = draw_readings(edit rng, size, pattern, at => 100.0 + F64(@slope) / 32.0 * F64(at))
+  if @has_gaps {
+    for at in 11..size by 29 { readings[at] = none }
   }
 
   // Each jump has a third of the series to itself, less a margin of over half a trend window.
@@ -57,7 +49,7 @@ fn Drawn.sample(self) -> Sample {
     jumps.push(jump(at, if rng.chance(0.5) { @heights[i].size } else { -@heights[i].size }))
   }
 
-  Sample { cycles, readings, jumps }
+  Sample { cycles: @calendar.cycles(), readings, jumps }
 }
 
 fn Sample.with_jumps(self) -> List<F64?> {
@@ -108,8 +100,6 @@ test "a wild reading beside a jump is reported, and is no jump itself" (
   expect found.unusual == [wild]
 }
 
-type Place = first | middle | last
-
 // What a dead meter reads. If it's stuck, that's a reading from before.
 table Number | value: F64? | is_far: Bool {
   zero       | 0.0         | false
@@ -118,7 +108,7 @@ table Number | value: F64? | is_far: Bool {
   huge       | 3.4e38      | true
 }
 
-data DrawnOutage { place: Place, number: Number, has_new_meter: Bool, has_wild: Bool, seed: u32 }
+data DrawnOutage { timing: Timing, number: Number, has_new_meter: Bool, has_wild: Bool, seed: u32 }
 
 // The sample doesn't have the outage, but does have any new meter, as a jump at its end.
 data Interrupted { sample: Sample, outage: Outage, number: F64, wild: Int? }
@@ -129,18 +119,13 @@ fn DrawnOutage.in_sample(self, sample: Sample) -> Interrupted {
   size = sample.readings.size
   least = sample.cycles[0].length + 5
   count = least + rng.below(4 * sample.cycles[0].length)
-  var from = match @place {
-    :first => 0
-    :middle => least + rng.below(size - count - 2 * least)
-    :last => size - count
-  }
-
+  var from = @timing.start(edit rng, size - count, margin: least)
   var to = from + count
   if sample.readings[from] is none { from += 1 }
   if to < size and sample.readings[to] is none { to += 1 }
 
   var jumps = sample.jumps.filter(real => not (from - least < real.at < to + least))
-  if @has_new_meter and @place is :middle { jumps.push(jump(to, 150.0)) }
+  if @has_new_meter and @timing is :midway { jumps.push(jump(to, 150.0)) }
   jumps.sort_by(real => real.at)
   number = @number.value else (sample.with_jumps()[from] else panic("it starts at a reading"))
   wild = if @has_wild { some(from + 1 + rng.below(count - 3)) } else { none }

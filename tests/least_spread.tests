@@ -1,7 +1,7 @@
 // The least spread, by which a caller says what's ordinary in a series that's mostly silent.
 import random
 import seasons { Cycle, LeastSpread, Options, split }
-import ./helpers/samples { daily, day, sample, seven_days, shop, week, year }
+import ./helpers/samples { daily, day, rounded, sample, seven_days, shop, week, year }
 
 test "with a least spread, only the wild hour of a shop's two weeks is unusual" {
   var readings = shop(336, closed: 0.0)
@@ -42,8 +42,8 @@ test "a least spread is finite, and 0 or more" {
 
 test "a least spread that's under the noise changes nothing, even if rounding hides the noise" {
   noisy = sample(1440, 3.0, 1, daily)
-  rounded = sample(1440, 0.4, 1, _ => 20.0).map(r => r.map(value => value.round()))
-  for readings in [noisy, rounded] {
+  whole = rounded(sample(1440, 0.4, 1, _ => 20.0))
+  for readings in [noisy, whole] {
     expect split(readings, [day], Options { least_spread: 0.2 }) == split(readings, [day])
   }
 }

@@ -2,6 +2,7 @@
 import random
 import seasons { Cycle, Options, split }
 import ./helpers/checks { expect_jumps }
+import ./helpers/draws { draw_pattern }
 import ./helpers/samples {
   daily, day, demand, demand_with_weekends, jump, readings_of, run_of, sample, search, searched,
   seven_days, so_far, twelve_weeks_of, wave, week,
@@ -161,11 +162,13 @@ test "a long run of wild readings in three repeats isn't a jump" {
 }
 
 test "the fit's own error doesn't make the first reading after a jump wild" {
-  var rng = random.new(9216), pattern = List<F64>()
+  var rng = random.new(9216)
   size = 180 + rng.below(30)
   is_smooth = rng.chance(0.5)
-  for i in 0..30 {
-    pattern.push(if is_smooth { 25.0 * wave(i, 30) } else { 40.0 * rng.float() })
+  pattern = if is_smooth {
+    List.filled_by(30, i => 25.0 * wave(i, 30))
+  } else {
+    draw_pattern(edit rng, 30)
   }
 
   slope = (rng.float() - 0.5) * if rng.chance(0.5) { 4.0 } else { 0.2 }

@@ -1,7 +1,8 @@
 // Whether the spread is that of the noise around a reading, when most readings show none of it.
 import random
 import seasons { Cycle, split }
-import ./helpers/samples { bounded_noise, daily, day, sample }
+import ./helpers/draws { bounded_noise }
+import ./helpers/samples { daily, day, rounded, sample }
 
 type Length = Int where 4 <= it <= 8
 type LiveRepeats = Int where 130 <= it <= 160
@@ -78,7 +79,7 @@ test "silence isn't unusual beside the noisy readings that a series starts with"
 }
 
 test "a steady temperature in whole degrees isn't unusual whenever it's a degree off" {
-  var readings = sample(60 * 24, 0.4, 1, _ => 20.0).map(r => r.map(value => value.round()))
+  var readings = rounded(sample(60 * 24, 0.4, 1, _ => 20.0))
   readings[700] = 26.0
   parts = split(readings, [day])
   expect parts.unusual == [700] and parts.spread[700].is_near(0.46, 0.1)
@@ -97,7 +98,7 @@ test "a disk that fills slowly isn't unusual around each new whole percent" {
 }
 
 test "a job that runs each minute isn't unusual whenever it's a second off" {
-  var readings = sample(1440, 0.35, 1, run => 60.0 * F64(run)).map(r => r.map(time => time.round()))
+  var readings = rounded(sample(1440, 0.35, 1, run => 60.0 * F64(run)))
   readings[700] = 60.0 * 700.0 + 6.0
   expect split(readings, [Cycle { name: "hour", length: 60 }]).unusual == [700]
 }

@@ -2,8 +2,9 @@
 import random
 import seasons { Cycle, Options, Split, split }
 import ./helpers/checks { expect_jumps, jump_positions, rise, worst_error }
+import ./helpers/draws { Calendar, Timing, draw_pattern, draw_readings }
 import ./helpers/samples {
-  Outage, bounded_noise, day, demand, jump, readings_of, sample, search, wave, year,
+  Outage, day, demand, jump, readings_of, rounded, sample, search, wave, year,
 }
 
 fn reach_of_season(parts: Split) -> F64 { worst_error(parts.seasons[0].values, _ => 0.0) }
@@ -73,13 +74,7 @@ test "live readings that often tie aren't taken for part of the outage before th
   expect jump_positions(parts) == [42, 55]
 }
 
-table Calendar | length: Int {
-  quarters     | 4
-  days         | 7
-  months       | 12
-  hours        | 24
-  weeks        | 52
-}
+type OneCycle = Calendar where it is :quarters | :days | :months | :hours | :weeks
 
 // This is the rise in one reading. The noise has a standard deviation of 1.
 table Steepness | slope: F64 {
@@ -98,14 +93,13 @@ table Distance | factor: F64 {
 }
 
 type Repeats = Int where 8 <= it <= 16
-type Place = first | middle | last
 
 data Drawn {
-  calendar: Calendar,
+  calendar: OneCycle,
   repeats: Repeats,
   steepness: Steepness,
   is_falling: Bool,
-  place: Place,
+  timing: Timing,
   distance: Distance,
   is_low: Bool,
   // Whether a tenth of the outage is a run of wild readings.
@@ -119,26 +113,22 @@ data Drawn {
 test "the search gives the split that naming an outage would, however steep the trend is" (
   drawn: Drawn,
 ) {
-  length = drawn.calendar.length
+  length = drawn.calendar.longest()
   least = max(length + 1, 8)
   size = least * drawn.repeats
   slope = if drawn.is_falling { -drawn.steepness.slope } else { drawn.steepness.slope }
-  var rng = random.new(Int(drawn.seed)), pattern = List<F64>(), readings = List<F64?>()
-  for at in 0..length {
-    pattern.push(if drawn.has_ties { 40.0 * F64(2 * at / length) } else { 40.0 * rng.float() })
+  var rng = random.new(Int(drawn.seed))
+  pattern = if drawn.has_ties {
+    List.filled_by(length, at => 40.0 * F64(2 * at / length))
+  } else {
+    draw_pattern(edit rng, length)
   }
 
-  for at in 0..size {
-    value = slope * F64(at) + pattern[at % length] + bounded_noise(edit rng)
-    readings.push(if drawn.has_ties { value.round() } else { value })
-  }
+  var readings = draw_readings(edit rng, size, pattern, at => slope * F64(at))
+  if drawn.has_ties { readings = rounded(readings) }
 
   count = least + rng.below(2 * least)
-  from = match drawn.place {
-    :first => 0
-    :middle => least + rng.below(size - count - 2 * least + 1)
-    :last => size - count
-  }
+  from = drawn.timing.start(edit rng, size - count, margin: least)
 
   // README.md asks for three swings, and a few readings' growth.
   to = from + count
@@ -153,7 +143,7 @@ test "the search gives the split that naming an outage would, however steep the 
     readings = Outage { from: start, to: start + wild, reads: -1e40 }.over(readings)
   }
 
-  cycles = [Cycle { name: "cycle", length }]
+  cycles = drawn.calendar.cycles()
   jumps = outage.ends(size)
   parts = split(readings, cycles, search)
   expect jump_positions(parts) == jumps

@@ -2,7 +2,8 @@
 import random
 import seasons { split }
 import ./helpers/checks { worst_error }
-import ./helpers/samples { bounded_noise, cycles_of, fixed_noise, readings_of, sample, wave }
+import ./helpers/draws { Calendar, Place, draw_readings }
+import ./helpers/samples { cycles_of, fixed_noise, readings_of, sample, wave }
 
 // Just that reading is listed, and the fit is the one with it missing.
 fn expect_resisted(sound: [F64?], lengths: [Int], wild: Int, miss: F64, tolerance: F64) {
@@ -52,14 +53,9 @@ test "a wild reading is resisted in five months of days, by week and month" {
   expect_resisted(days, [7, 30], each(22, 7), 150.0, tolerance: 15.0)
 }
 
-// No length divides the next. Thirty nearly divides 91, which makes those two hard to tell apart.
-table Calendar        | shortest: Int | middle: Int? | longest: Int {
-  week_and_month      | 7             | none         | 30
-  shifts_and_week     | 5             | none         | 7
-  eight_and_twelve    | 8             | none         | 12
-  quarter_and_year    | 12            | none         | 52
-  week_month_and_term | 7             | 30           | 91
-}
+type Undivided = Calendar
+  where it is :week_and_month | :shifts_and_week | :eight_and_twelve | :quarter_and_year
+    | :week_month_and_term
 
 // The noise has a standard deviation of 1.
 table Swing | size: F64 {
@@ -76,10 +72,9 @@ table Miss | size: F64 {
 }
 
 type Repeats = Int where 4 <= it <= 9
-type Place = first | last | at(u16)
 
 data Drawn {
-  calendar: Calendar,
+  calendar: Undivided,
   repeats: Repeats,
   // This gives a part of a repeat at the end.
   extra: u8,
@@ -90,15 +85,11 @@ data Drawn {
   seed: u32,
 }
 
-fn Drawn.lengths(self) -> List<Int> {
-  [some(@calendar.shortest), @calendar.middle, @calendar.longest].filter_map(length => length)
-}
-
 fn Drawn.readings(self) -> List<F64?> {
-  size = @calendar.longest * @repeats + Int(@extra) % @calendar.longest
+  size = @calendar.longest() * @repeats + Int(@extra) % @calendar.longest()
   var rng = random.new(Int(@seed))
   var signal = List.filled_by(size, at => 5000.0 + F64(@slope) / 64.0 * F64(at))
-  for length in @lengths() {
+  for length in @calendar.lengths {
     phase = rng.below(length)
     var pattern = List<F64>()
     for at in 0..length {
@@ -108,9 +99,7 @@ fn Drawn.readings(self) -> List<F64?> {
     for at, edit value in signal { value += @swing.size * pattern[at % length] }
   }
 
-  var readings = List<F64?>()
-  for value in signal { readings.push(value + bounded_noise(edit rng)) }
-  readings
+  draw_readings(edit rng, size, [0.0], at => signal[at])
 }
 
 test "a wild reading is listed and bends nothing, whatever the cycles, the length and its place" (
@@ -120,18 +109,13 @@ test "a wild reading is listed and bends nothing, whatever the cycles, the lengt
   is_low: Bool,
 ) {
   readings = drawn.readings()
-  wild = match place {
-    :first => 0
-    :last => readings.size - 1
-    :at(n) => Int(n) % readings.size
-  }
-
+  wild = place.among(readings.size)
   size = if is_low { -miss.size } else { miss.size }
-  expect_resisted(readings, drawn.lengths(), wild, size, tolerance: 4.0)
+  expect_resisted(readings, drawn.calendar.lengths, wild, size, tolerance: 4.0)
 }
 
 test "sound readings aren't listed, whatever the cycles and the length" (drawn: Drawn) {
-  expect split(drawn.readings(), cycles_of(drawn.lengths())).unusual == []
+  expect split(drawn.readings(), drawn.calendar.cycles()).unusual == []
 }
 
 test "cycles that nearly divide each other get the many passes that they need" {
@@ -145,7 +129,7 @@ test "cycles that nearly divide each other get the many passes that they need" {
     seed: 7,
   }
 
-  expect_resisted(drawn.readings(), drawn.lengths(), 385, 40.0, tolerance: 4.0)
+  expect_resisted(drawn.readings(), drawn.calendar.lengths, 385, 40.0, tolerance: 4.0)
 }
 
 test "sound readings beyond a long gap aren't listed, though the trend has curved away" {

@@ -61,9 +61,6 @@ pub fn shop(size: Size, closed: F64?) -> List<F64?> {
   List.filled_by(size, at => if is_open(at) { some(sales(at) + fixed_noise(at)) } else { closed })
 }
 
-// This noise has a standard deviation of 1, and is never as far as 2 from 0.
-pub fn bounded_noise(edit rng: random.Rng) -> F64 { (rng.float() - 0.5) * 12.0.sqrt() }
-
 // Returns readings of a signal, plus normal noise with this standard deviation.
 pub fn sample(size: Size, noise: F64, seed: Int, signal: fn(Int) -> F64) -> List<F64?> {
   var rng = random.new(seed), readings = List<F64?>()
@@ -90,6 +87,10 @@ pub fn twelve_weeks_of(truth: fn(Int) -> F64, jumps: List<Jump> = []) -> List<F6
 pub fn with_misses(take readings: List<F64?>, misses: [(Int, F64)]) -> List<F64?> {
   for (at, amount) in misses { readings[at] = readings[at].map(value => value + amount) }
   readings
+}
+
+pub fn rounded(readings: [F64?]) -> List<F64?> {
+  readings.map(reading => reading.map(value => value.round()))
 }
 
 // Returns so many positions in a row.
