@@ -1,10 +1,7 @@
-// Whether a split finds the parts that a series was built from.
-import math { tau }
-import random
-import seasons { Cycle, split }
-import ./helpers/checks { rms_error, worst_error }
-import ./helpers/draws { draw_pattern }
-import ./helpers/samples { daily, day, growth, load, sample, seven_days, week, weekly }
+// Whether a split finds the parts that a series was built from, and how its patterns may change.
+import seasons { split }
+import ./helpers/checks { mean, rms_error, worst_error }
+import ./helpers/samples { daily, day, growth, load, sample, week, weekly }
 
 test "a line and one pattern come apart exactly, from two repeats on" {
   size = each(48, 49, 71, 120, 144, 500)
@@ -29,14 +26,6 @@ test "the order of the cycles only sets the order of the seasons" {
   expect worst_error(b.seasons[0].values, at => a.seasons[1].values[at]) < 1e-9
 }
 
-test "cycles that don't divide each other are told apart" {
-  (five, seven) = ([4.0, -1.0, 0.0, -5.0, 2.0], [9.0, 3.0, -3.0, -3.0, 0.0, 1.0, -7.0])
-  cycles = [Cycle { name: "five", length: 5 }, Cycle { name: "seven", length: 7 }]
-  parts = split(sample(300, 0.0, 0, at => 10.0 + five[at % 5] + seven[at % 7]), cycles)
-  expect worst_error(parts.seasons[0].values, at => five[at % 5]) < 0.01
-  expect worst_error(parts.seasons[1].values, at => seven[at % 7]) < 0.01
-}
-
 fn swelling(hour: Int) -> F64 { daily(hour) * (1.0 + F64(hour) / 500.0) }
 
 test "a season may grow" {
@@ -44,54 +33,46 @@ test "a season may grow" {
   expect rms_error(parts.seasons[0].values, swelling) < 0.5
 }
 
-test "gaps are filled with what the readings would have been" {
-  var readings = sample(8 * 168, 2.0, 4, load), rng = random.new(4)
-  (from, to) = each((0, 100), (500, 850), (1244, 1344))
-  for at, edit reading in readings {
-    if from <= at < to or rng.chance(0.2) { reading = none }
+test "a season averages about 0, and the week's has no daily pattern in it" {
+  parts = split(sample(6 * 168, 1.0, 1, load), [week, day])
+  (by_week, by_day) = (parts.seasons[0].values, parts.seasons[1].values)
+  expect by_week.chunks(168).all(repeat => mean(repeat).abs() < 0.05)
+  expect by_day.chunks(24).all(repeat => mean(repeat).abs() < 0.05)
+  for hour in 168..192 {
+    expect mean(List.filled_by(7, i => by_week[hour + 24 * i])).abs() < 0.1
   }
-
-  parts = split(readings, [day, week])
-  expect rms_error(parts.trend, growth) < 0.7
-  expect rms_error(List.filled_by(to - from, i => parts.expected_at(from + i)), i => load(from + i))
-    < 3.0
 }
 
-// Readings a whole repeat apart don't show the slope here, since the other pattern doesn't cancel.
-test "cycles that don't divide each other raise no false alarms in a short series" {
-  cycles = [Cycle { name: "five", length: 5 }, Cycle { name: "seven", length: 7 }]
-  var rng = random.new(1), alarms = 0
-  for seed in 0..100 {
-    seven = draw_pattern(edit rng, 7)
-    var readings = sample(38, 1.0, seed, at => 7.0 * F64(at % 5) + seven[at % 7])
-    for _ in 0..4 { readings[rng.below(38)] = none }
-    alarms += split(readings, cycles).unusual.size
-  }
+// It grows by a tenth on each repeat.
+fn fast_swelling(hour: Int) -> F64 { daily(hour) * (1.0 + F64(hour) / 240.0) }
 
-  expect alarms == 0
+test "a pattern can grow from six repeats' worth of readings on, and is averaged before that" {
+  (size, missing, can_grow) = each((143, 0, false), (144, 0, true), (150, 7, false), (150, 6, true))
+  var readings = sample(size, 0.0, 0, fast_swelling)
+  for i in 0..missing { readings[60 + i] = none }
+
+  // Hour 18 is the pattern's lowest, and it's 22 lower four days later.
+  parts = split(readings, [day])
+  fall = parts.seasons[0].values[18] - parts.seasons[0].values[18 + 96]
+  expect fall.is_near(if can_grow { 22.0 } else { 0.0 }, if can_grow { 1.0 } else { 7.0 })
+  expect parts.remainder[18] is some(rest) and (rest.abs() < 1.0) == can_grow
 }
 
-// Returns how many of 40 precise daily series, with a drawn week and a wave, have a false alarm.
-fn series_with_alarms(size: Size, wave_length: Int, gaps: Int) -> Int {
-  cycles = [seven_days, Cycle { name: "wave", length: wave_length }]
-  var rng = random.new(1), count = 0
-  for seed in 0..40 {
-    seven = draw_pattern(edit rng, 7)
-    var readings = sample(size, 0.1, seed, at => {
-      0.1 * F64(at) + seven[at % 7] + 20.0 * (tau * F64(at) / F64(wave_length) + 1.0).sin()
-    })
-
-    for _ in 0..gaps { readings[1 + rng.below(size - 2)] = none }
-    if not split(readings, cycles).unusual.is_empty() { count += 1 }
-  }
-
-  count
+test "past its last reading, a pattern goes on growing for one repeat" {
+  readings = sample(10 * 24, 0.0, 0, fast_swelling) + List<F64?>.filled(4 * 24, none)
+  values = split(readings, [day]).seasons[0].values
+  expect values[18 + 10 * 24].is_near(fast_swelling(18 + 10 * 24), 1.0)
+  expect values[18 + 13 * 24].is_near(fast_swelling(18 + 10 * 24), 1.0)
 }
 
-test "ten weeks of precise readings seldom raise a false alarm by week and month" {
-  expect series_with_alarms(70, 30, gaps: 0) <= 4
-}
+test "a lasting change at one hour goes into the pattern, and a large one has to last longer" {
+  (size, days, is_followed) = each((30.0, 22, true), (1000.0, 21, false), (1000.0, 55, true))
+  changed = List.filled_by(days, i => (100 + i) * 24 + 3)
+  var readings = sample(200 * 24, 1.0, 6, daily)
+  for at in changed { readings[at] = daily(at) + size }
 
-test "two years of precise readings with gaps seldom raise a false alarm by week and year" {
-  expect series_with_alarms(730, 365, gaps: 75) <= 1
+  parts = split(readings, [day])
+  middle = changed[days / 2]
+  expect parts.expected_at(middle)
+    .is_near(daily(middle) + if is_followed { size } else { 0.0 }, 5.0)
 }

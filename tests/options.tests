@@ -1,3 +1,4 @@
+// The windows and the threshold: what each changes, its default and its range.
 import seasons { Cycle, CycleWindow, Options, Threshold, split }
 import ./helpers/checks { rms_error, worst_error }
 import ./helpers/samples { daily, day, growth, sample }

@@ -14,6 +14,8 @@ pub fn rms_error(values: [F64], truth: fn(Int) -> F64) -> F64 {
   (sum / F64(values.size)).sqrt()
 }
 
+pub fn mean(values: [F64]) -> F64 { values.sum() / F64(values.size) }
+
 pub fn rise(values: [F64]) -> F64 { values[values.size - 1] - values[0] }
 
 pub fn jump_positions(parts: Split) -> List<Int> { parts.jumps.map(found => found.at) }

@@ -1,9 +1,10 @@
-// Rule 5, with cycles that don't divide each other.
+// Cycles that don't divide each other are told apart, and keep the rule on wild readings.
+import math { tau }
 import random
-import seasons { split }
+import seasons { Cycle, split }
 import ./helpers/checks { worst_error }
-import ./helpers/draws { Calendar, Place, draw_readings }
-import ./helpers/samples { cycles_of, fixed_noise, readings_of, sample, wave }
+import ./helpers/draws { Calendar, Place, draw_pattern, draw_readings }
+import ./helpers/samples { cycles_of, fixed_noise, readings_of, sample, seven_days, wave }
 
 // Just that reading is listed, and the fit is the one with it missing.
 fn expect_resisted(sound: [F64?], lengths: [Int], wild: Int, miss: F64, tolerance: F64) {
@@ -146,4 +147,51 @@ test "sound readings beyond a long gap aren't listed, though the trend has curve
 test "readings near the limit of an F64 aren't refused just because their cycles are untangled" {
   readings = List.filled_by(84, at => some(4e306 * fixed_noise(at)))
   expect split(readings, cycles_of([5, 7])) succeeds
+}
+
+test "cycles that don't divide each other are told apart" {
+  (five, seven) = ([4.0, -1.0, 0.0, -5.0, 2.0], [9.0, 3.0, -3.0, -3.0, 0.0, 1.0, -7.0])
+  cycles = [Cycle { name: "five", length: 5 }, Cycle { name: "seven", length: 7 }]
+  parts = split(sample(300, 0.0, 0, at => 10.0 + five[at % 5] + seven[at % 7]), cycles)
+  expect worst_error(parts.seasons[0].values, at => five[at % 5]) < 0.01
+  expect worst_error(parts.seasons[1].values, at => seven[at % 7]) < 0.01
+}
+
+// Readings a whole repeat apart don't show the slope here, since the other pattern doesn't cancel.
+test "cycles that don't divide each other raise no false alarms in a short series" {
+  cycles = [Cycle { name: "five", length: 5 }, Cycle { name: "seven", length: 7 }]
+  var rng = random.new(1), alarms = 0
+  for seed in 0..100 {
+    seven = draw_pattern(edit rng, 7)
+    var readings = sample(38, 1.0, seed, at => 7.0 * F64(at % 5) + seven[at % 7])
+    for _ in 0..4 { readings[rng.below(38)] = none }
+    alarms += split(readings, cycles).unusual.size
+  }
+
+  expect alarms == 0
+}
+
+// Returns how many of 40 precise daily series, with a drawn week and a wave, have a false alarm.
+fn series_with_alarms(size: Size, wave_length: Int, gaps: Int) -> Int {
+  cycles = [seven_days, Cycle { name: "wave", length: wave_length }]
+  var rng = random.new(1), count = 0
+  for seed in 0..40 {
+    seven = draw_pattern(edit rng, 7)
+    var readings = sample(size, 0.1, seed, at => {
+      0.1 * F64(at) + seven[at % 7] + 20.0 * (tau * F64(at) / F64(wave_length) + 1.0).sin()
+    })
+
+    for _ in 0..gaps { readings[1 + rng.below(size - 2)] = none }
+    if not split(readings, cycles).unusual.is_empty() { count += 1 }
+  }
+
+  count
+}
+
+test "ten weeks of precise readings seldom raise a false alarm by week and month" {
+  expect series_with_alarms(70, 30, gaps: 0) <= 4
+}
+
+test "two years of precise readings with gaps seldom raise a false alarm by week and year" {
+  expect series_with_alarms(730, 365, gaps: 75) <= 1
 }

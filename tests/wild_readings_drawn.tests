@@ -1,7 +1,7 @@
-// Rule 5 on series whose cycles, length, gaps and wild reading are all drawn.
+// The rule on wild readings, in series whose cycles, length, gaps and wild reading are all drawn.
 import random
 import seasons { Cycle, Split, split }
-import ./helpers/checks { worst_error }
+import ./helpers/checks { mean, worst_error }
 import ./helpers/draws { Calendar, Place, bounded_noise, draw_pattern }
 
 type Nested = Calendar

@@ -1,4 +1,4 @@
-// Rule 5 for wild readings that come together, up to the limits that README.md gives.
+// The rule on wild readings, when they come together, up to the limits that README.md gives.
 import random
 import seasons { split }
 import ./helpers/checks { worst_error }

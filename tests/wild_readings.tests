@@ -1,7 +1,7 @@
 // Whether wild readings are reported and resisted, and ordinary ones are left alone.
 import random
 import seasons { Cycle, split }
-import ./helpers/checks { rms_error, worst_error }
+import ./helpers/checks { mean, rms_error, worst_error }
 import ./helpers/samples { daily, day, growth, is_open, load, sample, seven_days, week }
 
 test "wild readings are listed and bend nothing, however large they are" {
