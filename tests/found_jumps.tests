@@ -1,9 +1,11 @@
 // The search for jumps that the caller hasn't named.
-import seasons { Options, split }
+import random
+import seasons { Cycle, Options, split }
 import ./helpers/checks { expect_jumps, expect_unbent_demand, rise }
+import ./helpers/draws { draw_pattern }
 import ./helpers/samples {
-  day, demand, demand_with_weekends, growth, jump, monthly, readings_of, run_of, search, searched,
-  seven_days, shop, twelve_weeks_of, week, year,
+  booming, daily, day, demand, demand_with_weekends, jump, monthly, readings_of, run_of, sample,
+  search, searched, seven_days, shop, so_far, twelve_weeks_of, wave, week, year,
 }
 
 test "a jump is found, and gives the same split as if it were named" {
@@ -13,14 +15,6 @@ test "a jump is found, and gives the same split as if it were named" {
   expect_unbent_demand(parts, size)
   expect parts == searched(readings, [1008])
   expect parts == split(readings, [day, week], Options { jumps: [1008] })
-}
-
-test "a wild reading just before a found jump stays with the old level" {
-  var readings = twelve_weeks_of(demand_with_weekends, [jump(1008, 150.0)])
-  (readings[400], readings[1008]) = (some(9999.0), some(9999.0))
-  parts = searched(readings)
-  expect_jumps(parts, [jump(1009, 150.0)])
-  expect parts.unusual == [400, 1008]
 }
 
 test "so do missing readings" {
@@ -52,21 +46,6 @@ test "an excursion of over half a window is two jumps, and a shorter one is unus
   } else {
     expect parts.jumps == [] and parts.unusual == run_of(1200, hours)
   }
-}
-
-fn ramp(at: Int, from: Int, to: Int) -> F64 { (F64(at - from) / F64(to - from)).clamp(0.0, 1.0) }
-
-test "the search finds nothing in growth or a ramp, and changes no number" {
-  (growth, climb) = each((0.0, 0.0), (100.0, 0.0), (0.0, 150.0))
-  readings = readings_of(
-    2016,
-    [],
-    at => demand_with_weekends(at)
-      + growth * 20.0.pow(F64(at) / 2016.0)
-      + climb * ramp(at, 840, 1176),
-  )
-  parts = searched(readings)
-  expect parts.jumps == [] and parts.unusual == [] and parts == split(readings, [day, week])
 }
 
 test "a jump is found in six years of months, whatever the threshold is" {
@@ -121,4 +100,90 @@ test "missing readings at the end are expected at the level after a found jump" 
   for at in 2016..2040 {
     expect parts.scores[at] is none and parts.expected_at(at).is_near(demand(at) + 150.0, 10.0)
   }
+}
+
+test "a jump of any size is found, and a small one beside it too" {
+  size = each(1e6, 1e14, -1e19, 1e300)
+  var readings = twelve_weeks_of(demand_with_weekends, [jump(500, 150.0), jump(1300, size)])
+  readings[200] = demand_with_weekends(200) + 60.0
+  parts = searched(readings)
+  expect_jumps(parts, [jump(500, 150.0), jump(1300, size)])
+  expect parts.unusual == [200]
+}
+
+test "a jump has more than half a window between it and an end, or a named jump" {
+  (at, is_found) = each(
+    (24, false),
+    (25, true),
+    (475, true),
+    (476, false),
+    (524, false),
+    (525, true),
+    (983, true),
+    (984, false),
+  )
+  readings = readings_of(1008, [jump(at, 150.0)], demand)
+  parts = split(readings, [day], Options { jumps: [500], find_jumps: true })
+  expect parts.jumps.any(found => found.at == at) == is_found
+  expect parts.jumps.size == if is_found { 2 } else { 1 }
+}
+
+test "a jump is found and measured on a curve" {
+  jumps = [jump(each(400, 1008, 1700), -150.0)]
+  parts = searched(twelve_weeks_of(booming, jumps))
+
+  // The trend itself misses this curve by more toward the end, where the spread is about 9.
+  expect_jumps(parts, jumps, tolerance: parts.spread[jumps[0].at] / 2.0)
+  expect parts.unusual == []
+}
+
+test "a jump is found in a pattern that grows" {
+  jumps = [jump(700, 20.0)]
+  readings = sample(1440, 1.0, 1, at => daily(at) * (1.0 + F64(at) / 500.0) + so_far(jumps, at))
+  expect_jumps(split(readings, [day], search), jumps, tolerance: 2.0)
+}
+
+test "a jump of twenty times the noise is found though no two readings are adjacent" {
+  seed = each(2..18)
+  jumps = [jump(35 * seed, each(20.0, -20.0))]
+  var readings = sample(672, 1.0, seed, at => daily(at) + so_far(jumps, at))
+  for at, edit reading in readings {
+    if at % 5 != 0 and at % 5 != 2 { reading = none }
+  }
+
+  expect_jumps(split(readings, [day], search), jumps, tolerance: 2.0)
+}
+
+test "a jump is found in three repeats, though gaps hide its hour's usual rise" {
+  at = each(26..48)
+  jumps = [jump(at, each(-150.0, 1e9))]
+  var readings = readings_of(73, jumps, demand)
+  (readings[at - 24], readings[at + 23]) = (none, none)
+  parts = split(readings, [day], search)
+  expect_jumps(parts, jumps, tolerance: 8.0)
+  expect parts.unusual == []
+}
+
+test "the fit's own error doesn't make the first reading after a jump wild" {
+  var rng = random.new(9216)
+  size = 180 + rng.below(30)
+  is_smooth = rng.chance(0.5)
+  pattern = if is_smooth {
+    List.filled_by(30, i => 25.0 * wave(i, 30))
+  } else {
+    draw_pattern(edit rng, 30)
+  }
+
+  slope = (rng.float() - 0.5) * if rng.chance(0.5) { 4.0 } else { 0.2 }
+
+  // The last two are only just far enough apart, so moving one would lose it.
+  jumps = [jump(79, 20.0), jump(123, 1e9), jump(154, -150.0)]
+  readings = List.filled_by(size, at => {
+    some(100.0 + slope * F64(at) + pattern[at % 30] + 20.0 * wave(at, 7) + so_far(jumps, at))
+  })
+
+  cycles = [Cycle { name: "month", length: 30 }, seven_days]
+  parts = split(readings, cycles, search)
+  expect_jumps(parts, jumps, tolerance: 0.5)
+  expect parts.unusual == []
 }

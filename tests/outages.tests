@@ -1,33 +1,20 @@
 // Outages that read one number, and so are dead stretches once their jumps are named or found.
-import seasons { Cycle, Options, Split, split }
+import seasons { Cycle, Options, split }
 import ./helpers/checks {
-  expect_jumps, expect_trend_adds_up, jump_positions, net_jump, rise, worst_error,
+  expect_jumps, expect_unbent_by, jump_positions, net_jump, rise, worst_error,
 }
 import ./helpers/samples {
-  Outage, day, demand, demand_with_weekends, jump, monthly, readings_of, search, seven_days, shop,
-  twelve_weeks_of, wave, week, year,
+  Outage, day, demand, demand_with_weekends, jump, monthly, readings_of, search, twelve_weeks_of,
+  wave, week, year,
 }
 
 fn named_or_not(outage: Outage) -> Options { each(search, Options { jumps: outage.ends(2016) }) }
-
-// `plain` is the series with no jump and no outage, and `wild` is what else may be unusual.
-fn expect_sound(parts: Split, outage: Outage, plain: [F64?], cycles: [Cycle], wild: [Int] = []) {
-  expect jump_positions(parts) == outage.ends(2016)
-  expect 96.0 <= rise(parts.underlying_trend) <= 106.0
-  expect parts.unusual.filter(at => not outage.has(at)) == wild
-  expect_trend_adds_up(parts)
-
-  with_gap = split(Outage { ..outage, reads: none }.over(plain), cycles)
-  for i, season in parts.seasons {
-    expect worst_error(season.values, at => with_gap.seasons[i].values[at]) <= 2.0
-  }
-}
 
 test "an outage at 0 bends neither the growth nor the daily pattern" {
   (from, to, tolerance) = each((1200, 1248, 5.0), (1212, 1260, 5.0), (1200, 1440, 10.0))
   outage = Outage { from, to }
   parts = split(outage.over(twelve_weeks_of(demand)), [day], named_or_not(outage))
-  expect_sound(parts, outage, twelve_weeks_of(demand), [day])
+  expect_unbent_by(parts, outage, twelve_weeks_of(demand), [day])
   expect net_jump(parts).abs() <= 4.0
   expect worst_error(parts.trend[from..to], _ => 0.0) <= tolerance
 }
@@ -35,7 +22,7 @@ test "an outage at 0 bends neither the growth nor the daily pattern" {
 test "nor does one at a sentinel" {
   outage = Outage { from: 1200, to: 1248, reads: -9999.0 }
   parts = split(outage.over(twelve_weeks_of(demand)), [day], named_or_not(outage))
-  expect_sound(parts, outage, twelve_weeks_of(demand), [day])
+  expect_unbent_by(parts, outage, twelve_weeks_of(demand), [day])
   expect net_jump(parts).abs() <= 4.0
   expect worst_error(parts.trend[1200..1248], _ => -9999.0) <= 5.0
 }
@@ -45,7 +32,7 @@ test "a wild reading is listed, in an outage or outside it" {
   var readings = outage.over(twelve_weeks_of(demand))
   (readings[400], readings[1220]) = (some(9999.0), some(9999.0))
   parts = split(readings, [day], named_or_not(outage))
-  expect_sound(parts, outage, twelve_weeks_of(demand), [day], wild: [400])
+  expect_unbent_by(parts, outage, twelve_weeks_of(demand), [day], wild: [400])
   expect parts.unusual.has(1220)
 }
 
@@ -53,21 +40,21 @@ test "the jumps around an outage add up to what a new meter adds" {
   outage = Outage { from: 1200, to: 1248 }
   readings = outage.over(twelve_weeks_of(demand, [jump(1248, 150.0)]))
   parts = split(readings, [day], named_or_not(outage))
-  expect_sound(parts, outage, twelve_weeks_of(demand), [day])
+  expect_unbent_by(parts, outage, twelve_weeks_of(demand), [day])
   expect 146.0 <= net_jump(parts) <= 154.0
 }
 
 test "the first or the last stretch can be dead" {
   outage = each(Outage { from: 1968, to: 2016 }, Outage { from: 0, to: 48 })
   parts = split(outage.over(twelve_weeks_of(demand)), [day], named_or_not(outage))
-  expect_sound(parts, outage, twelve_weeks_of(demand), [day])
+  expect_unbent_by(parts, outage, twelve_weeks_of(demand), [day])
 }
 
 test "an outage of two weeks doesn't bend the weekly pattern" {
   outage = Outage { from: 1008, to: 1344 }
   plain = twelve_weeks_of(demand_with_weekends)
   parts = split(outage.over(plain), [day, week], named_or_not(outage))
-  expect_sound(parts, outage, plain, [day, week])
+  expect_unbent_by(parts, outage, plain, [day, week])
   expect net_jump(parts).abs() <= 4.0
 }
 
@@ -122,43 +109,6 @@ test "a flaky time between two steady ones gets the same split in any unit" {
   expect worst_error(parts.spread, at => in_percent.spread[at] / 100.0 * in_unit) < 1e-9 * in_unit
 }
 
-test "the search finds both edges of an outage exactly, though its first look doesn't" {
-  (outage, has_week) = each(
-    (Outage { from: 498, to: 834 }, true),
-    (Outage { from: 449, to: 1649, reads: -9999.0 }, true),
-    (Outage { from: 413, to: 461, reads: 200.0 }, false),
-    (Outage { from: 402, to: 642, reads: 700.0 }, false),
-  )
-  cycles: List<Cycle> = if has_week { [day, week] } else { [day] }
-  readings = outage.over(
-    if has_week { twelve_weeks_of(demand_with_weekends) } else { twelve_weeks_of(demand) }
-  )
-  expect split(readings, cycles, search)
-    == split(readings, cycles, Options { jumps: outage.ends(2016) })
-}
-
-test "the search finds a stuck meter's other edge, if one is named" {
-  outage = Outage { from: 1200, to: 1248, reads: 480.0 }
-  parts = split(outage.over(twelve_weeks_of(demand)), [day], Options {
-    jumps: [each(1200, 1248)],
-    find_jumps: true,
-  })
-
-  expect_sound(parts, outage, twelve_weeks_of(demand), [day])
-}
-
-test "an outage doesn't hide a small jump from the search" {
-  outage = Outage { from: 100, to: 186, reads: -99999.0 }
-  readings = outage.over(readings_of(240, [jump(49, 70.0)], demand))
-  expect jump_positions(split(readings, [day], search)) == [49, 100, 186]
-}
-
-test "a shop's silent weekends aren't taken for outages, just because it has a jump" {
-  var readings = shop(672, closed: 0.0)
-  for at in 400..672 { readings[at] = readings[at].map(value => value + 400.0) }
-  expect jump_positions(split(readings, [day], search)) == [400]
-}
-
 test "an outage on an even curve bends neither the growth nor the level" {
   (from, to, change) = each((240, 300, 0.0), (60, 120, 0.0), (240, 300, 300.0))
   outage = Outage { from, to }
@@ -182,27 +132,4 @@ test "naming their ends mends a late outage, two that are close together, and a 
   parts = split(readings, [day], Options { jumps: outages.flat_map(outage => outage.ends(2016)) })
   expect net_jump(parts).abs() <= 4.0 and 96.0 <= rise(parts.underlying_trend) <= 106.0
   expect parts.unusual.all(at => outages.any(outage => outage.has(at)))
-}
-
-test "the search finds an outage and a new meter in years of days, by week and year" {
-  outage = Outage { from: 1000, to: 1400 }
-  var days = readings_of(
-    2192,
-    [jump(1400, 300.0)],
-    at => 5000.0 + F64(at) / 10.0 + 1000.0 * (wave(at, 7) + wave(at, 365)),
-  )
-  days[500] = days[500].map(value => value + 150.0)
-  cycles = [seven_days, Cycle { name: "year", length: 365 }]
-  parts = split(outage.over(days), cycles, search)
-  expect jump_positions(parts) == [1000, 1400] and net_jump(parts).is_near(300.0, 5.0)
-  expect rise(parts.underlying_trend).is_near(219.0, 5.0)
-  expect parts.unusual.filter(at => not outage.has(at)) == [500]
-}
-
-test "with a least spread, the search finds an outage and lists just the wild reading" {
-  var readings = Outage { from: 1200, to: 1248 }.over(twelve_weeks_of(demand))
-  readings[400] = readings[400].map(value => value + 300.0)
-  parts = split(readings, [day], Options { find_jumps: true, least_spread: 20.0 })
-  expect jump_positions(parts) == [1200, 1248] and parts.unusual == [400]
-  expect parts.scores[400] is some(score) and score.is_near(15.0, 0.5)
 }

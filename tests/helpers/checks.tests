@@ -1,6 +1,6 @@
 // Ways to measure a split, and what one of a series with jumps should say.
-import seasons { Jump, Split }
-import ./samples { demand_with_weekends, jump, so_far }
+import seasons { Cycle, Jump, Split, split }
+import ./samples { Outage, demand_with_weekends, jump, so_far }
 
 pub fn worst_error(values: [F64], truth: fn(Int) -> F64) -> F64 {
   var worst = 0.0
@@ -56,5 +56,25 @@ pub fn expect_unbent_demand(parts: Split, size: F64) {
   expect parts.unusual == [] and 96.0 <= rise(parts.underlying_trend) <= 106.0
   for at in 0..2016 {
     expect parts.expected_at(at).is_near(demand_with_weekends(at) + so_far(jumps, at), 10.0)
+  }
+}
+
+// An outage in twelve weeks of demand has bent nothing. `plain` is the series with no jump
+// and no outage, and `wild` is what else may be unusual.
+pub fn expect_unbent_by(
+  parts: Split,
+  outage: Outage,
+  plain: [F64?],
+  cycles: [Cycle],
+  wild: [Int] = [],
+) {
+  expect jump_positions(parts) == outage.ends(2016)
+  expect 96.0 <= rise(parts.underlying_trend) <= 106.0
+  expect parts.unusual.filter(at => not outage.has(at)) == wild
+  expect_trend_adds_up(parts)
+
+  with_gap = split(Outage { ..outage, reads: none }.over(plain), cycles)
+  for i, season in parts.seasons {
+    expect worst_error(season.values, at => with_gap.seasons[i].values[at]) <= 2.0
   }
 }

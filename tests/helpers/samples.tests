@@ -38,6 +38,11 @@ pub fn demand_with_weekends(hour: Int) -> F64 {
   demand(hour) - if hour % 168 >= 120 { 70.0 } else { 0.0 }
 }
 
+// It grows faster and faster.
+pub fn booming(at: Int) -> F64 {
+  demand_with_weekends(at) + 100.0 * 20.0.pow(F64(at) / 2016.0)
+}
+
 pub fn monthly(month: Int) -> F64 {
   pattern = [-30.0, -25.0, -10.0, 0.0, 10.0, 25.0, 40.0, 35.0, 10.0, -5.0, -20.0, -30.0]
   300.0 + F64(month) + pattern[month % 12]

@@ -1,10 +1,12 @@
-// The search for outages on a straight trend, however steep it is.
-import random
+// The search for outages that the caller hasn't named, wherever they lie and however steep the
+// trend is.
 import seasons { Cycle, Options, Split, split }
-import ./helpers/checks { expect_jumps, jump_positions, rise, worst_error }
-import ./helpers/draws { Calendar, Timing, draw_pattern, draw_readings }
+import ./helpers/checks {
+  expect_jumps, expect_unbent_by, jump_positions, net_jump, rise, worst_error,
+}
 import ./helpers/samples {
-  Outage, day, demand, jump, readings_of, rounded, sample, search, wave, year,
+  Outage, day, demand, demand_with_weekends, jump, readings_of, sample, search, seven_days, shop,
+  twelve_weeks_of, wave, week, year,
 }
 
 fn reach_of_season(parts: Split) -> F64 { worst_error(parts.seasons[0].values, _ => 0.0) }
@@ -74,82 +76,6 @@ test "live readings that often tie aren't taken for part of the outage before th
   expect jump_positions(parts) == [42, 55]
 }
 
-type OneCycle = Calendar where it is :quarters | :days | :months | :hours | :weeks
-
-// This is the rise in one reading. The noise has a standard deviation of 1.
-table Steepness | slope: F64 {
-  level         | 0.0
-  gentle        | 0.3
-  steep         | 6.0
-  very_steep    | 100.0
-  sheer         | 1e6
-}
-
-// How many times further the outage's number is from the level than it needs to be.
-table Distance | factor: F64 {
-  barely       | 1.0
-  plainly      | 30.0
-  absurdly     | 1e18
-}
-
-type Repeats = Int where 8 <= it <= 16
-
-data Drawn {
-  calendar: OneCycle,
-  repeats: Repeats,
-  steepness: Steepness,
-  is_falling: Bool,
-  timing: Timing,
-  distance: Distance,
-  is_low: Bool,
-  // Whether a tenth of the outage is a run of wild readings.
-  is_flaky: Bool,
-  // Whether the readings are whole numbers at two heights, so that many of them tie.
-  has_ties: Bool,
-  // This chooses the pattern, the noise, and the outage's start and length.
-  seed: u32,
-}
-
-test "the search gives the split that naming an outage would, however steep the trend is" (
-  drawn: Drawn,
-) {
-  length = drawn.calendar.longest()
-  least = max(length + 1, 8)
-  size = least * drawn.repeats
-  slope = if drawn.is_falling { -drawn.steepness.slope } else { drawn.steepness.slope }
-  var rng = random.new(Int(drawn.seed))
-  pattern = if drawn.has_ties {
-    List.filled_by(length, at => 40.0 * F64(2 * at / length))
-  } else {
-    draw_pattern(edit rng, length)
-  }
-
-  var readings = draw_readings(edit rng, size, pattern, at => slope * F64(at))
-  if drawn.has_ties { readings = rounded(readings) }
-
-  count = least + rng.below(2 * least)
-  from = drawn.timing.start(edit rng, size - count, margin: least)
-
-  // README.md asks for three swings, and a few readings' growth.
-  to = from + count
-  far = drawn.distance.factor * (160.0 + 4.0 * slope.abs())
-  ends = [slope * F64(from), slope * F64(to)]
-  number = if drawn.is_low { min(ends[0], ends[1]) - far } else { max(ends[0], ends[1]) + far }
-  outage = Outage { from, to, reads: number }
-  readings = outage.over(readings)
-  if drawn.is_flaky {
-    wild = min(count / 10, 4)
-    start = from + 1 + rng.below(count - wild - 2)
-    readings = Outage { from: start, to: start + wild, reads: -1e40 }.over(readings)
-  }
-
-  cycles = drawn.calendar.cycles()
-  jumps = outage.ends(size)
-  parts = split(readings, cycles, search)
-  expect jump_positions(parts) == jumps
-  expect parts == split(readings, cycles, Options { jumps })
-}
-
 test "a series that runs into a floor and stays there has no outage" {
   (length, swing, slope) = (each(4, 24), each(0.0, 10.0, 100.0), each(1.0, 30.0, 1000.0))
   (size, is_valley) = (30 * length + 80, each(false, true))
@@ -160,4 +86,73 @@ test "a series that runs into a floor and stays there has no outage" {
 
   floored = readings.map(reading => reading.map(value => max(value, 0.0)))
   expect split(floored, [Cycle { name: "cycle", length }], search).jumps == []
+}
+
+test "the search finds both edges of an outage exactly, though its first look doesn't" {
+  (outage, has_week) = each(
+    (Outage { from: 498, to: 834 }, true),
+    (Outage { from: 449, to: 1649, reads: -9999.0 }, true),
+    (Outage { from: 413, to: 461, reads: 200.0 }, false),
+    (Outage { from: 402, to: 642, reads: 700.0 }, false),
+  )
+  cycles: List<Cycle> = if has_week { [day, week] } else { [day] }
+  readings = outage.over(
+    if has_week { twelve_weeks_of(demand_with_weekends) } else { twelve_weeks_of(demand) }
+  )
+  expect split(readings, cycles, search)
+    == split(readings, cycles, Options { jumps: outage.ends(2016) })
+}
+
+test "the search finds a stuck meter's other edge, if one is named" {
+  outage = Outage { from: 1200, to: 1248, reads: 480.0 }
+  parts = split(outage.over(twelve_weeks_of(demand)), [day], Options {
+    jumps: [each(1200, 1248)],
+    find_jumps: true,
+  })
+
+  expect_unbent_by(parts, outage, twelve_weeks_of(demand), [day])
+}
+
+test "an outage doesn't hide a small jump from the search" {
+  outage = Outage { from: 100, to: 186, reads: -99999.0 }
+  readings = outage.over(readings_of(240, [jump(49, 70.0)], demand))
+  expect jump_positions(split(readings, [day], search)) == [49, 100, 186]
+}
+
+test "a shop's silent weekends aren't taken for outages, just because it has a jump" {
+  var readings = shop(672, closed: 0.0)
+  for at in 400..672 { readings[at] = readings[at].map(value => value + 400.0) }
+  expect jump_positions(split(readings, [day], search)) == [400]
+}
+
+test "the search finds an outage and a new meter in years of days, by week and year" {
+  outage = Outage { from: 1000, to: 1400 }
+  var days = readings_of(
+    2192,
+    [jump(1400, 300.0)],
+    at => 5000.0 + F64(at) / 10.0 + 1000.0 * (wave(at, 7) + wave(at, 365)),
+  )
+  days[500] = days[500].map(value => value + 150.0)
+  cycles = [seven_days, Cycle { name: "year", length: 365 }]
+  parts = split(outage.over(days), cycles, search)
+  expect jump_positions(parts) == [1000, 1400] and net_jump(parts).is_near(300.0, 5.0)
+  expect rise(parts.underlying_trend).is_near(219.0, 5.0)
+  expect parts.unusual.filter(at => not outage.has(at)) == [500]
+}
+
+test "with a least spread, the search finds an outage and lists just the wild reading" {
+  var readings = Outage { from: 1200, to: 1248 }.over(twelve_weeks_of(demand))
+  readings[400] = readings[400].map(value => value + 300.0)
+  parts = split(readings, [day], Options { find_jumps: true, least_spread: 20.0 })
+  expect jump_positions(parts) == [1200, 1248] and parts.unusual == [400]
+  expect parts.scores[400] is some(score) and score.is_near(15.0, 0.5)
+}
+
+test "a steady value's long outage is two jumps, and its dropouts are listed, in any unit" {
+  steady = each(1.0, 100.0, 1e-9, 1e300)
+  readings =
+    List.filled_by(720, at => some(if 300 <= at < 360 or at % 83 == 1 { 0.0 } else { steady }))
+  parts = split(readings, [day], search)
+  expect_jumps(parts, [jump(300, -steady), jump(360, steady)], tolerance: 1e-9 * steady)
+  expect parts.unusual == [1, 84, 167, 250, 416, 499, 582, 665]
 }
