@@ -32,7 +32,7 @@ test "medians outvote a run of wild points on either side of a cut" {
   expect rounded(measure(points, [20, 25, 60], 30, :by_medians)) == [7.0, -30.0, 1000.0]
 }
 
-test "a regression goes by the weights" {
+test "a jump that's measured by regression goes by the weights" {
   var points = staircase()
   points[60] = Point { at: 60, value: 0.0, weight: 1e-15 }
   expect rounded(measure(points, [20, 25, 60], 10, :by_regression)) == [7.0, -30.0, 1000.0]

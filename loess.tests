@@ -44,7 +44,11 @@ fn plain_fit(points: [Point], at: Int, window: Int, shape: Shape) -> F64 {
 type Small = Int where 1 <= it <= 9
 data Step { gap: Small, value: i8, weight: Small }
 
-test "it agrees with the textbook at each point" (steps: List<Step>, half: Small, shape: Shape) {
+test "the smoother agrees with the textbook at each point" (
+  steps: List<Step>,
+  half: Small,
+  shape: Shape,
+) {
   var points = [Point { at: 0, value: 1.0 }] + List<Point>(), at = 0
   for step in steps {
     at += step.gap

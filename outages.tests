@@ -21,7 +21,7 @@ test "a stretch is dead just when nine in ten of its observed readings are the s
   expect dead_numbers(first + last, [first.size]) == [plainly_dead(first), plainly_dead(last)]
 }
 
-test "exactly nine in ten are enough, but only once there's a cut" {
+test "exactly nine in ten readings make a stretch dead, but only once there's a cut" {
   stretch: List<F64?> = [none, 7.0, 0.0, 0.0, 0.0, -0.0, -0.0, 0.0, 0.0, 0.0, 0.0]
   expect dead_numbers(stretch + stretch[..10], [11]) == [some(0.0), none]
   expect dead_numbers(stretch, []) == [none]

@@ -31,7 +31,7 @@ test "a position that never has a reading lies between its neighbors, around the
   expect estimate_by_lines(values, weights, 4) == List.filled_by(24, at => pattern[at % 4])
 }
 
-test "what a shorter cycle repeats too is left to it" {
+test "a season leaves out what a shorter cycle repeats too" {
   (shared, own) = ([5.0, -5.0], [1.0, 2.0, -1.0, 0.0, 0.0, -2.0])
   values = List.filled_by(30, at => shared[at % 2] + own[at % 6])
   expect estimate_by_lines(values, List.filled(30, some(1.0)), 6, [each(2, 4)])

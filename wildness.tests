@@ -13,7 +13,7 @@ test "the spread of normal noise is its standard deviation, in spite of gaps and
   expect spreads(remainder, 5000, []).all(spread => spread.is_near(3.0, 0.3))
 }
 
-test "a noisy stretch has a spread of its own" {
+test "a noisy time has a spread of its own" {
   spread = spreads(noise(4500, 1.0) + noise(500, 10.0), 250, [])
   expect spread[2000].is_near(1.1, 0.2) and spread[4900].is_near(10.0, 2.0)
 }

@@ -88,19 +88,23 @@ fn expect_rules_hold(readings: [F64?], cycles: [Cycle], options: Options = Optio
   }
 }
 
-test "the rules hold with one cycle" (values: List<i16?>, length: Length) {
+test "the parts add up and the scores fit, with one cycle" (values: List<i16?>, length: Length) {
   readings = series_of(values.map(value => value.map(n => F64(n))))
   expect_rules_hold(readings, [Cycle { name: "a", length }])
 }
 
-test "the rules hold with two cycles" (values: List<i16?>, a: Length, b: Length) {
+test "the parts add up and the scores fit, with two cycles" (
+  values: List<i16?>,
+  a: Length,
+  b: Length,
+) {
   readings = series_of(values.map(value => value.map(n => F64(n))))
   expect_rules_hold(readings, [Cycle { name: "a", length: a }, Cycle { name: "b", length: b }])
 }
 
 type TrendWindow = Int where it > 6
 
-test "the rules hold with any windows" (
+test "the parts add up and the scores fit, with any windows" (
   values: List<i16?>,
   length: Length,
   window: CycleWindow,
@@ -119,13 +123,17 @@ table Extreme | value: F64 {
   smallest    | -1.7976931348623157e308
 }
 
-test "the rules hold with extreme readings" (values: List<Extreme?>, a: Length, b: Length) {
+test "the parts add up and the scores fit, with extreme readings" (
+  values: List<Extreme?>,
+  a: Length,
+  b: Length,
+) {
   readings = series_of(values.map(value => value.map(extreme => extreme.value)))
   expect_rules_hold(readings, [Cycle { name: "a", length: a }])
   expect_rules_hold(readings, [Cycle { name: "a", length: a }, Cycle { name: "b", length: b }])
 }
 
-test "the rules hold with a few incidents among zeros" (incidents: List<i8>) {
+test "the parts add up and the scores fit, with a few incidents among zeros" (incidents: List<i8>) {
   var readings = List.filled(364, some(0.0))
   for i, size in incidents.first_items(12) { readings[30 * i] = F64(size) }
   expect_rules_hold(readings, [seven_days])
@@ -142,7 +150,7 @@ test "readings that overflow are refused, but one such sentinel is only unusual"
 
 type Position = Int where -2 <= it <= 60
 
-test "the rules hold with jumps" (
+test "the parts add up and the scores fit, with jumps" (
   values: List<i16?>,
   length: Length,
   jumps: List<Position>,
@@ -156,7 +164,7 @@ test "the rules hold with jumps" (
 }
 
 // Each value is held for long enough to be a level of its own.
-test "the rules hold with extreme levels, and the search refuses nothing new" (
+test "the parts add up and the scores fit, with extreme levels, and the search refuses nothing new" (
   values: List<Extreme?>,
   length: Length,
 ) {

@@ -16,7 +16,7 @@ test "eight weeks of a shop are split, though its closed hours are missing" {
   expect 7.0 <= parts.trend[1185] - parts.trend[177] <= 13.0
 }
 
-test "its closed hours are estimated from the open ones, and count toward the trend's level" {
+test "a shop's closed hours are estimated from the open ones, and count toward the trend's level" {
   parts = split(shop(1344, closed: none), [day, week])
   monday = 4 * 168
   (evening, morning) = (parts.expected_at(monday + 16), parts.expected_at(monday + 33))
@@ -30,7 +30,7 @@ test "its closed hours are estimated from the open ones, and count toward the tr
   expect parts.trend[monday + 12].is_near((8.0 * 104.0 + 16.0 * 72.0) / 24.0, 2.0)
 }
 
-test "that shop needs three weeks" {
+test "a shop that's closed for most of the week needs three weeks" {
   expect split(shop(336, closed: none), [day, week]) fails :not_covered_twice(Cycle {
     name: "week",
     ..,
@@ -39,7 +39,7 @@ test "that shop needs three weeks" {
   expect split(shop(504, closed: none), [day, week]) succeeds
 }
 
-test "in three weeks of that shop, an hour with no sales is unusual" {
+test "in three weeks of a shop, an open hour with no sales is unusual" {
   var readings = shop(504, closed: none)
   readings[202] = 0.0
   parts = split(readings, [day, week])

@@ -17,7 +17,7 @@ test "a jump is found, and gives the same split as if it were named" {
   expect parts == split(readings, [day, week], Options { jumps: [1008] })
 }
 
-test "so do missing readings" {
+test "a jump in a gap is found at the first reading after it" {
   var readings = twelve_weeks_of(demand_with_weekends, [jump(1008, 150.0)])
   for at in 1000..1020 { readings[at] = none }
   parts = searched(readings)

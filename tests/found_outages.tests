@@ -88,7 +88,7 @@ test "a series that runs into a floor and stays there has no outage" {
   expect split(floored, [Cycle { name: "cycle", length }], search).jumps == []
 }
 
-test "the search finds both edges of an outage exactly, though its first look doesn't" {
+test "the search finds both ends of an outage exactly, though its first look doesn't" {
   (outage, has_week) = each(
     (Outage { from: 498, to: 834 }, true),
     (Outage { from: 449, to: 1649, reads: -9999.0 }, true),
@@ -103,7 +103,7 @@ test "the search finds both edges of an outage exactly, though its first look do
     == split(readings, cycles, Options { jumps: outage.ends(2016) })
 }
 
-test "the search finds a stuck meter's other edge, if one is named" {
+test "the search finds a stuck meter's other end, if one is named" {
   outage = Outage { from: 1200, to: 1248, reads: 480.0 }
   parts = split(outage.over(twelve_weeks_of(demand)), [day], Options {
     jumps: [each(1200, 1248)],

@@ -86,7 +86,7 @@ test "the only reading at a position is believed if it's within three least spre
   expect parts.unusual.has(34) != is_believed
 }
 
-test "for a steady value with dropouts too, the least spread is in the readings' units" {
+test "for a steady value with dropouts, the least spread is in the readings' units" {
   steady = each(0.001, 1.0, 100.0, 1e6)
   readings = List.filled_by(720, at => some(if at % 83 == 50 { 0.0 } else { steady }))
   low = split(readings, [day], Options { least_spread: 0.1 * steady })

@@ -67,7 +67,7 @@ test "a jump with under five observed readings on a side is refused by position"
     and refused == at
 }
 
-test "the refusal names the earliest jump beside a short stretch" {
+test "a short stretch is refused by the earliest jump beside one" {
   var readings = twelve_weeks_of(demand_with_weekends)
   expect named(readings, [1008, 1008]) fails :stretch_too_short(1008)
   expect named(readings, [1012, 1008]) fails :stretch_too_short(1008)
@@ -78,7 +78,7 @@ test "the refusal names the earliest jump beside a short stretch" {
   expect named(readings, [1008, 1013]) fails :stretch_too_short(1008)
 }
 
-test "five observed readings make a stretch" {
+test "five observed readings are enough for a stretch beside a named jump" {
   for positions in [List.filled(1, 5), [2011], [1008, 1013]] {
     expect named(twelve_weeks_of(demand_with_weekends), positions).unusual == []
   }
@@ -131,7 +131,7 @@ test "readings that a jump has rounded flat have no say in the seasons" {
   }
 }
 
-test "if the other readings are too few to show the seasons, none is unusual" {
+test "no reading is unusual if a huge jump leaves too few unrounded to show the seasons" {
   parts = named(twelve_weeks_of(demand_with_weekends, [jump(100, 1e100)]), [100])
   expect_jumps(parts, [jump(100, 1e100)])
   expect parts.unusual == []

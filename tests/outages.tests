@@ -19,7 +19,7 @@ test "an outage at 0 bends neither the growth nor the daily pattern" {
   expect worst_error(parts.trend[from..to], _ => 0.0) <= tolerance
 }
 
-test "nor does one at a sentinel" {
+test "an outage at a sentinel bends neither the growth nor the daily pattern" {
   outage = Outage { from: 1200, to: 1248, reads: -9999.0 }
   parts = split(outage.over(twelve_weeks_of(demand)), [day], named_or_not(outage))
   expect_unbent_by(parts, outage, twelve_weeks_of(demand), [day])
@@ -70,7 +70,7 @@ test "a dip that keeps its pattern is an ordinary stretch" {
   expect_jumps(parts, [jump(1200, -148.7), jump(1248, 150.2)], tolerance: 0.05)
 }
 
-test "so is an outage, if the live readings don't cover the cycle twice" {
+test "an outage is an ordinary stretch if the live readings don't cover the cycle twice" {
   readings = Outage { from: 18, to: 78 }.over(twelve_weeks_of(demand)[..96])
   parts = split(readings, [day], Options { jumps: [18, 78] })
   expect_jumps(parts, [jump(18, -489.3), jump(78, 517.8)], tolerance: 0.05)

@@ -93,7 +93,7 @@ test "a dead stretch has no say, whatever its number is and wherever it starts" 
   if interrupted.wild is some(at) { expect parts.unusual.has(at) }
 }
 
-test "the search finds just the edges of a dead stretch that's far from the level" (
+test "the search finds just the ends of a dead stretch that's far from the level" (
   drawn: DrawnJumps,
   drawn_outage: DrawnOutage,
 ) {

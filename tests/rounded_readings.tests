@@ -10,7 +10,7 @@ test "a steady temperature in whole degrees isn't unusual whenever it's a degree
   expect parts.unusual == [700] and parts.spread[700].is_near(0.46, 0.1)
 }
 
-test "nor is it when those degrees are converted to Fahrenheit" {
+test "whole degrees that are converted to Fahrenheit aren't unusual whenever they're one off" {
   var readings = sample(60 * 24, 0.4, 1, _ => 20.0).map(r => r.map(c => 32.0 + 1.8 * c.round()))
   readings[700] = 78.8
   expect split(readings, [day]).unusual == [700]

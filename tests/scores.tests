@@ -81,7 +81,7 @@ test "of readings that are equally far from the fit, the earlier comes first" {
 }
 
 // A long list is sorted another way than a short one.
-test "ties stay in order of position in a long list too" {
+test "scores that tie stay in order of position in a long list" {
   var readings = twelve_weeks_of(demand)
   for at in 0..2016 by 25 { readings[at] = [1e20, -2e20, -1e20, 2e20][at % 4] }
   parts = split(readings, [day], Options { least_spread: 20.0 })
@@ -96,7 +96,7 @@ test "a jump that's named or found isn't in the scores" {
   expect parts.worst_first == [1010, 400]
 }
 
-test "a dead stretch's readings have scores too" {
+test "a dead stretch's readings have scores" {
   var readings = twelve_weeks_of(demand)
   for at in 1200..1248 { readings[at] = 0.0 }
   (readings[400], readings[1220]) = (some(9999.0), some(9999.0))

@@ -11,7 +11,7 @@ test "the spread is the noise's standard deviation, however many repeats there a
   expect mean(spread).is_near(3.0, 0.3)
 }
 
-test "the spread is wider in a noisy stretch, and at a noisy position of a cycle" {
+test "the spread is wider in a noisy time, and at a noisy position of a cycle" {
   var readings = sample(100 * 24, 1.0, 4, daily)
   loud = sample(100 * 24, 10.0, 5, daily)
   for at, edit reading in readings {

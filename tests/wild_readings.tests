@@ -59,12 +59,12 @@ test "without noise, only a real departure is unusual" {
   expect split(readings, [day]).unusual == [30]
 }
 
-fn step(hour: Int) -> F64 {
+fn jumping_level(hour: Int) -> F64 {
   if hour < 500 { 0.0 } else { 100.0 }
 }
 
-test "a lasting step goes into the trend, and only readings near it are unusual" {
-  parts = split(sample(1000, 1.0, 5, hour => step(hour) + daily(hour)), [day])
+test "a jump that isn't named goes into the trend, and only readings near it are unusual" {
+  parts = split(sample(1000, 1.0, 5, hour => jumping_level(hour) + daily(hour)), [day])
   expect parts.unusual.all(at => (at - 500).abs() <= 48)
   expect worst_error(parts.trend[..450], _ => 0.0) < 1.5
   expect worst_error(parts.trend[550..], _ => 100.0) < 1.5
