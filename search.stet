@@ -43,7 +43,6 @@ pub fn run(series: Series, named: [Size], is_on: Bool) -> Outcome? {
   proved require are_places(named, series.readings.size)
 
   claim if result is some(outcome) { is_answer(series, named, outcome) }
-
   claim if result is some(outcome)
       and not (is_on
         and every c in series.cycles { stretches.spans_three_repeats(series.readings, c.length) }) {
@@ -139,7 +138,7 @@ fn Search.propose(self, fit: Fit, calm_spread: [F64]) -> List<Size> {
   cuts
 }
 
-// Starts from these jumps, and fits and looks in turn until the two agree.
+// Starts from these cuts, and fits and proposes in turn until the two agree.
 fn Search.settle(self, cuts: [Size], calm_spread: [F64]) -> Outcome? {
   proved require @suits(cuts) and calm_spread.size == @series.readings.size
 
