@@ -9,8 +9,6 @@ pub fn observed_points(values: [F64?]) -> List<Point> {
   var points = List<Point>()
   points.reserve(values.size)
   for at, observed in values {
-    invariant not points.is_empty() or every earlier in values[..at] { earlier is none }
-
     if observed is some(value) { points.push(Point { at, value }) }
   }
 

@@ -168,6 +168,8 @@ proof fn neighbors_decide(readings: [F64?], jumps: [Int], index: Int) {
 
   // A jump that's repeated is next to its repeat.
   prove (jumps[..index].count(other => other == at) >= 1) == (index > 0 and from == at)
+
+  // The same goes for a repeat that comes after it.
   prove (jumps[index + 1..].count(other => other == at) >= 1)
     == (index + 1 < jumps.size and to == at)
 }

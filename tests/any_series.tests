@@ -164,7 +164,7 @@ test "the parts add up and the scores fit, with jumps" (
 }
 
 // Each value is held for long enough to be a level of its own.
-test "the parts add up and the scores fit, with extreme levels, and the search refuses nothing new" (
+test "the parts add up with extreme levels, and the search refuses nothing new" (
   values: List<Extreme?>,
   length: Length,
 ) {
