@@ -1,7 +1,7 @@
 // The rules that hold of every series, however odd it is.
 import seasons { Cycle, CycleWindow, Options, Split, split }
 import ./helpers/checks { expect_trend_adds_up }
-import ./helpers/samples { search, seven_days }
+import ./helpers/samples { cycles_of, search, seven_days }
 
 type Length = Int where 2 <= it <= 6
 
@@ -78,12 +78,14 @@ fn expect_rules_hold(readings: [F64?], cycles: [Cycle], options: Options = Optio
     expect terms.all(term => term.is_finite()) and parts.expected_at(at).is_finite()
 
     if reading is some(value) {
+      // Rounding could take this sum past the largest F64. Quartering such large numbers is exact.
+      scale = if value.abs() > 1e300 { 0.25 } else { 1.0 }
       var sum = 0.0, rounding = 0.0
       for term in terms {
-        (sum, rounding) = (sum + term, rounding + 1e-15 * term.abs())
+        (sum, rounding) = (sum + scale * term, rounding + 1e-15 * scale * term.abs())
       }
 
-      expect sum.is_near(value, rounding)
+      expect sum.is_near(scale * value, rounding)
     }
   }
 }
@@ -131,6 +133,11 @@ test "the parts add up and the scores fit, with extreme readings" (
   readings = series_of(values.map(value => value.map(extreme => extreme.value)))
   expect_rules_hold(readings, [Cycle { name: "a", length: a }])
   expect_rules_hold(readings, [Cycle { name: "a", length: a }, Cycle { name: "b", length: b }])
+}
+
+test "the parts add back to readings that are the largest F64" {
+  largest = F64.max_value()
+  expect_rules_hold(series_of([none, largest, 0.0, largest, largest]), cycles_of([6, 5]))
 }
 
 test "the parts add up and the scores fit, with a few incidents among zeros" (incidents: List<i8>) {
