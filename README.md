@@ -295,9 +295,10 @@ These are proved of every call of `split` that returns:
 - The jumps are in order and inside the series, and every named one is among them. There are others
   only if the search is on and the readings span three of each cycle.
 
-Two rules hold because every call checks them. A split never holds a NaN or an infinity, and fails with
-`too_large` instead. A found jump is at an observed reading, is over five times the spread there, and has
-a long enough stretch on each side, or else it's dropped.
+Two rules hold because every call checks them. A split never holds a NaN or an infinity, nor gives one
+as the estimate for a missing reading, and fails with `too_large` instead. A found jump is at an observed
+reading, is over five times the spread there, and has a long enough stretch on each side, or else it's
+dropped.
 
 It's proved that input is refused if it has any problem in the table apart from `too_large`, and that
 such a refusal is true of what it names. If several things are wrong, it names the first cycle with a

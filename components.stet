@@ -41,6 +41,17 @@ pub fn has_overflowed(remainder: [F64?]) -> Bool {
   remainder.any(rest => rest is some(value) and not value.is_finite())
 }
 
+// Whether the total is finite at each missing reading, which has no remainder to show an overflow.
+pub fn Components.can_fill_gaps(self, readings: [F64?]) -> Bool {
+  proved require @has_size(readings.size)
+
+  for at, reading in readings {
+    if reading is none and not @total_at(at).is_finite() { return false }
+  }
+
+  true
+}
+
 // Returns the sum of the seasons' ranges.
 pub fn Components.swing(self) -> F64 {
   var swing = 0.0

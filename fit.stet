@@ -90,6 +90,7 @@ pub fn Fit.is_finite(self, readings: [F64?]) -> Bool {
     and are_finite(@spread)
     and @components.seasons.all(values => are_finite(values))
     and not has_overflowed(@components.remainder(readings))
+    and @components.can_fill_gaps(readings)
 }
 
 fn are_finite(values: [F64]) -> Bool { values.all(value => value.is_finite()) }

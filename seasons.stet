@@ -319,7 +319,7 @@ pub fn split(readings: [F64?], cycles: [Cycle], options: Options = Options {}) -
     worst_first,
   }
 
-  if not parts.is_finite() { fail :too_large }
+  if not (parts.is_finite() and fit.components.can_fill_gaps(readings)) { fail :too_large }
   parts
 }
 

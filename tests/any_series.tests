@@ -155,6 +155,12 @@ test "readings that overflow are refused, but one such sentinel is only unusual"
   expect split(readings, cycles).unusual == [7]
 }
 
+test "readings are refused if the estimate for a missing one would overflow" {
+  largest = F64.max_value()
+  readings = series_of([none, 0.0, largest, none, largest, none])
+  expect split(readings, cycles_of([5, 2])) fails :too_large
+}
+
 type Position = Int where -2 <= it <= 60
 
 test "the parts add up and the scores fit, with jumps" (
